@@ -1,0 +1,19 @@
+# Notes
+
+## Open questions about the spec
+- **What does the size limit count, and what is it?** The spec doesn't say. It counts the boxes that
+  the whole map would list after the edit, once slices have merged. Whoever makes a map chooses it.
+- **Which slices are "adjacent" in a categorical dimension?** Labels have no order, so all of them
+  are. Labels that agree are always in one slice.
+- **What can a key be?** A whole number, a date, or one of a list of labels that's fixed when the
+  dimension is made. A range includes both of its ends.
+
+## Rules that must always hold
+1. A point has the value left by the last edit that covered it, and an edit changes no other point.
+2. Maps that agree at every point have identical slices, for the same order of dimensions, however
+   they were built.
+3. Listed boxes never overlap. Between them, the values and the gaps in a box cover exactly that
+   box, and say what a lookup would.
+4. A map never exceeds its size limit. An edit that would exceed it is refused whole, and one that
+   fits isn't refused.
+5. Fixing a dimension at a key gives a map that answers as the original does at that key.
