@@ -1,0 +1,13 @@
+// What one dimension of a box holds. Below the package's interface every key is an Int: a number
+// stands for itself, a date is its day number, and a label is its place among the sorted labels.
+
+// Includes both ends, so that a range can reach the largest Int.
+pub data Range { first: Int, last: Int } where first <= last
+
+// A set is in ascending order, with no repeats.
+pub type Keys = range(Range) | set(List<Int>)
+
+// Some keys of one dimension, and what they all hold.
+pub data Part<T: Owned> { keys: Keys, inner: T }
+
+pub fn range(first: Int, last: Int) -> Keys { :range(Range { first, last }) }
