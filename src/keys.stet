@@ -11,3 +11,9 @@ pub type Keys = range(Range) | set(List<Int>)
 pub data Part<T: Owned> { keys: Keys, inner: T }
 
 pub fn range(first: Int, last: Int) -> Keys { :range(Range { first, last }) }
+
+// Finds an item in a list that's in ascending order.
+pub fn find_sorted<T: Ordered>(items: [T], wanted: T) -> Size? {
+  at = items.partition_point(item => item < wanted)
+  if at < items.size and items[at] == wanted { at } else { none }
+}

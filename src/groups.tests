@@ -1,0 +1,40 @@
+fn part<T: Owned>(labels: [Int], take inner: T) -> Part<T> { Part { keys: :set(labels), inner } }
+
+fn Groups.put<T: Owned + Copy + Equal>(self, labels: [Int], inner: T?) -> Groups<T> {
+  @replaced(labels, [part(labels, inner)])
+}
+
+test "labels that agree share a slice, even with others between them" {
+  groups = Groups<Int>.new().put([4], 7).put([2], 8).put([0], 7)
+  expect groups.slices() == [part([0, 4], 7), part([2], 8)]
+}
+
+test "a slice that loses its last label is gone" {
+  groups = Groups<Int>.new().put([0, 1], 7).put([2], 8)
+  expect groups.put([0, 1], none) == Groups<Int>.new().put([2], 8)
+}
+
+test "a set's parts include the labels that hold nothing" {
+  groups = Groups<Int>.new().put([0, 4, 5], 7).put([2], 8)
+  expected: List<Part<Int?>> = [part([0, 4], 7), part([1, 3], none), part([2], 8)]
+  expect groups.parts([0, 1, 2, 3, 4]) == expected
+}
+
+// There are few labels and values, so that sets often overlap and agree.
+type Shade = Int where 0 <= it < 3
+
+test "it agrees with a list that has a cell for each label" (edits: List<([Bool; 5], Shade?)>) {
+  var groups = Groups<Int>.new(), cells = List<Int?>.filled(5, none)
+  for (is_chosen, shade) in edits {
+    labels = [0, 1, 2, 3, 4].filter(label => is_chosen[label])
+    groups = groups.put(labels, shade)
+    for label in labels { cells[label] = shade }
+
+    for label, cell in cells { expect groups.get(label) == cell }
+    expect groups.slices().size == Set.of(cells.filter_map(cell => cell)).size
+  }
+
+  var rebuilt = Groups<Int>.new()
+  for label, cell in reverse cells { rebuilt = rebuilt.put([label], cell) }
+  expect rebuilt == groups
+}
