@@ -20,6 +20,8 @@ pub fn Groups.slices<T: Owned + Copy>(self) -> List<Part<T>> {
   List.filled_by(sets.size, group => Part { keys: :set(sets[group]), inner: @inners[group] })
 }
 
+pub fn Groups.sum(self, amount: fn(T) -> Int) -> Int { @inners.sum(amount) }
+
 // Divides a set of labels by their slices. Those that aren't in a slice make a part that holds
 // none.
 pub fn Groups.parts<T: Owned + Copy>(self, labels: [Int]) -> List<Part<T?>> {
@@ -37,10 +39,9 @@ pub fn Groups.replaced<T: Owned + Copy + Equal>(
   var members = @members.filter(member => keys.find_sorted(labels, member.label) is none)
   var inners = copy @inners
   for part in parts {
-    :set(set) = part.keys else panic("a categorical dimension has only sets")
     inner = part.inner else continue
     group = find_or_push(edit inners, inner)
-    for label in set { members.push(Member { label, group }) }
+    for label in part.keys.as_set() { members.push(Member { label, group }) }
   }
 
   members.sort_by(member => member.label)

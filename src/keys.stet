@@ -12,6 +12,16 @@ pub data Part<T: Owned> { keys: Keys, inner: T }
 
 pub fn range(first: Int, last: Int) -> Keys { :range(Range { first, last }) }
 
+pub fn Keys.as_range(self) -> Range {
+  :range(range) = self else panic("an ordered dimension has only ranges")
+  range
+}
+
+pub fn Keys.as_set(self) -> [Int] {
+  :set(set) = self else panic("a categorical dimension has only sets")
+  set
+}
+
 // Finds an item in a list that's in ascending order.
 pub fn find_sorted<T: Ordered>(items: [T], wanted: T) -> Size? {
   at = items.partition_point(item => item < wanted)

@@ -19,6 +19,8 @@ pub fn Ranges.slices<T: Owned + Copy>(self) -> List<Part<T>> {
   @bands.map(band => Part { keys: keys.range(band.first, band.last), inner: band.inner })
 }
 
+pub fn Ranges.sum(self, amount: fn(T) -> Int) -> Int { @bands.sum(band => amount(band.inner)) }
+
 // Cuts a range wherever a slice begins or ends. The parts between the slices hold none.
 pub fn Ranges.parts<T: Owned + Copy>(self, range: Range) -> List<Part<T?>> {
   var parts = List<Part<T?>>(), next = range.first
@@ -47,7 +49,7 @@ pub fn Ranges.replaced<T: Owned + Copy + Equal>(
 ) -> Ranges<T> {
   var bands = @bands_before(range.first)
   for part in parts {
-    :range(Range { first, last }) = part.keys else panic("an ordered dimension has only ranges")
+    Range { first, last } = part.keys.as_range()
     if part.inner is some(inner) { push_merging(edit bands, Band { first, last, inner }) }
   }
 

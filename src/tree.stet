@@ -1,0 +1,69 @@
+// The nested slices of a map: one level for each dimension, with the values at the bottom.
+//
+// A tree that has no values is none, and never a level with no slices. As each level also keeps its
+// slices merged, there's just one tree for each way to fill the points, and == compares maps.
+//
+// A tree is never changed. An edit builds a new one, which shares all that the edit didn't reach.
+
+import ./keys { Keys, Part }
+import ./level { Level }
+
+pub type Tree<V: Owned> {
+  // The number of boxes. It's first so that == tells most trees apart without looking inside.
+  pub readonly size: Size,
+  pub readonly top: Frozen<Top<V>>,
+}
+
+pub type Top<V: Owned> = value(V) | level(Level<Tree<V>>)
+
+pub fn get<V: Owned + Copy>(tree: Tree<V>?, point: [Int]) -> V? {
+  match (try tree).top {
+    :value(value) => value
+    :level(level) => get(level.get(point[0]), point[1..])
+  }
+}
+
+pub fn size_of<V: Owned>(tree: Tree<V>?) -> Size { tree?.size else 0 }
+
+// Returns the tree with the change made to each point of the box.
+pub fn painted<V: Owned + Copy + Equal, E>(
+  tree: Tree<V>?,
+  box: [Keys],
+  change: pure fn(V?) -> V? fails E,
+) -> Tree<V>? fails E {
+  [keys, ..] = box else return of_value(change(get(tree, [])))
+  var parts = parts_of(tree, keys)
+  for edit part in parts { part.inner = painted(part.inner, box[1..], change) }
+  replaced(tree, keys, parts)
+}
+
+// Divides some keys of the first dimension by the trees that they hold.
+fn parts_of<V: Owned + Copy>(tree: Tree<V>?, keys: Keys) -> List<Part<Tree<V>?>> {
+  if tree is some(root) { root.level().parts(keys) } else { [Part { keys, inner: none }] }
+}
+
+// Returns the tree in which some keys of the first dimension hold just these parts.
+fn replaced<V: Owned + Copy + Equal>(
+  tree: Tree<V>?,
+  keys: Keys,
+  parts: [Part<Tree<V>?>],
+) -> Tree<V>? {
+  match tree {
+    some(root) => of_level(root.level().replaced(keys, parts))
+    none => of_level(Level<Tree<V>>.empty_for(keys).replaced(keys, parts))
+  }
+}
+
+fn Tree.level(self) -> read Level<Tree<V>> {
+  :level(level) = @top else panic("a tree has a level for each dimension")
+  level
+}
+
+fn of_value<V: Owned>(take value: V?) -> Tree<V>? {
+  Tree { size: 1, top: Frozen.of(:value(try value)) }
+}
+
+fn of_level<V: Owned>(take level: Level<Tree<V>>) -> Tree<V>? {
+  size = level.sum(inner => inner.size)
+  if size == 0 { none } else { Tree { size, top: Frozen.of(:level(level)) } }
+}
