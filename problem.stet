@@ -1,0 +1,20 @@
+// Why a call was refused. A `dimension` is that dimension's name.
+pub type Problem =
+  | wrong_count(dimensions: Int, given: Int)
+  | wrong_kind(dimension: Text)
+  | backward_range(dimension: Text)
+  | out_of_range(dimension: Text)
+  | unknown_label(dimension: Text, label: Text)
+
+Problem is Shown {
+  fn text(self) -> Text {
+    match self {
+      :wrong_count(dimensions, given) =>
+        "the map has {dimensions.with_noun("dimension", "dimensions")}, not {given}"
+      :wrong_kind(dimension) => "{dimension} has another kind of key"
+      :backward_range(dimension) => "a range of {dimension} ends before it begins"
+      :out_of_range(dimension) => "a key is outside the range of {dimension}"
+      :unknown_label(dimension, label) => "{dimension} has no label \"{label}\""
+    }
+  }
+}
