@@ -1,5 +1,7 @@
 // Why a call was refused. A `dimension` is that dimension's name.
 pub type Problem =
+  | too_large(size: Int, size_limit: Int)
+  | repeated_dimension(dimension: Text)
   | wrong_count(dimensions: Int, given: Int)
   | wrong_kind(dimension: Text)
   | backward_range(dimension: Text)
@@ -9,6 +11,9 @@ pub type Problem =
 Problem is Shown {
   fn text(self) -> Text {
     match self {
+      :too_large(size, size_limit) =>
+        "the edit would leave {size.with_noun("box", "boxes")}, and the size limit is {size_limit}"
+      :repeated_dimension(dimension) => "two dimensions are named {dimension}"
       :wrong_count(dimensions, given) =>
         "the map has {dimensions.with_noun("dimension", "dimensions")}, not {given}"
       :wrong_kind(dimension) => "{dimension} has another kind of key"

@@ -39,7 +39,10 @@ pub fn painted<V: Owned + Copy + Equal, E>(
 
 // Divides some keys of the first dimension by the trees that they hold.
 fn parts_of<V: Owned + Copy>(tree: Tree<V>?, keys: Keys) -> List<Part<Tree<V>?>> {
-  if tree is some(root) { root.level().parts(keys) } else { [Part { keys, inner: none }] }
+  match tree {
+    some(root) => root.level().parts(keys)
+    none => Level<Tree<V>>.empty_for(keys).parts(keys)
+  }
 }
 
 // Returns the tree in which some keys of the first dimension hold just these parts.

@@ -1,0 +1,102 @@
+import time { Date }
+
+fn date(month: time.Month, day: time.Day) -> Date { Date { year: 2027, month, day } }
+
+// Every parcel to the EU or the US costs 5.
+fn postage(size_limit: Size = 100) -> BoxMap<Int> {
+  region = Dimension.labels("region", ["EU", "UK", "US"])
+  var rates = BoxMap<Int>.new([region, Dimension.numbers("grams", 1, 1000)], size_limit)
+  rates.assign([:labels(["EU", "US"]), :all], 5)
+  rates
+}
+
+test "a later assignment wins, but only inside its box" {
+  var rates = postage()
+  rates.assign([:labels(["UK", "US"]), :numbers(500, 600)], 8)
+  expect rates.get([:label("US"), :number(each(500, 600))]) == 8
+  expect rates.get([:label("US"), :number(each(499, 601))]) == 5
+  expect rates.get([:label("EU"), :number(550)]) == 5
+  expect rates.get([:label("UK"), :number(499)]) is none
+}
+
+test "an update changes each value, and may fill or leave the gaps" {
+  var rates = postage()
+  rates.update([:all, :numbers(1, 10)], rate => try rate * 2)
+  expect rates.get([:label("EU"), :number(10)]) == 10
+  expect rates.get([:label("UK"), :number(10)]) is none
+
+  rates.update([:all, :all], rate => rate else 1)
+  expect rates.get([:label("EU"), :number(10)]) == 10
+  expect rates.get([:label("UK"), :number(10)]) == 1
+}
+
+test "an edit that's undone leaves no trace" {
+  var rates = postage()
+  rates.erase([:labels(["US"]), :numbers(500, 600)])
+  expect rates.size() == 3 and rates != postage()
+  rates.assign([:labels(["US"]), :numbers(500, 600)], 5)
+  expect rates.size() == 1 and rates == postage(size_limit: 7)
+}
+
+test "spans of dates join across the end of a month" {
+  var plans = BoxMap<Text>.new([Dimension.dates("day")], size_limit: 1)
+  plans.assign([:dates(date(2, 1), date(2, 28))], "winter")
+  plans.assign([:dates(date(3, 1), date(3, 20))], "winter")
+  expect plans.get([:date(date(3, 20))]) == "winter" and plans.get([:date(date(3, 21))]) is none
+}
+
+test "an edit that would exceed the size limit is refused whole, even an erasure" {
+  var rates = postage(size_limit: 2)
+  expect rates.assign([:all, :numbers(500, 600)], 8) fails :too_large(4, 2)
+  expect rates.erase([:labels(["US"]), :numbers(500, 600)]) fails :too_large(3, 2)
+  expect rates == postage()
+}
+
+test "a full map takes an edit that fits once its slices have merged" {
+  var rates = postage(size_limit: 1)
+  rates.assign([:labels(["UK"]), :all], 5)
+  rates.assign([:labels(["EU"]), :numbers(500, 600)], 5)
+  expect rates.size() == 1
+}
+
+data Unpriced {}
+
+test "an update whose change fails partway changes nothing" {
+  var rates = postage()
+  expect rates.update([:all, :all], rate => (rate else fail Unpriced {}) + 1) fails Unpriced {}
+  expect rates == postage()
+}
+
+test "a box with an empty set has no points, so its change is never asked" {
+  var rates = postage()
+  rates.update([:labels([]), :all], _ => fail Unpriced {})
+  expect rates == postage()
+
+  rates.erase([:all, :all])
+  rates.update([:labels([]), :all], _ => fail Unpriced {})
+  expect rates.size() == 0
+}
+
+test "editing a copy leaves the original alone" {
+  original = postage()
+  var changed = copy original
+  changed.erase([:all, :numbers(1, 10)])
+  expect original == postage() and changed != original
+}
+
+test "a box or a point that doesn't suit the dimensions is refused" {
+  var rates = postage()
+  expect rates.assign([:all], 8) fails :wrong_count(2, 1)
+  expect rates.erase([:all, :numbers(1, 1001)]) fails :out_of_range("grams")
+  expect rates.get([:label("EU"), :number(1), :number(1)]) fails :wrong_count(2, 3)
+  expect rates.get([:label("UK"), :label("EU")]) fails :wrong_kind("grams")
+  expect rates == postage()
+}
+
+test "dimensions need different names" {
+  dimensions = [Dimension.numbers("day"), Dimension.dates("day")]
+  expect BoxMap<Int>.new(dimensions, 10) fails :repeated_dimension("day")
+}
+
+expect "{Problem.too_large(4, 2)}" == "the edit would leave 4 boxes, and the size limit is 2"
+expect "{Problem.wrong_count(1, 2)}" == "the map has 1 dimension, not 2"
