@@ -16,6 +16,15 @@ pub type Key = dimension.Key
 pub type Side = dimension.Side
 pub type Problem = problem.Problem
 
+// A box, and the value of each of its points.
+pub data Entry<V: Owned> { box: List<Side>, value: V }
+
+// A map as it's stored: the slices of its next dimension, or a value when no dimension is left.
+pub type Nested<V: Owned> = value(V) | slices(List<Slice<V>>)
+
+// Some keys of one dimension, and what each of them holds in the dimensions that follow.
+pub data Slice<V: Owned> { side: Side, inner: Nested<V> }
+
 // A copy is cheap, since it shares its slices with the original until an edit replaces them.
 pub type BoxMap<V: Owned + Copy + Equal> {
   pub readonly dimensions: List<Dimension>,
@@ -47,6 +56,12 @@ pub fn BoxMap.size(self) -> Size { tree.size_of(@root) }
 // Returns the value at a point, or none if it's uncovered.
 pub fn BoxMap.get(self, point: [Key]) -> V? fails Problem { tree.get(@root, @positions(point)) }
 
+// Returns the nested slices, or none if the map is empty. Each list is in order of first keys.
+pub fn BoxMap.slices(self) -> Nested<V>? { nested(try @root, @dimensions) }
+
+// Lists all the values, in `size()` boxes that don't overlap, in the order of the slices.
+pub fn BoxMap.entries(self) -> List<Entry<V>> { @entries_of(@root) }
+
 // Gives every point of a box this value.
 pub fn BoxMap.assign(edit self, box: [Side], value: V) fails Problem { @update(box, _ => value) }
 
@@ -75,4 +90,22 @@ fn BoxMap.positions(self, point: [Key]) -> List<Int> fails Problem {
 fn BoxMap.keys(self, box: [Side]) -> List<Keys> fails Problem {
   if box.size != @dimensions.size { fail :wrong_count(@dimensions.size, box.size) }
   List.filled_by(box.size, at => @dimensions[at].keys(box[at]))
+}
+
+fn BoxMap.sides(self, box: [Keys]) -> List<Side> {
+  List.filled_by(box.size, at => @dimensions[at].side(box[at]))
+}
+
+fn BoxMap.entries_of(self, tree: Tree<V>?) -> List<Entry<V>> {
+  root = tree else return []
+  root.blocks().map(block => Entry { box: @sides(block.box), value: block.value })
+}
+
+fn nested<V: Owned + Copy>(tree: Tree<V>, dimensions: [Dimension]) -> Nested<V> {
+  match tree.top {
+    :value(value) => :value(value)
+    :level(level) => :slices(level.slices().map(slice => {
+      Slice { side: dimensions[0].side(slice.keys), inner: nested(slice.inner, dimensions[1..]) }
+    }))
+  }
 }

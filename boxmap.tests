@@ -98,5 +98,38 @@ test "dimensions need different names" {
   expect BoxMap<Int>.new(dimensions, 10) fails :repeated_dimension("day")
 }
 
+test "the entries are the carved-up boxes, in order" {
+  var rates = postage()
+  rates.assign([:labels(["US", "UK"]), :numbers(500, 1000)], 8)
+  expect rates.entries() == [
+    Entry { box: [:labels(["EU"]), :numbers(1, 1000)], value: 5 },
+    Entry { box: [:labels(["UK"]), :numbers(500, 1000)], value: 8 },
+    Entry { box: [:labels(["US"]), :numbers(1, 499)], value: 5 },
+    Entry { box: [:labels(["US"]), :numbers(500, 1000)], value: 8 },
+  ]
+}
+
+test "the slices nest in the order of the dimensions" {
+  var rates = postage()
+  rates.assign([:labels(["US", "EU"]), :numbers(500, 1000)], 8)
+  light = Slice { side: :numbers(1, 499), inner: :value(5) }
+  heavy = Slice { side: :numbers(500, 1000), inner: :value(8) }
+  abroad = Slice { side: :labels(["EU", "US"]), inner: :slices([light, heavy]) }
+  expect rates.slices() == :slices([abroad])
+}
+
+test "an empty map has no slices and no entries" {
+  var rates = postage()
+  rates.erase([:all, :all])
+  expect rates.slices() is none and rates.entries().is_empty()
+}
+
+test "a listed span has the dates that were assigned" (a: Date, b: Date) {
+  span = Side.dates(min(a, b), max(a, b))
+  var plans = BoxMap<Bool>.new([Dimension.dates("day")], size_limit: 1)
+  plans.assign([span], true)
+  expect plans.entries() == [Entry { box: [span], value: true }]
+}
+
 expect "{Problem.too_large(4, 2)}" == "the edit would leave 4 boxes, and the size limit is 2"
 expect "{Problem.wrong_count(1, 2)}" == "the map has 1 dimension, not 2"

@@ -83,6 +83,18 @@ internal fn Dimension.extent(self) -> Keys {
   }
 }
 
+// Returns the side that has the keys at these positions.
+internal fn Dimension.side(self, positions: Keys) -> Side {
+  match @domain {
+    :numbers(_) => :numbers(positions.as_range().first, positions.as_range().last)
+    :dates(_) => {
+      Range { first, last } = positions.as_range()
+      :dates(Date.from_day_number(first), Date.from_day_number(last))
+    }
+    :labels(known) => :labels(positions.as_set().map(place => known[place]))
+  }
+}
+
 fn Dimension.bounded(self, bounds: Range, position: Int) -> Int fails Problem {
   if not bounds.first <= position <= bounds.last { fail :out_of_range(@name) }
   position

@@ -16,6 +16,9 @@ pub type Tree<V: Owned> {
 
 pub type Top<V: Owned> = value(V) | level(Level<Tree<V>>)
 
+// A box, and the value of each of its points.
+pub data Block<V: Owned> { box: List<Keys>, value: V }
+
 pub fn get<V: Owned + Copy>(tree: Tree<V>?, point: [Int]) -> V? {
   match (try tree).top {
     :value(value) => value
@@ -35,6 +38,23 @@ pub fn painted<V: Owned + Copy + Equal, E>(
   var parts = parts_of(tree, keys)
   for edit part in parts { part.inner = painted(part.inner, box[1..], change) }
   replaced(tree, keys, parts)
+}
+
+// Returns a block for each path from the top of the tree to a value.
+pub fn Tree.blocks<V: Owned + Copy>(self) -> List<Block<V>> {
+  match @top {
+    :value(value) => [Block { box: [], value }]
+    :level(level) => {
+      var blocks = List<Block<V>>()
+      for slice in level.slices() {
+        for block in slice.inner.blocks() {
+          blocks.push(Block { box: [slice.keys] + block.box, value: block.value })
+        }
+      }
+
+      blocks
+    }
+  }
 }
 
 // Divides some keys of the first dimension by the trees that they hold.
