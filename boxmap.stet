@@ -62,6 +62,18 @@ pub fn BoxMap.slices(self) -> Nested<V>? { nested(try @root, @dimensions) }
 // Lists all the values, in `size()` boxes that don't overlap, in the order of the slices.
 pub fn BoxMap.entries(self) -> List<Entry<V>> { @entries_of(@root) }
 
+// Lists the values within a box, as `entries` would if all the rest of the map were erased.
+pub fn BoxMap.entries_in(self, box: [Side]) -> List<Entry<V>> fails Problem {
+  @entries_of(tree.selected(@root, @keys(box), value => value))
+}
+
+// Lists the uncovered parts of a box, as boxes that don't overlap. They're merged as slices are,
+// whatever the values around them.
+pub fn BoxMap.gaps_in(self, box: [Side]) -> List<List<Side>> fails Problem {
+  gaps = tree.selected(@root, @keys(box), value => if value is none { some(()) } else { none })
+  (gaps else return []).blocks().map(block => @sides(block.box))
+}
+
 // Gives every point of a box this value.
 pub fn BoxMap.assign(edit self, box: [Side], value: V) fails Problem { @update(box, _ => value) }
 

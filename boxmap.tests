@@ -131,5 +131,40 @@ test "a listed span has the dates that were assigned" (a: Date, b: Date) {
   expect plans.entries() == [Entry { box: [span], value: true }]
 }
 
+test "the entries in a box stop at its edges, and join up if they differ only beyond them" {
+  var rates = postage()
+  rates.assign([:labels(["US"]), :numbers(500, 1000)], 8)
+  expect rates.entries_in([:all, :numbers(10, 20)])
+    == [Entry { box: [:labels(["EU", "US"]), :numbers(10, 20)], value: 5 }]
+  expect rates.entries_in([:labels(["UK"]), :all]).is_empty()
+  expect rates.entries_in([:all, :all]) == rates.entries()
+}
+
+test "gaps join up whatever the values beside them" {
+  var rates = postage()
+  rates.assign([:labels(["US"]), :all], 8)
+  rates.erase([:all, :numbers(901, 1000)])
+  expect rates.gaps_in([:all, :numbers(800, 950)])
+    == [[:labels(["EU", "US"]), :numbers(901, 950)], [:labels(["UK"]), :numbers(800, 950)]]
+}
+
+test "assigning each gap leaves none" {
+  var rates = postage()
+  rates.erase([:labels(["US"]), :numbers(500, 600)])
+  for gap in rates.gaps_in([:all, :all]) { rates.assign(gap, 5) }
+  expect rates.gaps_in([:all, :all]).is_empty() and rates.size() == 1
+}
+
+test "the size limit doesn't apply to gaps" {
+  var line = BoxMap<Int>.new([Dimension.numbers("n")], size_limit: 1)
+  line.assign([:numbers(0, 0)], 1)
+  expect line.gaps_in([:all]) == [[:numbers(Int.min_value(), -1)], [:numbers(1, Int.max_value())]]
+}
+
+test "a listing refuses a box that doesn't suit the dimensions" {
+  expect postage().entries_in([:all]) fails :wrong_count(2, 1)
+  expect postage().gaps_in([:labels(["FR"]), :all]) fails :unknown_label("region", "FR")
+}
+
 expect "{Problem.too_large(4, 2)}" == "the edit would leave 4 boxes, and the size limit is 2"
 expect "{Problem.wrong_count(1, 2)}" == "the map has 1 dimension, not 2"

@@ -40,6 +40,22 @@ pub fn painted<V: Owned + Copy + Equal, E>(
   replaced(tree, keys, parts)
 }
 
+// Returns a tree that has nothing outside the box, and inside it has what `choose` makes of each
+// point. Slices that differed only outside the box, or in what `choose` ignores, are merged.
+pub fn selected<V: Owned + Copy, W: Owned + Copy + Equal>(
+  tree: Tree<V>?,
+  box: [Keys],
+  choose: pure fn(V?) -> W?,
+) -> Tree<W>? {
+  [keys, ..] = box else return of_value(choose(get(tree, [])))
+  var parts = List<Part<Tree<W>?>>()
+  for part in parts_of(tree, keys) {
+    parts.push(Part { keys: part.keys, inner: selected(part.inner, box[1..], choose) })
+  }
+
+  replaced(none, keys, parts)
+}
+
 // Returns a block for each path from the top of the tree to a value.
 pub fn Tree.blocks<V: Owned + Copy>(self) -> List<Block<V>> {
   match @top {
