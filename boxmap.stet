@@ -74,6 +74,19 @@ pub fn BoxMap.gaps_in(self, box: [Side]) -> List<List<Side>> fails Problem {
   (gaps else return []).blocks().map(block => @sides(block.box))
 }
 
+// Returns the map of the other dimensions where the named one is held at a key. It has the same
+// size limit. Fixing a map's only dimension leaves a map with one point, which is `[]`.
+pub fn BoxMap.fix(self, name: Str, key: Key) -> BoxMap<V> fails Problem {
+  at = @dimensions.find_where(each => each.name == name) else fail :unknown_dimension(name)
+  position = @dimensions[at].position(key)
+  outer = @dimensions[..at].map(each => each.extent())
+  BoxMap {
+    dimensions: @dimensions[..at] + @dimensions[at + 1..],
+    size_limit: @size_limit,
+    root: @root?.fixed(outer, position),
+  }
+}
+
 // Gives every point of a box this value.
 pub fn BoxMap.assign(edit self, box: [Side], value: V) fails Problem { @update(box, _ => value) }
 

@@ -166,5 +166,31 @@ test "a listing refuses a box that doesn't suit the dimensions" {
   expect postage().gaps_in([:labels(["FR"]), :all]) fails :unknown_label("region", "FR")
 }
 
+test "fixing the first dimension gives what that key holds" {
+  by_weight = postage().fix("region", :label("US"))
+  expect by_weight.entries() == [Entry { box: [:numbers(1, 1000)], value: 5 }]
+  expect postage().fix("region", :label("UK")).size() == 0
+}
+
+test "fixing a later dimension merges the slices that differed only elsewhere" {
+  var rates = postage()
+  rates.assign([:labels(["US"]), :numbers(500, 1000)], 8)
+  expect rates.fix("grams", :number(499)).entries()
+    == [Entry { box: [:labels(["EU", "US"])], value: 5 }]
+  expect rates.fix("grams", :number(500)).size() == 2
+}
+
+test "fixing every dimension leaves a map of one point" {
+  var point = postage().fix("grams", :number(1)).fix("region", :label("EU"))
+  expect point.get([]) == 5 and point.slices() == :value(5) and point.gaps_in([]).is_empty()
+  point.erase([])
+  expect point.get([]) is none and point.gaps_in([]) == [[]]
+}
+
+test "fixing needs one of the dimensions, and one of its keys" {
+  expect postage().fix("weight", :number(1)) fails :unknown_dimension("weight")
+  expect postage().fix("grams", :number(0)) fails :out_of_range("grams")
+}
+
 expect "{Problem.too_large(4, 2)}" == "the edit would leave 4 boxes, and the size limit is 2"
 expect "{Problem.wrong_count(1, 2)}" == "the map has 1 dimension, not 2"

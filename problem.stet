@@ -2,6 +2,7 @@
 pub type Problem =
   | too_large(size: Int, size_limit: Int)
   | repeated_dimension(dimension: Text)
+  | unknown_dimension(dimension: Text)
   | wrong_count(dimensions: Int, given: Int)
   | wrong_kind(dimension: Text)
   | backward_range(dimension: Text)
@@ -14,6 +15,7 @@ Problem is Shown {
       :too_large(size, size_limit) =>
         "the edit would leave {size.with_noun("box", "boxes")}, and the size limit is {size_limit}"
       :repeated_dimension(dimension) => "two dimensions are named {dimension}"
+      :unknown_dimension(dimension) => "no dimension is named {dimension}"
       :wrong_count(dimensions, given) =>
         "the map has {dimensions.with_noun("dimension", "dimensions")}, not {given}"
       :wrong_kind(dimension) => "{dimension} has another kind of key"

@@ -56,6 +56,18 @@ pub fn selected<V: Owned + Copy, W: Owned + Copy + Equal>(
   replaced(none, keys, parts)
 }
 
+// Returns the tree with one dimension held at a key and left out. `outer` has all the keys of each
+// dimension that comes before that one.
+pub fn Tree.fixed<V: Owned + Copy + Equal>(self, outer: [Keys], key: Int) -> Tree<V>? {
+  [keys, ..] = outer else return @level().get(key)
+  var parts = List<Part<Tree<V>?>>()
+  for slice in @level().slices() {
+    parts.push(Part { keys: slice.keys, inner: slice.inner.fixed(outer[1..], key) })
+  }
+
+  replaced(none, keys, parts)
+}
+
 // Returns a block for each path from the top of the tree to a value.
 pub fn Tree.blocks<V: Owned + Copy>(self) -> List<Block<V>> {
   match @top {
