@@ -1,0 +1,52 @@
+// Runs each call on a map of a million boxes, and on maps with 10,000 slices side by side.
+
+import boxmap { BoxMap, Dimension, Side }
+
+fn check(what: Str, is_right: Bool) {
+  if not is_right { panic("wrong: {what}") }
+}
+
+fn tens(n: Int) -> Side { :numbers(n * 10, n * 10 + 9) }
+
+fn check_million_boxes() {
+  regions = List.filled_by(200, n => "region {n}")
+  dimensions = [
+    Dimension.labels("region", regions),
+    Dimension.numbers("grams", 0, 999),
+    Dimension.numbers("zone", 0, 509),
+  ]
+
+  var rates = BoxMap<Int>.new(dimensions, size_limit: 1_000_000)
+  for n in 0..1_000_000 {
+    rates.assign([:labels([regions[n / 5000]]), tens(n / 50 % 100), tens(n % 50)], n)
+  }
+
+  check("lookup", rates.get([:label("region 199"), :number(999), :number(499)]) == 999_999)
+  check("entries", rates.entries().size == 1_000_000)
+  check("entries in a box", rates.entries_in([:all, :all, :numbers(5, 15)]).size == 40_000)
+  check("gaps", rates.gaps_in([:all, :all, :all]).size == 1)
+  check("fix", rates.fix("zone", :number(0)).size() == 20_000)
+
+  before = copy rates
+  rates.assign([:all, :all, tens(50)], -1) catch :too_large(size, _) {
+    check("the refused size", size == 1_020_000)
+  }
+
+  check("refusal", rates == before)
+  rates.update([:all, :all, :all], _ => 0)
+  check("merging", rates.size() == 1)
+}
+
+fn check_wide_level(dimension: Dimension, sides: [Side]) {
+  var map = BoxMap<Int>.new([dimension], size_limit: sides.size)
+  for n, side in sides { map.assign([side], n) }
+  map.update([:all], value => try value / 2)
+  check("pairs in {dimension.name}", map.entries_in([:all]).size == sides.size / 2)
+}
+
+fn main() {
+  check_million_boxes()
+  check_wide_level(Dimension.numbers("postcode"), List.filled_by(10_000, tens))
+  products = List.filled_by(10_000, n => "product {n}")
+  check_wide_level(Dimension.labels("product", products), products.map(name => Side.labels([name])))
+}
