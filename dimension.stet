@@ -15,6 +15,18 @@ pub type Side =
   | dates(first: Date, last: Date)
   | labels(List<Text>)
 
+Side is Shown {
+  fn text(self) -> Text {
+    match self {
+      :all => "all"
+      :numbers(first, last) => "{first} to {last}"
+      :dates(first, last) => "{first} to {last}"
+      :labels([]) => "no labels"
+      :labels(labels) => labels.join(" or ")
+    }
+  }
+}
+
 // The labels are sorted, so the order in which they were declared has no effect on a map's slices.
 // They're Frozen so that copies of a map share them.
 type Domain = numbers(Range) | dates(Range) | labels(Frozen<List<Text>>)
