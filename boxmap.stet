@@ -126,7 +126,7 @@ fn BoxMap.entries_of(self, tree: Tree<V>?) -> List<Entry<V>> {
   root.blocks().map(block => Entry { box: @sides(block.box), value: block.value })
 }
 
-fn nested<V: Owned + Copy>(tree: Tree<V>, dimensions: [Dimension]) -> Nested<V> {
+fn nested<V: Owned + Copy + Equal>(tree: Tree<V>, dimensions: [Dimension]) -> Nested<V> {
   match tree.top {
     :value(value) => :value(value)
     :level(level) => :slices(level.slices().map(slice => {

@@ -24,6 +24,59 @@ pub fn Keys.as_set(self) -> [Int] {
 
 // Finds an item in a list that's in ascending order.
 pub fn find_sorted<T: Ordered>(items: [T], wanted: T) -> Size? {
+  claim if result is some(at) { at < items.size and items[at] == wanted }
+  claim if result is none and is_ascending(items) { not items.has(wanted) }
+
   at = items.partition_point(item => item < wanted)
   if at < items.size and items[at] == wanted { at } else { none }
+}
+
+// Claims are written in terms of these definitions.
+
+pub spec fn is_ascending<T: Ordered>(items: [T]) -> Bool {
+  every j in 0..items.size {
+    every i in 0..j { items[i] < items[j] }
+  }
+}
+
+pub spec fn Keys.has(self, key: Int) -> Bool {
+  match self {
+    :range(range) => range.first <= key <= range.last
+    :set(set) => set.has(key)
+  }
+}
+
+pub spec fn Keys.is_valid(self) -> Bool {
+  if self is :set(set) { is_ascending(set) } else { true }
+}
+
+pub spec fn Keys.is_within(self, outer: Keys) -> Bool {
+  match (self, outer) {
+    (:range(a), :range(b)) => b.first <= a.first and a.last <= b.last
+    (:set(a), :set(b)) => every label in a { b.has(label) }
+    else => false
+  }
+}
+
+// Ranges have to be in ascending order, and sets only have to be disjoint.
+pub spec fn Keys.may_precede(self, later: Keys) -> Bool {
+  match (self, later) {
+    (:range(a), :range(b)) => a.last < b.first
+    (:set(a), :set(b)) => every label in a { not b.has(label) }
+    else => false
+  }
+}
+
+pub spec fn are_apart<T: Owned>(parts: [Part<T>]) -> Bool {
+  every j in 0..parts.size {
+    parts[j].keys.is_valid() and every i in 0..j { parts[i].keys.may_precede(parts[j].keys) }
+  }
+}
+
+pub spec fn are_within<T: Owned>(parts: [Part<T>], keys: Keys) -> Bool {
+  every part in parts { part.keys.is_within(keys) }
+}
+
+pub spec fn covers<T: Owned>(parts: [Part<T>], key: Int) -> Bool {
+  any part in parts { part.keys.has(key) }
 }

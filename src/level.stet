@@ -4,7 +4,7 @@ import ./groups { Groups }
 import ./keys { Keys, Part }
 import ./ranges { Ranges }
 
-pub type Level<T: Owned> = ordered(Ranges<T>) | categorical(Groups<T>)
+pub type Level<T: Owned + Equal> = ordered(Ranges<T>) | categorical(Groups<T>)
 
 // Returns a level with no slices, for the kind of dimension that has keys like these.
 pub fn Level.empty_for(keys: Keys) -> Level<T> {
@@ -22,7 +22,7 @@ pub fn Level.get(self, key: Int) -> read T? {
 }
 
 // Returns the slices in order of their first keys.
-pub fn Level.slices<T: Owned + Copy>(self) -> List<Part<T>> {
+pub fn Level.slices<T: Owned + Copy + Equal>(self) -> List<Part<T>> {
   match self {
     :ordered(ranges) => ranges.slices()
     :categorical(groups) => groups.slices()
@@ -30,7 +30,7 @@ pub fn Level.slices<T: Owned + Copy>(self) -> List<Part<T>> {
 }
 
 // Divides some keys among the slices and the gaps that they fall in.
-pub fn Level.parts<T: Owned + Copy>(self, keys: Keys) -> List<Part<T?>> {
+pub fn Level.parts<T: Owned + Copy + Equal>(self, keys: Keys) -> List<Part<T?>> {
   match self {
     :ordered(ranges) => ranges.parts(keys.as_range())
     :categorical(groups) => groups.parts(keys.as_set())

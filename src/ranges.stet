@@ -1,30 +1,69 @@
 // The slices of an ordered dimension: ranges of keys, each of which holds a T.
 
-import ./keys { Part, Range }
+part proofs/ranges
+
+import ./keys { Keys, Part, Range, are_apart, are_within, covers }
 
 data Band<T: Owned> { first: Int, last: Int, inner: T }
 
-// The bands are in ascending order, and any two that touch hold different things.
-pub type Ranges<T: Owned> { bands: List<Band<T>> }
+pub type Ranges<T: Owned + Equal> { bands: List<Band<T>> }
+  claim is_ascending(@bands) and is_merged(@bands)
 
-pub fn Ranges.new() -> Ranges<T> { Ranges { bands: [] } }
+pub fn Ranges.new() -> Ranges<T> {
+  claim every key: Int { result.at(key) is none }
+
+  Ranges { bands: [] }
+}
 
 pub fn Ranges.get(self, key: Int) -> read T? {
+  claim result == @at(key)
+
   band = try @bands.get(@count_ending_before(key))
   if band.first <= key { band.inner } else { none }
 }
 
 // Returns the slices in ascending order.
-pub fn Ranges.slices<T: Owned + Copy>(self) -> List<Part<T>> {
+pub fn Ranges.slices<T: Owned + Copy + Equal>(self) -> List<Part<T>> {
+  claim are_apart(result) and every slice in result { slice.keys is :range(_) }
+  claim every key: Int { covers(result, key) == (@at(key) is not none) }
+  claim every slice in result {
+    every key: Int {
+      if slice.keys.has(key) { @at(key) == slice.inner }
+    }
+  }
+
   @bands.map(band => Part { keys: keys.range(band.first, band.last), inner: band.inner })
 }
 
 pub fn Ranges.sum(self, amount: fn(T) -> Int) -> Int { @bands.sum(band => amount(band.inner)) }
 
 // Cuts a range wherever a slice begins or ends. The parts between the slices hold none.
-pub fn Ranges.parts<T: Owned + Copy>(self, range: Range) -> List<Part<T?>> {
+pub fn Ranges.parts<T: Owned + Copy + Equal>(self, range: Range) -> List<Part<T?>> {
+  claim are_apart(result) and are_within(result, :range(range))
+  claim every key in range.first..=range.last { covers(result, key) }
+  claim every part in result {
+    every key: Int {
+      if part.keys.has(key) { @at(key) == part.inner }
+    }
+  }
+
   var parts = List<Part<T?>>(), next = range.first
   for at in @count_ending_before(range.first)..@bands.size {
+    invariant range.first <= next <= range.last
+    invariant every i in 0..at { @bands[i].last < next }
+    invariant every i in at..@bands.size { @bands[i].last >= next }
+    invariant are_apart(parts)
+    invariant every part in parts {
+      part.keys is :range(done) and range.first <= done.first and done.last < next
+    }
+
+    invariant every key in range.first..next { covers(parts, key) }
+    invariant every part in parts {
+      every key: Int {
+        if part.keys.has(key) { @at(key) == part.inner }
+      }
+    }
+
     band = @bands[at]
     if band.first > range.last { break }
     if next < band.first {
@@ -41,14 +80,45 @@ pub fn Ranges.parts<T: Owned + Copy>(self, range: Range) -> List<Part<T?>> {
   parts
 }
 
-// Returns a copy in which the range holds just these parts, which are inside it and ascending.
+// Returns a copy in which the range holds just these parts.
 pub fn Ranges.replaced<T: Owned + Copy + Equal>(
   self,
   range: Range,
   parts: [Part<T?>],
 ) -> Ranges<T> {
+  proved require are_apart(parts) and are_within(parts, :range(range))
+  claim every part in parts {
+    every key: Int {
+      if part.keys.has(key) { result.at(key) == part.inner }
+    }
+  }
+
+  claim every key: Int {
+    if not covers(parts, key) {
+      result.at(key) == if range.first <= key <= range.last { none } else { @at(key) }
+    }
+  }
+
   var bands = @bands_before(range.first)
-  for part in parts {
+  for done, part in parts {
+    invariant is_ascending(bands) and is_merged(bands)
+    invariant every band in bands { band.last <= range.last }
+    invariant every i in done..parts.size {
+      parts[i].keys is :range(later) and every band in bands { band.last < later.first }
+    }
+
+    invariant every i in 0..done {
+      every key: Int {
+        if parts[i].keys.has(key) { lookup(bands, key) == parts[i].inner }
+      }
+    }
+
+    invariant every key: Int {
+      if every i in 0..done { not parts[i].keys.has(key) } {
+        lookup(bands, key) == if key < range.first { @at(key) } else { none }
+      }
+    }
+
     Range { first, last } = part.keys.as_range()
     if part.inner is some(inner) { push_merging(edit bands, Band { first, last, inner }) }
   }
@@ -58,11 +128,18 @@ pub fn Ranges.replaced<T: Owned + Copy + Equal>(
 }
 
 fn Ranges.count_ending_before(self, key: Int) -> Size {
+  claim result <= @bands.size and every at, band in @bands { (at < result) == (band.last < key) }
+
   @bands.partition_point(band => band.last < key)
 }
 
 // Returns the bands of the keys below this one.
-fn Ranges.bands_before<T: Owned + Copy>(self, key: Int) -> List<Band<T>> {
+fn Ranges.bands_before<T: Owned + Copy + Equal>(self, key: Int) -> List<Band<T>> {
+  claim is_ascending(result) and is_merged(result) and every band in result { band.last < key }
+  claim every other: Int {
+    lookup(result, other) == if other < key { @at(other) } else { none }
+  }
+
   count = @count_ending_before(key)
   var bands = copy @bands[..count]
   if @bands.get(count) is some(band) and band.first < key {
@@ -74,6 +151,14 @@ fn Ranges.bands_before<T: Owned + Copy>(self, key: Int) -> List<Band<T>> {
 
 // Adds the bands of this key and those above it to a list that ends below it.
 fn Ranges.add_bands_from<T: Owned + Copy + Equal>(self, key: Int, edit bands: List<Band<T>>) {
+  proved require is_ascending(bands)
+    and is_merged(bands)
+    and every band in bands { band.last < key }
+  claim is_ascending(bands) and is_merged(bands)
+  claim every other: Int {
+    lookup(bands, other) == if other < key { lookup(old bands, other) } else { @at(other) }
+  }
+
   count = @count_ending_before(key)
   band = @bands.get(count) else return
   push_merging(edit bands, Band { ..band, first: max(band.first, key) })
@@ -82,9 +167,47 @@ fn Ranges.add_bands_from<T: Owned + Copy + Equal>(self, key: Int, edit bands: Li
 
 // Adds a band that lies above the others, or extends the last one if they touch and agree.
 fn push_merging<T: Owned + Equal>(edit bands: List<Band<T>>, take band: Band<T>) {
+  proved require is_ascending(bands) and is_merged(bands) and band.first <= band.last
+  proved require every earlier in bands { earlier.last < band.first }
+  claim is_ascending(bands) and is_merged(bands)
+  claim bands.last() is some(last) and last.last == band.last and last.inner == band.inner
+  claim every key: Int {
+    lookup(bands, key) == if band.has(key) { some(band.inner) } else { lookup(old bands, key) }
+  }
+
   if edit bands.last() is some(last) and last.last + 1 == band.first and last.inner == band.inner {
     last.last = band.last
   } else {
     bands.push(band)
+  }
+}
+
+// Claims are written in terms of these definitions.
+
+pub spec fn Ranges.at(self, key: Int) -> T? { lookup(@bands, key) }
+
+spec fn Band.has(self, key: Int) -> Bool { @first <= key <= @last }
+
+spec fn lookup<T: Owned + Equal>(bands: [Band<T>], key: Int) -> T? {
+  claim if result is some(inner) {
+    any band in bands { band.has(key) and band.inner == inner }
+  } else {
+    every band in bands { not band.has(key) }
+  }
+
+  band = bands.last() else return none
+  if band.has(key) { band.inner } else { lookup(bands[..bands.size - 1], key) }
+}
+
+spec fn is_ascending<T: Owned>(bands: [Band<T>]) -> Bool {
+  every j in 0..bands.size {
+    bands[j].first <= bands[j].last and every i in 0..j { bands[i].last < bands[j].first }
+  }
+}
+
+// Any two bands that touch hold different things.
+spec fn is_merged<T: Owned + Equal>(bands: [Band<T>]) -> Bool {
+  every i in 1..bands.size {
+    bands[i - 1].last + 1 < bands[i].first or bands[i - 1].inner != bands[i].inner
   }
 }

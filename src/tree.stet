@@ -8,25 +8,25 @@
 import ./keys { Keys, Part }
 import ./level { Level }
 
-pub type Tree<V: Owned> {
+pub type Tree<V: Owned + Equal> {
   // The number of boxes. It's first so that == tells most trees apart without looking inside.
   pub readonly size: Size,
   pub readonly top: Frozen<Top<V>>,
 }
 
-pub type Top<V: Owned> = value(V) | level(Level<Tree<V>>)
+pub type Top<V: Owned + Equal> = value(V) | level(Level<Tree<V>>)
 
 // A box, and the value of each of its points.
-pub data Block<V: Owned> { box: List<Keys>, value: V }
+pub data Block<V: Owned + Equal> { box: List<Keys>, value: V }
 
-pub fn get<V: Owned + Copy>(tree: Tree<V>?, point: [Int]) -> V? {
+pub fn get<V: Owned + Copy + Equal>(tree: Tree<V>?, point: [Int]) -> V? {
   match (try tree).top {
     :value(value) => value
     :level(level) => get(level.get(point[0]), point[1..])
   }
 }
 
-pub fn size_of<V: Owned>(tree: Tree<V>?) -> Size { tree?.size else 0 }
+pub fn size_of<V: Owned + Equal>(tree: Tree<V>?) -> Size { tree?.size else 0 }
 
 // Returns the tree with the change made to each point of the box.
 pub fn painted<V: Owned + Copy + Equal, E>(
@@ -42,7 +42,7 @@ pub fn painted<V: Owned + Copy + Equal, E>(
 
 // Returns a tree that has nothing outside the box, and inside it has what `choose` makes of each
 // point. Slices that differed only outside the box, or in what `choose` ignores, are merged.
-pub fn selected<V: Owned + Copy, W: Owned + Copy + Equal>(
+pub fn selected<V: Owned + Copy + Equal, W: Owned + Copy + Equal>(
   tree: Tree<V>?,
   box: [Keys],
   choose: pure fn(V?) -> W?,
@@ -69,7 +69,7 @@ pub fn Tree.fixed<V: Owned + Copy + Equal>(self, outer: [Keys], key: Int) -> Tre
 }
 
 // Returns a block for each path from the top of the tree to a value.
-pub fn Tree.blocks<V: Owned + Copy>(self) -> List<Block<V>> {
+pub fn Tree.blocks<V: Owned + Copy + Equal>(self) -> List<Block<V>> {
   match @top {
     :value(value) => [Block { box: [], value }]
     :level(level) => {
@@ -86,7 +86,7 @@ pub fn Tree.blocks<V: Owned + Copy>(self) -> List<Block<V>> {
 }
 
 // Divides some keys of the first dimension by the trees that they hold.
-fn parts_of<V: Owned + Copy>(tree: Tree<V>?, keys: Keys) -> List<Part<Tree<V>?>> {
+fn parts_of<V: Owned + Copy + Equal>(tree: Tree<V>?, keys: Keys) -> List<Part<Tree<V>?>> {
   match tree {
     some(root) => root.level().parts(keys)
     none => Level<Tree<V>>.empty_for(keys).parts(keys)
@@ -110,11 +110,11 @@ fn Tree.level(self) -> read Level<Tree<V>> {
   level
 }
 
-fn of_value<V: Owned>(take value: V?) -> Tree<V>? {
+fn of_value<V: Owned + Equal>(take value: V?) -> Tree<V>? {
   Tree { size: 1, top: Frozen.of(:value(try value)) }
 }
 
-fn of_level<V: Owned>(take level: Level<Tree<V>>) -> Tree<V>? {
+fn of_level<V: Owned + Equal>(take level: Level<Tree<V>>) -> Tree<V>? {
   size = level.sum(inner => inner.size)
   if size == 0 { none } else { Tree { size, top: Frozen.of(:level(level)) } }
 }

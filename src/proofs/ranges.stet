@@ -1,0 +1,49 @@
+part of ranges
+
+// There's only one way to store what the keys hold.
+pub proof fn is_canonical<T: Owned + Equal>(a: Ranges<T>, b: Ranges<T>) {
+  require every key: Int { a.at(key) == b.at(key) }
+  claim a == b
+
+  same_bands(a.bands, b.bands)
+}
+
+proof fn same_bands<T: Owned + Equal>(a: [Band<T>], b: [Band<T>]) {
+  require is_ascending(a) and is_merged(a) and is_ascending(b) and is_merged(b)
+  require every key: Int { lookup(a, key) == lookup(b, key) }
+  decreases a.size
+  claim a == b
+
+  if a.size > 0 { last_band_reaches(a, b) }
+  if b.size > 0 { last_band_reaches(b, a) }
+  if a.size > 0 and b.size > 0 {
+    last_band_spans(a, b)
+    last_band_spans(b, a)
+    prove a[a.size - 1] == b[b.size - 1]
+    prove every key: Int { lookup(a[..a.size - 1], key) == lookup(b[..b.size - 1], key) } by {
+      prove lookup(a, key) == lookup(b, key)
+    }
+
+    same_bands(a[..a.size - 1], b[..b.size - 1])
+  }
+}
+
+proof fn last_band_reaches<T: Owned + Equal>(a: [Band<T>], b: [Band<T>]) {
+  require is_ascending(a) and is_ascending(b) and a.size > 0
+  require lookup(a, a[a.size - 1].last) == lookup(b, a[a.size - 1].last)
+  claim b.size > 0 and b[b.size - 1].last >= a[a.size - 1].last
+}
+
+// If a's last band began after b's, the key just below it would belong to it too.
+proof fn last_band_spans<T: Owned + Equal>(a: [Band<T>], b: [Band<T>]) {
+  require is_ascending(a) and is_merged(a) and is_ascending(b) and a.size > 0 and b.size > 0
+  require a[a.size - 1].last == b[b.size - 1].last
+  require every key: Int { lookup(a, key) == lookup(b, key) }
+  claim a[a.size - 1].inner == b[b.size - 1].inner and a[a.size - 1].first <= b[b.size - 1].first
+
+  band = a[a.size - 1]
+  prove lookup(a, band.last) == lookup(b, band.last)
+  if band.first > b[b.size - 1].first {
+    prove lookup(a, band.first - 1) == lookup(b, band.first - 1)
+  }
+}
