@@ -46,6 +46,14 @@ pub spec fn Keys.has(self, key: Int) -> Bool {
   }
 }
 
+// The least key, unless there are none.
+pub spec fn Keys.first(self) -> Int {
+  match self {
+    :range(range) => range.first
+    :set(set) => set.first() else 0
+  }
+}
+
 pub spec fn Keys.is_valid(self) -> Bool {
   if self is :set(set) { is_ascending(set) } else { true }
 }
@@ -75,6 +83,10 @@ pub spec fn are_apart<T: Owned>(parts: [Part<T>]) -> Bool {
 
 pub spec fn are_within<T: Owned>(parts: [Part<T>], keys: Keys) -> Bool {
   every part in parts { part.keys.is_within(keys) }
+}
+
+pub spec fn are_nonempty<T: Owned>(parts: [Part<T>]) -> Bool {
+  every part in parts { part.keys.has(part.keys.first()) }
 }
 
 pub spec fn covers<T: Owned>(parts: [Part<T>], key: Int) -> Bool {

@@ -1,0 +1,30 @@
+part of groups
+
+// There's only one way to store what the labels hold.
+pub proof fn is_canonical<T: Owned + Equal>(a: Groups<T>, b: Groups<T>) {
+  require every label: Int { a.at(label) == b.at(label) }
+  claim a == b
+
+  same_start(a, b, a.members.size)
+  same_start(b, a, b.members.size)
+}
+
+// The first members are the same, and so are the groups that they use.
+proof fn same_start<T: Owned + Equal>(a: Groups<T>, b: Groups<T>, count: Int) {
+  require 0 <= count <= a.members.size
+  require every label: Int { a.at(label) == b.at(label) }
+  decreases count
+  claim count <= b.members.size and a.members[..count] == b.members[..count]
+  claim every group in 0..group_count(a.members[..count]) { a.inners[group] == b.inners[group] }
+
+  if count > 0 {
+    at = count - 1
+    same_start(a, b, at)
+    prove a.at(a.members[at].label) == b.at(a.members[at].label)
+    prove at < b.members.size and b.members[at].label <= a.members[at].label
+    prove a.at(b.members[at].label) == b.at(b.members[at].label)
+    prove a.members[at].label == b.members[at].label
+    prove a.inners[a.members[at].group] == b.inners[b.members[at].group]
+    prove a.members[at].group == b.members[at].group
+  }
+}
