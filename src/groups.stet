@@ -26,6 +26,7 @@ pub fn Groups.get(self, label: Int) -> read T? {
 
 // Returns the slices in order of their first labels.
 pub fn Groups.slices<T: Owned + Copy + Equal>(self) -> List<Part<T>> {
+  claim result.map(slice => slice.inner) == @inner_list()
   claim are_apart(result)
     and are_nonempty(result)
     and every slice in result { slice.keys is :set(_) }
@@ -193,6 +194,8 @@ fn renumbered<T: Owned + Copy + Equal>(draft: [Member], draft_inners: [T]) -> Gr
 // Claims are written in terms of these definitions.
 
 pub spec fn Groups.at(self, label: Int) -> T? { lookup(@members, @inners, label) }
+
+pub spec fn Groups.inner_list(self) -> [T] { @inners }
 
 spec fn lookup<T: Owned + Equal>(members: [Member], inners: [T], label: Int) -> T? {
   claim if is_draft(members, inners) {

@@ -1,13 +1,15 @@
 // The slices of one dimension, of either kind. The code above this doesn't need to tell them apart.
 
 import ./groups { Groups }
-import ./keys { Keys, Part }
+import ./keys { Keys, Part, are_apart, are_nonempty, are_within, covers }
 import ./ranges { Ranges }
 
 pub type Level<T: Owned + Equal> = ordered(Ranges<T>) | categorical(Groups<T>)
 
 // Returns a level with no slices, for the kind of dimension that has keys like these.
 pub fn Level.empty_for(keys: Keys) -> Level<T> {
+  claim result.suits(keys) and every key: Int { result.at(key) is none }
+
   match keys {
     :range(_) => :ordered(Ranges.new())
     :set(_) => :categorical(Groups.new())
@@ -15,6 +17,8 @@ pub fn Level.empty_for(keys: Keys) -> Level<T> {
 }
 
 pub fn Level.get(self, key: Int) -> read T? {
+  claim result == @at(key)
+
   match self {
     :ordered(ranges) => ranges.get(key)
     :categorical(groups) => groups.get(key)
@@ -23,6 +27,15 @@ pub fn Level.get(self, key: Int) -> read T? {
 
 // Returns the slices in order of their first keys.
 pub fn Level.slices<T: Owned + Copy + Equal>(self) -> List<Part<T>> {
+  claim result.map(slice => slice.inner) == @inner_list()
+  claim are_apart(result) and are_nonempty(result) and every slice in result { @suits(slice.keys) }
+  claim every key: Int { covers(result, key) == (@at(key) is not none) }
+  claim every slice in result {
+    every key: Int {
+      if slice.keys.has(key) { @at(key) == slice.inner }
+    }
+  }
+
   match self {
     :ordered(ranges) => ranges.slices()
     :categorical(groups) => groups.slices()
@@ -31,6 +44,15 @@ pub fn Level.slices<T: Owned + Copy + Equal>(self) -> List<Part<T>> {
 
 // Divides some keys among the slices and the gaps that they fall in.
 pub fn Level.parts<T: Owned + Copy + Equal>(self, keys: Keys) -> List<Part<T?>> {
+  proved require keys.is_valid()
+  claim are_apart(result) and are_nonempty(result) and are_within(result, keys)
+  claim every key: Int { covers(result, key) == keys.has(key) }
+  claim every part in result {
+    every key: Int {
+      if part.keys.has(key) { @at(key) == part.inner }
+    }
+  }
+
   match self {
     :ordered(ranges) => ranges.parts(keys.as_range())
     :categorical(groups) => groups.parts(keys.as_set())
@@ -40,6 +62,20 @@ pub fn Level.parts<T: Owned + Copy + Equal>(self, keys: Keys) -> List<Part<T?>> 
 // Returns a copy in which the keys hold just these parts, merged with any slices that they agree
 // with.
 pub fn Level.replaced<T: Owned + Copy + Equal>(self, keys: Keys, parts: [Part<T?>]) -> Level<T> {
+  proved require keys.is_valid() and are_apart(parts) and are_within(parts, keys)
+  claim result.suits(keys)
+  claim every part in parts {
+    every key: Int {
+      if part.keys.has(key) { result.at(key) == part.inner }
+    }
+  }
+
+  claim every key: Int {
+    if not covers(parts, key) {
+      result.at(key) == if keys.has(key) { none } else { @at(key) }
+    }
+  }
+
   match self {
     :ordered(ranges) => :ordered(ranges.replaced(keys.as_range(), parts))
     :categorical(groups) => :categorical(groups.replaced(keys.as_set(), parts))
@@ -52,4 +88,46 @@ pub fn Level.sum(self, amount: fn(T) -> Int) -> Int {
     :ordered(ranges) => ranges.sum(amount)
     :categorical(groups) => groups.sum(amount)
   }
+}
+
+// Claims are written in terms of these definitions.
+
+pub spec fn Level.at(self, key: Int) -> T? {
+  match self {
+    :ordered(ranges) => ranges.at(key)
+    :categorical(groups) => groups.at(key)
+  }
+}
+
+// What each slice holds.
+pub spec fn Level.inner_list(self) -> [T] {
+  match self {
+    :ordered(ranges) => ranges.inner_list()
+    :categorical(groups) => groups.inner_list()
+  }
+}
+
+pub spec fn Level.suits(self, keys: Keys) -> Bool { (self is :ordered(_)) == (keys is :range(_)) }
+
+// There's only one way to store what the keys hold.
+pub proof fn is_canonical<T: Owned + Equal>(a: Level<T>, b: Level<T>, keys: Keys) {
+  require a.suits(keys) and b.suits(keys) and every key: Int { a.at(key) == b.at(key) }
+  claim a == b
+
+  if a is :ordered(x) and b is :ordered(y) {
+    prove every key: Int { x.at(key) == y.at(key) } by { prove a.at(key) == b.at(key) }
+    ranges.is_canonical(x, y)
+  }
+
+  if a is :categorical(x) and b is :categorical(y) {
+    prove every key: Int { x.at(key) == y.at(key) } by { prove a.at(key) == b.at(key) }
+    groups.is_canonical(x, y)
+  }
+}
+
+pub proof fn lists_what_it_holds<T: Owned + Equal>(level: Level<T>) {
+  claim level.inner_list().is_empty() == every key: Int { level.at(key) is none }
+
+  if level is :ordered(x) { ranges.lists_what_it_holds(x) }
+  if level is :categorical(x) { groups.lists_what_it_holds(x) }
 }

@@ -2,7 +2,7 @@
 
 part proofs/ranges
 
-import ./keys { Keys, Part, Range, are_apart, are_within, covers }
+import ./keys { Keys, Part, Range, are_apart, are_nonempty, are_within, covers }
 
 data Band<T: Owned> { first: Int, last: Int, inner: T }
 
@@ -24,7 +24,10 @@ pub fn Ranges.get(self, key: Int) -> read T? {
 
 // Returns the slices in ascending order.
 pub fn Ranges.slices<T: Owned + Copy + Equal>(self) -> List<Part<T>> {
-  claim are_apart(result) and every slice in result { slice.keys is :range(_) }
+  claim result.map(slice => slice.inner) == @inner_list()
+  claim are_apart(result)
+    and are_nonempty(result)
+    and every slice in result { slice.keys is :range(_) }
   claim every key: Int { covers(result, key) == (@at(key) is not none) }
   claim every slice in result {
     every key: Int {
@@ -39,7 +42,7 @@ pub fn Ranges.sum(self, amount: fn(T) -> Int) -> Int { @bands.sum(band => amount
 
 // Cuts a range wherever a slice begins or ends. The parts between the slices hold none.
 pub fn Ranges.parts<T: Owned + Copy + Equal>(self, range: Range) -> List<Part<T?>> {
-  claim are_apart(result) and are_within(result, :range(range))
+  claim are_apart(result) and are_nonempty(result) and are_within(result, :range(range))
   claim every key in range.first..=range.last { covers(result, key) }
   claim every part in result {
     every key: Int {
@@ -185,6 +188,8 @@ fn push_merging<T: Owned + Equal>(edit bands: List<Band<T>>, take band: Band<T>)
 // Claims are written in terms of these definitions.
 
 pub spec fn Ranges.at(self, key: Int) -> T? { lookup(@bands, key) }
+
+pub spec fn Ranges.inner_list(self) -> [T] { @bands.map(band => band.inner) }
 
 spec fn Band.has(self, key: Int) -> Bool { @first <= key <= @last }
 

@@ -28,3 +28,9 @@ proof fn same_start<T: Owned + Equal>(a: Groups<T>, b: Groups<T>, count: Int) {
     prove a.members[at].group == b.members[at].group
   }
 }
+
+pub proof fn lists_what_it_holds<T: Owned + Equal>(groups: Groups<T>) {
+  claim groups.inner_list().is_empty() == every label: Int { groups.at(label) is none }
+
+  if groups.members.last() is some(member) { prove groups.at(member.label) is not none }
+}

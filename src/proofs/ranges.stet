@@ -47,3 +47,9 @@ proof fn last_band_spans<T: Owned + Equal>(a: [Band<T>], b: [Band<T>]) {
     prove lookup(a, band.first - 1) == lookup(b, band.first - 1)
   }
 }
+
+pub proof fn lists_what_it_holds<T: Owned + Equal>(ranges: Ranges<T>) {
+  claim ranges.inner_list().is_empty() == every key: Int { ranges.at(key) is none }
+
+  if ranges.bands.last() is some(band) { prove ranges.at(band.last) is not none }
+}
