@@ -79,11 +79,11 @@ pub fn BoxMap.gaps_in(self, box: [Side]) -> List<List<Side>> fails Problem {
 pub fn BoxMap.fix(self, name: Str, key: Key) -> BoxMap<V> fails Problem {
   at = @dimensions.find_where(each => each.name == name) else fail :unknown_dimension(name)
   position = @dimensions[at].position(key)
-  outer = @dimensions[..at].map(each => each.extent())
+  extents = @dimensions.map(each => each.extent())
   BoxMap {
     dimensions: @dimensions[..at] + @dimensions[at + 1..],
     size_limit: @size_limit,
-    root: @root?.fixed(outer, position),
+    root: @root?.fixed(extents, at, position),
   }
 }
 

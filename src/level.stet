@@ -63,7 +63,7 @@ pub fn Level.parts<T: Owned + Copy + Equal>(self, keys: Keys) -> List<Part<T?>> 
 // with.
 pub fn Level.replaced<T: Owned + Copy + Equal>(self, keys: Keys, parts: [Part<T?>]) -> Level<T> {
   proved require keys.is_valid() and are_apart(parts) and are_within(parts, keys)
-  claim result.suits(keys)
+  claim @suits(keys) and result.suits(keys)
   claim every part in parts {
     every key: Int {
       if part.keys.has(key) { result.at(key) == part.inner }

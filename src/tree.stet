@@ -5,7 +5,9 @@
 //
 // A tree is never changed. An edit builds a new one, which shares all that the edit didn't reach.
 
-import ./keys { Keys, Part }
+part proofs/tree
+
+import ./keys { Keys, Part, are_apart, are_nonempty, are_within, covers }
 import ./level { Level }
 
 pub type Tree<V: Owned + Equal> {
@@ -13,6 +15,8 @@ pub type Tree<V: Owned + Equal> {
   pub readonly size: Size,
   pub readonly top: Frozen<Top<V>>,
 }
+  claim @size > 0
+  claim @size == if @top is :level(level) { level.inner_list().sum(inner => inner.size) } else { 1 }
 
 pub type Top<V: Owned + Equal> = value(V) | level(Level<Tree<V>>)
 
@@ -20,10 +24,12 @@ pub type Top<V: Owned + Equal> = value(V) | level(Level<Tree<V>>)
 pub data Block<V: Owned + Equal> { box: List<Keys>, value: V }
 
 pub fn get<V: Owned + Copy + Equal>(tree: Tree<V>?, point: [Int]) -> V? {
-  match (try tree).top {
-    :value(value) => value
-    :level(level) => get(level.get(point[0]), point[1..])
-  }
+  decreases point.size
+  claim result == value_at(tree, point)
+
+  root = try tree
+  [key, ..] = point else return root.value()
+  get(root.level().get(key), point[1..])
 }
 
 pub fn size_of<V: Owned + Equal>(tree: Tree<V>?) -> Size { tree?.size else 0 }
@@ -34,10 +40,43 @@ pub fn painted<V: Owned + Copy + Equal, E>(
   box: [Keys],
   change: pure fn(V?) -> V? fails E,
 ) -> Tree<V>? fails E {
+  decreases box.size
+  proved require is_box(box)
+  claim if succeeds {
+    is_painted(result, tree, box, change) and still_fits(result, tree, box)
+  }
+
   [keys, ..] = box else return of_value(change(get(tree, [])))
-  var parts = parts_of(tree, keys)
-  for edit part in parts { part.inner = painted(part.inner, box[1..], change) }
-  replaced(tree, keys, parts)
+  found = parts_of(tree, keys)
+  var parts = List<Part<Tree<V>?>>()
+  for done, part in found {
+    invariant parts.size == done and every i in 0..done { parts[i].keys == found[i].keys }
+    invariant every i in 0..done { is_painted(parts[i].inner, found[i].inner, box[1..], change) }
+    invariant every i in 0..done { still_fits(parts[i].inner, found[i].inner, box[1..]) }
+
+    parts.push(Part { keys: part.keys, inner: painted(part.inner, box[1..], change) })
+  }
+
+  after = replaced(tree, keys, parts)
+  prove every key: Int {
+    if keys.has(key) {
+      is_painted(inner_at(after, key), inner_at(tree, key), box[1..], change)
+    }
+  }
+
+  prove every key: Int {
+    if keys.has(key) {
+      still_fits(inner_at(after, key), inner_at(tree, key), box[1..])
+    }
+  }
+
+  prove every key: Int {
+    if not keys.has(key) { inner_at(after, key) == inner_at(tree, key) }
+  }
+
+  proof painted_by_key(after, tree, box, change)
+  proof fits_by_key(after, tree, box)
+  after
 }
 
 // Returns a tree that has nothing outside the box, and inside it has what `choose` makes of each
@@ -47,25 +86,85 @@ pub fn selected<V: Owned + Copy + Equal, W: Owned + Copy + Equal>(
   box: [Keys],
   choose: pure fn(V?) -> W?,
 ) -> Tree<W>? {
+  decreases box.size
+  proved require is_box(box)
+  claim is_selected(result, tree, box, choose) and still_fits(result, none, box)
+
   [keys, ..] = box else return of_value(choose(get(tree, [])))
+  found = parts_of(tree, keys)
   var parts = List<Part<Tree<W>?>>()
-  for part in parts_of(tree, keys) {
+  for done, part in found {
+    invariant parts.size == done and every i in 0..done { parts[i].keys == found[i].keys }
+    invariant every i in 0..done {
+      is_selected(parts[i].inner, found[i].inner, box[1..], choose)
+    }
+
+    invariant every i in 0..done { still_fits(parts[i].inner, none, box[1..]) }
+
     parts.push(Part { keys: part.keys, inner: selected(part.inner, box[1..], choose) })
   }
 
-  replaced(none, keys, parts)
-}
-
-// Returns the tree with one dimension held at a key and left out. `outer` has all the keys of each
-// dimension that comes before that one.
-pub fn Tree.fixed<V: Owned + Copy + Equal>(self, outer: [Keys], key: Int) -> Tree<V>? {
-  [keys, ..] = outer else return @level().get(key)
-  var parts = List<Part<Tree<V>?>>()
-  for slice in @level().slices() {
-    parts.push(Part { keys: slice.keys, inner: slice.inner.fixed(outer[1..], key) })
+  after = replaced(none, keys, parts)
+  prove every key: Int {
+    if keys.has(key) {
+      is_selected(inner_at(after, key), inner_at(tree, key), box[1..], choose)
+    }
   }
 
-  replaced(none, keys, parts)
+  prove every key: Int {
+    if keys.has(key) { still_fits(inner_at(after, key), none, box[1..]) }
+  }
+
+  prove every key: Int {
+    if not keys.has(key) { inner_at(after, key) is none }
+  }
+
+  proof fits_by_key(after, none, box)
+  after
+}
+
+// Returns the tree with the dimension at this depth held at a key and left out. `extents` has all
+// the keys of each dimension.
+pub fn Tree.fixed<V: Owned + Copy + Equal>(
+  self,
+  extents: [Keys],
+  depth: Size,
+  key: Int,
+) -> Tree<V>? {
+  decreases depth
+  proved require is_box(extents) and fits(self, extents) and depth < extents.size
+  claim fits(result, extents.without(depth)) and is_fixed(result, self, depth, key)
+
+  if depth == 0 { return @level().get(key) }
+  slices = @level().slices()
+  prove every slice in slices { slice.keys.is_within(extents[0]) } by {
+    within_if_each_key_is(slice.keys, extents[0])
+  }
+
+  var parts = List<Part<Tree<V>?>>()
+  for done, slice in slices {
+    invariant parts.size == done and every i in 0..done { parts[i].keys == slices[i].keys }
+    invariant every i in 0..done { fits(parts[i].inner, extents[1..].without(depth - 1)) }
+    invariant every i in 0..done { is_fixed(parts[i].inner, slices[i].inner, depth - 1, key) }
+
+    parts.push(Part { keys: slice.keys, inner: slice.inner.fixed(extents[1..], depth - 1, key) })
+  }
+
+  after = replaced(none, extents[0], parts)
+  prove every other: Int {
+    if inner_at(self, other) is none { inner_at(after, other) is none }
+  }
+
+  prove every other: Int {
+    if inner_at(self, other) is some(inner) {
+      is_fixed(inner_at(after, other), inner, depth - 1, key)
+        and fits(inner_at(after, other), extents[1..].without(depth - 1))
+    }
+  }
+
+  prove extents.without(depth)[1..] == extents[1..].without(depth - 1)
+  proof fixed_by_key(after, self, depth, key)
+  after
 }
 
 // Returns a block for each path from the top of the tree to a value.
@@ -87,6 +186,15 @@ pub fn Tree.blocks<V: Owned + Copy + Equal>(self) -> List<Block<V>> {
 
 // Divides some keys of the first dimension by the trees that they hold.
 fn parts_of<V: Owned + Copy + Equal>(tree: Tree<V>?, keys: Keys) -> List<Part<Tree<V>?>> {
+  proved require keys.is_valid()
+  claim are_apart(result) and are_nonempty(result) and are_within(result, keys)
+  claim every key: Int { covers(result, key) == keys.has(key) }
+  claim every part in result {
+    every key: Int {
+      if part.keys.has(key) { inner_at(tree, key) == part.inner }
+    }
+  }
+
   match tree {
     some(root) => root.level().parts(keys)
     none => Level<Tree<V>>.empty_for(keys).parts(keys)
@@ -99,10 +207,29 @@ fn replaced<V: Owned + Copy + Equal>(
   keys: Keys,
   parts: [Part<Tree<V>?>],
 ) -> Tree<V>? {
+  proved require keys.is_valid() and are_apart(parts) and are_within(parts, keys)
+  claim starts_with_level(tree, keys) and starts_with_level(result, keys)
+  claim every part in parts {
+    every key: Int {
+      if part.keys.has(key) { inner_at(result, key) == part.inner }
+    }
+  }
+
+  claim every key: Int {
+    if not covers(parts, key) {
+      inner_at(result, key) == if keys.has(key) { none } else { inner_at(tree, key) }
+    }
+  }
+
   match tree {
     some(root) => of_level(root.level().replaced(keys, parts))
     none => of_level(Level<Tree<V>>.empty_for(keys).replaced(keys, parts))
   }
+}
+
+fn Tree.value(self) -> read V {
+  :value(value) = @top else panic("a tree has no more levels than dimensions")
+  value
 }
 
 fn Tree.level(self) -> read Level<Tree<V>> {
@@ -114,7 +241,104 @@ fn of_value<V: Owned + Equal>(take value: V?) -> Tree<V>? {
   Tree { size: 1, top: Frozen.of(:value(try value)) }
 }
 
-fn of_level<V: Owned + Equal>(take level: Level<Tree<V>>) -> Tree<V>? {
-  size = level.sum(inner => inner.size)
-  if size == 0 { none } else { Tree { size, top: Frozen.of(:level(level)) } }
+fn of_level<V: Owned + Equal>(take slices: Level<Tree<V>>) -> Tree<V>? {
+  claim every key: Int { inner_at(result, key) == slices.at(key) }
+  claim if result is some(root) { root.top is :level(top) and top == slices }
+
+  proof level.lists_what_it_holds(slices)
+  size = slices.sum(inner => inner.size)
+  if size == 0 { none } else { Tree { size, top: Frozen.of(:level(slices)) } }
+}
+
+// Claims are written in terms of these definitions.
+
+// What a key of the first dimension holds.
+pub spec fn inner_at<V: Owned + Equal>(tree: Tree<V>?, key: Int) -> Tree<V>? {
+  if tree is some(root) and root.top is :level(level) { level.at(key) } else { none }
+}
+
+pub spec fn value_at<V: Owned + Equal>(tree: Tree<V>?, point: [Int]) -> V? {
+  decreases point.size
+
+  root = try tree
+  if point.size > 0 { return value_at(inner_at(tree, point[0]), point[1..]) }
+  if root.top is :value(value) { value } else { none }
+}
+
+pub spec fn has_point(box: [Keys], point: [Int]) -> Bool {
+  claim result == (box.size == point.size and every at, keys in box { keys.has(point[at]) })
+
+  if box.size == 0 or point.size == 0 { return box.size == point.size }
+  box[0].has(point[0]) and has_point(box[1..], point[1..])
+}
+
+pub spec fn is_painted<V: Owned + Equal, E>(
+  after: Tree<V>?,
+  before: Tree<V>?,
+  box: [Keys],
+  change: pure fn(V?) -> V? fails E,
+) -> Bool {
+  every point: List<Int> {
+    if has_point(box, point) {
+      change(value_at(before, point)) returns value and value_at(after, point) == value
+    } else {
+      value_at(after, point) == value_at(before, point)
+    }
+  }
+}
+
+pub spec fn is_selected<V: Owned + Equal, W: Owned + Equal>(
+  after: Tree<W>?,
+  before: Tree<V>?,
+  box: [Keys],
+  choose: pure fn(V?) -> W?,
+) -> Bool {
+  every point: List<Int> {
+    value_at(after, point)
+      == if has_point(box, point) { choose(value_at(before, point)) } else { none }
+  }
+}
+
+pub spec fn is_fixed<V: Owned + Equal>(
+  after: Tree<V>?,
+  before: Tree<V>?,
+  depth: Int,
+  key: Int,
+) -> Bool {
+  every point: List<Int> {
+    if 0 <= depth < point.size and point[depth] == key {
+      value_at(after, point.without(depth)) == value_at(before, point)
+    }
+  }
+}
+
+// The new tree fits any dimensions that the old one and the box did.
+pub spec fn still_fits<V: Owned + Equal>(after: Tree<V>?, before: Tree<V>?, box: [Keys]) -> Bool {
+  every extents: List<Keys> {
+    if fits(before, extents) and is_inside(box, extents) { fits(after, extents) }
+  }
+}
+
+pub spec fn is_box(box: [Keys]) -> Bool {
+  every keys in box { keys.is_valid() }
+}
+
+pub spec fn is_inside(box: [Keys], outer: [Keys]) -> Bool {
+  box.size == outer.size and every at, keys in box { keys.is_within(outer[at]) }
+}
+
+// The tree has a level of the right kind for each dimension, and no keys but theirs.
+pub spec fn fits<V: Owned + Equal>(tree: Tree<V>?, extents: [Keys]) -> Bool {
+  decreases extents.size
+
+  root = tree else return true
+  if extents.size == 0 { return root.top is :value(_) }
+  starts_with_level(tree, extents[0]) and every key: Int {
+    inner_at(tree, key) is none or (extents[0].has(key) and fits(inner_at(tree, key), extents[1..]))
+  }
+}
+
+spec fn starts_with_level<V: Owned + Equal>(tree: Tree<V>?, keys: Keys) -> Bool {
+  root = tree else return true
+  root.top is :level(level) and level.suits(keys)
 }

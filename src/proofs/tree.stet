@@ -1,0 +1,124 @@
+part of tree
+
+// Trees over the same dimensions that agree at every point are the same tree.
+pub proof fn is_canonical<V: Owned + Equal>(a: Tree<V>?, b: Tree<V>?, extents: List<Keys>) {
+  require extents.size <= 1 << 48 and fits(a, extents) and fits(b, extents)
+  require every point: List<Int> {
+    if has_point(extents, point) { value_at(a, point) == value_at(b, point) }
+  }
+
+  decreases extents.size
+  claim a == b
+
+  if extents.size == 0 {
+    prove value_at(a, []) == value_at(b, [])
+  } else {
+    prove every key: Int { inner_at(a, key) == inner_at(b, key) } by {
+      if extents[0].has(key) {
+        prove every rest: List<Int> {
+          if has_point(extents[1..], rest) {
+            value_at(inner_at(a, key), rest) == value_at(inner_at(b, key), rest)
+          }
+        } by {
+          prove has_point(extents, [key] + rest)
+          prove value_at(a, [key] + rest) == value_at(b, [key] + rest)
+        }
+
+        is_canonical(inner_at(a, key), inner_at(b, key), extents[1..])
+      }
+    }
+
+    same_top(a, b, extents[0])
+  }
+}
+
+proof fn same_top<V: Owned + Equal>(a: Tree<V>?, b: Tree<V>?, keys: Keys) {
+  require starts_with_level(a, keys) and starts_with_level(b, keys)
+  require every key: Int { inner_at(a, key) == inner_at(b, key) }
+  claim a == b
+
+  if a is some(root) and root.top is :level(x) { level.lists_what_it_holds(x) }
+  if b is some(root) and root.top is :level(y) { level.lists_what_it_holds(y) }
+  if a is some(left) and left.top is :level(x) and b is some(right) and right.top is :level(y) {
+    level.is_canonical(x, y, keys)
+  }
+}
+
+proof fn painted_by_key<V: Owned + Equal, E>(
+  after: Tree<V>?,
+  before: Tree<V>?,
+  box: [Keys],
+  change: pure fn(V?) -> V? fails E,
+) {
+  require box.size > 0 and starts_with_level(before, box[0]) and starts_with_level(after, box[0])
+  require every key: Int {
+    if box[0].has(key) {
+      is_painted(inner_at(after, key), inner_at(before, key), box[1..], change)
+    }
+  }
+
+  require every key: Int {
+    if not box[0].has(key) { inner_at(after, key) == inner_at(before, key) }
+  }
+
+  claim is_painted(after, before, box, change)
+}
+
+proof fn fits_by_key<V: Owned + Equal>(after: Tree<V>?, before: Tree<V>?, box: [Keys]) {
+  require box.size > 0 and starts_with_level(after, box[0])
+  require every key: Int {
+    if box[0].has(key) {
+      still_fits(inner_at(after, key), inner_at(before, key), box[1..])
+    }
+  }
+
+  require every key: Int {
+    if not box[0].has(key) { inner_at(after, key) == inner_at(before, key) }
+  }
+
+  claim still_fits(after, before, box)
+
+  prove every extents: List<Keys> {
+    if fits(before, extents) and is_inside(box, extents) { fits(after, extents) }
+  } by {
+    prove is_inside(box[1..], extents[1..]) and box[0].is_within(extents[0])
+    prove every key: Int { fits(inner_at(before, key), extents[1..]) }
+    prove every key: Int { fits(inner_at(after, key), extents[1..]) }
+  }
+}
+
+proof fn fixed_by_key<V: Owned + Equal>(after: Tree<V>?, before: Tree<V>?, depth: Int, key: Int) {
+  require depth > 0
+  require every other: Int {
+    if inner_at(before, other) is none { inner_at(after, other) is none }
+  }
+
+  require every other: Int {
+    if inner_at(before, other) is some(inner) {
+      is_fixed(inner_at(after, other), inner, depth - 1, key)
+    }
+  }
+
+  claim is_fixed(after, before, depth, key)
+
+  prove every point: List<Int> {
+    if depth < point.size and point[depth] == key {
+      value_at(after, point.without(depth)) == value_at(before, point)
+    }
+  } by {
+    prove point.without(depth)[1..] == point[1..].without(depth - 1)
+    prove value_at(inner_at(after, point[0]), point[1..].without(depth - 1))
+      == value_at(inner_at(before, point[0]), point[1..])
+  }
+}
+
+proof fn within_if_each_key_is(keys: Keys, outer: Keys) {
+  require (keys is :range(_)) == (outer is :range(_))
+  require every key: Int {
+    if keys.has(key) { outer.has(key) }
+  }
+
+  claim keys.is_within(outer)
+
+  if keys is :range(range) { prove outer.has(range.first) and outer.has(range.last) }
+}
