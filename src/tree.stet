@@ -169,19 +169,57 @@ pub fn Tree.fixed<V: Owned + Copy + Equal>(
 
 // Returns a block for each path from the top of the tree to a value.
 pub fn Tree.blocks<V: Owned + Copy + Equal>(self) -> List<Block<V>> {
-  match @top {
-    :value(value) => [Block { box: [], value }]
-    :level(level) => {
-      var blocks = List<Block<V>>()
-      for slice in level.slices() {
-        for block in slice.inner.blocks() {
-          blocks.push(Block { box: [slice.keys] + block.box, value: block.value })
+  claim result.size == @size and are_true_of(result, self) and are_disjoint(result)
+  claim every point: List<Int> {
+    if value_at(self, point) is not none { is_listed(result, point) }
+  }
+
+  :level(level) = @top else return [Block { box: [], value: @value() }]
+  slices = level.slices()
+  var blocks = List<Block<V>>()
+  for done, slice in slices {
+    invariant blocks.size == level.inner_list()[..done].sum(inner => inner.size)
+    invariant are_true_of(blocks, self) and are_disjoint(blocks)
+    invariant every block in blocks {
+      block.box.size > 0 and any i in 0..done { block.box[0] == slices[i].keys }
+    }
+
+    invariant every i in 0..done {
+      every point: List<Int> {
+        if point.size > 0 and slices[i].keys.has(point[0]) and value_at(self, point) is not none {
+          is_listed(blocks, point)
         }
       }
-
-      blocks
     }
+
+    spec before = blocks
+    inner_blocks = slice.inner.blocks()
+    added = inner_blocks.map(block => Block { box: [slice.keys] + block.box, value: block.value })
+    prove every at, block in added {
+      every point: List<Int> {
+        has_point(block.box, point)
+          == (point.size > 0
+            and slice.keys.has(point[0])
+            and has_point(inner_blocks[at].box, point[1..]))
+      }
+    }
+
+    prove are_true_of(added, self)
+    prove are_disjoint(added)
+    prove every point: List<Int> {
+      if point.size > 0 and slice.keys.has(point[0]) and value_at(self, point) is not none {
+        is_listed(added, point)
+      }
+    }
+
+    prove every block in before {
+      every key: Int { not (block.box[0].has(key) and slice.keys.has(key)) }
+    }
+
+    blocks.append(added)
   }
+
+  blocks
 }
 
 // Divides some keys of the first dimension by the trees that they hold.
@@ -310,6 +348,29 @@ pub spec fn is_fixed<V: Owned + Equal>(
       value_at(after, point.without(depth)) == value_at(before, point)
     }
   }
+}
+
+// Each point of a block has the block's value.
+pub spec fn are_true_of<V: Owned + Equal>(blocks: [Block<V>], tree: Tree<V>?) -> Bool {
+  every block in blocks {
+    every point: List<Int> {
+      if has_point(block.box, point) { value_at(tree, point) == block.value }
+    }
+  }
+}
+
+pub spec fn are_disjoint<V: Owned + Equal>(blocks: [Block<V>]) -> Bool {
+  every j in 0..blocks.size {
+    every i in 0..j {
+      every point: List<Int> {
+        not (has_point(blocks[i].box, point) and has_point(blocks[j].box, point))
+      }
+    }
+  }
+}
+
+pub spec fn is_listed<V: Owned + Equal>(blocks: [Block<V>], point: [Int]) -> Bool {
+  any block in blocks { has_point(block.box, point) }
 }
 
 // The new tree fits any dimensions that the old one and the box did.
