@@ -32,6 +32,8 @@ Side is Shown {
 type Domain = numbers(Range) | dates(Range) | labels(Frozen<List<Text>>)
 
 pub type Dimension { pub readonly name: Text, domain: Domain }
+  claim if @domain is :labels(known) { keys.is_ascending(known.value) }
+  claim if @domain is :dates(bounds) { is_day(bounds.first) and is_day(bounds.last) }
 
 Dimension is Equal
 
@@ -41,6 +43,11 @@ pub fn Dimension.numbers(
   first: Int = Int.min_value(),
   last: Int = Int.max_value(),
 ) -> Dimension fails Problem {
+  claim succeeds == (first <= last)
+  claim if succeeds {
+    every key: Key { result.has(key) == Side.numbers(first, last).has(key) }
+  }
+
   Dimension { name, domain: :numbers(forward_range(name, first, last)) }
 }
 
@@ -50,11 +57,19 @@ pub fn Dimension.dates(
   first: Date = Date { year: 0, month: 1, day: 1 },
   last: Date = Date { year: 9999, month: 12, day: 31 },
 ) -> Dimension fails Problem {
+  claim succeeds == (first <= last)
+  claim if succeeds {
+    every key: Key { result.has(key) == Side.dates(first, last).has(key) }
+  }
+
+  proof days_are_in_order()
   Dimension { name, domain: :dates(forward_range(name, first.day_number(), last.day_number())) }
 }
 
 // A categorical dimension of these labels.
 pub fn Dimension.labels(name: Str, labels: [Text]) -> Dimension {
+  claim every key: Key { result.has(key) == Side.labels(labels).has(key) }
+
   var sorted = labels.sorted()
   sorted.dedup()
   Dimension { name, domain: :labels(Frozen.of(sorted)) }
@@ -62,6 +77,8 @@ pub fn Dimension.labels(name: Str, labels: [Text]) -> Dimension {
 
 // Returns the Int that stands for a key.
 internal fn Dimension.position(self, key: Key) -> Int fails Problem {
+  claim succeeds == @has(key) and if succeeds { result == @position_of(key) }
+
   match (@domain, key) {
     (:numbers(bounds), :number(number)) => @bounded(bounds, number)
     (:dates(bounds), :date(date)) => @bounded(bounds, date.day_number())
@@ -72,6 +89,12 @@ internal fn Dimension.position(self, key: Key) -> Int fails Problem {
 
 // Returns the positions of a side's keys.
 internal fn Dimension.keys(self, side: Side) -> Keys fails Problem {
+  claim succeeds == @allows(side)
+  claim if succeeds {
+    result.is_valid() and result.is_within(@all_positions()) and @translates(side, result)
+  }
+
+  proof days_are_in_order()
   match (@domain, side) {
     (_, :all) => @extent()
     (:numbers(bounds), :numbers(first, last)) => @bounded_range(bounds, first, last)
@@ -89,6 +112,8 @@ internal fn Dimension.keys(self, side: Side) -> Keys fails Problem {
 
 // Returns the positions of all of the dimension's keys.
 internal fn Dimension.extent(self) -> Keys {
+  claim result == @all_positions() and result.is_valid() and @translates(:all, result)
+
   match @domain {
     :numbers(bounds) | :dates(bounds) => :range(bounds)
     :labels(known) => :set(List.filled_by(known.size, place => place))
@@ -97,6 +122,9 @@ internal fn Dimension.extent(self) -> Keys {
 
 // Returns the side that has the keys at these positions.
 internal fn Dimension.side(self, positions: Keys) -> Side {
+  claim @translates(result, positions)
+
+  proof days_are_in_order()
   match @domain {
     :numbers(_) => :numbers(positions.as_range().first, positions.as_range().last)
     :dates(_) => {
@@ -117,6 +145,9 @@ fn Dimension.bounded_range(self, bounds: Range, first: Int, last: Int) -> Keys f
 }
 
 fn Dimension.place_among(self, known: [Text], label: Text) -> Int fails Problem {
+  proved require keys.is_ascending(known)
+  claim succeeds == known.has(label) and if succeeds { known.find(label) == result }
+
   keys.find_sorted(known, label) else fail :unknown_label(@name, label)
 }
 
@@ -124,4 +155,85 @@ fn Dimension.place_among(self, known: [Text], label: Text) -> Int fails Problem 
 fn forward_range(name: Str, first: Int, last: Int) -> Range fails Problem {
   if first > last { fail :backward_range(name) }
   Range { first, last }
+}
+
+// Claims are written in terms of these definitions.
+
+pub spec fn Side.has(self, key: Key) -> Bool {
+  match self {
+    :all => true
+    :numbers(first, last) => key is :number(number) and first <= number <= last
+    :dates(first, last) => key is :date(date) and first <= date <= last
+    :labels(labels) => key is :label(label) and labels.has(label)
+  }
+}
+
+pub spec fn Dimension.has(self, key: Key) -> Bool {
+  match @domain {
+    :numbers(bounds) => key is :number(number) and bounds.first <= number <= bounds.last
+    :dates(bounds) => key is :date(date) and bounds.first <= time.epoch_day(date) <= bounds.last
+    :labels(known) => key is :label(label) and known.has(label)
+  }
+}
+
+pub spec fn Dimension.allows(self, side: Side) -> Bool {
+  match side {
+    :all => true
+    :numbers(first, last) => first <= last and @has(:number(first)) and @has(:number(last))
+    :dates(first, last) => first <= last and @has(:date(first)) and @has(:date(last))
+    :labels(labels) => @domain is :labels(known) and every label in labels { known.has(label) }
+  }
+}
+
+// A key that the dimension doesn't have may get any position.
+internal spec fn Dimension.position_of(self, key: Key) -> Int {
+  match key {
+    :number(number) => number
+    :date(date) => time.epoch_day(date)
+    :label(label) => if @domain is :labels(known) { known.find(label) else -1 } else { -1 }
+  }
+}
+
+internal spec fn Dimension.all_positions(self) -> Keys {
+  match @domain {
+    :numbers(bounds) | :dates(bounds) => :range(bounds)
+    :labels(known) => :set(range_list(0, known.size))
+  }
+}
+
+// The side and the positions pick out the same keys of the dimension.
+internal spec fn Dimension.translates(self, side: Side, positions: Keys) -> Bool {
+  every key: Key {
+    if @has(key) { side.has(key) == positions.has(@position_of(key)) }
+  }
+}
+
+// The key that a position stands for.
+internal spec fn Dimension.key_at(self, position: Int) -> Key {
+  require @all_positions().has(position)
+  claim @has(result) and @position_of(result) == position
+
+  proof time.date_round_trip_from_day(position)
+
+  match @domain {
+    :numbers(_) => :number(position)
+    :dates(_) => :date(time.date_of_epoch_day(position))
+    :labels(known) => :label(known[position])
+  }
+}
+
+spec fn is_day(position: Int) -> Bool { time.DayNumber.of(position) is not none }
+
+proof fn days_are_in_order() {
+  claim every a: Date {
+    every b: Date { (a <= b) == (time.epoch_day(a) <= time.epoch_day(b)) }
+  } by {
+    time.epoch_day_is_monotonic(b, a)
+  }
+
+  claim every day: Int {
+    if is_day(day) { time.epoch_day(time.date_of_epoch_day(day)) == day }
+  } by {
+    time.date_round_trip_from_day(day)
+  }
 }
