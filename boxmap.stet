@@ -6,6 +6,8 @@
 
 pub module
 
+part src/proofs/boxmap
+
 import ./dimension
 import ./problem
 import ./src/keys { Keys }
@@ -31,6 +33,7 @@ pub type BoxMap<V: Owned + Copy + Equal> {
   pub readonly size_limit: Size,
   root: Tree<V>?,
 }
+  claim tree.fits(@root, extents_of(@dimensions))
 
 // Two maps are equal if they have the same dimensions and agree at every point. Their size limits
 // may differ.
@@ -42,6 +45,14 @@ BoxMap<V: Owned + Copy + Equal> is Equal {
 
 // Returns an empty map, which may grow to `size_limit` boxes.
 pub fn BoxMap.new(dimensions: [Dimension], size_limit: Size) -> BoxMap<V> fails Problem {
+  claim if succeeds {
+    result.dimensions == dimensions and result.size_limit == size_limit and result.size() == 0
+  }
+
+  claim if succeeds {
+    every point: List<Key> { result.at(point) is none }
+  }
+
   var names = Set<Text>()
   for dimension in dimensions {
     if not names.add(dimension.name) { fail :repeated_dimension(dimension.name) }
@@ -54,7 +65,11 @@ pub fn BoxMap.new(dimensions: [Dimension], size_limit: Size) -> BoxMap<V> fails 
 pub fn BoxMap.size(self) -> Size { tree.size_of(@root) }
 
 // Returns the value at a point, or none if it's uncovered.
-pub fn BoxMap.get(self, point: [Key]) -> V? fails Problem { tree.get(@root, @positions(point)) }
+pub fn BoxMap.get(self, point: [Key]) -> V? fails Problem {
+  claim succeeds == @has(point) and if succeeds { result == @at(point) }
+
+  tree.get(@root, @positions(point))
+}
 
 // Returns the nested slices, or none if the map is empty. Each list is in order of first keys.
 pub fn BoxMap.slices(self) -> Nested<V>? { nested(try @root, @dimensions) }
@@ -88,11 +103,19 @@ pub fn BoxMap.fix(self, name: Str, key: Key) -> BoxMap<V> fails Problem {
 }
 
 // Gives every point of a box this value.
-pub fn BoxMap.assign(edit self, box: [Side], value: V) fails Problem { @update(box, _ => value) }
+pub fn BoxMap.assign(edit self, box: [Side], value: V) fails Problem {
+  claim if succeeds { @is_update_of(old self, box, _ => value) }
+
+  @update(box, _ => value)
+}
 
 // Leaves every point of a box uncovered. That can be `too_large`, since a hole cuts up its
 // surroundings.
-pub fn BoxMap.erase(edit self, box: [Side]) fails Problem { @update(box, _ => none) }
+pub fn BoxMap.erase(edit self, box: [Side]) fails Problem {
+  claim if succeeds { @is_update_of(old self, box, _ => none) }
+
+  @update(box, _ => none)
+}
 
 // Gives each point of a box the value that `change` makes of its old one. An uncovered point is
 // none, both going in and coming out. If `change` fails, so does the whole edit.
@@ -101,18 +124,34 @@ pub fn BoxMap.update<V: Owned + Copy + Equal, E>(
   box: [Side],
   change: pure fn(V?) -> V? fails E,
 ) fails Problem | E {
-  root = tree.painted(@root, @keys(box), change)
+  claim if succeeds {
+    @is_update_of(old self, box, change) and @size() <= @size_limit
+  }
+
+  claim if fails { identical(self, old self) }
+
+  keys = @keys(box)
+  root = tree.painted(@root, keys, change)
   size = tree.size_of(root)
   if size > @size_limit { fail Problem.too_large(size, @size_limit) }
   @root = root
 }
 
 fn BoxMap.positions(self, point: [Key]) -> List<Int> fails Problem {
+  claim succeeds == @has(point) and if succeeds { result == positions_of(@dimensions, point) }
+
   if point.size != @dimensions.size { fail :wrong_count(@dimensions.size, point.size) }
   List.filled_by(point.size, at => @dimensions[at].position(point[at]))
 }
 
 fn BoxMap.keys(self, box: [Side]) -> List<Keys> fails Problem {
+  claim succeeds == @allows(box)
+  claim if succeeds {
+    tree.is_box(result)
+      and tree.is_inside(result, extents_of(@dimensions))
+      and translates(@dimensions, box, result)
+  }
+
   if box.size != @dimensions.size { fail :wrong_count(@dimensions.size, box.size) }
   List.filled_by(box.size, at => @dimensions[at].keys(box[at]))
 }
@@ -132,5 +171,39 @@ fn nested<V: Owned + Copy + Equal>(tree: Tree<V>, dimensions: [Dimension]) -> Ne
     :level(level) => :slices(level.slices().map(slice => {
       Slice { side: dimensions[0].side(slice.keys), inner: nested(slice.inner, dimensions[1..]) }
     }))
+  }
+}
+
+// Claims are written in terms of these definitions.
+
+// The point has one of each dimension's keys.
+pub spec fn BoxMap.has(self, point: [Key]) -> Bool { is_point(@dimensions, point) }
+
+pub spec fn BoxMap.allows(self, box: [Side]) -> Bool {
+  box.size == @dimensions.size and every at, side in box { @dimensions[at].allows(side) }
+}
+
+// What `get` returns.
+pub spec fn BoxMap.at(self, point: [Key]) -> V? {
+  if @has(point) { tree.value_at(@root, positions_of(@dimensions, point)) } else { none }
+}
+
+pub spec fn contains(box: [Side], point: [Key]) -> Bool {
+  box.size == point.size and every at, side in box { side.has(point[at]) }
+}
+
+// Each point of the box has had the change made to it, and every other point is as it was.
+pub spec fn BoxMap.is_update_of<V: Owned + Copy + Equal, E>(
+  self,
+  before: BoxMap<V>,
+  box: [Side],
+  change: pure fn(V?) -> V? fails E,
+) -> Bool {
+  @dimensions == before.dimensions and every point: List<Key> {
+    if @has(point) and contains(box, point) {
+      change(before.at(point)) returns value and @at(point) == value
+    } else {
+      @at(point) == before.at(point)
+    }
   }
 }
