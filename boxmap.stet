@@ -34,6 +34,13 @@ pub type BoxMap<V: Owned + Copy + Equal> {
   root: Tree<V>?,
 }
   claim tree.fits(@root, extents_of(@dimensions))
+  claim every pub method {
+    if succeeds {
+      @size() <= @size_limit and @size_limit == old @size_limit
+    } else {
+      identical(self, old self)
+    }
+  }
 
 // Two maps are equal if they have the same dimensions and agree at every point. Their size limits
 // may differ.
@@ -105,6 +112,7 @@ pub fn BoxMap.fix(self, name: Str, key: Key) -> BoxMap<V> fails Problem {
 // Gives every point of a box this value.
 pub fn BoxMap.assign(edit self, box: [Side], value: V) fails Problem {
   claim if succeeds { @is_update_of(old self, box, _ => value) }
+  claim if @allows(box) and fails { @has_no_room_for(box, _ => value) }
 
   @update(box, _ => value)
 }
@@ -113,6 +121,7 @@ pub fn BoxMap.assign(edit self, box: [Side], value: V) fails Problem {
 // surroundings.
 pub fn BoxMap.erase(edit self, box: [Side]) fails Problem {
   claim if succeeds { @is_update_of(old self, box, _ => none) }
+  claim if @allows(box) and fails { @has_no_room_for(box, _ => none) }
 
   @update(box, _ => none)
 }
@@ -124,16 +133,28 @@ pub fn BoxMap.update<V: Owned + Copy + Equal, E>(
   box: [Side],
   change: pure fn(V?) -> V? fails E,
 ) fails Problem | E {
-  claim if succeeds {
-    @is_update_of(old self, box, change) and @size() <= @size_limit
-  }
-
-  claim if fails { identical(self, old self) }
+  claim if succeeds { @allows(box) and @is_update_of(old self, box, change) }
+  claim if @allows(box) and fails Problem { @has_no_room_for(box, change) }
 
   keys = @keys(box)
   root = tree.painted(@root, keys, change)
   size = tree.size_of(root)
-  if size > @size_limit { fail Problem.too_large(size, @size_limit) }
+  if size > @size_limit {
+    prove every other: BoxMap<V> {
+      if other.is_update_of(self, box, change) { other.root == root }
+    } by {
+      prove every point: List<Key> {
+        if @has(point) {
+          other.at(point) == tree.value_at(root, positions_of(@dimensions, point))
+        }
+      }
+
+      has_root(other, root)
+    }
+
+    fail Problem.too_large(size, @size_limit)
+  }
+
   @root = root
 }
 
@@ -206,4 +227,25 @@ pub spec fn BoxMap.is_update_of<V: Owned + Copy + Equal, E>(
       @at(point) == before.at(point)
     }
   }
+}
+
+// Every map that has the update's outcome is over this one's size limit.
+pub spec fn BoxMap.has_no_room_for<V: Owned + Copy + Equal, E>(
+  self,
+  box: [Side],
+  change: pure fn(V?) -> V? fails E,
+) -> Bool {
+  every other: BoxMap<V> {
+    if other.is_update_of(self, box, change) { other.size() > @size_limit }
+  }
+}
+
+// Maps over the same dimensions are equal exactly when they agree at every point, and then they
+// have identical slices.
+pub proof fn agreeing_maps_are_identical<V: Owned + Copy + Equal>(a: BoxMap<V>, b: BoxMap<V>) {
+  require a.dimensions == b.dimensions
+  claim (a == b) == every point: List<Key> { a.at(point) == b.at(point) }
+  claim if a == b { identical(a.slices(), b.slices()) and a.size() == b.size() }
+
+  if every point: List<Key> { a.at(point) == b.at(point) } { has_root(a, b.root) }
 }

@@ -22,3 +22,28 @@ spec fn translates(dimensions: [Dimension], sides: [Side], keys: [Keys]) -> Bool
     }
   }
 }
+
+// A map's root is the only tree over its dimensions that has its values.
+proof fn has_root<V: Owned + Copy + Equal>(map: BoxMap<V>, root: Tree<V>?) {
+  require tree.fits(root, extents_of(map.dimensions))
+  require every point: List<Key> {
+    if map.has(point) {
+      map.at(point) == tree.value_at(root, positions_of(map.dimensions, point))
+    }
+  }
+
+  claim map.root == root
+
+  extents = extents_of(map.dimensions)
+  prove every positions: List<Int> {
+    if tree.has_point(extents, positions) {
+      tree.value_at(map.root, positions) == tree.value_at(root, positions)
+    }
+  } by {
+    point = range_list(0, positions.size).map(at => map.dimensions[at].key_at(positions[at]))
+    prove map.has(point) and positions_of(map.dimensions, point) == positions
+    prove map.at(point) == tree.value_at(root, positions_of(map.dimensions, point))
+  }
+
+  tree.is_canonical(map.root, root, extents)
+}
