@@ -82,31 +82,69 @@ pub fn BoxMap.get(self, point: [Key]) -> V? fails Problem {
 pub fn BoxMap.slices(self) -> Nested<V>? { nested(try @root, @dimensions) }
 
 // Lists all the values, in `size()` boxes that don't overlap, in the order of the slices.
-pub fn BoxMap.entries(self) -> List<Entry<V>> { @entries_of(@root) }
+pub fn BoxMap.entries(self) -> List<Entry<V>> {
+  claim result.size == @size()
+  claim every point: List<Key> {
+    if @has(point) { lists(result, point, @at(point)) }
+  }
+
+  @entries_of(@root)
+}
 
 // Lists the values within a box, as `entries` would if all the rest of the map were erased.
 pub fn BoxMap.entries_in(self, box: [Side]) -> List<Entry<V>> fails Problem {
+  claim succeeds == @allows(box)
+  claim if succeeds {
+    every point: List<Key> {
+      if @has(point) {
+        lists(result, point, if contains(box, point) { @at(point) } else { none })
+      }
+    }
+  }
+
   @entries_of(tree.selected(@root, @keys(box), value => value))
 }
 
 // Lists the uncovered parts of a box, as boxes that don't overlap. They're merged as slices are,
 // whatever the values around them.
 pub fn BoxMap.gaps_in(self, box: [Side]) -> List<List<Side>> fails Problem {
+  claim succeeds == @allows(box)
+  claim if succeeds {
+    every point: List<Key> {
+      if @has(point) {
+        result.count(gap => contains(gap, point))
+          == Int(contains(box, point) and @at(point) is none)
+      }
+    }
+  }
+
   gaps = tree.selected(@root, @keys(box), value => if value is none { some(()) } else { none })
-  (gaps else return []).blocks().map(block => @sides(block.box))
+  @entries_of(gaps).map(gap => gap.box)
 }
 
 // Returns the map of the other dimensions where the named one is held at a key. It has the same
 // size limit. Fixing a map's only dimension leaves a map with one point, which is `[]`.
 pub fn BoxMap.fix(self, name: Str, key: Key) -> BoxMap<V> fails Problem {
+  claim succeeds == (@index_of(name) is some(at) and @dimensions[at].has(key))
+  claim if succeeds and @index_of(name) is some(at) {
+    result.dimensions == @dimensions.without(at)
+      and result.size_limit == @size_limit
+      and every point: List<Key> {
+        if @has(point) and point[at] == key { result.at(point.without(at)) == @at(point) }
+      }
+  }
+
   at = @dimensions.find_where(each => each.name == name) else fail :unknown_dimension(name)
   position = @dimensions[at].position(key)
   extents = @dimensions.map(each => each.extent())
-  BoxMap {
+  smaller = BoxMap {
     dimensions: @dimensions[..at] + @dimensions[at + 1..],
     size_limit: @size_limit,
     root: @root?.fixed(extents, at, position),
   }
+
+  proof answers_as_original(smaller, self, at, key)
+  smaller
 }
 
 // Gives every point of a box this value.
@@ -178,12 +216,44 @@ fn BoxMap.keys(self, box: [Side]) -> List<Keys> fails Problem {
 }
 
 fn BoxMap.sides(self, box: [Keys]) -> List<Side> {
+  claim translates(@dimensions, result, box)
+
   List.filled_by(box.size, at => @dimensions[at].side(box[at]))
 }
 
-fn BoxMap.entries_of(self, tree: Tree<V>?) -> List<Entry<V>> {
-  root = tree else return []
-  root.blocks().map(block => Entry { box: @sides(block.box), value: block.value })
+fn BoxMap.entries_of<V: Owned + Copy + Equal, W: Owned + Copy + Equal>(
+  self,
+  root: Tree<W>?,
+) -> List<Entry<W>> {
+  claim result.size == tree.size_of(root)
+  claim every point: List<Key> {
+    if @has(point) {
+      lists(result, point, tree.value_at(root, positions_of(@dimensions, point)))
+    }
+  }
+
+  blocks = (root else return []).blocks()
+  entries = blocks.map(block => Entry { box: @sides(block.box), value: block.value })
+  prove every point: List<Key> {
+    if @has(point) {
+      lists(entries, point, tree.value_at(root, positions_of(@dimensions, point)))
+    }
+  } by {
+    positions = positions_of(@dimensions, point)
+    prove every at, entry in entries {
+      contains(entry.box, point) == tree.has_point(blocks[at].box, positions)
+    }
+
+    prove every j in 0..entries.size {
+      every i in 0..j {
+        not (contains(entries[i].box, point) and contains(entries[j].box, point))
+      }
+    }
+
+    at_most_one_contains(entries, point)
+  }
+
+  entries
 }
 
 fn nested<V: Owned + Copy + Equal>(tree: Tree<V>, dimensions: [Dimension]) -> Nested<V> {
@@ -204,6 +274,10 @@ pub spec fn BoxMap.allows(self, box: [Side]) -> Bool {
   box.size == @dimensions.size and every at, side in box { @dimensions[at].allows(side) }
 }
 
+pub spec fn BoxMap.index_of(self, name: Str) -> Int? {
+  @dimensions.find_where(each => each.name == name)
+}
+
 // What `get` returns.
 pub spec fn BoxMap.at(self, point: [Key]) -> V? {
   if @has(point) { tree.value_at(@root, positions_of(@dimensions, point)) } else { none }
@@ -211,6 +285,14 @@ pub spec fn BoxMap.at(self, point: [Key]) -> V? {
 
 pub spec fn contains(box: [Side], point: [Key]) -> Bool {
   box.size == point.size and every at, side in box { side.has(point[at]) }
+}
+
+// If there's a value, exactly one entry contains the point, and has that value. If not, none does.
+pub spec fn lists<V: Owned + Equal>(entries: [Entry<V>], point: [Key], value: V?) -> Bool {
+  entries.count(entry => contains(entry.box, point)) == Int(value is not none)
+    and every entry in entries {
+      if contains(entry.box, point) { entry.value == value }
+    }
 }
 
 // Each point of the box has had the change made to it, and every other point is as it was.

@@ -47,3 +47,31 @@ proof fn has_root<V: Owned + Copy + Equal>(map: BoxMap<V>, root: Tree<V>?) {
 
   tree.is_canonical(map.root, root, extents)
 }
+
+proof fn at_most_one_contains<V: Owned>(entries: [Entry<V>], point: [Key]) {
+  require every j in 0..entries.size {
+    every i in 0..j {
+      not (contains(entries[i].box, point) and contains(entries[j].box, point))
+    }
+  }
+
+  claim entries.count(entry => contains(entry.box, point)) <= 1
+}
+
+proof fn answers_as_original<V: Owned + Copy + Equal>(
+  smaller: BoxMap<V>,
+  map: BoxMap<V>,
+  at: Int,
+  key: Key,
+) {
+  require 0 <= at < map.dimensions.size and smaller.dimensions == map.dimensions.without(at)
+  require tree.is_fixed(smaller.root, map.root, at, map.dimensions[at].position_of(key))
+  claim every point: List<Key> {
+    if map.has(point) and point[at] == key { smaller.at(point.without(at)) == map.at(point) }
+  } by {
+    positions = positions_of(map.dimensions, point)
+    prove smaller.has(point.without(at))
+    prove positions_of(smaller.dimensions, point.without(at)) == positions.without(at)
+    prove tree.value_at(smaller.root, positions.without(at)) == tree.value_at(map.root, positions)
+  }
+}
