@@ -6,12 +6,12 @@
 
 pub module
 
-part src/proofs/boxmap
+part proofs/boxmap
 
 import ./dimension
 import ./problem
-import ./src/keys { Keys }
-import ./src/tree { Tree }
+import ./keys { Keys }
+import ./tree { Tree }
 
 pub type Dimension = dimension.Dimension
 pub type Key = dimension.Key

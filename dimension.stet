@@ -1,7 +1,7 @@
 // A map's dimensions, which check a caller's keys and turn them into the Ints that a tree uses.
 
 import time { Date }
-import ./src/keys { Keys, Range }
+import ./keys { Keys, Range }
 import ./problem { Problem }
 
 // Where a point is in one dimension.

@@ -10,7 +10,7 @@ part proofs/tree
 import ./keys { Keys, Part, are_apart, are_nonempty, are_within, covers }
 import ./level { Level }
 
-pub type Tree<V: Owned + Equal> {
+internal type Tree<V: Owned + Equal> {
   // The number of boxes. It's first so that == tells most trees apart without looking inside.
   pub readonly size: Size,
   pub readonly top: Frozen<Top<V>>,
@@ -18,12 +18,12 @@ pub type Tree<V: Owned + Equal> {
   claim @size > 0
   claim @size == if @top is :level(level) { level.inner_list().sum(inner => inner.size) } else { 1 }
 
-pub type Top<V: Owned + Equal> = value(V) | level(Level<Tree<V>>)
+internal type Top<V: Owned + Equal> = value(V) | level(Level<Tree<V>>)
 
 // A box, and the value of each of its points.
-pub data Block<V: Owned + Equal> { box: List<Keys>, value: V }
+internal data Block<V: Owned + Equal> { box: List<Keys>, value: V }
 
-pub fn get<V: Owned + Copy + Equal>(tree: Tree<V>?, point: [Int]) -> V? {
+internal fn get<V: Owned + Copy + Equal>(tree: Tree<V>?, point: [Int]) -> V? {
   decreases point.size
   claim result == value_at(tree, point)
 
@@ -32,10 +32,10 @@ pub fn get<V: Owned + Copy + Equal>(tree: Tree<V>?, point: [Int]) -> V? {
   get(root.level().get(key), point[1..])
 }
 
-pub fn size_of<V: Owned + Equal>(tree: Tree<V>?) -> Size { tree?.size else 0 }
+internal fn size_of<V: Owned + Equal>(tree: Tree<V>?) -> Size { tree?.size else 0 }
 
 // Returns the tree with the change made to each point of the box.
-pub fn painted<V: Owned + Copy + Equal, E>(
+internal fn painted<V: Owned + Copy + Equal, E>(
   tree: Tree<V>?,
   box: [Keys],
   change: pure fn(V?) -> V? fails E,
@@ -81,7 +81,7 @@ pub fn painted<V: Owned + Copy + Equal, E>(
 
 // Returns a tree that has nothing outside the box, and inside it has what `choose` makes of each
 // point. Slices that differed only outside the box, or in what `choose` ignores, are merged.
-pub fn selected<V: Owned + Copy + Equal, W: Owned + Copy + Equal>(
+internal fn selected<V: Owned + Copy + Equal, W: Owned + Copy + Equal>(
   tree: Tree<V>?,
   box: [Keys],
   choose: pure fn(V?) -> W?,
@@ -125,7 +125,7 @@ pub fn selected<V: Owned + Copy + Equal, W: Owned + Copy + Equal>(
 
 // Returns the tree with the dimension at this depth held at a key and left out. `extents` has all
 // the keys of each dimension.
-pub fn Tree.fixed<V: Owned + Copy + Equal>(
+internal fn Tree.fixed<V: Owned + Copy + Equal>(
   self,
   extents: [Keys],
   depth: Size,
@@ -168,7 +168,7 @@ pub fn Tree.fixed<V: Owned + Copy + Equal>(
 }
 
 // Returns a block for each path from the top of the tree to a value.
-pub fn Tree.blocks<V: Owned + Copy + Equal>(self) -> List<Block<V>> {
+internal fn Tree.blocks<V: Owned + Copy + Equal>(self) -> List<Block<V>> {
   claim result.size == @size and are_true_of(result, self) and are_disjoint(result)
   claim every point: List<Int> {
     if value_at(self, point) is not none { is_listed(result, point) }
@@ -291,11 +291,11 @@ fn of_level<V: Owned + Equal>(take slices: Level<Tree<V>>) -> Tree<V>? {
 // Claims are written in terms of these definitions.
 
 // What a key of the first dimension holds.
-pub spec fn inner_at<V: Owned + Equal>(tree: Tree<V>?, key: Int) -> Tree<V>? {
+internal spec fn inner_at<V: Owned + Equal>(tree: Tree<V>?, key: Int) -> Tree<V>? {
   if tree is some(root) and root.top is :level(level) { level.at(key) } else { none }
 }
 
-pub spec fn value_at<V: Owned + Equal>(tree: Tree<V>?, point: [Int]) -> V? {
+internal spec fn value_at<V: Owned + Equal>(tree: Tree<V>?, point: [Int]) -> V? {
   decreases point.size
 
   root = try tree
@@ -303,14 +303,14 @@ pub spec fn value_at<V: Owned + Equal>(tree: Tree<V>?, point: [Int]) -> V? {
   if root.top is :value(value) { value } else { none }
 }
 
-pub spec fn has_point(box: [Keys], point: [Int]) -> Bool {
+internal spec fn has_point(box: [Keys], point: [Int]) -> Bool {
   claim result == (box.size == point.size and every at, keys in box { keys.has(point[at]) })
 
   if box.size == 0 or point.size == 0 { return box.size == point.size }
   box[0].has(point[0]) and has_point(box[1..], point[1..])
 }
 
-pub spec fn is_painted<V: Owned + Equal, E>(
+internal spec fn is_painted<V: Owned + Equal, E>(
   after: Tree<V>?,
   before: Tree<V>?,
   box: [Keys],
@@ -325,7 +325,7 @@ pub spec fn is_painted<V: Owned + Equal, E>(
   }
 }
 
-pub spec fn is_selected<V: Owned + Equal, W: Owned + Equal>(
+internal spec fn is_selected<V: Owned + Equal, W: Owned + Equal>(
   after: Tree<W>?,
   before: Tree<V>?,
   box: [Keys],
@@ -337,7 +337,7 @@ pub spec fn is_selected<V: Owned + Equal, W: Owned + Equal>(
   }
 }
 
-pub spec fn is_fixed<V: Owned + Equal>(
+internal spec fn is_fixed<V: Owned + Equal>(
   after: Tree<V>?,
   before: Tree<V>?,
   depth: Int,
@@ -351,7 +351,7 @@ pub spec fn is_fixed<V: Owned + Equal>(
 }
 
 // Each point of a block has the block's value.
-pub spec fn are_true_of<V: Owned + Equal>(blocks: [Block<V>], tree: Tree<V>?) -> Bool {
+internal spec fn are_true_of<V: Owned + Equal>(blocks: [Block<V>], tree: Tree<V>?) -> Bool {
   every block in blocks {
     every point: List<Int> {
       if has_point(block.box, point) { value_at(tree, point) == block.value }
@@ -359,7 +359,7 @@ pub spec fn are_true_of<V: Owned + Equal>(blocks: [Block<V>], tree: Tree<V>?) ->
   }
 }
 
-pub spec fn are_disjoint<V: Owned + Equal>(blocks: [Block<V>]) -> Bool {
+internal spec fn are_disjoint<V: Owned + Equal>(blocks: [Block<V>]) -> Bool {
   every j in 0..blocks.size {
     every i in 0..j {
       every point: List<Int> {
@@ -369,27 +369,31 @@ pub spec fn are_disjoint<V: Owned + Equal>(blocks: [Block<V>]) -> Bool {
   }
 }
 
-pub spec fn is_listed<V: Owned + Equal>(blocks: [Block<V>], point: [Int]) -> Bool {
+internal spec fn is_listed<V: Owned + Equal>(blocks: [Block<V>], point: [Int]) -> Bool {
   any block in blocks { has_point(block.box, point) }
 }
 
 // The new tree fits any dimensions that the old one and the box did.
-pub spec fn still_fits<V: Owned + Equal>(after: Tree<V>?, before: Tree<V>?, box: [Keys]) -> Bool {
+internal spec fn still_fits<V: Owned + Equal>(
+  after: Tree<V>?,
+  before: Tree<V>?,
+  box: [Keys],
+) -> Bool {
   every extents: List<Keys> {
     if fits(before, extents) and is_inside(box, extents) { fits(after, extents) }
   }
 }
 
-pub spec fn is_box(box: [Keys]) -> Bool {
+internal spec fn is_box(box: [Keys]) -> Bool {
   every keys in box { keys.is_valid() }
 }
 
-pub spec fn is_inside(box: [Keys], outer: [Keys]) -> Bool {
+internal spec fn is_inside(box: [Keys], outer: [Keys]) -> Bool {
   box.size == outer.size and every at, keys in box { keys.is_within(outer[at]) }
 }
 
 // The tree has a level of the right kind for each dimension, and no keys but theirs.
-pub spec fn fits<V: Owned + Equal>(tree: Tree<V>?, extents: [Keys]) -> Bool {
+internal spec fn fits<V: Owned + Equal>(tree: Tree<V>?, extents: [Keys]) -> Bool {
   decreases extents.size
 
   root = tree else return true

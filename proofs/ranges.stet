@@ -1,7 +1,7 @@
 part of ranges
 
 // There's only one way to store what the keys hold.
-pub proof fn is_canonical<T: Owned + Equal>(a: Ranges<T>, b: Ranges<T>) {
+internal proof fn is_canonical<T: Owned + Equal>(a: Ranges<T>, b: Ranges<T>) {
   require every key: Int { a.at(key) == b.at(key) }
   claim a == b
 
@@ -48,7 +48,7 @@ proof fn last_band_spans<T: Owned + Equal>(a: [Band<T>], b: [Band<T>]) {
   }
 }
 
-pub proof fn lists_what_it_holds<T: Owned + Equal>(ranges: Ranges<T>) {
+internal proof fn lists_what_it_holds<T: Owned + Equal>(ranges: Ranges<T>) {
   claim ranges.inner_list().is_empty() == every key: Int { ranges.at(key) is none }
 
   if ranges.bands.last() is some(band) { prove ranges.at(band.last) is not none }

@@ -4,10 +4,10 @@ import ./groups { Groups }
 import ./keys { Keys, Part, are_apart, are_nonempty, are_within, covers }
 import ./ranges { Ranges }
 
-pub type Level<T: Owned + Equal> = ordered(Ranges<T>) | categorical(Groups<T>)
+internal type Level<T: Owned + Equal> = ordered(Ranges<T>) | categorical(Groups<T>)
 
 // Returns a level with no slices, for the kind of dimension that has keys like these.
-pub fn Level.empty_for(keys: Keys) -> Level<T> {
+internal fn Level.empty_for(keys: Keys) -> Level<T> {
   claim result.suits(keys) and every key: Int { result.at(key) is none }
 
   match keys {
@@ -16,7 +16,7 @@ pub fn Level.empty_for(keys: Keys) -> Level<T> {
   }
 }
 
-pub fn Level.get(self, key: Int) -> read T? {
+internal fn Level.get(self, key: Int) -> read T? {
   claim result == @at(key)
 
   match self {
@@ -26,7 +26,7 @@ pub fn Level.get(self, key: Int) -> read T? {
 }
 
 // Returns the slices in order of their first keys.
-pub fn Level.slices<T: Owned + Copy + Equal>(self) -> List<Part<T>> {
+internal fn Level.slices<T: Owned + Copy + Equal>(self) -> List<Part<T>> {
   claim result.map(slice => slice.inner) == @inner_list()
   claim are_apart(result) and are_nonempty(result) and every slice in result { @suits(slice.keys) }
   claim every key: Int { covers(result, key) == (@at(key) is not none) }
@@ -43,7 +43,7 @@ pub fn Level.slices<T: Owned + Copy + Equal>(self) -> List<Part<T>> {
 }
 
 // Divides some keys among the slices and the gaps that they fall in.
-pub fn Level.parts<T: Owned + Copy + Equal>(self, keys: Keys) -> List<Part<T?>> {
+internal fn Level.parts<T: Owned + Copy + Equal>(self, keys: Keys) -> List<Part<T?>> {
   proved require keys.is_valid()
   claim are_apart(result) and are_nonempty(result) and are_within(result, keys)
   claim every key: Int { covers(result, key) == keys.has(key) }
@@ -61,7 +61,11 @@ pub fn Level.parts<T: Owned + Copy + Equal>(self, keys: Keys) -> List<Part<T?>> 
 
 // Returns a copy in which the keys hold just these parts, merged with any slices that they agree
 // with.
-pub fn Level.replaced<T: Owned + Copy + Equal>(self, keys: Keys, parts: [Part<T?>]) -> Level<T> {
+internal fn Level.replaced<T: Owned + Copy + Equal>(
+  self,
+  keys: Keys,
+  parts: [Part<T?>],
+) -> Level<T> {
   proved require keys.is_valid() and are_apart(parts) and are_within(parts, keys)
   claim @suits(keys) and result.suits(keys)
   claim every part in parts {
@@ -83,7 +87,7 @@ pub fn Level.replaced<T: Owned + Copy + Equal>(self, keys: Keys, parts: [Part<T?
 }
 
 // Adds up an amount for each slice.
-pub fn Level.sum(self, amount: fn(T) -> Int) -> Int {
+internal fn Level.sum(self, amount: fn(T) -> Int) -> Int {
   match self {
     :ordered(ranges) => ranges.sum(amount)
     :categorical(groups) => groups.sum(amount)
@@ -92,7 +96,7 @@ pub fn Level.sum(self, amount: fn(T) -> Int) -> Int {
 
 // Claims are written in terms of these definitions.
 
-pub spec fn Level.at(self, key: Int) -> T? {
+internal spec fn Level.at(self, key: Int) -> T? {
   match self {
     :ordered(ranges) => ranges.at(key)
     :categorical(groups) => groups.at(key)
@@ -100,17 +104,19 @@ pub spec fn Level.at(self, key: Int) -> T? {
 }
 
 // What each slice holds.
-pub spec fn Level.inner_list(self) -> [T] {
+internal spec fn Level.inner_list(self) -> [T] {
   match self {
     :ordered(ranges) => ranges.inner_list()
     :categorical(groups) => groups.inner_list()
   }
 }
 
-pub spec fn Level.suits(self, keys: Keys) -> Bool { (self is :ordered(_)) == (keys is :range(_)) }
+internal spec fn Level.suits(self, keys: Keys) -> Bool {
+  (self is :ordered(_)) == (keys is :range(_))
+}
 
 // There's only one way to store what the keys hold.
-pub proof fn is_canonical<T: Owned + Equal>(a: Level<T>, b: Level<T>, keys: Keys) {
+internal proof fn is_canonical<T: Owned + Equal>(a: Level<T>, b: Level<T>, keys: Keys) {
   require a.suits(keys) and b.suits(keys) and every key: Int { a.at(key) == b.at(key) }
   claim a == b
 
@@ -125,7 +131,7 @@ pub proof fn is_canonical<T: Owned + Equal>(a: Level<T>, b: Level<T>, keys: Keys
   }
 }
 
-pub proof fn lists_what_it_holds<T: Owned + Equal>(level: Level<T>) {
+internal proof fn lists_what_it_holds<T: Owned + Equal>(level: Level<T>) {
   claim level.inner_list().is_empty() == every key: Int { level.at(key) is none }
 
   if level is :ordered(x) { ranges.lists_what_it_holds(x) }

@@ -1,7 +1,7 @@
 part of groups
 
 // There's only one way to store what the labels hold.
-pub proof fn is_canonical<T: Owned + Equal>(a: Groups<T>, b: Groups<T>) {
+internal proof fn is_canonical<T: Owned + Equal>(a: Groups<T>, b: Groups<T>) {
   require every label: Int { a.at(label) == b.at(label) }
   claim a == b
 
@@ -29,7 +29,7 @@ proof fn same_start<T: Owned + Equal>(a: Groups<T>, b: Groups<T>, count: Int) {
   }
 }
 
-pub proof fn lists_what_it_holds<T: Owned + Equal>(groups: Groups<T>) {
+internal proof fn lists_what_it_holds<T: Owned + Equal>(groups: Groups<T>) {
   claim groups.inner_list().is_empty() == every label: Int { groups.at(label) is none }
 
   if groups.members.last() is some(member) { prove groups.at(member.label) is not none }

@@ -8,24 +8,24 @@ import ./keys { Keys, Part, are_apart, are_nonempty, are_within, covers, is_asce
 data Member { label: Int, group: Size }
 
 // A label that holds nothing isn't a member.
-pub type Groups<T: Owned + Equal> { members: List<Member>, inners: List<T> }
+internal type Groups<T: Owned + Equal> { members: List<Member>, inners: List<T> }
   claim is_by_label(@members) and are_distinct(@inners)
   claim is_numbered(@members) and group_count(@members) == @inners.size
 
-pub fn Groups.new() -> Groups<T> {
+internal fn Groups.new() -> Groups<T> {
   claim every label: Int { result.at(label) is none }
 
   Groups { members: [], inners: [] }
 }
 
-pub fn Groups.get(self, label: Int) -> read T? {
+internal fn Groups.get(self, label: Int) -> read T? {
   claim result == @at(label)
 
   @inners[try @group_of(label)]
 }
 
 // Returns the slices in order of their first labels.
-pub fn Groups.slices<T: Owned + Copy + Equal>(self) -> List<Part<T>> {
+internal fn Groups.slices<T: Owned + Copy + Equal>(self) -> List<Part<T>> {
   claim result.map(slice => slice.inner) == @inner_list()
   claim are_apart(result)
     and are_nonempty(result)
@@ -56,11 +56,11 @@ pub fn Groups.slices<T: Owned + Copy + Equal>(self) -> List<Part<T>> {
   List.filled_by(sets.size, group => Part { keys: :set(sets[group]), inner: @inners[group] })
 }
 
-pub fn Groups.sum(self, amount: fn(T) -> Int) -> Int { @inners.sum(amount) }
+internal fn Groups.sum(self, amount: fn(T) -> Int) -> Int { @inners.sum(amount) }
 
 // Divides a set of labels by their slices. Those that aren't in a slice make a part that holds
 // none.
-pub fn Groups.parts<T: Owned + Copy + Equal>(self, labels: [Int]) -> List<Part<T?>> {
+internal fn Groups.parts<T: Owned + Copy + Equal>(self, labels: [Int]) -> List<Part<T?>> {
   proved require is_ascending(labels)
   claim are_apart(result) and are_nonempty(result) and are_within(result, :set(labels))
   claim every label in labels { covers(result, label) }
@@ -76,7 +76,7 @@ pub fn Groups.parts<T: Owned + Copy + Equal>(self, labels: [Int]) -> List<Part<T
 }
 
 // Returns a copy in which a set of labels holds just these parts.
-pub fn Groups.replaced<T: Owned + Copy + Equal>(
+internal fn Groups.replaced<T: Owned + Copy + Equal>(
   self,
   labels: [Int],
   parts: [Part<T?>],
@@ -193,9 +193,9 @@ fn renumbered<T: Owned + Copy + Equal>(draft: [Member], draft_inners: [T]) -> Gr
 
 // Claims are written in terms of these definitions.
 
-pub spec fn Groups.at(self, label: Int) -> T? { lookup(@members, @inners, label) }
+internal spec fn Groups.at(self, label: Int) -> T? { lookup(@members, @inners, label) }
 
-pub spec fn Groups.inner_list(self) -> [T] { @inners }
+internal spec fn Groups.inner_list(self) -> [T] { @inners }
 
 spec fn lookup<T: Owned + Equal>(members: [Member], inners: [T], label: Int) -> T? {
   claim if is_draft(members, inners) {

@@ -6,16 +6,16 @@ import ./keys { Keys, Part, Range, are_apart, are_nonempty, are_within, covers }
 
 data Band<T: Owned> { first: Int, last: Int, inner: T }
 
-pub type Ranges<T: Owned + Equal> { bands: List<Band<T>> }
+internal type Ranges<T: Owned + Equal> { bands: List<Band<T>> }
   claim is_ascending(@bands) and is_merged(@bands)
 
-pub fn Ranges.new() -> Ranges<T> {
+internal fn Ranges.new() -> Ranges<T> {
   claim every key: Int { result.at(key) is none }
 
   Ranges { bands: [] }
 }
 
-pub fn Ranges.get(self, key: Int) -> read T? {
+internal fn Ranges.get(self, key: Int) -> read T? {
   claim result == @at(key)
 
   band = try @bands.get(@count_ending_before(key))
@@ -23,7 +23,7 @@ pub fn Ranges.get(self, key: Int) -> read T? {
 }
 
 // Returns the slices in ascending order.
-pub fn Ranges.slices<T: Owned + Copy + Equal>(self) -> List<Part<T>> {
+internal fn Ranges.slices<T: Owned + Copy + Equal>(self) -> List<Part<T>> {
   claim result.map(slice => slice.inner) == @inner_list()
   claim are_apart(result)
     and are_nonempty(result)
@@ -38,10 +38,10 @@ pub fn Ranges.slices<T: Owned + Copy + Equal>(self) -> List<Part<T>> {
   @bands.map(band => Part { keys: keys.range(band.first, band.last), inner: band.inner })
 }
 
-pub fn Ranges.sum(self, amount: fn(T) -> Int) -> Int { @bands.sum(band => amount(band.inner)) }
+internal fn Ranges.sum(self, amount: fn(T) -> Int) -> Int { @bands.sum(band => amount(band.inner)) }
 
 // Cuts a range wherever a slice begins or ends. The parts between the slices hold none.
-pub fn Ranges.parts<T: Owned + Copy + Equal>(self, range: Range) -> List<Part<T?>> {
+internal fn Ranges.parts<T: Owned + Copy + Equal>(self, range: Range) -> List<Part<T?>> {
   claim are_apart(result) and are_nonempty(result) and are_within(result, :range(range))
   claim every key in range.first..=range.last { covers(result, key) }
   claim every part in result {
@@ -84,7 +84,7 @@ pub fn Ranges.parts<T: Owned + Copy + Equal>(self, range: Range) -> List<Part<T?
 }
 
 // Returns a copy in which the range holds just these parts.
-pub fn Ranges.replaced<T: Owned + Copy + Equal>(
+internal fn Ranges.replaced<T: Owned + Copy + Equal>(
   self,
   range: Range,
   parts: [Part<T?>],
@@ -187,9 +187,9 @@ fn push_merging<T: Owned + Equal>(edit bands: List<Band<T>>, take band: Band<T>)
 
 // Claims are written in terms of these definitions.
 
-pub spec fn Ranges.at(self, key: Int) -> T? { lookup(@bands, key) }
+internal spec fn Ranges.at(self, key: Int) -> T? { lookup(@bands, key) }
 
-pub spec fn Ranges.inner_list(self) -> [T] { @bands.map(band => band.inner) }
+internal spec fn Ranges.inner_list(self) -> [T] { @bands.map(band => band.inner) }
 
 spec fn Band.has(self, key: Int) -> Bool { @first <= key <= @last }
 

@@ -1,7 +1,7 @@
 part of tree
 
 // Trees over the same dimensions that agree at every point are the same tree.
-pub proof fn is_canonical<V: Owned + Equal>(a: Tree<V>?, b: Tree<V>?, extents: List<Keys>) {
+internal proof fn is_canonical<V: Owned + Equal>(a: Tree<V>?, b: Tree<V>?, extents: List<Keys>) {
   require extents.size <= 1 << 48 and fits(a, extents) and fits(b, extents)
   require every point: List<Int> {
     if has_point(extents, point) { value_at(a, point) == value_at(b, point) }

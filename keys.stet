@@ -2,28 +2,28 @@
 // stands for itself, a date is its day number, and a label is its place among the sorted labels.
 
 // Includes both ends, so that a range can reach the largest Int.
-pub data Range { first: Int, last: Int } where first <= last
+internal data Range { first: Int, last: Int } where first <= last
 
 // A set is in ascending order, with no repeats.
-pub type Keys = range(Range) | set(List<Int>)
+internal type Keys = range(Range) | set(List<Int>)
 
 // Some keys of one dimension, and what they all hold.
-pub data Part<T: Owned> { keys: Keys, inner: T }
+internal data Part<T: Owned> { keys: Keys, inner: T }
 
-pub fn range(first: Int, last: Int) -> Keys { :range(Range { first, last }) }
+internal fn range(first: Int, last: Int) -> Keys { :range(Range { first, last }) }
 
-pub fn Keys.as_range(self) -> Range {
+internal fn Keys.as_range(self) -> Range {
   :range(range) = self else panic("an ordered dimension has only ranges")
   range
 }
 
-pub fn Keys.as_set(self) -> [Int] {
+internal fn Keys.as_set(self) -> [Int] {
   :set(set) = self else panic("a categorical dimension has only sets")
   set
 }
 
 // Finds an item in a list that's in ascending order.
-pub fn find_sorted<T: Ordered>(items: [T], wanted: T) -> Size? {
+internal fn find_sorted<T: Ordered>(items: [T], wanted: T) -> Size? {
   claim if result is some(at) { at < items.size and items[at] == wanted }
   claim if result is none and is_ascending(items) { not items.has(wanted) }
 
@@ -33,13 +33,13 @@ pub fn find_sorted<T: Ordered>(items: [T], wanted: T) -> Size? {
 
 // Claims are written in terms of these definitions.
 
-pub spec fn is_ascending<T: Ordered>(items: [T]) -> Bool {
+internal spec fn is_ascending<T: Ordered>(items: [T]) -> Bool {
   every j in 0..items.size {
     every i in 0..j { items[i] < items[j] }
   }
 }
 
-pub spec fn Keys.has(self, key: Int) -> Bool {
+internal spec fn Keys.has(self, key: Int) -> Bool {
   match self {
     :range(range) => range.first <= key <= range.last
     :set(set) => set.has(key)
@@ -47,18 +47,18 @@ pub spec fn Keys.has(self, key: Int) -> Bool {
 }
 
 // The least key, unless there are none.
-pub spec fn Keys.first(self) -> Int {
+internal spec fn Keys.first(self) -> Int {
   match self {
     :range(range) => range.first
     :set(set) => set.first() else 0
   }
 }
 
-pub spec fn Keys.is_valid(self) -> Bool {
+internal spec fn Keys.is_valid(self) -> Bool {
   if self is :set(set) { is_ascending(set) } else { true }
 }
 
-pub spec fn Keys.is_within(self, outer: Keys) -> Bool {
+internal spec fn Keys.is_within(self, outer: Keys) -> Bool {
   match (self, outer) {
     (:range(a), :range(b)) => b.first <= a.first and a.last <= b.last
     (:set(a), :set(b)) => every label in a { b.has(label) }
@@ -67,7 +67,7 @@ pub spec fn Keys.is_within(self, outer: Keys) -> Bool {
 }
 
 // Ranges have to be in ascending order, and sets only have to be disjoint.
-pub spec fn Keys.may_precede(self, later: Keys) -> Bool {
+internal spec fn Keys.may_precede(self, later: Keys) -> Bool {
   match (self, later) {
     (:range(a), :range(b)) => a.last < b.first
     (:set(a), :set(b)) => every label in a { not b.has(label) }
@@ -75,20 +75,20 @@ pub spec fn Keys.may_precede(self, later: Keys) -> Bool {
   }
 }
 
-pub spec fn are_apart<T: Owned>(parts: [Part<T>]) -> Bool {
+internal spec fn are_apart<T: Owned>(parts: [Part<T>]) -> Bool {
   every j in 0..parts.size {
     parts[j].keys.is_valid() and every i in 0..j { parts[i].keys.may_precede(parts[j].keys) }
   }
 }
 
-pub spec fn are_within<T: Owned>(parts: [Part<T>], keys: Keys) -> Bool {
+internal spec fn are_within<T: Owned>(parts: [Part<T>], keys: Keys) -> Bool {
   every part in parts { part.keys.is_within(keys) }
 }
 
-pub spec fn are_nonempty<T: Owned>(parts: [Part<T>]) -> Bool {
+internal spec fn are_nonempty<T: Owned>(parts: [Part<T>]) -> Bool {
   every part in parts { part.keys.has(part.keys.first()) }
 }
 
-pub spec fn covers<T: Owned>(parts: [Part<T>], key: Int) -> Bool {
+internal spec fn covers<T: Owned>(parts: [Part<T>], key: Int) -> Bool {
   any part in parts { part.keys.has(key) }
 }
