@@ -260,6 +260,7 @@ fn nested<V: Owned + Copy + Equal>(tree: Tree<V>, dimensions: [Dimension]) -> Ne
   match tree.top {
     :value(value) => :value(value)
     :level(level) => :slices(level.slices().map(slice => {
+      // allow(may-not-terminate): each call goes one level down the tree.
       Slice { side: dimensions[0].side(slice.keys), inner: nested(slice.inner, dimensions[1..]) }
     }))
   }

@@ -29,6 +29,8 @@ internal fn get<V: Owned + Copy + Equal>(tree: Tree<V>?, point: [Int]) -> V? {
 
   root = try tree
   [key, ..] = point else return root.value()
+
+  // allow(deep-input): there is one call for each dimension.
   get(root.level().get(key), point[1..])
 }
 
@@ -54,6 +56,7 @@ internal fn painted<V: Owned + Copy + Equal, E>(
     invariant every i in 0..done { is_painted(parts[i].inner, found[i].inner, box[1..], change) }
     invariant every i in 0..done { still_fits(parts[i].inner, found[i].inner, box[1..]) }
 
+    // allow(deep-input): there is one call for each dimension.
     parts.push(Part { keys: part.keys, inner: painted(part.inner, box[1..], change) })
   }
 
@@ -101,6 +104,7 @@ internal fn selected<V: Owned + Copy + Equal, W: Owned + Copy + Equal>(
 
     invariant every i in 0..done { still_fits(parts[i].inner, none, box[1..]) }
 
+    // allow(deep-input): there is one call for each dimension.
     parts.push(Part { keys: part.keys, inner: selected(part.inner, box[1..], choose) })
   }
 
@@ -147,6 +151,7 @@ internal fn Tree.fixed<V: Owned + Copy + Equal>(
     invariant every i in 0..done { fits(parts[i].inner, extents[1..].without(depth - 1)) }
     invariant every i in 0..done { is_fixed(parts[i].inner, slices[i].inner, depth - 1, key) }
 
+    // allow(deep-input): there is one call for each dimension.
     parts.push(Part { keys: slice.keys, inner: slice.inner.fixed(extents[1..], depth - 1, key) })
   }
 
@@ -193,6 +198,8 @@ internal fn Tree.blocks<V: Owned + Copy + Equal>(self) -> List<Block<V>> {
     }
 
     spec before = blocks
+
+    // allow(may-not-terminate): each call goes one level down the tree.
     inner_blocks = slice.inner.blocks()
     added = inner_blocks.map(block => Block { box: [slice.keys] + block.box, value: block.value })
     prove every at, block in added {
