@@ -192,5 +192,34 @@ test "fixing needs one of the dimensions, and one of its keys" {
   expect postage().fix("grams", :number(0)) fails :out_of_range("grams")
 }
 
+test "a value that isn't equal to itself stays where it was put, and never merges" {
+  var rates = BoxMap<F64>.new([Dimension.labels("region", ["EU", "UK", "US"])], size_limit: 3)
+  rates.assign([:all], 1.5)
+  for region in ["EU", "UK"] { rates.assign([:labels([region])], 0.0 / 0.0) }
+  expect rates.get([:label("UK")])?.is_nan() == true and rates.get([:label("US")]) == 1.5
+  expect rates.size() == 3
+}
+
+test "a limit of 0 allows only an empty map" {
+  var line = BoxMap<Int>.new([Dimension.numbers("n")], size_limit: 0)
+  line.erase([:all])
+  expect line.assign([:all], 1) fails :too_large(1, 0)
+}
+
+test "a dimension with no labels leaves a map with no points" {
+  var map = BoxMap<Int>.new([Dimension.numbers("n"), Dimension.labels("tag", [])], size_limit: 9)
+  map.assign([:all, :all], 1)
+  expect map.size() == 0 and map.gaps_in([:all, :all]).is_empty()
+}
+
+test "a hole in a map of 100 dimensions leaves two boxes for each" {
+  dimensions = List.filled_by(100, at => Dimension.numbers("{at}"))
+  var map = BoxMap<Int>.new(dimensions, size_limit: 200)
+  map.assign(List.filled(100, Side.all), 1)
+  hole = List.filled(100, Side.numbers(0, 0))
+  map.erase(hole)
+  expect map.size() == 200 and map.gaps_in(List.filled(100, Side.all)) == [hole]
+}
+
 expect "{Problem.too_large(4, 2)}" == "the edit would leave 4 boxes, and the size limit is 2"
 expect "{Problem.wrong_count(1, 2)}" == "the map has 1 dimension, not 2"

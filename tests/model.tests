@@ -1,6 +1,6 @@
 // Compares a map with a grid that has a cell for each point, through the public interface alone.
 
-import boxmap { BoxMap, Dimension, Entry, Key, Side }
+import boxmap { BoxMap, Dimension, Entry, Key, Nested, Side }
 import time { Date }
 
 // Each dimension has four keys and there are three values, so boxes often overlap and agree.
@@ -151,10 +151,20 @@ fn built(kinds: [Kind], edits: [Edit]) -> (BoxMap<Int>, Grid) {
   (map, grid)
 }
 
+fn flattened(nested: Nested<Int>) -> List<Entry<Int>> {
+  match nested {
+    :value(value) => [Entry { box: [], value }]
+    :slices(slices) => slices.flat_map(slice => {
+      flattened(slice.inner).map(entry => Entry { ..entry, box: [slice.side] + entry.box })
+    })
+  }
+}
+
 fn expect_same(map: BoxMap<Int>, grid: Grid) {
   for cell, value in grid.cells { expect map.get(grid.point(cell)) == value }
   entries = grid.entries()
   expect map.entries() == entries and map.size() == entries.size
+  expect (map.slices().map(flattened) else []) == entries
 }
 
 type Limit = Int where 0 <= it <= 24
