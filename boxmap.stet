@@ -244,12 +244,6 @@ fn BoxMap.entries_of<V: Owned + Copy + Equal, W: Owned + Copy + Equal>(
       contains(entry.box, point) == tree.has_point(blocks[at].box, positions)
     }
 
-    prove every j in 0..entries.size {
-      every i in 0..j {
-        not (contains(entries[i].box, point) and contains(entries[j].box, point))
-      }
-    }
-
     at_most_one_contains(entries, point)
   }
 

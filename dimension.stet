@@ -62,7 +62,6 @@ pub fn Dimension.dates(
     every key: Key { result.has(key) == Side.dates(first, last).has(key) }
   }
 
-  proof days_are_in_order()
   Dimension { name, domain: :dates(forward_range(name, first.day_number(), last.day_number())) }
 }
 
@@ -94,7 +93,6 @@ internal fn Dimension.keys(self, side: Side) -> Keys fails Problem {
     result.is_valid() and result.is_within(@all_positions()) and @translates(side, result)
   }
 
-  proof days_are_in_order()
   match (@domain, side) {
     (_, :all) => @extent()
     (:numbers(bounds), :numbers(first, last)) => @bounded_range(bounds, first, last)
@@ -124,7 +122,6 @@ internal fn Dimension.extent(self) -> Keys {
 internal fn Dimension.side(self, positions: Keys) -> Side {
   claim @translates(result, positions)
 
-  proof days_are_in_order()
   match @domain {
     :numbers(_) => :numbers(positions.as_range().first, positions.as_range().last)
     :dates(_) => {
@@ -223,17 +220,3 @@ internal spec fn Dimension.key_at(self, position: Int) -> Key {
 }
 
 spec fn is_day(position: Int) -> Bool { time.DayNumber.of(position) is not none }
-
-proof fn days_are_in_order() {
-  claim every a: Date {
-    every b: Date { (a <= b) == (time.epoch_day(a) <= time.epoch_day(b)) }
-  } by {
-    time.epoch_day_is_monotonic(b, a)
-  }
-
-  claim every day: Int {
-    if is_day(day) { time.epoch_day(time.date_of_epoch_day(day)) == day }
-  } by {
-    time.date_round_trip_from_day(day)
-  }
-}

@@ -39,7 +39,6 @@ internal fn Groups.slices<T: Owned + Copy + Equal>(self) -> List<Part<T>> {
 
   var sets = List.filled(@inners.size, List<Int>())
   for done, member in @members {
-    invariant sets.size == @inners.size
     invariant every set in sets { is_ascending(set) }
     invariant every i in 0..done { sets[@members[i].group].has(@members[i].label) }
     invariant every group, set in sets {

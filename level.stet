@@ -120,15 +120,9 @@ internal proof fn is_canonical<T: Owned + Equal>(a: Level<T>, b: Level<T>, keys:
   require a.suits(keys) and b.suits(keys) and every key: Int { a.at(key) == b.at(key) }
   claim a == b
 
-  if a is :ordered(x) and b is :ordered(y) {
-    prove every key: Int { x.at(key) == y.at(key) } by { prove a.at(key) == b.at(key) }
-    ranges.is_canonical(x, y)
-  }
+  if a is :ordered(x) and b is :ordered(y) { ranges.is_canonical(x, y) }
 
-  if a is :categorical(x) and b is :categorical(y) {
-    prove every key: Int { x.at(key) == y.at(key) } by { prove a.at(key) == b.at(key) }
-    groups.is_canonical(x, y)
-  }
+  if a is :categorical(x) and b is :categorical(y) { groups.is_canonical(x, y) }
 }
 
 internal proof fn lists_what_it_holds<T: Owned + Equal>(level: Level<T>) {

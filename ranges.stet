@@ -54,8 +54,6 @@ internal fn Ranges.parts<T: Owned + Copy + Equal>(self, range: Range) -> List<Pa
   for at in @count_ending_before(range.first)..@bands.size {
     invariant range.first <= next <= range.last
     invariant every i in 0..at { @bands[i].last < next }
-    invariant every i in at..@bands.size { @bands[i].last >= next }
-    invariant are_apart(parts)
     invariant every part in parts {
       part.keys is :range(done) and range.first <= done.first and done.last < next
     }
@@ -104,8 +102,6 @@ internal fn Ranges.replaced<T: Owned + Copy + Equal>(
 
   var bands = @bands_before(range.first)
   for done, part in parts {
-    invariant is_ascending(bands) and is_merged(bands)
-    invariant every band in bands { band.last <= range.last }
     invariant every i in done..parts.size {
       parts[i].keys is :range(later) and every band in bands { band.last < later.first }
     }

@@ -61,22 +61,6 @@ internal fn painted<V: Owned + Copy + Equal, E>(
   }
 
   after = replaced(tree, keys, parts)
-  prove every key: Int {
-    if keys.has(key) {
-      is_painted(inner_at(after, key), inner_at(tree, key), box[1..], change)
-    }
-  }
-
-  prove every key: Int {
-    if keys.has(key) {
-      still_fits(inner_at(after, key), inner_at(tree, key), box[1..])
-    }
-  }
-
-  prove every key: Int {
-    if not keys.has(key) { inner_at(after, key) == inner_at(tree, key) }
-  }
-
   proof painted_by_key(after, tree, box, change)
   proof fits_by_key(after, tree, box)
   after
@@ -113,10 +97,6 @@ internal fn selected<V: Owned + Copy + Equal, W: Owned + Copy + Equal>(
     if keys.has(key) {
       is_selected(inner_at(after, key), inner_at(tree, key), box[1..], choose)
     }
-  }
-
-  prove every key: Int {
-    if keys.has(key) { still_fits(inner_at(after, key), none, box[1..]) }
   }
 
   prove every key: Int {
@@ -157,17 +137,12 @@ internal fn Tree.fixed<V: Owned + Copy + Equal>(
 
   after = replaced(none, extents[0], parts)
   prove every other: Int {
-    if inner_at(self, other) is none { inner_at(after, other) is none }
-  }
-
-  prove every other: Int {
     if inner_at(self, other) is some(inner) {
       is_fixed(inner_at(after, other), inner, depth - 1, key)
         and fits(inner_at(after, other), extents[1..].without(depth - 1))
     }
   }
 
-  prove extents.without(depth)[1..] == extents[1..].without(depth - 1)
   proof fixed_by_key(after, self, depth, key)
   after
 }
@@ -184,6 +159,8 @@ internal fn Tree.blocks<V: Owned + Copy + Equal>(self) -> List<Block<V>> {
   var blocks = List<Block<V>>()
   for done, slice in slices {
     invariant blocks.size == level.inner_list()[..done].sum(inner => inner.size)
+
+    // The slices share no keys, so each one's blocks miss all of those before them.
     invariant are_true_of(blocks, self) and are_disjoint(blocks)
     invariant every block in blocks {
       block.box.size > 0 and any i in 0..done { block.box[0] == slices[i].keys }
@@ -197,8 +174,6 @@ internal fn Tree.blocks<V: Owned + Copy + Equal>(self) -> List<Block<V>> {
       }
     }
 
-    spec before = blocks
-
     // allow(may-not-terminate): each call goes one level down the tree.
     inner_blocks = slice.inner.blocks()
     added = inner_blocks.map(block => Block { box: [slice.keys] + block.box, value: block.value })
@@ -211,16 +186,10 @@ internal fn Tree.blocks<V: Owned + Copy + Equal>(self) -> List<Block<V>> {
       }
     }
 
-    prove are_true_of(added, self)
-    prove are_disjoint(added)
     prove every point: List<Int> {
       if point.size > 0 and slice.keys.has(point[0]) and value_at(self, point) is not none {
         is_listed(added, point)
       }
-    }
-
-    prove every block in before {
-      every key: Int { not (block.box[0].has(key) and slice.keys.has(key)) }
     }
 
     blocks.append(added)
@@ -286,13 +255,12 @@ fn of_value<V: Owned + Equal>(take value: V?) -> Tree<V>? {
   Tree { size: 1, top: Frozen.of(:value(try value)) }
 }
 
-fn of_level<V: Owned + Equal>(take slices: Level<Tree<V>>) -> Tree<V>? {
-  claim every key: Int { inner_at(result, key) == slices.at(key) }
-  claim if result is some(root) { root.top is :level(top) and top == slices }
+fn of_level<V: Owned + Equal>(take level: Level<Tree<V>>) -> Tree<V>? {
+  claim every key: Int { inner_at(result, key) == level.at(key) }
+  claim if result is some(root) { root.top is :level(top) and top == level }
 
-  proof level.lists_what_it_holds(slices)
-  size = slices.sum(inner => inner.size)
-  if size == 0 { none } else { Tree { size, top: Frozen.of(:level(slices)) } }
+  size = level.sum(inner => inner.size)
+  if size == 0 { none } else { Tree { size, top: Frozen.of(:level(level)) } }
 }
 
 // Claims are written in terms of these definitions.

@@ -42,7 +42,6 @@ proof fn has_root<V: Owned + Copy + Equal>(map: BoxMap<V>, root: Tree<V>?) {
   } by {
     point = range_list(0, positions.size).map(at => map.dimensions[at].key_at(positions[at]))
     prove map.has(point) and positions_of(map.dimensions, point) == positions
-    prove map.at(point) == tree.value_at(root, positions_of(map.dimensions, point))
   }
 
   tree.is_canonical(map.root, root, extents)
@@ -70,7 +69,6 @@ proof fn answers_as_original<V: Owned + Copy + Equal>(
     if map.has(point) and point[at] == key { smaller.at(point.without(at)) == map.at(point) }
   } by {
     positions = positions_of(map.dimensions, point)
-    prove smaller.has(point.without(at))
     prove positions_of(smaller.dimensions, point.without(at)) == positions.without(at)
     prove tree.value_at(smaller.root, positions.without(at)) == tree.value_at(map.root, positions)
   }

@@ -19,10 +19,6 @@ proof fn same_bands<T: Owned + Equal>(a: [Band<T>], b: [Band<T>]) {
   if a.size > 0 and b.size > 0 {
     last_band_spans(a, b)
     last_band_spans(b, a)
-    prove a[a.size - 1] == b[b.size - 1]
-    prove every key: Int { lookup(a[..a.size - 1], key) == lookup(b[..b.size - 1], key) } by {
-      prove lookup(a, key) == lookup(b, key)
-    }
 
     same_bands(a[..a.size - 1], b[..b.size - 1])
   }

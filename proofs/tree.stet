@@ -10,9 +10,7 @@ internal proof fn is_canonical<V: Owned + Equal>(a: Tree<V>?, b: Tree<V>?, exten
   decreases extents.size
   claim a == b
 
-  if extents.size == 0 {
-    prove value_at(a, []) == value_at(b, [])
-  } else {
+  if extents.size > 0 {
     prove every key: Int { inner_at(a, key) == inner_at(b, key) } by {
       if extents[0].has(key) {
         prove every rest: List<Int> {
@@ -21,7 +19,6 @@ internal proof fn is_canonical<V: Owned + Equal>(a: Tree<V>?, b: Tree<V>?, exten
           }
         } by {
           prove has_point(extents, [key] + rest)
-          prove value_at(a, [key] + rest) == value_at(b, [key] + rest)
         }
 
         is_canonical(inner_at(a, key), inner_at(b, key), extents[1..])
@@ -38,7 +35,6 @@ proof fn same_top<V: Owned + Equal>(a: Tree<V>?, b: Tree<V>?, keys: Keys) {
   claim a == b
 
   if a is some(root) and root.top is :level(x) { level.lists_what_it_holds(x) }
-  if b is some(root) and root.top is :level(y) { level.lists_what_it_holds(y) }
   if a is some(left) and left.top is :level(x) and b is some(right) and right.top is :level(y) {
     level.is_canonical(x, y, keys)
   }
@@ -77,14 +73,6 @@ proof fn fits_by_key<V: Owned + Equal>(after: Tree<V>?, before: Tree<V>?, box: [
   }
 
   claim still_fits(after, before, box)
-
-  prove every extents: List<Keys> {
-    if fits(before, extents) and is_inside(box, extents) { fits(after, extents) }
-  } by {
-    prove is_inside(box[1..], extents[1..]) and box[0].is_within(extents[0])
-    prove every key: Int { fits(inner_at(before, key), extents[1..]) }
-    prove every key: Int { fits(inner_at(after, key), extents[1..]) }
-  }
 }
 
 proof fn fixed_by_key<V: Owned + Equal>(after: Tree<V>?, before: Tree<V>?, depth: Int, key: Int) {
@@ -107,8 +95,6 @@ proof fn fixed_by_key<V: Owned + Equal>(after: Tree<V>?, before: Tree<V>?, depth
     }
   } by {
     prove point.without(depth)[1..] == point[1..].without(depth - 1)
-    prove value_at(inner_at(after, point[0]), point[1..].without(depth - 1))
-      == value_at(inner_at(before, point[0]), point[1..])
   }
 }
 
