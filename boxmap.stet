@@ -52,6 +52,10 @@ BoxMap<V: Owned + Copy + Equal> is Equal {
 
 // Returns an empty map, which may grow to `size_limit` boxes.
 pub fn BoxMap.new(dimensions: [Dimension], size_limit: Size) -> BoxMap<V> fails Problem {
+  claim succeeds == every j in 0..dimensions.size {
+    every i in 0..j { dimensions[i].name != dimensions[j].name }
+  }
+
   claim if succeeds {
     result.dimensions == dimensions and result.size_limit == size_limit and result.size() == 0
   }
