@@ -17,3 +17,13 @@
 4. A map never exceeds its size limit. An edit that would exceed it is refused whole, and one that
    fits isn't refused.
 5. Fixing a dimension at a key gives a map that answers as the original does at that key.
+
+## Other rules
+- A box with an empty set of labels is allowed. It has no points, so an edit of it does nothing.
+- Labels are compared exactly, and listed in byte order, whatever order they were declared in. A
+  label that's given twice counts once.
+- An update calls its change once for each piece of the box, and not for each point.
+- The size limit doesn't apply to a list of gaps.
+- A map from `fix` keeps the original's size limit. Fixing the last dimension that's left gives a
+  map with one point, `[]`.
+- `==` ignores the size limit, but not the dimensions' names or bounds.

@@ -44,6 +44,7 @@ A range includes both of its ends. Leave out a dimension's `first` and `last` to
 every date. Count fractional keys in their smallest unit, such as grams or cents.
 
 A value can be of any type that can be copied and compared with `==`, which is what "agree" means.
+So with floats, 0.0 may stand in for -0.0, and a NaN never merges with its neighbors.
 
 ## Calls
 | Call | What it does |
@@ -76,6 +77,20 @@ through, and shares the rest, so its time depends on how many slices lie side by
 | 50,000 ranges side by side | 11 s | 0.1 µs |
 | 10,000 labels, each with its own value | 0.7 s | |
 
-## What's tested
-Every call is compared with a plain grid of cells, on generated edits (tests/model.tests).
+## What's proved, and what's only tested
+These are proved for maps of Int, with any dimensions. The claims are in boxmap.stet.
+- After an edit, each point of its box has the new value, and every other point has its old one.
+- Maps over the same dimensions that agree at every point are `==`, and have identical slices.
+- Each point with a value is in exactly one listed entry, which has that value. Each uncovered point
+  of a box is in exactly one gap. No other point of the map is in either listing.
+- No edit leaves more boxes than the limit, and an edit that fails changes nothing. An assignment or
+  an erasure of a valid box is refused only if its outcome is over the limit.
+- A map from `fix` answers as the original does at that key.
+
+These are only tested, mostly against a plain grid of cells (tests/model.tests):
+- that `slices()` shows the same boxes as `entries()`, and the order of both;
+- that listed boxes are merged, aren't empty, and stay within their dimensions' bounds;
+- that a map from `fix` has no more boxes than the original;
+- which `Problem` a bad key gets, and that no call panics.
+
 test/large.stet runs the calls on a million boxes.
