@@ -72,10 +72,10 @@ through, and shares the rest, so its time depends on how many slices lie side by
 
 | Map | Filling it, a box at a time | A lookup |
 |-|-|-|
-| 200 labels by 100 ranges by 50 ranges, a million boxes | 2.4 s | 0.2 µs |
+| 200 labels by 100 ranges by 50 ranges, a million boxes | 3 s | 0.3 µs |
 | 10,000 ranges side by side | 0.3 s | 0.1 µs |
-| 50,000 ranges side by side | 11 s | 0.1 µs |
-| 10,000 labels, each with its own value | 0.7 s | |
+| 50,000 ranges side by side | 12 s | 0.1 µs |
+| 10,000 labels, each with its own value | 0.8 s | |
 
 ## What's proved, and what's only tested
 These are proved for maps of Int, with any dimensions. The claims are in boxmap.stet.
