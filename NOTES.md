@@ -24,6 +24,8 @@
   label that's given twice counts once.
 - An update calls its change once for each piece of the box, and not for each point.
 - The size limit doesn't apply to a list of gaps.
+- If an edit would leave more boxes than an Int can count, `:too_large` gives the largest Int as
+  their number.
 - A map from `fix` keeps the original's size limit. Fixing the last dimension that's left gives a
   map with one point, `[]`.
 - `==` ignores the size limit, but not the dimensions' names or bounds.

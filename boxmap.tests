@@ -221,5 +221,30 @@ test "a hole in a map of 100 dimensions leaves two boxes for each" {
   expect map.size() == 200 and map.gaps_in(List.filled(100, Side.all)) == [hole]
 }
 
+// The first `depth` sides are whole, and the rest have one key.
+fn spike(dimension_count: Int, depth: Int) -> List<Side> {
+  List.filled_by(dimension_count, at => if at < depth { Side.all } else { Side.numbers(0, 0) })
+}
+
+// Each spike triples the boxes, and is cheap because the slices on either side of it are shared.
+fn nearly_full(dimension_count: Int) -> BoxMap<Int> {
+  dimensions = List.filled_by(dimension_count, at => Dimension.numbers("{at}"))
+  var map = BoxMap<Int>.new(dimensions, size_limit: 1 << 56)
+  for n in 0..=35 { map.assign(spike(dimension_count, dimension_count - n), n) }
+  map
+}
+
+test "an edit is refused even at the largest size limit" {
+  var map = nearly_full(36)
+  expect map.assign(spike(36, 0), -1) fails :too_large(size, _) and size == 3.pow(36)
+  expect map.size() == 3.pow(35)
+}
+
+test "an edit that would leave more boxes than an Int can count is refused" {
+  var map = nearly_full(200)
+  expect map.erase(spike(200, 0)) fails :too_large(size, _) and size == Int.max_value()
+  expect map.size() == 3.pow(35)
+}
+
 expect "{Problem.too_large(4, 2)}" == "the edit would leave 4 boxes, and the size limit is 2"
 expect "{Problem.wrong_count(1, 2)}" == "the map has 1 dimension, not 2"

@@ -55,7 +55,9 @@ internal fn Groups.slices<T: Owned + Copy + Equal>(self) -> List<Part<T>> {
   List.filled_by(sets.size, group => Part { keys: :set(sets[group]), inner: @inners[group] })
 }
 
-internal fn Groups.sum(self, amount: fn(T) -> Int) -> Int { @inners.sum(amount) }
+internal fn Groups.sum(self, amount: fn(T) -> Int) -> i128 {
+  @inners.sum(inner => i128(amount(inner)))
+}
 
 // Divides a set of labels by their slices. Those that aren't in a slice make a part that holds
 // none.

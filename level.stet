@@ -87,7 +87,7 @@ internal fn Level.replaced<T: Owned + Copy + Equal>(
 }
 
 // Adds up an amount for each slice.
-internal fn Level.sum(self, amount: fn(T) -> Int) -> Int {
+internal fn Level.sum(self, amount: fn(T) -> Int) -> i128 {
   match self {
     :ordered(ranges) => ranges.sum(amount)
     :categorical(groups) => groups.sum(amount)

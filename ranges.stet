@@ -38,7 +38,9 @@ internal fn Ranges.slices<T: Owned + Copy + Equal>(self) -> List<Part<T>> {
   @bands.map(band => Part { keys: keys.range(band.first, band.last), inner: band.inner })
 }
 
-internal fn Ranges.sum(self, amount: fn(T) -> Int) -> Int { @bands.sum(band => amount(band.inner)) }
+internal fn Ranges.sum(self, amount: fn(T) -> Int) -> i128 {
+  @bands.sum(band => i128(amount(band.inner)))
+}
 
 // Cuts a range wherever a slice begins or ends. The parts between the slices hold none.
 internal fn Ranges.parts<T: Owned + Copy + Equal>(self, range: Range) -> List<Part<T?>> {

@@ -12,11 +12,13 @@ import ./level { Level }
 
 internal type Tree<V: Owned + Equal> {
   // The number of boxes. It's first so that == tells most trees apart without looking inside.
-  pub readonly size: Size,
+  // Slices share their subtrees, so a few edits can make more boxes than an Int can count. It stops
+  // at the largest Int, which is over any size limit.
+  pub readonly size: Int,
   pub readonly top: Frozen<Top<V>>,
 }
   claim @size > 0
-  claim @size == if @top is :level(level) { level.inner_list().sum(inner => inner.size) } else { 1 }
+  claim @size == if @top is :level(level) { min(total_size(level), Int.max_value()) } else { 1 }
 
 internal type Top<V: Owned + Equal> = value(V) | level(Level<Tree<V>>)
 
@@ -34,7 +36,7 @@ internal fn get<V: Owned + Copy + Equal>(tree: Tree<V>?, point: [Int]) -> V? {
   get(root.level().get(key), point[1..])
 }
 
-internal fn size_of<V: Owned + Equal>(tree: Tree<V>?) -> Size { tree?.size else 0 }
+internal fn size_of<V: Owned + Equal>(tree: Tree<V>?) -> Int { tree?.size else 0 }
 
 // Returns the tree with the change made to each point of the box.
 internal fn painted<V: Owned + Copy + Equal, E>(
@@ -259,11 +261,15 @@ fn of_level<V: Owned + Equal>(take level: Level<Tree<V>>) -> Tree<V>? {
   claim every key: Int { inner_at(result, key) == level.at(key) }
   claim if result is some(root) { root.top is :level(top) and top == level }
 
-  size = level.sum(inner => inner.size)
+  size = Int(min(level.sum(inner => inner.size), Int.max_value()))
   if size == 0 { none } else { Tree { size, top: Frozen.of(:level(level)) } }
 }
 
 // Claims are written in terms of these definitions.
+
+spec fn total_size<V: Owned + Equal>(level: Level<Tree<V>>) -> Int {
+  level.inner_list().sum(inner => inner.size)
+}
 
 // What a key of the first dimension holds.
 internal spec fn inner_at<V: Owned + Equal>(tree: Tree<V>?, key: Int) -> Tree<V>? {
