@@ -34,12 +34,9 @@ pub type BoxMap<V: Owned + Copy + Equal> {
   root: Tree<V>?,
 }
   claim tree.fits(@root, extents_of(@dimensions))
+  claim tree.size_of(@root) <= @size_limit
   claim every pub method {
-    if succeeds {
-      @size() <= @size_limit and @size_limit == old @size_limit
-    } else {
-      identical(self, old self)
-    }
+    if succeeds { @size_limit == old @size_limit } else { identical(self, old self) }
   }
 
 // Two maps are equal if they have the same dimensions and agree at every point. Their size limits
@@ -73,7 +70,11 @@ pub fn BoxMap.new(dimensions: [Dimension], size_limit: Size) -> BoxMap<V> fails 
 }
 
 // Returns the number of boxes that the map's values are stored in.
-pub fn BoxMap.size(self) -> Size { tree.size_of(@root) }
+pub fn BoxMap.size(self) -> Size {
+  claim result <= @size_limit
+
+  tree.size_of(@root)
+}
 
 // Returns the value at a point, or none if it's uncovered.
 pub fn BoxMap.get(self, point: [Key]) -> V? fails Problem {
@@ -133,6 +134,7 @@ pub fn BoxMap.fix(self, name: Str, key: Key) -> BoxMap<V> fails Problem {
   claim if succeeds and @index_of(name) is some(at) {
     result.dimensions == @dimensions.without(at)
       and result.size_limit == @size_limit
+      and result.size() <= @size()
       and every point: List<Key> {
         if @has(point) and point[at] == key { result.at(point.without(at)) == @at(point) }
       }

@@ -92,3 +92,12 @@ internal spec fn are_nonempty<T: Owned>(parts: [Part<T>]) -> Bool {
 internal spec fn covers<T: Owned>(parts: [Part<T>], key: Int) -> Bool {
   any part in parts { part.keys.has(key) }
 }
+
+// Each inner is held by a different one of the parts, and `picks` says which.
+internal spec fn are_picks<T: Owned + Equal>(picks: [Int], inners: [T], parts: [Part<T?>]) -> Bool {
+  picks.size == inners.size and every at, pick in picks {
+    0 <= pick < parts.size
+      and parts[pick].inner == inners[at]
+      and every i in 0..at { picks[i] != pick }
+  }
+}

@@ -115,6 +115,23 @@ internal spec fn Level.suits(self, keys: Keys) -> Bool {
   (self is :ordered(_)) == (keys is :range(_))
 }
 
+// For each slice, the first of the parts that it was merged from.
+internal spec fn Level.first_parts(self, parts: [Part<T?>]) -> [Int] {
+  require every key: Int { @at(key) is none or covers(parts, key) }
+  require every part in parts {
+    @suits(part.keys) and every key: Int {
+      if part.keys.has(key) { @at(key) == part.inner }
+    }
+  }
+
+  claim keys.are_picks(result, @inner_list(), parts)
+
+  match self {
+    :ordered(ranges) => ranges.first_parts(parts)
+    :categorical(groups) => groups.first_parts(parts)
+  }
+}
+
 // There's only one way to store what the keys hold.
 internal proof fn is_canonical<T: Owned + Equal>(a: Level<T>, b: Level<T>, keys: Keys) {
   require a.suits(keys) and b.suits(keys) and every key: Int { a.at(key) == b.at(key) }

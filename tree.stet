@@ -120,7 +120,9 @@ internal fn Tree.fixed<V: Owned + Copy + Equal>(
   decreases depth
   proved require is_box(extents) and fits(self, extents) and depth < extents.size
   claim fits(result, extents.without(depth)) and is_fixed(result, self, depth, key)
+  claim size_of(result) <= @size
 
+  proof inner_is_no_larger(self, key)
   if depth == 0 { return @level().get(key) }
   slices = @level().slices()
   prove every slice in slices { slice.keys.is_within(extents[0]) } by {
@@ -132,6 +134,8 @@ internal fn Tree.fixed<V: Owned + Copy + Equal>(
     invariant parts.size == done and every i in 0..done { parts[i].keys == slices[i].keys }
     invariant every i in 0..done { fits(parts[i].inner, extents[1..].without(depth - 1)) }
     invariant every i in 0..done { is_fixed(parts[i].inner, slices[i].inner, depth - 1, key) }
+    invariant parts.sum(part => size_of(part.inner))
+      <= slices[..done].sum(slice => slice.inner.size)
 
     // allow(deep-input): there is one call for each dimension.
     parts.push(Part { keys: slice.keys, inner: slice.inner.fixed(extents[1..], depth - 1, key) })
@@ -146,6 +150,7 @@ internal fn Tree.fixed<V: Owned + Copy + Equal>(
   }
 
   proof fixed_by_key(after, self, depth, key)
+  proof no_larger_than_parts(after, extents[0], parts)
   after
 }
 

@@ -34,3 +34,33 @@ internal proof fn lists_what_it_holds<T: Owned + Equal>(groups: Groups<T>) {
 
   if groups.members.last() is some(member) { prove groups.at(member.label) is not none }
 }
+
+// For each slice, the first of the parts that it was merged from.
+internal spec fn Groups.first_parts(self, parts: [Part<T?>]) -> [Int] {
+  require every label: Int { @at(label) is none or covers(parts, label) }
+  require every part in parts {
+    every label: Int {
+      if part.keys.has(label) { @at(label) == part.inner }
+    }
+  }
+
+  claim keys.are_picks(result, @inner_list(), parts)
+
+  proof each_group_has_a_member(@members)
+  prove every member in @members { @at(member.label) == @inners[member.group] }
+  prove every inner in @inners {
+    any part in parts { part.inner == inner }
+  }
+
+  @inners.map(inner => parts.find_where(part => part.inner == inner) else 0)
+}
+
+proof fn each_group_has_a_member(members: [Member]) {
+  require is_numbered(members)
+  decreases members.size
+  claim every group in 0..group_count(members) {
+    any member in members { member.group == group }
+  }
+
+  if members.size > 0 { each_group_has_a_member(members[..members.size - 1]) }
+}

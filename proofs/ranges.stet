@@ -49,3 +49,20 @@ internal proof fn lists_what_it_holds<T: Owned + Equal>(ranges: Ranges<T>) {
 
   if ranges.bands.last() is some(band) { prove ranges.at(band.last) is not none }
 }
+
+// For each slice, the first of the parts that it was merged from.
+internal spec fn Ranges.first_parts(self, parts: [Part<T?>]) -> [Int] {
+  require every key: Int { @at(key) is none or covers(parts, key) }
+  require every part in parts {
+    part.keys is :range(_) and every key: Int {
+      if part.keys.has(key) { @at(key) == part.inner }
+    }
+  }
+
+  claim keys.are_picks(result, @inner_list(), parts)
+
+  prove every band in @bands { @at(band.first) == band.inner }
+  prove every at in 1..@bands.size { @at(@bands[at].first - 1) != @bands[at].inner }
+
+  @bands.map(band => parts.find_where(part => part.keys.has(band.first)) else 0)
+}

@@ -108,3 +108,50 @@ proof fn within_if_each_key_is(keys: Keys, outer: Keys) {
 
   if keys is :range(range) { prove outer.has(range.first) and outer.has(range.last) }
 }
+
+proof fn inner_is_no_larger<V: Owned + Equal>(tree: Tree<V>, key: Int) {
+  claim size_of(inner_at(tree, key)) <= tree.size
+
+  if tree.top is :level(top) and top.at(key) is some(inner) { prove top.inner_list().has(inner) }
+}
+
+// Merging parts never adds a box.
+proof fn no_larger_than_parts<V: Owned + Equal>(
+  tree: Tree<V>?,
+  keys: Keys,
+  parts: [Part<Tree<V>?>],
+) {
+  require starts_with_level(tree, keys) and are_within(parts, keys)
+  require every key: Int { inner_at(tree, key) is none or covers(parts, key) }
+  require every part in parts {
+    every key: Int {
+      if part.keys.has(key) { inner_at(tree, key) == part.inner }
+    }
+  }
+
+  claim size_of(tree) <= parts.sum(part => size_of(part.inner))
+
+  if tree is some(root) and root.top is :level(top) {
+    sum_of_picks(
+      top.inner_list().map(inner => inner.size),
+      parts.map(part => size_of(part.inner)),
+      top.first_parts(parts),
+    )
+  }
+}
+
+// Each amount is a different one of the pool's.
+proof fn sum_of_picks(amounts: [Int], pool: [Int], picks: [Int]) {
+  require picks.size == amounts.size and every amount in pool { amount >= 0 }
+  require every at, pick in picks {
+    0 <= pick < pool.size and amounts[at] == pool[pick] and every i in 0..at { picks[i] != pick }
+  }
+
+  decreases picks.size
+  claim amounts.sum() <= pool.sum()
+
+  if picks.size > 0 {
+    last = picks.size - 1
+    sum_of_picks(amounts[..last], pool.with_item_at(picks[last], 0), picks[..last])
+  }
+}
