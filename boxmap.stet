@@ -323,12 +323,14 @@ pub spec fn BoxMap.has_no_room_for<V: Owned + Copy + Equal, E>(
   }
 }
 
-// Maps over the same dimensions are equal exactly when they agree at every point, and then they
+// Maps are equal exactly when they have the same dimensions and agree at every point, and then they
 // have identical slices.
 pub proof fn agreeing_maps_are_identical<V: Owned + Copy + Equal>(a: BoxMap<V>, b: BoxMap<V>) {
-  require a.dimensions == b.dimensions
-  claim (a == b) == every point: List<Key> { a.at(point) == b.at(point) }
+  spec agree = a.dimensions == b.dimensions
+    and every point: List<Key> { a.at(point) == b.at(point) }
+
+  claim (a == b) == agree
   claim if a == b { identical(a.slices(), b.slices()) and a.size() == b.size() }
 
-  if every point: List<Key> { a.at(point) == b.at(point) } { has_root(a, b.root) }
+  if agree { has_root(a, b.root) }
 }

@@ -38,6 +38,37 @@ test "an edit that's undone leaves no trace" {
   expect rates.size() == 1 and rates == postage(size_limit: 7)
 }
 
+// The side has the keys at positions 0 and 1, so only the dimension tells these maps apart.
+fn first_two_of(dimension: Dimension, side: Side) -> BoxMap<Int> {
+  var map = BoxMap<Int>.new([dimension], size_limit: 1)
+  map.assign([side], 5)
+  map
+}
+
+test "maps differ if a dimension has another name, other bounds or another kind of key" {
+  map = first_two_of(Dimension.numbers("n", 0, 9), :numbers(0, 1))
+  expect map == first_two_of(Dimension.numbers("n", 0, 9), :numbers(0, 1))
+  expect map != first_two_of(Dimension.numbers("m", 0, 9), :numbers(0, 1))
+  expect map != first_two_of(Dimension.numbers("n", -1, 9), :numbers(0, 1))
+  expect map != first_two_of(Dimension.numbers("n", 0, 10), :numbers(0, 1))
+
+  days = Dimension.dates("n", Date.from_day_number(0), Date.from_day_number(9))
+  expect map != first_two_of(days, :dates(Date.from_day_number(0), Date.from_day_number(1)))
+}
+
+test "maps differ if a dimension has other labels, but not if it has them in another order" {
+  map = first_two_of(Dimension.labels("tag", ["a", "b"]), :all)
+  expect map == first_two_of(Dimension.labels("tag", ["b", "a", "b"]), :all)
+  expect map != first_two_of(Dimension.labels("tag", ["a", "c"]), :all)
+  expect map != first_two_of(Dimension.labels("tag", ["a", "b", "c"]), :labels(["a", "b"]))
+}
+
+test "empty maps differ if their dimensions are in another order, or one has more" {
+  (x, y) = (Dimension.numbers("x"), Dimension.numbers("y"))
+  expect BoxMap<Int>.new([x, y], 1) != BoxMap<Int>.new([y, x], 1)
+  expect BoxMap<Int>.new([x, y], 1) != BoxMap<Int>.new([x], 1)
+}
+
 test "spans of dates join across the end of a month" {
   var plans = BoxMap<Text>.new([Dimension.dates("day")], size_limit: 1)
   plans.assign([:dates(date(2, 1), date(2, 28))], "winter")

@@ -1,5 +1,7 @@
 // A map's dimensions, which check a caller's keys and turn them into the Ints that a tree uses.
 
+part proofs/dimension
+
 import time { Date }
 import ./keys { Keys, Range }
 import ./problem { Problem }
@@ -45,7 +47,7 @@ pub fn Dimension.numbers(
 ) -> Dimension fails Problem {
   claim succeeds == (first <= last)
   claim if succeeds {
-    every key: Key { result.has(key) == Side.numbers(first, last).has(key) }
+    result.name == name and every key: Key { result.has(key) == Side.numbers(first, last).has(key) }
   }
 
   Dimension { name, domain: :numbers(forward_range(name, first, last)) }
@@ -59,7 +61,7 @@ pub fn Dimension.dates(
 ) -> Dimension fails Problem {
   claim succeeds == (first <= last)
   claim if succeeds {
-    every key: Key { result.has(key) == Side.dates(first, last).has(key) }
+    result.name == name and every key: Key { result.has(key) == Side.dates(first, last).has(key) }
   }
 
   Dimension { name, domain: :dates(forward_range(name, first.day_number(), last.day_number())) }
@@ -67,7 +69,7 @@ pub fn Dimension.dates(
 
 // A categorical dimension of these labels.
 pub fn Dimension.labels(name: Str, labels: [Text]) -> Dimension {
-  claim every key: Key { result.has(key) == Side.labels(labels).has(key) }
+  claim result.name == name and every key: Key { result.has(key) == Side.labels(labels).has(key) }
 
   var sorted = labels.sorted()
   sorted.dedup()
@@ -220,3 +222,12 @@ internal spec fn Dimension.key_at(self, position: Int) -> Key {
 }
 
 spec fn is_day(position: Int) -> Bool { time.DayNumber.of(position) is not none }
+
+// Dimensions are equal exactly when they have the same name and the same keys.
+pub proof fn equal_by_name_and_keys(a: Dimension, b: Dimension) {
+  spec have_same_keys = every key: Key { a.has(key) == b.has(key) }
+
+  claim (a == b) == (a.name == b.name and have_same_keys)
+
+  if have_same_keys { same_domain(a, b) }
+}
