@@ -162,6 +162,13 @@ test "a listed span has the dates that were assigned" (a: Date, b: Date) {
   expect plans.entries() == [Entry { box: [span], value: true }]
 }
 
+test "any labels are told apart by their bytes, and listed in that order" (labels: [Text]) {
+  var map = BoxMap<Text>.new([Dimension.labels("tag", labels)], size_limit: labels.size)
+  for label in labels { map.assign([:labels([label])], label) }
+  in_order = Set.of(labels).keys().sorted_by(label => copy label.bytes)
+  expect map.entries() == in_order.map(label => Entry { box: [:labels([label])], value: label })
+}
+
 test "the entries in a box stop at its edges, and join up if they differ only beyond them" {
   var rates = postage()
   rates.assign([:labels(["US"]), :numbers(500, 1000)], 8)

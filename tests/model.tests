@@ -3,87 +3,160 @@
 import boxmap { BoxMap, Dimension, Entry, Key, Nested, Side }
 import time { Date }
 
-// Each dimension has four keys and there are three values, so boxes often overlap and agree.
-const width = 4
-const names: List<Text> = ["a", "b", "c", "d"]
+// How many keys each dimension has. They're few, and there are three values, so that boxes often
+// overlap and agree.
+const shapes: List<List<Int>> = [
+  [],
+  [1],
+  [most_keys],
+  [5, 6],
+  [4, 4, 4],
+  [3, 1, 5],
+  [3, 2, 2, 3],
+  [2, 2, 2, 2, 2],
+]
 
-type Place = Int where 0 <= it < width
+const most_dimensions = 5
+const most_keys = 12
+
+// These are in byte order, which isn't the order by case, by number, by alphabet or in UTF-16. Two
+// of them are spellings of é.
+const names: List<Text> = [
+  "",
+  " ",
+  "10",
+  "9",
+  "A",
+  "B",
+  "a",
+  "a ",
+  "e\u{301}",
+  "\u{e9}",
+  "\u{ff5e}",
+  "\u{1f4e6}",
+]
+
+type Place = Int where 0 <= it < most_keys
 type Shade = Int where 0 <= it < 3
-type Kind = lowest_numbers | highest_numbers | dates | labels
 
-// The dates cross a leap day.
-fn date_at(place: Int) -> Date {
-  Date { year: 2028, month: 2, day: 28 }.plus_days(place) else panic("that's a date")
+type Kind =
+  | first_labels
+  | last_labels
+  | lowest_numbers
+  | numbers_around_zero
+  | highest_numbers
+  | first_dates
+  | dates_around_leap_day
+  | last_dates
+
+type Kinds = [Kind; most_dimensions]
+
+// A dimension of the grid, whose keys are at the places from 0 up to its width.
+data Axis { name: Text, kind: Kind, width: Int }
+
+fn axes_of(shape: [Int], kinds: Kinds) -> List<Axis> {
+  List.filled_by(shape.size, at => Axis { name: "{at}", kind: kinds[at], width: shape[at] })
 }
 
-fn Kind.key(self, place: Int) -> Key {
-  match self {
+fn date_key(start: Date, days: Int) -> Key {
+  :date(start.plus_days(days) else panic("that's a date"))
+}
+
+fn Axis.key(self, place: Int) -> Key {
+  to_end = @width - 1 - place
+  match @kind {
+    :first_labels => :label(names[place])
+    :last_labels => :label(names[names.size - 1 - to_end])
     :lowest_numbers => :number(Int.min_value() + place)
-    :highest_numbers => :number(Int.max_value() - (width - 1 - place))
-    :dates => :date(date_at(place))
-    :labels => :label(names[place])
+    :numbers_around_zero => :number(place - @width / 2)
+    :highest_numbers => :number(Int.max_value() - to_end)
+    :first_dates => date_key(Date { year: 0, month: 1, day: 1 }, place)
+    :dates_around_leap_day => date_key(Date { year: 2028, month: 2, day: 28 }, place)
+    :last_dates => date_key(Date { year: 9999, month: 12, day: 31 }, -to_end)
   }
 }
+
+fn Axis.has_labels(self) -> Bool { @key(0) is :label(_) }
+
+fn Axis.places(self) -> List<Int> { List.filled_by(@width, place => place) }
 
 // The places are ascending, and in an ordered dimension they're consecutive.
-fn Kind.side(self, places: [Int]) -> Side {
-  if self == :labels { return :labels(places.map(place => names[place])) }
-  match (@key(places[0]), @key(places[places.size - 1])) {
-    (:number(first), :number(last)) => :numbers(first, last)
-    (:date(first), :date(last)) => :dates(first, last)
-    else => panic("both ends are of one kind")
+fn Axis.side(self, places: [Int]) -> Side {
+  keys = places.map(place => @key(place))
+  match (keys.first(), keys.last()) {
+    (some(:number(first)), some(:number(last))) => :numbers(first, last)
+    (some(:date(first)), some(:date(last))) => :dates(first, last)
+    else => :labels(keys.filter_map(key => if key is :label(label) { label } else { none }))
   }
 }
 
-fn empty_map(kinds: [Kind], size_limit: Size) -> BoxMap<Int> {
-  dimensions = List.filled_by(kinds.size, at => match kinds[at].side([0, 1, 2, 3]) {
-    :numbers(first, last) => Dimension.numbers("{at}", first, last)
-    :dates(first, last) => Dimension.dates("{at}", first, last)
-    else => Dimension.labels("{at}", names.reversed())
-  })
+// A caller may give labels in any order, and more than once.
+fn jumbled(labels: [Text]) -> List<Text> { labels.reversed() + labels.first_items(1) }
 
-  BoxMap.new(dimensions, size_limit)
+fn Axis.dimension(self) -> Dimension {
+  match @side(@places()) {
+    :numbers(first, last) => Dimension.numbers(@name, first, last)
+    :dates(first, last) => Dimension.dates(@name, first, last)
+    :labels(labels) => Dimension.labels(@name, jumbled(labels))
+    :all => panic("a side is spelled out")
+  }
 }
 
-// A generated side, which suits any kind of dimension.
-data Choice { ends: (Place, Place), is_in_set: [Bool; width] }
+fn empty_map(axes: [Axis], size_limit: Size) -> BoxMap<Int> {
+  BoxMap.new(axes.map(axis => axis.dimension()), size_limit)
+}
 
-fn Choice.has(self, kind: Kind, place: Int) -> Bool {
-  (a, b) = @ends
-  if kind == :labels { @is_in_set[place] } else { min(a, b) <= place <= max(a, b) }
+// A generated side, which suits any axis.
+data Choice { ends: (Place, Place), is_left_out: [Bool; most_keys], may_say_all: Bool }
+
+type Area = [Choice; most_dimensions]
+
+fn Choice.has(self, axis: Axis, place: Int) -> Bool {
+  (a, b) = (@ends.0 % axis.width, @ends.1 % axis.width)
+  if axis.has_labels() { not @is_left_out[place] } else { min(a, b) <= place <= max(a, b) }
+}
+
+fn Choice.side(self, axis: Axis) -> Side {
+  places = axis.places().filter(place => @has(axis, place))
+  if @may_say_all and places.size == axis.width { return :all }
+  side = axis.side(places)
+  if side is :labels(labels) { :labels(jumbled(labels)) } else { side }
+}
+
+fn cell_count(axes: [Axis]) -> Int {
+  var count = 1
+  for axis in axes { count *= axis.width }
+  count
 }
 
 // The cells are in row-major order, so the last dimension varies fastest.
-data Grid { kinds: List<Kind>, cells: List<Int?> }
+data Grid { axes: List<Axis>, cells: List<Int?> }
 
-fn Grid.empty(kinds: [Kind]) -> Grid {
-  Grid { kinds, cells: List.filled(width.pow(kinds.size), none) }
+fn Grid.empty(axes: [Axis]) -> Grid { Grid { axes, cells: List.filled(cell_count(axes), none) } }
+
+fn Grid.place(self, cell: Int, at: Int) -> Int {
+  cell / cell_count(@axes[at + 1..]) % @axes[at].width
 }
-
-fn Grid.place(self, cell: Int, at: Int) -> Int { cell / width.pow(@kinds.size - 1 - at) % width }
 
 fn Grid.point(self, cell: Int) -> List<Key> {
-  List.filled_by(@kinds.size, at => @kinds[at].key(@place(cell, at)))
+  List.filled_by(@axes.size, at => @axes[at].key(@place(cell, at)))
 }
 
-fn Grid.box(self, choices: [Choice]) -> List<Side> {
-  List.filled_by(@kinds.size, at => {
-    places = [0, 1, 2, 3].filter(place => choices[at].has(@kinds[at], place))
-    if places.size == width { :all } else { @kinds[at].side(places) }
-  })
+fn Grid.box(self, area: Area) -> List<Side> {
+  List.filled_by(@axes.size, at => area[at].side(@axes[at]))
 }
 
 // Returns the grid that `f` makes from each cell's value, and whether the cell is in the box.
-fn Grid.mapped(self, choices: [Choice], f: fn(Int?, Bool) -> Int?) -> Grid {
+fn Grid.mapped(self, area: Area, f: fn(Int?, Bool) -> Int?) -> Grid {
   cells = List.filled_by(@cells.size, cell => {
-    f(@cells[cell], every at, kind in @kinds { choices[at].has(kind, @place(cell, at)) })
+    f(@cells[cell], every at, axis in @axes { area[at].has(axis, @place(cell, at)) })
   })
 
-  Grid { kinds: @kinds, cells }
+  Grid { axes: @axes, cells }
 }
 
 fn Grid.fixed(self, at: Int, place: Int) -> Grid {
-  var rest = Grid { kinds: @kinds[..at] + @kinds[at + 1..], cells: [] }
+  var rest = Grid { axes: @axes[..at] + @axes[at + 1..], cells: [] }
   for cell, value in @cells {
     if @place(cell, at) == place { rest.cells.push(value) }
   }
@@ -94,24 +167,24 @@ fn Grid.fixed(self, at: Int, place: Int) -> Grid {
 // Slices the first dimension a key at a time, and merges neighbors that agree. Any two labels are
 // neighbors.
 fn Grid.entries(self) -> List<Entry<Int>> {
-  [kind, ..] = @kinds else return @cells.filter_map(cell => Entry { box: [], value: try cell })
+  [axis, ..] = @axes else return @cells.filter_map(cell => Entry { box: [], value: try cell })
   var slices = List<(List<Int>, Grid)>()
-  for place in 0..width {
+  for place in 0..axis.width {
     inner = @fixed(0, place)
     neighbor = slices.find_where(((places, other)) => {
-      other == inner and (kind == :labels or places.has(place - 1))
+      other == inner and (axis.has_labels() or places.has(place - 1))
     })
 
     if neighbor is some(at) { slices[at].0.push(place) } else { slices.push(([place], inner)) }
   }
 
   slices.flat_map(((places, inner)) => {
-    inner.entries().map(entry => Entry { ..entry, box: [kind.side(places)] + entry.box })
+    inner.entries().map(entry => Entry { ..entry, box: [axis.side(places)] + entry.box })
   })
 }
 
 type Action = assign(Shade) | erase | update([Shade?; 4])
-data Edit { choices: [Choice; 3], action: Action }
+data Edit { area: Area, action: Action }
 
 // An update's list has what becomes of each shade, and then what becomes of none.
 fn Action.outcome(self, value: Int?) -> Int? {
@@ -131,20 +204,16 @@ fn apply(edit map: BoxMap<Int>, box: [Side], action: Action) {
 }
 
 fn Grid.edited(self, change: Edit) -> Grid {
-  @mapped(change.choices, (value, is_in) => if is_in {
-    change.action.outcome(value)
-  } else {
-    value
-  })
+  @mapped(change.area, (value, is_in) => if is_in { change.action.outcome(value) } else { value })
 }
 
-// No grid has more boxes than cells, so this limit refuses nothing.
-const roomy = width * width * width
+// No grid has more boxes than cells, so this map's limit refuses nothing.
+fn roomy_map(axes: [Axis]) -> BoxMap<Int> { empty_map(axes, cell_count(axes)) }
 
-fn built(kinds: [Kind], edits: [Edit]) -> (BoxMap<Int>, Grid) {
-  var map = empty_map(kinds, roomy), grid = Grid.empty(kinds)
+fn built(axes: [Axis], edits: [Edit]) -> (BoxMap<Int>, Grid) {
+  var map = roomy_map(axes), grid = Grid.empty(axes)
   for change in edits {
-    apply(edit map, grid.box(change.choices), change.action)
+    apply(edit map, grid.box(change.area), change.action)
     grid = grid.edited(change)
   }
 
@@ -169,14 +238,11 @@ fn expect_same(map: BoxMap<Int>, grid: Grid) {
 
 type Limit = Int where 0 <= it <= 24
 
-test "an edit is made if it fits, and else refused" (
-  kinds: [Kind; 3],
-  limit: Limit,
-  edits: [Edit],
-) {
-  var map = empty_map(kinds, limit), grid = Grid.empty(kinds)
+test "an edit is made if it fits, and else refused" (kinds: Kinds, limit: Limit, edits: [Edit]) {
+  axes = axes_of(each(shapes), kinds)
+  var map = empty_map(axes, limit), grid = Grid.empty(axes)
   for change in edits {
-    box = grid.box(change.choices)
+    box = grid.box(change.area)
     next = grid.edited(change)
     size = next.entries().size
     if size <= limit {
@@ -190,38 +256,30 @@ test "an edit is made if it fits, and else refused" (
   }
 }
 
-test "a map equals one that's built a point at a time" (kinds: [Kind; 3], edits: [Edit]) {
-  (map, grid) = built(kinds, edits)
-  var rebuilt = empty_map(kinds, roomy)
+test "a map equals one that's built a point at a time" (kinds: Kinds, edits: [Edit]) {
+  (map, grid) = built(axes_of(each(shapes), kinds), edits)
+  var rebuilt = roomy_map(grid.axes)
   for cell, value in reverse grid.cells {
-    box = List.filled_by(3, at => kinds[at].side([grid.place(cell, at)]))
+    box = List.filled_by(grid.axes.size, at => grid.axes[at].side([grid.place(cell, at)]))
     if value is some(shade) { rebuilt.assign(box, shade) }
   }
 
   expect rebuilt == map and rebuilt.slices() == map.slices()
 }
 
-test "a box's values and gaps match the grid's" (
-  kinds: [Kind; 3],
-  edits: [Edit],
-  area: [Choice; 3],
-) {
-  (map, grid) = built(kinds, edits)
+test "a box's values and gaps match the grid's" (kinds: Kinds, edits: [Edit], area: Area) {
+  (map, grid) = built(axes_of(each(shapes), kinds), edits)
   values = grid.mapped(area, (value, is_in) => if is_in { value } else { none })
   gaps = grid.mapped(area, (value, is_in) => if is_in and value is none { 0 } else { none })
   expect map.entries_in(grid.box(area)) == values.entries()
   expect map.gaps_in(grid.box(area)) == gaps.entries().map(entry => entry.box)
 }
 
-test "fixing a dimension takes a layer of the grid" (
-  kinds: [Kind; 3],
-  edits: [Edit],
-  place: Place,
-) {
-  (map, grid) = built(kinds, edits)
-  for at, kind in kinds {
-    layer = map.fix("{at}", kind.key(place))
-    expect_same(layer, grid.fixed(at, place))
+test "fixing a dimension takes a layer of the grid" (kinds: Kinds, edits: [Edit], place: Place) {
+  (map, grid) = built(axes_of(each(shapes), kinds), edits)
+  for at, axis in grid.axes {
+    layer = map.fix(axis.name, axis.key(place % axis.width))
+    expect_same(layer, grid.fixed(at, place % axis.width))
     expect layer.size() <= map.size()
   }
 }
