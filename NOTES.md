@@ -22,7 +22,8 @@
 - A box with an empty set of labels is allowed. It has no points, so an edit of it does nothing.
 - Labels are compared exactly, and listed in byte order, whatever order they were declared in. A
   label that's given twice counts once.
-- An update calls its change once for each piece of the box, and not for each point.
+- An update calls its change once for each piece of the box, and not for each point. It never calls
+  it on a value that the box doesn't hold, or on `none` if the box has no gap.
 - The size limit doesn't apply to a list of gaps.
 - If an edit would leave more boxes than an Int can count, `:too_large` gives the largest Int as
   their number.

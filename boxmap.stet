@@ -155,8 +155,8 @@ pub fn BoxMap.fix(self, name: Str, key: Key) -> BoxMap<V> fails Problem {
 
 // Gives every point of a box this value.
 pub fn BoxMap.assign(edit self, box: [Side], value: V) fails Problem {
-  claim if succeeds { @is_update_of(old self, box, _ => value) }
-  claim if @allows(box) and fails { @has_no_room_for(box, _ => value) }
+  claim if succeeds { @allows(box) and @is_update_of(old self, box, _ => value) }
+  claim if @allows(box) and fails { fails :too_large(_, _) and @has_no_room_for(box, _ => value) }
 
   @update(box, _ => value)
 }
@@ -164,8 +164,8 @@ pub fn BoxMap.assign(edit self, box: [Side], value: V) fails Problem {
 // Leaves every point of a box uncovered. That can be `too_large`, since a hole cuts up its
 // surroundings.
 pub fn BoxMap.erase(edit self, box: [Side]) fails Problem {
-  claim if succeeds { @is_update_of(old self, box, _ => none) }
-  claim if @allows(box) and fails { @has_no_room_for(box, _ => none) }
+  claim if succeeds { @allows(box) and @is_update_of(old self, box, _ => none) }
+  claim if @allows(box) and fails { fails :too_large(_, _) and @has_no_room_for(box, _ => none) }
 
   @update(box, _ => none)
 }
@@ -178,9 +178,17 @@ pub fn BoxMap.update<V: Owned + Copy + Equal, E>(
   change: pure fn(V?) -> V? fails E,
 ) fails Problem | E {
   claim if succeeds { @allows(box) and @is_update_of(old self, box, change) }
-  claim if @allows(box) and fails Problem { @has_no_room_for(box, change) }
+  claim if @allows(box) and (fails Problem) {
+    fails Problem.too_large(_, _) and @has_no_room_for(box, change)
+  }
+
+  // The change's own failure comes only from a point of the box.
+  claim if fails and (not fails Problem) {
+    @allows(box) and any value: V? { @has_in(box, value) and change(value) fails }
+  }
 
   keys = @keys(box)
+  proof occurs_at_a_point(self, box, keys)
   root = tree.painted(@root, keys, change)
   size = tree.size_of(root)
   if size > @size_limit {
@@ -286,6 +294,11 @@ pub spec fn BoxMap.at(self, point: [Key]) -> V? {
 
 pub spec fn contains(box: [Side], point: [Key]) -> Bool {
   box.size == point.size and every at, side in box { side.has(point[at]) }
+}
+
+// Some point of the box has this value, or is uncovered if it's none.
+pub spec fn BoxMap.has_in(self, box: [Side], value: V?) -> Bool {
+  any point: List<Key> { @has(point) and contains(box, point) and @at(point) == value }
 }
 
 // If there's a value, exactly one entry contains the point, and has that value. If not, none does.

@@ -98,6 +98,37 @@ test "an update whose change fails partway changes nothing" {
   expect rates == postage()
 }
 
+test "a change that refuses gaps is taken on a box that has none, whatever lies around it" {
+  var rates = postage()
+  for n in 1..=5 {
+    rates.assign([:labels(["US"]), :numbers(n * 100, 1000)], n * 10)
+  }
+
+  rates.update([:labels(["US"]), :numbers(100, 299)], rate => match rate {
+    some(10) | some(20) => 7
+    else => fail Unpriced {}
+  })
+
+  expect rates.get([:label("US"), :number(each(100, 299))]) == 7
+}
+
+port Tariff {
+  raised(rate: Int?) pure -> Int?
+}
+
+type Doubling {}
+
+Doubling is Tariff {
+  fn raised(self, rate: Int?) -> Int? { try rate * 2 }
+}
+
+test "an update asks its change once for each piece of the box" with Tariff = Doubling {} {
+  var rates = postage()
+  rates.assign([:labels(["US"]), :numbers(500, 1000)], 8)
+  rates.update([:labels(["UK", "US"]), :numbers(1, 600)], rate => Tariff.raised(rate))
+  expect Tariff.raised.calls.map(call => call.args.rate else 0).sorted() == [0, 5, 8]
+}
+
 test "a box with an empty set has no points, so its change is never asked" {
   var rates = postage()
   rates.update([:labels([]), :all], _ => fail Unpriced {})

@@ -50,6 +50,14 @@ internal fn painted<V: Owned + Copy + Equal, E>(
     is_painted(result, tree, box, change) and still_fits(result, tree, box)
   }
 
+  claim if fails failure {
+    any value: V? { occurs_in(tree, box, value) and change(value) fails failure }
+  }
+
+  prove if box.is_empty() {
+    has_point(box, []) and occurs_in(tree, box, value_at(tree, []))
+  }
+
   [keys, ..] = box else return of_value(change(get(tree, [])))
   found = parts_of(tree, keys)
   var parts = List<Part<Tree<V>?>>()
@@ -57,6 +65,8 @@ internal fn painted<V: Owned + Copy + Equal, E>(
     invariant parts.size == done and every i in 0..done { parts[i].keys == found[i].keys }
     invariant every i in 0..done { is_painted(parts[i].inner, found[i].inner, box[1..], change) }
     invariant every i in 0..done { still_fits(parts[i].inner, found[i].inner, box[1..]) }
+
+    proof occurs_above(tree, box, part.keys.first())
 
     // allow(deep-input): there is one call for each dimension.
     parts.push(Part { keys: part.keys, inner: painted(part.inner, box[1..], change) })
@@ -294,6 +304,11 @@ internal spec fn has_point(box: [Keys], point: [Int]) -> Bool {
 
   if box.size == 0 or point.size == 0 { return box.size == point.size }
   box[0].has(point[0]) and has_point(box[1..], point[1..])
+}
+
+// Some point of the box has this value.
+internal spec fn occurs_in<V: Owned + Equal>(tree: Tree<V>?, box: [Keys], value: V?) -> Bool {
+  any point: List<Int> { has_point(box, point) and value_at(tree, point) == value }
 }
 
 internal spec fn is_painted<V: Owned + Equal, E>(

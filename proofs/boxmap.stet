@@ -14,6 +14,13 @@ spec fn positions_of(dimensions: [Dimension], point: [Key]) -> [Int] {
   range_list(0, point.size).map(at => dimensions[at].position_of(point[at]))
 }
 
+spec fn point_at(dimensions: [Dimension], positions: [Int]) -> [Key] {
+  require tree.has_point(extents_of(dimensions), positions)
+  claim is_point(dimensions, result) and positions_of(dimensions, result) == positions
+
+  range_list(0, positions.size).map(at => dimensions[at].key_at(positions[at]))
+}
+
 // The sides and the keys pick out the same points.
 spec fn translates(dimensions: [Dimension], sides: [Side], keys: [Keys]) -> Bool {
   every point: List<Key> {
@@ -40,11 +47,25 @@ proof fn has_root<V: Owned + Copy + Equal>(map: BoxMap<V>, root: Tree<V>?) {
       tree.value_at(map.root, positions) == tree.value_at(root, positions)
     }
   } by {
-    point = range_list(0, positions.size).map(at => map.dimensions[at].key_at(positions[at]))
-    prove map.has(point) and positions_of(map.dimensions, point) == positions
+    prove map.has(point_at(map.dimensions, positions))
   }
 
   tree.is_canonical(map.root, root, extents)
+}
+
+proof fn occurs_at_a_point<V: Owned + Copy + Equal>(map: BoxMap<V>, box: [Side], keys: [Keys]) {
+  require tree.is_inside(keys, extents_of(map.dimensions)) and translates(map.dimensions, box, keys)
+  claim every value: V? {
+    if tree.occurs_in(map.root, keys, value) { map.has_in(box, value) }
+  }
+
+  prove every positions: List<Int> {
+    if tree.has_point(keys, positions) { map.has_in(box, tree.value_at(map.root, positions)) }
+  } by {
+    prove tree.has_point(extents_of(map.dimensions), positions)
+    point = point_at(map.dimensions, positions)
+    prove contains(box, point) and map.at(point) == tree.value_at(map.root, positions)
+  }
 }
 
 proof fn at_most_one_contains<V: Owned>(entries: [Entry<V>], point: [Key]) {

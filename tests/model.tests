@@ -146,12 +146,22 @@ fn Grid.box(self, area: Area) -> List<Side> {
   List.filled_by(@axes.size, at => area[at].side(@axes[at]))
 }
 
+fn Grid.is_in(self, area: Area, cell: Int) -> Bool {
+  every at, axis in @axes { area[at].has(axis, @place(cell, at)) }
+}
+
+fn Grid.values_in(self, area: Area) -> Set<Int?> {
+  var values = Set<Int?>()
+  for cell, value in @cells {
+    if @is_in(area, cell) { values.add(value) }
+  }
+
+  values
+}
+
 // Returns the grid that `f` makes from each cell's value, and whether the cell is in the box.
 fn Grid.mapped(self, area: Area, f: fn(Int?, Bool) -> Int?) -> Grid {
-  cells = List.filled_by(@cells.size, cell => {
-    f(@cells[cell], every at, axis in @axes { area[at].has(axis, @place(cell, at)) })
-  })
-
+  cells = List.filled_by(@cells.size, cell => f(@cells[cell], @is_in(area, cell)))
   Grid { axes: @axes, cells }
 }
 
@@ -254,6 +264,32 @@ test "an edit is made if it fits, and else refused" (kinds: Kinds, limit: Limit,
 
     expect_same(map, grid)
   }
+}
+
+data Refused { value: Int? }
+
+test "an update fails by its change exactly if that refuses a value in the box" (
+  kinds: Kinds,
+  edits: [Edit],
+  area: Area,
+  outcomes: [Shade?; 4],
+  is_refused: [Bool; 4],
+) {
+  (original, grid) = built(axes_of(each(shapes), kinds), edits)
+  in_box = grid.values_in(area)
+  var map = copy original
+  map.update(grid.box(area), value => {
+    // A change may count on what its box holds, so it mustn't even be tried on anything else.
+    if not in_box.has(value) { panic("that value isn't in the box") }
+    if is_refused[value else 3] { fail Refused { value } }
+    outcomes[value else 3]
+  }) catch Refused { value } {
+    expect is_refused[value else 3] and map == original
+    return
+  }
+
+  expect not in_box.any(value => is_refused[value else 3])
+  expect_same(map, grid.edited(Edit { area, action: :update(outcomes) }))
 }
 
 test "a map equals one that's built a point at a time" (kinds: Kinds, edits: [Edit]) {

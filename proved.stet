@@ -1,0 +1,23 @@
+// This file is only here for its proofs, and the package's users can't import it.
+
+import ./boxmap { BoxMap, Side }
+
+pub data Refusal { reason: Int }
+pub type Outcome = becomes(Int?) | refused(reason: Int)
+
+// A function that takes a closure is proved only for those that something passes to it. This gives
+// `update` a table of outcomes, which may be any table. A map has only so many values, so whatever
+// a user's change does to them, some table does too.
+pub fn update_by_any_change(edit map: BoxMap<Int>, box: [Side], outcomes: Map<Int?, Outcome>) {
+  // The failure is the very one that the change gave for a point of the box.
+  claim if fails Refusal { reason } {
+    any value: Int? {
+      map.has_in(box, value) and outcomes.get(value) == :refused(reason)
+    }
+  }
+
+  map.update(box, value => match outcomes.get(value) else :becomes(value) {
+    :becomes(changed) => changed
+    :refused(reason) => fail Refusal { reason }
+  })
+}
