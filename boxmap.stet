@@ -10,7 +10,7 @@ part proofs/boxmap
 
 import ./dimension
 import ./problem
-import ./keys { Keys }
+import ./keys { Keys, Part }
 import ./tree { Tree }
 
 pub type Dimension = dimension.Dimension
@@ -84,11 +84,21 @@ pub fn BoxMap.get(self, point: [Key]) -> V? fails Problem {
 }
 
 // Returns the nested slices, or none if the map is empty. Each list is in order of first keys.
-pub fn BoxMap.slices(self) -> Nested<V>? { nested(try @root, @dimensions) }
+pub fn BoxMap.slices(self) -> Nested<V>? {
+  claim (result is none) == (@size() == 0)
+  claim if result is some(top) { top.is_over(@dimensions) and top.is_merged(@dimensions) }
+  claim every point: List<Key> {
+    if @has(point) {
+      (if result is some(top) { top.at(point) } else { none }) == @at(point)
+    }
+  }
+
+  nested(try @root, @dimensions)
+}
 
 // Lists all the values, in `size()` boxes that don't overlap, in the order of the slices.
 pub fn BoxMap.entries(self) -> List<Entry<V>> {
-  claim result.size == @size()
+  claim result.size == @size() and every entry in result { @may_list(entry.box) }
   claim every point: List<Key> {
     if @has(point) { lists(result, point, @at(point)) }
   }
@@ -99,6 +109,10 @@ pub fn BoxMap.entries(self) -> List<Entry<V>> {
 // Lists the values within a box, as `entries` would if all the rest of the map were erased.
 pub fn BoxMap.entries_in(self, box: [Side]) -> List<Entry<V>> fails Problem {
   claim succeeds == @allows(box)
+  claim if succeeds {
+    every entry in result { @may_list(entry.box) }
+  }
+
   claim if succeeds {
     every point: List<Key> {
       if @has(point) {
@@ -114,6 +128,10 @@ pub fn BoxMap.entries_in(self, box: [Side]) -> List<Entry<V>> fails Problem {
 // whatever the values around them.
 pub fn BoxMap.gaps_in(self, box: [Side]) -> List<List<Side>> fails Problem {
   claim succeeds == @allows(box)
+  claim if succeeds {
+    every gap in result { @may_list(gap) }
+  }
+
   claim if succeeds {
     every point: List<Key> {
       if @has(point) {
@@ -230,7 +248,8 @@ fn BoxMap.keys(self, box: [Side]) -> List<Keys> fails Problem {
 }
 
 fn BoxMap.sides(self, box: [Keys]) -> List<Side> {
-  claim translates(@dimensions, result, box)
+  proved require tree.is_part_of(box, extents_of(@dimensions))
+  claim translates(@dimensions, result, box) and @may_list(result)
 
   List.filled_by(box.size, at => @dimensions[at].side(box[at]))
 }
@@ -239,7 +258,8 @@ fn BoxMap.entries_of<V: Owned + Copy + Equal, W: Owned + Copy + Equal>(
   self,
   root: Tree<W>?,
 ) -> List<Entry<W>> {
-  claim result.size == tree.size_of(root)
+  proved require tree.fits(root, extents_of(@dimensions))
+  claim result.size == tree.size_of(root) and every entry in result { @may_list(entry.box) }
   claim every point: List<Key> {
     if @has(point) {
       lists(result, point, tree.value_at(root, positions_of(@dimensions, point)))
@@ -264,13 +284,31 @@ fn BoxMap.entries_of<V: Owned + Copy + Equal, W: Owned + Copy + Equal>(
   entries
 }
 
-fn nested<V: Owned + Copy + Equal>(tree: Tree<V>, dimensions: [Dimension]) -> Nested<V> {
-  match tree.top {
+fn nested<V: Owned + Copy + Equal>(root: Tree<V>, dimensions: [Dimension]) -> Nested<V> {
+  decreases dimensions.size
+  proved require tree.fits(root, extents_of(dimensions))
+  claim shows(result, root, dimensions)
+
+  match root.top {
     :value(value) => :value(value)
-    :level(level) => :slices(level.slices().map(slice => {
-      // allow(may-not-terminate): each call goes one level down the tree.
-      Slice { side: dimensions[0].side(slice.keys), inner: nested(slice.inner, dimensions[1..]) }
-    }))
+    :level(level) => {
+      parts = level.slices()
+      prove extents_of(dimensions[1..]) == extents_of(dimensions)[1..]
+      prove every part in parts {
+        part.keys.is_part_of(dimensions[0].all_positions())
+          and tree.fits(part.inner, extents_of(dimensions[1..]))
+      } by {
+        tree.slice_fits(root, extents_of(dimensions), part)
+      }
+
+      slices = parts.map(part => {
+        // allow(deep-input): there is one call for each dimension.
+        Slice { side: dimensions[0].side(part.keys), inner: nested(part.inner, dimensions[1..]) }
+      })
+
+      proof shown_by_slice(slices, parts, root, dimensions)
+      :slices(slices)
+    }
   }
 }
 
@@ -281,6 +319,11 @@ pub spec fn BoxMap.has(self, point: [Key]) -> Bool { is_point(@dimensions, point
 
 pub spec fn BoxMap.allows(self, box: [Side]) -> Bool {
   box.size == @dimensions.size and every at, side in box { @dimensions[at].allows(side) }
+}
+
+// A box as the map lists it, which has at least one point, and none that the map doesn't have.
+pub spec fn BoxMap.may_list(self, box: [Side]) -> Bool {
+  box.size == @dimensions.size and every at, side in box { @dimensions[at].may_list(side) }
 }
 
 pub spec fn BoxMap.index_of(self, name: Str) -> Int? {
@@ -307,6 +350,51 @@ pub spec fn lists<V: Owned + Equal>(entries: [Entry<V>], point: [Key], value: V?
     and every entry in entries {
       if contains(entry.box, point) { entry.value == value }
     }
+}
+
+// The value that a point leads to, by taking the slice that has its key in each dimension.
+pub spec fn Nested.at(self, point: [Key]) -> V? {
+  decreases point.size
+
+  match self {
+    :value(value) => value
+    :slices(slices) => {
+      key = try point.first()
+      slices[try slices.find_where(slice => slice.side.has(key))].inner.at(point[1..])
+    }
+  }
+}
+
+// There's a level for each dimension. Its slices are in order and share no key, and none is empty.
+pub spec fn Nested.is_over(self, dimensions: [Dimension]) -> Bool {
+  decreases dimensions.size
+
+  :slices(slices) = self else return dimensions.size == 0
+  dimensions.size > 0 and slices.size > 0 and every j, slice in slices {
+    dimensions[0].may_list(slice.side)
+      and slice.inner.is_over(dimensions[1..])
+      and every i in 0..j { slices[i].side.is_before(slice.side) }
+  }
+}
+
+// At every level, any two adjacent slices differ at some point of the dimensions that follow.
+pub spec fn Nested.is_merged(self, dimensions: [Dimension]) -> Bool {
+  decreases dimensions.size
+
+  :slices(slices) = self else return true
+  dimensions.size > 0 and every j, slice in slices {
+    slice.inner.is_merged(dimensions[1..]) and every i in 0..j {
+      if slices[i].side.is_adjacent_to(slice.side) {
+        not slices[i].inner.agrees_with(slice.inner, dimensions[1..])
+      }
+    }
+  }
+}
+
+pub spec fn Nested.agrees_with(self, other: Nested<V>, dimensions: [Dimension]) -> Bool {
+  every point: List<Key> {
+    if is_point(dimensions, point) { @at(point) == other.at(point) }
+  }
 }
 
 // Each point of the box has had the change made to it, and every other point is as it was.
@@ -336,14 +424,14 @@ pub spec fn BoxMap.has_no_room_for<V: Owned + Copy + Equal, E>(
   }
 }
 
-// Maps are equal exactly when they have the same dimensions and agree at every point, and then they
-// have identical slices.
+// Maps are equal exactly when they have the same dimensions and agree at every point. proved.stet
+// goes on to show that they then have identical slices.
 pub proof fn agreeing_maps_are_identical<V: Owned + Copy + Equal>(a: BoxMap<V>, b: BoxMap<V>) {
   spec agree = a.dimensions == b.dimensions
     and every point: List<Key> { a.at(point) == b.at(point) }
 
   claim (a == b) == agree
-  claim if a == b { identical(a.slices(), b.slices()) and a.size() == b.size() }
+  claim if a == b { a.size() == b.size() }
 
   if agree { has_root(a, b.root) }
 }

@@ -122,7 +122,8 @@ internal fn Dimension.extent(self) -> Keys {
 
 // Returns the side that has the keys at these positions.
 internal fn Dimension.side(self, positions: Keys) -> Side {
-  claim @translates(result, positions)
+  proved require positions.is_part_of(@all_positions())
+  claim @translates(result, positions) and @may_list(result) and @spells(result, positions)
 
   match @domain {
     :numbers(_) => :numbers(positions.as_range().first, positions.as_range().last)
@@ -184,6 +185,37 @@ pub spec fn Dimension.allows(self, side: Side) -> Bool {
   }
 }
 
+// A side as a map lists it: it spells out at least one of the dimension's keys, and no others.
+pub spec fn Dimension.may_list(self, side: Side) -> Bool {
+  @allows(side) and match side {
+    :all => false
+    :numbers(_, _) | :dates(_, _) => true
+    :labels(labels) => labels.size > 0 and keys.is_ascending(labels)
+  }
+}
+
+// They share no key, and this one's first key comes first.
+pub spec fn Side.is_before(self, later: Side) -> Bool {
+  match (self, later) {
+    (:numbers(_, last), :numbers(first, _)) => last < first
+    (:dates(_, last), :dates(first, _)) => last < first
+    (:labels(a), :labels(b)) => a.size > 0
+      and b.size > 0
+      and a[0] < b[0]
+      and every label in a { not b.has(label) }
+    else => false
+  }
+}
+
+// The later range begins just after this one ends. Any two sets of labels are adjacent.
+pub spec fn Side.is_adjacent_to(self, later: Side) -> Bool {
+  match (self, later) {
+    (:numbers(_, last), :numbers(first, _)) => last + 1 == first
+    (:dates(_, last), :dates(first, _)) => time.epoch_day(last) + 1 == time.epoch_day(first)
+    else => true
+  }
+}
+
 // A key that the dimension doesn't have may get any position.
 internal spec fn Dimension.position_of(self, key: Key) -> Int {
   match key {
@@ -204,6 +236,19 @@ internal spec fn Dimension.all_positions(self) -> Keys {
 internal spec fn Dimension.translates(self, side: Side, positions: Keys) -> Bool {
   every key: Key {
     if @has(key) { side.has(key) == positions.has(@position_of(key)) }
+  }
+}
+
+// The side has the keys at these positions, in the same order.
+internal spec fn Dimension.spells(self, side: Side, positions: Keys) -> Bool {
+  match (@domain, side, positions) {
+    (:numbers(_), :numbers(first, last), :range(range)) =>
+      range.first == first and range.last == last
+    (:dates(_), :dates(first, last), :range(range)) =>
+      range.first == time.epoch_day(first) and range.last == time.epoch_day(last)
+    (:labels(known), :labels(labels), :set(set)) => labels.size == set.size
+      and every at, place in set { 0 <= place < known.size and known[place] == labels[at] }
+    else => false
   }
 }
 

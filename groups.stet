@@ -2,7 +2,7 @@
 
 part proofs/groups
 
-import ./keys { Keys, Part, are_apart, are_nonempty, are_within, covers, is_ascending }
+import ./keys { Keys, Part, are_apart, are_merged, are_nonempty, are_within, covers, is_ascending }
 
 // The group is an index into `inners`.
 data Member { label: Int, group: Size }
@@ -26,7 +26,7 @@ internal fn Groups.get(self, label: Int) -> read T? {
 
 // Returns the slices in order of their first labels.
 internal fn Groups.slices<T: Owned + Copy + Equal>(self) -> List<Part<T>> {
-  claim result.map(slice => slice.inner) == @inner_list()
+  claim result.map(slice => slice.inner) == @inner_list() and are_merged(result)
   claim are_apart(result)
     and are_nonempty(result)
     and every slice in result { slice.keys is :set(_) }
@@ -48,6 +48,10 @@ internal fn Groups.slices<T: Owned + Copy + Equal>(self) -> List<Part<T>> {
     }
 
     invariant every group in 0..group_count(@members[..done]) { sets[group].size > 0 }
+    invariant every group in group_count(@members[..done])..sets.size { sets[group].size == 0 }
+    invariant every j in 0..group_count(@members[..done]) {
+      every i in 0..j { sets[i][0] < sets[j][0] }
+    }
 
     sets[member.group].push(member.label)
   }

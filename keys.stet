@@ -66,12 +66,32 @@ internal spec fn Keys.is_within(self, outer: Keys) -> Bool {
   }
 }
 
+// There's at least one key, and all of them are the other's.
+internal spec fn Keys.is_part_of(self, outer: Keys) -> Bool {
+  @is_valid() and @has(@first()) and @is_within(outer)
+}
+
 // Ranges have to be in ascending order, and sets only have to be disjoint.
 internal spec fn Keys.may_precede(self, later: Keys) -> Bool {
   match (self, later) {
     (:range(a), :range(b)) => a.last < b.first
     (:set(a), :set(b)) => every label in a { not b.has(label) }
     else => false
+  }
+}
+
+// Nothing lies between them. Labels have no order, so that's true of any two sets.
+internal spec fn Keys.touches(self, later: Keys) -> Bool {
+  if self is :range(a) and later is :range(b) { a.last + 1 == b.first } else { true }
+}
+
+// They're in order of their first keys, and any two that touch hold different things.
+internal spec fn are_merged<T: Owned + Equal>(parts: [Part<T>]) -> Bool {
+  every j in 0..parts.size {
+    every i in 0..j {
+      parts[i].keys.first() < parts[j].keys.first()
+        and if parts[i].keys.touches(parts[j].keys) { parts[i].inner != parts[j].inner }
+    }
   }
 }
 

@@ -1,7 +1,7 @@
 // The slices of one dimension, of either kind. The code above this doesn't need to tell them apart.
 
 import ./groups { Groups }
-import ./keys { Keys, Part, are_apart, are_nonempty, are_within, covers }
+import ./keys { Keys, Part, are_apart, are_merged, are_nonempty, are_within, covers }
 import ./ranges { Ranges }
 
 internal type Level<T: Owned + Equal> = ordered(Ranges<T>) | categorical(Groups<T>)
@@ -27,7 +27,7 @@ internal fn Level.get(self, key: Int) -> read T? {
 
 // Returns the slices in order of their first keys.
 internal fn Level.slices<T: Owned + Copy + Equal>(self) -> List<Part<T>> {
-  claim result.map(slice => slice.inner) == @inner_list()
+  claim result.map(slice => slice.inner) == @inner_list() and are_merged(result)
   claim are_apart(result) and are_nonempty(result) and every slice in result { @suits(slice.keys) }
   claim every key: Int { covers(result, key) == (@at(key) is not none) }
   claim every slice in result {

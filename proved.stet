@@ -1,6 +1,16 @@
 // This file is only here for its proofs, and the package's users can't import it.
 
-import ./boxmap { BoxMap, Side }
+import ./boxmap { BoxMap, Key, Nested, Side }
+
+// Maps over the same dimensions that agree at every point have identical slices.
+pub fn slices_of_both(a: BoxMap<Int>, b: BoxMap<Int>) -> (Nested<Int>?, Nested<Int>?) {
+  claim if a.dimensions == b.dimensions and every point: List<Key> { a.at(point) == b.at(point) } {
+    identical(result.0, result.1)
+  }
+
+  proof boxmap.agreeing_maps_are_identical(a, b)
+  (a.slices(), b.slices())
+}
 
 pub data Refusal { reason: Int }
 pub type Outcome = becomes(Int?) | refused(reason: Int)

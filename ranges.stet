@@ -2,7 +2,7 @@
 
 part proofs/ranges
 
-import ./keys { Keys, Part, Range, are_apart, are_nonempty, are_within, covers }
+import ./keys { Keys, Part, Range, are_apart, are_merged, are_nonempty, are_within, covers }
 
 data Band<T: Owned> { first: Int, last: Int, inner: T }
 
@@ -24,7 +24,7 @@ internal fn Ranges.get(self, key: Int) -> read T? {
 
 // Returns the slices in ascending order.
 internal fn Ranges.slices<T: Owned + Copy + Equal>(self) -> List<Part<T>> {
-  claim result.map(slice => slice.inner) == @inner_list()
+  claim result.map(slice => slice.inner) == @inner_list() and are_merged(result)
   claim are_apart(result)
     and are_nonempty(result)
     and every slice in result { slice.keys is :range(_) }

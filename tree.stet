@@ -171,6 +171,12 @@ internal fn Tree.blocks<V: Owned + Copy + Equal>(self) -> List<Block<V>> {
     if value_at(self, point) is not none { is_listed(result, point) }
   }
 
+  claim every extents: List<Keys> {
+    if fits(self, extents) {
+      every block in result { is_part_of(block.box, extents) }
+    }
+  }
+
   :level(level) = @top else return [Block { box: [], value: @value() }]
   slices = level.slices()
   var blocks = List<Block<V>>()
@@ -191,6 +197,12 @@ internal fn Tree.blocks<V: Owned + Copy + Equal>(self) -> List<Block<V>> {
       }
     }
 
+    invariant every extents: List<Keys> {
+      if fits(self, extents) {
+        every block in blocks { is_part_of(block.box, extents) }
+      }
+    }
+
     // allow(may-not-terminate): each call goes one level down the tree.
     inner_blocks = slice.inner.blocks()
     added = inner_blocks.map(block => Block { box: [slice.keys] + block.box, value: block.value })
@@ -207,6 +219,14 @@ internal fn Tree.blocks<V: Owned + Copy + Equal>(self) -> List<Block<V>> {
       if point.size > 0 and slice.keys.has(point[0]) and value_at(self, point) is not none {
         is_listed(added, point)
       }
+    }
+
+    prove every extents: List<Keys> {
+      if fits(self, extents) {
+        every block in added { is_part_of(block.box, extents) }
+      }
+    } by {
+      slice_fits(self, extents, slice)
     }
 
     blocks.append(added)
@@ -391,6 +411,11 @@ internal spec fn is_box(box: [Keys]) -> Bool {
 
 internal spec fn is_inside(box: [Keys], outer: [Keys]) -> Bool {
   box.size == outer.size and every at, keys in box { keys.is_within(outer[at]) }
+}
+
+// The box has at least one point, and lies inside the other.
+internal spec fn is_part_of(box: [Keys], outer: [Keys]) -> Bool {
+  box.size == outer.size and every at, keys in box { keys.is_part_of(outer[at]) }
 }
 
 // The tree has a level of the right kind for each dimension, and no keys but theirs.

@@ -41,16 +41,31 @@ proof fn has_root<V: Owned + Copy + Equal>(map: BoxMap<V>, root: Tree<V>?) {
 
   claim map.root == root
 
-  extents = extents_of(map.dimensions)
-  prove every positions: List<Int> {
-    if tree.has_point(extents, positions) {
-      tree.value_at(map.root, positions) == tree.value_at(root, positions)
+  same_tree(map.root, root, map.dimensions)
+}
+
+proof fn same_tree<V: Owned + Equal>(a: Tree<V>?, b: Tree<V>?, dimensions: [Dimension]) {
+  require dimensions.size <= 1 << 48
+  require tree.fits(a, extents_of(dimensions)) and tree.fits(b, extents_of(dimensions))
+  require every point: List<Key> {
+    if is_point(dimensions, point) {
+      tree.value_at(a, positions_of(dimensions, point))
+        == tree.value_at(b, positions_of(dimensions, point))
     }
-  } by {
-    prove map.has(point_at(map.dimensions, positions))
   }
 
-  tree.is_canonical(map.root, root, extents)
+  claim a == b
+
+  extents = extents_of(dimensions)
+  prove every positions: List<Int> {
+    if tree.has_point(extents, positions) {
+      tree.value_at(a, positions) == tree.value_at(b, positions)
+    }
+  } by {
+    prove is_point(dimensions, point_at(dimensions, positions))
+  }
+
+  tree.is_canonical(a, b, extents)
 }
 
 proof fn occurs_at_a_point<V: Owned + Copy + Equal>(map: BoxMap<V>, box: [Side], keys: [Keys]) {
@@ -92,5 +107,85 @@ proof fn answers_as_original<V: Owned + Copy + Equal>(
     positions = positions_of(map.dimensions, point)
     prove positions_of(smaller.dimensions, point.without(at)) == positions.without(at)
     prove tree.value_at(smaller.root, positions.without(at)) == tree.value_at(map.root, positions)
+  }
+}
+
+spec fn has_values_of<V: Owned + Equal>(
+  top: Nested<V>,
+  root: Tree<V>,
+  dimensions: [Dimension],
+) -> Bool {
+  every point: List<Key> {
+    if is_point(dimensions, point) {
+      top.at(point) == tree.value_at(root, positions_of(dimensions, point))
+    }
+  }
+}
+
+spec fn shows<V: Owned + Equal>(top: Nested<V>, root: Tree<V>, dimensions: [Dimension]) -> Bool {
+  top.is_over(dimensions) and top.is_merged(dimensions) and has_values_of(top, root, dimensions)
+}
+
+proof fn shown_by_slice<V: Owned + Equal>(
+  slices: List<Slice<V>>,
+  parts: [Part<Tree<V>>],
+  root: Tree<V>,
+  dimensions: [Dimension],
+) {
+  require 0 < dimensions.size <= 1 << 48 and 0 < slices.size == parts.size
+  require keys.are_apart(parts) and keys.are_merged(parts)
+  require every key: Int {
+    keys.covers(parts, key) == (tree.inner_at(root, key) is not none)
+  }
+
+  require every part in parts {
+    every key: Int {
+      if part.keys.has(key) { tree.inner_at(root, key) == part.inner }
+    }
+  }
+
+  require every at, part in parts {
+    part.keys.is_part_of(dimensions[0].all_positions())
+      and tree.fits(part.inner, extents_of(dimensions[1..]))
+      and dimensions[0].translates(slices[at].side, part.keys)
+      and dimensions[0].spells(slices[at].side, part.keys)
+      and dimensions[0].may_list(slices[at].side)
+      and shows(slices[at].inner, part.inner, dimensions[1..])
+  }
+
+  claim shows(:slices(slices), root, dimensions)
+
+  top = Nested<V>.slices(slices)
+  prove every j, slice in slices {
+    every i in 0..j {
+      slices[i].side.is_before(slice.side)
+        and slices[i].side.is_adjacent_to(slice.side) == parts[i].keys.touches(parts[j].keys)
+    }
+  } by {
+    dimension.keeps_order(dimensions[0], slices[i].side, parts[i].keys, slice.side, parts[j].keys)
+  }
+
+  prove every j, slice in slices {
+    every i in 0..j {
+      if slices[i].inner.agrees_with(slice.inner, dimensions[1..]) {
+        parts[i].inner == parts[j].inner
+      }
+    }
+  } by {
+    same_tree(parts[i].inner, parts[j].inner, dimensions[1..])
+  }
+
+  prove top.is_over(dimensions)
+  prove top.is_merged(dimensions)
+  prove every point: List<Key> {
+    if is_point(dimensions, point) {
+      top.at(point) == tree.value_at(root, positions_of(dimensions, point))
+    }
+  } by {
+    prove is_point(dimensions[1..], point[1..])
+    prove positions_of(dimensions[1..], point[1..]) == positions_of(dimensions, point)[1..]
+    prove every at, slice in slices {
+      slice.side.has(point[0]) == parts[at].keys.has(positions_of(dimensions, point)[0])
+    }
   }
 }

@@ -18,3 +18,13 @@ proof fn same_domain(a: Dimension, b: Dimension) {
     same_members_sorted(x.value, y.value, (first, second) => first < second)
   }
 }
+
+// Sides are in the same order as their positions, and are adjacent when those are.
+internal proof fn keeps_order(dimension: Dimension, a: Side, x: Keys, b: Side, y: Keys) {
+  require x.is_part_of(dimension.all_positions()) and y.is_part_of(dimension.all_positions())
+  require dimension.spells(a, x) and dimension.spells(b, y)
+  require x.may_precede(y) and x.first() < y.first()
+  claim a.is_before(b) and a.is_adjacent_to(b) == x.touches(y)
+
+  if a is :dates(_, last) and b is :dates(first, _) { time.epoch_day_is_monotonic(last, first) }
+}

@@ -112,6 +112,22 @@ proof fn fixed_by_key<V: Owned + Equal>(after: Tree<V>?, before: Tree<V>?, depth
   }
 }
 
+internal proof fn slice_fits<V: Owned + Equal>(
+  tree: Tree<V>,
+  extents: [Keys],
+  slice: Part<Tree<V>>,
+) {
+  require fits(tree, extents) and tree.top is :level(top) and top.suits(slice.keys)
+  require slice.keys.is_valid() and slice.keys.has(slice.keys.first())
+  require every key: Int {
+    if slice.keys.has(key) { inner_at(tree, key) == slice.inner }
+  }
+
+  claim extents.size > 0 and slice.keys.is_part_of(extents[0]) and fits(slice.inner, extents[1..])
+
+  within_if_each_key_is(slice.keys, extents[0])
+}
+
 proof fn within_if_each_key_is(keys: Keys, outer: Keys) {
   require (keys is :range(_)) == (outer is :range(_))
   require every key: Int {

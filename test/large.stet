@@ -23,6 +23,7 @@ fn check_million_boxes() {
 
   check("lookup", rates.get([:label("region 199"), :number(999), :number(499)]) == 999_999)
   check("entries", rates.entries().size == 1_000_000)
+  check("slices", rates.slices() is some(:slices(by_region)) and by_region.size == 200)
   check("entries in a box", rates.entries_in([:all, :all, :numbers(5, 15)]).size == 40_000)
   check("gaps", rates.gaps_in([:all, :all, :all]).size == 1)
   check("fix", rates.fix("zone", :number(0)).size() == 20_000)
