@@ -43,12 +43,15 @@ pub type BoxMap<V: Owned + Copy + Equal> {
 // may differ.
 BoxMap<V: Owned + Copy + Equal> is Equal {
   fn equals(self, other: BoxMap<V>) -> Bool {
+    claim never panics except ["deep values"]
+
     @dimensions == other.dimensions and @root == other.root
   }
 }
 
 // Returns an empty map, which may grow to `size_limit` boxes.
 pub fn BoxMap.new(dimensions: [Dimension], size_limit: Size) -> BoxMap<V> fails Problem {
+  claim never panics
   claim succeeds == every j in 0..dimensions.size {
     every i in 0..j { dimensions[i].name != dimensions[j].name }
   }
@@ -71,6 +74,7 @@ pub fn BoxMap.new(dimensions: [Dimension], size_limit: Size) -> BoxMap<V> fails 
 
 // Returns the number of boxes that the map's values are stored in.
 pub fn BoxMap.size(self) -> Size {
+  claim never panics
   claim result <= @size_limit
 
   tree.size_of(@root)
@@ -78,13 +82,16 @@ pub fn BoxMap.size(self) -> Size {
 
 // Returns the value at a point, or none if it's uncovered.
 pub fn BoxMap.get(self, point: [Key]) -> V? fails Problem {
+  claim never panics except ["deep recursion"]
   claim succeeds == @has(point) and if succeeds { result == @at(point) }
 
+  proof tree.has_level_for_each(@root, extents_of(@dimensions))
   tree.get(@root, @positions(point))
 }
 
 // Returns the nested slices, or none if the map is empty. Each list is in order of first keys.
 pub fn BoxMap.slices(self) -> Nested<V>? {
+  claim never panics except ["deep recursion"]
   claim (result is none) == (@size() == 0)
   claim if result is some(top) { top.is_over(@dimensions) and top.is_merged(@dimensions) }
   claim every point: List<Key> {
@@ -98,6 +105,7 @@ pub fn BoxMap.slices(self) -> Nested<V>? {
 
 // Lists all the values, in `size()` boxes that don't overlap, in the order of the slices.
 pub fn BoxMap.entries(self) -> List<Entry<V>> {
+  claim never panics except ["deep recursion"]
   claim result.size == @size() and every entry in result { @may_list(entry.box) }
   claim every point: List<Key> {
     if @has(point) { lists(result, point, @at(point)) }
@@ -108,6 +116,7 @@ pub fn BoxMap.entries(self) -> List<Entry<V>> {
 
 // Lists the values within a box, as `entries` would if all the rest of the map were erased.
 pub fn BoxMap.entries_in(self, box: [Side]) -> List<Entry<V>> fails Problem {
+  claim never panics except ["deep recursion", "deep values"]
   claim succeeds == @allows(box)
   claim if succeeds {
     every entry in result { @may_list(entry.box) }
@@ -127,6 +136,7 @@ pub fn BoxMap.entries_in(self, box: [Side]) -> List<Entry<V>> fails Problem {
 // Lists the uncovered parts of a box, as boxes that don't overlap. They're merged as slices are,
 // whatever the values around them.
 pub fn BoxMap.gaps_in(self, box: [Side]) -> List<List<Side>> fails Problem {
+  claim never panics except ["deep recursion", "deep values"]
   claim succeeds == @allows(box)
   claim if succeeds {
     every gap in result { @may_list(gap) }
@@ -148,6 +158,7 @@ pub fn BoxMap.gaps_in(self, box: [Side]) -> List<List<Side>> fails Problem {
 // Returns the map of the other dimensions where the named one is held at a key. It has the same
 // size limit. Fixing a map's only dimension leaves a map with one point, which is `[]`.
 pub fn BoxMap.fix(self, name: Str, key: Key) -> BoxMap<V> fails Problem {
+  claim never panics except ["deep recursion", "deep values"]
   claim succeeds == (@index_of(name) is some(at) and @dimensions[at].has(key))
   claim if succeeds and @index_of(name) is some(at) {
     result.dimensions == @dimensions.without(at)
@@ -173,6 +184,7 @@ pub fn BoxMap.fix(self, name: Str, key: Key) -> BoxMap<V> fails Problem {
 
 // Gives every point of a box this value.
 pub fn BoxMap.assign(edit self, box: [Side], value: V) fails Problem {
+  claim never panics except ["deep recursion", "deep values"]
   claim if succeeds { @allows(box) and @is_update_of(old self, box, _ => value) }
   claim if @allows(box) and fails { fails :too_large(_, _) and @has_no_room_for(box, _ => value) }
 
@@ -182,6 +194,7 @@ pub fn BoxMap.assign(edit self, box: [Side], value: V) fails Problem {
 // Leaves every point of a box uncovered. That can be `too_large`, since a hole cuts up its
 // surroundings.
 pub fn BoxMap.erase(edit self, box: [Side]) fails Problem {
+  claim never panics except ["deep recursion", "deep values"]
   claim if succeeds { @allows(box) and @is_update_of(old self, box, _ => none) }
   claim if @allows(box) and fails { fails :too_large(_, _) and @has_no_room_for(box, _ => none) }
 
@@ -240,11 +253,14 @@ fn BoxMap.keys(self, box: [Side]) -> List<Keys> fails Problem {
   claim if succeeds {
     tree.is_box(result)
       and tree.is_inside(result, extents_of(@dimensions))
+      and tree.suits(@root, result)
       and translates(@dimensions, box, result)
   }
 
   if box.size != @dimensions.size { fail :wrong_count(@dimensions.size, box.size) }
-  List.filled_by(box.size, at => @dimensions[at].keys(box[at]))
+  keys = List.filled_by(box.size, at => @dimensions[at].keys(box[at]))
+  proof tree.suits_any_box(@root, extents_of(@dimensions), keys)
+  keys
 }
 
 fn BoxMap.sides(self, box: [Keys]) -> List<Side> {

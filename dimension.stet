@@ -45,6 +45,7 @@ pub fn Dimension.numbers(
   first: Int = Int.min_value(),
   last: Int = Int.max_value(),
 ) -> Dimension fails Problem {
+  claim never panics
   claim succeeds == (first <= last)
   claim if succeeds {
     result.name == name and every key: Key { result.has(key) == Side.numbers(first, last).has(key) }
@@ -59,6 +60,7 @@ pub fn Dimension.dates(
   first: Date = Date { year: 0, month: 1, day: 1 },
   last: Date = Date { year: 9999, month: 12, day: 31 },
 ) -> Dimension fails Problem {
+  claim never panics
   claim succeeds == (first <= last)
   claim if succeeds {
     result.name == name and every key: Key { result.has(key) == Side.dates(first, last).has(key) }
@@ -69,6 +71,7 @@ pub fn Dimension.dates(
 
 // A categorical dimension of these labels.
 pub fn Dimension.labels(name: Str, labels: [Text]) -> Dimension {
+  claim never panics
   claim result.name == name and every key: Key { result.has(key) == Side.labels(labels).has(key) }
 
   var sorted = labels.sorted()

@@ -44,7 +44,7 @@ internal fn Level.slices<T: Owned + Copy + Equal>(self) -> List<Part<T>> {
 
 // Divides some keys among the slices and the gaps that they fall in.
 internal fn Level.parts<T: Owned + Copy + Equal>(self, keys: Keys) -> List<Part<T?>> {
-  proved require keys.is_valid()
+  proved require @suits(keys) and keys.is_valid()
   claim are_apart(result) and are_nonempty(result) and are_within(result, keys)
   claim every key: Int { covers(result, key) == keys.has(key) }
   claim every part in result {
@@ -66,8 +66,8 @@ internal fn Level.replaced<T: Owned + Copy + Equal>(
   keys: Keys,
   parts: [Part<T?>],
 ) -> Level<T> {
-  proved require keys.is_valid() and are_apart(parts) and are_within(parts, keys)
-  claim @suits(keys) and result.suits(keys)
+  proved require @suits(keys) and keys.is_valid() and are_apart(parts) and are_within(parts, keys)
+  claim result.suits(keys)
   claim every part in parts {
     every key: Int {
       if part.keys.has(key) { result.at(key) == part.inner }

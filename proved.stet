@@ -19,6 +19,8 @@ pub type Outcome = becomes(Int?) | refused(reason: Int)
 // `update` a table of outcomes, which may be any table. A map has only so many values, so whatever
 // a user's change does to them, some table does too.
 pub fn update_by_any_change(edit map: BoxMap<Int>, box: [Side], outcomes: Map<Int?, Outcome>) {
+  claim never panics except ["deep recursion", "deep values"]
+
   // The failure is the very one that the change gave for a point of the box.
   claim if fails Refusal { reason } {
     any value: Int? {

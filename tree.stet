@@ -27,6 +27,7 @@ internal data Block<V: Owned + Equal> { box: List<Keys>, value: V }
 
 internal fn get<V: Owned + Copy + Equal>(tree: Tree<V>?, point: [Int]) -> V? {
   decreases point.size
+  proved require has_depth(tree, point.size)
   claim result == value_at(tree, point)
 
   root = try tree
@@ -45,7 +46,7 @@ internal fn painted<V: Owned + Copy + Equal, E>(
   change: pure fn(V?) -> V? fails E,
 ) -> Tree<V>? fails E {
   decreases box.size
-  proved require is_box(box)
+  proved require is_box(box) and suits(tree, box)
   claim if succeeds {
     is_painted(result, tree, box, change) and still_fits(result, tree, box)
   }
@@ -86,7 +87,7 @@ internal fn selected<V: Owned + Copy + Equal, W: Owned + Copy + Equal>(
   choose: pure fn(V?) -> W?,
 ) -> Tree<W>? {
   decreases box.size
-  proved require is_box(box)
+  proved require is_box(box) and suits(tree, box)
   claim is_selected(result, tree, box, choose) and still_fits(result, none, box)
 
   [keys, ..] = box else return of_value(choose(get(tree, [])))
@@ -237,7 +238,7 @@ internal fn Tree.blocks<V: Owned + Copy + Equal>(self) -> List<Block<V>> {
 
 // Divides some keys of the first dimension by the trees that they hold.
 fn parts_of<V: Owned + Copy + Equal>(tree: Tree<V>?, keys: Keys) -> List<Part<Tree<V>?>> {
-  proved require keys.is_valid()
+  proved require starts_with_level(tree, keys) and keys.is_valid()
   claim are_apart(result) and are_nonempty(result) and are_within(result, keys)
   claim every key: Int { covers(result, key) == keys.has(key) }
   claim every part in result {
@@ -258,8 +259,9 @@ fn replaced<V: Owned + Copy + Equal>(
   keys: Keys,
   parts: [Part<Tree<V>?>],
 ) -> Tree<V>? {
+  proved require starts_with_level(tree, keys)
   proved require keys.is_valid() and are_apart(parts) and are_within(parts, keys)
-  claim starts_with_level(tree, keys) and starts_with_level(result, keys)
+  claim starts_with_level(result, keys)
   claim every part in parts {
     every key: Int {
       if part.keys.has(key) { inner_at(result, key) == part.inner }
@@ -427,6 +429,24 @@ internal spec fn fits<V: Owned + Equal>(tree: Tree<V>?, extents: [Keys]) -> Bool
   starts_with_level(tree, extents[0]) and every key: Int {
     inner_at(tree, key) is none or (extents[0].has(key) and fits(inner_at(tree, key), extents[1..]))
   }
+}
+
+// Every value is below this many levels.
+internal spec fn has_depth<V: Owned + Equal>(tree: Tree<V>?, depth: Int) -> Bool {
+  decreases depth
+
+  root = tree else return true
+  if depth <= 0 { return root.top is :value(_) }
+  root.top is :level(_) and every key: Int { has_depth(inner_at(tree, key), depth - 1) }
+}
+
+// The tree has a level of the right kind for each side of the box.
+internal spec fn suits<V: Owned + Equal>(tree: Tree<V>?, box: [Keys]) -> Bool {
+  decreases box.size
+
+  root = tree else return true
+  if box.size == 0 { return root.top is :value(_) }
+  starts_with_level(tree, box[0]) and every key: Int { suits(inner_at(tree, key), box[1..]) }
 }
 
 spec fn starts_with_level<V: Owned + Equal>(tree: Tree<V>?, keys: Keys) -> Bool {

@@ -185,3 +185,27 @@ proof fn sum_of_picks(amounts: [Int], pool: [Int], picks: [Int]) {
     sum_of_picks(amounts[..last], pool.with_item_at(picks[last], 0), picks[..last])
   }
 }
+
+internal proof fn has_level_for_each<V: Owned + Equal>(tree: Tree<V>?, extents: [Keys]) {
+  require fits(tree, extents)
+  decreases extents.size
+  claim has_depth(tree, extents.size)
+
+  if extents.size > 0 {
+    prove every key: Int { has_depth(inner_at(tree, key), extents.size - 1) } by {
+      has_level_for_each(inner_at(tree, key), extents[1..])
+    }
+  }
+}
+
+internal proof fn suits_any_box<V: Owned + Equal>(tree: Tree<V>?, extents: [Keys], box: [Keys]) {
+  require fits(tree, extents) and is_inside(box, extents)
+  decreases extents.size
+  claim suits(tree, box)
+
+  if extents.size > 0 {
+    prove every key: Int { suits(inner_at(tree, key), box[1..]) } by {
+      suits_any_box(inner_at(tree, key), extents[1..], box[1..])
+    }
+  }
+}
