@@ -83,7 +83,7 @@ pub fn BoxMap.size(self) -> Size {
 // Returns the value at a point, or none if it's uncovered.
 pub fn BoxMap.get(self, point: [Key]) -> V? fails Problem {
   claim never panics except ["deep recursion"]
-  claim succeeds == @has(point) and if succeeds { result == @at(point) }
+  claim succeeds == @has(point) and if succeeds { identical(result, @at(point)) }
 
   proof tree.has_level_for_each(@root, extents_of(@dimensions))
   tree.get(@root, @positions(point))

@@ -1,6 +1,8 @@
 fn part<T: Owned>(labels: [Int], take inner: T) -> Part<T> { Part { keys: :set(labels), inner } }
 
 fn Groups.put<T: Owned + Copy + Equal>(self, labels: [Int], inner: T?) -> Groups<T> {
+  require every i in 1..labels.size { labels[i - 1] < labels[i] }
+
   @replaced(labels, [part(labels, inner)])
 }
 

@@ -1,4 +1,6 @@
 fn filled(tree: Tree<Int>?, box: [Keys], value: Int?) -> Tree<Int>? {
+  proved require is_box(box) and suits(tree, box)
+
   painted(tree, box, _ => value)
 }
 
