@@ -317,3 +317,10 @@ test "an edit that would leave more boxes than an Int can count is refused" {
 
 expect "{Problem.too_large(4, 2)}" == "the edit would leave 4 boxes, and the size limit is 2"
 expect "{Problem.wrong_count(1, 2)}" == "the map has 1 dimension, not 2"
+expect "{Problem.repeated_dimension("day")}" == "two dimensions are named day"
+expect "{Problem.unknown_dimension("day")}" == "no dimension is named day"
+expect "{Problem.wrong_kind("day")}" == "day has another kind of key"
+expect "{Problem.backward_range("day")}" == "a range of day ends before it begins"
+expect "{Problem.out_of_range("day")}" == "a key is outside the range of day"
+expect "{Problem.unknown_label("region", "FR")}" == `region has no label "FR"`
+expect "{Side.all}, {Side.labels([])}" == "all, no labels"

@@ -1,6 +1,7 @@
-// Runs each call on a map of a million boxes, and on maps with 10,000 slices side by side.
+// Runs each call on a map of a million boxes, on maps with 10,000 slices side by side, and on one
+// of 10,000 dimensions.
 
-import boxmap { BoxMap, Dimension, Side }
+import boxmap { BoxMap, Dimension, Key, Side }
 
 fn check(what: Str, is_right: Bool) {
   if not is_right { panic("wrong: {what}") }
@@ -45,8 +46,28 @@ fn check_wide_level(dimension: Dimension, sides: [Side]) {
   check("pairs in {dimension.name}", map.entries_in([:all]).size == sides.size / 2)
 }
 
+// Each call recurses once for each dimension, and the proofs don't cover running out of stack.
+fn check_many_dimensions(count: Size) {
+  dimensions = List.filled_by(count, at => Dimension.numbers("{at}"))
+  everything = List.filled(count, Side.all)
+  var map = BoxMap<Int>.new(dimensions, size_limit: 1)
+  map.assign(everything, 1)
+  before = copy map
+  map.update(everything, value => try value + 1)
+
+  check("deep lookup", map.get(List.filled(count, Key.number(0))) == 2)
+  check("deep comparison", map != before)
+  check("deep slices", map.slices() is some(:slices([_])))
+  check(
+    "deep listings",
+    map.entries_in(everything).size == 1 and map.gaps_in(everything).is_empty(),
+  )
+  check("deep fix", map.fix("{count - 1}", :number(0)).size() == 1)
+}
+
 fn main() {
   check_million_boxes()
+  check_many_dimensions(10_000)
   check_wide_level(Dimension.numbers("postcode"), List.filled_by(10_000, tens))
   products = List.filled_by(10_000, n => "product {n}")
   check_wide_level(Dimension.labels("product", products), products.map(name => Side.labels([name])))
