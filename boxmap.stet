@@ -226,12 +226,6 @@ pub fn BoxMap.update<V: Owned + Copy + Equal, E>(
     prove every other: BoxMap<V> {
       if other.is_update_of(self, box, change) { other.root == root }
     } by {
-      prove every point: List<Key> {
-        if @has(point) {
-          other.at(point) == tree.value_at(root, positions_of(@dimensions, point))
-        }
-      }
-
       has_root(other, root)
     }
 

@@ -198,6 +198,7 @@ internal fn Tree.blocks<V: Owned + Copy + Equal>(self) -> List<Block<V>> {
       }
     }
 
+    // Each block stays within whatever dimensions the tree does.
     invariant every extents: List<Keys> {
       if fits(self, extents) {
         every block in blocks { is_part_of(block.box, extents) }

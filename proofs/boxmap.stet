@@ -126,6 +126,8 @@ spec fn shows<V: Owned + Equal>(top: Nested<V>, root: Tree<V>, dimensions: [Dime
   top.is_over(dimensions) and top.is_merged(dimensions) and has_values_of(top, root, dimensions)
 }
 
+// Adjacent parts hold different trees, and there's only one tree for each way to fill the points,
+// so their slices differ at some point.
 proof fn shown_by_slice<V: Owned + Equal>(
   slices: List<Slice<V>>,
   parts: [Part<Tree<V>>],

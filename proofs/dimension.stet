@@ -25,6 +25,4 @@ internal proof fn keeps_order(dimension: Dimension, a: Side, x: Keys, b: Side, y
   require dimension.spells(a, x) and dimension.spells(b, y)
   require x.may_precede(y) and x.first() < y.first()
   claim a.is_before(b) and a.is_adjacent_to(b) == x.touches(y)
-
-  if a is :dates(_, last) and b is :dates(first, _) { time.epoch_day_is_monotonic(last, first) }
 }
