@@ -78,19 +78,45 @@ through, and shares the rest, so its time depends on how many slices lie side by
 | 10,000 labels, each with its own value | 0.8 s | |
 
 ## What's proved, and what's only tested
-These are proved for maps of Int, with any dimensions. The claims are in boxmap.stet.
-- After an edit, each point of its box has the new value, and every other point has its old one.
-- Maps over the same dimensions that agree at every point are `==`, and have identical slices.
+These are proved for maps of Int, with any dimensions. The claims are in boxmap.stet, dimension.stet
+and proved.stet.
+- After an edit, each point of its box has the new value, and every other point has its old one. An
+  edit that fails changes nothing.
+- An edit of a valid box fails in only two ways. It's `:too_large` only if its outcome is over the
+  limit, and an update fails with its change's failure only if the change gives that failure for a
+  point of the box. A call with an invalid box or point is always refused.
+- No map has more boxes than its limit, however it was made.
+- Two maps are `==` exactly when they have the same dimensions and agree at every point, and then
+  they have identical slices. Dimensions are the same exactly when their names and keys are.
+- Following a point's keys through `slices()` leads to its value, or to no slice if it has none. A
+  level's slices are in order and share no key, and none is empty. Adjacent ones differ at some
+  point, so none is left unmerged.
 - Each point with a value is in exactly one listed entry, which has that value. Each uncovered point
-  of a box is in exactly one gap. No other point of the map is in either listing.
-- No edit leaves more boxes than the limit, and an edit that fails changes nothing. An assignment or
-  an erasure of a valid box is refused only if its outcome is over the limit.
-- A map from `fix` answers as the original does at that key.
+  of a box is in exactly one gap. No other point is in either listing. No listed box is empty, or
+  reaches outside the dimensions.
+- A map from `fix` answers as the original does at that key, and has no more boxes.
+- Making, editing, reading, fixing and comparing maps never panics, unless it runs out of stack.
 
-These are only tested, mostly against a plain grid of cells (tests/model.tests):
-- that `slices()` shows the same boxes as `entries()`, and the order of both;
-- that listed boxes are merged, aren't empty, and stay within their dimensions' bounds;
-- that a map from `fix` has no more boxes than the original;
-- which `Problem` a bad key gets, and that no call panics.
+Where the proofs stop:
+- **Your own change.** Stet proves a function that takes a closure only for the closures that it's
+  given, so `stet prove` says "only for the closures and arguments that this program passes" of
+  `update`'s claims, and of those on the types that it builds. proved.stet gives it an arbitrary
+  table, which may keep, replace, erase or refuse each value. That stands for any change that
+  returns or fails, but your change itself isn't checked. If it panics or never ends, so does the
+  update. (The two claims that `stet prove` calls "empty" are about a change's failure. They're
+  empty only in the programs here whose changes can't fail, and not in proved.stet.)
+- **Other types of value.** They run the same code, but aren't proved in full. With a NaN, or an
+  `==` that takes different values as equal, the rules about equality and merging may not hold.
+- **Stack, memory and time.** Calls recurse once for each dimension. 10,000 dimensions are tested,
+  and a million overflow the stack. Slices are shared, so a few edits can make more boxes than a
+  listing could hold, and only the size limit prevents that.
 
-test/large.stet runs the calls on a million boxes.
+These are only tested, mostly against a plain grid of cells with 0 to 5 dimensions
+(tests/model.tests):
+- that `entries()` lists the boxes of `slices()`, in their order, and so that `size()` counts merged
+  boxes;
+- that the boxes of `entries_in` and `gaps_in` are merged, and in order;
+- that a change is called once for each piece of the box, and is never tried on another value;
+- which `Problem` a bad key gets, the numbers in `:too_large`, and how problems and sides print.
+
+test/large.stet runs the calls on a million boxes, on very wide levels and on 10,000 dimensions.
