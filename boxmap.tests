@@ -1,3 +1,4 @@
+import tasks
 import time { Date }
 
 fn date(month: time.Month, day: time.Day) -> Date { Date { year: 2027, month, day } }
@@ -288,6 +289,24 @@ test "a hole in a map of 100 dimensions leaves two boxes for each" {
   hole = List.filled(100, Side.numbers(0, 0))
   map.erase(hole)
   expect map.size() == 200 and map.gaps_in(List.filled(100, Side.all)) == [hole]
+}
+
+test "1,000 days of prices for 50,000 products fit in a few megabytes" {
+  names = List.filled_by(50_000, n => "product {n}")
+  dimensions = [Dimension.numbers("day"), Dimension.labels("product", names)]
+  sizes = tasks.isolated(limits: tasks.Limits { memory: 16 << 20 }, () => {
+    var prices = BoxMap<Int>.new(dimensions, size_limit: 1000)
+    for day in 0..1000 {
+      prices.assign([:numbers(day, day), :labels([names[day]])], day)
+    }
+
+    var flat = copy prices
+    flat.assign([:all, :all], 5)
+    for day in 0..1000 { prices.assign([:numbers(day, day), :all], day) }
+    (flat.size(), prices.size())
+  })
+
+  expect sizes == (1, 1000)
 }
 
 // The first `depth` sides are whole, and the rest have one key.
