@@ -69,6 +69,8 @@ nothing.
 ## Speed
 A lookup is a binary search in each dimension. An edit copies each list of slices that it passes
 through, and shares the rest, so its time depends on how many slices lie side by side.
+Labels that are next to each other in byte order are stored as one run, so `:all` costs no more than
+a single label, until a listing spells it out.
 
 | Map | Filling it, a box at a time | A lookup |
 |-|-|-|
@@ -119,4 +121,6 @@ These are only tested, mostly against a plain grid of cells with 0 to 5 dimensio
 - that a change is called once for each piece of the box, and is never tried on another value;
 - which `Problem` a bad key gets, the numbers in `:too_large`, and how problems and sides print.
 
-test/large.stet runs the calls on a million boxes, on very wide levels and on 10,000 dimensions.
+tests/memory.tests checks that a call's memory doesn't grow with keys that no box names.
+test/large.stet runs the calls on a million boxes, on very wide levels, on 100,000 labels under each
+of 10,000 slices, and on 10,000 dimensions.

@@ -107,7 +107,7 @@ internal fn Dimension.keys(self, side: Side) -> Keys fails Problem {
       var set = labels.map(label => @place_among(known.value, label))
       set.sort()
       set.dedup()
-      :set(set)
+      keys.set_of(set)
     }
     else => fail :wrong_kind(@name)
   }
@@ -119,7 +119,8 @@ internal fn Dimension.extent(self) -> Keys {
 
   match @domain {
     :numbers(bounds) | :dates(bounds) => :range(bounds)
-    :labels(known) => :set(List.filled_by(known.size, place => place))
+    :labels(known) =>
+      :set(if known.is_empty() { [] } else { [Range { first: 0, last: known.size - 1 }] })
   }
 }
 
@@ -134,7 +135,11 @@ internal fn Dimension.side(self, positions: Keys) -> Side {
       Range { first, last } = positions.as_range()
       :dates(Date.from_day_number(first), Date.from_day_number(last))
     }
-    :labels(known) => :labels(positions.as_set().map(place => known[place]))
+    :labels(known) => {
+      runs = positions.as_set()
+      prove every run in runs { positions.has(run.first) and positions.has(run.last) }
+      :labels(labels_at(known.value, runs))
+    }
   }
 }
 
@@ -152,6 +157,22 @@ fn Dimension.place_among(self, known: [Text], label: Text) -> Int fails Problem 
   claim succeeds == known.has(label) and if succeeds { known.find(label) == result }
 
   keys.find_sorted(known, label) else fail :unknown_label(@name, label)
+}
+
+fn labels_at(known: [Text], runs: [Range]) -> List<Text> {
+  proved require keys.is_ascending(known) and keys.are_in_order(runs)
+  proved require every run in runs { 0 <= run.first and run.last < known.size }
+  claim are_labels_at(result, known, runs)
+
+  var labels = List<Text>()
+  for done, run in runs {
+    invariant are_labels_at(labels, known, runs[..done])
+    invariant every label in labels { done > 0 and label <= known[runs[done - 1].last] }
+
+    labels.extend(known[run.first..run.last + 1])
+  }
+
+  labels
 }
 
 // Swapped ends are refused, since taking them as an empty range would silently lose an edit.
@@ -231,7 +252,8 @@ internal spec fn Dimension.position_of(self, key: Key) -> Int {
 internal spec fn Dimension.all_positions(self) -> Keys {
   match @domain {
     :numbers(bounds) | :dates(bounds) => :range(bounds)
-    :labels(known) => :set(range_list(0, known.size))
+    :labels(known) =>
+      :set(if known.is_empty() { [] } else { [Range { first: 0, last: known.size - 1 }] })
   }
 }
 
@@ -249,10 +271,17 @@ internal spec fn Dimension.spells(self, side: Side, positions: Keys) -> Bool {
       range.first == first and range.last == last
     (:dates(_), :dates(first, last), :range(range)) =>
       range.first == time.epoch_day(first) and range.last == time.epoch_day(last)
-    (:labels(known), :labels(labels), :set(set)) => labels.size == set.size
-      and every at, place in set { 0 <= place < known.size and known[place] == labels[at] }
+    (:labels(known), :labels(labels), :set(set)) => are_labels_at(labels, known.value, set)
     else => false
   }
+}
+
+// They're the known labels whose places are in the runs, in order.
+spec fn are_labels_at(labels: [Text], known: [Text], runs: [Range]) -> Bool {
+  keys.is_ascending(labels)
+    and labels.first() == known.get(runs.first()?.first else -1)
+    and (every label in labels { known.has(label) })
+    and every place, label in known { labels.has(label) == keys.is_among(place, runs) }
 }
 
 // The key that a position stands for.

@@ -25,9 +25,11 @@ test "labels may come in any order, and may be repeated" {
   region = Dimension.labels("region", ["US", "EU", "UK", "EU"])
   expect region == Dimension.labels("region", ["EU", "UK", "US"])
   expect region.position(:label("UK")) == 1
-  expect region.keys(:labels(["US", "EU", "US"])) == :set([0, 2])
+  expect region.keys(:labels(["US", "EU", "US"]))
+    == :set([Range { first: 0, last: 0 }, Range { first: 2, last: 2 }])
   expect region.keys(:labels([])) == :set([])
-  expect region.keys(:all) == :set([0, 1, 2])
+  expect region.keys(each(Side.all, Side.labels(["US", "UK", "EU"])))
+    == :set([Range { first: 0, last: 2 }])
 }
 
 test "a misspelled label is refused" {

@@ -2,26 +2,30 @@
 
 part proofs/groups
 
-import ./keys { Keys, Part, are_apart, are_merged, are_nonempty, are_within, covers, is_ascending }
+import ./keys {
+  Keys, Part, Range, are_apart, are_in_order, are_merged, are_nonempty, are_within, covers,
+  is_among,
+}
+import ./ranges { Band, Ranges }
 
-// The group is an index into `inners`.
-data Member { label: Int, group: Size }
+// Consecutive labels that are in the same group, which is an index into `inners`.
+type Run = Band<Size>
 
-// A label that holds nothing isn't a member.
-internal type Groups<T: Owned + Equal> { members: List<Member>, inners: List<T> }
-  claim is_by_label(@members) and are_distinct(@inners)
-  claim is_numbered(@members) and group_count(@members) == @inners.size
+// A label that holds nothing isn't in a run.
+internal type Groups<T: Owned + Equal> { runs: Ranges<Size>, inners: List<T> }
+  claim are_distinct(@inners) and is_numbered(@runs.inner_list())
+  claim group_count(@runs.inner_list()) == @inners.size
 
 internal fn Groups.new() -> Groups<T> {
   claim every label: Int { result.at(label) is none }
 
-  Groups { members: [], inners: [] }
+  Groups { runs: Ranges.new(), inners: [] }
 }
 
 internal fn Groups.get(self, label: Int) -> read T? {
   claim result == @at(label)
 
-  @inners[try @group_of(label)]
+  @inners[try @runs.get(label)]
 }
 
 // Returns the slices in order of their first labels.
@@ -37,23 +41,27 @@ internal fn Groups.slices<T: Owned + Copy + Equal>(self) -> List<Part<T>> {
     }
   }
 
-  var sets = List.filled(@inners.size, List<Int>())
-  for done, member in @members {
-    invariant every set in sets { is_ascending(set) }
-    invariant every i in 0..done { sets[@members[i].group].has(@members[i].label) }
+  var sets = List.filled(@inners.size, List<Range>())
+  spec groups = @runs.inner_list()
+  for done, run in @runs.bands {
+    invariant every set in sets {
+      are_in_order(set)
+        and every range in set { done > 0 and range.last <= @runs.bands[done - 1].last }
+    }
+
     invariant every group, set in sets {
-      every label in set {
-        any i in 0..done { @members[i].label == label and @members[i].group == group }
+      every label: Int {
+        is_among(label, set) == (ranges.lookup(@runs.bands[..done], label) == group)
       }
     }
 
-    invariant every group in 0..group_count(@members[..done]) { sets[group].size > 0 }
-    invariant every group in group_count(@members[..done])..sets.size { sets[group].size == 0 }
-    invariant every j in 0..group_count(@members[..done]) {
-      every i in 0..j { sets[i][0] < sets[j][0] }
+    invariant every group in 0..group_count(groups[..done]) { sets[group].size > 0 }
+    invariant every group in group_count(groups[..done])..sets.size { sets[group].size == 0 }
+    invariant every j in 0..group_count(groups[..done]) {
+      every i in 0..j { sets[i][0].first < sets[j][0].first }
     }
 
-    sets[member.group].push(member.label)
+    sets[run.inner].push(Range { first: run.first, last: run.last })
   }
 
   List.filled_by(sets.size, group => Part { keys: :set(sets[group]), inner: @inners[group] })
@@ -65,28 +73,57 @@ internal fn Groups.sum(self, amount: fn(T) -> Int) -> i128 {
 
 // Divides a set of labels by their slices. Those that aren't in a slice make a part that holds
 // none.
-internal fn Groups.parts<T: Owned + Copy + Equal>(self, labels: [Int]) -> List<Part<T?>> {
-  proved require is_ascending(labels)
+internal fn Groups.parts<T: Owned + Copy + Equal>(self, labels: [Range]) -> List<Part<T?>> {
+  proved require are_in_order(labels)
   claim are_apart(result) and are_nonempty(result) and are_within(result, :set(labels))
-  claim every label in labels { covers(result, label) }
+  claim every label: Int { covers(result, label) == is_among(label, labels) }
   claim every part in result {
     every label: Int {
       if part.keys.has(label) { @at(label) == part.inner }
     }
   }
 
-  labels.group_by(label => @group_of(label)).map((group, set) => {
-    Part { keys: :set(set), inner: group.map(at => @inners[at]) }
-  })
+  pieces = @runs.parts_of_each(labels)
+  var sets = Map<Size?, List<Range>>()
+  for done, piece in pieces {
+    invariant every group, set in sets {
+      set.size > 0 and are_in_order(set) and every range in set {
+        any i in 0..done { pieces[i].keys == :range(range) and pieces[i].inner == group }
+      }
+    }
+
+    invariant every i in 0..done {
+      sets.get(pieces[i].inner) is some(set)
+        and any range in set { pieces[i].keys == :range(range) }
+    }
+
+    sets.get_or_insert(piece.inner, []).push(piece.keys.as_range())
+  }
+
+  prove every group, set in sets {
+    every label: Int {
+      is_among(label, set) == (is_among(label, labels) and @runs.at(label) == group)
+    }
+  }
+
+  prove every label: Int {
+    if is_among(label, labels) { sets.has(@runs.at(label)) }
+  }
+
+  prove every group, set in sets {
+    is_among(set[0].first, set) and (group else -1) < @inners.size
+  }
+
+  sets.map((group, set) => Part { keys: :set(set), inner: group.map(at => @inners[at]) })
 }
 
 // Returns a copy in which a set of labels holds just these parts.
 internal fn Groups.replaced<T: Owned + Copy + Equal>(
   self,
-  labels: [Int],
+  labels: [Range],
   parts: [Part<T?>],
 ) -> Groups<T> {
-  proved require is_ascending(labels) and are_apart(parts) and are_within(parts, :set(labels))
+  proved require are_in_order(labels) and are_apart(parts) and are_within(parts, :set(labels))
   claim every part in parts {
     every label: Int {
       if part.keys.has(label) { result.at(label) == part.inner }
@@ -95,85 +132,84 @@ internal fn Groups.replaced<T: Owned + Copy + Equal>(
 
   claim every label: Int {
     if not covers(parts, label) {
-      result.at(label) == if labels.has(label) { none } else { @at(label) }
+      result.at(label) == if is_among(label, labels) { none } else { @at(label) }
     }
   }
 
-  var members = @members.filter(member => keys.find_sorted(labels, member.label) is none)
+  var runs = @runs.bands_outside(labels)
   var inners = copy @inners
   for done, part in parts {
-    invariant are_distinct(inners) and is_draft(members, inners)
+    invariant are_distinct(inners) and is_draft(runs, inners)
     invariant every i in 0..done {
       every label: Int {
-        if parts[i].keys.has(label) { lookup(members, inners, label) == parts[i].inner }
+        if parts[i].keys.has(label) { lookup(runs, inners, label) == parts[i].inner }
       }
     }
 
     invariant every label: Int {
       if every i in 0..done { not parts[i].keys.has(label) } {
-        lookup(members, inners, label) == if labels.has(label) { none } else { @at(label) }
+        lookup(runs, inners, label) == if is_among(label, labels) { none } else { @at(label) }
       }
     }
 
-    if part.inner is some(inner) {
-      add_part(edit members, edit inners, part.keys.as_set(), inner)
-    }
+    if part.inner is some(inner) { add_part(edit runs, edit inners, part.keys.as_set(), inner) }
   }
 
-  spec unsorted = members
-  members.sort_by(member => member.label)
-  prove is_by_label(members) and is_draft(members, inners)
+  spec unsorted = runs
+  runs.sort_by(run => run.first)
+  prove ranges.is_ascending(runs) and is_draft(runs, inners)
   prove every label: Int {
-    lookup(members, inners, label) == lookup(unsorted, inners, label)
+    lookup(runs, inners, label) == lookup(unsorted, inners, label)
   }
 
-  renumbered(members, inners)
-}
-
-fn Groups.group_of(self, label: Int) -> Size? {
-  claim if result is some(group) {
-    group < @inners.size and @at(label) == @inners[group]
-  } else {
-    @at(label) is none
-  }
-
-  member = try @members.get(@members.partition_point(member => member.label < label))
-  if member.label == label { member.group } else { none }
+  renumbered(runs, inners)
 }
 
 // Adds labels to the group that holds this inner, which is a new one if there's none.
 fn add_part<T: Owned + Copy + Equal>(
-  edit members: List<Member>,
+  edit runs: List<Run>,
   edit inners: List<T>,
-  labels: [Int],
+  labels: [Range],
   inner: T,
 ) {
-  proved require are_distinct(inners) and is_draft(members, inners) and is_ascending(labels)
-  proved require every label in labels { lookup(members, inners, label) is none }
-  claim are_distinct(inners) and is_draft(members, inners)
+  proved require are_distinct(inners) and is_draft(runs, inners) and are_in_order(labels)
+  proved require every label: Int {
+    if is_among(label, labels) { lookup(runs, inners, label) is none }
+  }
+
+  claim are_distinct(inners) and is_draft(runs, inners)
   claim every label: Int {
-    lookup(members, inners, label)
-      == if labels.has(label) { some(inner) } else { lookup(old members, old inners, label) }
+    lookup(runs, inners, label)
+      == if is_among(label, labels) { some(inner) } else { lookup(old runs, old inners, label) }
+  }
+
+  prove every run in runs {
+    every range in labels { run.last < range.first or range.last < run.first }
+  } by {
+    prove not is_among(max(run.first, range.first), labels)
+      or not run.has(max(run.first, range.first))
   }
 
   group = inners.find(inner) else inners.size
   if group == inners.size { inners.push(inner) }
-  members.append(labels.map(label => Member { label, group }))
+  runs.append(labels.map(range => Run { first: range.first, last: range.last, inner: group }))
 }
 
-// Numbers the groups in the order of their first members, and drops those that have none. The
-// numbers then say nothing about the order of past edits, so == can compare two Groups.
-fn renumbered<T: Owned + Copy + Equal>(draft: [Member], draft_inners: [T]) -> Groups<T> {
-  proved require is_by_label(draft) and is_draft(draft, draft_inners) and are_distinct(draft_inners)
+// Numbers the groups in the order of their first labels, drops those that have none, and joins the
+// runs that touch. Nothing then depends on the order of past edits, so == can compare two Groups.
+fn renumbered<T: Owned + Copy + Equal>(draft: [Run], draft_inners: [T]) -> Groups<T> {
+  proved require ranges.is_ascending(draft) and is_draft(draft, draft_inners)
+  proved require are_distinct(draft_inners)
   claim every label: Int { result.at(label) == lookup(draft, draft_inners, label) }
 
-  var members = List<Member>(), inners = List<T>()
+  var runs = Ranges<Size>.new(), inners = List<T>()
   var new_groups = List<Size?>.filled(draft_inners.size, none)
-  for done, member in draft {
-    invariant members.size == done and new_groups.size == draft_inners.size
-    invariant is_numbered(members) and group_count(members) == inners.size and are_distinct(inners)
-    invariant every i in 0..done {
-      members[i].label == draft[i].label and new_groups[draft[i].group] == members[i].group
+  for done, run in draft {
+    invariant new_groups.size == draft_inners.size and are_distinct(inners)
+    invariant is_numbered(runs.inner_list()) and group_count(runs.inner_list()) == inners.size
+    invariant every earlier in runs.bands { done > 0 and earlier.last <= draft[done - 1].last }
+    invariant every label: Int {
+      lookup(runs.bands, inners, label) == lookup(draft[..done], draft_inners, label)
     }
 
     invariant every at, new_group in new_groups {
@@ -184,53 +220,34 @@ fn renumbered<T: Owned + Copy + Equal>(draft: [Member], draft_inners: [T]) -> Gr
       }
     }
 
-    group = new_groups[member.group] else inners.size
+    group = new_groups[run.inner] else inners.size
     if group == inners.size {
-      new_groups[member.group] = group
-      inners.push(draft_inners[member.group])
+      new_groups[run.inner] = group
+      inners.push(draft_inners[run.inner])
     }
 
-    members.push(Member { label: member.label, group })
+    runs.push(Run { ..run, inner: group })
   }
 
-  Groups { members, inners }
+  Groups { runs, inners }
 }
 
 // Claims are written in terms of these definitions.
 
-internal spec fn Groups.at(self, label: Int) -> T? { lookup(@members, @inners, label) }
+internal spec fn Groups.at(self, label: Int) -> T? { lookup(@runs.bands, @inners, label) }
 
 internal spec fn Groups.inner_list(self) -> [T] { @inners }
 
-spec fn lookup<T: Owned + Equal>(members: [Member], inners: [T], label: Int) -> T? {
-  claim if is_draft(members, inners) {
-    every member in members {
-      if member.label == label { result == inners[member.group] }
-    }
-  }
-
-  claim if result is not none {
-    any member in members { member.label == label }
-  }
-
-  member = members.last() else return none
-  if member.label == label {
-    inners.get(member.group)
-  } else {
-    lookup(members[..members.size - 1], inners, label)
-  }
+spec fn lookup<T: Owned + Equal>(runs: [Run], inners: [T], label: Int) -> T? {
+  inners.get(try ranges.lookup(runs, label))
 }
 
-// Each member has a label of its own, and a group that exists.
-spec fn is_draft<T: Owned>(members: [Member], inners: [T]) -> Bool {
-  every j in 0..members.size {
-    members[j].group < inners.size and every i in 0..j { members[i].label != members[j].label }
-  }
-}
-
-spec fn is_by_label(members: [Member]) -> Bool {
-  every j in 0..members.size {
-    every i in 0..j { members[i].label < members[j].label }
+// Each run has labels of its own, and a group that exists.
+spec fn is_draft<T: Owned>(runs: [Run], inners: [T]) -> Bool {
+  every j, run in runs {
+    run.first <= run.last
+      and run.inner < inners.size
+      and every i in 0..j { runs[i].last < run.first or run.last < runs[i].first }
   }
 }
 
@@ -240,14 +257,14 @@ spec fn are_distinct<T: Owned + Equal>(inners: [T]) -> Bool {
   }
 }
 
-spec fn group_count(members: [Member]) -> Int {
-  claim result >= 0 and every member in members { member.group < result }
+spec fn group_count(groups: [Size]) -> Int {
+  claim result >= 0 and every group in groups { group < result }
 
-  member = members.last() else return 0
-  max(group_count(members[..members.size - 1]), member.group + 1)
+  group = groups.last() else return 0
+  max(group_count(groups[..groups.size - 1]), group + 1)
 }
 
-// Each member is in the group of an earlier one, or else in the next group.
-spec fn is_numbered(members: [Member]) -> Bool {
-  every at, member in members { member.group <= group_count(members[..at]) }
+// Each run is in the group of an earlier one, or else in the next group.
+spec fn is_numbered(groups: [Size]) -> Bool {
+  every at, group in groups { group <= group_count(groups[..at]) }
 }

@@ -1,9 +1,13 @@
-fn part<T: Owned>(labels: [Int], take inner: T) -> Part<T> { Part { keys: :set(labels), inner } }
+fn part<T: Owned>(labels: [Int], take inner: T) -> Part<T> {
+  require every i in 1..labels.size { labels[i - 1] < labels[i] }
+
+  Part { keys: keys.set_of(labels), inner }
+}
 
 fn Groups.put<T: Owned + Copy + Equal>(self, labels: [Int], inner: T?) -> Groups<T> {
   require every i in 1..labels.size { labels[i - 1] < labels[i] }
 
-  @replaced(labels, [part(labels, inner)])
+  @replaced(keys.set_of(labels).as_set(), [part(labels, inner)])
 }
 
 test "labels that agree share a slice, even with others between them" {
@@ -16,10 +20,16 @@ test "a slice that loses its last label is gone" {
   expect groups.put([0, 1], none) == Groups<Int>.new().put([2], 8)
 }
 
+test "consecutive labels of a slice are one run, however they got there" {
+  groups = Groups<Int>.new().put([0, 1, 2, 3], 7).put([1, 2], 8)
+  expect groups.runs.bands.size == 3
+  expect groups.put([2], 7).put([1], 7).runs.bands == [Run { first: 0, last: 3, inner: 0 }]
+}
+
 test "a set's parts include the labels that hold nothing" {
   groups = Groups<Int>.new().put([0, 4, 5], 7).put([2], 8)
   expected: List<Part<Int?>> = [part([0, 4], 7), part([1, 3], none), part([2], 8)]
-  expect groups.parts([0, 1, 2, 3, 4]) == expected
+  expect groups.parts([Range { first: 0, last: 4 }]) == expected
 }
 
 // There are few labels and values, so that sets often overlap and agree.

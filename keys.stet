@@ -4,20 +4,43 @@
 // Includes both ends, so that a range can reach the largest Int.
 internal data Range { first: Int, last: Int } where first <= last
 
-// A set is in ascending order, with no repeats.
-internal type Keys = range(Range) | set(List<Int>)
+// A set is kept as runs of consecutive labels, so that all of a dimension's labels take no more
+// room than one. The runs are in ascending order, and don't overlap.
+internal type Keys = range(Range) | set(List<Range>)
 
 // Some keys of one dimension, and what they all hold.
 internal data Part<T: Owned> { keys: Keys, inner: T }
 
 internal fn range(first: Int, last: Int) -> Keys { :range(Range { first, last }) }
 
+// Returns the set of these labels, which are in ascending order.
+internal fn set_of(labels: [Int]) -> Keys {
+  proved require is_ascending(labels)
+  claim result is :set(_) and result.is_valid()
+  claim every label: Int { result.has(label) == labels.has(label) }
+
+  var runs = List<Range>()
+  for done, label in labels {
+    invariant are_in_order(runs)
+    invariant every run in runs { done > 0 and run.last <= labels[done - 1] }
+    invariant every other: Int { is_among(other, runs) == labels[..done].has(other) }
+
+    if edit runs.last() is some(run) and run.last + 1 == label {
+      run.last = label
+    } else {
+      runs.push(Range { first: label, last: label })
+    }
+  }
+
+  :set(runs)
+}
+
 internal fn Keys.as_range(self) -> Range {
   :range(range) = self else panic("an ordered dimension has only ranges")
   range
 }
 
-internal fn Keys.as_set(self) -> [Int] {
+internal fn Keys.as_set(self) -> [Range] {
   :set(set) = self else panic("a categorical dimension has only sets")
   set
 }
@@ -39,10 +62,20 @@ internal spec fn is_ascending<T: Ordered>(items: [T]) -> Bool {
   }
 }
 
+internal spec fn are_in_order(runs: [Range]) -> Bool {
+  every j in 0..runs.size {
+    every i in 0..j { runs[i].last < runs[j].first }
+  }
+}
+
+internal spec fn is_among(key: Int, runs: [Range]) -> Bool {
+  any run in runs { run.first <= key <= run.last }
+}
+
 internal spec fn Keys.has(self, key: Int) -> Bool {
   match self {
     :range(range) => range.first <= key <= range.last
-    :set(set) => set.has(key)
+    :set(set) => is_among(key, set)
   }
 }
 
@@ -50,18 +83,20 @@ internal spec fn Keys.has(self, key: Int) -> Bool {
 internal spec fn Keys.first(self) -> Int {
   match self {
     :range(range) => range.first
-    :set(set) => set.first() else 0
+    :set(set) => set.first()?.first else 0
   }
 }
 
 internal spec fn Keys.is_valid(self) -> Bool {
-  if self is :set(set) { is_ascending(set) } else { true }
+  if self is :set(set) { are_in_order(set) } else { true }
 }
 
 internal spec fn Keys.is_within(self, outer: Keys) -> Bool {
   match (self, outer) {
     (:range(a), :range(b)) => b.first <= a.first and a.last <= b.last
-    (:set(a), :set(b)) => every label in a { b.has(label) }
+    (:set(_), :set(_)) => every label: Int {
+      if @has(label) { outer.has(label) }
+    }
     else => false
   }
 }
@@ -75,7 +110,7 @@ internal spec fn Keys.is_part_of(self, outer: Keys) -> Bool {
 internal spec fn Keys.may_precede(self, later: Keys) -> Bool {
   match (self, later) {
     (:range(a), :range(b)) => a.last < b.first
-    (:set(a), :set(b)) => every label in a { not b.has(label) }
+    (:set(_), :set(_)) => every label: Int { not (@has(label) and later.has(label)) }
     else => false
   }
 }

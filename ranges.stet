@@ -4,9 +4,9 @@ part proofs/ranges
 
 import ./keys { Keys, Part, Range, are_apart, are_merged, are_nonempty, are_within, covers }
 
-data Band<T: Owned> { first: Int, last: Int, inner: T }
+internal data Band<T: Owned> { first: Int, last: Int, inner: T }
 
-internal type Ranges<T: Owned + Equal> { bands: List<Band<T>> }
+internal type Ranges<T: Owned + Equal> { pub readonly bands: List<Band<T>> }
   claim is_ascending(@bands) and is_merged(@bands)
 
 internal fn Ranges.new() -> Ranges<T> {
@@ -81,6 +81,77 @@ internal fn Ranges.parts<T: Owned + Copy + Equal>(self, range: Range) -> List<Pa
 
   parts.push(Part { keys: keys.range(next, range.last), inner: none })
   parts
+}
+
+// Cuts each of the ranges, as `parts` does.
+internal fn Ranges.parts_of_each<T: Owned + Copy + Equal>(self, ranges: [Range]) -> List<Part<T?>> {
+  proved require keys.are_in_order(ranges)
+  claim are_apart(result) and every part in result { part.keys is :range(_) }
+  claim every key: Int { covers(result, key) == keys.is_among(key, ranges) }
+  claim every part in result {
+    every key: Int {
+      if part.keys.has(key) { @at(key) == part.inner }
+    }
+  }
+
+  var parts = List<Part<T?>>()
+  for done, range in ranges {
+    invariant are_apart(parts)
+    invariant every part in parts {
+      done > 0 and part.keys is :range(earlier) and earlier.last <= ranges[done - 1].last
+    }
+
+    invariant every key: Int { covers(parts, key) == keys.is_among(key, ranges[..done]) }
+    invariant every part in parts {
+      every key: Int {
+        if part.keys.has(key) { @at(key) == part.inner }
+      }
+    }
+
+    parts.append(@parts(range))
+  }
+
+  parts
+}
+
+// Returns the bands that are left once these ranges are cut out.
+internal fn Ranges.bands_outside<T: Owned + Copy + Equal>(self, ranges: [Range]) -> List<Band<T>> {
+  proved require keys.are_in_order(ranges)
+  claim is_ascending(result)
+  claim every key: Int {
+    lookup(result, key) == if keys.is_among(key, ranges) { none } else { @at(key) }
+  }
+
+  var bands = List<Band<T>>(), next = Int.min_value()
+  for done, range in ranges {
+    invariant next == if done == 0 { Int.min_value() } else { ranges[done - 1].last + 1 }
+    invariant is_ascending(bands) and every band in bands { band.last < next }
+    invariant every key: Int {
+      lookup(bands, key)
+        == if key >= next or keys.is_among(key, ranges[..done]) { none } else { @at(key) }
+    }
+
+    if next < range.first { @add_bands_within(next, range.first - 1, edit bands) }
+    if range.last == Int.max_value() { return bands }
+    next = range.last + 1
+  }
+
+  @add_bands_within(next, Int.max_value(), edit bands)
+  bands
+}
+
+// Adds a band that lies above the others.
+internal fn Ranges.push(edit self, take band: Band<T>) {
+  proved require band.first <= band.last and every earlier in @bands { earlier.last < band.first }
+  claim every earlier in @bands { earlier.last <= old band.last }
+  claim every key: Int {
+    @at(key) == if (old band).has(key) { some(old band.inner) } else { (old self).at(key) }
+  }
+
+  claim @inner_list() == (old self).inner_list() + [old band.inner]
+    or (@inner_list() == (old self).inner_list() and @inner_list().last() == old band.inner)
+
+  push_merging(edit @bands, band)
 }
 
 // Returns a copy in which the range holds just these parts.
@@ -166,6 +237,25 @@ fn Ranges.add_bands_from<T: Owned + Copy + Equal>(self, key: Int, edit bands: Li
   bands.extend(@bands[count + 1..])
 }
 
+// Adds the bands of the keys from `first` to `last` to a list that ends below them.
+fn Ranges.add_bands_within<T: Owned + Copy + Equal>(
+  self,
+  first: Int,
+  last: Int,
+  edit bands: List<Band<T>>,
+) {
+  proved require first <= last and is_ascending(bands) and every band in bands { band.last < first }
+  claim is_ascending(bands) and every band in bands { band.last <= last }
+  claim every key: Int {
+    lookup(bands, key) == if first <= key <= last { @at(key) } else { lookup(old bands, key) }
+  }
+
+  within = @bands[@count_ending_before(first)..@bands.partition_point(band => band.first <= last)]
+  bands.append(within.map(band => {
+    Band { ..band, first: max(band.first, first), last: min(band.last, last) }
+  }))
+}
+
 // Adds a band that lies above the others, or extends the last one if they touch and agree.
 fn push_merging<T: Owned + Equal>(edit bands: List<Band<T>>, take band: Band<T>) {
   proved require is_ascending(bands) and is_merged(bands) and band.first <= band.last
@@ -189,9 +279,9 @@ internal spec fn Ranges.at(self, key: Int) -> T? { lookup(@bands, key) }
 
 internal spec fn Ranges.inner_list(self) -> [T] { @bands.map(band => band.inner) }
 
-spec fn Band.has(self, key: Int) -> Bool { @first <= key <= @last }
+internal spec fn Band.has(self, key: Int) -> Bool { @first <= key <= @last }
 
-spec fn lookup<T: Owned + Equal>(bands: [Band<T>], key: Int) -> T? {
+internal spec fn lookup<T: Owned + Equal>(bands: [Band<T>], key: Int) -> T? {
   claim if result is some(inner) {
     any band in bands { band.has(key) and band.inner == inner }
   } else {
@@ -202,7 +292,7 @@ spec fn lookup<T: Owned + Equal>(bands: [Band<T>], key: Int) -> T? {
   if band.has(key) { band.inner } else { lookup(bands[..bands.size - 1], key) }
 }
 
-spec fn is_ascending<T: Owned>(bands: [Band<T>]) -> Bool {
+internal spec fn is_ascending<T: Owned>(bands: [Band<T>]) -> Bool {
   every j in 0..bands.size {
     bands[j].first <= bands[j].last and every i in 0..j { bands[i].last < bands[j].first }
   }

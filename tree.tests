@@ -20,11 +20,11 @@ test "a merge in one dimension lets the one above it merge" {
 }
 
 test "a tree that's erased in pieces is none" {
-  var tree = filled(none, [:set([0, 2]), keys.range(0, 9)], 1)
-  tree = filled(tree, [:set([0, 1, 2]), keys.range(0, 4)], none)
-  tree = filled(tree, [:set([0]), keys.range(5, 9)], none)
+  var tree = filled(none, [keys.set_of([0, 2]), keys.range(0, 9)], 1)
+  tree = filled(tree, [keys.set_of([0, 1, 2]), keys.range(0, 4)], none)
+  tree = filled(tree, [keys.set_of([0]), keys.range(5, 9)], none)
   expect size_of(tree) == 1
-  expect filled(tree, [:set([2]), keys.range(5, 9)], none) is none
+  expect filled(tree, [keys.set_of([2]), keys.range(5, 9)], none) is none
 }
 
 test "a change sees each point's value, and none in the gaps" {

@@ -5,34 +5,53 @@ internal proof fn is_canonical<T: Owned + Equal>(a: Groups<T>, b: Groups<T>) {
   require every label: Int { a.at(label) == b.at(label) }
   claim a == b
 
-  same_start(a, b, a.members.size)
-  same_start(b, a, b.members.size)
+  same_start(a, b, a.runs.bands.size)
+  same_start(b, a, b.runs.bands.size)
 }
 
-// The first members are the same, and so are the groups that they use.
+// The first runs are the same, and so are the groups that they use.
 proof fn same_start<T: Owned + Equal>(a: Groups<T>, b: Groups<T>, count: Int) {
-  require 0 <= count <= a.members.size
+  require 0 <= count <= a.runs.bands.size
   require every label: Int { a.at(label) == b.at(label) }
   decreases count
-  claim count <= b.members.size and a.members[..count] == b.members[..count]
-  claim every group in 0..group_count(a.members[..count]) { a.inners[group] == b.inners[group] }
+  claim count <= b.runs.bands.size and a.runs.bands[..count] == b.runs.bands[..count]
+  claim every group in 0..group_count(a.runs.inner_list()[..count]) {
+    a.inners[group] == b.inners[group]
+  }
 
   if count > 0 {
     at = count - 1
+    (x, y) = (a.runs.bands, b.runs.bands)
     same_start(a, b, at)
-    prove a.at(a.members[at].label) == b.at(a.members[at].label)
-    prove at < b.members.size and b.members[at].label <= a.members[at].label
-    prove a.at(b.members[at].label) == b.at(b.members[at].label)
-    prove a.members[at].label == b.members[at].label
-    prove a.inners[a.members[at].group] == b.inners[b.members[at].group]
-    prove a.members[at].group == b.members[at].group
+    prove a.runs.inner_list()[..at] == b.runs.inner_list()[..at]
+    prove a.at(x[at].first) == b.at(x[at].first)
+    prove at < y.size and y[at].first <= x[at].first
+    prove a.at(y[at].first) == b.at(y[at].first)
+    prove x[at].first == y[at].first
+    prove a.inners[x[at].inner] == b.inners[y[at].inner]
+    prove x[at].inner == y[at].inner
+    ends_after_run(a, at)
+    ends_after_run(b, at)
+    if x[at].last < y[at].last { prove a.at(x[at].last + 1) == b.at(x[at].last + 1) }
+    if y[at].last < x[at].last { prove a.at(y[at].last + 1) == b.at(y[at].last + 1) }
+    prove x[at].last == y[at].last
   }
+}
+
+// A run's labels hold its group's inner, and the label just after it doesn't.
+proof fn ends_after_run<T: Owned + Equal>(groups: Groups<T>, at: Int) {
+  require 0 <= at < groups.runs.bands.size
+
+  spec run = groups.runs.bands[at]
+
+  claim every label in run.first..=run.last { groups.at(label) == groups.inners[run.inner] }
+  claim if run.last < Int.max_value() { groups.at(run.last + 1) != groups.inners[run.inner] }
 }
 
 internal proof fn lists_what_it_holds<T: Owned + Equal>(groups: Groups<T>) {
   claim groups.inner_list().is_empty() == every label: Int { groups.at(label) is none }
 
-  if groups.members.last() is some(member) { prove groups.at(member.label) is not none }
+  if groups.runs.bands.last() is some(run) { prove groups.at(run.last) is not none }
 }
 
 // For each slice, the first of the parts that it was merged from.
@@ -46,8 +65,8 @@ internal spec fn Groups.first_parts(self, parts: [Part<T?>]) -> [Int] {
 
   claim keys.are_picks(result, @inner_list(), parts)
 
-  proof each_group_has_a_member(@members)
-  prove every member in @members { @at(member.label) == @inners[member.group] }
+  proof each_group_has_a_run(@runs.inner_list())
+  prove every run in @runs.bands { @at(run.first) == @inners[run.inner] }
   prove every inner in @inners {
     any part in parts { part.inner == inner }
   }
@@ -55,12 +74,12 @@ internal spec fn Groups.first_parts(self, parts: [Part<T?>]) -> [Int] {
   @inners.map(inner => parts.find_where(part => part.inner == inner) else 0)
 }
 
-proof fn each_group_has_a_member(members: [Member]) {
-  require is_numbered(members)
-  decreases members.size
-  claim every group in 0..group_count(members) {
-    any member in members { member.group == group }
+proof fn each_group_has_a_run(groups: [Size]) {
+  require is_numbered(groups)
+  decreases groups.size
+  claim every group in 0..group_count(groups) {
+    any other in groups { other == group }
   }
 
-  if members.size > 0 { each_group_has_a_member(members[..members.size - 1]) }
+  if groups.size > 0 { each_group_has_a_run(groups[..groups.size - 1]) }
 }

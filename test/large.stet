@@ -1,7 +1,8 @@
-// Runs each call on a map of a million boxes, on maps with 10,000 slices side by side, and on one
-// of 10,000 dimensions.
+// Runs each call on a map of a million boxes, on maps with 10,000 slices side by side, on one with
+// 100,000 labels under each of its slices, and on one of 10,000 dimensions.
 
 import boxmap { BoxMap, Dimension, Key, Side }
+import tasks
 
 fn check(what: Str, is_right: Bool) {
   if not is_right { panic("wrong: {what}") }
@@ -46,6 +47,23 @@ fn check_wide_level(dimension: Dimension, sides: [Side]) {
   check("pairs in {dimension.name}", map.entries_in([:all]).size == sides.size / 2)
 }
 
+// The limit stops the script if it stores anything for each label of each slice.
+fn check_many_labels_in_each_slice() {
+  products = List.filled_by(100_000, n => "product {n}")
+  dimensions = [Dimension.numbers("day"), Dimension.labels("product", products)]
+  sizes = tasks.isolated(limits: tasks.Limits { memory: 64 << 20 }, () => {
+    var prices = BoxMap<Int>.new(dimensions, size_limit: 20_000)
+    for n in 0..10_000 { prices.assign([tens(n), :labels([products[n]])], n) }
+    listed = prices.entries_in([:all, :all]).size
+    prices.update([:numbers(0, 99_999), :all], price => price else -1)
+    filled = prices.size()
+    prices.assign([:all, :all], 5)
+    (listed, filled, prices.size())
+  })
+
+  check("many labels", sizes == (10_000, 20_000, 1))
+}
+
 // Each call recurses once for each dimension, and the proofs don't cover running out of stack.
 fn check_many_dimensions(count: Size) {
   dimensions = List.filled_by(count, at => Dimension.numbers("{at}"))
@@ -67,6 +85,7 @@ fn check_many_dimensions(count: Size) {
 
 fn main() {
   check_million_boxes()
+  check_many_labels_in_each_slice()
   check_many_dimensions(10_000)
   check_wide_level(Dimension.numbers("postcode"), List.filled_by(10_000, tens))
   products = List.filled_by(10_000, n => "product {n}")
