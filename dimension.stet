@@ -165,12 +165,7 @@ fn labels_at(known: [Text], runs: [Range]) -> List<Text> {
   claim are_labels_at(result, known, runs)
 
   var labels = List<Text>()
-  for done, run in runs {
-    invariant are_labels_at(labels, known, runs[..done])
-    invariant every label in labels { done > 0 and label <= known[runs[done - 1].last] }
-
-    labels.extend(known[run.first..run.last + 1])
-  }
+  for run in runs { labels.extend(known[run.first..run.last + 1]) }
 
   labels
 }

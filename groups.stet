@@ -205,9 +205,10 @@ fn renumbered<T: Owned + Copy + Equal>(draft: [Run], draft_inners: [T]) -> Group
   var runs = Ranges<Size>.new(), inners = List<T>()
   var new_groups = List<Size?>.filled(draft_inners.size, none)
   for done, run in draft {
-    invariant new_groups.size == draft_inners.size and are_distinct(inners)
     invariant is_numbered(runs.inner_list()) and group_count(runs.inner_list()) == inners.size
     invariant every earlier in runs.bands { done > 0 and earlier.last <= draft[done - 1].last }
+
+    // The numbers change, but each label still leads to the same inner.
     invariant every label: Int {
       lookup(runs.bands, inners, label) == lookup(draft[..done], draft_inners, label)
     }

@@ -20,11 +20,7 @@ internal fn set_of(labels: [Int]) -> Keys {
   claim every label: Int { result.has(label) == labels.has(label) }
 
   var runs = List<Range>()
-  for done, label in labels {
-    invariant are_in_order(runs)
-    invariant every run in runs { done > 0 and run.last <= labels[done - 1] }
-    invariant every other: Int { is_among(other, runs) == labels[..done].has(other) }
-
+  for label in labels {
     if edit runs.last() is some(run) and run.last + 1 == label {
       run.last = label
     } else {

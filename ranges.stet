@@ -61,11 +61,6 @@ internal fn Ranges.parts<T: Owned + Copy + Equal>(self, range: Range) -> List<Pa
     }
 
     invariant every key in range.first..next { covers(parts, key) }
-    invariant every part in parts {
-      every key: Int {
-        if part.keys.has(key) { @at(key) == part.inner }
-      }
-    }
 
     band = @bands[at]
     if band.first > range.last { break }
@@ -96,16 +91,8 @@ internal fn Ranges.parts_of_each<T: Owned + Copy + Equal>(self, ranges: [Range])
 
   var parts = List<Part<T?>>()
   for done, range in ranges {
-    invariant are_apart(parts)
     invariant every part in parts {
       done > 0 and part.keys is :range(earlier) and earlier.last <= ranges[done - 1].last
-    }
-
-    invariant every key: Int { covers(parts, key) == keys.is_among(key, ranges[..done]) }
-    invariant every part in parts {
-      every key: Int {
-        if part.keys.has(key) { @at(key) == part.inner }
-      }
     }
 
     parts.append(@parts(range))

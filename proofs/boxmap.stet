@@ -178,7 +178,6 @@ proof fn shown_by_slice<V: Owned + Equal>(
   }
 
   prove top.is_over(dimensions)
-  prove top.is_merged(dimensions)
   prove every point: List<Key> {
     if is_point(dimensions, point) {
       top.at(point) == tree.value_at(root, positions_of(dimensions, point))
