@@ -87,7 +87,8 @@ and proved.stet.
 - An edit of a valid box fails in only two ways. It's `:too_large` only if its outcome is over the
   limit, and an update fails with its change's failure only if the change gives that failure for a
   point of the box. A call with an invalid box or point is always refused.
-- No map has more boxes than its limit, however it was made.
+- No map has more boxes than its limit, however it was made. The boxes that count are those of
+  `slices()`, after merging.
 - Two maps are `==` exactly when they have the same dimensions and agree at every point, and then
   they have identical slices. Dimensions are the same exactly when their names and keys are.
 - Following a point's keys through `slices()` leads to its value, or to no slice if it has none. A
@@ -115,8 +116,7 @@ Where the proofs stop:
 
 These are only tested, mostly against a plain grid of cells with 0 to 5 dimensions
 (tests/model.tests):
-- that `entries()` lists the boxes of `slices()`, in their order, and so that `size()` counts merged
-  boxes;
+- that `entries()` lists the very boxes of `slices()`, in their order;
 - that the boxes of `entries_in` and `gaps_in` are merged, and in order;
 - that a change is called once for each piece of the box, and is never tried on another value;
 - which `Problem` a bad key gets, the numbers in `:too_large`, and how problems and sides print.

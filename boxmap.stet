@@ -94,6 +94,9 @@ pub fn BoxMap.slices(self) -> Nested<V>? {
   claim never panics except ["deep recursion"]
   claim (result is none) == (@size() == 0)
   claim if result is some(top) { top.is_over(@dimensions) and top.is_merged(@dimensions) }
+
+  // So the size limit counts merged boxes, and nothing else.
+  claim if result is some(top) { top.box_count() == @size() }
   claim every point: List<Key> {
     if @has(point) {
       (if result is some(top) { top.at(point) } else { none }) == @at(point)
@@ -298,6 +301,7 @@ fn nested<V: Owned + Copy + Equal>(root: Tree<V>, dimensions: [Dimension]) -> Ne
   decreases dimensions.size
   proved require tree.fits(root, extents_of(dimensions))
   claim shows(result, root, dimensions)
+  claim if root.size < Int.max_value() { result.box_count() == root.size }
 
   match root.top {
     :value(value) => :value(value)
@@ -317,6 +321,15 @@ fn nested<V: Owned + Copy + Equal>(root: Tree<V>, dimensions: [Dimension]) -> Ne
       })
 
       proof shown_by_slice(slices, parts, root, dimensions)
+      prove every part in parts { part.inner.size <= root.size } by {
+        tree.inner_is_no_larger(root, part.keys.first())
+      }
+
+      prove every at, part in parts { level.inner_list()[at] == part.inner }
+      prove if root.size < Int.max_value() {
+        slices.map(slice => slice.inner.box_count()) == level.inner_list().map(inner => inner.size)
+      }
+
       :slices(slices)
     }
   }
@@ -372,6 +385,14 @@ pub spec fn Nested.at(self, point: [Key]) -> V? {
       key = try point.first()
       slices[try slices.find_where(slice => slice.side.has(key))].inner.at(point[1..])
     }
+  }
+}
+
+// There's a box for each way down through the slices to a value.
+pub spec fn Nested.box_count(self) -> Int {
+  match self {
+    :value(_) => 1
+    :slices(slices) => slices.sum(slice => slice.inner.box_count())
   }
 }
 

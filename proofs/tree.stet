@@ -139,7 +139,7 @@ proof fn within_if_each_key_is(keys: Keys, outer: Keys) {
   if keys is :range(range) { prove outer.has(range.first) and outer.has(range.last) }
 }
 
-proof fn inner_is_no_larger<V: Owned + Equal>(tree: Tree<V>, key: Int) {
+internal proof fn inner_is_no_larger<V: Owned + Equal>(tree: Tree<V>, key: Int) {
   claim size_of(inner_at(tree, key)) <= tree.size
 
   if tree.top is :level(top) and top.at(key) is some(inner) { prove top.inner_list().has(inner) }
