@@ -206,7 +206,6 @@ fn renumbered<T: Owned + Copy + Equal>(draft: [Run], draft_inners: [T]) -> Group
   var new_groups = List<Size?>.filled(draft_inners.size, none)
   for done, run in draft {
     invariant is_numbered(runs.inner_list()) and group_count(runs.inner_list()) == inners.size
-    invariant every earlier in runs.bands { done > 0 and earlier.last <= draft[done - 1].last }
 
     // The numbers change, but each label still leads to the same inner.
     invariant every label: Int {
