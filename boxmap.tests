@@ -99,6 +99,17 @@ test "an update whose change fails partway changes nothing" {
   expect rates == postage()
 }
 
+fn look_up_each(edit rates: BoxMap<Int>, by_rate: BoxMap<Int>) {
+  rates.update([:all, :all], rate => by_rate.get([:number(try rate)]))
+}
+
+test "a change that looks up another map passes that map's problem on" {
+  var rates = postage()
+  by_rate = BoxMap<Int>.new([Dimension.numbers("rate", 1, 4)], size_limit: 1)
+  expect look_up_each(edit rates, by_rate) fails :out_of_range("rate")
+  expect rates == postage()
+}
+
 test "a change that refuses gaps is taken on a box that has none, whatever lies around it" {
   var rates = postage()
   for n in 1..=5 {
@@ -268,6 +279,13 @@ test "a value that isn't equal to itself stays where it was put, and never merge
   for region in ["EU", "UK"] { rates.assign([:labels([region])], 0.0 / 0.0) }
   expect rates.get([:label("UK")])?.is_nan() == true and rates.get([:label("US")]) == 1.5
   expect rates.size() == 3
+}
+
+test "a value that's none isn't a gap" {
+  var line = BoxMap<Int?>.new([Dimension.numbers("n", 0, 9)], size_limit: 1)
+  line.assign([:numbers(0, 4)], none)
+  expect line.get([:number(4)]) is some(value) and value is none
+  expect line.entries_in([:all]).size == 1 and line.gaps_in([:all]) == [[:numbers(5, 9)]]
 }
 
 test "a limit of 0 allows only an empty map" {
