@@ -3,6 +3,13 @@
 ## Open questions about the spec
 - **What does the size limit count, and what is it?** The spec doesn't say. It counts the boxes that
   the whole map would list after the edit, once slices have merged. Whoever makes a map chooses it.
+  It doesn't count labels, so it doesn't cap memory: 1,000 boxes that each have 10,000 scattered
+  labels take 800 MB to store and list. The alternative is to count each run of labels too.
+- **May a value be required to be hashable?** Today it needs only `==`, so floats, Sets and Maps are
+  allowed. That has two costs, which README.md describes. Values that are equal but not identical
+  stand in for each other, and a NaN never merges. And a call across thousands of labels that all
+  differ takes time that grows with the square of their number. Requiring `Key` would allow a cure
+  for both, but would shut those types out.
 - **Which slices are "adjacent" in a categorical dimension?** Labels have no order, so all of them
   are. Labels that agree are always in one slice.
 - **What can a key be?** A whole number, a date, or one of a list of labels that's fixed when the

@@ -44,12 +44,14 @@ A range includes both of its ends. Leave out a dimension's `first` and `last` to
 every date. Count fractional keys in their smallest unit, such as grams or cents.
 
 A value can be of any type that can be copied and compared with `==`, which is what "agree" means.
-So with floats, 0.0 may stand in for -0.0, and a NaN never merges with its neighbors.
+Neighbors that agree keep just one of their values, even outside the box that was edited. So 0.0 may
+stand in for -0.0, and a Set or a Map for one in another order. A NaN never merges with its
+neighbors, so assigning one can leave several boxes, and be `:too_large` for that reason.
 
 ## Calls
 | Call | What it does |
 |-|-|
-| `BoxMap<V>.new(dimensions, size_limit)` | Makes an empty map, which may grow to `size_limit` boxes. |
+| `BoxMap<V>.new(dimensions, size_limit)` | Makes an empty map, which may grow to `size_limit` boxes. The limit is a `Size`, so at most 2^56. |
 | `assign(box, value)` | Gives every point of the box that value. |
 | `update(box, change)` | Replaces each point's value by `change(value)`. An uncovered point is `none`, going in and coming out. |
 | `erase(box)` | Leaves the box uncovered. |
@@ -66,6 +68,10 @@ label, a number out of bounds or a backward range. An edit fails with `:too_larg
 more boxes than the limit, as even an erasure can by cutting a hole. A call that fails changes
 nothing.
 
+An update also fails if its change does. If that can be a `Problem` too, as when the change looks up
+another map, Stet won't let a `catch` on the update confuse the two. Have the change catch it, and
+fail with a type of your own.
+
 ## Speed
 A lookup is a binary search in each dimension. An edit copies each list of slices that it passes
 through, and shares the rest, so its time depends on how many slices lie side by side.
@@ -77,7 +83,13 @@ a single label, until a listing spells it out.
 | 200 labels by 100 ranges by 50 ranges, a million boxes | 3 s | 0.3 µs |
 | 10,000 ranges side by side | 0.3 s | 0.1 µs |
 | 50,000 ranges side by side | 12 s | 0.1 µs |
-| 10,000 labels, each with its own value | 0.8 s | |
+| 10,000 labels, each with its own value | 1 s | |
+
+Any two labels may merge, and values have only `==`, so an edit compares each slice of labels that
+it makes with the others of its level. A call that spans them all (an edit, `entries_in`, `gaps_in`
+or `fix`) can take time that grows with the square of their number. With 10,000 labels that each
+have their own value, that's 0.3 s. With 5,000 that each have 101 boxes and differ only in the last,
+it's 10 s. `get`, `entries()` and `slices()` compare nothing.
 
 ## What's proved, and what's only tested
 These are proved for maps of Int, with any dimensions. The claims are in boxmap.stet, dimension.stet
@@ -108,11 +120,13 @@ Where the proofs stop:
   returns or fails, but your change itself isn't checked. If it panics or never ends, so does the
   update. (The two claims that `stet prove` calls "empty" are about a change's failure. They're
   empty only in the programs here whose changes can't fail, and not in proved.stet.)
-- **Other types of value.** They run the same code, but aren't proved in full. With a NaN, or an
-  `==` that takes different values as equal, the rules about equality and merging may not hold.
+- **Other types of value.** They run the same code, but aren't proved in full. With a NaN, the
+  rules about equality, merging and `:too_large` may not hold. If `==` takes different values as
+  equal, a point may have any value that's equal to the one it was given.
 - **Stack, memory and time.** Calls recurse once for each dimension. 10,000 dimensions are tested,
   and a million overflow the stack. Slices are shared, so a few edits can make more boxes than a
-  listing could hold, and only the size limit prevents that.
+  listing could hold, and only the size limit prevents that. The limit doesn't count a box's labels,
+  and a listing spells them all out.
 
 These are only tested, mostly against a plain grid of cells with 0 to 5 dimensions
 (tests/model.tests):
@@ -121,6 +135,6 @@ These are only tested, mostly against a plain grid of cells with 0 to 5 dimensio
 - that a change is called once for each piece of the box, and is never tried on another value;
 - which `Problem` a bad key gets, the numbers in `:too_large`, and how problems and sides print.
 
-tests/memory.tests checks that a call's memory doesn't grow with keys that no box names.
+tests/memory.tests checks that a call takes no memory for keys that it isn't given and doesn't list.
 test/large.stet runs the calls on a million boxes, on very wide levels, on 100,000 labels under each
 of 10,000 slices, and on 10,000 dimensions.
