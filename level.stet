@@ -59,6 +59,20 @@ internal fn Level.parts<T: Owned + Copy + Equal>(self, keys: Keys) -> List<Part<
   }
 }
 
+// Divides each of these parts again, and pairs what it holds with what this level does.
+internal fn Level.paired<T: Owned + Copy + Equal, U: Owned + Copy>(
+  self,
+  parts: [Part<U>],
+) -> List<Part<(U, T?)>> {
+  var pairs = List<Part<(U, T?)>>()
+  for part in parts {
+    pieces = @parts(part.keys)
+    pairs.append(pieces.map(piece => Part { keys: piece.keys, inner: (part.inner, piece.inner) }))
+  }
+
+  pairs
+}
+
 // Returns a copy in which the keys hold just these parts, merged with any slices that they agree
 // with.
 internal fn Level.replaced<T: Owned + Copy + Equal>(

@@ -79,6 +79,28 @@ internal fn painted<V: Owned + Copy + Equal, E>(
   after
 }
 
+// Returns the tree in which each point of the box has what the rule makes of its value and the
+// other tree's. Both trees are over the same dimensions.
+internal fn combined<V: Owned + Copy + Equal, W: Owned + Copy + Equal, E>(
+  tree: Tree<V>?,
+  other: Tree<W>?,
+  box: [Keys],
+  rule: pure fn(V?, W?) -> V? fails E,
+) -> Tree<V>? fails E {
+  decreases box.size
+
+  [keys, ..] = box else return of_value(rule(get(tree, []), get(other, [])))
+  found = pairs_of(tree, other, keys)
+  var parts = List<Part<Tree<V>?>>()
+  for part in found {
+    // allow(deep-input): there is one call for each dimension.
+    inner = combined(part.inner.0, part.inner.1, box[1..], rule)
+    parts.push(Part { keys: part.keys, inner })
+  }
+
+  replaced(tree, keys, parts)
+}
+
 // Returns a tree that has nothing outside the box, and inside it has what `choose` makes of each
 // point. Slices that differed only outside the box, or in what `choose` ignores, are merged.
 internal fn selected<V: Owned + Copy + Equal, W: Owned + Copy + Equal>(
@@ -251,6 +273,19 @@ fn parts_of<V: Owned + Copy + Equal>(tree: Tree<V>?, keys: Keys) -> List<Part<Tr
   match tree {
     some(root) => root.level().parts(keys)
     none => Level<Tree<V>>.empty_for(keys).parts(keys)
+  }
+}
+
+// Divides some keys of the first dimension by the trees that they hold in each of two trees.
+fn pairs_of<V: Owned + Copy + Equal, W: Owned + Copy + Equal>(
+  tree: Tree<V>?,
+  other: Tree<W>?,
+  keys: Keys,
+) -> List<Part<(Tree<V>?, Tree<W>?)>> {
+  parts = parts_of(tree, keys)
+  match other {
+    some(root) => root.level().paired(parts)
+    none => Level<Tree<W>>.empty_for(keys).paired(parts)
   }
 }
 

@@ -31,3 +31,17 @@ test "a change sees each point's value, and none in the gaps" {
   tree = painted(filled(none, square(0, 1), 5), square(1, 2), value => (value else 0) + 1)
   expect get(tree, [0, 0]) == 5 and get(tree, [1, 1]) == 6 and get(tree, [2, 2]) == 1
 }
+
+test "a rule sees both trees' values, and changes nothing outside the box" {
+  (ones, tens) = (filled(none, square(0, 5), 1), filled(none, square(4, 9), 10))
+  tree = combined(ones, tens, square(2, 7), (a, b) => (a else 100) + (b else 200))
+  expect get(tree, [3, 3]) == 201 and get(tree, [4, 5]) == 11 and get(tree, [6, 7]) == 110
+  expect get(tree, [2, 7]) == 300 and get(tree, [1, 5]) == 1 and get(tree, [8, 8]) is none
+}
+
+test "slices that either tree cut are merged again where the rule makes them agree" {
+  (evens, lows) = ([keys.set_of([0, 2]), keys.range(0, 5)], [keys.set_of([0, 1]), keys.range(3, 9)])
+  box = [keys.set_of([0, 1, 2, 3]), keys.range(0, 9)]
+  tree = combined(filled(none, evens, 1), filled(none, lows, 2), box, (_, _) => 7)
+  expect tree == filled(none, box, 7)
+}
