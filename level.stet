@@ -100,6 +100,16 @@ internal fn Level.replaced<T: Owned + Copy + Equal>(
   }
 }
 
+// Given two ways to divide the same keys, divides them both ways at once.
+internal fn crossed<T: Owned + Copy>(a: [Part<T>], b: [Part<T>], keys: Keys) -> List<Part<(T, T)>> {
+  // The level holds places in the list, which are much quicker to compare than what's there.
+  places = List.filled_by(b.size, at => Part { keys: b[at].keys, inner: some(at) })
+  Level<Int>.empty_for(keys).replaced(keys, places).paired(a).map(pair => {
+    at = pair.inner.1 else panic("both lists have all of the keys")
+    Part { keys: pair.keys, inner: (pair.inner.0, b[at].inner) }
+  })
+}
+
 // Adds up an amount for each slice.
 internal fn Level.sum(self, amount: fn(T) -> Int) -> i128 {
   match self {

@@ -260,7 +260,7 @@ internal fn Tree.blocks<V: Owned + Copy + Equal>(self) -> List<Block<V>> {
 }
 
 // Divides some keys of the first dimension by the trees that they hold.
-fn parts_of<V: Owned + Copy + Equal>(tree: Tree<V>?, keys: Keys) -> List<Part<Tree<V>?>> {
+internal fn parts_of<V: Owned + Copy + Equal>(tree: Tree<V>?, keys: Keys) -> List<Part<Tree<V>?>> {
   proved require starts_with_level(tree, keys) and keys.is_valid()
   claim are_apart(result) and are_nonempty(result) and are_within(result, keys)
   claim every key: Int { covers(result, key) == keys.has(key) }
@@ -277,7 +277,7 @@ fn parts_of<V: Owned + Copy + Equal>(tree: Tree<V>?, keys: Keys) -> List<Part<Tr
 }
 
 // Divides some keys of the first dimension by the trees that they hold in each of two trees.
-fn pairs_of<V: Owned + Copy + Equal, W: Owned + Copy + Equal>(
+internal fn pairs_of<V: Owned + Copy + Equal, W: Owned + Copy + Equal>(
   tree: Tree<V>?,
   other: Tree<W>?,
   keys: Keys,
@@ -290,7 +290,7 @@ fn pairs_of<V: Owned + Copy + Equal, W: Owned + Copy + Equal>(
 }
 
 // Returns the tree in which some keys of the first dimension hold just these parts.
-fn replaced<V: Owned + Copy + Equal>(
+internal fn replaced<V: Owned + Copy + Equal>(
   tree: Tree<V>?,
   keys: Keys,
   parts: [Part<Tree<V>?>],
@@ -321,7 +321,7 @@ fn Tree.value(self) -> read V {
   value
 }
 
-fn Tree.level(self) -> read Level<Tree<V>> {
+internal fn Tree.level(self) -> read Level<Tree<V>> {
   :level(level) = @top else panic("a tree has a level for each dimension")
   level
 }

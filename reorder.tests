@@ -1,0 +1,36 @@
+import arrays
+
+fn tree_of(boxes: [(List<Keys>, Int)]) -> Tree<Int>? {
+  var root: Tree<Int>? = none
+  for (box, value) in boxes { root = tree.painted(root, box, _ => value) }
+  root
+}
+
+type Place = Int where 0 <= it < 5
+type Shade = Int where 0 <= it < 3
+
+// The first and third dimensions have ranges, and the second has labels.
+data Stroke { ends: [(Place, Place); 2], labels: List<Place>, shade: Shade }
+
+fn Stroke.box(self) -> List<Keys> {
+  [x, z] = arrays.map(@ends, ((a, b)) => keys.range(min(a, b), max(a, b)))
+  [x, keys.set_of(Set.of(@labels.map(label => Int(label))).keys().sorted()), z]
+}
+
+fn whole() -> List<Keys> {
+  [keys.range(0, 4), keys.set_of([0, 1, 2, 3, 4]), keys.range(0, 4)]
+}
+
+test "a reordered tree is the one that the same edits make in that order" (strokes: [Stroke]) {
+  axes: [Size; 3] = each([0, 1, 2], [0, 2, 1], [1, 0, 2], [1, 2, 0], [2, 0, 1], [2, 1, 0])
+  root = tree_of(strokes.map(stroke => (axes.map(axis => stroke.box()[axis]), stroke.shade)))
+  expect reordered(root, axes, whole())
+    == tree_of(strokes.map(stroke => (stroke.box(), stroke.shade)))
+}
+
+test "values apply across the dimensions that the tree has no level for" {
+  root = tree_of([([keys.set_of([1, 3])], 7)])
+  expect reordered(root, [1], whole())
+    == tree_of([([keys.range(0, 4), keys.set_of([1, 3]), keys.range(0, 4)], 7)])
+  expect reordered(tree_of([([], 7)]), [], whole()) == tree_of([(whole(), 7)])
+}
