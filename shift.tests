@@ -1,0 +1,29 @@
+fn labels_moved(shift: Shift, labels: [Int]) -> Keys? { shift.moved(keys.set_of(labels)) }
+
+test "a range is cut down to the keys that are kept" {
+  shift = Shift.ordered(Range { first: 3, last: Int.max_value() })
+  expect shift.moved(keys.range(Int.min_value(), 3)) == keys.range(3, 3)
+  expect shift.moved(keys.range(5, Int.max_value())) == keys.range(5, Int.max_value())
+  expect shift.moved(keys.range(0, 2)) is none
+}
+
+test "labels go to their places in the other list, unless it lacks them or they aren't kept" {
+  (from, to): (List<Text>, List<Text>) = (["b", "c", "d", "f", "g"], ["a", "b", "d", "e", "f", "g"])
+  shift = Shift.of_labels(from, to, [Range { first: 0, last: 4 }])
+  expect labels_moved(shift, [0]) == keys.set_of([1])
+  expect labels_moved(shift, [2, 3, 4]) == keys.set_of([2, 4])
+  expect labels_moved(shift, [1, 4]) is none
+}
+
+test "slices that differed only at keys that aren't kept are merged" {
+  var root = tree.painted<Int>(none, [keys.set_of([0, 1]), keys.range(0, 9)], _ => 1)
+  root = tree.painted(root, [keys.set_of([1]), keys.range(8, 9)], _ => 2)
+  shifts = [
+    Shift.of_labels(["a", "c"], ["a", "b", "c"], [Range { first: 0, last: 2 }]),
+    Shift.ordered(Range { first: 5, last: 7 }),
+  ]
+
+  extents = [keys.set_of([0, 1, 2]), keys.range(5, 20)]
+  expect shifted(root else panic("it has values"), shifts, extents)
+    == tree.painted<Int>(none, [keys.set_of([0, 2]), keys.range(5, 7)], _ => 1)
+}
