@@ -11,6 +11,8 @@ part proofs/boxmap
 import ./dimension
 import ./problem
 import ./keys { Keys, Part }
+import ./reorder
+import ./shift
 import ./tree { Tree }
 
 pub type Dimension = dimension.Dimension
@@ -236,6 +238,43 @@ pub fn BoxMap.update<V: Owned + Copy + Equal, E>(
   }
 
   @root = root
+}
+
+// Gives each point of a box the second map's value, and leaves it alone where that has none. The
+// maps' dimensions are matched as in `combine`.
+pub fn BoxMap.overlay(edit self, box: [Side], second: BoxMap<V>) fails Problem {
+  @combine(box, second, (below, above) => above else below)
+}
+
+// Gives each point of a box the value that `rule` makes of its old one and the second map's. An
+// uncovered point is none, both going in and coming out. If `rule` fails, so does the whole edit.
+//
+// Each of the second map's dimensions needs one here with the same name and kind, in any order. Its
+// values apply across the dimensions that it lacks, and it's uncovered at a key that it lacks.
+pub fn BoxMap.combine<V: Owned + Copy + Equal, W: Owned + Copy + Equal, E>(
+  edit self,
+  box: [Side],
+  second: BoxMap<W>,
+  rule: pure fn(V?, W?) -> V? fails E,
+) fails Problem | E {
+  keys = @keys(box)
+  root = tree.combined(@root, second.root_over(@dimensions, keys), keys, rule)
+  size = tree.size_of(root)
+  if size > @size_limit { fail Problem.too_large(size, @size_limit) }
+  @root = root
+}
+
+// Returns a tree over other dimensions, which has this map's values throughout a box of theirs.
+fn BoxMap.root_over(self, dimensions: [Dimension], box: [Keys]) -> Tree<V>? fails Problem {
+  axes = @dimensions.map(each => each.place_in(dimensions))
+  root = try @root
+  shifts = List.filled_by(axes.size, at => {
+    @dimensions[at].shift_to(dimensions[axes[at]], box[axes[at]])
+  })
+
+  // Reordering can multiply the slices, so those outside the box are dropped first.
+  extents = dimensions.map(each => each.extent())
+  reorder.reordered(shift.shifted(root, shifts, axes.map(axis => extents[axis])), axes, extents)
 }
 
 fn BoxMap.positions(self, point: [Key]) -> List<Int> fails Problem {

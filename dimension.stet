@@ -5,6 +5,7 @@ part proofs/dimension
 import time { Date }
 import ./keys { Keys, Range }
 import ./problem { Problem }
+import ./shift { Shift }
 
 // Where a point is in one dimension.
 pub type Key = number(Int) | date(Date) | label(Text)
@@ -140,6 +141,25 @@ internal fn Dimension.side(self, positions: Keys) -> Side {
       prove every run in runs { positions.has(run.first) and positions.has(run.last) }
       :labels(labels_at(known.value, runs))
     }
+  }
+}
+
+// Returns the place of the dimension that has this one's name, which has to be of its kind too.
+internal fn Dimension.place_in(self, dimensions: [Dimension]) -> Size fails Problem {
+  at = dimensions.find_where(each => each.name == @name) else fail :unknown_dimension(@name)
+  match (@domain, dimensions[at].domain) {
+    (:numbers(_), :numbers(_)) | (:dates(_), :dates(_)) | (:labels(_), :labels(_)) => at
+    else => fail :wrong_kind(@name)
+  }
+}
+
+// Returns the shift to another dimension of the same kind, which keeps the keys that are at these
+// positions of it.
+internal fn Dimension.shift_to(self, other: Dimension, kept: Keys) -> Shift {
+  if @domain is :labels(from) and other.domain is :labels(to) {
+    Shift.of_labels(from.value, to.value, kept.as_set())
+  } else {
+    :ordered(kept.as_range())
   }
 }
 
