@@ -1,6 +1,6 @@
 // Compares a map with a grid that has a cell for each point, through the public interface alone.
 
-import boxmap { BoxMap, Dimension, Entry, Key, Nested, Side }
+import boxmap { BoxMap, Dimension, Entry, Key, Nested, Problem, Side }
 import time { Date }
 
 // How many keys each dimension has. They're few, and there are three values, so that boxes often
@@ -52,23 +52,25 @@ type Kind =
 type Kinds = [Kind; most_dimensions]
 
 // A dimension of the grid, whose keys are at the places from 0 up to its width.
-data Axis { name: Text, kind: Kind, width: Int }
+data Axis { name: Text, keys: List<Key> }
 
 fn axes_of(shape: [Int], kinds: Kinds) -> List<Axis> {
-  List.filled_by(shape.size, at => Axis { name: "{at}", kind: kinds[at], width: shape[at] })
+  List.filled_by(shape.size, at => {
+    Axis { name: "{at}", keys: List.filled_by(shape[at], place => kinds[at].key(shape[at], place)) }
+  })
 }
 
 fn date_key(start: Date, days: Int) -> Key {
   :date(start.plus_days(days) else panic("that's a date"))
 }
 
-fn Axis.key(self, place: Int) -> Key {
-  to_end = @width - 1 - place
-  match @kind {
+fn Kind.key(self, width: Int, place: Int) -> Key {
+  to_end = width - 1 - place
+  match self {
     :first_labels => :label(names[place])
     :last_labels => :label(names[names.size - 1 - to_end])
     :lowest_numbers => :number(Int.min_value() + place)
-    :numbers_around_zero => :number(place - @width / 2)
+    :numbers_around_zero => :number(place - width / 2)
     :highest_numbers => :number(Int.max_value() - to_end)
     :first_dates => date_key(Date { year: 0, month: 1, day: 1 }, place)
     :dates_around_leap_day => date_key(Date { year: 2028, month: 2, day: 28 }, place)
@@ -76,9 +78,13 @@ fn Axis.key(self, place: Int) -> Key {
   }
 }
 
+fn Axis.key(self, place: Int) -> Key { @keys[place] }
+
+fn Axis.width(self) -> Int { @keys.size }
+
 fn Axis.has_labels(self) -> Bool { @key(0) is :label(_) }
 
-fn Axis.places(self) -> List<Int> { List.filled_by(@width, place => place) }
+fn Axis.places(self) -> List<Int> { List.filled_by(@width(), place => place) }
 
 // The places are ascending, and in an ordered dimension they're consecutive.
 fn Axis.side(self, places: [Int]) -> Side {
@@ -112,20 +118,20 @@ data Choice { ends: (Place, Place), is_left_out: [Bool; most_keys], may_say_all:
 type Area = [Choice; most_dimensions]
 
 fn Choice.has(self, axis: Axis, place: Int) -> Bool {
-  (a, b) = (@ends.0 % axis.width, @ends.1 % axis.width)
+  (a, b) = (@ends.0 % axis.width(), @ends.1 % axis.width())
   if axis.has_labels() { not @is_left_out[place] } else { min(a, b) <= place <= max(a, b) }
 }
 
 fn Choice.side(self, axis: Axis) -> Side {
   places = axis.places().filter(place => @has(axis, place))
-  if @may_say_all and places.size == axis.width { return :all }
+  if @may_say_all and places.size == axis.width() { return :all }
   side = axis.side(places)
   if side is :labels(labels) { :labels(jumbled(labels)) } else { side }
 }
 
 fn cell_count(axes: [Axis]) -> Int {
   var count = 1
-  for axis in axes { count *= axis.width }
+  for axis in axes { count *= axis.width() }
   count
 }
 
@@ -135,7 +141,7 @@ data Grid { axes: List<Axis>, cells: List<Int?> }
 fn Grid.empty(axes: [Axis]) -> Grid { Grid { axes, cells: List.filled(cell_count(axes), none) } }
 
 fn Grid.place(self, cell: Int, at: Int) -> Int {
-  cell / cell_count(@axes[at + 1..]) % @axes[at].width
+  cell / cell_count(@axes[at + 1..]) % @axes[at].width()
 }
 
 fn Grid.point(self, cell: Int) -> List<Key> {
@@ -179,7 +185,7 @@ fn Grid.fixed(self, at: Int, place: Int) -> Grid {
 fn Grid.entries(self) -> List<Entry<Int>> {
   [axis, ..] = @axes else return @cells.filter_map(cell => Entry { box: [], value: try cell })
   var slices = List<(List<Int>, Grid)>()
-  for place in 0..axis.width {
+  for place in 0..axis.width() {
     inner = @fixed(0, place)
     neighbor = slices.find_where(((places, other)) => {
       other == inner and (axis.has_labels() or places.has(place - 1))
@@ -314,8 +320,112 @@ test "a box's values and gaps match the grid's" (kinds: Kinds, edits: [Edit], ar
 test "fixing a dimension takes a layer of the grid" (kinds: Kinds, edits: [Edit], place: Place) {
   (map, grid) = built(axes_of(each(shapes), kinds), edits)
   for at, axis in grid.axes {
-    layer = map.fix(axis.name, axis.key(place % axis.width))
-    expect_same(layer, grid.fixed(at, place % axis.width))
+    layer = map.fix(axis.name, axis.key(place % axis.width()))
+    expect_same(layer, grid.fixed(at, place % axis.width()))
     expect layer.size() <= map.size()
   }
+}
+
+// A map whose dimensions are cut from another grid's, so that two such maps have keys in common and
+// keys of their own.
+data Plan { is_cut: [Bool; most_dimensions], kept: Area, edits: List<Edit> }
+
+fn Plan.axes(self, whole: [Axis]) -> List<Axis> {
+  List.filled_by(whole.size, at => {
+    axis = whole[at]
+    places = axis.places().filter(place => @kept[at].has(axis, place))
+    if not @is_cut[at] or places.is_empty() { return axis }
+    Axis { ..axis, keys: places.map(place => axis.key(place)) }
+  })
+}
+
+type Ranks = [Int; most_dimensions]
+
+fn shuffled(axes: [Axis], ranks: Ranks) -> List<Axis> {
+  List.filled_by(axes.size, at => at).sorted_by(at => ranks[at]).map(at => axes[at])
+}
+
+// Returns the value at a cell of another grid, going by the names of the axes.
+fn Grid.value_for(self, other: Grid, other_cell: Int) -> Int? {
+  point = other.point(other_cell)
+  var cell = 0
+  for axis in @axes {
+    at = other.axes.find_where(each => each.name == axis.name) else panic("it has that axis")
+    cell = cell * axis.width() + try axis.keys.find(point[at])
+  }
+
+  @cells[cell]
+}
+
+data Layers {
+  kinds: Kinds,
+  first: Plan,
+  second: Plan,
+  ranks: Ranks,
+  lacked: Set<Place>,
+  area: Area,
+}
+
+fn Layers.first_axes(self, shape: [Int]) -> List<Axis> { @first.axes(axes_of(shape, @kinds)) }
+
+fn Layers.second_axes(self, shape: [Int]) -> List<Axis> {
+  all = shuffled(@second.axes(axes_of(shape, @kinds)), @ranks)
+  all.filter(axis => not @lacked.any(at => axis.name == "{at}"))
+}
+
+fn Grid.combined(self, area: Area, second: Grid, rule: fn(Int?, Int?) -> Int?) -> Grid {
+  cells = List.filled_by(@cells.size, cell => {
+    if @is_in(area, cell) { rule(@cells[cell], second.value_for(self, cell)) } else { @cells[cell] }
+  })
+
+  Grid { axes: @axes, cells }
+}
+
+test "an overlay is made if it fits, and else refused" (layers: Layers, room: Shade) {
+  shape = each(shapes)
+  (original, grid) = built(layers.first_axes(shape), layers.first.edits)
+  (second, second_grid) = built(layers.second_axes(shape), layers.second.edits)
+  next = grid.combined(layers.area, second_grid, (a, b) => if b is none { a } else { b })
+  size = next.entries().size
+
+  // The limit is one short of the outcome, just enough or one over, if the original allows.
+  limit = max(size + room - 1, original.size())
+  var map = empty_map(grid.axes, limit)
+  map.overlay(grid.axes.map(_ => Side.all), original)
+  if size <= limit {
+    map.overlay(grid.box(layers.area), second)
+    expect_same(map, next)
+  } else {
+    expect map.overlay(grid.box(layers.area), second) fails Problem.too_large(needed, allowed)
+      and (needed, allowed) == (size, limit)
+    expect_same(map, grid)
+  }
+}
+
+// A number for each pair of shades, either of which may be none.
+fn code_of(a: Int?, b: Int?) -> Int { (a else 3) * 4 + (b else 3) }
+
+test "a combine fails by its rule exactly if that refuses a pair in the box" (
+  layers: Layers,
+  outcomes: [Shade?; 16],
+  refused: (Shade?, Shade?)?,
+) {
+  shape = each(shapes)
+  (original, grid) = built(layers.first_axes(shape), layers.first.edits)
+  (second, second_grid) = built(layers.second_axes(shape), layers.second.edits)
+  in_box = grid.combined(layers.area, second_grid, (a, b) => code_of(a, b)).values_in(layers.area)
+  refused_code = refused.map(((a, b)) => code_of(a, b))
+  var map = copy original
+  map.combine(grid.box(layers.area), second, (a, b) => {
+    code = code_of(a, b)
+    if not in_box.has(code) { panic("that pair isn't in the box") }
+    if code == refused_code { fail Refused { value: code } }
+    outcomes[code]
+  }) catch Refused { value } {
+    expect value == refused_code and map == original
+    return
+  }
+
+  expect not in_box.has(refused_code)
+  expect_same(map, grid.combined(layers.area, second_grid, (a, b) => outcomes[code_of(a, b)]))
 }
