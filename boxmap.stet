@@ -23,6 +23,9 @@ pub type Problem = problem.Problem
 // A box, and the value of each of its points.
 pub data Entry<V: Owned> { box: List<Side>, value: V }
 
+// A box where two maps disagree, and what each of them has at its points. An uncovered one is none.
+pub data Difference<V: Owned> { box: List<Side>, first: V?, second: V? }
+
 // A map as it's stored: the slices of its next dimension, or a value when no dimension is left.
 pub type Nested<V: Owned> = value(V) | slices(List<Slice<V>>)
 
@@ -116,7 +119,7 @@ pub fn BoxMap.entries(self) -> List<Entry<V>> {
     if @has(point) { lists(result, point, @at(point)) }
   }
 
-  @entries_of(@root)
+  entries_of(@root, @dimensions)
 }
 
 // Lists the values within a box, as `entries` would if all the rest of the map were erased.
@@ -135,7 +138,7 @@ pub fn BoxMap.entries_in(self, box: [Side]) -> List<Entry<V>> fails Problem {
     }
   }
 
-  @entries_of(tree.selected(@root, @keys(box), value => value))
+  entries_of(tree.selected(@root, @keys(box), value => value), @dimensions)
 }
 
 // Lists the uncovered parts of a box, as boxes that don't overlap. They're merged as slices are,
@@ -157,7 +160,23 @@ pub fn BoxMap.gaps_in(self, box: [Side]) -> List<List<Side>> fails Problem {
   }
 
   gaps = tree.selected(@root, @keys(box), value => if value is none { some(()) } else { none })
-  @entries_of(gaps).map(gap => gap.box)
+  entries_of(gaps, @dimensions).map(gap => gap.box)
+}
+
+// Lists where this map and a second one disagree, over the keys of both. They need dimensions of
+// the same names and kinds, in any order. The boxes are those that a map of the pairs of values
+// would list, in this map's order of dimensions.
+pub fn BoxMap.differences(self, second: BoxMap<V>) -> List<Difference<V>> fails Problem {
+  dimensions = @dimensions.map(each => {
+    each.widened(second.dimensions[each.place_in(second.dimensions)])
+  })
+
+  extents = dimensions.map(each => each.extent())
+  second_root = second.root_over(dimensions, extents)
+  pairs = tree.differing(@root_over(dimensions, extents), second_root, extents)
+  entries_of(pairs, dimensions).map(entry => {
+    Difference { box: entry.box, first: entry.value.0, second: entry.value.1 }
+  })
 }
 
 // Returns the map of the other dimensions where the named one is held at a key. It has the same
@@ -299,33 +318,31 @@ fn BoxMap.keys(self, box: [Side]) -> List<Keys> fails Problem {
   keys
 }
 
-fn BoxMap.sides(self, box: [Keys]) -> List<Side> {
-  proved require tree.is_part_of(box, extents_of(@dimensions))
-  claim translates(@dimensions, result, box) and @may_list(result)
+fn sides_of(box: [Keys], dimensions: [Dimension]) -> List<Side> {
+  proved require tree.is_part_of(box, extents_of(dimensions))
+  claim translates(dimensions, result, box) and is_listable(dimensions, result)
 
-  List.filled_by(box.size, at => @dimensions[at].side(box[at]))
+  List.filled_by(box.size, at => dimensions[at].side(box[at]))
 }
 
-fn BoxMap.entries_of<V: Owned + Copy + Equal, W: Owned + Copy + Equal>(
-  self,
-  root: Tree<W>?,
-) -> List<Entry<W>> {
-  proved require tree.fits(root, extents_of(@dimensions))
-  claim result.size == tree.size_of(root) and every entry in result { @may_list(entry.box) }
+fn entries_of<V: Owned + Copy + Equal>(root: Tree<V>?, dimensions: [Dimension]) -> List<Entry<V>> {
+  proved require tree.fits(root, extents_of(dimensions))
+  claim result.size == tree.size_of(root)
+    and every entry in result { is_listable(dimensions, entry.box) }
   claim every point: List<Key> {
-    if @has(point) {
-      lists(result, point, tree.value_at(root, positions_of(@dimensions, point)))
+    if is_point(dimensions, point) {
+      lists(result, point, tree.value_at(root, positions_of(dimensions, point)))
     }
   }
 
   blocks = (root else return []).blocks()
-  entries = blocks.map(block => Entry { box: @sides(block.box), value: block.value })
+  entries = blocks.map(block => Entry { box: sides_of(block.box, dimensions), value: block.value })
   prove every point: List<Key> {
-    if @has(point) {
-      lists(entries, point, tree.value_at(root, positions_of(@dimensions, point)))
+    if is_point(dimensions, point) {
+      lists(entries, point, tree.value_at(root, positions_of(dimensions, point)))
     }
   } by {
-    positions = positions_of(@dimensions, point)
+    positions = positions_of(dimensions, point)
     prove every at, entry in entries {
       contains(entry.box, point) == tree.has_point(blocks[at].box, positions)
     }
@@ -384,9 +401,7 @@ pub spec fn BoxMap.allows(self, box: [Side]) -> Bool {
 }
 
 // A box as the map lists it, which has at least one point, and none that the map doesn't have.
-pub spec fn BoxMap.may_list(self, box: [Side]) -> Bool {
-  box.size == @dimensions.size and every at, side in box { @dimensions[at].may_list(side) }
-}
+pub spec fn BoxMap.may_list(self, box: [Side]) -> Bool { is_listable(@dimensions, box) }
 
 pub spec fn BoxMap.index_of(self, name: Str) -> Int? {
   @dimensions.find_where(each => each.name == name)

@@ -153,6 +153,21 @@ internal fn Dimension.place_in(self, dimensions: [Dimension]) -> Size fails Prob
   }
 }
 
+// Returns a dimension with this one's keys and those of another of the same kind. If they're
+// ordered, it has any that lie between them too.
+internal fn Dimension.widened(self, other: Dimension) -> Dimension {
+  match (@domain, other.domain) {
+    (:numbers(a), :numbers(b)) => Dimension { name: @name, domain: :numbers(span_of(a, b)) }
+    (:dates(a), :dates(b)) => Dimension { name: @name, domain: :dates(span_of(a, b)) }
+    (:labels(a), :labels(b)) => if a == b {
+      self
+    } else {
+      Dimension.labels(@name, a.value + b.value)
+    }
+    else => panic("the dimensions are of the same kind")
+  }
+}
+
 // Returns the shift to another dimension of the same kind, which keeps the keys that are at these
 // positions of it.
 internal fn Dimension.shift_to(self, other: Dimension, kept: Keys) -> Shift {
@@ -188,6 +203,10 @@ fn labels_at(known: [Text], runs: [Range]) -> List<Text> {
   for run in runs { labels.extend(known[run.first..run.last + 1]) }
 
   labels
+}
+
+fn span_of(a: Range, b: Range) -> Range {
+  Range { first: min(a.first, b.first), last: max(a.last, b.last) }
 }
 
 // Swapped ends are refused, since taking them as an empty range would silently lose an edit.

@@ -142,6 +142,27 @@ internal fn selected<V: Owned + Copy + Equal, W: Owned + Copy + Equal>(
   after
 }
 
+// Returns a tree that has both trees' values at each point where they disagree, and nothing
+// elsewhere. `extents` has all the keys of each dimension.
+internal fn differing<V: Owned + Copy + Equal>(
+  a: Tree<V>?,
+  b: Tree<V>?,
+  extents: [Keys],
+) -> Tree<(V?, V?)>? {
+  decreases extents.size
+
+  if a == b { return none }
+  [keys, ..] = extents else return of_value((get(a, []), get(b, [])))
+  found = pairs_of(a, b, keys)
+  var parts = List<Part<Tree<(V?, V?)>?>>()
+  for part in found {
+    // allow(deep-input): there is one call for each dimension.
+    parts.push(Part { keys: part.keys, inner: differing(part.inner.0, part.inner.1, extents[1..]) })
+  }
+
+  replaced(none, keys, parts)
+}
+
 // Returns the tree with the dimension at this depth held at a key and left out. `extents` has all
 // the keys of each dimension.
 internal fn Tree.fixed<V: Owned + Copy + Equal>(

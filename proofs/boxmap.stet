@@ -4,6 +4,10 @@ spec fn is_point(dimensions: [Dimension], point: [Key]) -> Bool {
   point.size == dimensions.size and every at, key in point { dimensions[at].has(key) }
 }
 
+spec fn is_listable(dimensions: [Dimension], box: [Side]) -> Bool {
+  box.size == dimensions.size and every at, side in box { dimensions[at].may_list(side) }
+}
+
 spec fn extents_of(dimensions: [Dimension]) -> [Keys] {
   dimensions.map(each => each.all_positions())
 }

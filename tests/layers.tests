@@ -1,6 +1,7 @@
 // Examples of the calls that take two maps, through the public interface alone.
 
-import boxmap { BoxMap, Dimension, Side }
+import boxmap { BoxMap, Difference, Dimension, Side }
+import time { Date }
 
 fn region() -> Dimension { Dimension.labels("region", ["EU", "UK", "US"]) }
 
@@ -154,4 +155,69 @@ test "an overlay takes a value that's none, which isn't a gap" {
   second.assign([:numbers(0, 4)], none)
   line.overlay([:all], second)
   expect line.entries().map(entry => entry.value) == [none, 5]
+}
+
+fn shown(value: Int?) -> Text {
+  if value is some(number) { "{number}" } else { "uncovered" }
+}
+
+fn changes(first: BoxMap<Int>, second: BoxMap<Int>) -> Text {
+  differences = first.differences(second)
+  differences.map(each => "{each.box} {shown(each.first)}, {shown(each.second)}").join("; ")
+}
+
+fn next_year(regions: [Text]) -> BoxMap<Int> {
+  empty([Dimension.numbers("grams", 1, 6000), Dimension.labels("region", regions)])
+}
+
+test "differences cover the keys of both maps, in the first one's order of dimensions" {
+  var next = next_year(["CH", "EU", "US"])
+  next.assign([:numbers(1, 2000), :all], 450)
+  next.assign([:numbers(1001, 6000), :labels(["US"])], 900)
+  next.assign([:numbers(1001, 3000), :labels(["US"])], 950)
+  expect changes(card(), next)
+    == "[CH, 1 to 2000] uncovered, 450; [UK, 1 to 2000] 450, uncovered; "
+      + "[US, 1001 to 3000] 900, 950; [US, 5001 to 6000] uncovered, 900"
+}
+
+test "maps with the same values have no differences, whatever keys they leave uncovered" {
+  var next = next_year(["CH", "EU", "UK", "US"])
+  for entry in card().entries() { next.assign(entry.box.reversed(), entry.value) }
+  expect card().differences(next).is_empty() and next.differences(card()).is_empty()
+}
+
+test "differences need the same dimensions, whichever map comes first" {
+  by_region = empty([region()])
+  expect card().differences(by_region) fails :unknown_dimension("grams")
+  expect by_region.differences(card()) fails :unknown_dimension("grams")
+
+  by_date = empty([Dimension.dates("grams"), region()])
+  expect card().differences(by_date) fails :wrong_kind("grams")
+  expect by_date.differences(card()) fails :wrong_kind("grams")
+}
+
+test "differences reach both ends of unbounded dimensions" {
+  (least, most) = (Int.min_value(), Int.max_value())
+  expect right_half().differences(right_half_plus_ten()) == [
+    Difference { box: [:numbers(least, -1), :numbers(least, most)], first: none, second: 10 },
+    Difference { box: [:numbers(0, most), :numbers(least, most)], first: 1, second: 11 },
+  ]
+}
+
+fn whole_year(year: time.Year) -> BoxMap<Int> {
+  days = Dimension.dates("day", Date { year, month: 1, day: 1 }, Date { year, month: 12, day: 31 })
+  var map = BoxMap<Int>.new([days], size_limit: 1)
+  map.assign([:all], 5)
+  map
+}
+
+test "differences leave out the keys between two maps, and no size limit applies" {
+  expect changes(whole_year(2029), whole_year(2027))
+    == "[2027-01-01 to 2027-12-31] uncovered, 5; [2029-01-01 to 2029-12-31] 5, uncovered"
+}
+
+test "a value that isn't equal to itself is a difference" {
+  var point = BoxMap<F64>.new([], size_limit: 1)
+  point.assign([], 0.0 / 0.0)
+  expect point.differences(point).size == 1
 }

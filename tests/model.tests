@@ -429,3 +429,21 @@ test "a combine fails by its rule exactly if that refuses a pair in the box" (
   expect not in_box.has(refused_code)
   expect_same(map, grid.combined(layers.area, second_grid, (a, b) => outcomes[code_of(a, b)]))
 }
+
+test "differences are the entries of a grid of the pairs that disagree" (layers: Layers) {
+  whole = axes_of(each(shapes), layers.kinds)
+  (first, first_grid) = built(layers.first.axes(whole), layers.first.edits)
+  (second, second_grid) =
+    built(shuffled(layers.second.axes(whole), layers.ranks), layers.second.edits)
+  blank = Grid.empty(whole)
+  cells = List.filled_by(blank.cells.size, cell => {
+    (a, b) = (first_grid.value_for(blank, cell), second_grid.value_for(blank, cell))
+    if a == b { none } else { some(code_of(a, b)) }
+  })
+
+  listed = first.differences(second).map(each => {
+    Entry { box: each.box, value: code_of(each.first, each.second) }
+  })
+
+  expect listed == Grid { axes: whole, cells }.entries()
+}
