@@ -171,6 +171,7 @@ internal fn Dimension.widened(self, other: Dimension) -> Dimension {
 // Returns the shift to another dimension of the same kind, which keeps the keys that are at these
 // positions of it.
 internal fn Dimension.shift_to(self, other: Dimension, kept: Keys) -> Shift {
+  if kept == other.extent() and @domain == other.domain { return :unchanged }
   if @domain is :labels(from) and other.domain is :labels(to) {
     Shift.of_labels(from.value, to.value, kept.as_set())
   } else {

@@ -7,7 +7,7 @@ import ./tree { Tree }
 // Which keys of one dimension are kept, and where they are in another of the same kind. A number or
 // a date stays where it is. A label's place depends on the labels around it, so each run of those
 // that are kept has an amount to move by.
-internal type Shift = ordered(Range) | categorical(Ranges<Int>)
+internal type Shift = unchanged | ordered(Range) | categorical(Ranges<Int>)
 
 // Returns the shift between two sorted lists of labels, which keeps those that are in both and
 // whose places in the second are among `kept`.
@@ -27,6 +27,7 @@ internal fn Shift.of_labels(from: [Text], to: [Text], kept: [Range]) -> Shift {
 // Returns where the keys that are kept end up, or none if there are none.
 fn Shift.moved(self, from: Keys) -> Keys? {
   match self {
+    :unchanged => from
     :ordered(kept) => {
       range = from.as_range()
       (first, last) = (max(range.first, kept.first), min(range.last, kept.last))
@@ -53,10 +54,10 @@ internal fn shifted<V: Owned + Copy + Equal>(
 ) -> Tree<V>? {
   decreases shifts.size
 
-  [shift, ..] = shifts else return root
+  if shifts.all(shift => shift is :unchanged) { return root }
   var parts = List<Part<Tree<V>?>>()
   for slice in root.level().slices() {
-    if shift.moved(slice.keys) is some(moved) {
+    if shifts[0].moved(slice.keys) is some(moved) {
       // allow(deep-input): there is one call for each dimension.
       parts.push(Part { keys: moved, inner: shifted(slice.inner, shifts[1..], extents[1..]) })
     }

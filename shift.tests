@@ -27,3 +27,15 @@ test "slices that differed only at keys that aren't kept are merged" {
   expect shifted(root else panic("it has values"), shifts, extents)
     == tree.painted<Int>(none, [keys.set_of([0, 2]), keys.range(5, 7)], _ => 1)
 }
+
+test "a tree that needs no shift isn't rebuilt, however many boxes it shares" {
+  extents = List.filled(60, keys.range(-1, 1))
+  var root: Tree<Int>? = none
+  for n in 0..=35 {
+    spike = List.filled_by(60, at => if at < 60 - n { extents[at] } else { keys.range(0, 0) })
+    root = tree.painted(root, spike, _ => n)
+  }
+
+  top = root else panic("it has values")
+  expect tree.size_of(shifted(top, List.filled(60, Shift.unchanged), extents)) == 3.pow(35)
+}
