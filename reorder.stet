@@ -7,7 +7,7 @@ import ./tree { Tree, pairs_of, parts_of, replaced }
 // Returns the same values over the dimensions that `extents` has all the keys of. `axes` says which
 // of those each of the tree's levels is over, and the values apply across every key of the others.
 internal fn reordered<V: Owned + Copy + Equal>(
-  root: Tree<V>?,
+  take root: Tree<V>?,
   axes: [Size],
   extents: [Keys],
 ) -> Tree<V>? {
@@ -17,7 +17,9 @@ internal fn reordered<V: Owned + Copy + Equal>(
   if axes.size == extents.size and every depth, axis in axes { axis == depth } { return root }
   (found, later_axes) = first_layers(root, axes, extents)
   var parts = List<Part<Tree<V>?>>()
-  for layer in found {
+
+  // Each tree is given up once it's divided, or a copy would be kept for every dimension.
+  for layer in take found {
     // allow(deep-input): there is one call for each dimension.
     inner = reordered(layer.inner, later_axes, extents[1..])
     parts.push(Part { keys: layer.keys, inner })
@@ -29,7 +31,7 @@ internal fn reordered<V: Owned + Copy + Equal>(
 // Divides the first of the dimensions into layers, and says which of the later ones their levels
 // are over.
 fn first_layers<V: Owned + Copy + Equal>(
-  root: Tree<V>?,
+  take root: Tree<V>?,
   axes: [Size],
   extents: [Keys],
 ) -> (List<Part<Tree<V>?>>, List<Size>) {
@@ -47,6 +49,8 @@ fn layers<V: Owned + Copy + Equal>(
   extents: [Keys],
   depth: Size,
 ) -> List<Part<Tree<V>?>> {
+  decreases (depth, 0)
+
   if depth > 0 and root is some(top) {
     layers_of_slices(top.level().slices(), extents, depth)
   } else {
@@ -62,10 +66,13 @@ fn layers_of_slices<V: Owned + Copy + Equal>(
   extents: [Keys],
   depth: Size,
 ) -> List<Part<Tree<V>?>> {
+  require depth > 0 and slices.size > 0
+  decreases (depth - 1, slices.size)
+
   if slices is [slice] {
     // allow(deep-input): there is one call for each dimension.
     return layers(slice.inner, extents[1..], depth - 1).map(layer => {
-      inner = replaced(none, extents[0], [Part { keys: slice.keys, inner: layer.inner }])
+      inner = replaced(none, extents[0], [Part { keys: copy slice.keys, inner: layer.inner }])
       Part { keys: layer.keys, inner }
     })
   }
