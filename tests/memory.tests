@@ -32,6 +32,15 @@ fn Kind.dimension(self, name: Str) -> Dimension {
   }
 }
 
+// It lacks the first key, so each of its labels is at another place.
+fn Kind.narrower(self, name: Str) -> Dimension {
+  match self {
+    :numbers => Dimension.numbers(name, 1, key_count - 1)
+    :dates => Dimension.dates(name, date(1), date(key_count - 1))
+    :labels => Dimension.labels(name, all_labels[1..])
+  }
+}
+
 fn Kind.key(self, stop: Stop) -> Key {
   match self {
     :numbers => :number(position(stop))
@@ -88,6 +97,32 @@ test "a few calls take little memory, however many keys there are" (
     blank.entries_in(everything).is_empty()
       and full.gaps_in(everything).is_empty()
       and every at, kind in kinds { map.fix("{at}", kind.key(stop)).size() <= map.size() }
+  })
+
+  expect is_done
+}
+
+test "calls on two maps take little memory, however many keys there are" (
+  kinds: [Kind; 3],
+  edits: Edits,
+) {
+  dimensions = List.filled_by(kinds.size, at => kinds[at].dimension("{at}"))
+  narrower = List.filled_by(kinds.size, at => kinds[at].narrower("{at}")).reversed()
+  backward = dimensions.reversed()
+  everything = List.filled(kinds.size, Side.all)
+  is_done = tasks.isolated(limits: tasks.Limits { memory: memory_limit }, () => {
+    var map = BoxMap<Int>.new(dimensions, size_limit: 1000)
+    for change in edits {
+      box = List.filled_by(kinds.size, at => kinds[at].side(change.area[at]))
+      apply(edit map, box, change.action)
+    }
+
+    var most = BoxMap<Int>.new(narrower, size_limit: 1000)
+    most.overlay(everything, map)
+    var turned = BoxMap<Int>.new(backward, size_limit: 1000)
+    turned.overlay(everything, map)
+    turned.combine(everything, most, (a, b) => b else a)
+    map.differences(turned).is_empty()
   })
 
   expect is_done
