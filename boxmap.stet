@@ -38,6 +38,7 @@ pub type BoxMap<V: Owned + Copy + Equal> {
   pub readonly size_limit: Size,
   root: Tree<V>?,
 }
+  claim have_different_names(@dimensions)
   claim tree.fits(@root, extents_of(@dimensions))
   claim tree.size_of(@root) <= @size_limit
   claim every pub method {
@@ -167,16 +168,49 @@ pub fn BoxMap.gaps_in(self, box: [Side]) -> List<List<Side>> fails Problem {
 // the same names and kinds, in any order. The boxes are those that a map of the pairs of values
 // would list, in this map's order of dimensions.
 pub fn BoxMap.differences(self, second: BoxMap<V>) -> List<Difference<V>> fails Problem {
-  dimensions = @dimensions.map(each => {
-    each.widened(second.dimensions[each.place_in(second.dimensions)])
-  })
+  claim never panics except ["deep recursion", "deep values"]
+  claim succeeds == (second.is_matched_in(@dimensions) and @is_matched_in(second.dimensions))
+  claim if succeeds {
+    every point: List<Key> {
+      if point.size == @dimensions.size {
+        lists_difference(result, point, @at(point), second.under(@dimensions, point))
+      }
+    }
+  }
 
+  dimensions = widened(@dimensions, second.dimensions)
+  proof same_matches(self, @dimensions, dimensions)
+  proof same_matches(second, @dimensions, dimensions)
+  proof is_under_itself(self)
   extents = dimensions.map(each => each.extent())
+  prove extents == extents_of(dimensions) and tree.is_inside(extents, extents)
   second_root = second.root_over(dimensions, extents)
-  pairs = tree.differing(@root_over(dimensions, extents), second_root, extents)
-  entries_of(pairs, dimensions).map(entry => {
+  first_root = @root_over(dimensions, extents)
+  pairs = tree.differing(first_root, second_root, extents)
+  entries = entries_of(pairs, dimensions)
+  differences = entries.map(entry => {
     Difference { box: entry.box, first: entry.value.0, second: entry.value.1 }
   })
+
+  prove every point: List<Key> {
+    if point.size == @dimensions.size {
+      lists_difference(differences, point, @at(point), second.under(@dimensions, point))
+    }
+  } by {
+    prove differences.count(each => contains(each.box, point))
+      == entries.count(entry => contains(entry.box, point))
+    if is_point(dimensions, point) {
+      positions = positions_of(dimensions, point)
+      prove tree.has_point(extents, positions)
+      prove tree.value_at(first_root, positions) == @at(point)
+      prove tree.value_at(second_root, positions) == second.under(@dimensions, point)
+      prove lists(entries, point, tree.value_at(pairs, positions))
+    } else {
+      has_nothing_outside(self, second, dimensions, entries, point)
+    }
+  }
+
+  differences
 }
 
 // Returns the map of the other dimensions where the named one is held at a key. It has the same
@@ -262,6 +296,26 @@ pub fn BoxMap.update<V: Owned + Copy + Equal, E>(
 // Gives each point of a box the second map's value, and leaves it alone where that has none. The
 // maps' dimensions are matched as in `combine`.
 pub fn BoxMap.overlay(edit self, box: [Side], second: BoxMap<V>) fails Problem {
+  claim never panics except ["deep recursion", "deep values"]
+  claim if succeeds {
+    @allows(box)
+      and second.is_matched_in(@dimensions)
+      and @is_combination_of(old self, box, second, (below, above) => if above is none {
+        below
+      } else {
+        above
+      })
+  }
+
+  claim if @allows(box) and second.is_matched_in(@dimensions) and fails {
+    fails :too_large(_, _)
+      and @has_no_room_to_combine(box, second, (below, above) => if above is none {
+        below
+      } else {
+        above
+      })
+  }
+
   @combine(box, second, (below, above) => above else below)
 }
 
@@ -276,16 +330,49 @@ pub fn BoxMap.combine<V: Owned + Copy + Equal, W: Owned + Copy + Equal, E>(
   second: BoxMap<W>,
   rule: pure fn(V?, W?) -> V? fails E,
 ) fails Problem | E {
+  spec is_valid = (old self).allows(box) and second.is_matched_in(old @dimensions)
+
+  claim if succeeds { is_valid and @is_combination_of(old self, box, second, rule) }
+  claim if is_valid and (fails Problem) {
+    fails Problem.too_large(_, _) and @has_no_room_to_combine(box, second, rule)
+  }
+
+  // The rule's own failure comes only from a point of the box.
+  claim if fails and (not fails Problem) {
+    is_valid and any a: V? {
+      any b: W? { @meets_in(box, second, a, b) and rule(a, b) fails }
+    }
+  }
+
   keys = @keys(box)
-  root = tree.combined(@root, second.root_over(@dimensions, keys), keys, rule)
+  second_root = second.root_over(@dimensions, keys)
+  proof tree.suits_any_box(second_root, extents_of(@dimensions), keys)
+  proof meet_at_a_point(self, second, second_root, box, keys)
+  root = tree.combined(@root, second_root, keys, rule)
   size = tree.size_of(root)
-  if size > @size_limit { fail Problem.too_large(size, @size_limit) }
+  if size > @size_limit {
+    prove every other: BoxMap<V> {
+      if other.is_combination_of(self, box, second, rule) { other.root == root }
+    } by {
+      has_root(other, root)
+    }
+
+    fail Problem.too_large(size, @size_limit)
+  }
+
   @root = root
 }
 
 // Returns a tree over other dimensions, which has this map's values throughout a box of theirs.
 fn BoxMap.root_over(self, dimensions: [Dimension], box: [Keys]) -> Tree<V>? fails Problem {
+  proved require tree.is_box(box) and tree.is_inside(box, extents_of(dimensions))
+  claim succeeds == @is_matched_in(dimensions)
+  claim if succeeds {
+    tree.fits(result, extents_of(dimensions)) and stands_for(result, self, dimensions, box)
+  }
+
   axes = @dimensions.map(each => each.place_in(dimensions))
+  prove axes == axes_of(@dimensions, dimensions) and reorder.are_axes(axes, dimensions.size)
   root = try @root
   shifts = List.filled_by(axes.size, at => {
     @dimensions[at].shift_to(dimensions[axes[at]], box[axes[at]])
@@ -293,7 +380,21 @@ fn BoxMap.root_over(self, dimensions: [Dimension], box: [Keys]) -> Tree<V>? fail
 
   // Reordering can multiply the slices, so those outside the box are dropped first.
   extents = dimensions.map(each => each.extent())
-  reorder.reordered(shift.shifted(root, shifts, axes.map(axis => extents[axis])), axes, extents)
+  own_extents = axes.map(axis => extents[axis])
+  prove extents == extents_of(dimensions) and own_extents == reorder.picked(extents, axes)
+  proof shift.may_shift_what_fits(root, shifts, extents_of(@dimensions), own_extents)
+  moved = shift.shifted(root, shifts, own_extents)
+  after = reorder.reordered(moved, axes, extents)
+  prove every point: List<Key> {
+    if is_point(dimensions, point) and tree.has_point(box, positions_of(dimensions, point)) {
+      tree.value_at(after, positions_of(dimensions, point)) == @under(dimensions, point)
+    }
+  } by {
+    prove tree.has_point(extents, positions_of(dimensions, point))
+    carried_to(self, dimensions, box, axes, shifts, point)
+  }
+
+  after
 }
 
 fn BoxMap.positions(self, point: [Key]) -> List<Int> fails Problem {
@@ -316,6 +417,21 @@ fn BoxMap.keys(self, box: [Side]) -> List<Keys> fails Problem {
   keys = List.filled_by(box.size, at => @dimensions[at].keys(box[at]))
   proof tree.suits_any_box(@root, extents_of(@dimensions), keys)
   keys
+}
+
+// Returns the dimensions, each with the keys of its namesake among the others too.
+fn widened(dimensions: [Dimension], others: [Dimension]) -> List<Dimension> fails Problem {
+  claim succeeds == every each in dimensions { each.is_matched_in(others) }
+  claim if succeeds { widens(result, dimensions, others) }
+
+  var wider = List<Dimension>()
+  for done, each in dimensions {
+    invariant widens(wider, dimensions[..done], others)
+
+    wider.push(each.widened(others[each.place_in(others)]))
+  }
+
+  wider
 }
 
 fn sides_of(box: [Keys], dimensions: [Dimension]) -> List<Side> {
@@ -429,6 +545,19 @@ pub spec fn lists<V: Owned + Equal>(entries: [Entry<V>], point: [Key], value: V?
     }
 }
 
+// If the values differ, exactly one difference contains the point, and has both. If not, none does.
+pub spec fn lists_difference<V: Owned + Equal>(
+  differences: [Difference<V>],
+  point: [Key],
+  first: V?,
+  second: V?,
+) -> Bool {
+  differences.count(each => contains(each.box, point)) == Int(first != second)
+    and every each in differences {
+      if contains(each.box, point) { each.first == first and each.second == second }
+    }
+}
+
 // The value that a point leads to, by taking the slice that has its key in each dimension.
 pub spec fn Nested.at(self, point: [Key]) -> V? {
   decreases point.size
@@ -506,6 +635,63 @@ pub spec fn BoxMap.has_no_room_for<V: Owned + Copy + Equal, E>(
 ) -> Bool {
   every other: BoxMap<V> {
     if other.is_update_of(self, box, change) { other.size() > @size_limit }
+  }
+}
+
+// Each of the map's dimensions has the name and the kind of one of these.
+pub spec fn BoxMap.is_matched_in(self, dimensions: [Dimension]) -> Bool {
+  every each in @dimensions { each.is_matched_in(dimensions) }
+}
+
+// The map's value for a point of other dimensions, each of its own taking the key of its name.
+pub spec fn BoxMap.under(self, dimensions: [Dimension], point: [Key]) -> V? {
+  if point.size != dimensions.size or not @is_matched_in(dimensions) { return none }
+  @at(@dimensions.map(own => point[dimensions.find_where(each => each.name == own.name) else 0]))
+}
+
+// Some point of the box has these values in this map and the second.
+pub spec fn BoxMap.meets_in<V: Owned + Copy + Equal, W: Owned + Copy + Equal>(
+  self,
+  box: [Side],
+  second: BoxMap<W>,
+  a: V?,
+  b: W?,
+) -> Bool {
+  any point: List<Key> {
+    @has(point)
+      and contains(box, point)
+      and @at(point) == a
+      and second.under(@dimensions, point) == b
+  }
+}
+
+// Each point of the box has what the rule makes of the two maps' values, and every other point is
+// as it was.
+pub spec fn BoxMap.is_combination_of<V: Owned + Copy + Equal, W: Owned + Copy + Equal, E>(
+  self,
+  before: BoxMap<V>,
+  box: [Side],
+  second: BoxMap<W>,
+  rule: pure fn(V?, W?) -> V? fails E,
+) -> Bool {
+  @dimensions == before.dimensions and every point: List<Key> {
+    if @has(point) and contains(box, point) {
+      rule(before.at(point), second.under(@dimensions, point)) returns value and @at(point) == value
+    } else {
+      @at(point) == before.at(point)
+    }
+  }
+}
+
+// Every map that has the combination's outcome is over this one's size limit.
+pub spec fn BoxMap.has_no_room_to_combine<V: Owned + Copy + Equal, W: Owned + Copy + Equal, E>(
+  self,
+  box: [Side],
+  second: BoxMap<W>,
+  rule: pure fn(V?, W?) -> V? fails E,
+) -> Bool {
+  every other: BoxMap<V> {
+    if other.is_combination_of(self, box, second, rule) { other.size() > @size_limit }
   }
 }
 

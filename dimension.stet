@@ -146,6 +146,9 @@ internal fn Dimension.side(self, positions: Keys) -> Side {
 
 // Returns the place of the dimension that has this one's name, which has to be of its kind too.
 internal fn Dimension.place_in(self, dimensions: [Dimension]) -> Size fails Problem {
+  claim succeeds == @is_matched_in(dimensions)
+  claim if succeeds { dimensions.find_where(each => each.name == @name) == result }
+
   at = dimensions.find_where(each => each.name == @name) else fail :unknown_dimension(@name)
   match (@domain, dimensions[at].domain) {
     (:numbers(_), :numbers(_)) | (:dates(_), :dates(_)) | (:labels(_), :labels(_)) => at
@@ -156,6 +159,12 @@ internal fn Dimension.place_in(self, dimensions: [Dimension]) -> Size fails Prob
 // Returns a dimension with this one's keys and those of another of the same kind. If they're
 // ordered, it has any that lie between them too.
 internal fn Dimension.widened(self, other: Dimension) -> Dimension {
+  proved require @is_of_kind(other)
+  claim result.name == @name and result.is_of_kind(self)
+  claim every key: Key {
+    if @has(key) or other.has(key) { result.has(key) }
+  }
+
   match (@domain, other.domain) {
     (:numbers(a), :numbers(b)) => Dimension { name: @name, domain: :numbers(span_of(a, b)) }
     (:dates(a), :dates(b)) => Dimension { name: @name, domain: :dates(span_of(a, b)) }
@@ -171,8 +180,12 @@ internal fn Dimension.widened(self, other: Dimension) -> Dimension {
 // Returns the shift to another dimension of the same kind, which keeps the keys that are at these
 // positions of it.
 internal fn Dimension.shift_to(self, other: Dimension, kept: Keys) -> Shift {
+  proved require @is_of_kind(other) and kept.is_valid() and kept.is_within(other.all_positions())
+  claim result.leads(@all_positions(), other.all_positions()) and @carries(result, other, kept)
+
   if kept == other.extent() and @domain == other.domain { return :unchanged }
   if @domain is :labels(from) and other.domain is :labels(to) {
+    prove every run in kept.as_set() { kept.has(run.first) and kept.has(run.last) }
     Shift.of_labels(from.value, to.value, kept.as_set())
   } else {
     :ordered(kept.as_range())
@@ -244,6 +257,16 @@ pub spec fn Dimension.allows(self, side: Side) -> Bool {
   }
 }
 
+pub spec fn Dimension.is_of_kind(self, other: Dimension) -> Bool {
+  (@domain is :numbers(_)) == (other.domain is :numbers(_))
+    and (@domain is :dates(_)) == (other.domain is :dates(_))
+}
+
+// One of the dimensions has this one's name, and is of its kind.
+pub spec fn Dimension.is_matched_in(self, dimensions: [Dimension]) -> Bool {
+  dimensions.find_where(each => each.name == @name) is some(at) and @is_of_kind(dimensions[at])
+}
+
 // A side as a map lists it: it spells out at least one of the dimension's keys, and no others.
 pub spec fn Dimension.may_list(self, side: Side) -> Bool {
   @allows(side) and match side {
@@ -296,6 +319,20 @@ internal spec fn Dimension.all_positions(self) -> Keys {
 internal spec fn Dimension.translates(self, side: Side, positions: Keys) -> Bool {
   every key: Key {
     if @has(key) { side.has(key) == positions.has(@position_of(key)) }
+  }
+}
+
+// Each of the other's keys that's kept comes from the same key here, or else from none of this
+// one's.
+internal spec fn Dimension.carries(self, shift: Shift, other: Dimension, kept: Keys) -> Bool {
+  shift.is_valid() and every key: Key {
+    if other.has(key) and kept.has(other.position_of(key)) {
+      if @has(key) {
+        shift.source(other.position_of(key)) == @position_of(key)
+      } else {
+        not (shift.source(other.position_of(key)) is some(source) and @all_positions().has(source))
+      }
+    }
   }
 }
 

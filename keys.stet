@@ -144,6 +144,14 @@ internal spec fn covers<T: Owned>(parts: [Part<T>], key: Int) -> Bool {
   any part in parts { part.keys.has(key) }
 }
 
+// Each of the keys is in just one of the parts, and they have no others.
+internal spec fn divides<T: Owned>(parts: [Part<T>], keys: Keys) -> Bool {
+  are_apart(parts)
+    and are_nonempty(parts)
+    and are_within(parts, keys)
+    and every key: Int { covers(parts, key) == keys.has(key) }
+}
+
 // Each inner is held by a different one of the parts, and `picks` says which.
 internal spec fn are_picks<T: Owned + Equal>(picks: [Int], inners: [T], parts: [Part<T?>]) -> Bool {
   picks.size == inners.size and every at, pick in picks {

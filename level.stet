@@ -1,7 +1,7 @@
 // The slices of one dimension, of either kind. The code above this doesn't need to tell them apart.
 
 import ./groups { Groups }
-import ./keys { Keys, Part, are_apart, are_merged, are_nonempty, are_within, covers }
+import ./keys { Keys, Part, are_apart, are_merged, are_nonempty, are_within, covers, divides }
 import ./ranges { Ranges }
 
 internal type Level<T: Owned + Equal> = ordered(Ranges<T>) | categorical(Groups<T>)
@@ -60,12 +60,41 @@ internal fn Level.parts<T: Owned + Copy + Equal>(self, keys: Keys) -> List<Part<
 }
 
 // Divides each of these parts again, and pairs what it holds with what this level does.
-internal fn Level.paired<T: Owned + Copy + Equal, U: Owned + Copy>(
+internal fn Level.paired<T: Owned + Copy + Equal, U: Owned + Copy + Equal>(
   self,
   parts: [Part<U>],
 ) -> List<Part<(U, T?)>> {
+  proved require are_apart(parts) and every part in parts { @suits(part.keys) }
+  claim are_apart(result) and are_nonempty(result)
+  claim every key: Int { covers(result, key) == covers(parts, key) }
+  claim every pair in result {
+    any part in parts {
+      pair.keys.is_within(part.keys) and pair.inner.0 == part.inner
+    }
+  }
+
+  claim every pair in result {
+    every key: Int {
+      if pair.keys.has(key) { @at(key) == pair.inner.1 }
+    }
+  }
+
   var pairs = List<Part<(U, T?)>>()
-  for part in parts {
+  for done, part in parts {
+    invariant are_apart(pairs) and are_nonempty(pairs)
+    invariant every key: Int { covers(pairs, key) == covers(parts[..done], key) }
+    invariant every pair in pairs {
+      any i in 0..done {
+        pair.keys.is_within(parts[i].keys) and pair.inner.0 == parts[i].inner
+      }
+    }
+
+    invariant every pair in pairs {
+      every key: Int {
+        if pair.keys.has(key) { @at(key) == pair.inner.1 }
+      }
+    }
+
     pieces = @parts(part.keys)
     pairs.append(pieces.map(piece => Part { keys: piece.keys, inner: (part.inner, piece.inner) }))
   }
@@ -101,7 +130,19 @@ internal fn Level.replaced<T: Owned + Copy + Equal>(
 }
 
 // Given two ways to divide the same keys, divides them both ways at once.
-internal fn crossed<T: Owned + Copy>(a: [Part<T>], b: [Part<T>], keys: Keys) -> List<Part<(T, T)>> {
+internal fn crossed<T: Owned + Copy + Equal>(
+  a: [Part<T>],
+  b: [Part<T>],
+  keys: Keys,
+) -> List<Part<(T, T)>> {
+  proved require keys.is_valid() and divides(a, keys) and divides(b, keys)
+  claim divides(result, keys)
+  claim every pair in result {
+    every key: Int {
+      if pair.keys.has(key) { holds(a, key, pair.inner.0) and holds(b, key, pair.inner.1) }
+    }
+  }
+
   // The level holds places in the list, which are much quicker to compare than what's there.
   places = List.filled_by(b.size, at => Part { keys: b[at].keys, inner: some(at) })
   Level<Int>.empty_for(keys).replaced(keys, places).paired(a).map(pair => {
@@ -119,6 +160,10 @@ internal fn Level.sum(self, amount: fn(T) -> Int) -> i128 {
 }
 
 // Claims are written in terms of these definitions.
+
+internal spec fn holds<T: Owned + Equal>(parts: [Part<T>], key: Int, inner: T) -> Bool {
+  any part in parts { part.keys.has(key) and part.inner == inner }
+}
 
 internal spec fn Level.at(self, key: Int) -> T? {
   match self {

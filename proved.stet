@@ -33,3 +33,25 @@ pub fn update_by_any_change(edit map: BoxMap<Int>, box: [Side], outcomes: Map<In
     :refused(reason) => fail Refusal { reason }
   })
 }
+
+// As above, the table may be any table, so it stands for any rule.
+pub fn combine_by_any_rule(
+  edit map: BoxMap<Int>,
+  box: [Side],
+  second: BoxMap<Int>,
+  outcomes: Map<(Int?, Int?), Outcome>,
+) {
+  claim never panics except ["deep recursion", "deep values"]
+  claim if fails Refusal { reason } {
+    any a: Int? {
+      any b: Int? {
+        map.meets_in(box, second, a, b) and outcomes.get((a, b)) == :refused(reason)
+      }
+    }
+  }
+
+  map.combine(box, second, (a, b) => match outcomes.get((a, b)) else :becomes(a) {
+    :becomes(changed) => changed
+    :refused(reason) => fail Refusal { reason }
+  })
+}

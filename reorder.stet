@@ -1,8 +1,13 @@
 // Nests a tree's slices in another order of dimensions.
 
-import ./keys { Keys, Part }
+part proofs/reorder
+
+import ./keys { Keys, Part, are_apart, are_within, covers, divides }
 import ./level
-import ./tree { Tree, pairs_of, parts_of, replaced }
+import ./tree {
+  Tree, fits, has_point, inner_at, is_box, is_fixed, pairs_of, parts_of, replaced,
+  starts_with_level, value_at,
+}
 
 // Returns the same values over the dimensions that `extents` has all the keys of. `axes` says which
 // of those each of the tree's levels is over, and the values apply across every key of the others.
@@ -12,20 +17,58 @@ internal fn reordered<V: Owned + Copy + Equal>(
   extents: [Keys],
 ) -> Tree<V>? {
   decreases extents.size
+  proved require is_box(extents)
+    and are_axes(axes, extents.size)
+    and fits(root, picked(extents, axes))
+  claim fits(result, extents) and is_reordered(result, old root, axes, extents)
 
+  spec before = root
   if root is none { return none }
-  if axes.size == extents.size and every depth, axis in axes { axis == depth } { return root }
+  if axes.size == extents.size and every depth, axis in axes { axis == depth } {
+    prove picked(extents, axes) == extents
+    prove every point: List<Int> {
+      if has_point(extents, point) { picked(point, axes) == point }
+    }
+
+    return root
+  }
+
+  prove extents.size > 0 by {
+    if axes.size > 0 { prove axes[0] < extents.size }
+  }
+
   (found, later_axes) = first_layers(root, axes, extents)
   var parts = List<Part<Tree<V>?>>()
 
   // Each tree is given up once it's divided, or a copy would be kept for every dimension.
-  for layer in take found {
+  spec given = found
+  for done, layer in take found {
+    invariant parts.size == done and every i in 0..done { parts[i].keys == given[i].keys }
+    invariant every i in 0..done {
+      fits(parts[i].inner, extents[1..])
+        and is_reordered(parts[i].inner, given[i].inner, later_axes, extents[1..])
+    }
+
     // allow(deep-input): there is one call for each dimension.
     inner = reordered(layer.inner, later_axes, extents[1..])
     parts.push(Part { keys: layer.keys, inner })
   }
 
-  replaced(none, extents[0], parts)
+  after = replaced(none, extents[0], parts)
+  prove every key: Int {
+    if not extents[0].has(key) { inner_at(after, key) is none }
+  }
+
+  prove every key: Int { fits(inner_at(after, key), extents[1..]) }
+  prove every point: List<Int> {
+    if has_point(extents, point) {
+      value_at(after, point) == value_at(before, picked(point, axes))
+    }
+  } by {
+    prove covers(given, point[0]) and has_point(extents[1..], point[1..])
+  }
+
+  after
 }
 
 // Divides the first of the dimensions into layers, and says which of the later ones their levels
@@ -35,11 +78,43 @@ fn first_layers<V: Owned + Copy + Equal>(
   axes: [Size],
   extents: [Keys],
 ) -> (List<Part<Tree<V>?>>, List<Size>) {
-  depth = axes.find(0)
-    else return ([Part { keys: extents[0], inner: root }], axes.map(axis => Size(axis - 1)))
+  proved require extents.size > 0 and is_box(extents) and are_axes(axes, extents.size)
+  proved require fits(root, picked(extents, axes))
+  claim are_axes(result.1, extents.size - 1)
+  claim are_apart(result.0) and are_within(result.0, extents[0])
+  claim every key: Int { covers(result.0, key) == extents[0].has(key) }
+  claim every layer in result.0 { fits(layer.inner, picked(extents[1..], result.1)) }
+  claim every layer in result.0 {
+    every point: List<Int> {
+      if point.size == extents.size and layer.keys.has(point[0]) {
+        value_at(layer.inner, picked(point[1..], result.1))
+          == value_at(old root, picked(point, axes))
+      }
+    }
+  }
 
-  others = axes[..depth] + axes[depth + 1..]
-  (layers(root, axes.map(axis => extents[axis]), depth), others.map(axis => Size(axis - 1)))
+  depth = axes.find(0) else {
+    later = axes.map(axis => Size(axis - 1))
+    prove picked(extents[1..], later) == picked(extents, axes)
+    prove every point: List<Int> {
+      if point.size == extents.size { picked(point[1..], later) == picked(point, axes) }
+    }
+
+    return ([Part { keys: extents[0], inner: root }], later)
+  }
+
+  later = (axes[..depth] + axes[depth + 1..]).map(axis => Size(axis - 1))
+  prove are_axes(later, extents.size - 1)
+  prove picked(extents[1..], later) == picked(extents, axes).without(depth)
+  prove every point: List<Int> {
+    if point.size == extents.size {
+      picked(point[1..], later) == picked(point, axes).without(depth)
+    }
+  }
+
+  own_extents = axes.map(axis => extents[axis])
+  prove own_extents == picked(extents, axes)
+  (layers(root, own_extents, depth), later)
 }
 
 // Divides the keys of the dimension at this depth by the trees that fixing it at them would give.
@@ -50,10 +125,37 @@ fn layers<V: Owned + Copy + Equal>(
   depth: Size,
 ) -> List<Part<Tree<V>?>> {
   decreases (depth, 0)
+  proved require is_box(extents) and fits(root, extents) and depth < extents.size
+  claim divides(result, extents[depth])
+  claim every layer in result { fits(layer.inner, extents.without(depth)) }
+  claim every layer in result {
+    every key: Int {
+      if layer.keys.has(key) { is_fixed(layer.inner, root, depth, key) }
+    }
+  }
 
   if depth > 0 and root is some(top) {
-    layers_of_slices(top.level().slices(), extents, depth)
+    slices = top.level().slices()
+    prove every slice in slices {
+      slice.keys.is_part_of(extents[0]) and fits(slice.inner, extents[1..])
+    } by {
+      tree.slice_fits(top, extents, slice)
+    }
+
+    found = layers_of_slices(slices, extents, depth)
+    prove every layer in found {
+      every key: Int {
+        if layer.keys.has(key) {
+          is_fixed(layer.inner, root, depth, key) and fits(layer.inner, extents.without(depth))
+        }
+      }
+    } by {
+      layer_of_tree(layer.inner, root, slices, extents, depth, key)
+    }
+
+    found
   } else {
+    prove extents.without(0) == extents[1..]
     parts_of(root, extents[depth])
   }
 }
@@ -68,25 +170,93 @@ fn layers_of_slices<V: Owned + Copy + Equal>(
 ) -> List<Part<Tree<V>?>> {
   require depth > 0 and slices.size > 0
   decreases (depth - 1, slices.size)
+  proved require is_box(extents)
+    and depth < extents.size
+    and are_apart(slices)
+    and are_within(slices, extents[0])
+  proved require every slice in slices { fits(slice.inner, extents[1..]) }
+  claim divides(result, extents[depth])
+  claim every layer in result {
+    every key: Int {
+      if layer.keys.has(key) { is_layer(layer.inner, slices, extents, depth, key) }
+    }
+  }
 
   if slices is [slice] {
     // allow(deep-input): there is one call for each dimension.
-    return layers(slice.inner, extents[1..], depth - 1).map(layer => {
-      inner = replaced(none, extents[0], [Part { keys: copy slice.keys, inner: layer.inner }])
-      Part { keys: layer.keys, inner }
+    below = layers(slice.inner, extents[1..], depth - 1)
+    found = below.map(layer => {
+      Part { keys: layer.keys, inner: topped(layer.inner, slice.keys, extents[0]) }
     })
+
+    prove every at, layer in found { layer.keys == below[at].keys }
+    prove every key: Int { covers(found, key) == covers(below, key) }
+    prove divides(found, extents[depth])
+    return found
   }
 
   half = slices.size / 2
   low = layers_of_slices(slices[..half], extents, depth)
   high = layers_of_slices(slices[half..], extents, depth)
-  level.crossed(low, high, extents[depth]).map(pair => {
+  pairs = level.crossed(low, high, extents[depth])
+  prove every pair in pairs {
+    every key: Int {
+      if pair.keys.has(key) {
+        is_layer(pair.inner.0, slices[..half], extents, depth, key)
+          and is_layer(pair.inner.1, slices[half..], extents, depth, key)
+      }
+    }
+  }
+
+  prove every pair in pairs {
+    starts_with_level(pair.inner.0, extents[0]) and starts_with_level(pair.inner.1, extents[0])
+  } by {
+    prove pair.keys.has(pair.keys.first())
+  }
+
+  found = pairs.map(pair => {
     Part { keys: pair.keys, inner: joined(pair.inner.0, pair.inner.1, extents[0]) }
   })
+
+  prove every at, layer in found { layer.keys == pairs[at].keys }
+  prove every key: Int { covers(found, key) == covers(pairs, key) }
+  prove divides(found, extents[depth])
+  prove every at, layer in found {
+    every key: Int {
+      if layer.keys.has(key) { is_layer(layer.inner, slices, extents, depth, key) }
+    }
+  } by {
+    layer_of_both(
+      layer.inner,
+      pairs[at].inner.0,
+      pairs[at].inner.1,
+      slices,
+      half,
+      extents,
+      depth,
+      key,
+    )
+  }
+
+  found
+}
+
+// Returns a tree with one slice.
+fn topped<V: Owned + Copy + Equal>(inner: Tree<V>?, keys: Keys, extent: Keys) -> Tree<V>? {
+  proved require extent.is_valid() and keys.is_valid() and keys.is_within(extent)
+  claim starts_with_level(result, extent)
+  claim every key: Int {
+    inner_at(result, key) == if keys.has(key) { inner } else { none }
+  }
+
+  replaced(none, extent, [Part { keys, inner }])
 }
 
 // Returns a tree with the slices of both, which share no key of their first dimension.
 fn joined<V: Owned + Copy + Equal>(a: Tree<V>?, b: Tree<V>?, extent: Keys) -> Tree<V>? {
+  proved require extent.is_valid() and starts_with_level(a, extent) and starts_with_level(b, extent)
+  claim starts_with_level(result, extent) and is_join(result, a, b, extent)
+
   if a is none { return b }
   if b is none { return a }
   parts = pairs_of(a, b, extent).map(pair => {
@@ -94,4 +264,34 @@ fn joined<V: Owned + Copy + Equal>(a: Tree<V>?, b: Tree<V>?, extent: Keys) -> Tr
   })
 
   replaced(none, extent, parts)
+}
+
+// Claims are written in terms of these definitions.
+
+// Each is a different one of this many dimensions.
+internal spec fn are_axes(axes: [Size], count: Int) -> Bool {
+  every j, axis in axes {
+    axis < count and every i in 0..j { axes[i] != axis }
+  }
+}
+
+internal spec fn picked<T: Exact>(items: [T], axes: [Size]) -> [T] {
+  require every axis in axes { axis < items.size }
+
+  axes.map(axis => items[axis])
+}
+
+internal spec fn is_reordered<V: Owned + Equal>(
+  after: Tree<V>?,
+  before: Tree<V>?,
+  axes: [Size],
+  extents: [Keys],
+) -> Bool {
+  require are_axes(axes, extents.size)
+
+  every point: List<Int> {
+    if has_point(extents, point) {
+      value_at(after, point) == value_at(before, picked(point, axes))
+    }
+  }
 }

@@ -7,7 +7,7 @@
 
 part proofs/tree
 
-import ./keys { Keys, Part, are_apart, are_nonempty, are_within, covers }
+import ./keys { Keys, Part, are_apart, are_nonempty, are_within, covers, divides }
 import ./level { Level }
 
 internal type Tree<V: Owned + Equal> {
@@ -88,17 +88,43 @@ internal fn combined<V: Owned + Copy + Equal, W: Owned + Copy + Equal, E>(
   rule: pure fn(V?, W?) -> V? fails E,
 ) -> Tree<V>? fails E {
   decreases box.size
+  proved require is_box(box) and suits(tree, box) and suits(other, box)
+  claim if succeeds {
+    is_combined(result, tree, other, box, rule) and still_fits(result, tree, box)
+  }
+
+  claim if fails failure {
+    any a: V? {
+      any b: W? { meet_in(tree, other, box, a, b) and rule(a, b) fails failure }
+    }
+  }
+
+  prove if box.is_empty() {
+    has_point(box, []) and meet_in(tree, other, box, value_at(tree, []), value_at(other, []))
+  }
 
   [keys, ..] = box else return of_value(rule(get(tree, []), get(other, [])))
   found = pairs_of(tree, other, keys)
   var parts = List<Part<Tree<V>?>>()
-  for part in found {
+  for done, part in found {
+    invariant parts.size == done and every i in 0..done { parts[i].keys == found[i].keys }
+    invariant every i in 0..done {
+      is_combined(parts[i].inner, found[i].inner.0, found[i].inner.1, box[1..], rule)
+    }
+
+    invariant every i in 0..done { still_fits(parts[i].inner, found[i].inner.0, box[1..]) }
+
+    proof meet_above(tree, other, box, part.keys.first())
+
     // allow(deep-input): there is one call for each dimension.
     inner = combined(part.inner.0, part.inner.1, box[1..], rule)
     parts.push(Part { keys: part.keys, inner })
   }
 
-  replaced(tree, keys, parts)
+  after = replaced(tree, keys, parts)
+  proof combined_by_key(after, tree, other, box, rule)
+  proof fits_by_key(after, tree, box)
+  after
 }
 
 // Returns a tree that has nothing outside the box, and inside it has what `choose` makes of each
@@ -150,17 +176,30 @@ internal fn differing<V: Owned + Copy + Equal>(
   extents: [Keys],
 ) -> Tree<(V?, V?)>? {
   decreases extents.size
+  proved require is_box(extents) and fits(a, extents) and fits(b, extents)
+  claim fits(result, extents) and is_difference(result, a, b)
 
   if a == b { return none }
   [keys, ..] = extents else return of_value((get(a, []), get(b, [])))
   found = pairs_of(a, b, keys)
   var parts = List<Part<Tree<(V?, V?)>?>>()
-  for part in found {
+  for done, part in found {
+    invariant parts.size == done and every i in 0..done { parts[i].keys == found[i].keys }
+    invariant every i in 0..done { fits(parts[i].inner, extents[1..]) }
+    invariant every i in 0..done {
+      is_difference(parts[i].inner, found[i].inner.0, found[i].inner.1)
+    }
+
     // allow(deep-input): there is one call for each dimension.
     parts.push(Part { keys: part.keys, inner: differing(part.inner.0, part.inner.1, extents[1..]) })
   }
 
-  replaced(none, keys, parts)
+  after = replaced(none, keys, parts)
+  prove every key: Int {
+    is_difference(inner_at(after, key), inner_at(a, key), inner_at(b, key))
+  }
+
+  after
 }
 
 // Returns the tree with the dimension at this depth held at a key and left out. `extents` has all
@@ -303,6 +342,18 @@ internal fn pairs_of<V: Owned + Copy + Equal, W: Owned + Copy + Equal>(
   other: Tree<W>?,
   keys: Keys,
 ) -> List<Part<(Tree<V>?, Tree<W>?)>> {
+  proved require starts_with_level(tree, keys)
+    and starts_with_level(other, keys)
+    and keys.is_valid()
+  claim divides(result, keys)
+  claim every part in result {
+    every key: Int {
+      if part.keys.has(key) {
+        inner_at(tree, key) == part.inner.0 and inner_at(other, key) == part.inner.1
+      }
+    }
+  }
+
   parts = parts_of(tree, keys)
   match other {
     some(root) => root.level().paired(parts)
@@ -401,6 +452,50 @@ internal spec fn is_painted<V: Owned + Equal, E>(
       change(value_at(before, point)) returns value and value_at(after, point) == value
     } else {
       value_at(after, point) == value_at(before, point)
+    }
+  }
+}
+
+// Some point of the box has these values in the two trees.
+internal spec fn meet_in<V: Owned + Equal, W: Owned + Equal>(
+  tree: Tree<V>?,
+  other: Tree<W>?,
+  box: [Keys],
+  a: V?,
+  b: W?,
+) -> Bool {
+  any point: List<Int> {
+    has_point(box, point) and value_at(tree, point) == a and value_at(other, point) == b
+  }
+}
+
+internal spec fn is_combined<V: Owned + Equal, W: Owned + Equal, E>(
+  after: Tree<V>?,
+  before: Tree<V>?,
+  other: Tree<W>?,
+  box: [Keys],
+  rule: pure fn(V?, W?) -> V? fails E,
+) -> Bool {
+  every point: List<Int> {
+    if has_point(box, point) {
+      rule(value_at(before, point), value_at(other, point)) returns value
+        and value_at(after, point) == value
+    } else {
+      value_at(after, point) == value_at(before, point)
+    }
+  }
+}
+
+internal spec fn is_difference<V: Owned + Equal>(
+  pairs: Tree<(V?, V?)>?,
+  a: Tree<V>?,
+  b: Tree<V>?,
+) -> Bool {
+  every point: List<Int> {
+    if value_at(a, point) == value_at(b, point) {
+      value_at(pairs, point) is none
+    } else {
+      value_at(pairs, point) == (value_at(a, point), value_at(b, point))
     }
   }
 }
@@ -506,7 +601,7 @@ internal spec fn suits<V: Owned + Equal>(tree: Tree<V>?, box: [Keys]) -> Bool {
   starts_with_level(tree, box[0]) and every key: Int { suits(inner_at(tree, key), box[1..]) }
 }
 
-spec fn starts_with_level<V: Owned + Equal>(tree: Tree<V>?, keys: Keys) -> Bool {
+internal spec fn starts_with_level<V: Owned + Equal>(tree: Tree<V>?, keys: Keys) -> Bool {
   root = tree else return true
   root.top is :level(level) and level.suits(keys)
 }

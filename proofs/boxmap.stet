@@ -1,5 +1,11 @@
 part of boxmap
 
+spec fn have_different_names(dimensions: [Dimension]) -> Bool {
+  every j in 0..dimensions.size {
+    every i in 0..j { dimensions[i].name != dimensions[j].name }
+  }
+}
+
 spec fn is_point(dimensions: [Dimension], point: [Key]) -> Bool {
   point.size == dimensions.size and every at, key in point { dimensions[at].has(key) }
 }
@@ -193,4 +199,149 @@ proof fn shown_by_slice<V: Owned + Equal>(
       slice.side.has(point[0]) == parts[at].keys.has(positions_of(dimensions, point)[0])
     }
   }
+}
+
+spec fn axes_of(own: [Dimension], dimensions: [Dimension]) -> [Int] {
+  own.map(one => dimensions.find_where(each => each.name == one.name) else 0)
+}
+
+// Throughout the box, the tree has the map's values.
+spec fn stands_for<V: Owned + Copy + Equal>(
+  root: Tree<V>?,
+  map: BoxMap<V>,
+  dimensions: [Dimension],
+  box: [Keys],
+) -> Bool {
+  every point: List<Key> {
+    if is_point(dimensions, point) and tree.has_point(box, positions_of(dimensions, point)) {
+      tree.value_at(root, positions_of(dimensions, point)) == map.under(dimensions, point)
+    }
+  }
+}
+
+proof fn carried_to<V: Owned + Copy + Equal>(
+  map: BoxMap<V>,
+  dimensions: [Dimension],
+  box: [Keys],
+  axes: [Size],
+  shifts: [shift.Shift],
+  point: [Key],
+) {
+  require map.is_matched_in(dimensions) and axes == axes_of(map.dimensions, dimensions)
+  require reorder.are_axes(axes, dimensions.size) and shifts.size == axes.size
+  require is_point(dimensions, point) and tree.has_point(box, positions_of(dimensions, point))
+  require every at, axis in axes {
+    map.dimensions[at].carries(shifts[at], dimensions[axis], box[axis])
+  }
+
+  claim shift.value_from(map.root, shifts, reorder.picked(positions_of(dimensions, point), axes))
+    == map.under(dimensions, point)
+
+  own = reorder.picked(point, axes)
+  positions = reorder.picked(positions_of(dimensions, point), axes)
+  prove own
+    == map.dimensions.map(one => point[dimensions.find_where(each => each.name == one.name) else 0])
+  prove map.under(dimensions, point) == map.at(own)
+  prove every at, axis in axes {
+    dimensions[axis].has(own[at])
+      and positions[at] == dimensions[axis].position_of(own[at])
+      and box[axis].has(positions[at])
+  }
+
+  if map.has(own) {
+    shift.comes_from(map.root, shifts, positions, positions_of(map.dimensions, own))
+  } else {
+    shift.comes_from_inside(map.root, shifts, positions, extents_of(map.dimensions))
+  }
+}
+
+proof fn meet_at_a_point<V: Owned + Copy + Equal, W: Owned + Copy + Equal>(
+  map: BoxMap<V>,
+  second: BoxMap<W>,
+  root: Tree<W>?,
+  box: [Side],
+  keys: [Keys],
+) {
+  require tree.is_inside(keys, extents_of(map.dimensions)) and translates(map.dimensions, box, keys)
+  require stands_for(root, second, map.dimensions, keys)
+  claim every a: V? {
+    every b: W? {
+      if tree.meet_in(map.root, root, keys, a, b) { map.meets_in(box, second, a, b) }
+    }
+  }
+
+  prove every positions: List<Int> {
+    if tree.has_point(keys, positions) {
+      map.meets_in(box, second, tree.value_at(map.root, positions), tree.value_at(root, positions))
+    }
+  } by {
+    prove tree.has_point(extents_of(map.dimensions), positions)
+    point = point_at(map.dimensions, positions)
+    prove contains(box, point) and map.at(point) == tree.value_at(map.root, positions)
+    prove second.under(map.dimensions, point) == tree.value_at(root, positions)
+  }
+}
+
+// Only the names and kinds of dimensions decide how a map is matched to them.
+proof fn same_matches<V: Owned + Copy + Equal>(map: BoxMap<V>, a: [Dimension], b: [Dimension]) {
+  require a.size == b.size
+    and every at, each in a { b[at].name == each.name and b[at].is_of_kind(each) }
+  claim map.is_matched_in(a) == map.is_matched_in(b)
+  claim every point: List<Key> { map.under(a, point) == map.under(b, point) }
+
+  prove every own in map.dimensions {
+    a.find_where(each => each.name == own.name) == b.find_where(each => each.name == own.name)
+  }
+
+  prove map.is_matched_in(a) == map.is_matched_in(b)
+}
+
+proof fn is_under_itself<V: Owned + Copy + Equal>(map: BoxMap<V>) {
+  claim map.is_matched_in(map.dimensions)
+  claim every point: List<Key> { map.under(map.dimensions, point) == map.at(point) }
+
+  prove every at, own in map.dimensions {
+    map.dimensions.find_where(each => each.name == own.name) == at
+  }
+}
+
+spec fn widens(wider: [Dimension], dimensions: [Dimension], others: [Dimension]) -> Bool {
+  wider.size == dimensions.size and every at, own in dimensions {
+    others.find_where(each => each.name == own.name) is some(other)
+      and wider[at].name == own.name
+      and wider[at].is_of_kind(own)
+      and every key: Key {
+        if own.has(key) or others[other].has(key) { wider[at].has(key) }
+      }
+  }
+}
+
+// Neither map covers a point that the wider dimensions lack, and no box of theirs contains it.
+proof fn has_nothing_outside<V: Owned + Copy + Equal>(
+  first: BoxMap<V>,
+  second: BoxMap<V>,
+  wider: [Dimension],
+  entries: [Entry<(V?, V?)>],
+  point: [Key],
+) {
+  require widens(wider, first.dimensions, second.dimensions)
+    and second.is_matched_in(first.dimensions)
+  require every entry in entries { is_listable(wider, entry.box) }
+  require point.size == wider.size and not is_point(wider, point)
+  claim first.at(point) is none and second.under(first.dimensions, point) is none
+  claim every entry in entries { not contains(entry.box, point) }
+
+  is_under_itself(first)
+  own_point = second.dimensions.map(
+    own => point[first.dimensions.find_where(each => each.name == own.name) else 0]
+  )
+  prove every at, own in first.dimensions {
+    if second.has(own_point) { wider[at].has(point[at]) }
+  } by {
+    other = second.dimensions.find_where(each => each.name == own.name) else 0
+    prove first.dimensions.find_where(each => each.name == second.dimensions[other].name) == at
+    prove own_point[other] == point[at]
+  }
+
+  prove not second.has(own_point)
 }

@@ -74,6 +74,59 @@ proof fn occurs_above<V: Owned + Equal>(tree: Tree<V>?, box: [Keys], key: Int) {
   }
 }
 
+proof fn combined_by_key<V: Owned + Equal, W: Owned + Equal, E>(
+  after: Tree<V>?,
+  before: Tree<V>?,
+  other: Tree<W>?,
+  box: [Keys],
+  rule: pure fn(V?, W?) -> V? fails E,
+) {
+  require box.size > 0 and starts_with_level(before, box[0]) and starts_with_level(after, box[0])
+  require every key: Int {
+    if box[0].has(key) {
+      is_combined(inner_at(after, key), inner_at(before, key), inner_at(other, key), box[1..], rule)
+    }
+  }
+
+  require every key: Int {
+    if not box[0].has(key) { inner_at(after, key) == inner_at(before, key) }
+  }
+
+  claim is_combined(after, before, other, box, rule)
+}
+
+proof fn meet_above<V: Owned + Equal, W: Owned + Equal>(
+  tree: Tree<V>?,
+  other: Tree<W>?,
+  box: [Keys],
+  key: Int,
+) {
+  require 0 < box.size <= 1 << 48 and box[0].has(key)
+  claim every a: V? {
+    every b: W? {
+      if meet_in(inner_at(tree, key), inner_at(other, key), box[1..], a, b) {
+        meet_in(tree, other, box, a, b)
+      }
+    }
+  }
+
+  prove every rest: List<Int> {
+    if has_point(box[1..], rest) {
+      meet_in(
+        tree,
+        other,
+        box,
+        value_at(inner_at(tree, key), rest),
+        value_at(inner_at(other, key), rest),
+      )
+    }
+  } by {
+    prove has_point(box, [key] + rest)
+      and value_at(tree, [key] + rest) == value_at(inner_at(tree, key), rest)
+      and value_at(other, [key] + rest) == value_at(inner_at(other, key), rest)
+  }
+}
+
 proof fn fits_by_key<V: Owned + Equal>(after: Tree<V>?, before: Tree<V>?, box: [Keys]) {
   require box.size > 0 and starts_with_level(after, box[0])
   require every key: Int {
@@ -89,7 +142,12 @@ proof fn fits_by_key<V: Owned + Equal>(after: Tree<V>?, before: Tree<V>?, box: [
   claim still_fits(after, before, box)
 }
 
-proof fn fixed_by_key<V: Owned + Equal>(after: Tree<V>?, before: Tree<V>?, depth: Int, key: Int) {
+internal proof fn fixed_by_key<V: Owned + Equal>(
+  after: Tree<V>?,
+  before: Tree<V>?,
+  depth: Int,
+  key: Int,
+) {
   require depth > 0
   require every other: Int {
     if inner_at(before, other) is none { inner_at(after, other) is none }
@@ -128,7 +186,7 @@ internal proof fn slice_fits<V: Owned + Equal>(
   within_if_each_key_is(slice.keys, extents[0])
 }
 
-proof fn within_if_each_key_is(keys: Keys, outer: Keys) {
+internal proof fn within_if_each_key_is(keys: Keys, outer: Keys) {
   require (keys is :range(_)) == (outer is :range(_))
   require every key: Int {
     if keys.has(key) { outer.has(key) }
