@@ -425,11 +425,7 @@ fn widened(dimensions: [Dimension], others: [Dimension]) -> List<Dimension> fail
   claim if succeeds { widens(result, dimensions, others) }
 
   var wider = List<Dimension>()
-  for done, each in dimensions {
-    invariant widens(wider, dimensions[..done], others)
-
-    wider.push(each.widened(others[each.place_in(others)]))
-  }
+  for each in dimensions { wider.push(each.widened(others[each.place_in(others)])) }
 
   wider
 }

@@ -36,8 +36,6 @@ internal fn Shift.of_labels(from: [Text], to: [Text], kept: [Range]) -> Shift {
     }
   }
 
-  prove pairs_up(amounts, from, to, kept, to.size)
-  prove keeps_order(amounts)
   :categorical(amounts)
 }
 
@@ -76,7 +74,6 @@ fn moved_runs(amounts: Ranges<Int>, from: [Range]) -> List<Range> {
   pieces = amounts.parts_of_each(from)
   var runs = List<Range>()
   for done, piece in pieces {
-    invariant are_in_order(runs)
     invariant every key: Int {
       is_among(key, runs)
         == (source_of(amounts, key) is some(source) and covers(pieces[..done], source))

@@ -292,8 +292,6 @@ proof fn same_matches<V: Owned + Copy + Equal>(map: BoxMap<V>, a: [Dimension], b
   prove every own in map.dimensions {
     a.find_where(each => each.name == own.name) == b.find_where(each => each.name == own.name)
   }
-
-  prove map.is_matched_in(a) == map.is_matched_in(b)
 }
 
 proof fn is_under_itself<V: Owned + Copy + Equal>(map: BoxMap<V>) {
@@ -330,18 +328,4 @@ proof fn has_nothing_outside<V: Owned + Copy + Equal>(
   require point.size == wider.size and not is_point(wider, point)
   claim first.at(point) is none and second.under(first.dimensions, point) is none
   claim every entry in entries { not contains(entry.box, point) }
-
-  is_under_itself(first)
-  own_point = second.dimensions.map(
-    own => point[first.dimensions.find_where(each => each.name == own.name) else 0]
-  )
-  prove every at, own in first.dimensions {
-    if second.has(own_point) { wider[at].has(point[at]) }
-  } by {
-    other = second.dimensions.find_where(each => each.name == own.name) else 0
-    prove first.dimensions.find_where(each => each.name == second.dimensions[other].name) == at
-    prove own_point[other] == point[at]
-  }
-
-  prove not second.has(own_point)
 }

@@ -77,11 +77,5 @@ proof fn layer_of_both<V: Owned + Equal>(
         inner_at(both, other) == inner_at(if at < half { low } else { high }, other)
       }
     }
-  } by {
-    prove if at < half {
-      not covers(slices[half..], other)
-    } else {
-      not covers(slices[..half], other)
-    }
   }
 }
