@@ -183,7 +183,6 @@ pub fn BoxMap.differences(self, second: BoxMap<V>) -> List<Difference<V>> fails 
   proof same_matches(second, @dimensions, dimensions)
   proof is_under_itself(self)
   extents = dimensions.map(each => each.extent())
-  prove extents == extents_of(dimensions) and tree.is_inside(extents, extents)
   second_root = second.root_over(dimensions, extents)
   first_root = @root_over(dimensions, extents)
   pairs = tree.differing(first_root, second_root, extents)
@@ -197,14 +196,9 @@ pub fn BoxMap.differences(self, second: BoxMap<V>) -> List<Difference<V>> fails 
       lists_difference(differences, point, @at(point), second.under(@dimensions, point))
     }
   } by {
-    prove differences.count(each => contains(each.box, point))
-      == entries.count(entry => contains(entry.box, point))
     if is_point(dimensions, point) {
       positions = positions_of(dimensions, point)
       prove tree.has_point(extents, positions)
-      prove tree.value_at(first_root, positions) == @at(point)
-      prove tree.value_at(second_root, positions) == second.under(@dimensions, point)
-      prove lists(entries, point, tree.value_at(pairs, positions))
     } else {
       has_nothing_outside(self, second, dimensions, entries, point)
     }
@@ -372,7 +366,6 @@ fn BoxMap.root_over(self, dimensions: [Dimension], box: [Keys]) -> Tree<V>? fail
   }
 
   axes = @dimensions.map(each => each.place_in(dimensions))
-  prove axes == axes_of(@dimensions, dimensions) and reorder.are_axes(axes, dimensions.size)
   root = try @root
   shifts = List.filled_by(axes.size, at => {
     @dimensions[at].shift_to(dimensions[axes[at]], box[axes[at]])
@@ -381,7 +374,6 @@ fn BoxMap.root_over(self, dimensions: [Dimension], box: [Keys]) -> Tree<V>? fail
   // Reordering can multiply the slices, so those outside the box are dropped first.
   extents = dimensions.map(each => each.extent())
   own_extents = axes.map(axis => extents[axis])
-  prove extents == extents_of(dimensions) and own_extents == reorder.picked(extents, axes)
   proof shift.may_shift_what_fits(root, shifts, extents_of(@dimensions), own_extents)
   moved = shift.shifted(root, shifts, own_extents)
   after = reorder.reordered(moved, axes, extents)
@@ -390,7 +382,6 @@ fn BoxMap.root_over(self, dimensions: [Dimension], box: [Keys]) -> Tree<V>? fail
       tree.value_at(after, positions_of(dimensions, point)) == @under(dimensions, point)
     }
   } by {
-    prove tree.has_point(extents, positions_of(dimensions, point))
     carried_to(self, dimensions, box, axes, shifts, point)
   }
 

@@ -22,26 +22,13 @@ internal fn reordered<V: Owned + Copy + Equal>(
     and fits(root, picked(extents, axes))
   claim fits(result, extents) and is_reordered(result, old root, axes, extents)
 
-  spec before = root
   if root is none { return none }
-  if axes.size == extents.size and every depth, axis in axes { axis == depth } {
-    prove picked(extents, axes) == extents
-    prove every point: List<Int> {
-      if has_point(extents, point) { picked(point, axes) == point }
-    }
-
-    return root
-  }
-
-  prove extents.size > 0 by {
-    if axes.size > 0 { prove axes[0] < extents.size }
-  }
-
+  if axes.size == extents.size and every depth, axis in axes { axis == depth } { return root }
   (found, later_axes) = first_layers(root, axes, extents)
   var parts = List<Part<Tree<V>?>>()
+  spec given = found
 
   // Each tree is given up once it's divided, or a copy would be kept for every dimension.
-  spec given = found
   for done, layer in take found {
     invariant parts.size == done and every i in 0..done { parts[i].keys == given[i].keys }
     invariant every i in 0..done {
@@ -54,21 +41,7 @@ internal fn reordered<V: Owned + Copy + Equal>(
     parts.push(Part { keys: layer.keys, inner })
   }
 
-  after = replaced(none, extents[0], parts)
-  prove every key: Int {
-    if not extents[0].has(key) { inner_at(after, key) is none }
-  }
-
-  prove every key: Int { fits(inner_at(after, key), extents[1..]) }
-  prove every point: List<Int> {
-    if has_point(extents, point) {
-      value_at(after, point) == value_at(before, picked(point, axes))
-    }
-  } by {
-    prove covers(given, point[0]) and has_point(extents[1..], point[1..])
-  }
-
-  after
+  replaced(none, extents[0], parts)
 }
 
 // Divides the first of the dimensions into layers, and says which of the later ones their levels
@@ -93,28 +66,11 @@ fn first_layers<V: Owned + Copy + Equal>(
     }
   }
 
-  depth = axes.find(0) else {
-    later = axes.map(axis => Size(axis - 1))
-    prove picked(extents[1..], later) == picked(extents, axes)
-    prove every point: List<Int> {
-      if point.size == extents.size { picked(point[1..], later) == picked(point, axes) }
-    }
-
-    return ([Part { keys: extents[0], inner: root }], later)
-  }
+  depth = axes.find(0)
+    else return ([Part { keys: extents[0], inner: root }], axes.map(axis => Size(axis - 1)))
 
   later = (axes[..depth] + axes[depth + 1..]).map(axis => Size(axis - 1))
-  prove are_axes(later, extents.size - 1)
-  prove picked(extents[1..], later) == picked(extents, axes).without(depth)
-  prove every point: List<Int> {
-    if point.size == extents.size {
-      picked(point[1..], later) == picked(point, axes).without(depth)
-    }
-  }
-
-  own_extents = axes.map(axis => extents[axis])
-  prove own_extents == picked(extents, axes)
-  (layers(root, own_extents, depth), later)
+  (layers(root, axes.map(axis => extents[axis]), depth), later)
 }
 
 // Divides the keys of the dimension at this depth by the trees that fixing it at them would give.
@@ -155,7 +111,6 @@ fn layers<V: Owned + Copy + Equal>(
 
     found
   } else {
-    prove extents.without(0) == extents[1..]
     parts_of(root, extents[depth])
   }
 }
@@ -185,42 +140,20 @@ fn layers_of_slices<V: Owned + Copy + Equal>(
   if slices is [slice] {
     // allow(deep-input): there is one call for each dimension.
     below = layers(slice.inner, extents[1..], depth - 1)
-    found = below.map(layer => {
+    return below.map(layer => {
       Part { keys: layer.keys, inner: topped(layer.inner, slice.keys, extents[0]) }
     })
-
-    prove every at, layer in found { layer.keys == below[at].keys }
-    prove every key: Int { covers(found, key) == covers(below, key) }
-    prove divides(found, extents[depth])
-    return found
   }
 
   half = slices.size / 2
   low = layers_of_slices(slices[..half], extents, depth)
   high = layers_of_slices(slices[half..], extents, depth)
   pairs = level.crossed(low, high, extents[depth])
-  prove every pair in pairs {
-    every key: Int {
-      if pair.keys.has(key) {
-        is_layer(pair.inner.0, slices[..half], extents, depth, key)
-          and is_layer(pair.inner.1, slices[half..], extents, depth, key)
-      }
-    }
-  }
-
-  prove every pair in pairs {
-    starts_with_level(pair.inner.0, extents[0]) and starts_with_level(pair.inner.1, extents[0])
-  } by {
-    prove pair.keys.has(pair.keys.first())
-  }
 
   found = pairs.map(pair => {
     Part { keys: pair.keys, inner: joined(pair.inner.0, pair.inner.1, extents[0]) }
   })
 
-  prove every at, layer in found { layer.keys == pairs[at].keys }
-  prove every key: Int { covers(found, key) == covers(pairs, key) }
-  prove divides(found, extents[depth])
   prove every at, layer in found {
     every key: Int {
       if layer.keys.has(key) { is_layer(layer.inner, slices, extents, depth, key) }

@@ -8,7 +8,8 @@ import ./tree { Tree, fits, inner_at, value_at }
 
 // Which keys of one dimension are kept, and where they are in another of the same kind. A number or
 // a date stays where it is. A label's place depends on the labels around it, so each run of those
-// that are kept has an amount to move by.
+// that are kept has an amount to move by. If the dimensions have the same keys and all are kept,
+// it's `unchanged`.
 internal type Shift = unchanged | ordered(Range) | categorical(Ranges<Int>)
 
 // Returns the shift between two sorted lists of labels, which keeps those that are in both and
@@ -92,7 +93,6 @@ fn moved_runs(amounts: Ranges<Int>, from: [Range]) -> List<Range> {
       }
 
       prove every run in runs { run.last < first + by } by {
-        prove is_among(run.last, runs)
         prove source_of(amounts, run.last) is some(source) and source < first
       }
 
@@ -142,35 +142,15 @@ internal fn shifted<V: Owned + Copy + Equal>(
       }
     }
 
-    prove inner_at(root, slice.keys.first()) == slice.inner
     if shifts[0].moved(slice.keys) is some(moved) {
-      prove every key: Int {
-        if moved.has(key) { extents[0].has(key) and not covers(parts, key) }
-      }
-
       proof tree.within_if_each_key_is(moved, extents[0])
-      prove every part in parts { part.keys.may_precede(moved) }
 
       // allow(deep-input): there is one call for each dimension.
       parts.push(Part { keys: moved, inner: shifted(slice.inner, shifts[1..], extents[1..]) })
     }
   }
 
-  after = tree.replaced(none, extents[0], parts)
-  prove every key: Int {
-    if shifts[0].source(key) is some(source) and inner_at(root, source) is not none {
-      is_shifted(inner_at(after, key), inner_at(root, source), shifts[1..])
-    } else {
-      inner_at(after, key) is none
-    }
-  }
-
-  prove every key: Int {
-    inner_at(after, key) is none
-      or (extents[0].has(key) and fits(inner_at(after, key), extents[1..]))
-  }
-
-  after
+  tree.replaced(none, extents[0], parts)
 }
 
 // Claims are written in terms of these definitions.
