@@ -1,5 +1,6 @@
 // Compares a map with a grid that has a cell for each point, through the public interface alone.
 
+import arrays
 import boxmap { BoxMap, Dimension, Entry, Key, Nested, Problem, Side }
 import time { Date }
 
@@ -327,8 +328,22 @@ test "fixing a dimension takes a layer of the grid" (kinds: Kinds, edits: [Edit]
 }
 
 // A map whose dimensions are cut from another grid's, so that two such maps have keys in common and
-// keys of their own.
-data Plan { is_cut: [Bool; most_dimensions], kept: Area, edits: List<Edit> }
+// keys of their own. Boxes seldom meet in many dimensions, so a repeating pattern fills its gaps.
+data Plan { is_cut: [Bool; most_dimensions], kept: Area, pattern: List<Shade?>, edits: List<Edit> }
+
+fn Plan.built(self, axes: [Axis]) -> (BoxMap<Int>, Grid) {
+  var (map, grid) = built(axes, @edits)
+  for cell in 0..grid.cells.size {
+    if grid.cells[cell] is none
+        and @pattern.size > 0
+        and @pattern[cell % @pattern.size] is some(shade) {
+      map.assign(List.filled_by(axes.size, at => axes[at].side([grid.place(cell, at)])), shade)
+      grid.cells[cell] = shade
+    }
+  }
+
+  (map, grid)
+}
 
 fn Plan.axes(self, whole: [Axis]) -> List<Axis> {
   List.filled_by(whole.size, at => {
@@ -362,8 +377,21 @@ data Layers {
   first: Plan,
   second: Plan,
   ranks: Ranks,
-  lacked: Set<Place>,
-  area: Area,
+  lacked: List<Place>,
+  sides: [Choice?; most_dimensions],
+}
+
+// A side that's none has every key.
+fn Layers.area(self, axes: [Axis]) -> Area {
+  var area = arrays.map(@sides, side => {
+    side else Choice { ends: (0, 0), is_left_out: [false; most_keys], may_say_all: true }
+  })
+
+  for at, axis in axes {
+    if @sides[at] is none { area[at].ends.1 = axis.width() - 1 }
+  }
+
+  area
 }
 
 fn Layers.first_axes(self, shape: [Int]) -> List<Axis> { @first.axes(axes_of(shape, @kinds)) }
@@ -383,9 +411,10 @@ fn Grid.combined(self, area: Area, second: Grid, rule: fn(Int?, Int?) -> Int?) -
 
 test "an overlay is made if it fits, and else refused" (layers: Layers, room: Shade) {
   shape = each(shapes)
-  (original, grid) = built(layers.first_axes(shape), layers.first.edits)
-  (second, second_grid) = built(layers.second_axes(shape), layers.second.edits)
-  next = grid.combined(layers.area, second_grid, (a, b) => if b is none { a } else { b })
+  (original, grid) = layers.first.built(layers.first_axes(shape))
+  (second, second_grid) = layers.second.built(layers.second_axes(shape))
+  area = layers.area(grid.axes)
+  next = grid.combined(area, second_grid, (a, b) => if b is none { a } else { b })
   size = next.entries().size
 
   // The limit is one short of the outcome, just enough or one over, if the original allows.
@@ -393,10 +422,10 @@ test "an overlay is made if it fits, and else refused" (layers: Layers, room: Sh
   var map = empty_map(grid.axes, limit)
   map.overlay(grid.axes.map(_ => Side.all), original)
   if size <= limit {
-    map.overlay(grid.box(layers.area), second)
+    map.overlay(grid.box(area), second)
     expect_same(map, next)
   } else {
-    expect map.overlay(grid.box(layers.area), second) fails Problem.too_large(needed, allowed)
+    expect map.overlay(grid.box(area), second) fails Problem.too_large(needed, allowed)
       and (needed, allowed) == (size, limit)
     expect_same(map, grid)
   }
@@ -411,12 +440,13 @@ test "a combine fails by its rule exactly if that refuses a pair in the box" (
   refused: (Shade?, Shade?)?,
 ) {
   shape = each(shapes)
-  (original, grid) = built(layers.first_axes(shape), layers.first.edits)
-  (second, second_grid) = built(layers.second_axes(shape), layers.second.edits)
-  in_box = grid.combined(layers.area, second_grid, (a, b) => code_of(a, b)).values_in(layers.area)
+  (original, grid) = layers.first.built(layers.first_axes(shape))
+  (second, second_grid) = layers.second.built(layers.second_axes(shape))
+  area = layers.area(grid.axes)
+  in_box = grid.combined(area, second_grid, (a, b) => code_of(a, b)).values_in(area)
   refused_code = refused.map(((a, b)) => code_of(a, b))
   var map = copy original
-  map.combine(grid.box(layers.area), second, (a, b) => {
+  map.combine(grid.box(area), second, (a, b) => {
     code = code_of(a, b)
     if not in_box.has(code) { panic("that pair isn't in the box") }
     if code == refused_code { fail Refused { value: code } }
@@ -427,14 +457,13 @@ test "a combine fails by its rule exactly if that refuses a pair in the box" (
   }
 
   expect not in_box.has(refused_code)
-  expect_same(map, grid.combined(layers.area, second_grid, (a, b) => outcomes[code_of(a, b)]))
+  expect_same(map, grid.combined(area, second_grid, (a, b) => outcomes[code_of(a, b)]))
 }
 
 test "differences are the entries of a grid of the pairs that disagree" (layers: Layers) {
   whole = axes_of(each(shapes), layers.kinds)
-  (first, first_grid) = built(layers.first.axes(whole), layers.first.edits)
-  (second, second_grid) =
-    built(shuffled(layers.second.axes(whole), layers.ranks), layers.second.edits)
+  (first, first_grid) = layers.first.built(layers.first.axes(whole))
+  (second, second_grid) = layers.second.built(shuffled(layers.second.axes(whole), layers.ranks))
   blank = Grid.empty(whole)
   cells = List.filled_by(blank.cells.size, cell => {
     (a, b) = (first_grid.value_for(blank, cell), second_grid.value_for(blank, cell))
