@@ -55,6 +55,9 @@ neighbors, so assigning one can leave several boxes, and be `:too_large` for tha
 | `assign(box, value)` | Gives every point of the box that value. |
 | `update(box, change)` | Replaces each point's value by `change(value)`. An uncovered point is `none`, going in and coming out. |
 | `erase(box)` | Leaves the box uncovered. |
+| `combine(box, second, rule)` | Replaces each point's value by `rule(value, second's value)`. Any of the three may be `none`, and the second map may hold another type. |
+| `overlay(box, second)` | Gives each point the second map's value, and leaves it alone where that has none. |
+| `differences(second)` | Lists where two maps disagree, as `Difference { box, first, second }`. An uncovered value is `none`. |
 | `get(point)` | Returns the value at a point, or `none`. |
 | `entries()`, `entries_in(box)` | Lists the values of the whole map, or within a box, in boxes that don't overlap. |
 | `gaps_in(box)` | Lists the uncovered parts of a box, in boxes that don't overlap. |
@@ -68,9 +71,57 @@ label, a number out of bounds or a backward range. An edit fails with `:too_larg
 more boxes than the limit, as even an erasure can by cutting a hole. A call that fails changes
 nothing.
 
-An update also fails if its change does. If that can be a `Problem` too, as when the change looks up
-another map, Stet won't let a `catch` on the update confuse the two. Have the change catch it, and
-fail with a type of your own.
+An update also fails if its change does, and a combine if its rule does. If that can be a `Problem`
+too, as when the change looks up another map, Stet won't let a `catch` on the edit confuse the two.
+Have the change catch it, and fail with a type of your own.
+
+## Two maps
+```stet
+import my/boxmap { BoxMap, Dimension }
+
+fn shown(price: Int?) -> Text {
+  if price is some(cents) { "{cents}" } else { "no price" }
+}
+
+fn main() {
+  region = Dimension.labels("region", ["EU", "UK", "US"])
+  var base = BoxMap<Int>.new([region, Dimension.numbers("grams", 1, 5000)], size_limit: 1000)
+  base.assign([:all, :numbers(1, 2000)], 450)
+
+  var promotion = BoxMap<Int>.new([Dimension.numbers("grams"), region], size_limit: 10)
+  promotion.assign([:numbers(4001, 9000), :labels(["UK"])], 300)
+
+  var zones = BoxMap<Text>.new([Dimension.labels("region", ["CH", "US"])], size_limit: 10)
+  zones.assign([:all], "remote")
+
+  var card = copy base
+  card.overlay([:all, :all], promotion)
+  card.combine([:all, :all], zones, (price, zone) => {
+    if zone == "remote" { try price + 50 } else { price }
+  })
+
+  for change in base.differences(card) {
+    Console.print("{change.box}: {shown(change.first)}, now {shown(change.second)}")
+  }
+}
+```
+```text
+[UK, 4001 to 5000]: no price, now 300
+[US, 1 to 2000]: 450, now 500
+```
+
+Dimensions are matched by name, in any order, and their bounds and labels may differ. A map is
+uncovered at a key that it lacks. A dimension with no match is refused as `:unknown_dimension`, and
+one whose match is of another kind as `:wrong_kind`, even if the box or either map is empty.
+
+For `combine` and `overlay`, the box is one of this map's. The second map may lack some or all of
+this map's dimensions, and its values then apply across every key of those. What it holds at keys
+that this map lacks is ignored. The rule is only tried on pairs of values that some point of the box
+has. Only this map's size limit counts, and only for the finished, merged outcome.
+
+For `differences`, each map needs all of the other's dimensions. It covers the keys of both, and no
+size limit applies. The boxes are merged and ordered as the slices of a map of the pairs would be,
+in the first map's order of dimensions. A NaN differs even from itself.
 
 ## Speed
 A lookup is a binary search in each dimension. An edit copies each list of slices that it passes
@@ -91,14 +142,33 @@ or `fix`) can take time that grows with the square of their number. With 10,000 
 have their own value, that's 0.3 s. With 5,000 that each have 101 boxes and differ only in the last,
 it's 10 s. `get`, `entries()` and `slices()` compare nothing.
 
+A call on two maps first nests the second one's slices in the first one's order, leaving out what's
+outside the box. That's most of the work, and it's skipped if the orders are the same.
+
+| Two maps of 300,000 boxes, in opposite orders | `combine` | `differences` |
+|-|-|-|
+| 550 by 550 ranges | 0.4 s | 0.3 s |
+| 200 labels by 50 ranges by 30 ranges | 0.6 to 1.3 s | 0.5 to 1.2 s |
+| A diagonal across 100,000 by 100,000 keys | 1.5 s | 1.5 s |
+| 10,000 labels that all differ, by 30 ranges | 7 to 24 s | 2 to 15 s |
+
+The last row pays for comparing labels, as above. And slices whose ends don't line up cut each other
+when they're reordered: 4,000 staggered ranges become 16 million boxes, which take 3 s and 900 MB
+even if the outcome is small or is refused. The size limit doesn't cap that, but a smaller box does.
+
 ## What's proved, and what's only tested
 These are proved for maps of Int, with any dimensions. The claims are in boxmap.stet, dimension.stet
 and proved.stet.
 - After an edit, each point of its box has the new value, and every other point has its old one. An
   edit that fails changes nothing.
-- An edit of a valid box fails in only two ways. It's `:too_large` only if its outcome is over the
-  limit, and an update fails with its change's failure only if the change gives that failure for a
-  point of the box. A call with an invalid box or point is always refused.
+- After a combine or an overlay, that new value is what the rule makes of the point's old value and
+  the second map's, with the dimensions matched by name.
+- An edit of a valid box, with a second map that matches if it takes one, fails in only two ways.
+  It's `:too_large` only if its outcome is over the limit, and it fails with its change's or its
+  rule's failure only if that gives that failure for a point of the box. A call with an invalid box
+  or point, or with a second map that doesn't match, is always refused.
+- Each point where two maps disagree is in exactly one listed difference, which has both values. No
+  other point is in any. The call is refused only if their dimensions don't match.
 - No map has more boxes than its limit, however it was made. The boxes that count are those of
   `slices()`, after merging.
 - Two maps are `==` exactly when they have the same dimensions and agree at every point, and then
@@ -107,34 +177,42 @@ and proved.stet.
   level's slices are in order and share no key, and none is empty. Adjacent ones differ at some
   point, so none is left unmerged.
 - Each point with a value is in exactly one listed entry, which has that value. Each uncovered point
-  of a box is in exactly one gap. No other point is in either listing. No listed box is empty, or
+  of a box is in exactly one gap. No other point is in either listing. No entry or gap is empty, or
   reaches outside the dimensions.
 - A map from `fix` answers as the original does at that key, and has no more boxes.
-- Making, editing, reading, fixing and comparing maps never panics, unless it runs out of stack.
+- Making, editing, combining, reading, fixing and comparing maps never panics, unless it runs out of
+  stack.
 
 Where the proofs stop:
-- **Your own change.** Stet proves a function that takes a closure only for the closures that it's
-  given, so `stet prove` says "only for the closures and arguments that this program passes" of
-  `update`'s claims, and of those on the types that it builds. proved.stet gives it an arbitrary
-  table, which may keep, replace, erase or refuse each value. That stands for any change that
-  returns or fails, but your change itself isn't checked. If it panics or never ends, so does the
-  update. (The two claims that `stet prove` calls "empty" are about a change's failure. They're
-  empty only in the programs here whose changes can't fail, and not in proved.stet.)
+- **Your own change or rule.** Stet proves a function that takes a closure only for the closures
+  that it's given, so `stet prove` says "only for the closures and arguments that this program
+  passes" of the claims of `update` and `combine`, and of those on the types that they build.
+  proved.stet gives each an arbitrary table, which may keep, replace, erase or refuse each value or
+  pair. That stands for any closure that returns or fails, but yours isn't checked. If it panics or
+  never ends, so does the edit. (The four claims that `stet prove` calls "empty" are about a
+  closure's failure. They're empty only in the programs here whose closures can't fail, and not in
+  proved.stet.)
 - **Other types of value.** They run the same code, but aren't proved in full. With a NaN, the
   rules about equality, merging and `:too_large` may not hold. If `==` takes different values as
   equal, a point may have any value that's equal to the one it was given.
 - **Stack, memory and time.** Calls recurse once for each dimension. 10,000 dimensions are tested,
-  and a million overflow the stack. Slices are shared, so a few edits can make more boxes than a
-  listing could hold, and only the size limit prevents that. The limit doesn't count a box's labels,
-  and a listing spells them all out.
+  and a million overflow the stack. Reordering is quadratic in them, and takes 10 s to reverse
+  10,000. Slices are shared, so a few edits can make more boxes than a listing could hold, and only
+  the size limit prevents that. The limit doesn't count a box's labels, and a listing spells them
+  all out.
 
 These are only tested, mostly against a plain grid of cells with 0 to 5 dimensions
 (tests/model.tests):
 - that `entries()` lists the very boxes of `slices()`, in their order;
-- that the boxes of `entries_in` and `gaps_in` are merged, and in order;
+- that the boxes of `entries_in`, `gaps_in` and `differences` are merged, and in order, and that no
+  difference is empty;
 - that a change is called once for each piece of the box, and is never tried on another value;
-- which `Problem` a bad key gets, the numbers in `:too_large`, and how problems and sides print.
+- that a rule is never tried on a pair of values that no point of the box has;
+- which `Problem` a bad key or an unmatched dimension gets, the numbers in `:too_large`, and how
+  problems and sides print.
 
 tests/memory.tests checks that a call takes no memory for keys that it isn't given and doesn't list.
+(If two maps declare different labels, `differences` does make one list of them all.)
 test/large.stet runs the calls on a million boxes, on very wide levels, on 100,000 labels under each
-of 10,000 slices, and on 10,000 dimensions.
+of 10,000 slices, and on 10,000 dimensions. test/large_pairs.stet runs the calls on two maps of
+300,000 boxes.
