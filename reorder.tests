@@ -1,5 +1,3 @@
-import arrays
-
 fn tree_of(boxes: [(List<Keys>, Int)]) -> Tree<Int>? {
   var root: Tree<Int>? = none
   for (box, value) in boxes { root = tree.painted(root, box, _ => value) }
@@ -13,8 +11,8 @@ type Shade = Int where 0 <= it < 3
 data Stroke { ends: [(Place, Place); 2], labels: List<Place>, shade: Shade }
 
 fn Stroke.box(self) -> List<Keys> {
-  [x, z] = arrays.map(@ends, ((a, b)) => keys.range(min(a, b), max(a, b)))
-  [x, keys.set_of(Set.of(@labels.map(label => Int(label))).keys().sorted()), z]
+  ranges = @ends.map(((a, b)) => keys.range(min(a, b), max(a, b)))
+  [ranges[0], keys.set_of(Set.of(@labels.map(label => Int(label))).keys().sorted()), ranges[1]]
 }
 
 fn whole() -> List<Keys> {

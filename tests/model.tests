@@ -1,6 +1,5 @@
 // Compares a map with a grid that has a cell for each point, through the public interface alone.
 
-import arrays
 import boxmap { BoxMap, Dimension, Entry, Key, Nested, Problem, Side }
 import time { Date }
 
@@ -383,12 +382,10 @@ data Layers {
 
 // A side that's none has every key.
 fn Layers.area(self, axes: [Axis]) -> Area {
-  var area = arrays.map(@sides, side => {
-    side else Choice { ends: (0, 0), is_left_out: [false; most_keys], may_say_all: true }
-  })
-
+  whole = Choice { ends: (0, 0), is_left_out: [false; most_keys], may_say_all: true }
+  var area: Area = [whole; most_dimensions]
   for at, axis in axes {
-    if @sides[at] is none { area[at].ends.1 = axis.width() - 1 }
+    area[at] = @sides[at] else Choice { ..whole, ends: (0, axis.width() - 1) }
   }
 
   area
