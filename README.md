@@ -143,7 +143,8 @@ have their own value, that's 0.3 s. With 5,000 that each have 101 boxes and diff
 it's 10 s. `get`, `entries()` and `slices()` compare nothing.
 
 A call on two maps first nests the second one's slices in the first one's order, leaving out what's
-outside the box. That's most of the work, and it's skipped if the orders are the same.
+outside the box. That's most of the work, and it's skipped if the orders are the same. If the maps
+declare different labels, it also looks up each label of the box once.
 
 | Two maps of 300,000 boxes, in opposite orders | `combine` | `differences` |
 |-|-|-|
