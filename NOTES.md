@@ -1,7 +1,10 @@
 # Notes
 
 ## Open questions about the spec
-None.
+- **What if a label is renamed to another label that its dimension already has?** The ticket doesn't
+  say. For now it's refused as `:repeated_label`, even if either label has no values or the two
+  agree everywhere. Two labels can't share a name without becoming one, which could lose values or
+  cover points that were uncovered (rule 8), and a dimension would lose a label.
 
 ## Rules that must always hold
 1. A point has the value left by the last edit that covered it, and an edit changes no other point.
@@ -16,6 +19,8 @@ None.
    values there, and every other point is as it was. One that fails changes nothing.
 7. Each point where two maps disagree is in exactly one listed difference, with both values. No other
    point is in any.
+8. A rename loses no value and changes none. Each point answers under its new name as it did under
+   its old one. A rename that's refused changes nothing.
 
 ## Other rules
 - The size limit counts only the boxes that the whole map would list, once slices have merged, and
@@ -27,6 +32,10 @@ None.
 - A box with an empty set of labels is allowed. It has no points, so an edit of it does nothing.
 - Labels are compared exactly, and listed in byte order, whatever order they were declared in. A
   label that's given twice counts once.
+- A renamed label is listed at its new name's place in byte order, so the same boxes may come in
+  another order. The map equals one that was built with the new name from the start.
+- A rename checks the dimension, its kind, the old label and then the new name, and gives the first
+  problem that it finds.
 - An update calls its change once for each piece of the box, and not for each point. It never calls
   it on a value that the box doesn't hold, or on `none` if the box has no gap.
 - A combine likewise tries its rule only on pairs of values that some point of the box has. It may try
