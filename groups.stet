@@ -3,7 +3,7 @@
 part proofs/groups
 
 import ./keys {
-  Keys, Part, Range, are_apart, are_in_order, are_merged, are_nonempty, are_within, covers,
+  Keys, Move, Part, Range, are_apart, are_in_order, are_merged, are_nonempty, are_within, covers,
   is_among,
 }
 import ./ranges { Band, Ranges }
@@ -163,6 +163,13 @@ internal fn Groups.replaced<T: Owned + Copy + Equal>(
   }
 
   renumbered(runs, inners)
+}
+
+// Returns a copy in which a label has moved, along with what it holds. No inners are compared.
+internal fn Groups.moved<T: Owned + Copy + Equal>(self, move: Move) -> Groups<T> {
+  claim every label: Int { result.at(label) == @at(move.source(label)) }
+
+  renumbered(@runs.bands_after(move), @inners)
 }
 
 // Adds labels to the group that holds this inner, which is a new one if there's none.

@@ -32,6 +32,13 @@ test "a set's parts include the labels that hold nothing" {
   expect groups.parts([Range { first: 0, last: 4 }]) == expected
 }
 
+test "a label that moves takes its value along, which may put the slices in another order" {
+  groups = Groups<Int>.new().put([0], 7).put([1, 2, 3], 8)
+  moved = groups.moved(Move { from: 0, to: 2 })
+  expect moved.slices() == [part([0, 1, 3], 8), part([2], 7)]
+  expect moved.moved(Move { from: 2, to: 0 }) == groups
+}
+
 // There are few labels and values, so that sets often overlap and agree.
 type Shade = Int where 0 <= it < 3
 
@@ -49,4 +56,17 @@ test "it agrees with a list that has a cell for each label" (edits: List<([Bool;
   var rebuilt = Groups<Int>.new()
   for label, cell in reverse cells { rebuilt = rebuilt.put([label], cell) }
   expect rebuilt == groups
+}
+
+fn groups_of(cells: [Shade?]) -> Groups<Int> {
+  var groups = Groups<Int>.new()
+  for label, cell in cells { groups = groups.put([label], cell) }
+  groups
+}
+
+test "moving a label is like moving a cell of a list" (cells: [Shade?; 5]) {
+  move = Move { from: each(0..5), to: each(0..5) }
+  var moved = cells[..move.from] + cells[move.from + 1..]
+  moved.insert(move.to, cells[move.from])
+  expect groups_of(cells).moved(move) == groups_of(moved)
 }

@@ -11,6 +11,9 @@ internal type Keys = range(Range) | set(List<Range>)
 // Some keys of one dimension, and what they all hold.
 internal data Part<T: Owned> { keys: Keys, inner: T }
 
+// One label goes to another place among the sorted labels, and those that it passes close up.
+internal data Move { from: Size, to: Size }
+
 internal fn range(first: Int, last: Int) -> Keys { :range(Range { first, last }) }
 
 // Returns the set of these labels, which are in ascending order.
@@ -51,6 +54,13 @@ internal fn find_sorted<T: Ordered>(items: [T], wanted: T) -> Size? {
 }
 
 // Claims are written in terms of these definitions.
+
+// The place of the label that ends up at this one.
+internal spec fn Move.source(self, place: Int) -> Int {
+  if place == @to { return @from }
+  if @from <= place < @to { return place + 1 }
+  if @to < place <= @from { place - 1 } else { place }
+}
 
 internal spec fn is_ascending<T: Ordered>(items: [T]) -> Bool {
   every j in 0..items.size {

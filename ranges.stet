@@ -2,7 +2,7 @@
 
 part proofs/ranges
 
-import ./keys { Keys, Part, Range, are_apart, are_merged, are_nonempty, are_within, covers }
+import ./keys { Keys, Move, Part, Range, are_apart, are_merged, are_nonempty, are_within, covers }
 
 internal data Band<T: Owned> { first: Int, last: Int, inner: T }
 
@@ -127,6 +127,19 @@ internal fn Ranges.bands_outside<T: Owned + Copy + Equal>(self, ranges: [Range])
   bands
 }
 
+// Returns the bands as they are once a key has moved. Those that then touch aren't merged.
+internal fn Ranges.bands_after<T: Owned + Copy + Equal>(self, move: Move) -> List<Band<T>> {
+  claim is_ascending(result) and every key: Int { lookup(result, key) == @at(move.source(key)) }
+
+  Move { from, to } = move
+  var bands = @bands_before(min(from, to))
+  if from < to { @add_bands_moved(from + 1, to, from, edit bands) }
+  @add_bands_moved(from, from, to, edit bands)
+  if to < from { @add_bands_moved(to, from - 1, to + 1, edit bands) }
+  @add_bands_within(max(from, to) + 1, Int.max_value(), edit bands)
+  bands
+}
+
 // Adds a band that lies above the others.
 internal fn Ranges.push(edit self, take band: Band<T>) {
   proved require band.first <= band.last and every earlier in @bands { earlier.last < band.first }
@@ -241,6 +254,29 @@ fn Ranges.add_bands_within<T: Owned + Copy + Equal>(
   bands.append(within.map(band => {
     Band { ..band, first: max(band.first, first), last: min(band.last, last) }
   }))
+}
+
+// As above, but moves them so that `first` lands on `start`.
+fn Ranges.add_bands_moved<T: Owned + Copy + Equal>(
+  self,
+  first: Size,
+  last: Size,
+  start: Size,
+  edit bands: List<Band<T>>,
+) {
+  spec end = start + last - first
+
+  proved require first <= last and is_ascending(bands) and every band in bands { band.last < start }
+  claim is_ascending(bands) and every band in bands { band.last <= end }
+  claim every key: Int {
+    lookup(bands, key)
+      == if start <= key <= end { @at(key - start + first) } else { lookup(old bands, key) }
+  }
+
+  var within = List<Band<T>>()
+  @add_bands_within(first, last, edit within)
+  by = start - first
+  bands.append(within.map(band => Band { ..band, first: band.first + by, last: band.last + by }))
 }
 
 // Adds a band that lies above the others, or extends the last one if they touch and agree.
