@@ -172,6 +172,11 @@ internal fn Groups.moved<T: Owned + Copy + Equal>(self, move: Move) -> Groups<T>
   renumbered(@runs.bands_after(move), @inners)
 }
 
+// Returns the same slices with other inners, which all have to differ.
+internal fn Groups.with_inners<T: Owned + Copy + Equal>(self, inners: [T]) -> Groups<T> {
+  Groups { runs: @runs, inners }
+}
+
 // Adds labels to the group that holds this inner, which is a new one if there's none.
 fn add_part<T: Owned + Copy + Equal>(
   edit runs: List<Run>,

@@ -1,7 +1,7 @@
 // The slices of one dimension, of either kind. The code above this doesn't need to tell them apart.
 
 import ./groups { Groups }
-import ./keys { Keys, Part, are_apart, are_merged, are_nonempty, are_within, covers, divides }
+import ./keys { Keys, Move, Part, are_apart, are_merged, are_nonempty, are_within, covers, divides }
 import ./ranges { Ranges }
 
 internal type Level<T: Owned + Equal> = ordered(Ranges<T>) | categorical(Groups<T>)
@@ -126,6 +126,21 @@ internal fn Level.replaced<T: Owned + Copy + Equal>(
   match self {
     :ordered(ranges) => :ordered(ranges.replaced(keys.as_range(), parts))
     :categorical(groups) => :categorical(groups.replaced(keys.as_set(), parts))
+  }
+}
+
+// Returns a copy in which a label has moved, along with what it holds.
+internal fn Level.moved<T: Owned + Copy + Equal>(self, move: Move) -> Level<T> {
+  :categorical(groups) = self else panic("only labels move")
+  :categorical(groups.moved(move))
+}
+
+// Returns the same slices with other inners, in the order of `slices`. They have to differ wherever
+// the old ones do, so nothing merges and none are compared.
+internal fn Level.with_inners<T: Owned + Copy + Equal>(self, inners: [T]) -> Level<T> {
+  match self {
+    :ordered(ranges) => :ordered(ranges.with_inners(inners))
+    :categorical(groups) => :categorical(groups.with_inners(inners))
   }
 }
 

@@ -140,6 +140,11 @@ internal fn Ranges.bands_after<T: Owned + Copy + Equal>(self, move: Move) -> Lis
   bands
 }
 
+// Returns the same slices with other inners, which have to differ wherever the old ones do.
+internal fn Ranges.with_inners<T: Owned + Copy + Equal>(self, inners: [T]) -> Ranges<T> {
+  Ranges { bands: List.filled_by(@bands.size, at => Band { ..@bands[at], inner: inners[at] }) }
+}
+
 // Adds a band that lies above the others.
 internal fn Ranges.push(edit self, take band: Band<T>) {
   proved require band.first <= band.last and every earlier in @bands { earlier.last < band.first }

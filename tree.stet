@@ -7,7 +7,7 @@
 
 part proofs/tree
 
-import ./keys { Keys, Part, are_apart, are_nonempty, are_within, covers, divides }
+import ./keys { Keys, Move, Part, are_apart, are_nonempty, are_within, covers, divides }
 import ./level { Level }
 
 internal type Tree<V: Owned + Equal> {
@@ -245,6 +245,23 @@ internal fn Tree.fixed<V: Owned + Copy + Equal>(
   proof fixed_by_key(after, self, depth, key)
   proof no_larger_than_parts(after, extents[0], parts)
   after
+}
+
+// Returns the tree in which a label of the dimension at this depth has moved. Slices that differed
+// still do, so it doesn't go through `replaced`, which would compare every pair of a level's
+// labels.
+internal fn Tree.moved<V: Owned + Copy + Equal>(self, depth: Size, move: Move) -> Tree<V> {
+  decreases depth
+
+  if move.from == move.to { return self }
+  after = if depth == 0 {
+    @level().moved(move)
+  } else {
+    // allow(deep-input): there is one call for each dimension.
+    @level().with_inners(@level().slices().map(slice => slice.inner.moved(depth - 1, move)))
+  }
+
+  Tree { size: @size, top: Frozen.of(:level(after)) }
 }
 
 // Returns a block for each path from the top of the tree to a value.

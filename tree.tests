@@ -45,3 +45,27 @@ test "slices that either tree cut are merged again where the rule makes them agr
   tree = combined(filled(none, evens, 1), filled(none, lows, 2), box, (_, _) => 7)
   expect tree == filled(none, box, 7)
 }
+
+// One of three labels differs from the others, and their dimension is at this depth.
+fn striped(label: Int, depth: Size) -> Tree<Int> {
+  require 0 <= label < 3 and depth < 3
+
+  others = keys.set_of([0, 1, 2].filter(other => other != label))
+  boxes: List<(List<Keys>, Keys)> = [
+    ([keys.set_of([0, 1]), keys.range(0, 9)], keys.set_of([label])),
+    ([keys.set_of([1]), keys.range(0, 3)], others),
+    ([keys.set_of([1]), keys.range(6, 9)], others),
+  ]
+
+  var tree: Tree<Int>? = none
+  for value, (rest, labels) in boxes {
+    tree = filled(tree, rest[..depth] + [labels] + rest[depth..], value)
+  }
+
+  tree else panic("it has values")
+}
+
+test "a label moves at any depth, and leaves the tree that painting it there would" {
+  (depth, move) = (each(0..3), Move { from: each(0..3), to: each(0..3) })
+  expect striped(move.from, depth).moved(depth, move) == striped(move.to, depth)
+}
