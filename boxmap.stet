@@ -357,6 +357,15 @@ pub fn BoxMap.combine<V: Owned + Copy + Equal, W: Owned + Copy + Equal, E>(
   @root = root
 }
 
+// Gives one of the named dimension's labels a new name, which none of its other labels may have.
+// The label keeps its values.
+pub fn BoxMap.rename_label(edit self, name: Str, label: Str, new_label: Str) fails Problem {
+  at = @dimensions.find_where(each => each.name == name) else fail :unknown_dimension(name)
+  (renamed, move) = @dimensions[at].renamed(label, new_label)
+  @root = @root?.moved(at, move)
+  @dimensions[at] = renamed
+}
+
 // Returns a tree over other dimensions, which has this map's values throughout a box of theirs.
 fn BoxMap.root_over(self, dimensions: [Dimension], box: [Keys]) -> Tree<V>? fails Problem {
   proved require tree.is_box(box) and tree.is_inside(box, extents_of(dimensions))

@@ -360,4 +360,5 @@ expect "{Problem.wrong_kind("day")}" == "day has another kind of key"
 expect "{Problem.backward_range("day")}" == "a range of day ends before it begins"
 expect "{Problem.out_of_range("day")}" == "a key is outside the range of day"
 expect "{Problem.unknown_label("region", "FR")}" == `region has no label "FR"`
+expect "{Problem.repeated_label("region", "US")}" == `region already has a label "US"`
 expect "{Side.all}, {Side.labels([])}" == "all, no labels"

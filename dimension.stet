@@ -3,7 +3,7 @@
 part proofs/dimension
 
 import time { Date }
-import ./keys { Keys, Range }
+import ./keys { Keys, Move, Range }
 import ./problem { Problem }
 import ./shift { Shift }
 
@@ -175,6 +175,19 @@ internal fn Dimension.widened(self, other: Dimension) -> Dimension {
     }
     else => panic("the dimensions are of the same kind")
   }
+}
+
+// Returns the dimension with a label renamed, and where that moves it among the sorted labels.
+internal fn Dimension.renamed(self, label: Str, new_label: Str) -> (Dimension, Move) fails Problem {
+  :labels(known) = @domain else fail :wrong_kind(@name)
+  from = @place_among(known.value, label)
+  var labels = known[..from] + known[from + 1..]
+  to = labels.partition_point(other => other < new_label)
+
+  // Two labels can't share a name without becoming one, which could lose either's values.
+  if labels.get(to) == new_label { fail :repeated_label(@name, new_label) }
+  labels.insert(to, new_label)
+  (Dimension { name: @name, domain: :labels(Frozen.of(labels)) }, Move { from, to })
 }
 
 // Returns the shift to another dimension of the same kind, which keeps the keys that are at these

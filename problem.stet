@@ -8,6 +8,7 @@ pub type Problem =
   | backward_range(dimension: Text)
   | out_of_range(dimension: Text)
   | unknown_label(dimension: Text, label: Text)
+  | repeated_label(dimension: Text, label: Text)
 
 Problem is Shown {
   fn text(self) -> Text {
@@ -22,6 +23,7 @@ Problem is Shown {
       :backward_range(dimension) => "a range of {dimension} ends before it begins"
       :out_of_range(dimension) => "a key is outside the range of {dimension}"
       :unknown_label(dimension, label) => "{dimension} has no label \"{label}\""
+      :repeated_label(dimension, label) => "{dimension} already has a label \"{label}\""
     }
   }
 }

@@ -473,3 +473,47 @@ test "differences are the entries of a grid of the pairs that disagree" (layers:
 
   expect listed == Grid { axes: whole, cells }.entries()
 }
+
+// Each cell keeps its value under its new name, and the axis is put back in byte order.
+fn Grid.renamed(self, at: Int, place: Int, new_label: Text) -> Grid {
+  var named = copy self
+  named.axes[at].keys[place] = :label(new_label)
+  var axes = copy named.axes
+  axes[at].keys = names.map(name => Key.label(name)).filter(key => axes[at].keys.has(key))
+  blank = Grid.empty(axes)
+  Grid { axes, cells: List.filled_by(blank.cells.size, cell => named.value_for(blank, cell)) }
+}
+
+type Renames = List<(Place, Place)> where it.size <= 4
+
+test "a rename is made even in a full map, unless the name is another label's" (
+  kinds: Kinds,
+  plan: Plan,
+  renames: Renames,
+) {
+  var (original, grid) = plan.built(plan.axes(axes_of(each(shapes), kinds)))
+  everything = grid.axes.map(_ => Side.all)
+  var map = empty_map(grid.axes, original.size())
+  map.overlay(everything, original)
+  for (from, to) in renames {
+    for at in 0..grid.axes.size {
+      (axis, new_label) = (grid.axes[at], names[to])
+      place = from % axis.width()
+      :label(label) = axis.key(place) else continue
+      if new_label != label and axis.keys.has(:label(new_label)) {
+        expect map.rename_label(axis.name, label, new_label) fails :repeated_label(name, taken)
+          and (name, taken) == (axis.name, new_label)
+      } else {
+        map.rename_label(axis.name, label, new_label)
+        grid = grid.renamed(at, place, new_label)
+      }
+
+      expect_same(map, grid)
+      expect map.size() == original.size() and map.size_limit == original.size()
+    }
+  }
+
+  var rebuilt = roomy_map(grid.axes)
+  for entry in grid.entries() { rebuilt.assign(entry.box, entry.value) }
+  expect map == rebuilt
+}
