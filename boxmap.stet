@@ -9,6 +9,7 @@ pub module
 part proofs/boxmap
 
 import ./dimension
+import ./groups { Mover }
 import ./problem
 import ./keys { Keys, Part }
 import ./reorder
@@ -362,7 +363,8 @@ pub fn BoxMap.combine<V: Owned + Copy + Equal, W: Owned + Copy + Equal, E>(
 pub fn BoxMap.rename_label(edit self, name: Str, label: Str, new_label: Str) fails Problem {
   at = @dimensions.find_where(each => each.name == name) else fail :unknown_dimension(name)
   (renamed, move) = @dimensions[at].renamed(label, new_label)
-  @root = @root?.moved(at, move)
+  var mover = Mover.new(move)
+  @root = @root?.moved(at, edit mover)
   @dimensions[at] = renamed
 }
 

@@ -11,15 +11,27 @@ import ./ranges { Band, Ranges }
 // Consecutive labels that are in the same group, which is an index into `inners`.
 type Run = Band<Size>
 
-// A label that holds nothing isn't in a run.
-internal type Groups<T: Owned + Equal> { runs: Ranges<Size>, inners: List<T> }
+// A label that holds nothing isn't in a run. The runs are Frozen so that levels which group their
+// labels alike can share them.
+internal type Groups<T: Owned + Equal> { runs: Frozen<Ranges<Size>>, inners: List<T> }
   claim are_distinct(@inners) and is_numbered(@runs.inner_list())
   claim group_count(@runs.inner_list()) == @inners.size
+
+// Moves a label in one level after another. Many slices may share a level whose labels are in
+// thousands of runs, so it moves each list of runs just once, and the outcomes share that.
+internal type Mover {
+  pub readonly move: Move,
+
+  // Each outcome's groups hold the numbers that they had before.
+  outcomes: Map<Frozen<Ranges<Size>>, Groups<Size>>,
+}
+
+internal fn Mover.new(move: Move) -> Mover { Mover { move, outcomes: Map() } }
 
 internal fn Groups.new() -> Groups<T> {
   claim every label: Int { result.at(label) is none }
 
-  Groups { runs: Ranges.new(), inners: [] }
+  Groups { runs: Frozen.of(Ranges.new()), inners: [] }
 }
 
 internal fn Groups.get(self, label: Int) -> read T? {
@@ -166,10 +178,15 @@ internal fn Groups.replaced<T: Owned + Copy + Equal>(
 }
 
 // Returns a copy in which a label has moved, along with what it holds. No inners are compared.
-internal fn Groups.moved<T: Owned + Copy + Equal>(self, move: Move) -> Groups<T> {
-  claim every label: Int { result.at(label) == @at(move.source(label)) }
+internal fn Groups.moved<T: Owned + Copy + Equal>(self, edit mover: Mover) -> Groups<T> {
+  claim every label: Int { result.at(label) == @at(mover.move.source(label)) }
 
-  renumbered(@runs.bands_after(move), @inners)
+  move = mover.move
+  outcome = mover.outcomes.get_or_insert_by(@runs, () => {
+    renumbered(@runs.bands_after(move), List.filled_by(@inners.size, group => Size(group)))
+  })
+
+  Groups { runs: outcome.runs, inners: outcome.inners.map(group => @inners[group]) }
 }
 
 // Returns the same slices with other inners, which all have to differ.
@@ -241,7 +258,7 @@ fn renumbered<T: Owned + Copy + Equal>(draft: [Run], draft_inners: [T]) -> Group
     runs.push(Run { ..run, inner: group })
   }
 
-  Groups { runs, inners }
+  Groups { runs: Frozen.of(runs), inners }
 }
 
 // Claims are written in terms of these definitions.

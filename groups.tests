@@ -34,9 +34,10 @@ test "a set's parts include the labels that hold nothing" {
 
 test "a label that moves takes its value along, which may put the slices in another order" {
   groups = Groups<Int>.new().put([0], 7).put([1, 2, 3], 8)
-  moved = groups.moved(Move { from: 0, to: 2 })
+  var there = Mover.new(Move { from: 0, to: 2 }), back = Mover.new(Move { from: 2, to: 0 })
+  moved = groups.moved(edit there)
   expect moved.slices() == [part([0, 1, 3], 8), part([2], 7)]
-  expect moved.moved(Move { from: 2, to: 0 }) == groups
+  expect moved.moved(edit back) == groups
 }
 
 // There are few labels and values, so that sets often overlap and agree.
@@ -64,9 +65,19 @@ fn groups_of(cells: [Shade?]) -> Groups<Int> {
   groups
 }
 
-test "moving a label is like moving a cell of a list" (cells: [Shade?; 5]) {
+test "moving a label is like moving a cell of each level's list" (levels: List<[Shade?; 5]>) {
   move = Move { from: each(0..5), to: each(0..5) }
-  var moved = cells[..move.from] + cells[move.from + 1..]
-  moved.insert(move.to, cells[move.from])
-  expect groups_of(cells).moved(move) == groups_of(moved)
+  var mover = Mover.new(move)
+  for cells in levels {
+    var moved = cells[..move.from] + cells[move.from + 1..]
+    moved.insert(move.to, cells[move.from])
+    expect groups_of(cells).moved(edit mover) == groups_of(moved)
+  }
+}
+
+test "levels that group their labels alike share a move, and keep their own values" {
+  var mover = Mover.new(Move { from: 0, to: 2 })
+  expect groups_of([0, 1, 1]).moved(edit mover) == groups_of([1, 1, 0])
+  expect groups_of([2, 0, 0]).moved(edit mover) == groups_of([0, 0, 2])
+  expect mover.outcomes.size == 1
 }

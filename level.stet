@@ -1,7 +1,7 @@
 // The slices of one dimension, of either kind. The code above this doesn't need to tell them apart.
 
-import ./groups { Groups }
-import ./keys { Keys, Move, Part, are_apart, are_merged, are_nonempty, are_within, covers, divides }
+import ./groups { Groups, Mover }
+import ./keys { Keys, Part, are_apart, are_merged, are_nonempty, are_within, covers, divides }
 import ./ranges { Ranges }
 
 internal type Level<T: Owned + Equal> = ordered(Ranges<T>) | categorical(Groups<T>)
@@ -130,9 +130,9 @@ internal fn Level.replaced<T: Owned + Copy + Equal>(
 }
 
 // Returns a copy in which a label has moved, along with what it holds.
-internal fn Level.moved<T: Owned + Copy + Equal>(self, move: Move) -> Level<T> {
+internal fn Level.moved<T: Owned + Copy + Equal>(self, edit mover: Mover) -> Level<T> {
   :categorical(groups) = self else panic("only labels move")
-  :categorical(groups.moved(move))
+  :categorical(groups.moved(edit mover))
 }
 
 // Returns the same slices with other inners, in the order of `slices`. They have to differ wherever

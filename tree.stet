@@ -7,7 +7,8 @@
 
 part proofs/tree
 
-import ./keys { Keys, Move, Part, are_apart, are_nonempty, are_within, covers, divides }
+import ./groups { Mover }
+import ./keys { Keys, Part, are_apart, are_nonempty, are_within, covers, divides }
 import ./level { Level }
 
 internal type Tree<V: Owned + Equal> {
@@ -250,15 +251,15 @@ internal fn Tree.fixed<V: Owned + Copy + Equal>(
 // Returns the tree in which a label of the dimension at this depth has moved. Slices that differed
 // still do, so it doesn't go through `replaced`, which would compare every pair of a level's
 // labels.
-internal fn Tree.moved<V: Owned + Copy + Equal>(self, depth: Size, move: Move) -> Tree<V> {
+internal fn Tree.moved<V: Owned + Copy + Equal>(self, depth: Size, edit mover: Mover) -> Tree<V> {
   decreases depth
 
-  if move.from == move.to { return self }
+  if mover.move.from == mover.move.to { return self }
   after = if depth == 0 {
-    @level().moved(move)
+    @level().moved(edit mover)
   } else {
     // allow(deep-input): there is one call for each dimension.
-    @level().with_inners(@level().slices().map(slice => slice.inner.moved(depth - 1, move)))
+    @level().with_inners(@level().slices().map(slice => slice.inner.moved(depth - 1, edit mover)))
   }
 
   Tree { size: @size, top: Frozen.of(:level(after)) }

@@ -61,6 +61,31 @@ fn check_card(axes: [Axis]) {
   })
 }
 
+// 10,000 regions are scattered over 10 zones. Each day has new prices for one weight, and shares
+// its other weights with the other days. A copy of the zones for each day and weight would take 7
+// GB.
+fn check_shared_zones() {
+  (days, grams, region) = (ranges("day", 100), ranges("grams", 300), labels("region", 10_000))
+  var zones = BoxMap<Int>.new([region.dimension], size_limit: 10)
+  for n, side in region.sides { zones.assign([side], n % 10) }
+  var rates = BoxMap<Int>.new([days.dimension, grams.dimension, region.dimension], 300_000)
+  for n, weight in grams.sides {
+    rates.combine([:numbers(0, 999), weight, :all], zones, (_, zone) => try zone + n * 10)
+  }
+
+  for n, day in days.sides {
+    rates.update([day, grams.sides[n], :all], rate => try rate + 5000)
+  }
+
+  outcome = tasks.isolated(limits: tasks.Limits { memory: 64 << 20 }, () => {
+    var map = copy rates
+    map.rename_label("region", "000007", "last")
+    (map.size(), map.get([days.keys[2], grams.keys[2], :label("last")]))
+  })
+
+  check("shared zones", outcome == (300_000, 5027))
+}
+
 // The limit stops the script if it stores anything for each label of each slice.
 fn check_many_labels_in_each_slice() {
   (days, products) = (ranges("day", 10_000), labels("product", 100_000))
@@ -92,6 +117,7 @@ fn main() {
   check_card([labels("region", 10_000), day])
   check_card([day, labels("region", 10_000)])
   check_card([labels("product", 10_000), labels("region", 30)])
+  check_shared_zones()
   check_many_labels_in_each_slice()
   check_many_dimensions(10_000)
 }
