@@ -361,11 +361,31 @@ pub fn BoxMap.combine<V: Owned + Copy + Equal, W: Owned + Copy + Equal, E>(
 // Gives one of the named dimension's labels a new name, which none of its other labels may have.
 // The label keeps its values.
 pub fn BoxMap.rename_label(edit self, name: Str, label: Str, new_label: Str) fails Problem {
+  spec before = old self
+
+  claim never panics except ["deep recursion"]
+  claim succeeds
+    == (before.index_of(name) is some(at) and before.dimensions[at].may_rename(label, new_label))
+  claim if succeeds and before.index_of(name) is some(at) {
+    @size() == before.size()
+      and @dimensions.size == before.dimensions.size
+      and @dimensions.without(at) == before.dimensions.without(at)
+      and @dimensions[at].is_renaming_of(before.dimensions[at], label, new_label)
+      and @answers_as_renamed(before, at, label, new_label)
+  }
+
+  claim if new_label == label { self == before }
+
   at = @dimensions.find_where(each => each.name == name) else fail :unknown_dimension(name)
   (renamed, move) = @dimensions[at].renamed(label, new_label)
   var mover = Mover.new(move)
-  @root = @root?.moved(at, edit mover)
+  proof tree.has_labels_if_it_fits(@root, extents_of(@dimensions), at)
+  root = @root?.moved(at, edit mover)
+  proof tree.fits_once_moved(root, @root, extents_of(@dimensions), at, move)
   @dimensions[at] = renamed
+  @root = root
+  prove extents_of(@dimensions) == extents_of(before.dimensions)
+  proof renamed_by_move(self, before, at, label, new_label, move)
 }
 
 // Returns a tree over other dimensions, which has this map's values throughout a box of theirs.
@@ -690,6 +710,22 @@ pub spec fn BoxMap.has_no_room_to_combine<V: Owned + Copy + Equal, W: Owned + Co
 ) -> Bool {
   every other: BoxMap<V> {
     if other.is_combination_of(self, box, second, rule) { other.size() > @size_limit }
+  }
+}
+
+// Each point answers as it did before, once its key in this dimension has its new name.
+pub spec fn BoxMap.answers_as_renamed(
+  self,
+  before: BoxMap<V>,
+  at: Int,
+  label: Str,
+  new_label: Str,
+) -> Bool {
+  0 <= at < before.dimensions.size and every point: List<Key> {
+    if before.has(point) {
+      renamed = point.with_item_at(at, point[at].renamed(label, new_label))
+      @has(renamed) and @at(renamed) == before.at(point)
+    }
   }
 }
 

@@ -179,6 +179,12 @@ internal fn Dimension.widened(self, other: Dimension) -> Dimension {
 
 // Returns the dimension with a label renamed, and where that moves it among the sorted labels.
 internal fn Dimension.renamed(self, label: Str, new_label: Str) -> (Dimension, Move) fails Problem {
+  claim succeeds == @may_rename(label, new_label)
+  claim if succeeds {
+    result.0.is_renaming_of(self, label, new_label)
+      and result.0.moves_as(self, label, new_label, result.1)
+  }
+
   :labels(known) = @domain else fail :wrong_kind(@name)
   from = @place_among(known.value, label)
   var labels = known[..from] + known[from + 1..]
@@ -280,6 +286,22 @@ pub spec fn Dimension.is_matched_in(self, dimensions: [Dimension]) -> Bool {
   dimensions.find_where(each => each.name == @name) is some(at) and @is_of_kind(dimensions[at])
 }
 
+// The dimension has the label, and no other one with the new name.
+pub spec fn Dimension.may_rename(self, label: Str, new_label: Str) -> Bool {
+  @has(:label(label)) and (new_label == label or not @has(:label(new_label)))
+}
+
+// It has the new label in place of the old, and is otherwise the same.
+pub spec fn Dimension.is_renaming_of(self, before: Dimension, label: Str, new_label: Str) -> Bool {
+  @name == before.name and every key: Key {
+    @has(key) == (key == :label(new_label) or (key != :label(label) and before.has(key)))
+  }
+}
+
+pub spec fn Key.renamed(self, label: Str, new_label: Str) -> Key {
+  if self == :label(label) { :label(new_label) } else { self }
+}
+
 // A side as a map lists it: it spells out at least one of the dimension's keys, and no others.
 pub spec fn Dimension.may_list(self, side: Side) -> Bool {
   @allows(side) and match side {
@@ -347,6 +369,26 @@ internal spec fn Dimension.carries(self, shift: Shift, other: Dimension, kept: K
       }
     }
   }
+}
+
+// The move stays among the labels' places, and takes each to the place of its new name.
+internal spec fn Dimension.moves_as(
+  self,
+  before: Dimension,
+  label: Str,
+  new_label: Str,
+  move: Move,
+) -> Bool {
+  @all_positions() is :set(_)
+    and @all_positions() == before.all_positions()
+    and (every place: Int {
+      @all_positions().has(place) == @all_positions().has(move.source(place))
+    })
+    and every key: Key {
+      if before.has(key) {
+        move.source(@position_of(key.renamed(label, new_label))) == before.position_of(key)
+      }
+    }
 }
 
 // The side has the keys at these positions, in the same order.

@@ -25,6 +25,9 @@ internal type Mover {
   // Each outcome's groups hold the numbers that they had before.
   outcomes: Map<Frozen<Ranges<Size>>, Groups<Size>>,
 }
+  claim every runs, outcome in @outcomes {
+    every label: Int { outcome.at(label) == runs.at(@move.source(label)) }
+  }
 
 internal fn Mover.new(move: Move) -> Mover { Mover { move, outcomes: Map() } }
 
@@ -180,17 +183,29 @@ internal fn Groups.replaced<T: Owned + Copy + Equal>(
 // Returns a copy in which a label has moved, along with what it holds. No inners are compared.
 internal fn Groups.moved<T: Owned + Copy + Equal>(self, edit mover: Mover) -> Groups<T> {
   claim every label: Int { result.at(label) == @at(mover.move.source(label)) }
+  claim mover.move == old mover.move
 
   move = mover.move
   outcome = mover.outcomes.get_or_insert_by(@runs, () => {
-    renumbered(@runs.bands_after(move), List.filled_by(@inners.size, group => Size(group)))
+    draft = @runs.bands_after(move)
+    prove every run in @runs.bands { run.inner < @inners.size }
+    prove every run in draft { @runs.at(move.source(run.first)) == run.inner }
+    renumbered(draft, List.filled_by(@inners.size, group => Size(group)))
   })
 
+  proof holds_each_inner(outcome)
+  prove every group in outcome.inners { group < @inners.size }
   Groups { runs: outcome.runs, inners: outcome.inners.map(group => @inners[group]) }
 }
 
 // Returns the same slices with other inners, which all have to differ.
 internal fn Groups.with_inners<T: Owned + Copy + Equal>(self, inners: [T]) -> Groups<T> {
+  proved require keys.keeps_apart(@inner_list(), inners)
+  claim result.inner_list() == inners
+  claim every label: Int {
+    keys.is_replaced(result.at(label), @at(label), @inner_list(), inners)
+  }
+
   Groups { runs: @runs, inners }
 }
 

@@ -62,6 +62,13 @@ internal spec fn Move.source(self, place: Int) -> Int {
   if @to < place <= @from { place - 1 } else { place }
 }
 
+// Where the label at this place ends up.
+internal spec fn Move.target(self, place: Int) -> Int {
+  claim @source(result) == place
+
+  Move { from: @to, to: @from }.source(place)
+}
+
 internal spec fn is_ascending<T: Ordered>(items: [T]) -> Bool {
   every j in 0..items.size {
     every i in 0..j { items[i] < items[j] }
@@ -160,6 +167,26 @@ internal spec fn divides<T: Owned>(parts: [Part<T>], keys: Keys) -> Bool {
     and are_nonempty(parts)
     and are_within(parts, keys)
     and every key: Int { covers(parts, key) == keys.has(key) }
+}
+
+// Each item has a replacement, and those that differ get ones that do.
+internal spec fn keeps_apart<T: Owned + Equal>(items: [T], replacements: [T]) -> Bool {
+  items.size == replacements.size and every j in 0..items.size {
+    every i in 0..j {
+      if items[i] != items[j] { replacements[i] != replacements[j] }
+    }
+  }
+}
+
+// What was one of the items is now its replacement, and what was none still is.
+internal spec fn is_replaced<T: Owned + Equal>(
+  after: T?,
+  before: T?,
+  items: [T],
+  replacements: [T],
+) -> Bool {
+  if before is none { return after is none }
+  any at, item in items { before == item and after == replacements.get(at) }
 }
 
 // Each inner is held by a different one of the parts, and `picks` says which.

@@ -131,13 +131,28 @@ internal fn Level.replaced<T: Owned + Copy + Equal>(
 
 // Returns a copy in which a label has moved, along with what it holds.
 internal fn Level.moved<T: Owned + Copy + Equal>(self, edit mover: Mover) -> Level<T> {
-  :categorical(groups) = self else panic("only labels move")
-  :categorical(groups.moved(edit mover))
+  proved require self is :categorical(_)
+  claim result is :categorical(_) and mover.move == old mover.move
+  claim every key: Int { result.at(key) == @at(mover.move.source(key)) }
+  claim is_permutation(result.inner_list(), @inner_list())
+
+  :categorical(before) = self else panic("only labels move")
+  after = before.moved(edit mover)
+  proof groups.same_inners(after, before, mover.move)
+  :categorical(after)
 }
 
 // Returns the same slices with other inners, in the order of `slices`. They have to differ wherever
 // the old ones do, so nothing merges and none are compared.
 internal fn Level.with_inners<T: Owned + Copy + Equal>(self, inners: [T]) -> Level<T> {
+  proved require keys.keeps_apart(@inner_list(), inners)
+  claim result.inner_list() == inners
+  claim every key: Int {
+    keys.is_replaced(result.at(key), @at(key), @inner_list(), inners)
+  }
+
+  claim (result is :ordered(_)) == (self is :ordered(_))
+
   match self {
     :ordered(ranges) => :ordered(ranges.with_inners(inners))
     :categorical(groups) => :categorical(groups.with_inners(inners))

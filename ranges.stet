@@ -142,6 +142,12 @@ internal fn Ranges.bands_after<T: Owned + Copy + Equal>(self, move: Move) -> Lis
 
 // Returns the same slices with other inners, which have to differ wherever the old ones do.
 internal fn Ranges.with_inners<T: Owned + Copy + Equal>(self, inners: [T]) -> Ranges<T> {
+  proved require keys.keeps_apart(@inner_list(), inners)
+  claim result.inner_list() == inners
+  claim every key: Int {
+    keys.is_replaced(result.at(key), @at(key), @inner_list(), inners)
+  }
+
   Ranges { bands: List.filled_by(@bands.size, at => Band { ..@bands[at], inner: inners[at] }) }
 }
 

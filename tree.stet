@@ -8,7 +8,7 @@
 part proofs/tree
 
 import ./groups { Mover }
-import ./keys { Keys, Part, are_apart, are_nonempty, are_within, covers, divides }
+import ./keys { Keys, Move, Part, are_apart, are_nonempty, are_within, covers, divides }
 import ./level { Level }
 
 internal type Tree<V: Owned + Equal> {
@@ -253,16 +253,43 @@ internal fn Tree.fixed<V: Owned + Copy + Equal>(
 // labels.
 internal fn Tree.moved<V: Owned + Copy + Equal>(self, depth: Size, edit mover: Mover) -> Tree<V> {
   decreases depth
+  proved require has_labels_at(self, depth)
+  claim result.size == @size and is_moved(result, self, depth, mover.move)
+  claim mover.move == old mover.move
 
-  if mover.move.from == mover.move.to { return self }
-  after = if depth == 0 {
-    @level().moved(edit mover)
-  } else {
-    // allow(deep-input): there is one call for each dimension.
-    @level().with_inners(@level().slices().map(slice => slice.inner.moved(depth - 1, edit mover)))
+  prove @top is :level(_)
+  if mover.move.from == mover.move.to {
+    proof is_unmoved(self, depth, mover.move)
+    return self
   }
 
-  Tree { size: @size, top: Frozen.of(:level(after)) }
+  if depth == 0 {
+    return Tree { size: @size, top: Frozen.of(:level(@level().moved(edit mover))) }
+  }
+
+  slices = @level().slices()
+  var inners = List<Tree<V>>()
+  for done, slice in slices {
+    invariant inners.size == done and mover.move == old mover.move
+    invariant every i in 0..done {
+      inners[i].size == slices[i].inner.size
+        and is_moved(inners[i], slices[i].inner, depth - 1, mover.move)
+    }
+
+    // allow(deep-input): there is one call for each dimension.
+    inners.push(slice.inner.moved(depth - 1, edit mover))
+  }
+
+  prove every j in 0..inners.size {
+    every i in 0..j {
+      if inners[i] == inners[j] { slices[i].inner == slices[j].inner }
+    }
+  } by {
+    has_one_source(inners[i], slices[i].inner, slices[j].inner, depth - 1, mover.move)
+  }
+
+  prove inners.map(inner => inner.size) == @level().inner_list().map(inner => inner.size)
+  Tree { size: @size, top: Frozen.of(:level(@level().with_inners(inners))) }
 }
 
 // Returns a block for each path from the top of the tree to a value.
@@ -541,6 +568,42 @@ internal spec fn is_fixed<V: Owned + Equal>(
       value_at(after, point.without(depth)) == value_at(before, point)
     }
   }
+}
+
+// The trees are alike down to this depth, where each label has what its source had.
+internal spec fn is_moved<V: Owned + Equal>(
+  after: Tree<V>?,
+  before: Tree<V>?,
+  depth: Int,
+  move: Move,
+) -> Bool {
+  decreases depth
+
+  a = after else return before is none
+  b = before else return false
+  a.top is :level(x)
+    and b.top is :level(y)
+    and (x is :ordered(_)) == (y is :ordered(_))
+    and if depth <= 0 {
+      every key: Int { inner_at(after, key) == inner_at(before, move.source(key)) }
+    } else {
+      every key: Int {
+        is_moved(inner_at(after, key), inner_at(before, key), depth - 1, move)
+      }
+    }
+}
+
+// The levels at this depth are of labels.
+internal spec fn has_labels_at<V: Owned + Equal>(tree: Tree<V>?, depth: Int) -> Bool {
+  decreases depth
+
+  root = tree else return true
+  root.top is :level(level)
+    and if depth <= 0 {
+      level is :categorical(_)
+    } else {
+      every key: Int { has_labels_at(inner_at(tree, key), depth - 1) }
+    }
 }
 
 // Each point of a block has the block's value.

@@ -66,7 +66,7 @@ fn striped(label: Int, depth: Size) -> Tree<Int> {
 }
 
 test "a label moves at any depth, and leaves the tree that painting it there would" {
-  (depth, move) = (each(0..3), keys.Move { from: each(0..3), to: each(0..3) })
+  (depth, move) = (each(0..3), Move { from: each(0..3), to: each(0..3) })
   var mover = Mover.new(move)
   expect striped(move.from, depth).moved(depth, edit mover) == striped(move.to, depth)
 }

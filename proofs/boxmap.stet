@@ -329,3 +329,45 @@ proof fn has_nothing_outside<V: Owned + Copy + Equal>(
   claim first.at(point) is none and second.under(first.dimensions, point) is none
   claim every entry in entries { not contains(entry.box, point) }
 }
+
+proof fn renamed_by_move<V: Owned + Copy + Equal>(
+  after: BoxMap<V>,
+  before: BoxMap<V>,
+  at: Int,
+  label: Str,
+  new_label: Str,
+  move: keys.Move,
+) {
+  require 0 <= at < before.dimensions.size == after.dimensions.size
+  require after.dimensions == before.dimensions.with_item_at(at, after.dimensions[at])
+  require before.dimensions[at].may_rename(label, new_label)
+  require after.dimensions[at].is_renaming_of(before.dimensions[at], label, new_label)
+  require after.dimensions[at].moves_as(before.dimensions[at], label, new_label, move)
+  require tree.is_moved(after.root, before.root, at, move)
+  claim after.answers_as_renamed(before, at, label, new_label)
+  claim if new_label == label { after == before }
+
+  prove every point: List<Key> {
+    if before.has(point) {
+      renamed = point.with_item_at(at, point[at].renamed(label, new_label))
+      after.has(renamed) and after.at(renamed) == before.at(point)
+    }
+  } by {
+    moved = point.with_item_at(at, point[at].renamed(label, new_label))
+    prove after.has(moved)
+    (to, from) = (positions_of(after.dimensions, moved), positions_of(before.dimensions, point))
+    tree.value_once_moved(after.root, before.root, at, move, to, from)
+  }
+
+  if new_label == label {
+    dimension.equal_by_name_and_keys(after.dimensions[at], before.dimensions[at])
+    prove after.dimensions == before.dimensions
+    prove every point: List<Key> { after.at(point) == before.at(point) } by {
+      if before.has(point) {
+        prove point.with_item_at(at, point[at].renamed(label, new_label)) == point
+      }
+    }
+
+    agreeing_maps_are_identical(after, before)
+  }
+}

@@ -83,3 +83,27 @@ proof fn each_group_has_a_run(groups: [Size]) {
 
   if groups.size > 0 { each_group_has_a_run(groups[..groups.size - 1]) }
 }
+
+// Moving a label only changes the order of the slices.
+internal proof fn same_inners<T: Owned + Equal>(after: Groups<T>, before: Groups<T>, move: Move) {
+  require every label: Int { after.at(label) == before.at(move.source(label)) }
+  claim is_permutation(after.inner_list(), before.inner_list())
+
+  holds_each_inner(after)
+  holds_each_inner(before)
+  prove every run in before.runs.bands {
+    after.at(move.target(run.first)) == before.inners[run.inner]
+  }
+
+  prove every inner in after.inners { before.inners.has(inner) }
+  prove every inner in before.inners { after.inners.has(inner) }
+}
+
+proof fn holds_each_inner<T: Owned + Equal>(groups: Groups<T>) {
+  claim every inner in groups.inners {
+    any run in groups.runs.bands { groups.at(run.first) == inner }
+  }
+
+  each_group_has_a_run(groups.runs.inner_list())
+  prove every run in groups.runs.bands { groups.at(run.first) == groups.inners[run.inner] }
+}
