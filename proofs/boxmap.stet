@@ -354,20 +354,12 @@ proof fn renamed_by_move<V: Owned + Copy + Equal>(
     }
   } by {
     moved = point.with_item_at(at, point[at].renamed(label, new_label))
-    prove after.has(moved)
     (to, from) = (positions_of(after.dimensions, moved), positions_of(before.dimensions, point))
     tree.value_once_moved(after.root, before.root, at, move, to, from)
   }
 
   if new_label == label {
     dimension.equal_by_name_and_keys(after.dimensions[at], before.dimensions[at])
-    prove after.dimensions == before.dimensions
-    prove every point: List<Key> { after.at(point) == before.at(point) } by {
-      if before.has(point) {
-        prove point.with_item_at(at, point[at].renamed(label, new_label)) == point
-      }
-    }
-
     agreeing_maps_are_identical(after, before)
   }
 }

@@ -105,5 +105,4 @@ proof fn holds_each_inner<T: Owned + Equal>(groups: Groups<T>) {
   }
 
   each_group_has_a_run(groups.runs.inner_list())
-  prove every run in groups.runs.bands { groups.at(run.first) == groups.inners[run.inner] }
 }

@@ -365,7 +365,5 @@ internal proof fn value_once_moved<V: Owned + Equal>(
   if depth > 0 {
     (a, b) = (inner_at(after, point[0]), inner_at(before, point[0]))
     value_once_moved(a, b, depth - 1, move, point[1..], source[1..])
-  } else {
-    prove point[1..] == source[1..]
   }
 }
