@@ -57,6 +57,7 @@ neighbors, so assigning one can leave several boxes, and be `:too_large` for tha
 | `erase(box)` | Leaves the box uncovered. |
 | `combine(box, second, rule)` | Replaces each point's value by `rule(value, second's value)`. Any of the three may be `none`, and the second map may hold another type. |
 | `overlay(box, second)` | Gives each point the second map's value, and leaves it alone where that has none. |
+| `rename_label(name, label, new_label)` | Gives a label of the named dimension a new name. It keeps its values. |
 | `differences(second)` | Lists where two maps disagree, as `Difference { box, first, second }`. An uncovered value is `none`. |
 | `get(point)` | Returns the value at a point, or `none`. |
 | `entries()`, `entries_in(box)` | Lists the values of the whole map, or within a box, in boxes that don't overlap. |
@@ -74,6 +75,21 @@ nothing.
 An update also fails if its change does, and a combine if its rule does. If that can be a `Problem`
 too, as when the change looks up another map, Stet won't let a `catch` on the edit confuse the two.
 Have the change catch it, and fail with a type of your own.
+
+## Renaming a label
+`cents.rename_label("region", "UK", "GB")` puts GB in place of UK in that dimension of that map.
+Each point answers under the new name as it did under the old one, which is then an unknown label.
+The map has the same boxes, size and limit, though it may list them in another order, since labels
+are listed in byte order. Its other dimensions keep their labels, as do earlier copies and other
+maps, so the calls on two maps take UK and GB for different keys until both maps are renamed.
+
+The new name is taken exactly as given, and renaming a label to its own name changes nothing. A
+rename is refused as:
+- `:unknown_dimension` if the map has no such dimension;
+- `:wrong_kind` if that's of numbers or dates;
+- `:unknown_label` if it lacks the label;
+- `:repeated_label` if another of its labels has the new name, even one with no values. A rename
+  never merges two labels.
 
 ## Two maps
 ```stet
@@ -140,7 +156,17 @@ Any two labels may merge, and values have only `==`, so an edit compares each sl
 it makes with the others of its level. A call that spans them all (an edit, `entries_in`, `gaps_in`
 or `fix`) can take time that grows with the square of their number. With 10,000 labels that each
 have their own value, that's 0.3 s. With 5,000 that each have 101 boxes and differ only in the last,
-it's 10 s. `get`, `entries()` and `slices()` compare nothing.
+it's 10 s. `get`, `entries()`, `slices()` and `rename_label` compare no values.
+
+A rename copies the dimension's list of labels. If the label's place in byte order changes, it also
+rebuilds each slice of that dimension and of those before it, even slices that were shared, and
+reads all of their runs of labels.
+
+| A map of 300,000 boxes | `rename_label` |
+|-|-|
+| 200 labels by 50 by 30 ranges, or 10,000 labels by 30 ranges, with the labels anywhere in the order | under 0.05 s |
+| 30,000 slices, each with 10,000 labels scattered over the same 10 zones | 0.5 s |
+| 30,000 slices, each with 1,000 labels scattered over 10 zones in a way of its own | 1.5 s |
 
 A call on two maps first nests the second one's slices in the first one's order, leaving out what's
 outside the box. That's most of the work, and it's skipped if the orders are the same. If the maps
@@ -160,8 +186,8 @@ even if the outcome is small or is refused. The size limit doesn't cap that, but
 ## What's proved, and what's only tested
 These are proved for maps of Int, with any dimensions. The claims are in boxmap.stet, dimension.stet
 and proved.stet.
-- After an edit, each point of its box has the new value, and every other point has its old one. An
-  edit that fails changes nothing.
+- After an edit of a box, each of its points has the new value, and every other point has its old
+  one. An edit that fails changes nothing.
 - After a combine or an overlay, that new value is what the rule makes of the point's old value and
   the second map's, with the dimensions matched by name.
 - An edit of a valid box, with a second map that matches if it takes one, fails in only two ways.
@@ -181,8 +207,13 @@ and proved.stet.
   of a box is in exactly one gap. No other point is in either listing. No entry or gap is empty, or
   reaches outside the dimensions.
 - A map from `fix` answers as the original does at that key, and has no more boxes.
-- Making, editing, combining, reading, fixing and comparing maps never panics, unless it runs out of
-  stack.
+- After a rename, each point answers under its new name as it did under its old one. The dimension
+  has the new label in place of the old, and the other dimensions, the size and the limit are as
+  they were. Renaming a label to its own name leaves an equal map.
+- A rename is refused exactly if the map lacks the dimension, that lacks the label, or another of
+  its labels has the new name. One that's refused changes nothing.
+- Making, editing, combining, reading, fixing and comparing maps, and renaming their labels, never
+  panics, unless it runs out of stack.
 
 Where the proofs stop:
 - **Your own change or rule.** Stet proves a function that takes a closure only for the closures
@@ -209,11 +240,12 @@ These are only tested, mostly against a plain grid of cells with 0 to 5 dimensio
   difference is empty;
 - that a change is called once for each piece of the box, and is never tried on another value;
 - that a rule is never tried on a pair of values that no point of the box has;
-- which `Problem` a bad key or an unmatched dimension gets, the numbers in `:too_large`, and how
-  problems and sides print.
+- which `Problem` a bad key, an unmatched dimension or a refused rename gets, the numbers in
+  `:too_large`, and how problems and sides print.
 
 tests/memory.tests checks that a call takes no memory for keys that it isn't given and doesn't list.
-(If two maps declare different labels, `differences` does make one list of them all.)
+(If two maps declare different labels, `differences` does make one list of them all, and a rename
+makes one of its dimension's.)
 test/large.stet runs the calls on a million boxes, on very wide levels, on 100,000 labels under each
 of 10,000 slices, and on 10,000 dimensions. test/large_pairs.stet runs the calls on two maps of
-300,000 boxes.
+300,000 boxes, and test/large_renames.stet renames labels in maps of that size.
