@@ -238,6 +238,7 @@ These are only tested, mostly against a plain grid of cells with 0 to 5 dimensio
 - that `entries()` lists the very boxes of `slices()`, in their order;
 - that the boxes of `entries_in`, `gaps_in` and `differences` are merged, and in order, and that no
   difference is empty;
+- that a renamed map lists the same boxes;
 - that a change is called once for each piece of the box, and is never tried on another value;
 - that a rule is never tried on a pair of values that no point of the box has;
 - which `Problem` a bad key, an unmatched dimension or a refused rename gets, the numbers in
