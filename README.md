@@ -188,18 +188,20 @@ These are proved for maps of Int, with any dimensions. The claims are in boxmap.
 and proved.stet.
 - After an edit of a box, each of its points has the new value, and every other point has its old
   one. An edit that fails changes nothing.
-- After a combine or an overlay, that new value is what the rule makes of the point's old value and
-  the second map's, with the dimensions matched by name.
-- An edit of a valid box, with a second map that matches if it takes one, fails in only two ways.
-  It's `:too_large` only if its outcome is over the limit, and it fails with its change's or its
-  rule's failure only if that gives that failure for a point of the box. A call with an invalid box
-  or point, or with a second map that doesn't match, is always refused.
+- After a combine, that new value is what the rule makes of the point's old value and the second
+  map's. After an overlay, it's the second map's value if there is one, and otherwise the old one.
+  The dimensions are matched by name.
+- A call is always refused if its box or point is invalid, or its second map doesn't match.
+- Otherwise a lookup or a listing succeeds, and an edit of a box fails for only two reasons. Either
+  its outcome is over the limit, which is `:too_large`, or your change or rule fails at a point of
+  the box, and you get that failure.
 - Each point where two maps disagree is in exactly one listed difference, which has both values. No
   other point is in any. The call is refused only if their dimensions don't match.
 - No map has more boxes than its limit, however it was made. The boxes that count are those of
   `slices()`, after merging.
-- Two maps are `==` exactly when they have the same dimensions and agree at every point, and then
-  they have identical slices. Dimensions are the same exactly when their names and keys are.
+- Two maps are `==` exactly when they have the same dimensions, in the same order, and agree at
+  every point. They then have identical slices. Two dimensions are the same exactly when their names
+  and keys are.
 - Following a point's keys through `slices()` leads to its value, or to no slice if it has none. A
   level's slices are in order and share no key, and none is empty. Adjacent ones differ at some
   point, so none is left unmerged.
@@ -210,28 +212,26 @@ and proved.stet.
 - After a rename, each point answers under its new name as it did under its old one. The dimension
   has the new label in place of the old, and the other dimensions, the size and the limit are as
   they were. Renaming a label to its own name leaves an equal map.
-- A rename is refused exactly if the map lacks the dimension, that lacks the label, or another of
-  its labels has the new name. One that's refused changes nothing.
-- Making, editing, combining, reading, fixing and comparing maps, and renaming their labels, never
-  panics, unless it runs out of stack.
+- A rename succeeds exactly when the named dimension has the label, and no other label with the new
+  name. One that's refused changes nothing.
+- None of the calls listed under "Calls" panics, though one can run out of stack or memory.
 
 Where the proofs stop:
-- **Your own change or rule.** Stet proves a function that takes a closure only for the closures
-  that it's given, so `stet prove` says "only for the closures and arguments that this program
-  passes" of the claims of `update` and `combine`, and of those on the types that they build.
-  proved.stet gives each an arbitrary table, which may keep, replace, erase or refuse each value or
-  pair. That stands for any closure that returns or fails, but yours isn't checked. If it panics or
-  never ends, so does the edit. (The four claims that `stet prove` calls "empty" are about a
-  closure's failure. They're empty only in the programs here whose closures can't fail, and not in
-  proved.stet.)
+- **Your own change or rule.** `update` and `combine` are proved for a table that may keep, replace,
+  erase or refuse each value or pair (proved.stet). That stands for any closure that returns or
+  fails, but yours isn't checked. If it panics or never ends, so does the edit. This is why
+  `stet prove` says "only for the closures and arguments that this program passes". It also calls
+  four claims about a closure's failure "empty", but only in programs whose closures can't fail.
 - **Other types of value.** They run the same code, but aren't proved in full. With a NaN, the
   rules about equality, merging and `:too_large` may not hold. If `==` takes different values as
   equal, a point may have any value that's equal to the one it was given.
-- **Stack, memory and time.** Calls recurse once for each dimension. 10,000 dimensions are tested,
-  and a million overflow the stack. Reordering is quadratic in them, and takes 10 s to reverse
-  10,000. Slices are shared, so a few edits can make more boxes than a listing could hold, and only
-  the size limit prevents that. The limit doesn't count a box's labels, and a listing spells them
-  all out.
+- **Memory and time.** Nothing is proved about them. The size limit bounds the boxes that a map ends
+  up with, and not the work of a call, so even a call that fits or is refused can run out of memory.
+  An overlay of two maps of 10,000 boxes has taken 11 GB (REVIEWS.md). The limit doesn't count a
+  box's labels either, and a listing spells them all out. And with a very high limit, a few edits can
+  make more boxes than a listing could hold.
+- **Very many dimensions.** Calls recurse once for each dimension. 10,000 dimensions are tested, and
+  a million overflow the stack. Reordering is quadratic in them, and takes 10 s to reverse 10,000.
 
 These are only tested, mostly against a plain grid of cells with 0 to 5 dimensions
 (tests/model.tests):
