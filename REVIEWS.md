@@ -68,3 +68,65 @@ README.md or NOTES.md names each of these, but they could hurt a user.
   preference. Likewise -0.0 reads back as 0.0.
 - **With a NaN, an edit that changes nothing can be refused.** In a map that's all NaN, with a limit
   of 1, updating one label by `v => v` is `:too_large`.
+
+## 2027-01-09, a second review, of commit 45c8150
+I found no wrong answer, and two ways in which plain `assign`, a box at a time, takes minutes where
+seconds would do. The code hasn't changed since the review above, so its bugs are still open. The
+runs were set up as there, and `tens` is the same.
+
+**Tried:** what that review left out. Values that are Text, Bool, `()`, decimals, durations, variants,
+records (with a NaN inside, too) and other BoxMaps. A map given to its own `overlay`, `combine` and
+`rename_label`. Copies of one map edited by 16 tasks, and a change that fails late in an update.
+`stet release` of a program that does all of those. `differences` between six orders of a card of
+four dimensions, with 300,000 cells. All of that was right. Then I timed the same edits in other
+orders, and with other types of value.
+
+### Bugs
+**1. Filling a card of 200 regions by 50 weights by 30 days takes over 4 minutes.** The rows come
+in order of date, and the regions charge alike except in the heaviest band.
+```stet
+names = List.filled_by(200, n => "region {n}")
+region = Dimension.labels("region", names)
+var card = BoxMap<Int>.new([region, Dimension.numbers("grams"), Dimension.numbers("day")], 300_000)
+for day in 0..30 {
+  for band in 0..50 {
+    for at, name in names {
+      surcharge = if band == 49 { at * 10_000 } else { 0 }
+      card.assign([:labels([name]), tens(band), tens(day)], band * 30 + day + surcharge)
+    }
+  }
+}
+```
+- Right: 300,000 boxes in a few seconds. README.md gives 3 s for filling a million boxes over 200
+  labels. It says that an edit compares slices of labels, but the only long times that it gives for
+  that are for thousands of labels, and calls that span them all. Each edit here has one of 200.
+- Seen: 300,000 boxes after 276 s. The same rows in order of region take 1.5 s. In order of date, with
+  the surcharge in the lightest band (`band == 0`), they take 3.5 s.
+
+**2. Repricing half of next year's card takes 81 s with F64 prices, and 1 s with Int.** The map has
+no labels, and no more than 550 slices side by side.
+```stet
+dimensions = ["year", "postcode", "grams"].map(name => Dimension.numbers(name))
+var rates = BoxMap<F64>.new(dimensions, 1_000_000)
+for i in 0..550 * 550 { rates.assign([:numbers(2026, 2027), tens(i / 550), tens(i % 550)], F64(i)) }
+for i in 275 * 550..550 * 550 {
+  rates.assign([:numbers(2027, 2027), tens(i / 550), tens(i % 550)], F64(i + 5_000_000))
+}
+```
+- Right: the second loop takes a second or two, as the first does. README.md says that an edit's time
+  "depends on how many slices lie side by side", and warns of comparing slices only for labels.
+- Seen: 605,000 boxes, after 81 s in the second loop. The other half of the postcodes
+  (`0..275 * 550`) takes 1.6 s.
+- Ints aren't safe from it. Fill 2026 and then 2027, each with 387 by 387 boxes, at the same prices
+  except in the last box. Repricing all of 2027 takes 0.8 s from the first box to the last, and 63 s
+  from the last to the first.
+
+### For the owner to decide
+- **Comparing two equal cards of three dimensions took 24 s, though both are small in their own
+  order.** One is over day, grams and postcode (302,299 boxes), and the other is reversed (251,100).
+  For each `g` in `0..500`, both get `2 * g + 1` at `[:all, tens(g), :numbers(0, 5000)]` and then
+  `2 * g` at `[:all, tens(g), :numbers(0, g * 10)]`. For each `d` in `0..300`, they get -1 at
+  `[tens(d), tens(d), :numbers(0, 0)]`. An overlay took 25 s. The ticket asks for "seconds", and
+  README.md gives such times only for 10,000 labels, or a map that grows when it's reordered.
+- **One long dimension is quadratic to fill, even in ascending order,** as README.md's table hints.
+  100,000 ranges, as in a table of postcodes or addresses, took 48 s. No call loads many boxes at once.
