@@ -1,10 +1,7 @@
 # Notes
 
 ## Open questions about the spec
-- **What if a label is renamed to another label that its dimension already has?** The ticket doesn't
-  say. For now it's refused as `:repeated_label`, even if either label has no values or the two
-  agree everywhere. Two labels can't share a name without becoming one, which could lose values or
-  cover points that were uncovered (rule 8), and a dimension would lose a label.
+None.
 
 ## Rules that must always hold
 1. A point has the value left by the last edit that covered it, and an edit changes no other point.
@@ -25,7 +22,8 @@
 ## Other rules
 - The size limit counts only the boxes that the whole map would list, once slices have merged, and
   not their labels. Whoever makes a map chooses it.
-- A value needs only `==`, and needn't be hashable, at the costs that README.md gives.
+- A value needs only `==`, and needn't be hashable, at the costs that README.md gives. Values that
+  compare equal may stand in for each other, and a NaN never merges.
 - All labels are adjacent, so labels that agree are always in one slice.
 - A key is a whole number, a date, or one of the labels that its dimension declares. A range includes
   both of its ends.
@@ -34,6 +32,9 @@
   label that's given twice counts once.
 - A renamed label is listed at its new name's place in byte order, so the same boxes may come in
   another order. The map equals one that was built with the new name from the start.
+- A rename to a name that another label has is always refused, as `:repeated_label`, and never merges
+  the two, even if either has no values or they agree everywhere. Two labels can swap names through a
+  third.
 - A rename checks the dimension, its kind, the old label and then the new name, and gives the first
   problem that it finds.
 - An update calls its change once for each piece of the box, and not for each point. It never calls
