@@ -352,8 +352,17 @@ test "an edit that would leave more boxes than an Int can count is refused" {
   expect map.size() == 3.pow(35)
 }
 
+test "a refusal writes both of its numbers with commas" {
+  var line = BoxMap<Int>.new([Dimension.numbers("n")], size_limit: 1000)
+  for n in 1..=1000 { line.assign([:numbers(n, n)], n) }
+  expect line.assign([:numbers(1001, 1001)], 1001) fails Problem(problem)
+    and "{problem}" == "the edit would leave 1,001 boxes, and the size limit is 1,000"
+  expect line.size() == 1000
+}
+
 expect "{Problem.too_large(4, 2)}" == "the edit would leave 4 boxes, and the size limit is 2"
 expect "{Problem.wrong_count(1, 2)}" == "the map has 1 dimension, not 2"
+expect "{Problem.wrong_count(1000, 1001)}" == "the map has 1,000 dimensions, not 1,001"
 expect "{Problem.repeated_dimension("day")}" == "two dimensions are named day"
 expect "{Problem.unknown_dimension("day")}" == "no dimension is named day"
 expect "{Problem.wrong_kind("day")}" == "day has another kind of key"
