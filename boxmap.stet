@@ -14,7 +14,7 @@ import ./problem
 import ./keys { Keys, Part }
 import ./reorder
 import ./shift
-import ./tree { Tree }
+import ./tree { Lead, Tree }
 
 pub type Dimension = dimension.Dimension
 pub type Key = dimension.Key
@@ -38,6 +38,9 @@ pub type BoxMap<V: Owned + Copy + Equal> {
   pub readonly dimensions: List<Dimension>,
   pub readonly size_limit: Size,
   root: Tree<V>?,
+
+  // These only make the next edit quicker, and never change an answer.
+  leads: List<Lead> = [],
 }
   claim have_different_names(@dimensions)
   claim tree.fits(@root, extents_of(@dimensions))
@@ -273,7 +276,8 @@ pub fn BoxMap.update<V: Owned + Copy + Equal, E>(
 
   keys = @keys(box)
   proof occurs_at_a_point(self, box, keys)
-  root = tree.painted(@root, keys, change)
+  var leads = copy @leads
+  root = tree.painted(@root, keys, change, edit leads)
   size = tree.size_of(root)
   if size > @size_limit {
     prove every other: BoxMap<V> {
@@ -286,6 +290,7 @@ pub fn BoxMap.update<V: Owned + Copy + Equal, E>(
   }
 
   @root = root
+  @leads = leads
 }
 
 // Gives each point of a box the second map's value, and leaves it alone where that has none. The
@@ -343,7 +348,8 @@ pub fn BoxMap.combine<V: Owned + Copy + Equal, W: Owned + Copy + Equal, E>(
   second_root = second.root_over(@dimensions, keys)
   proof tree.suits_any_box(second_root, extents_of(@dimensions), keys)
   proof meet_at_a_point(self, second, second_root, box, keys)
-  root = tree.combined(@root, second_root, keys, rule)
+  var leads = copy @leads
+  root = tree.combined(@root, second_root, keys, rule, edit leads)
   size = tree.size_of(root)
   if size > @size_limit {
     prove every other: BoxMap<V> {
@@ -356,6 +362,7 @@ pub fn BoxMap.combine<V: Owned + Copy + Equal, W: Owned + Copy + Equal, E>(
   }
 
   @root = root
+  @leads = leads
 }
 
 // Gives one of the named dimension's labels a new name, which none of its other labels may have.

@@ -281,6 +281,15 @@ test "a value that isn't equal to itself stays where it was put, and never merge
   expect rates.size() == 3
 }
 
+test "slices that share a NaN don't merge again" {
+  dimensions = ["year", "grams"].map(name => Dimension.numbers(name))
+  var rates = BoxMap<F64>.new(dimensions, size_limit: 9)
+  rates.assign([:numbers(1, 2), :numbers(1, 1)], 0.0 / 0.0)
+  rates.assign([:numbers(1, 2), :numbers(2, 2)], 1.5)
+  for rate in [2.5, 1.5] { rates.assign([:numbers(2, 2), :numbers(2, 2)], rate) }
+  expect rates.size() == 4
+}
+
 test "a value that's none isn't a gap" {
   var line = BoxMap<Int?>.new([Dimension.numbers("n", 0, 9)], size_limit: 1)
   line.assign([:numbers(0, 4)], none)

@@ -86,6 +86,14 @@ internal fn Groups.sum(self, amount: fn(T) -> Int) -> i128 {
   @inners.sum(inner => i128(amount(inner)))
 }
 
+internal fn Groups.count(self) -> Size { @inners.size }
+
+// What the slice at this place holds.
+internal fn Groups.inner(self, at: Size) -> read T { @inners[at] }
+
+// Says whether the slices of both have the same labels.
+internal fn Groups.lines_up_with(self, other: Groups<T>) -> Bool { @runs == other.runs }
+
 // Divides a set of labels by their slices. Those that aren't in a slice make a part that holds
 // none.
 internal fn Groups.parts<T: Owned + Copy + Equal>(self, labels: [Range]) -> List<Part<T?>> {
@@ -132,11 +140,12 @@ internal fn Groups.parts<T: Owned + Copy + Equal>(self, labels: [Range]) -> List
   sets.map((group, set) => Part { keys: :set(set), inner: group.map(at => @inners[at]) })
 }
 
-// Returns a copy in which a set of labels holds just these parts.
+// Returns a copy in which a set of labels holds just these parts. `are_equal` has to agree with ==.
 internal fn Groups.replaced<T: Owned + Copy + Equal>(
   self,
   labels: [Range],
   parts: [Part<T?>],
+  are_equal: fn(T, T) -> Bool,
 ) -> Groups<T> {
   proved require are_in_order(labels) and are_apart(parts) and are_within(parts, :set(labels))
   claim every part in parts {
@@ -151,33 +160,29 @@ internal fn Groups.replaced<T: Owned + Copy + Equal>(
     }
   }
 
+  // A slice that loses all its labels is left out, since it's often nearly the same as the part
+  // that replaces it, and so is slow to tell from it.
   var runs = @runs.bands_outside(labels)
-  var inners = copy @inners
-  for done, part in parts {
-    invariant are_distinct(inners) and is_draft(runs, inners)
-    invariant every i in 0..done {
-      every label: Int {
-        if parts[i].keys.has(label) { lookup(runs, inners, label) == parts[i].inner }
-      }
-    }
-
-    invariant every label: Int {
-      if every i in 0..done { not parts[i].keys.has(label) } {
-        lookup(runs, inners, label) == if is_among(label, labels) { none } else { @at(label) }
-      }
-    }
-
-    if part.inner is some(inner) { add_part(edit runs, edit inners, part.keys.as_set(), inner) }
+  var inners = List<T?>.filled(@inners.size, none)
+  for run in runs {
+    if inners[run.inner] is none { inners[run.inner] = @inners[run.inner] }
   }
 
-  spec unsorted = runs
+  for part in parts {
+    inner = part.inner else continue
+    group = group_for(inner, edit inners, are_equal)
+    runs.append(part.keys.as_set()
+      .map(range => Run { first: range.first, last: range.last, inner: group }))
+  }
+
   runs.sort_by(run => run.first)
-  prove ranges.is_ascending(runs) and is_draft(runs, inners)
-  prove every label: Int {
-    lookup(runs, inners, label) == lookup(unsorted, inners, label)
+  outcome = renumbered(runs, inners.size)
+  Groups {
+    runs: outcome.runs,
+    inners: outcome.inners.map(
+      group => inners[group].take() else panic("a run's group holds something")
+    ),
   }
-
-  renumbered(runs, inners)
 }
 
 // Returns a copy in which a label has moved, along with what it holds. No inners are compared.
@@ -190,7 +195,7 @@ internal fn Groups.moved<T: Owned + Copy + Equal>(self, edit mover: Mover) -> Gr
     draft = @runs.bands_after(move)
     prove every run in @runs.bands { run.inner < @inners.size }
     prove every run in draft { @runs.at(move.source(run.first)) == run.inner }
-    renumbered(draft, List.filled_by(@inners.size, group => Size(group)))
+    renumbered(draft, @inners.size)
   })
 
   proof holds_each_inner(outcome)
@@ -209,65 +214,49 @@ internal fn Groups.with_inners<T: Owned + Copy + Equal>(self, inners: [T]) -> Gr
   Groups { runs: @runs, inners }
 }
 
-// Adds labels to the group that holds this inner, which is a new one if there's none.
-fn add_part<T: Owned + Copy + Equal>(
-  edit runs: List<Run>,
-  edit inners: List<T>,
-  labels: [Range],
+// Returns the place of this inner among the others, and adds it if it's new.
+fn group_for<T: Owned + Copy + Equal>(
   inner: T,
-) {
-  proved require are_distinct(inners) and is_draft(runs, inners) and are_in_order(labels)
-  proved require every label: Int {
-    if is_among(label, labels) { lookup(runs, inners, label) is none }
+  edit inners: List<T?>,
+  are_equal: fn(T, T) -> Bool,
+) -> Size {
+  if inners.find_where(each => each is some(other) and are_equal(other, inner)) is some(group) {
+    return group
   }
 
-  claim are_distinct(inners) and is_draft(runs, inners)
-  claim every label: Int {
-    lookup(runs, inners, label)
-      == if is_among(label, labels) { some(inner) } else { lookup(old runs, old inners, label) }
-  }
-
-  prove every run in runs {
-    every range in labels { run.last < range.first or range.last < run.first }
-  } by {
-    prove not is_among(max(run.first, range.first), labels)
-      or not run.has(max(run.first, range.first))
-  }
-
-  group = inners.find(inner) else inners.size
-  if group == inners.size { inners.push(inner) }
-  runs.append(labels.map(range => Run { first: range.first, last: range.last, inner: group }))
+  inners.push(inner)
+  inners.size - 1
 }
 
 // Numbers the groups in the order of their first labels, drops those that have none, and joins the
 // runs that touch. Nothing then depends on the order of past edits, so == can compare two Groups.
-fn renumbered<T: Owned + Copy + Equal>(draft: [Run], draft_inners: [T]) -> Groups<T> {
-  proved require ranges.is_ascending(draft) and is_draft(draft, draft_inners)
-  proved require are_distinct(draft_inners)
-  claim every label: Int { result.at(label) == lookup(draft, draft_inners, label) }
+// Each group of the outcome holds the number that it had in the draft.
+fn renumbered(draft: [Run], count: Size) -> Groups<Size> {
+  proved require ranges.is_ascending(draft) and every run in draft { run.inner < count }
+  claim every label: Int { result.at(label) == ranges.lookup(draft, label) }
 
-  var runs = Ranges<Size>.new(), inners = List<T>()
-  var new_groups = List<Size?>.filled(draft_inners.size, none)
+  var runs = Ranges<Size>.new(), inners = List<Size>()
+  var new_groups = List<Size?>.filled(count, none)
   for done, run in draft {
     invariant is_numbered(runs.inner_list()) and group_count(runs.inner_list()) == inners.size
 
     // The numbers change, but each label still leads to the same inner.
     invariant every label: Int {
-      lookup(runs.bands, inners, label) == lookup(draft[..done], draft_inners, label)
+      lookup(runs.bands, inners, label) == ranges.lookup(draft[..done], label)
     }
 
     invariant every at, new_group in new_groups {
       if new_group is some(group) {
-        group < inners.size and inners[group] == draft_inners[at]
+        group < inners.size and inners[group] == at
       } else {
-        not inners.has(draft_inners[at])
+        not inners.has(at)
       }
     }
 
     group = new_groups[run.inner] else inners.size
     if group == inners.size {
       new_groups[run.inner] = group
-      inners.push(draft_inners[run.inner])
+      inners.push(run.inner)
     }
 
     runs.push(Run { ..run, inner: group })
@@ -284,15 +273,6 @@ internal spec fn Groups.inner_list(self) -> [T] { @inners }
 
 spec fn lookup<T: Owned + Equal>(runs: [Run], inners: [T], label: Int) -> T? {
   inners.get(try ranges.lookup(runs, label))
-}
-
-// Each run has labels of its own, and a group that exists.
-spec fn is_draft<T: Owned>(runs: [Run], inners: [T]) -> Bool {
-  every j, run in runs {
-    run.first <= run.last
-      and run.inner < inners.size
-      and every i in 0..j { runs[i].last < run.first or run.last < runs[i].first }
-  }
 }
 
 spec fn are_distinct<T: Owned + Equal>(inners: [T]) -> Bool {

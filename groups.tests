@@ -7,7 +7,7 @@ fn part<T: Owned>(labels: [Int], take inner: T) -> Part<T> {
 fn Groups.put<T: Owned + Copy + Equal>(self, labels: [Int], inner: T?) -> Groups<T> {
   require every i in 1..labels.size { labels[i - 1] < labels[i] }
 
-  @replaced(keys.set_of(labels).as_set(), [part(labels, inner)])
+  @replaced(keys.set_of(labels).as_set(), [part(labels, inner)], (a, b) => a == b)
 }
 
 test "labels that agree share a slice, even with others between them" {

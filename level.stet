@@ -103,11 +103,12 @@ internal fn Level.paired<T: Owned + Copy + Equal, U: Owned + Copy + Equal>(
 }
 
 // Returns a copy in which the keys hold just these parts, merged with any slices that they agree
-// with.
+// with. `are_equal` has to agree with ==.
 internal fn Level.replaced<T: Owned + Copy + Equal>(
   self,
   keys: Keys,
   parts: [Part<T?>],
+  are_equal: fn(T, T) -> Bool,
 ) -> Level<T> {
   proved require @suits(keys) and keys.is_valid() and are_apart(parts) and are_within(parts, keys)
   claim result.suits(keys)
@@ -124,8 +125,8 @@ internal fn Level.replaced<T: Owned + Copy + Equal>(
   }
 
   match self {
-    :ordered(ranges) => :ordered(ranges.replaced(keys.as_range(), parts))
-    :categorical(groups) => :categorical(groups.replaced(keys.as_set(), parts))
+    :ordered(ranges) => :ordered(ranges.replaced(keys.as_range(), parts, are_equal))
+    :categorical(groups) => :categorical(groups.replaced(keys.as_set(), parts, are_equal))
   }
 }
 
@@ -175,10 +176,72 @@ internal fn crossed<T: Owned + Copy + Equal>(
 
   // The level holds places in the list, which are much quicker to compare than what's there.
   places = List.filled_by(b.size, at => Part { keys: b[at].keys, inner: some(at) })
-  Level<Int>.empty_for(keys).replaced(keys, places).paired(a).map(pair => {
+  Level<Int>.empty_for(keys).replaced(keys, places, (x, y) => x == y).paired(a).map(pair => {
     at = pair.inner.1 else panic("both lists have all of the keys")
     Part { keys: pair.keys, inner: (pair.inner.0, b[at].inner) }
   })
+}
+
+// Returns the number of slices.
+internal fn Level.count(self) -> Size {
+  claim result == @inner_list().size
+
+  match self {
+    :ordered(ranges) => ranges.bands.size
+    :categorical(groups) => groups.count()
+  }
+}
+
+// What the slice at this place holds.
+internal fn Level.inner(self, at: Size) -> read T {
+  require at < @count()
+  claim result == @inner_list()[at]
+
+  match self {
+    :ordered(ranges) => ranges.bands[at].inner
+    :categorical(groups) => groups.inner(at)
+  }
+}
+
+// Says whether the levels have as many slices as each other, and the same keys in the one at this
+// place. With labels, it checks the keys of them all.
+internal fn Level.lines_up_with(self, other: Level<T>, at: Size) -> Bool {
+  require at < @count()
+  claim if result { @count() == other.count() } else { self != other }
+
+  @count() == other.count() and match (self, other) {
+    (:ordered(a), :ordered(b)) =>
+      a.bands[at].first == b.bands[at].first and a.bands[at].last == b.bands[at].last
+    (:categorical(a), :categorical(b)) => a.lines_up_with(b)
+    else => false
+  }
+}
+
+// Given levels that have the same slice at `start`, returns the next place where they differ. It
+// goes round from the last slice to the first.
+internal fn Level.next_difference(self, other: Level<T>, start: Size) -> Size? {
+  proved require start < @count()
+    and @lines_up_with(other, start)
+    and @inner(start) == other.inner(start)
+  claim (result is none) == (self == other)
+
+  if self is :ordered(a) and other is :ordered(b) {
+    find_after(start, @count(), at => a.bands[at] != b.bands[at])
+  } else {
+    find_after(start, @count(), at => @inner(at) != other.inner(at))
+  }
+}
+
+fn find_after(start: Size, count: Size, is_wanted: pure fn(Size) -> Bool) -> Size? {
+  for at in start + 1..count {
+    if is_wanted(at) { return at }
+  }
+
+  for at in 0..start {
+    if is_wanted(at) { return at }
+  }
+
+  none
 }
 
 // Adds up an amount for each slice.

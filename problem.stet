@@ -13,9 +13,8 @@ pub type Problem =
 Problem is Shown {
   fn text(self) -> Text {
     match self {
-      :too_large(size, size_limit) =>
-        "the edit would leave {size.with_noun("box", "boxes")}, "
-          + "and the size limit is {size_limit.with_commas()}"
+      :too_large(size, size_limit) => "the edit would leave {size.with_noun("box", "boxes")}, "
+        + "and the size limit is {size_limit.with_commas()}"
       :repeated_dimension(dimension) => "two dimensions are named {dimension}"
       :unknown_dimension(dimension) => "no dimension is named {dimension}"
       :wrong_count(dimensions, given) =>

@@ -162,14 +162,15 @@ internal fn Ranges.push(edit self, take band: Band<T>) {
   claim @inner_list() == (old self).inner_list() + [old band.inner]
     or (@inner_list() == (old self).inner_list() and @inner_list().last() == old band.inner)
 
-  push_merging(edit @bands, band)
+  push_merging(edit @bands, band, (a, b) => a == b)
 }
 
-// Returns a copy in which the range holds just these parts.
+// Returns a copy in which the range holds just these parts. `are_equal` has to agree with ==.
 internal fn Ranges.replaced<T: Owned + Copy + Equal>(
   self,
   range: Range,
   parts: [Part<T?>],
+  are_equal: fn(T, T) -> Bool,
 ) -> Ranges<T> {
   proved require are_apart(parts) and are_within(parts, :range(range))
   claim every part in parts {
@@ -203,10 +204,12 @@ internal fn Ranges.replaced<T: Owned + Copy + Equal>(
     }
 
     Range { first, last } = part.keys.as_range()
-    if part.inner is some(inner) { push_merging(edit bands, Band { first, last, inner }) }
+    if part.inner is some(inner) {
+      push_merging(edit bands, Band { first, last, inner }, are_equal)
+    }
   }
 
-  if range.last < Int.max_value() { @add_bands_from(range.last + 1, edit bands) }
+  if range.last < Int.max_value() { @add_bands_from(range.last + 1, edit bands, are_equal) }
   Ranges { bands }
 }
 
@@ -233,7 +236,12 @@ fn Ranges.bands_before<T: Owned + Copy + Equal>(self, key: Int) -> List<Band<T>>
 }
 
 // Adds the bands of this key and those above it to a list that ends below it.
-fn Ranges.add_bands_from<T: Owned + Copy + Equal>(self, key: Int, edit bands: List<Band<T>>) {
+fn Ranges.add_bands_from<T: Owned + Copy + Equal>(
+  self,
+  key: Int,
+  edit bands: List<Band<T>>,
+  are_equal: fn(T, T) -> Bool,
+) {
   proved require is_ascending(bands)
     and is_merged(bands)
     and every band in bands { band.last < key }
@@ -244,7 +252,7 @@ fn Ranges.add_bands_from<T: Owned + Copy + Equal>(self, key: Int, edit bands: Li
 
   count = @count_ending_before(key)
   band = @bands.get(count) else return
-  push_merging(edit bands, Band { ..band, first: max(band.first, key) })
+  push_merging(edit bands, Band { ..band, first: max(band.first, key) }, are_equal)
   bands.extend(@bands[count + 1..])
 }
 
@@ -291,7 +299,11 @@ fn Ranges.add_bands_moved<T: Owned + Copy + Equal>(
 }
 
 // Adds a band that lies above the others, or extends the last one if they touch and agree.
-fn push_merging<T: Owned + Equal>(edit bands: List<Band<T>>, take band: Band<T>) {
+fn push_merging<T: Owned + Equal>(
+  edit bands: List<Band<T>>,
+  take band: Band<T>,
+  are_equal: fn(T, T) -> Bool,
+) {
   proved require is_ascending(bands) and is_merged(bands) and band.first <= band.last
   proved require every earlier in bands { earlier.last < band.first }
   claim is_ascending(bands) and is_merged(bands)
@@ -300,7 +312,9 @@ fn push_merging<T: Owned + Equal>(edit bands: List<Band<T>>, take band: Band<T>)
     lookup(bands, key) == if band.has(key) { some(band.inner) } else { lookup(old bands, key) }
   }
 
-  if edit bands.last() is some(last) and last.last + 1 == band.first and last.inner == band.inner {
+  if edit bands.last() is some(last)
+      and last.last + 1 == band.first
+      and are_equal(last.inner, band.inner) {
     last.last = band.last
   } else {
     bands.push(band)

@@ -3,7 +3,7 @@ fn part<T: Owned>(first: Int, last: Int, take inner: T) -> Part<T> {
 }
 
 fn Ranges.put<T: Owned + Copy + Equal>(self, first: Int, last: Int, inner: T?) -> Ranges<T> {
-  @replaced(Range { first, last }, [part(first, last, inner)])
+  @replaced(Range { first, last }, [part(first, last, inner)], (a, b) => a == b)
 }
 
 test "a range carves up a slice, and putting the old value back rejoins it" {

@@ -5,7 +5,7 @@ part proofs/reorder
 import ./keys { Keys, Part, are_apart, are_within, covers, divides }
 import ./level
 import ./tree {
-  Tree, fits, has_point, inner_at, is_box, is_fixed, pairs_of, parts_of, replaced,
+  Tree, fits, has_point, inner_at, is_box, is_fixed, of_parts, pairs_of, parts_of,
   starts_with_level, value_at,
 }
 
@@ -41,7 +41,7 @@ internal fn reordered<V: Owned + Copy + Equal>(
     parts.push(Part { keys: layer.keys, inner })
   }
 
-  replaced(none, extents[0], parts)
+  of_parts(extents[0], parts)
 }
 
 // Divides the first of the dimensions into layers, and says which of the later ones their levels
@@ -182,7 +182,7 @@ fn topped<V: Owned + Copy + Equal>(inner: Tree<V>?, keys: Keys, extent: Keys) ->
     inner_at(result, key) == if keys.has(key) { inner } else { none }
   }
 
-  replaced(none, extent, [Part { keys, inner }])
+  of_parts(extent, [Part { keys, inner }])
 }
 
 // Returns a tree with the slices of both, which share no key of their first dimension.
@@ -196,7 +196,7 @@ fn joined<V: Owned + Copy + Equal>(a: Tree<V>?, b: Tree<V>?, extent: Keys) -> Tr
     Part { keys: pair.keys, inner: pair.inner.0 else pair.inner.1 }
   })
 
-  replaced(none, extent, parts)
+  of_parts(extent, parts)
 }
 
 // Claims are written in terms of these definitions.

@@ -1,6 +1,8 @@
+import ./helpers { filled }
+
 fn tree_of(boxes: [(List<Keys>, Int)]) -> Tree<Int>? {
   var root: Tree<Int>? = none
-  for (box, value) in boxes { root = tree.painted(root, box, _ => value) }
+  for (box, value) in boxes { root = filled(root, box, value) }
   root
 }
 

@@ -150,7 +150,7 @@ internal fn shifted<V: Owned + Copy + Equal>(
     }
   }
 
-  tree.replaced(none, extents[0], parts)
+  tree.of_parts(extents[0], parts)
 }
 
 // Claims are written in terms of these definitions.

@@ -1,3 +1,5 @@
+import ./helpers { filled }
+
 fn labels_moved(shift: Shift, labels: [Int]) -> Keys? { shift.moved(keys.set_of(labels)) }
 
 test "a range is cut down to the keys that are kept" {
@@ -16,8 +18,8 @@ test "labels go to their places in the other list, unless it lacks them or they 
 }
 
 test "slices that differed only at keys that aren't kept are merged" {
-  var root = tree.painted<Int>(none, [keys.set_of([0, 1]), keys.range(0, 9)], _ => 1)
-  root = tree.painted(root, [keys.set_of([1]), keys.range(8, 9)], _ => 2)
+  var root = filled(none, [keys.set_of([0, 1]), keys.range(0, 9)], 1)
+  root = filled(root, [keys.set_of([1]), keys.range(8, 9)], 2)
   shifts = [
     Shift.of_labels(["a", "c"], ["a", "b", "c"], [Range { first: 0, last: 2 }]),
     Shift.ordered(Range { first: 5, last: 7 }),
@@ -25,7 +27,7 @@ test "slices that differed only at keys that aren't kept are merged" {
 
   extents = [keys.set_of([0, 1, 2]), keys.range(5, 20)]
   expect shifted(root else panic("it has values"), shifts, extents)
-    == tree.painted<Int>(none, [keys.set_of([0, 2]), keys.range(5, 7)], _ => 1)
+    == filled(none, [keys.set_of([0, 2]), keys.range(5, 7)], 1)
 }
 
 test "a tree that needs no shift isn't rebuilt, however many boxes it shares" {
@@ -33,7 +35,7 @@ test "a tree that needs no shift isn't rebuilt, however many boxes it shares" {
   var root: Tree<Int>? = none
   for n in 0..=35 {
     spike = List.filled_by(60, at => if at < 60 - n { extents[at] } else { keys.range(0, 0) })
-    root = tree.painted(root, spike, _ => n)
+    root = filled(root, spike, n)
   }
 
   top = root else panic("it has values")

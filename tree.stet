@@ -23,6 +23,12 @@ internal type Tree<V: Owned + Equal> {
 
 internal type Top<V: Owned + Equal> = value(V) | level(Level<Tree<V>>)
 
+// Where two trees last differed, as the place of a slice in each level from their top down. Values
+// have only ==, so the slices of a level have to be compared to see if they merge. Those that are
+// nearly alike tend to differ in the same place, and to go on differing there from one edit to the
+// next, so a comparison starts at its lead. Any lead gives the right answer.
+internal type Lead = List<Size>
+
 // A box, and the value of each of its points.
 internal data Block<V: Owned + Equal> { box: List<Keys>, value: V }
 
@@ -40,11 +46,13 @@ internal fn get<V: Owned + Copy + Equal>(tree: Tree<V>?, point: [Int]) -> V? {
 
 internal fn size_of<V: Owned + Equal>(tree: Tree<V>?) -> Int { tree?.size else 0 }
 
-// Returns the tree with the change made to each point of the box.
+// Returns the tree with the change made to each point of the box. It keeps a lead for each
+// dimension, from the last one up.
 internal fn painted<V: Owned + Copy + Equal, E>(
   tree: Tree<V>?,
   box: [Keys],
   change: pure fn(V?) -> V? fails E,
+  edit leads: List<Lead>,
 ) -> Tree<V>? fails E {
   decreases box.size
   proved require is_box(box) and suits(tree, box)
@@ -71,10 +79,11 @@ internal fn painted<V: Owned + Copy + Equal, E>(
     proof occurs_above(tree, box, part.keys.first())
 
     // allow(deep-input): there is one call for each dimension.
-    parts.push(Part { keys: part.keys, inner: painted(part.inner, box[1..], change) })
+    parts.push(Part { keys: part.keys, inner: painted(part.inner, box[1..], change, edit leads) })
   }
 
-  after = replaced(tree, keys, parts)
+  leads.grow_to(box.size, [])
+  after = replaced(tree, keys, parts, edit leads[box.size - 1])
   proof painted_by_key(after, tree, box, change)
   proof fits_by_key(after, tree, box)
   after
@@ -87,6 +96,7 @@ internal fn combined<V: Owned + Copy + Equal, W: Owned + Copy + Equal, E>(
   other: Tree<W>?,
   box: [Keys],
   rule: pure fn(V?, W?) -> V? fails E,
+  edit leads: List<Lead>,
 ) -> Tree<V>? fails E {
   decreases box.size
   proved require is_box(box) and suits(tree, box) and suits(other, box)
@@ -118,11 +128,12 @@ internal fn combined<V: Owned + Copy + Equal, W: Owned + Copy + Equal, E>(
     proof meet_above(tree, other, box, part.keys.first())
 
     // allow(deep-input): there is one call for each dimension.
-    inner = combined(part.inner.0, part.inner.1, box[1..], rule)
+    inner = combined(part.inner.0, part.inner.1, box[1..], rule, edit leads)
     parts.push(Part { keys: part.keys, inner })
   }
 
-  after = replaced(tree, keys, parts)
+  leads.grow_to(box.size, [])
+  after = replaced(tree, keys, parts, edit leads[box.size - 1])
   proof combined_by_key(after, tree, other, box, rule)
   proof fits_by_key(after, tree, box)
   after
@@ -154,7 +165,7 @@ internal fn selected<V: Owned + Copy + Equal, W: Owned + Copy + Equal>(
     parts.push(Part { keys: part.keys, inner: selected(part.inner, box[1..], choose) })
   }
 
-  after = replaced(none, keys, parts)
+  after = of_parts(keys, parts)
   prove every key: Int {
     if keys.has(key) {
       is_selected(inner_at(after, key), inner_at(tree, key), box[1..], choose)
@@ -195,7 +206,7 @@ internal fn differing<V: Owned + Copy + Equal>(
     parts.push(Part { keys: part.keys, inner: differing(part.inner.0, part.inner.1, extents[1..]) })
   }
 
-  after = replaced(none, keys, parts)
+  after = of_parts(keys, parts)
   prove every key: Int {
     is_difference(inner_at(after, key), inner_at(a, key), inner_at(b, key))
   }
@@ -235,7 +246,7 @@ internal fn Tree.fixed<V: Owned + Copy + Equal>(
     parts.push(Part { keys: slice.keys, inner: slice.inner.fixed(extents[1..], depth - 1, key) })
   }
 
-  after = replaced(none, extents[0], parts)
+  after = of_parts(extents[0], parts)
   prove every other: Int {
     if inner_at(self, other) is some(inner) {
       is_fixed(inner_at(after, other), inner, depth - 1, key)
@@ -407,10 +418,11 @@ internal fn pairs_of<V: Owned + Copy + Equal, W: Owned + Copy + Equal>(
 }
 
 // Returns the tree in which some keys of the first dimension hold just these parts.
-internal fn replaced<V: Owned + Copy + Equal>(
+fn replaced<V: Owned + Copy + Equal>(
   tree: Tree<V>?,
   keys: Keys,
   parts: [Part<Tree<V>?>],
+  edit lead: Lead,
 ) -> Tree<V>? {
   proved require starts_with_level(tree, keys)
   proved require keys.is_valid() and are_apart(parts) and are_within(parts, keys)
@@ -428,9 +440,65 @@ internal fn replaced<V: Owned + Copy + Equal>(
   }
 
   match tree {
-    some(root) => of_level(root.level().replaced(keys, parts))
-    none => of_level(Level<Tree<V>>.empty_for(keys).replaced(keys, parts))
+    some(root) => of_level(root.level().replaced(keys, parts, (a, b) => are_equal(a, b, edit lead)))
+    none => of_level(
+      Level<Tree<V>>.empty_for(keys).replaced(keys, parts, (a, b) => are_equal(a, b, edit lead))
+    )
   }
+}
+
+// Returns the tree that has just these parts.
+internal fn of_parts<V: Owned + Copy + Equal>(keys: Keys, parts: [Part<Tree<V>?>]) -> Tree<V>? {
+  proved require keys.is_valid() and are_apart(parts) and are_within(parts, keys)
+  claim starts_with_level(result, keys)
+  claim every part in parts {
+    every key: Int {
+      if part.keys.has(key) { inner_at(result, key) == part.inner }
+    }
+  }
+
+  claim every key: Int { covers(parts, key) or inner_at(result, key) is none }
+
+  var lead = Lead()
+  replaced(none, keys, parts, edit lead)
+}
+
+// Compares trees from where the lead points, and moves it on if they agree there. It goes round
+// from its place and not back to the start, so that edits which remove one difference after another
+// don't have it pass the same boxes each time.
+inline fn are_equal<V: Owned + Equal>(
+  a: Tree<V>,
+  b: Tree<V>,
+  edit lead: Lead,
+  depth: Size = 0,
+) -> Bool {
+  claim result == (a == b)
+
+  if a.size != b.size { return false }
+  if a.size == 1 { return a == b }
+  are_equal_levels(a.level(), b.level(), edit lead, depth)
+}
+
+fn are_equal_levels<V: Owned + Equal>(
+  a: Level<Tree<V>>,
+  b: Level<Tree<V>>,
+  edit lead: Lead,
+  depth: Size,
+) -> Bool {
+  require a.count() > 0
+  claim result == (a == b)
+
+  lead.grow_to(depth + 1, 0)
+  start = if lead[depth] < a.count() { lead[depth] } else { 0 }
+
+  // allow(may-not-terminate): each call goes one level down the trees.
+  if not a.lines_up_with(b, start)
+      or not are_equal(a.inner(start), b.inner(start), edit lead, depth + 1) {
+    return false
+  }
+
+  lead[depth] = a.next_difference(b, start) else return true
+  false
 }
 
 fn Tree.value(self) -> read V {

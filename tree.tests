@@ -1,7 +1,13 @@
-fn filled(tree: Tree<Int>?, box: [Keys], value: Int?) -> Tree<Int>? {
-  proved require is_box(box) and suits(tree, box)
+import ./helpers { changed, filled }
 
-  painted(tree, box, _ => value)
+fn combination(
+  tree: Tree<Int>?,
+  other: Tree<Int>?,
+  box: [Keys],
+  rule: pure fn(Int?, Int?) -> Int?,
+) -> Tree<Int>? {
+  var leads = List<Lead>()
+  combined(tree, other, box, rule, edit leads)
 }
 
 fn square(first: Int, last: Int) -> List<Keys> {
@@ -28,13 +34,13 @@ test "a tree that's erased in pieces is none" {
 }
 
 test "a change sees each point's value, and none in the gaps" {
-  tree = painted(filled(none, square(0, 1), 5), square(1, 2), value => (value else 0) + 1)
+  tree = changed(filled(none, square(0, 1), 5), square(1, 2), value => (value else 0) + 1)
   expect get(tree, [0, 0]) == 5 and get(tree, [1, 1]) == 6 and get(tree, [2, 2]) == 1
 }
 
 test "a rule sees both trees' values, and changes nothing outside the box" {
   (ones, tens) = (filled(none, square(0, 5), 1), filled(none, square(4, 9), 10))
-  tree = combined(ones, tens, square(2, 7), (a, b) => (a else 100) + (b else 200))
+  tree = combination(ones, tens, square(2, 7), (a, b) => (a else 100) + (b else 200))
   expect get(tree, [3, 3]) == 201 and get(tree, [4, 5]) == 11 and get(tree, [6, 7]) == 110
   expect get(tree, [2, 7]) == 300 and get(tree, [1, 5]) == 1 and get(tree, [8, 8]) is none
 }
@@ -42,7 +48,7 @@ test "a rule sees both trees' values, and changes nothing outside the box" {
 test "slices that either tree cut are merged again where the rule makes them agree" {
   (evens, lows) = ([keys.set_of([0, 2]), keys.range(0, 5)], [keys.set_of([0, 1]), keys.range(3, 9)])
   box = [keys.set_of([0, 1, 2, 3]), keys.range(0, 9)]
-  tree = combined(filled(none, evens, 1), filled(none, lows, 2), box, (_, _) => 7)
+  tree = combination(filled(none, evens, 1), filled(none, lows, 2), box, (_, _) => 7)
   expect tree == filled(none, box, 7)
 }
 
@@ -69,4 +75,35 @@ test "a label moves at any depth, and leaves the tree that painting it there wou
   (depth, move) = (each(0..3), Move { from: each(0..3), to: each(0..3) })
   var mover = Mover.new(move)
   expect striped(move.from, depth).moved(depth, edit mover) == striped(move.to, depth)
+}
+
+type Place = Int where 0 <= it < 3
+type Shade = Int where 0 <= it < 2
+
+// A box of ranges, labels and ranges, and its value.
+data Stroke { ends: [(Place, Place); 2], is_chosen: [Bool; 3], shade: Shade? }
+
+fn stroked(tree: Tree<Int>?, strokes: [Stroke]) -> Tree<Int>? {
+  var after = copy tree
+  for stroke in strokes {
+    ranges = stroke.ends.map(((a, b)) => keys.range(min(a, b), max(a, b)))
+    labels = keys.set_of([0, 1, 2].filter(label => stroke.is_chosen[label]))
+    after = filled(after, [ranges[0], labels, ranges[1]], stroke.shade)
+  }
+
+  after
+}
+
+test "trees compare as == does, whatever the lead" (
+  shared: [Stroke],
+  last: Stroke,
+  places: [Place],
+) {
+  a = stroked(none, shared) else return
+  b = stroked(a, [last]) else return
+  var lead = places.map(place => Size(place))
+  for _ in 0..2 {
+    expect are_equal(a, b, edit lead) == (a == b) and are_equal(b, a, edit lead) == (a == b)
+    expect are_equal(a, a, edit lead)
+  }
 }
