@@ -89,3 +89,95 @@ test "edits don't slow down where slices are nearly alike, whatever their order"
 
   expect is_restored
 }
+
+const region_count = 2000
+const band_count = 30
+
+// The regions are scattered over three zones. If `has_exceptions`, each weight lacks one of three
+// regions, so neighboring weights group their regions in nearly the same way, but not quite.
+fn zoned_card(has_exceptions: Bool) -> BoxMap<Int> {
+  names = List.filled_by(region_count, n => n.zero_pad(4))
+  region = Dimension.labels("region", names)
+  var zones = BoxMap<Int>.new([region], size_limit: 3)
+  for zone in 0..3 {
+    zones.assign([:labels(names.filter(name => (name.to_int() else 0) % 3 == zone))], zone)
+  }
+
+  var card = BoxMap<Int>.new(
+    [Dimension.numbers("day"), Dimension.numbers("grams"), region],
+    size_limit: 10_000,
+  )
+  for n in 0..band_count {
+    card.combine(
+      [:numbers(0, band_count * 10 - 1), tens(n), :all],
+      zones,
+      (_, zone) => try zone + n * 10,
+    )
+    if has_exceptions { card.erase([:all, tens(n), :labels([names[1000 + n % 3]])]) }
+  }
+
+  for n in 0..band_count {
+    card.update([tens(n), tens(n), :all], rate => try rate + 5000)
+  }
+
+  card
+}
+
+type Call =
+  | assign
+  | erase
+  | update
+  | update_each
+  | overlay
+  | combine
+  | differences
+  | gaps
+  | fix
+  | reorder
+
+// Returns a number of boxes, so that the call has an outcome.
+fn Call.made_on(self, original: BoxMap<Int>) -> Int {
+  var card = copy original
+  everything: List<Side> = [:all, :all, :all]
+  one_region: List<Side> = [:all, :all, :labels(["0007"])]
+  match self {
+    :assign => card.assign(one_region, -1)
+    :erase => card.erase(one_region)
+    :update => card.update(everything, rate => try rate + 1)
+    :update_each => for n in 0..band_count * band_count {
+      card.update([tens(n / band_count), tens(n % band_count), :labels(["0007"])], rate => rate)
+    }
+    :overlay => card.overlay(everything, BoxMap.new(card.dimensions, size_limit: 0))
+    :combine => card.combine(everything, original, (a, b) => try a + try b)
+    :differences => {
+      card.rename_label("region", "0007", "last")
+      return original.differences(card).size
+    }
+    :gaps => return card.gaps_in([
+      :numbers(0, band_count * 10 - 1),
+      :numbers(0, band_count * 10),
+      :all,
+    ]).size
+    :fix => return card.fix("region", :label("0007")).size()
+    :reorder => {
+      var turned = BoxMap<Int>.new(card.dimensions.reversed(), size_limit: 100_000)
+      turned.overlay(everything, original)
+      card.overlay(everything, turned)
+    }
+  }
+
+  card.size()
+}
+
+// A list of the regions for each day and weight would take over 40 MB.
+test "slices that group their labels alike share the work and the memory of any call" {
+  set_time_limit(120s)
+  card = zoned_card(has_exceptions: each(false, true))
+  call = each(Call.all)
+  limits = tasks.Limits {
+    cpu: :total(if call == :update_each { 10s } else { 1s }),
+    memory: 8 << 20,
+  }
+
+  expect tasks.isolated(limits, () => call.made_on(card)) > 0
+}
