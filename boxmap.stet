@@ -9,11 +9,12 @@ pub module
 part proofs/boxmap
 
 import ./dimension
-import ./groups { Mover }
+import ./groups { Memos, Mover }
 import ./problem
 import ./keys { Keys, Part }
+import ./memo { Memo }
 import ./reorder
-import ./shift
+import ./shift { MovedSet }
 import ./tree { Lead, Tree }
 
 pub type Dimension = dimension.Dimension
@@ -143,7 +144,8 @@ pub fn BoxMap.entries_in(self, box: [Side]) -> List<Entry<V>> fails Problem {
     }
   }
 
-  entries_of(tree.selected(@root, @keys(box), value => value), @dimensions)
+  var memos = Memos.new()
+  entries_of(tree.selected(@root, @keys(box), value => value, edit memos), @dimensions)
 }
 
 // Lists the uncovered parts of a box, as boxes that don't overlap. They're merged as slices are,
@@ -164,7 +166,13 @@ pub fn BoxMap.gaps_in(self, box: [Side]) -> List<List<Side>> fails Problem {
     }
   }
 
-  gaps = tree.selected(@root, @keys(box), value => if value is none { some(()) } else { none })
+  var memos = Memos.new()
+  gaps = tree.selected(
+    @root,
+    @keys(box),
+    value => if value is none { some(()) } else { none },
+    edit memos,
+  )
   entries_of(gaps, @dimensions).map(gap => gap.box)
 }
 
@@ -187,9 +195,10 @@ pub fn BoxMap.differences(self, second: BoxMap<V>) -> List<Difference<V>> fails 
   proof same_matches(second, @dimensions, dimensions)
   proof is_under_itself(self)
   extents = dimensions.map(each => each.extent())
-  second_root = second.root_over(dimensions, extents)
-  first_root = @root_over(dimensions, extents)
-  pairs = tree.differing(first_root, second_root, extents)
+  var memos = Memos.new()
+  second_root = second.root_over(dimensions, extents, edit memos)
+  first_root = @root_over(dimensions, extents, edit memos)
+  pairs = tree.differing(first_root, second_root, extents, edit memos)
   entries = entries_of(pairs, dimensions)
   differences = entries.map(entry => {
     Difference { box: entry.box, first: entry.value.0, second: entry.value.1 }
@@ -228,10 +237,11 @@ pub fn BoxMap.fix(self, name: Str, key: Key) -> BoxMap<V> fails Problem {
   at = @dimensions.find_where(each => each.name == name) else fail :unknown_dimension(name)
   position = @dimensions[at].position(key)
   extents = @dimensions.map(each => each.extent())
+  var memos = Memos.new()
   smaller = BoxMap {
     dimensions: @dimensions[..at] + @dimensions[at + 1..],
     size_limit: @size_limit,
-    root: @root?.fixed(extents, at, position),
+    root: @root?.fixed(extents, at, position, edit memos),
   }
 
   proof answers_as_original(smaller, self, at, key)
@@ -276,8 +286,8 @@ pub fn BoxMap.update<V: Owned + Copy + Equal, E>(
 
   keys = @keys(box)
   proof occurs_at_a_point(self, box, keys)
-  var leads = copy @leads
-  root = tree.painted(@root, keys, change, edit leads)
+  var leads = copy @leads, memos = Memos.new()
+  root = tree.painted(@root, keys, change, edit leads, edit memos)
   size = tree.size_of(root)
   if size > @size_limit {
     prove every other: BoxMap<V> {
@@ -345,11 +355,12 @@ pub fn BoxMap.combine<V: Owned + Copy + Equal, W: Owned + Copy + Equal, E>(
   }
 
   keys = @keys(box)
-  second_root = second.root_over(@dimensions, keys)
+  var memos = Memos.new()
+  second_root = second.root_over(@dimensions, keys, edit memos)
   proof tree.suits_any_box(second_root, extents_of(@dimensions), keys)
   proof meet_at_a_point(self, second, second_root, box, keys)
   var leads = copy @leads
-  root = tree.combined(@root, second_root, keys, rule, edit leads)
+  root = tree.combined(@root, second_root, keys, rule, edit leads, edit memos)
   size = tree.size_of(root)
   if size > @size_limit {
     prove every other: BoxMap<V> {
@@ -396,7 +407,8 @@ pub fn BoxMap.rename_label(edit self, name: Str, label: Str, new_label: Str) fai
 }
 
 // Returns a tree over other dimensions, which has this map's values throughout a box of theirs.
-fn BoxMap.root_over(self, dimensions: [Dimension], box: [Keys]) -> Tree<V>? fails Problem {
+fn BoxMap.root_over(self, dimensions: [Dimension], box: [Keys], edit memos: Memos) -> Tree<V>?
+    fails Problem {
   proved require tree.is_box(box) and tree.is_inside(box, extents_of(dimensions))
   claim succeeds == @is_matched_in(dimensions)
   claim if succeeds {
@@ -413,8 +425,9 @@ fn BoxMap.root_over(self, dimensions: [Dimension], box: [Keys]) -> Tree<V>? fail
   extents = dimensions.map(each => each.extent())
   own_extents = axes.map(axis => extents[axis])
   proof shift.may_shift_what_fits(root, shifts, extents_of(@dimensions), own_extents)
-  moved = shift.shifted(root, shifts, own_extents)
-  after = reorder.reordered(moved, axes, extents)
+  var moves = Memo<MovedSet>.new()
+  moved = shift.shifted(root, shifts, own_extents, edit moves, edit memos)
+  after = reorder.reordered(moved, axes, extents, edit memos)
   prove every point: List<Key> {
     if is_point(dimensions, point) and tree.has_point(box, positions_of(dimensions, point)) {
       tree.value_at(after, positions_of(dimensions, point)) == @under(dimensions, point)

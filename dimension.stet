@@ -120,8 +120,9 @@ internal fn Dimension.extent(self) -> Keys {
 
   match @domain {
     :numbers(bounds) | :dates(bounds) => :range(bounds)
-    :labels(known) =>
-      :set(if known.is_empty() { [] } else { [Range { first: 0, last: known.size - 1 }] })
+    :labels(known) => keys.set_of_runs(
+      if known.is_empty() { [] } else { [Range { first: 0, last: known.size - 1 }] }
+    )
   }
 }
 
@@ -345,8 +346,9 @@ internal spec fn Dimension.position_of(self, key: Key) -> Int {
 internal spec fn Dimension.all_positions(self) -> Keys {
   match @domain {
     :numbers(bounds) | :dates(bounds) => :range(bounds)
-    :labels(known) =>
-      :set(if known.is_empty() { [] } else { [Range { first: 0, last: known.size - 1 }] })
+    :labels(known) => keys.set_of_runs(
+      if known.is_empty() { [] } else { [Range { first: 0, last: known.size - 1 }] }
+    )
   }
 }
 
@@ -398,7 +400,7 @@ internal spec fn Dimension.spells(self, side: Side, positions: Keys) -> Bool {
       range.first == first and range.last == last
     (:dates(_), :dates(first, last), :range(range)) =>
       range.first == time.epoch_day(first) and range.last == time.epoch_day(last)
-    (:labels(known), :labels(labels), :set(set)) => are_labels_at(labels, known.value, set)
+    (:labels(known), :labels(labels), :set(set)) => are_labels_at(labels, known.value, set.runs)
     else => false
   }
 }

@@ -26,10 +26,10 @@ test "labels may come in any order, and may be repeated" {
   expect region == Dimension.labels("region", ["EU", "UK", "US"])
   expect region.position(:label("UK")) == 1
   expect region.keys(:labels(["US", "EU", "US"]))
-    == :set([Range { first: 0, last: 0 }, Range { first: 2, last: 2 }])
-  expect region.keys(:labels([])) == :set([])
+    == keys.set_of_runs([Range { first: 0, last: 0 }, Range { first: 2, last: 2 }])
+  expect region.keys(:labels([])) == keys.set_of_runs([])
   expect region.keys(each(Side.all, Side.labels(["US", "UK", "EU"])))
-    == :set([Range { first: 0, last: 2 }])
+    == keys.set_of_runs([Range { first: 0, last: 2 }])
 }
 
 test "a misspelled label is refused" {

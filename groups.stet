@@ -4,18 +4,42 @@ part proofs/groups
 
 import ./keys {
   Keys, Move, Part, Range, are_apart, are_in_order, are_merged, are_nonempty, are_within, covers,
-  is_among,
+  divides, is_among,
 }
+import ./memo { Memo }
 import ./ranges { Band, Ranges }
 
 // Consecutive labels that are in the same group, which is an index into `inners`.
 type Run = Band<Size>
 
-// A label that holds nothing isn't in a run. The runs are Frozen so that levels which group their
-// labels alike can share them.
-internal type Groups<T: Owned + Equal> { runs: Frozen<Ranges<Size>>, inners: List<T> }
-  claim are_distinct(@inners) and is_numbered(@runs.inner_list())
-  claim group_count(@runs.inner_list()) == @inners.size
+// Which group each label is in. A label that holds nothing isn't in a run.
+type Layout { digest: Int, runs: Ranges<Size> }
+  claim @digest == digest_of(@runs.bands)
+
+// The layout is Frozen so that levels which group their labels alike can share it.
+internal type Groups<T: Owned + Equal> { layout: Frozen<Layout>, inners: List<T> }
+  claim are_distinct(@inners) and is_numbered(@layout.runs.inner_list())
+  claim group_count(@layout.runs.inner_list()) == @inners.size
+
+// The work that one call has done on layouts. None of it depends on what the labels hold.
+internal type Memos { cuts: Memo<Cut>, regroupings: Memo<Regrouping> }
+
+// How a layout divides a set of labels. Each part holds its group, or none.
+type Cut { layout: Frozen<Layout>, labels: Keys, parts: List<Part<Size?>> }
+  claim divides(@parts, @labels)
+  claim every part in @parts {
+    every label: Int {
+      if part.keys.has(label) { @layout.runs.at(label) == part.inner }
+    }
+  }
+
+// What becomes of a layout when a set of labels is given to the groups of these parts.
+type Regrouping {
+  layout: Frozen<Layout>,
+  labels: Keys,
+  parts: List<Part<Size>>,
+  outcome: Groups<Size>,
+}
 
 // Moves a label in one level after another. Many slices may share a level whose labels are in
 // thousands of runs, so it moves each list of runs just once, and the outcomes share that.
@@ -23,24 +47,26 @@ internal type Mover {
   pub readonly move: Move,
 
   // Each outcome's groups hold the numbers that they had before.
-  outcomes: Map<Frozen<Ranges<Size>>, Groups<Size>>,
+  outcomes: Map<Frozen<Layout>, Groups<Size>>,
 }
-  claim every runs, outcome in @outcomes {
-    every label: Int { outcome.at(label) == runs.at(@move.source(label)) }
+  claim every layout, outcome in @outcomes {
+    every label: Int { outcome.at(label) == layout.runs.at(@move.source(label)) }
   }
+
+internal fn Memos.new() -> Memos { Memos { cuts: Memo.new(), regroupings: Memo.new() } }
 
 internal fn Mover.new(move: Move) -> Mover { Mover { move, outcomes: Map() } }
 
 internal fn Groups.new() -> Groups<T> {
   claim every label: Int { result.at(label) is none }
 
-  Groups { runs: Frozen.of(Ranges.new()), inners: [] }
+  Groups { layout: Layout.of(Ranges.new()), inners: [] }
 }
 
 internal fn Groups.get(self, label: Int) -> read T? {
   claim result == @at(label)
 
-  @inners[try @runs.get(label)]
+  @inners[try @layout.runs.get(label)]
 }
 
 // Returns the slices in order of their first labels.
@@ -57,16 +83,16 @@ internal fn Groups.slices<T: Owned + Copy + Equal>(self) -> List<Part<T>> {
   }
 
   var sets = List.filled(@inners.size, List<Range>())
-  spec groups = @runs.inner_list()
-  for done, run in @runs.bands {
+  spec groups = @layout.runs.inner_list()
+  for done, run in @layout.runs.bands {
     invariant every set in sets {
       are_in_order(set)
-        and every range in set { done > 0 and range.last <= @runs.bands[done - 1].last }
+        and every range in set { done > 0 and range.last <= @layout.runs.bands[done - 1].last }
     }
 
     invariant every group, set in sets {
       every label: Int {
-        is_among(label, set) == (ranges.lookup(@runs.bands[..done], label) == group)
+        is_among(label, set) == (ranges.lookup(@layout.runs.bands[..done], label) == group)
       }
     }
 
@@ -79,7 +105,10 @@ internal fn Groups.slices<T: Owned + Copy + Equal>(self) -> List<Part<T>> {
     sets[run.inner].push(Range { first: run.first, last: run.last })
   }
 
-  List.filled_by(sets.size, group => Part { keys: :set(sets[group]), inner: @inners[group] })
+  List.filled_by(sets.size, group => Part {
+    keys: keys.set_of_runs(sets[group]),
+    inner: @inners[group],
+  })
 }
 
 internal fn Groups.sum(self, amount: fn(T) -> Int) -> i128 {
@@ -92,62 +121,51 @@ internal fn Groups.count(self) -> Size { @inners.size }
 internal fn Groups.inner(self, at: Size) -> read T { @inners[at] }
 
 // Says whether the slices of both have the same labels.
-internal fn Groups.lines_up_with(self, other: Groups<T>) -> Bool { @runs == other.runs }
+internal fn Groups.lines_up_with(self, other: Groups<T>) -> Bool { @layout == other.layout }
 
 // Divides a set of labels by their slices. Those that aren't in a slice make a part that holds
 // none.
-internal fn Groups.parts<T: Owned + Copy + Equal>(self, labels: [Range]) -> List<Part<T?>> {
-  proved require are_in_order(labels)
-  claim are_apart(result) and are_nonempty(result) and are_within(result, :set(labels))
-  claim every label: Int { covers(result, label) == is_among(label, labels) }
+internal fn Groups.parts<T: Owned + Copy + Equal>(
+  self,
+  labels: Keys,
+  edit memos: Memos,
+) -> List<Part<T?>> {
+  proved require labels is :set(_) and labels.is_valid()
+  claim divides(result, labels)
   claim every part in result {
     every label: Int {
       if part.keys.has(label) { @at(label) == part.inner }
     }
   }
 
-  pieces = @runs.parts_of_each(labels)
-  var sets = Map<Size?, List<Range>>()
-  for done, piece in pieces {
-    invariant every group, set in sets {
-      set.size > 0 and are_in_order(set) and every range in set {
-        any i in 0..done { pieces[i].keys == :range(range) and pieces[i].inner == group }
-      }
-    }
-
-    invariant every i in 0..done {
-      sets.get(pieces[i].inner) is some(set)
-        and any range in set { pieces[i].keys == :range(range) }
-    }
-
-    sets.get_or_insert(piece.inner, []).push(piece.keys.as_range())
+  // Looking a cut up may compare all the runs, which isn't worth it for a few of the labels.
+  run_count = @layout.runs.bands.size
+  label_count = labels.as_set().sum(range => i128(range.last) - range.first + 1)
+  cut = if run_count + labels.as_set().size < memo.fewest_runs or label_count < run_count / 32 {
+    Cut.new(@layout, labels)
+  } else {
+    memos.cuts.answer(
+      @layout.digest +% labels.digest(),
+      kept => kept.labels == labels and kept.layout == @layout,
+      () => Cut.new(@layout, labels),
+    )
   }
 
-  prove every group, set in sets {
-    every label: Int {
-      is_among(label, set) == (is_among(label, labels) and @runs.at(label) == group)
-    }
-  }
-
-  prove every label: Int {
-    if is_among(label, labels) { sets.has(@runs.at(label)) }
-  }
-
-  prove every group, set in sets {
-    is_among(set[0].first, set) and (group else -1) < @inners.size
-  }
-
-  sets.map((group, set) => Part { keys: :set(set), inner: group.map(at => @inners[at]) })
+  cut.parts.map(part => Part { keys: part.keys, inner: part.inner.map(group => @inners[group]) })
 }
 
 // Returns a copy in which a set of labels holds just these parts. `are_equal` has to agree with ==.
 internal fn Groups.replaced<T: Owned + Copy + Equal>(
   self,
-  labels: [Range],
+  labels: Keys,
   parts: [Part<T?>],
   are_equal: fn(T, T) -> Bool,
+  edit memos: Memos,
 ) -> Groups<T> {
-  proved require are_in_order(labels) and are_apart(parts) and are_within(parts, :set(labels))
+  proved require labels is :set(_)
+    and labels.is_valid()
+    and are_apart(parts)
+    and are_within(parts, labels)
   claim every part in parts {
     every label: Int {
       if part.keys.has(label) { result.at(label) == part.inner }
@@ -156,29 +174,44 @@ internal fn Groups.replaced<T: Owned + Copy + Equal>(
 
   claim every label: Int {
     if not covers(parts, label) {
-      result.at(label) == if is_among(label, labels) { none } else { @at(label) }
+      result.at(label) == if labels.has(label) { none } else { @at(label) }
     }
   }
 
   // A slice that loses all its labels is left out, since it's often nearly the same as the part
   // that replaces it, and so is slow to tell from it.
-  var runs = @runs.bands_outside(labels)
+  var runs = @layout.runs.bands_outside(labels.as_set())
   var inners = List<T?>.filled(@inners.size, none)
   for run in runs {
     if inners[run.inner] is none { inners[run.inner] = @inners[run.inner] }
   }
 
+  var numbered = List<Part<Size>>()
+  var digest = @layout.digest +% labels.digest(), run_count = i128(runs.size)
   for part in parts {
-    inner = part.inner else continue
-    group = group_for(inner, edit inners, are_equal)
-    runs.append(part.keys.as_set()
-      .map(range => Run { first: range.first, last: range.last, inner: group }))
+    group = group_for(part.inner else continue, edit inners, are_equal)
+    numbered.push(Part { keys: part.keys, inner: group })
+    digest +%= memo.mixed(part.keys.digest(), group, 0)
+    run_count += part.keys.as_set().size
   }
 
-  runs.sort_by(run => run.first)
-  outcome = renumbered(runs, inners.size)
+  outcome = if run_count < memo.fewest_runs {
+    regrouped(@layout, edit runs, numbered, inners.size)
+  } else {
+    memos.regroupings.answer(
+      digest,
+      kept => kept.labels == labels and kept.parts == numbered and kept.layout == @layout,
+      () => Regrouping {
+        layout: @layout,
+        labels,
+        parts: numbered,
+        outcome: regrouped(@layout, edit runs, numbered, inners.size),
+      },
+    ).outcome
+  }
+
   Groups {
-    runs: outcome.runs,
+    layout: outcome.layout,
     inners: outcome.inners.map(
       group => inners[group].take() else panic("a run's group holds something")
     ),
@@ -191,16 +224,16 @@ internal fn Groups.moved<T: Owned + Copy + Equal>(self, edit mover: Mover) -> Gr
   claim mover.move == old mover.move
 
   move = mover.move
-  outcome = mover.outcomes.get_or_insert_by(@runs, () => {
-    draft = @runs.bands_after(move)
-    prove every run in @runs.bands { run.inner < @inners.size }
-    prove every run in draft { @runs.at(move.source(run.first)) == run.inner }
+  outcome = mover.outcomes.get_or_insert_by(@layout, () => {
+    draft = @layout.runs.bands_after(move)
+    prove every run in @layout.runs.bands { run.inner < @inners.size }
+    prove every run in draft { @layout.runs.at(move.source(run.first)) == run.inner }
     renumbered(draft, @inners.size)
   })
 
   proof holds_each_inner(outcome)
   prove every group in outcome.inners { group < @inners.size }
-  Groups { runs: outcome.runs, inners: outcome.inners.map(group => @inners[group]) }
+  Groups { layout: outcome.layout, inners: outcome.inners.map(group => @inners[group]) }
 }
 
 // Returns the same slices with other inners, which all have to differ.
@@ -211,7 +244,7 @@ internal fn Groups.with_inners<T: Owned + Copy + Equal>(self, inners: [T]) -> Gr
     keys.is_replaced(result.at(label), @at(label), @inner_list(), inners)
   }
 
-  Groups { runs: @runs, inners }
+  Groups { layout: @layout, inners }
 }
 
 // Returns the place of this inner among the others, and adds it if it's new.
@@ -228,6 +261,69 @@ fn group_for<T: Owned + Copy + Equal>(
   inners.size - 1
 }
 
+fn Cut.new(layout: Frozen<Layout>, labels: Keys) -> Cut {
+  proved require labels is :set(_) and labels.is_valid()
+  claim result.layout == layout and result.labels == labels
+
+  Cut {
+    layout,
+    labels,
+    parts: sets_by_group(layout.runs, labels.as_set())
+      .map((group, set) => Part { keys: keys.set_of_runs(set), inner: group }),
+  }
+}
+
+fn sets_by_group(runs: Ranges<Size>, labels: [Range]) -> Map<Size?, List<Range>> {
+  proved require are_in_order(labels)
+  claim every group, set in result {
+    set.size > 0 and are_in_order(set) and every label: Int {
+      is_among(label, set) == (is_among(label, labels) and runs.at(label) == group)
+    }
+  }
+
+  claim every label: Int {
+    if is_among(label, labels) { result.has(runs.at(label)) }
+  }
+
+  pieces = runs.parts_of_each(labels)
+  var sets = Map<Size?, List<Range>>()
+  for done, piece in pieces {
+    invariant every group, set in sets {
+      set.size > 0 and are_in_order(set) and every range in set {
+        any i in 0..done { pieces[i].keys == :range(range) and pieces[i].inner == group }
+      }
+    }
+
+    invariant every i in 0..done {
+      sets.get(pieces[i].inner) is some(set)
+        and any range in set { pieces[i].keys == :range(range) }
+    }
+
+    sets.get_or_insert(piece.inner, []).push(piece.keys.as_range())
+  }
+
+  sets
+}
+
+// Returns the groups of these runs and parts, each holding the number that it has there. If they're
+// laid out as they were before, they share that layout.
+fn regrouped(
+  before: Frozen<Layout>,
+  edit runs: List<Run>,
+  parts: [Part<Size>],
+  count: Size,
+) -> Groups<Size> {
+  for part in parts {
+    runs.append(part.keys.as_set()
+      .map(range => Run { first: range.first, last: range.last, inner: part.inner }))
+  }
+
+  runs.sort_by(run => run.first)
+  var after = renumbered(runs, count)
+  if after.layout == before { after.layout = before }
+  after
+}
+
 // Numbers the groups in the order of their first labels, drops those that have none, and joins the
 // runs that touch. Nothing then depends on the order of past edits, so == can compare two Groups.
 // Each group of the outcome holds the number that it had in the draft.
@@ -236,6 +332,7 @@ fn renumbered(draft: [Run], count: Size) -> Groups<Size> {
   claim every label: Int { result.at(label) == ranges.lookup(draft, label) }
 
   var runs = Ranges<Size>.new(), inners = List<Size>()
+  inners.reserve(count)
   var new_groups = List<Size?>.filled(count, none)
   for done, run in draft {
     invariant is_numbered(runs.inner_list()) and group_count(runs.inner_list()) == inners.size
@@ -262,12 +359,22 @@ fn renumbered(draft: [Run], count: Size) -> Groups<Size> {
     runs.push(Run { ..run, inner: group })
   }
 
-  Groups { runs: Frozen.of(runs), inners }
+  Groups { layout: Layout.of(runs), inners }
+}
+
+fn Layout.of(take runs: Ranges<Size>) -> Frozen<Layout> {
+  Frozen.of(Layout { digest: digest_of(runs.bands), runs })
+}
+
+fn digest_of(runs: [Run]) -> Int {
+  var digest = 0
+  for run in runs { digest +%= memo.mixed(run.first, run.last, run.inner) }
+  digest
 }
 
 // Claims are written in terms of these definitions.
 
-internal spec fn Groups.at(self, label: Int) -> T? { lookup(@runs.bands, @inners, label) }
+internal spec fn Groups.at(self, label: Int) -> T? { lookup(@layout.runs.bands, @inners, label) }
 
 internal spec fn Groups.inner_list(self) -> [T] { @inners }
 

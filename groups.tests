@@ -7,7 +7,8 @@ fn part<T: Owned>(labels: [Int], take inner: T) -> Part<T> {
 fn Groups.put<T: Owned + Copy + Equal>(self, labels: [Int], inner: T?) -> Groups<T> {
   require every i in 1..labels.size { labels[i - 1] < labels[i] }
 
-  @replaced(keys.set_of(labels).as_set(), [part(labels, inner)], (a, b) => a == b)
+  var memos = Memos.new()
+  @replaced(keys.set_of(labels), [part(labels, inner)], (a, b) => a == b, edit memos)
 }
 
 test "labels that agree share a slice, even with others between them" {
@@ -22,14 +23,15 @@ test "a slice that loses its last label is gone" {
 
 test "consecutive labels of a slice are one run, however they got there" {
   groups = Groups<Int>.new().put([0, 1, 2, 3], 7).put([1, 2], 8)
-  expect groups.runs.bands.size == 3
-  expect groups.put([2], 7).put([1], 7).runs.bands == [Run { first: 0, last: 3, inner: 0 }]
+  expect groups.layout.runs.bands.size == 3
+  expect groups.put([2], 7).put([1], 7).layout.runs.bands == [Run { first: 0, last: 3, inner: 0 }]
 }
 
 test "a set's parts include the labels that hold nothing" {
   groups = Groups<Int>.new().put([0, 4, 5], 7).put([2], 8)
   expected: List<Part<Int?>> = [part([0, 4], 7), part([1, 3], none), part([2], 8)]
-  expect groups.parts([Range { first: 0, last: 4 }]) == expected
+  var memos = Memos.new()
+  expect groups.parts(keys.set_of([0, 1, 2, 3, 4]), edit memos) == expected
 }
 
 test "a label that moves takes its value along, which may put the slices in another order" {
@@ -80,4 +82,29 @@ test "levels that group their labels alike share a move, and keep their own valu
   expect groups_of([0, 1, 1]).moved(edit mover) == groups_of([1, 1, 0])
   expect groups_of([2, 0, 0]).moved(edit mover) == groups_of([0, 0, 2])
   expect mover.outcomes.size == 1
+}
+
+// Enough labels for the memos to be used. Each repeats one of a few cells, so levels are often
+// alike.
+fn striped(cells: [Shade?; 3]) -> List<Shade?> { List.filled_by(60, label => cells[label % 3]) }
+
+test "levels that share their memos get the answers that they would alone" (
+  levels: List<[Shade?; 3]>,
+  edits: [([Bool; 3], Shade?); 2],
+) {
+  var memos = Memos.new()
+  for cells in levels.first_items(6) {
+    groups = groups_of(striped(cells))
+    for (is_chosen, shade) in List.filled_by(6, at => edits[at % 2]) {
+      labels = List.filled_by(60, label => label).filter(label => is_chosen[label % 3])
+      var fresh = Memos.new(), edited = striped(cells)
+      set = keys.set_of(labels)
+      expect groups.parts(set, edit memos) == groups.parts(set, edit fresh)
+
+      for label in labels { edited[label] = shade }
+      inner: Int? = shade
+      expect groups.replaced(set, [part(labels, inner)], (a, b) => a == b, edit memos)
+        == groups_of(edited)
+    }
+  }
 }

@@ -1,12 +1,16 @@
 // What one dimension of a box holds. Below the package's interface every key is an Int: a number
 // stands for itself, a date is its day number, and a label is its place among the sorted labels.
 
+import ./memo
+
 // Includes both ends, so that a range can reach the largest Int.
 internal data Range { first: Int, last: Int } where first <= last
 
+internal type Keys = range(Range) | set(Frozen<Labels>)
+
 // A set is kept as runs of consecutive labels, so that all of a dimension's labels take no more
-// room than one. The runs are in ascending order, and don't overlap.
-internal type Keys = range(Range) | set(List<Range>)
+// room than one. The runs are in ascending order, and don't overlap. The digest is for a Memo.
+internal data Labels { digest: Int, runs: List<Range> }
 
 // Some keys of one dimension, and what they all hold.
 internal data Part<T: Owned> { keys: Keys, inner: T }
@@ -15,6 +19,14 @@ internal data Part<T: Owned> { keys: Keys, inner: T }
 internal data Move { from: Size, to: Size }
 
 internal fn range(first: Int, last: Int) -> Keys { :range(Range { first, last }) }
+
+internal fn set_of_runs(take runs: List<Range>) -> Keys {
+  claim result is :set(set) and set.runs == old runs
+
+  var digest = 0
+  for run in runs { digest +%= memo.mixed(run.first, run.last, 0) }
+  :set(Frozen.of(Labels { digest, runs }))
+}
 
 // Returns the set of these labels, which are in ascending order.
 internal fn set_of(labels: [Int]) -> Keys {
@@ -31,7 +43,7 @@ internal fn set_of(labels: [Int]) -> Keys {
     }
   }
 
-  :set(runs)
+  set_of_runs(runs)
 }
 
 internal fn Keys.as_range(self) -> Range {
@@ -41,7 +53,14 @@ internal fn Keys.as_range(self) -> Range {
 
 internal fn Keys.as_set(self) -> [Range] {
   :set(set) = self else panic("a categorical dimension has only sets")
-  set
+  set.runs
+}
+
+internal fn Keys.digest(self) -> Int {
+  match self {
+    :range(range) => memo.mixed(range.first, range.last, 0)
+    :set(set) => set.digest
+  }
 }
 
 // Finds an item in a list that's in ascending order.
@@ -88,7 +107,7 @@ internal spec fn is_among(key: Int, runs: [Range]) -> Bool {
 internal spec fn Keys.has(self, key: Int) -> Bool {
   match self {
     :range(range) => range.first <= key <= range.last
-    :set(set) => is_among(key, set)
+    :set(set) => is_among(key, set.runs)
   }
 }
 
@@ -96,12 +115,12 @@ internal spec fn Keys.has(self, key: Int) -> Bool {
 internal spec fn Keys.first(self) -> Int {
   match self {
     :range(range) => range.first
-    :set(set) => set.first()?.first else 0
+    :set(set) => set.runs.first()?.first else 0
   }
 }
 
 internal spec fn Keys.is_valid(self) -> Bool {
-  if self is :set(set) { are_in_order(set) } else { true }
+  if self is :set(set) { are_in_order(set.runs) } else { true }
 }
 
 internal spec fn Keys.is_within(self, outer: Keys) -> Bool {

@@ -1,6 +1,6 @@
 // The slices of one dimension, of either kind. The code above this doesn't need to tell them apart.
 
-import ./groups { Groups, Mover }
+import ./groups { Groups, Memos, Mover }
 import ./keys { Keys, Part, are_apart, are_merged, are_nonempty, are_within, covers, divides }
 import ./ranges { Ranges }
 
@@ -43,7 +43,11 @@ internal fn Level.slices<T: Owned + Copy + Equal>(self) -> List<Part<T>> {
 }
 
 // Divides some keys among the slices and the gaps that they fall in.
-internal fn Level.parts<T: Owned + Copy + Equal>(self, keys: Keys) -> List<Part<T?>> {
+internal fn Level.parts<T: Owned + Copy + Equal>(
+  self,
+  keys: Keys,
+  edit memos: Memos,
+) -> List<Part<T?>> {
   proved require @suits(keys) and keys.is_valid()
   claim are_apart(result) and are_nonempty(result) and are_within(result, keys)
   claim every key: Int { covers(result, key) == keys.has(key) }
@@ -55,7 +59,7 @@ internal fn Level.parts<T: Owned + Copy + Equal>(self, keys: Keys) -> List<Part<
 
   match self {
     :ordered(ranges) => ranges.parts(keys.as_range())
-    :categorical(groups) => groups.parts(keys.as_set())
+    :categorical(groups) => groups.parts(keys, edit memos)
   }
 }
 
@@ -63,6 +67,7 @@ internal fn Level.parts<T: Owned + Copy + Equal>(self, keys: Keys) -> List<Part<
 internal fn Level.paired<T: Owned + Copy + Equal, U: Owned + Copy + Equal>(
   self,
   parts: [Part<U>],
+  edit memos: Memos,
 ) -> List<Part<(U, T?)>> {
   proved require are_apart(parts) and every part in parts { @suits(part.keys) }
   claim are_apart(result) and are_nonempty(result)
@@ -95,7 +100,7 @@ internal fn Level.paired<T: Owned + Copy + Equal, U: Owned + Copy + Equal>(
       }
     }
 
-    pieces = @parts(part.keys)
+    pieces = @parts(part.keys, edit memos)
     pairs.append(pieces.map(piece => Part { keys: piece.keys, inner: (part.inner, piece.inner) }))
   }
 
@@ -109,6 +114,7 @@ internal fn Level.replaced<T: Owned + Copy + Equal>(
   keys: Keys,
   parts: [Part<T?>],
   are_equal: fn(T, T) -> Bool,
+  edit memos: Memos,
 ) -> Level<T> {
   proved require @suits(keys) and keys.is_valid() and are_apart(parts) and are_within(parts, keys)
   claim result.suits(keys)
@@ -126,7 +132,7 @@ internal fn Level.replaced<T: Owned + Copy + Equal>(
 
   match self {
     :ordered(ranges) => :ordered(ranges.replaced(keys.as_range(), parts, are_equal))
-    :categorical(groups) => :categorical(groups.replaced(keys.as_set(), parts, are_equal))
+    :categorical(groups) => :categorical(groups.replaced(keys, parts, are_equal, edit memos))
   }
 }
 
@@ -165,6 +171,7 @@ internal fn crossed<T: Owned + Copy + Equal>(
   a: [Part<T>],
   b: [Part<T>],
   keys: Keys,
+  edit memos: Memos,
 ) -> List<Part<(T, T)>> {
   proved require keys.is_valid() and divides(a, keys) and divides(b, keys)
   claim divides(result, keys)
@@ -176,10 +183,13 @@ internal fn crossed<T: Owned + Copy + Equal>(
 
   // The level holds places in the list, which are much quicker to compare than what's there.
   places = List.filled_by(b.size, at => Part { keys: b[at].keys, inner: some(at) })
-  Level<Int>.empty_for(keys).replaced(keys, places, (x, y) => x == y).paired(a).map(pair => {
-    at = pair.inner.1 else panic("both lists have all of the keys")
-    Part { keys: pair.keys, inner: (pair.inner.0, b[at].inner) }
-  })
+  Level<Int>.empty_for(keys)
+    .replaced(keys, places, (x, y) => x == y, edit memos)
+    .paired(a, edit memos)
+    .map(pair => {
+      at = pair.inner.1 else panic("both lists have all of the keys")
+      Part { keys: pair.keys, inner: (pair.inner.0, b[at].inner) }
+    })
 }
 
 // Returns the number of slices.

@@ -2,6 +2,7 @@
 
 part proofs/reorder
 
+import ./groups { Memos }
 import ./keys { Keys, Part, are_apart, are_within, covers, divides }
 import ./level
 import ./tree {
@@ -15,6 +16,7 @@ internal fn reordered<V: Owned + Copy + Equal>(
   take root: Tree<V>?,
   axes: [Size],
   extents: [Keys],
+  edit memos: Memos,
 ) -> Tree<V>? {
   decreases extents.size
   proved require is_box(extents)
@@ -24,7 +26,7 @@ internal fn reordered<V: Owned + Copy + Equal>(
 
   if root is none { return none }
   if axes.size == extents.size and every depth, axis in axes { axis == depth } { return root }
-  (found, later_axes) = first_layers(root, axes, extents)
+  (found, later_axes) = first_layers(root, axes, extents, edit memos)
   var parts = List<Part<Tree<V>?>>()
   spec given = found
 
@@ -37,11 +39,11 @@ internal fn reordered<V: Owned + Copy + Equal>(
     }
 
     // allow(deep-input): there is one call for each dimension.
-    inner = reordered(layer.inner, later_axes, extents[1..])
+    inner = reordered(layer.inner, later_axes, extents[1..], edit memos)
     parts.push(Part { keys: layer.keys, inner })
   }
 
-  of_parts(extents[0], parts)
+  of_parts(extents[0], parts, edit memos)
 }
 
 // Divides the first of the dimensions into layers, and says which of the later ones their levels
@@ -50,6 +52,7 @@ fn first_layers<V: Owned + Copy + Equal>(
   take root: Tree<V>?,
   axes: [Size],
   extents: [Keys],
+  edit memos: Memos,
 ) -> (List<Part<Tree<V>?>>, List<Size>) {
   proved require extents.size > 0 and is_box(extents) and are_axes(axes, extents.size)
   proved require fits(root, picked(extents, axes))
@@ -70,7 +73,7 @@ fn first_layers<V: Owned + Copy + Equal>(
     else return ([Part { keys: extents[0], inner: root }], axes.map(axis => Size(axis - 1)))
 
   later = (axes[..depth] + axes[depth + 1..]).map(axis => Size(axis - 1))
-  (layers(root, axes.map(axis => extents[axis]), depth), later)
+  (layers(root, axes.map(axis => extents[axis]), depth, edit memos), later)
 }
 
 // Divides the keys of the dimension at this depth by the trees that fixing it at them would give.
@@ -79,6 +82,7 @@ fn layers<V: Owned + Copy + Equal>(
   root: Tree<V>?,
   extents: [Keys],
   depth: Size,
+  edit memos: Memos,
 ) -> List<Part<Tree<V>?>> {
   decreases (depth, 0)
   proved require is_box(extents) and fits(root, extents) and depth < extents.size
@@ -98,7 +102,7 @@ fn layers<V: Owned + Copy + Equal>(
       tree.slice_fits(top, extents, slice)
     }
 
-    found = layers_of_slices(slices, extents, depth)
+    found = layers_of_slices(slices, extents, depth, edit memos)
     prove every layer in found {
       every key: Int {
         if layer.keys.has(key) {
@@ -111,7 +115,7 @@ fn layers<V: Owned + Copy + Equal>(
 
     found
   } else {
-    parts_of(root, extents[depth])
+    parts_of(root, extents[depth], edit memos)
   }
 }
 
@@ -122,6 +126,7 @@ fn layers_of_slices<V: Owned + Copy + Equal>(
   slices: [Part<Tree<V>>],
   extents: [Keys],
   depth: Size,
+  edit memos: Memos,
 ) -> List<Part<Tree<V>?>> {
   require depth > 0 and slices.size > 0
   decreases (depth - 1, slices.size)
@@ -139,19 +144,19 @@ fn layers_of_slices<V: Owned + Copy + Equal>(
 
   if slices is [slice] {
     // allow(deep-input): there is one call for each dimension.
-    below = layers(slice.inner, extents[1..], depth - 1)
+    below = layers(slice.inner, extents[1..], depth - 1, edit memos)
     return below.map(layer => {
-      Part { keys: layer.keys, inner: topped(layer.inner, slice.keys, extents[0]) }
+      Part { keys: layer.keys, inner: topped(layer.inner, slice.keys, extents[0], edit memos) }
     })
   }
 
   half = slices.size / 2
-  low = layers_of_slices(slices[..half], extents, depth)
-  high = layers_of_slices(slices[half..], extents, depth)
-  pairs = level.crossed(low, high, extents[depth])
+  low = layers_of_slices(slices[..half], extents, depth, edit memos)
+  high = layers_of_slices(slices[half..], extents, depth, edit memos)
+  pairs = level.crossed(low, high, extents[depth], edit memos)
 
   found = pairs.map(pair => {
-    Part { keys: pair.keys, inner: joined(pair.inner.0, pair.inner.1, extents[0]) }
+    Part { keys: pair.keys, inner: joined(pair.inner.0, pair.inner.1, extents[0], edit memos) }
   })
 
   prove every at, layer in found {
@@ -175,28 +180,38 @@ fn layers_of_slices<V: Owned + Copy + Equal>(
 }
 
 // Returns a tree with one slice.
-fn topped<V: Owned + Copy + Equal>(inner: Tree<V>?, keys: Keys, extent: Keys) -> Tree<V>? {
+fn topped<V: Owned + Copy + Equal>(
+  inner: Tree<V>?,
+  keys: Keys,
+  extent: Keys,
+  edit memos: Memos,
+) -> Tree<V>? {
   proved require extent.is_valid() and keys.is_valid() and keys.is_within(extent)
   claim starts_with_level(result, extent)
   claim every key: Int {
     inner_at(result, key) == if keys.has(key) { inner } else { none }
   }
 
-  of_parts(extent, [Part { keys, inner }])
+  of_parts(extent, [Part { keys, inner }], edit memos)
 }
 
 // Returns a tree with the slices of both, which share no key of their first dimension.
-fn joined<V: Owned + Copy + Equal>(a: Tree<V>?, b: Tree<V>?, extent: Keys) -> Tree<V>? {
+fn joined<V: Owned + Copy + Equal>(
+  a: Tree<V>?,
+  b: Tree<V>?,
+  extent: Keys,
+  edit memos: Memos,
+) -> Tree<V>? {
   proved require extent.is_valid() and starts_with_level(a, extent) and starts_with_level(b, extent)
   claim starts_with_level(result, extent) and is_join(result, a, b, extent)
 
   if a is none { return b }
   if b is none { return a }
-  parts = pairs_of(a, b, extent).map(pair => {
+  parts = pairs_of(a, b, extent, edit memos).map(pair => {
     Part { keys: pair.keys, inner: pair.inner.0 else pair.inner.1 }
   })
 
-  of_parts(extent, parts)
+  of_parts(extent, parts, edit memos)
 }
 
 // Claims are written in terms of these definitions.

@@ -2,7 +2,9 @@
 
 part proofs/shift
 
+import ./groups { Memos }
 import ./keys { Keys, Part, Range, are_apart, are_in_order, are_within, covers, is_among }
+import ./memo { Memo }
 import ./ranges { Band, Ranges }
 import ./tree { Tree, fits, inner_at, value_at }
 
@@ -10,7 +12,14 @@ import ./tree { Tree, fits, inner_at, value_at }
 // a date stays where it is. A label's place depends on the labels around it, so each run of those
 // that are kept has an amount to move by. If the dimensions have the same keys and all are kept,
 // it's `unchanged`.
-internal type Shift = unchanged | ordered(Range) | categorical(Ranges<Int>)
+internal type Shift = unchanged | ordered(Range) | categorical(Frozen<Ranges<Int>>)
+
+// Where a shift's amounts move a set of labels.
+internal type MovedSet { amounts: Frozen<Ranges<Int>>, from: Keys, to: Keys }
+  claim keeps_order(@amounts) and @to is :set(_) and @to.is_valid()
+  claim every key: Int {
+    @to.has(key) == (source_of(@amounts, key) is some(source) and @from.has(source))
+  }
 
 // Returns the shift between two sorted lists of labels, which keeps those that are in both and
 // whose places in the second are among `kept`.
@@ -37,11 +46,20 @@ internal fn Shift.of_labels(from: [Text], to: [Text], kept: [Range]) -> Shift {
     }
   }
 
-  :categorical(amounts)
+  :categorical(Frozen.of(amounts))
+}
+
+// Returns some keys that include all those which it moves into this extent.
+fn Shift.sources(self, extent: Keys) -> Keys {
+  match self {
+    :unchanged => extent
+    :ordered(kept) => :range(kept)
+    :categorical(_) => keys.set_of_runs([Range { first: 0, last: 1 << 56 }])
+  }
 }
 
 // Returns where the keys that are kept end up, or none if there are none.
-fn Shift.moved(self, from: Keys) -> Keys? {
+fn Shift.moved(self, from: Keys, edit moves: Memo<MovedSet>) -> Keys? {
   proved require @is_valid() and @takes(from) and from.is_valid()
   claim if result is some(to) {
     to.is_valid() and if from is :range(_) { to.is_within(from) } else { to is :set(_) }
@@ -59,10 +77,26 @@ fn Shift.moved(self, from: Keys) -> Keys? {
       if first <= last { keys.range(first, last) } else { none }
     }
     :categorical(amounts) => {
-      runs = moved_runs(amounts, from.as_set())
-      if runs.is_empty() { none } else { :set(runs) }
+      moved = if from.as_set().size < memo.fewest_runs {
+        MovedSet.new(amounts, from)
+      } else {
+        moves.answer(
+          from.digest(),
+          kept => kept.from == from and kept.amounts == amounts,
+          () => MovedSet.new(amounts, from),
+        )
+      }
+
+      if moved.to.as_set().is_empty() { none } else { moved.to }
     }
   }
+}
+
+fn MovedSet.new(amounts: Frozen<Ranges<Int>>, from: Keys) -> MovedSet {
+  proved require keeps_order(amounts) and from is :set(_) and from.is_valid()
+  claim result.amounts == amounts and result.from == from
+
+  MovedSet { amounts, from, to: keys.set_of_runs(moved_runs(amounts, from.as_set())) }
 }
 
 fn moved_runs(amounts: Ranges<Int>, from: [Range]) -> List<Range> {
@@ -109,6 +143,8 @@ internal fn shifted<V: Owned + Copy + Equal>(
   root: Tree<V>,
   shifts: [Shift],
   extents: [Keys],
+  edit moves: Memo<MovedSet>,
+  edit memos: Memos,
 ) -> Tree<V>? {
   decreases shifts.size
   proved require tree.is_box(extents) and may_shift(root, shifts, extents)
@@ -119,7 +155,7 @@ internal fn shifted<V: Owned + Copy + Equal>(
     return root
   }
 
-  slices = root.level().slices()
+  slices = tree.parts_of(root, shifts[0].sources(extents[0]), edit memos)
   var parts = List<Part<Tree<V>?>>()
   for done, slice in slices {
     invariant are_apart(parts) and are_within(parts, extents[0])
@@ -142,15 +178,18 @@ internal fn shifted<V: Owned + Copy + Equal>(
       }
     }
 
-    if shifts[0].moved(slice.keys) is some(moved) {
+    if slice.inner is some(inner) and shifts[0].moved(slice.keys, edit moves) is some(moved) {
       proof tree.within_if_each_key_is(moved, extents[0])
 
       // allow(deep-input): there is one call for each dimension.
-      parts.push(Part { keys: moved, inner: shifted(slice.inner, shifts[1..], extents[1..]) })
+      parts.push(Part {
+        keys: moved,
+        inner: shifted(inner, shifts[1..], extents[1..], edit moves, edit memos),
+      })
     }
   }
 
-  tree.of_parts(extents[0], parts)
+  tree.of_parts(extents[0], parts, edit memos)
 }
 
 // Claims are written in terms of these definitions.

@@ -1,12 +1,22 @@
 import ./helpers { filled }
 
-fn labels_moved(shift: Shift, labels: [Int]) -> Keys? { shift.moved(keys.set_of(labels)) }
+fn keys_moved(shift: Shift, from: Keys) -> Keys? {
+  var moves = Memo<MovedSet>.new()
+  shift.moved(from, edit moves)
+}
+
+fn tree_moved(root: Tree<Int>, shifts: [Shift], extents: [Keys]) -> Tree<Int>? {
+  var moves = Memo<MovedSet>.new(), memos = Memos.new()
+  shifted(root, shifts, extents, edit moves, edit memos)
+}
+
+fn labels_moved(shift: Shift, labels: [Int]) -> Keys? { keys_moved(shift, keys.set_of(labels)) }
 
 test "a range is cut down to the keys that are kept" {
   shift = Shift.ordered(Range { first: 3, last: Int.max_value() })
-  expect shift.moved(keys.range(Int.min_value(), 3)) == keys.range(3, 3)
-  expect shift.moved(keys.range(5, Int.max_value())) == keys.range(5, Int.max_value())
-  expect shift.moved(keys.range(0, 2)) is none
+  expect keys_moved(shift, keys.range(Int.min_value(), 3)) == keys.range(3, 3)
+  expect keys_moved(shift, keys.range(5, Int.max_value())) == keys.range(5, Int.max_value())
+  expect keys_moved(shift, keys.range(0, 2)) is none
 }
 
 test "labels go to their places in the other list, unless it lacks them or they aren't kept" {
@@ -26,7 +36,7 @@ test "slices that differed only at keys that aren't kept are merged" {
   ]
 
   extents = [keys.set_of([0, 1, 2]), keys.range(5, 20)]
-  expect shifted(root else panic("it has values"), shifts, extents)
+  expect tree_moved(root else panic("it has values"), shifts, extents)
     == filled(none, [keys.set_of([0, 2]), keys.range(5, 7)], 1)
 }
 
@@ -39,5 +49,5 @@ test "a tree that needs no shift isn't rebuilt, however many boxes it shares" {
   }
 
   top = root else panic("it has values")
-  expect tree.size_of(shifted(top, List.filled(60, Shift.unchanged), extents)) == 3.pow(35)
+  expect tree.size_of(tree_moved(top, List.filled(60, Shift.unchanged), extents)) == 3.pow(35)
 }

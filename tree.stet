@@ -7,7 +7,7 @@
 
 part proofs/tree
 
-import ./groups { Mover }
+import ./groups { Memos, Mover }
 import ./keys { Keys, Move, Part, are_apart, are_nonempty, are_within, covers, divides }
 import ./level { Level }
 
@@ -53,6 +53,7 @@ internal fn painted<V: Owned + Copy + Equal, E>(
   box: [Keys],
   change: pure fn(V?) -> V? fails E,
   edit leads: List<Lead>,
+  edit memos: Memos,
 ) -> Tree<V>? fails E {
   decreases box.size
   proved require is_box(box) and suits(tree, box)
@@ -69,7 +70,7 @@ internal fn painted<V: Owned + Copy + Equal, E>(
   }
 
   [keys, ..] = box else return of_value(change(get(tree, [])))
-  found = parts_of(tree, keys)
+  found = parts_of(tree, keys, edit memos)
   var parts = List<Part<Tree<V>?>>()
   for done, part in found {
     invariant parts.size == done and every i in 0..done { parts[i].keys == found[i].keys }
@@ -79,11 +80,14 @@ internal fn painted<V: Owned + Copy + Equal, E>(
     proof occurs_above(tree, box, part.keys.first())
 
     // allow(deep-input): there is one call for each dimension.
-    parts.push(Part { keys: part.keys, inner: painted(part.inner, box[1..], change, edit leads) })
+    parts.push(Part {
+      keys: part.keys,
+      inner: painted(part.inner, box[1..], change, edit leads, edit memos),
+    })
   }
 
   leads.grow_to(box.size, [])
-  after = replaced(tree, keys, parts, edit leads[box.size - 1])
+  after = replaced(tree, keys, parts, edit leads[box.size - 1], edit memos)
   proof painted_by_key(after, tree, box, change)
   proof fits_by_key(after, tree, box)
   after
@@ -97,6 +101,7 @@ internal fn combined<V: Owned + Copy + Equal, W: Owned + Copy + Equal, E>(
   box: [Keys],
   rule: pure fn(V?, W?) -> V? fails E,
   edit leads: List<Lead>,
+  edit memos: Memos,
 ) -> Tree<V>? fails E {
   decreases box.size
   proved require is_box(box) and suits(tree, box) and suits(other, box)
@@ -115,7 +120,7 @@ internal fn combined<V: Owned + Copy + Equal, W: Owned + Copy + Equal, E>(
   }
 
   [keys, ..] = box else return of_value(rule(get(tree, []), get(other, [])))
-  found = pairs_of(tree, other, keys)
+  found = pairs_of(tree, other, keys, edit memos)
   var parts = List<Part<Tree<V>?>>()
   for done, part in found {
     invariant parts.size == done and every i in 0..done { parts[i].keys == found[i].keys }
@@ -128,12 +133,12 @@ internal fn combined<V: Owned + Copy + Equal, W: Owned + Copy + Equal, E>(
     proof meet_above(tree, other, box, part.keys.first())
 
     // allow(deep-input): there is one call for each dimension.
-    inner = combined(part.inner.0, part.inner.1, box[1..], rule, edit leads)
+    inner = combined(part.inner.0, part.inner.1, box[1..], rule, edit leads, edit memos)
     parts.push(Part { keys: part.keys, inner })
   }
 
   leads.grow_to(box.size, [])
-  after = replaced(tree, keys, parts, edit leads[box.size - 1])
+  after = replaced(tree, keys, parts, edit leads[box.size - 1], edit memos)
   proof combined_by_key(after, tree, other, box, rule)
   proof fits_by_key(after, tree, box)
   after
@@ -145,13 +150,14 @@ internal fn selected<V: Owned + Copy + Equal, W: Owned + Copy + Equal>(
   tree: Tree<V>?,
   box: [Keys],
   choose: pure fn(V?) -> W?,
+  edit memos: Memos,
 ) -> Tree<W>? {
   decreases box.size
   proved require is_box(box) and suits(tree, box)
   claim is_selected(result, tree, box, choose) and still_fits(result, none, box)
 
   [keys, ..] = box else return of_value(choose(get(tree, [])))
-  found = parts_of(tree, keys)
+  found = parts_of(tree, keys, edit memos)
   var parts = List<Part<Tree<W>?>>()
   for done, part in found {
     invariant parts.size == done and every i in 0..done { parts[i].keys == found[i].keys }
@@ -162,10 +168,10 @@ internal fn selected<V: Owned + Copy + Equal, W: Owned + Copy + Equal>(
     invariant every i in 0..done { still_fits(parts[i].inner, none, box[1..]) }
 
     // allow(deep-input): there is one call for each dimension.
-    parts.push(Part { keys: part.keys, inner: selected(part.inner, box[1..], choose) })
+    parts.push(Part { keys: part.keys, inner: selected(part.inner, box[1..], choose, edit memos) })
   }
 
-  after = of_parts(keys, parts)
+  after = of_parts(keys, parts, edit memos)
   prove every key: Int {
     if keys.has(key) {
       is_selected(inner_at(after, key), inner_at(tree, key), box[1..], choose)
@@ -186,6 +192,7 @@ internal fn differing<V: Owned + Copy + Equal>(
   a: Tree<V>?,
   b: Tree<V>?,
   extents: [Keys],
+  edit memos: Memos,
 ) -> Tree<(V?, V?)>? {
   decreases extents.size
   proved require is_box(extents) and fits(a, extents) and fits(b, extents)
@@ -193,7 +200,7 @@ internal fn differing<V: Owned + Copy + Equal>(
 
   if a == b { return none }
   [keys, ..] = extents else return of_value((get(a, []), get(b, [])))
-  found = pairs_of(a, b, keys)
+  found = pairs_of(a, b, keys, edit memos)
   var parts = List<Part<Tree<(V?, V?)>?>>()
   for done, part in found {
     invariant parts.size == done and every i in 0..done { parts[i].keys == found[i].keys }
@@ -203,10 +210,13 @@ internal fn differing<V: Owned + Copy + Equal>(
     }
 
     // allow(deep-input): there is one call for each dimension.
-    parts.push(Part { keys: part.keys, inner: differing(part.inner.0, part.inner.1, extents[1..]) })
+    parts.push(Part {
+      keys: part.keys,
+      inner: differing(part.inner.0, part.inner.1, extents[1..], edit memos),
+    })
   }
 
-  after = of_parts(keys, parts)
+  after = of_parts(keys, parts, edit memos)
   prove every key: Int {
     is_difference(inner_at(after, key), inner_at(a, key), inner_at(b, key))
   }
@@ -221,6 +231,7 @@ internal fn Tree.fixed<V: Owned + Copy + Equal>(
   extents: [Keys],
   depth: Size,
   key: Int,
+  edit memos: Memos,
 ) -> Tree<V>? {
   decreases depth
   proved require is_box(extents) and fits(self, extents) and depth < extents.size
@@ -243,10 +254,13 @@ internal fn Tree.fixed<V: Owned + Copy + Equal>(
       <= slices[..done].sum(slice => slice.inner.size)
 
     // allow(deep-input): there is one call for each dimension.
-    parts.push(Part { keys: slice.keys, inner: slice.inner.fixed(extents[1..], depth - 1, key) })
+    parts.push(Part {
+      keys: slice.keys,
+      inner: slice.inner.fixed(extents[1..], depth - 1, key, edit memos),
+    })
   }
 
-  after = of_parts(extents[0], parts)
+  after = of_parts(extents[0], parts, edit memos)
   prove every other: Int {
     if inner_at(self, other) is some(inner) {
       is_fixed(inner_at(after, other), inner, depth - 1, key)
@@ -376,7 +390,11 @@ internal fn Tree.blocks<V: Owned + Copy + Equal>(self) -> List<Block<V>> {
 }
 
 // Divides some keys of the first dimension by the trees that they hold.
-internal fn parts_of<V: Owned + Copy + Equal>(tree: Tree<V>?, keys: Keys) -> List<Part<Tree<V>?>> {
+internal fn parts_of<V: Owned + Copy + Equal>(
+  tree: Tree<V>?,
+  keys: Keys,
+  edit memos: Memos,
+) -> List<Part<Tree<V>?>> {
   proved require starts_with_level(tree, keys) and keys.is_valid()
   claim are_apart(result) and are_nonempty(result) and are_within(result, keys)
   claim every key: Int { covers(result, key) == keys.has(key) }
@@ -387,8 +405,8 @@ internal fn parts_of<V: Owned + Copy + Equal>(tree: Tree<V>?, keys: Keys) -> Lis
   }
 
   match tree {
-    some(root) => root.level().parts(keys)
-    none => Level<Tree<V>>.empty_for(keys).parts(keys)
+    some(root) => root.level().parts(keys, edit memos)
+    none => Level<Tree<V>>.empty_for(keys).parts(keys, edit memos)
   }
 }
 
@@ -397,6 +415,7 @@ internal fn pairs_of<V: Owned + Copy + Equal, W: Owned + Copy + Equal>(
   tree: Tree<V>?,
   other: Tree<W>?,
   keys: Keys,
+  edit memos: Memos,
 ) -> List<Part<(Tree<V>?, Tree<W>?)>> {
   proved require starts_with_level(tree, keys)
     and starts_with_level(other, keys)
@@ -410,10 +429,10 @@ internal fn pairs_of<V: Owned + Copy + Equal, W: Owned + Copy + Equal>(
     }
   }
 
-  parts = parts_of(tree, keys)
+  parts = parts_of(tree, keys, edit memos)
   match other {
-    some(root) => root.level().paired(parts)
-    none => Level<Tree<W>>.empty_for(keys).paired(parts)
+    some(root) => root.level().paired(parts, edit memos)
+    none => Level<Tree<W>>.empty_for(keys).paired(parts, edit memos)
   }
 }
 
@@ -423,6 +442,7 @@ fn replaced<V: Owned + Copy + Equal>(
   keys: Keys,
   parts: [Part<Tree<V>?>],
   edit lead: Lead,
+  edit memos: Memos,
 ) -> Tree<V>? {
   proved require starts_with_level(tree, keys)
   proved require keys.is_valid() and are_apart(parts) and are_within(parts, keys)
@@ -440,15 +460,21 @@ fn replaced<V: Owned + Copy + Equal>(
   }
 
   match tree {
-    some(root) => of_level(root.level().replaced(keys, parts, (a, b) => are_equal(a, b, edit lead)))
+    some(root) =>
+      of_level(root.level().replaced(keys, parts, (a, b) => are_equal(a, b, edit lead), edit memos))
     none => of_level(
-      Level<Tree<V>>.empty_for(keys).replaced(keys, parts, (a, b) => are_equal(a, b, edit lead))
+      Level<Tree<V>>.empty_for(keys)
+        .replaced(keys, parts, (a, b) => are_equal(a, b, edit lead), edit memos)
     )
   }
 }
 
 // Returns the tree that has just these parts.
-internal fn of_parts<V: Owned + Copy + Equal>(keys: Keys, parts: [Part<Tree<V>?>]) -> Tree<V>? {
+internal fn of_parts<V: Owned + Copy + Equal>(
+  keys: Keys,
+  parts: [Part<Tree<V>?>],
+  edit memos: Memos,
+) -> Tree<V>? {
   proved require keys.is_valid() and are_apart(parts) and are_within(parts, keys)
   claim starts_with_level(result, keys)
   claim every part in parts {
@@ -460,7 +486,7 @@ internal fn of_parts<V: Owned + Copy + Equal>(keys: Keys, parts: [Part<Tree<V>?>
   claim every key: Int { covers(parts, key) or inner_at(result, key) is none }
 
   var lead = Lead()
-  replaced(none, keys, parts, edit lead)
+  replaced(none, keys, parts, edit lead, edit memos)
 }
 
 // Compares trees from where the lead points, and moves it on if they agree there. It goes round

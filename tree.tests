@@ -6,8 +6,8 @@ fn combination(
   box: [Keys],
   rule: pure fn(Int?, Int?) -> Int?,
 ) -> Tree<Int>? {
-  var leads = List<Lead>()
-  combined(tree, other, box, rule, edit leads)
+  var leads = List<Lead>(), memos = Memos.new()
+  combined(tree, other, box, rule, edit leads, edit memos)
 }
 
 fn square(first: Int, last: Int) -> List<Keys> {

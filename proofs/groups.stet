@@ -5,25 +5,26 @@ internal proof fn is_canonical<T: Owned + Equal>(a: Groups<T>, b: Groups<T>) {
   require every label: Int { a.at(label) == b.at(label) }
   claim a == b
 
-  same_start(a, b, a.runs.bands.size)
-  same_start(b, a, b.runs.bands.size)
+  same_start(a, b, a.layout.runs.bands.size)
+  same_start(b, a, b.layout.runs.bands.size)
 }
 
 // The first runs are the same, and so are the groups that they use.
 proof fn same_start<T: Owned + Equal>(a: Groups<T>, b: Groups<T>, count: Int) {
-  require 0 <= count <= a.runs.bands.size
+  require 0 <= count <= a.layout.runs.bands.size
   require every label: Int { a.at(label) == b.at(label) }
   decreases count
-  claim count <= b.runs.bands.size and a.runs.bands[..count] == b.runs.bands[..count]
-  claim every group in 0..group_count(a.runs.inner_list()[..count]) {
+  claim count <= b.layout.runs.bands.size
+    and a.layout.runs.bands[..count] == b.layout.runs.bands[..count]
+  claim every group in 0..group_count(a.layout.runs.inner_list()[..count]) {
     a.inners[group] == b.inners[group]
   }
 
   if count > 0 {
     at = count - 1
-    (x, y) = (a.runs.bands, b.runs.bands)
+    (x, y) = (a.layout.runs.bands, b.layout.runs.bands)
     same_start(a, b, at)
-    prove a.runs.inner_list()[..at] == b.runs.inner_list()[..at]
+    prove a.layout.runs.inner_list()[..at] == b.layout.runs.inner_list()[..at]
     prove a.at(x[at].first) == b.at(x[at].first)
     prove at < y.size and y[at].first <= x[at].first
     prove a.at(y[at].first) == b.at(y[at].first)
@@ -40,9 +41,9 @@ proof fn same_start<T: Owned + Equal>(a: Groups<T>, b: Groups<T>, count: Int) {
 
 // A run's labels hold its group's inner, and the label just after it doesn't.
 proof fn ends_after_run<T: Owned + Equal>(groups: Groups<T>, at: Int) {
-  require 0 <= at < groups.runs.bands.size
+  require 0 <= at < groups.layout.runs.bands.size
 
-  spec run = groups.runs.bands[at]
+  spec run = groups.layout.runs.bands[at]
 
   claim every label in run.first..=run.last { groups.at(label) == groups.inners[run.inner] }
   claim if run.last < Int.max_value() { groups.at(run.last + 1) != groups.inners[run.inner] }
@@ -51,7 +52,7 @@ proof fn ends_after_run<T: Owned + Equal>(groups: Groups<T>, at: Int) {
 internal proof fn lists_what_it_holds<T: Owned + Equal>(groups: Groups<T>) {
   claim groups.inner_list().is_empty() == every label: Int { groups.at(label) is none }
 
-  if groups.runs.bands.last() is some(run) { prove groups.at(run.last) is not none }
+  if groups.layout.runs.bands.last() is some(run) { prove groups.at(run.last) is not none }
 }
 
 // For each slice, the first of the parts that it was merged from.
@@ -65,8 +66,8 @@ internal spec fn Groups.first_parts(self, parts: [Part<T?>]) -> [Int] {
 
   claim keys.are_picks(result, @inner_list(), parts)
 
-  proof each_group_has_a_run(@runs.inner_list())
-  prove every run in @runs.bands { @at(run.first) == @inners[run.inner] }
+  proof each_group_has_a_run(@layout.runs.inner_list())
+  prove every run in @layout.runs.bands { @at(run.first) == @inners[run.inner] }
   prove every inner in @inners {
     any part in parts { part.inner == inner }
   }
@@ -91,7 +92,7 @@ internal proof fn same_inners<T: Owned + Equal>(after: Groups<T>, before: Groups
 
   holds_each_inner(after)
   holds_each_inner(before)
-  prove every run in before.runs.bands {
+  prove every run in before.layout.runs.bands {
     after.at(move.target(run.first)) == before.inners[run.inner]
   }
 
@@ -101,8 +102,8 @@ internal proof fn same_inners<T: Owned + Equal>(after: Groups<T>, before: Groups
 
 proof fn holds_each_inner<T: Owned + Equal>(groups: Groups<T>) {
   claim every inner in groups.inners {
-    any run in groups.runs.bands { groups.at(run.first) == inner }
+    any run in groups.layout.runs.bands { groups.at(run.first) == inner }
   }
 
-  each_group_has_a_run(groups.runs.inner_list())
+  each_group_has_a_run(groups.layout.runs.inner_list())
 }

@@ -322,7 +322,11 @@ proof fn has_one_source<V: Owned + Equal>(
     same_top(
       a,
       b,
-      if top is :ordered(_) { :range(keys.Range { first: 0, last: 0 }) } else { :set([]) },
+      if top is :ordered(_) {
+        :range(keys.Range { first: 0, last: 0 })
+      } else {
+        keys.set_of_runs([])
+      },
     )
   }
 }
