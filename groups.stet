@@ -178,6 +178,13 @@ internal fn Groups.replaced<T: Owned + Copy + Equal>(
     }
   }
 
+  if parts is [part]
+      and part.keys == labels
+      and part.inner is some(inner)
+      and @with_inner(labels.as_set(), inner, are_equal) is some(after) {
+    return after
+  }
+
   // A slice that loses all its labels is left out, since it's often nearly the same as the part
   // that replaces it, and so is slow to tell from it.
   var runs = @layout.runs.bands_outside(labels.as_set())
@@ -244,6 +251,31 @@ internal fn Groups.with_inners<T: Owned + Copy + Equal>(self, inners: [T]) -> Gr
     keys.is_replaced(result.at(label), @at(label), @inner_list(), inners)
   }
 
+  Groups { layout: @layout, inners }
+}
+
+// Handles the commonest edit, which gives another inner to a slice that has one run of labels, and
+// so leaves the layout alone. Returns none if they aren't such a slice, or if it would merge.
+fn Groups.with_inner<T: Owned + Copy + Equal>(
+  self,
+  labels: [Range],
+  inner: T,
+  are_equal: fn(T, T) -> Bool,
+) -> Groups<T>? {
+  claim if result is some(after) {
+    every label: Int {
+      after.at(label) == if is_among(label, labels) { some(inner) } else { @at(label) }
+    }
+  }
+
+  [range] = labels else return none
+  group = try @layout.runs.get(range.first)
+  own = Run { first: range.first, last: range.last, inner: group }
+  if @layout.runs.bands.any(run => run.inner == group and run != own) { return none }
+  if any at, other in @inners { at != group and are_equal(other, inner) } { return none }
+
+  var inners = copy @inners
+  inners[group] = inner
   Groups { layout: @layout, inners }
 }
 

@@ -514,7 +514,7 @@ fn are_equal_levels<V: Owned + Equal>(
   require a.count() > 0
   claim result == (a == b)
 
-  lead.grow_to(depth + 1, 0)
+  if lead.size <= depth { lead.grow_to(depth + 1, 0) }
   start = if lead[depth] < a.count() { lead[depth] } else { 0 }
 
   // allow(may-not-terminate): each call goes one level down the trees.

@@ -47,6 +47,21 @@ fn check_middle_band() {
   check("a middle band", card.size() == 300_000 and price == 30_752)
 }
 
+// Each product has 21 prices that follow each other.
+fn check_products() {
+  names = List.filled_by(3000, n => "product {n}")
+  dimensions = [Dimension.labels("product", names), Dimension.numbers("day", 1, 1095)]
+  var prices = BoxMap<Int>.new(dimensions, size_limit: 63_000)
+  for n in 0..63_000 {
+    prices.assign([:labels([names[n / 21]]), :numbers(n % 21 * 52 + 1, 1095)], n)
+  }
+
+  check(
+    "products",
+    prices.size() == 63_000 and prices.get([:label("product 1"), :number(53)]) == 22,
+  )
+}
+
 fn yearly_dimensions() -> List<Dimension> {
   ["year", "postcode", "grams"].map(name => Dimension.numbers(name))
 }
@@ -73,5 +88,6 @@ fn main() {
   limits = tasks.Limits { cpu: :total(60s) }
   tasks.isolated(limits, check_filling_by_date)
   tasks.isolated(limits, check_middle_band)
+  tasks.isolated(limits, check_products)
   tasks.isolated(limits, check_repricing_backward)
 }
