@@ -501,7 +501,9 @@ inline fn are_equal<V: Owned + Equal>(
   claim result == (a == b)
 
   if a.size != b.size { return false }
-  if a.size == 1 { return a == b }
+
+  // Following a lead takes longer than comparing a few boxes.
+  if a.size <= 32 { return a == b }
   are_equal_levels(a.level(), b.level(), edit lead, depth)
 }
 

@@ -94,13 +94,30 @@ fn stroked(tree: Tree<Int>?, strokes: [Stroke]) -> Tree<Int>? {
   after
 }
 
+// Turns each box into 40, so that the trees are large enough for a lead to be followed.
+fn enlarged(tree: Tree<Int>?) -> Tree<Int>? {
+  var after: Tree<Int>? = none
+  for block in (try tree).blocks() {
+    for key in 0..40 {
+      after = filled(
+        after,
+        block.box + [keys.range(key, key)],
+        if key == 20 { block.value } else { key + 2 },
+      )
+    }
+  }
+
+  after
+}
+
 test "trees compare as == does, whatever the lead" (
   shared: [Stroke],
   last: Stroke,
   places: [Place],
 ) {
-  a = stroked(none, shared) else return
-  b = stroked(a, [last]) else return
+  small = stroked(none, shared)
+  a = enlarged(small) else return
+  b = enlarged(stroked(small, [last])) else return
   var lead = places.map(place => Size(place))
   for _ in 0..2 {
     expect are_equal(a, b, edit lead) == (a == b) and are_equal(b, a, edit lead) == (a == b)
