@@ -127,3 +127,54 @@ test "calls on two maps take little memory, however many keys there are" (
 
   expect is_done
 }
+
+const side_count = 600
+
+fn Kind.only(self, at: Int) -> Side {
+  match self {
+    :numbers => :numbers(at, at)
+    :dates => :dates(date(at), date(at))
+    :labels => :labels([label(at)])
+  }
+}
+
+// Has the value n at key n of one dimension, throughout all of the others.
+fn striped(kinds: [Kind], across: Size) -> BoxMap<Int> {
+  dimensions = List.filled_by(kinds.size, at => kinds[at].dimension("{at}"))
+  var map = BoxMap<Int>.new(dimensions, size_limit: 10 * side_count)
+  for n in 0..side_count {
+    map.assign(
+      List.filled_by(kinds.size, at => if at == across { kinds[at].only(n) } else { Side.all }),
+      n,
+    )
+  }
+
+  map
+}
+
+// The maps cut each other into 360,000 pieces, which would take over 30 MB.
+test "a combine's memory depends on the maps and the limit, and not on their pieces" {
+  set_time_limit(120s)
+  (kinds, first_depth): (List<Kind>, Size) = each(
+    ([:numbers, :numbers], 0),
+    ([:labels, :dates], 0),
+    ([:labels, :numbers, :numbers], 1),
+    ([:numbers, :numbers, :labels], 0),
+  )
+
+  (a, b) = (striped(kinds, first_depth), striped(kinds, first_depth + 1))
+  is_swapped = each(false, true)
+  (first, second) = if is_swapped { (b, a) } else { (a, b) }
+  everything = kinds.map(_ => Side.all)
+  outcome = tasks.isolated(limits: tasks.Limits { memory: 16 << 20 }, () => {
+    var kept = copy first, sum = copy first
+    kept.combine(everything, second, (x, y) => if is_swapped { x } else { y })
+    sum.combine(everything, second, (x, y) => try x + try y) catch :too_large(size, _) {
+      return (kept == b, size)
+    }
+
+    (kept == b, sum.size())
+  })
+
+  expect outcome == (true, side_count * side_count)
+}
