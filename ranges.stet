@@ -213,6 +213,44 @@ internal fn Ranges.replaced<T: Owned + Copy + Equal>(
   Ranges { bands }
 }
 
+// Returns a copy in which each key of the range holds what the rule makes of its inner and the
+// other's. It tries the rule once for each piece that the two cut the range into.
+internal fn Ranges.combined<T: Owned + Copy + Equal, U: Owned + Equal, E>(
+  self,
+  other: Ranges<U>,
+  range: Range,
+  rule: pure fn(read T?, read U?) -> T? fails E,
+) -> Ranges<T> fails E {
+  var bands = @bands_before(range.first), first = range.first
+  var own_at = @count_ending_before(first), other_at = other.count_ending_before(first)
+  loop {
+    (a, a_last) = @piece(own_at, first)
+    (b, b_last) = other.piece(other_at, first)
+    last = min(min(a_last, b_last), range.last)
+    if rule(a, b) is some(inner) {
+      push_merging(edit bands, Band { first, last, inner }, (x, y) => x == y)
+    }
+
+    if last == range.last { break }
+    if a is not none and last == a_last { own_at += 1 }
+    if b is not none and last == b_last { other_at += 1 }
+    first = last + 1
+  }
+
+  if range.last < Int.max_value() {
+    @add_bands_from(range.last + 1, edit bands, (x, y) => x == y)
+  }
+
+  Ranges { bands }
+}
+
+// Returns what a key holds, and the last key of its slice or its gap. `at` is the number of slices
+// that end before it.
+inline fn Ranges.piece(self, at: Size, key: Int) -> (read T?, Int) {
+  band = @bands.get(at) else return (none, Int.max_value())
+  if key < band.first { (none, band.first - 1) } else { (band.inner, band.last) }
+}
+
 fn Ranges.count_ending_before(self, key: Int) -> Size {
   claim result <= @bands.size and every at, band in @bands { (at < result) == (band.last < key) }
 

@@ -48,3 +48,26 @@ test "it agrees with a list that has a cell for each key" (edits: List<(Cell, Ce
     expect ranges.slices().size == runs.count(run => run[0] is not none)
   }
 }
+
+fn ranges_of(cells: [Shade?]) -> Ranges<Int> {
+  var ranges = Ranges<Int>.new()
+  for key, cell in cells { ranges = ranges.put(key, key, cell) }
+  ranges
+}
+
+test "combining two is like combining their cells" (
+  cells: [Shade?; 8],
+  others: [Shade?; 8],
+  ends: (Cell, Cell),
+  outcomes: [Shade?; 16],
+) {
+  range = Range { first: min(ends.0, ends.1), last: max(ends.0, ends.1) }
+  var expected = copy cells
+  for key in range.first..=range.last {
+    expected[key] = outcomes[(cells[key] else 3) * 4 + (others[key] else 3)]
+  }
+
+  after = ranges_of(cells)
+    .combined(ranges_of(others), range, (a, b) => outcomes[(a else 3) * 4 + (b else 3)])
+  expect after == ranges_of(expected)
+}

@@ -8,8 +8,9 @@
 part proofs/tree
 
 import ./groups { Memos, Mover }
-import ./keys { Keys, Move, Part, are_apart, are_nonempty, are_within, covers, divides }
+import ./keys { Keys, Move, Part, Range, are_apart, are_nonempty, are_within, covers, divides }
 import ./level { Level }
+import ./ranges { Ranges }
 
 internal type Tree<V: Owned + Equal> {
   // The number of boxes. It's first so that == tells most trees apart without looking inside.
@@ -120,6 +121,7 @@ internal fn combined<V: Owned + Copy + Equal, W: Owned + Copy + Equal, E>(
   }
 
   [keys, ..] = box else return of_value(rule(get(tree, []), get(other, [])))
+  if box is [:range(range)] { return combined_row(tree, other, range, rule) }
   found = pairs_of(tree, other, keys, edit memos)
   var parts = List<Part<Tree<V>?>>()
   for done, part in found {
@@ -142,6 +144,22 @@ internal fn combined<V: Owned + Copy + Equal, W: Owned + Copy + Equal, E>(
   proof combined_by_key(after, tree, other, box, rule)
   proof fits_by_key(after, tree, box)
   after
+}
+
+// Combines trees of one ordered dimension. Two maps whose slices cross have far more pieces here
+// than they have boxes, so it goes straight from their slices to the outcome's.
+fn combined_row<V: Owned + Copy + Equal, W: Owned + Copy + Equal, E>(
+  tree: Tree<V>?,
+  other: Tree<W>?,
+  range: Range,
+  rule: pure fn(V?, W?) -> V? fails E,
+) -> Tree<V>? fails E {
+  (no_values, no_others) = (Ranges<Tree<V>>.new(), Ranges<Tree<W>>.new())
+  values = if tree is some(root) { root.ranges() } else { no_values }
+  others = if other is some(root) { root.ranges() } else { no_others }
+  of_level(
+    :ordered(values.combined(others, range, (a, b) => of_value(rule(a?.value(), b?.value()))))
+  )
 }
 
 // Returns a tree that has nothing outside the box, and inside it has what `choose` makes of each
@@ -537,6 +555,11 @@ fn Tree.value(self) -> read V {
 internal fn Tree.level(self) -> read Level<Tree<V>> {
   :level(level) = @top else panic("a tree has a level for each dimension")
   level
+}
+
+fn Tree.ranges(self) -> read Ranges<Tree<V>> {
+  :ordered(ranges) = @level() else panic("an ordered dimension has only ranges")
+  ranges
 }
 
 fn of_value<V: Owned + Equal>(take value: V?) -> Tree<V>? {
