@@ -8,6 +8,7 @@ pub module
 
 part proofs/boxmap
 
+import ./counting
 import ./dimension
 import ./groups { Memos, Mover }
 import ./problem
@@ -360,7 +361,12 @@ pub fn BoxMap.combine<V: Owned + Copy + Equal, W: Owned + Copy + Equal, E>(
   proof tree.suits_any_box(second_root, extents_of(@dimensions), keys)
   proof meet_at_a_point(self, second, second_root, box, keys)
   var leads = copy @leads
-  root = tree.combined(@root, second_root, keys, rule, edit leads, edit memos)
+  attempt = tree.combined(@root, second_root, keys, rule, @size_limit, edit leads, edit memos)
+  :built(root) = attempt else {
+    needed = counting.combined_size(@root, second_root, keys, rule, edit memos)
+    fail Problem.too_large(needed, @size_limit)
+  }
+
   size = tree.size_of(root)
   if size > @size_limit {
     prove every other: BoxMap<V> {

@@ -63,6 +63,23 @@ internal fn Keys.digest(self) -> Int {
   }
 }
 
+// The least key, unless there are none.
+internal fn Keys.first(self) -> Int {
+  match self {
+    :range(range) => range.first
+    :set(set) => set.runs.first()?.first else 0
+  }
+}
+
+// Returns keys of the same kind, which leave out no Int.
+internal fn Keys.with_every_key(self) -> Keys {
+  claim result.is_valid() and (result is :range(_)) == (self is :range(_))
+  claim every key: Int { result.has(key) }
+
+  all = Range { first: Int.min_value(), last: Int.max_value() }
+  if self is :range(_) { :range(all) } else { set_of_runs([all]) }
+}
+
 // Finds an item in a list that's in ascending order.
 internal fn find_sorted<T: Ordered>(items: [T], wanted: T) -> Size? {
   claim if result is some(at) { at < items.size and items[at] == wanted }
@@ -108,14 +125,6 @@ internal spec fn Keys.has(self, key: Int) -> Bool {
   match self {
     :range(range) => range.first <= key <= range.last
     :set(set) => is_among(key, set.runs)
-  }
-}
-
-// The least key, unless there are none.
-internal spec fn Keys.first(self) -> Int {
-  match self {
-    :range(range) => range.first
-    :set(set) => set.runs.first()?.first else 0
   }
 }
 

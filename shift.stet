@@ -49,15 +49,6 @@ internal fn Shift.of_labels(from: [Text], to: [Text], kept: [Range]) -> Shift {
   :categorical(Frozen.of(amounts))
 }
 
-// Returns some keys that include all those which it moves into this extent.
-fn Shift.sources(self, extent: Keys) -> Keys {
-  match self {
-    :unchanged => extent
-    :ordered(kept) => :range(kept)
-    :categorical(_) => keys.set_of_runs([Range { first: 0, last: 1 << 56 }])
-  }
-}
-
 // Returns where the keys that are kept end up, or none if there are none.
 fn Shift.moved(self, from: Keys, edit moves: Memo<MovedSet>) -> Keys? {
   proved require @is_valid() and @takes(from) and from.is_valid()
@@ -155,7 +146,7 @@ internal fn shifted<V: Owned + Copy + Equal>(
     return root
   }
 
-  slices = tree.parts_of(root, shifts[0].sources(extents[0]), edit memos)
+  slices = tree.parts_of(root, extents[0].with_every_key(), edit memos)
   var parts = List<Part<Tree<V>?>>()
   for done, slice in slices {
     invariant are_apart(parts) and are_within(parts, extents[0])

@@ -30,6 +30,8 @@ internal type Top<V: Owned + Equal> = value(V) | level(Level<Tree<V>>)
 // next, so a comparison starts at its lead. Any lead gives the right answer.
 internal type Lead = List<Size>
 
+internal type Attempt<V: Owned + Equal> = built(Tree<V>?) | too_large
+
 // A box, and the value of each of its points.
 internal data Block<V: Owned + Equal> { box: List<Keys>, value: V }
 
@@ -95,19 +97,25 @@ internal fn painted<V: Owned + Copy + Equal, E>(
 }
 
 // Returns the tree in which each point of the box has what the rule makes of its value and the
-// other tree's. Both trees are over the same dimensions.
+// other tree's. Both trees are over the same dimensions. It may give up if that tree would have
+// more boxes than the limit.
 internal fn combined<V: Owned + Copy + Equal, W: Owned + Copy + Equal, E>(
   tree: Tree<V>?,
   other: Tree<W>?,
   box: [Keys],
   rule: pure fn(V?, W?) -> V? fails E,
+  limit: Int,
   edit leads: List<Lead>,
   edit memos: Memos,
-) -> Tree<V>? fails E {
+) -> Attempt<V> fails E {
   decreases box.size
   proved require is_box(box) and suits(tree, box) and suits(other, box)
-  claim if succeeds {
-    is_combined(result, tree, other, box, rule) and still_fits(result, tree, box)
+  claim if succeeds and result is :built(after) {
+    is_combined(after, tree, other, box, rule) and still_fits(after, tree, box)
+  }
+
+  claim if succeeds and result is :too_large {
+    limit < Int.max_value() and has_no_room(tree, other, box, rule, limit)
   }
 
   claim if fails failure {
@@ -120,30 +128,36 @@ internal fn combined<V: Owned + Copy + Equal, W: Owned + Copy + Equal, E>(
     has_point(box, []) and meet_in(tree, other, box, value_at(tree, []), value_at(other, []))
   }
 
-  [keys, ..] = box else return of_value(rule(get(tree, []), get(other, [])))
-  if box is [:range(range)] { return combined_row(tree, other, range, rule) }
+  [keys, ..] = box else return :built(of_value(rule(get(tree, []), get(other, []))))
+  if box is [:range(range)] { return :built(combined_row(tree, other, range, rule)) }
   found = pairs_of(tree, other, keys, edit memos)
-  var parts = List<Part<Tree<V>?>>()
+
+  // If the trees' slices cross, their parts can hold vastly more boxes than the outcome, or than
+  // the limit. So the parts are merged whenever they outgrow this, which most combines never do.
+  var room = 2 * max(i128(size_of(tree)) + size_of(other), min(limit, 1_000_000))
+  var parts = List<Part<Tree<V>?>>(), held: i128 = 0
   for done, part in found {
-    invariant parts.size == done and every i in 0..done { parts[i].keys == found[i].keys }
-    invariant every i in 0..done {
-      is_combined(parts[i].inner, found[i].inner.0, found[i].inner.1, box[1..], rule)
-    }
-
-    invariant every i in 0..done { still_fits(parts[i].inner, found[i].inner.0, box[1..]) }
-
     proof meet_above(tree, other, box, part.keys.first())
 
     // allow(deep-input): there is one call for each dimension.
-    inner = combined(part.inner.0, part.inner.1, box[1..], rule, edit leads, edit memos)
+    attempt = combined(part.inner.0, part.inner.1, box[1..], rule, limit, edit leads, edit memos)
+    :built(inner) = attempt else return :too_large
+    held += size_of(inner)
     parts.push(Part { keys: part.keys, inner })
+    if held > room {
+      merged = of_parts(keys, parts, edit memos)
+      if size_of(merged) > limit { return :too_large }
+      parts = parts_of(merged, keys, edit memos).filter(slice => slice.inner is not none)
+      held = size_of(merged)
+      room = max(room, 2 * held)
+    }
   }
 
   leads.grow_to(box.size, [])
   after = replaced(tree, keys, parts, edit leads[box.size - 1], edit memos)
   proof combined_by_key(after, tree, other, box, rule)
   proof fits_by_key(after, tree, box)
-  after
+  :built(after)
 }
 
 // Combines trees of one ordered dimension. Two maps whose slices cross have far more pieces here
@@ -646,6 +660,26 @@ internal spec fn is_combined<V: Owned + Equal, W: Owned + Equal, E>(
         and value_at(after, point) == value
     } else {
       value_at(after, point) == value_at(before, point)
+    }
+  }
+}
+
+// Any tree that has the combination's outcome is over the limit.
+internal spec fn has_no_room<V: Owned + Equal, W: Owned + Equal, E>(
+  before: Tree<V>?,
+  other: Tree<W>?,
+  box: [Keys],
+  rule: pure fn(V?, W?) -> V? fails E,
+  limit: Int,
+) -> Bool {
+  every extents: List<Keys> {
+    every after: Tree<V>? {
+      if fits(before, extents)
+          and is_inside(box, extents)
+          and fits(after, extents)
+          and is_combined(after, before, other, box, rule) {
+        size_of(after) > limit
+      }
     }
   }
 }

@@ -6,8 +6,12 @@ fn combination(
   box: [Keys],
   rule: pure fn(Int?, Int?) -> Int?,
 ) -> Tree<Int>? {
+  proved require is_box(box) and suits(tree, box) and suits(other, box)
+
   var leads = List<Lead>(), memos = Memos.new()
-  combined(tree, other, box, rule, edit leads, edit memos)
+  :built(after) =
+    combined(tree, other, box, rule, 100, edit leads, edit memos) else panic("it fits")
+  after
 }
 
 fn square(first: Int, last: Int) -> List<Keys> {

@@ -457,6 +457,51 @@ test "a combine fails by its rule exactly if that refuses a pair in the box" (
   expect_same(map, grid.combined(area, second_grid, (a, b) => outcomes[code_of(a, b)]))
 }
 
+// Each key of one axis has a value of its own.
+fn striped(axes: [Axis], across: Size, size_limit: Size) -> (BoxMap<Int>, Grid) {
+  var map = empty_map(axes, size_limit), grid = Grid.empty(axes)
+  for cell in 0..grid.cells.size { grid.cells[cell] = grid.place(cell, across) }
+  for place in axes[across].places() {
+    map.assign(
+      List.filled_by(axes.size, at => if at == across { axes[at].side([place]) } else { Side.all }),
+      place,
+    )
+  }
+
+  (map, grid)
+}
+
+// There are many more pieces than the maps or the limit have boxes, so a combine merges them as it
+// goes, and may give up.
+test "a combine of maps whose slices cross is made if it fits, and else refused" (
+  layers: Layers,
+  rows: [Shade; most_keys],
+  columns: [Shade; most_keys],
+  outcomes: [Shade?; 16],
+  room: Limit,
+) {
+  (shape, depth): (List<Int>, Size) = each(([12, 12], 0), ([12, 12, 2], 0), ([2, 12, 12], 1))
+  axes = axes_of(shape, layers.kinds)
+  limit = most_keys + room
+  (original, grid) = striped(axes, depth, limit)
+  (second, second_grid) = striped(axes, depth + 1, limit)
+  area = layers.area(axes)
+  next = grid.combined(area, second_grid, (a, b) => outcomes[code_of(rows[try a], columns[try b])])
+  size = next.entries().size
+  var map = copy original
+  map.combine(
+    grid.box(area),
+    second,
+    (a, b) => outcomes[code_of(rows[try a], columns[try b])],
+  ) catch problem {
+    expect size > limit and problem == Problem.too_large(size, limit) and map == original
+    return
+  }
+
+  expect size <= limit
+  expect_same(map, next)
+}
+
 test "differences are the entries of a grid of the pairs that disagree" (layers: Layers) {
   whole = axes_of(each(shapes), layers.kinds)
   (first, first_grid) = layers.first.built(layers.first.axes(whole))
