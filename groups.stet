@@ -22,7 +22,11 @@ internal type Groups<T: Owned + Equal> { layout: Frozen<Layout>, inners: List<T>
   claim group_count(@layout.runs.inner_list()) == @inners.size
 
 // The work that one call has done on layouts. None of it depends on what the labels hold.
-internal type Memos { cuts: Memo<Cut>, regroupings: Memo<Regrouping> }
+internal type Memos {
+  cuts: Memo<Cut>,
+  remainders: Memo<Frozen<Remainder>>,
+  regroupings: Memo<Regrouping>,
+}
 
 // How a layout divides a set of labels. Each part holds its group, or none.
 type Cut { layout: Frozen<Layout>, labels: Keys, parts: List<Part<Size?>> }
@@ -33,13 +37,11 @@ type Cut { layout: Frozen<Layout>, labels: Keys, parts: List<Part<Size?>> }
     }
   }
 
-// What becomes of a layout when a set of labels is given to the groups of these parts.
-type Regrouping {
-  layout: Frozen<Layout>,
-  labels: Keys,
-  parts: List<Part<Size>>,
-  outcome: Groups<Size>,
-}
+// What's left of a layout without a set of labels, and which of its groups still have any.
+type Remainder { labels: Keys, layout: Frozen<Layout>, runs: List<Run>, is_left: List<Bool> }
+
+// What a remainder becomes when its set of labels is given to the groups of these parts.
+type Regrouping { parts: List<Part<Size?>>, rest: Frozen<Remainder>, outcome: Groups<Size> }
 
 // Moves a label in one level after another. Many slices may share a level whose labels are in
 // thousands of runs, so it moves each list of runs just once, and the outcomes share that.
@@ -53,7 +55,9 @@ internal type Mover {
     every label: Int { outcome.at(label) == layout.runs.at(@move.source(label)) }
   }
 
-internal fn Memos.new() -> Memos { Memos { cuts: Memo.new(), regroupings: Memo.new() } }
+internal fn Memos.new() -> Memos {
+  Memos { cuts: Memo.new(), remainders: Memo.new(), regroupings: Memo.new() }
+}
 
 internal fn Mover.new(move: Move) -> Mover { Mover { move, outcomes: Map() } }
 
@@ -138,19 +142,7 @@ internal fn Groups.parts<T: Owned + Copy + Equal>(
     }
   }
 
-  // Looking a cut up may compare all the runs, which isn't worth it for a few of the labels.
-  run_count = @layout.runs.bands.size
-  label_count = labels.as_set().sum(range => i128(range.last) - range.first + 1)
-  cut = if run_count + labels.as_set().size < memo.fewest_runs or label_count < run_count / 32 {
-    Cut.new(@layout, labels)
-  } else {
-    memos.cuts.answer(
-      @layout.digest +% labels.digest(),
-      kept => kept.labels == labels and kept.layout == @layout,
-      () => Cut.new(@layout, labels),
-    )
-  }
-
+  cut = memos.cut(@layout, labels)
   cut.parts.map(part => Part { keys: part.keys, inner: part.inner.map(group => @inners[group]) })
 }
 
@@ -185,44 +177,26 @@ internal fn Groups.replaced<T: Owned + Copy + Equal>(
     return after
   }
 
-  // A slice that loses all its labels is left out, since it's often nearly the same as the part
-  // that replaces it, and so is slow to tell from it.
-  var runs = @layout.runs.bands_outside(labels.as_set())
-  var inners = List<T?>.filled(@inners.size, none)
-  for run in runs {
-    if inners[run.inner] is none { inners[run.inner] = @inners[run.inner] }
-  }
-
-  var numbered = List<Part<Size>>()
-  var digest = @layout.digest +% labels.digest(), run_count = i128(runs.size)
+  rest = memos.remainder(@layout, labels, @inners.size)
+  var added = List<T>(), numbered = List<Part<Size?>>()
   for part in parts {
-    group = group_for(part.inner else continue, edit inners, are_equal)
+    group = if part.inner is some(inner) {
+      some(@group_for(inner, rest.is_left, edit added, are_equal))
+    } else {
+      none
+    }
+
     numbered.push(Part { keys: part.keys, inner: group })
-    digest +%= memo.mixed(part.keys.digest(), group, 0)
-    run_count += part.keys.as_set().size
   }
 
-  outcome = if run_count < memo.fewest_runs {
-    regrouped(@layout, edit runs, numbered, inners.size)
+  outcome = memos.regrouping(rest, numbered, @inners.size + added.size)
+  inners = outcome.inners.map(group => if group < @inners.size {
+    @inners[group]
   } else {
-    memos.regroupings.answer(
-      digest,
-      kept => kept.labels == labels and kept.parts == numbered and kept.layout == @layout,
-      () => Regrouping {
-        layout: @layout,
-        labels,
-        parts: numbered,
-        outcome: regrouped(@layout, edit runs, numbered, inners.size),
-      },
-    ).outcome
-  }
+    added[group - @inners.size]
+  })
 
-  Groups {
-    layout: outcome.layout,
-    inners: outcome.inners.map(
-      group => inners[group].take() else panic("a run's group holds something")
-    ),
-  }
+  Groups { layout: outcome.layout, inners }
 }
 
 // Returns a copy in which a label has moved, along with what it holds. No inners are compared.
@@ -279,18 +253,82 @@ fn Groups.with_inner<T: Owned + Copy + Equal>(
   Groups { layout: @layout, inners }
 }
 
-// Returns the place of this inner among the others, and adds it if it's new.
-fn group_for<T: Owned + Copy + Equal>(
+// Returns the group that holds this inner, which is added after the others if it's new. It skips
+// the groups that have no labels left, since one of those is often nearly the same as the inner
+// that replaces it, and so is slow to tell from it.
+fn Groups.group_for<T: Owned + Copy + Equal>(
+  self,
   inner: T,
-  edit inners: List<T?>,
+  is_left: [Bool],
+  edit added: List<T>,
   are_equal: fn(T, T) -> Bool,
 ) -> Size {
-  if inners.find_where(each => each is some(other) and are_equal(other, inner)) is some(group) {
-    return group
+  for group, other in @inners {
+    if is_left[group] and are_equal(other, inner) { return group }
   }
 
-  inners.push(inner)
-  inners.size - 1
+  at = added.find_where(other => are_equal(other, inner)) else added.size
+  if at == added.size { added.push(inner) }
+  @inners.size + at
+}
+
+fn Memos.cut(edit self, layout: Frozen<Layout>, labels: Keys) -> Cut {
+  proved require labels is :set(_) and labels.is_valid()
+  claim result.layout == layout and result.labels == labels
+
+  // Looking a cut up may compare all the runs, which isn't worth it for a few of the labels.
+  run_count = layout.runs.bands.size
+  label_count = labels.as_set().sum(range => i128(range.last) - range.first + 1)
+  if run_count + labels.as_set().size < memo.fewest_runs or label_count < run_count / 32 {
+    return Cut.new(layout, labels)
+  }
+
+  @cuts.answer(
+    layout.digest +% labels.digest(),
+    kept => kept.labels == labels and kept.layout == layout,
+    () => Cut.new(layout, labels),
+  )
+}
+
+fn Memos.remainder(
+  edit self,
+  layout: Frozen<Layout>,
+  labels: Keys,
+  count: Size,
+) -> Frozen<Remainder> {
+  if layout.runs.bands.size < memo.fewest_runs { return Remainder.of(layout, labels, count) }
+  @remainders.answer(
+    layout.digest +% labels.digest(),
+    kept => kept.labels == labels and kept.layout == layout,
+    () => Remainder.of(layout, labels, count),
+  )
+}
+
+fn Memos.regrouping(
+  edit self,
+  rest: Frozen<Remainder>,
+  parts: [Part<Size?>],
+  count: Size,
+) -> Groups<Size> {
+  var digest = rest.layout.digest +% rest.labels.digest(), run_count = i128(rest.runs.size)
+  for part in parts {
+    digest +%= memo.mixed(part.keys.digest(), part.inner else -1, 0)
+    run_count += part.keys.as_set().size
+  }
+
+  if run_count < memo.fewest_runs { return rest.regrouped(parts, count) }
+  @regroupings.answer(
+    digest,
+    kept => kept.parts == parts and kept.rest == rest,
+    () => Regrouping { parts, rest, outcome: rest.regrouped(parts, count) },
+  ).outcome
+}
+
+fn Remainder.of(layout: Frozen<Layout>, labels: Keys, count: Size) -> Frozen<Remainder> {
+  runs = layout.runs.bands_outside(labels.as_set())
+  var is_left = List.filled(count, false)
+  for run in runs { is_left[run.inner] = true }
+  Frozen.of(Remainder { labels, layout, runs, is_left })
 }
 
 fn Cut.new(layout: Frozen<Layout>, labels: Keys) -> Cut {
@@ -337,23 +375,22 @@ fn sets_by_group(runs: Ranges<Size>, labels: [Range]) -> Map<Size?, List<Range>>
   sets
 }
 
-// Returns the groups of these runs and parts, each holding the number that it has there. If they're
-// laid out as they were before, they share that layout.
-fn regrouped(
-  before: Frozen<Layout>,
-  edit runs: List<Run>,
-  parts: [Part<Size>],
-  count: Size,
-) -> Groups<Size> {
+// Returns the groups of its runs and these parts, each holding the number that it has there. If
+// they're laid out as they were before, they share that layout.
+fn Remainder.regrouped(self, parts: [Part<Size?>], count: Size) -> Groups<Size> {
+  var runs = copy @runs
   for part in parts {
-    runs.append(part.keys.as_set()
-      .map(range => Run { first: range.first, last: range.last, inner: part.inner }))
+    if part.inner is some(group) { add_runs(edit runs, part.keys.as_set(), group) }
   }
 
   runs.sort_by(run => run.first)
   var after = renumbered(runs, count)
-  if after.layout == before { after.layout = before }
+  if after.layout == @layout { after.layout = @layout }
   after
+}
+
+fn add_runs(edit runs: List<Run>, labels: [Range], group: Size) {
+  runs.append(labels.map(range => Run { first: range.first, last: range.last, inner: group }))
 }
 
 // Numbers the groups in the order of their first labels, drops those that have none, and joins the

@@ -126,6 +126,7 @@ fn zoned_card(has_exceptions: Bool) -> BoxMap<Int> {
 type Call =
   | assign
   | erase
+  | erase_many
   | update
   | update_each
   | overlay
@@ -143,6 +144,8 @@ fn Call.made_on(self, original: BoxMap<Int>) -> Int {
   match self {
     :assign => card.assign(one_region, -1)
     :erase => card.erase(one_region)
+    :erase_many =>
+      card.erase([:all, :all, :labels(List.filled_by(region_count / 2, n => (n * 2).zero_pad(4)))])
     :update => card.update(everything, rate => try rate + 1)
     :update_each => for n in 0..band_count * band_count {
       card.update([tens(n / band_count), tens(n % band_count), :labels(["0007"])], rate => rate)
