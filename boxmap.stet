@@ -363,6 +363,7 @@ pub fn BoxMap.combine<V: Owned + Copy + Equal, W: Owned + Copy + Equal, E>(
   var leads = copy @leads
   attempt = tree.combined(@root, second_root, keys, rule, @size_limit, edit leads, edit memos)
   :built(root) = attempt else {
+    proof no_room_in_any_map(self, second, second_root, box, keys, rule)
     needed = counting.combined_size(@root, second_root, keys, rule, edit memos)
     fail Problem.too_large(needed, @size_limit)
   }

@@ -39,9 +39,15 @@ type Cut { layout: Frozen<Layout>, labels: Keys, parts: List<Part<Size?>> }
 
 // What's left of a layout without a set of labels, and which of its groups still have any.
 type Remainder { labels: Keys, layout: Frozen<Layout>, runs: List<Run>, is_left: List<Bool> }
+  claim ranges.is_ascending(@runs) and @is_left.size == group_count(@layout.runs.inner_list())
+  claim every run in @runs { run.inner < @is_left.size and @is_left[run.inner] }
+  claim every label: Int {
+    ranges.lookup(@runs, label) == if @labels.has(label) { none } else { @layout.runs.at(label) }
+  }
 
 // What a remainder becomes when its set of labels is given to the groups of these parts.
 type Regrouping { parts: List<Part<Size?>>, rest: Frozen<Remainder>, outcome: Groups<Size> }
+  claim is_regrouping(@outcome, @rest.runs, @parts)
 
 // Moves a label in one level after another. Many slices may share a level whose labels are in
 // thousands of runs, so it moves each list of runs just once, and the outcomes share that.
@@ -179,7 +185,18 @@ internal fn Groups.replaced<T: Owned + Copy + Equal>(
 
   rest = memos.remainder(@layout, labels, @inners.size)
   var added = List<T>(), numbered = List<Part<Size?>>()
-  for part in parts {
+  for done, part in parts {
+    invariant are_new(added, @inners, rest.is_left)
+    invariant numbered.size == done and every i in 0..done { numbered[i].keys == parts[i].keys }
+    invariant every i in 0..done {
+      if numbered[i].inner is some(group) {
+        parts[i].inner is not none
+          and held_by(group, @inners, rest.is_left, added) == parts[i].inner
+      } else {
+        parts[i].inner is none
+      }
+    }
+
     group = if part.inner is some(inner) {
       some(@group_for(inner, rest.is_left, edit added, are_equal))
     } else {
@@ -190,6 +207,8 @@ internal fn Groups.replaced<T: Owned + Copy + Equal>(
   }
 
   outcome = memos.regrouping(rest, numbered, @inners.size + added.size)
+  proof holds_each_inner(outcome)
+  prove every group in outcome.inners { held_by(group, @inners, rest.is_left, added) is not none }
   inners = outcome.inners.map(group => if group < @inners.size {
     @inners[group]
   } else {
@@ -246,10 +265,15 @@ fn Groups.with_inner<T: Owned + Copy + Equal>(
   group = try @layout.runs.get(range.first)
   own = Run { first: range.first, last: range.last, inner: group }
   if @layout.runs.bands.any(run => run.inner == group and run != own) { return none }
-  if any at, other in @inners { at != group and are_equal(other, inner) } { return none }
+  for at, other in @inners {
+    invariant every i in 0..at { i == group or @inners[i] != inner }
+
+    if at != group and are_equal(other, inner) { return none }
+  }
 
   var inners = copy @inners
   inners[group] = inner
+  prove are_distinct(inners)
   Groups { layout: @layout, inners }
 }
 
@@ -263,7 +287,15 @@ fn Groups.group_for<T: Owned + Copy + Equal>(
   edit added: List<T>,
   are_equal: fn(T, T) -> Bool,
 ) -> Size {
+  proved require are_new(added, @inners, is_left)
+  claim are_new(added, @inners, is_left) and (old added).is_prefix_of(added)
+  claim held_by(result, @inners, is_left, added) == inner
+
   for group, other in @inners {
+    invariant every i in 0..group {
+      if is_left[i] { @inners[i] != inner }
+    }
+
     if is_left[group] and are_equal(other, inner) { return group }
   }
 
@@ -296,6 +328,11 @@ fn Memos.remainder(
   labels: Keys,
   count: Size,
 ) -> Frozen<Remainder> {
+  proved require labels is :set(_)
+    and labels.is_valid()
+    and count == group_count(layout.runs.inner_list())
+  claim result.layout == layout and result.labels == labels
+
   if layout.runs.bands.size < memo.fewest_runs { return Remainder.of(layout, labels, count) }
   @remainders.answer(
     layout.digest +% labels.digest(),
@@ -310,6 +347,9 @@ fn Memos.regrouping(
   parts: [Part<Size?>],
   count: Size,
 ) -> Groups<Size> {
+  proved require rest.may_take(parts, count)
+  claim is_regrouping(result, rest.runs, parts)
+
   var digest = rest.layout.digest +% rest.labels.digest(), run_count = i128(rest.runs.size)
   for part in parts {
     digest +%= memo.mixed(part.keys.digest(), part.inner else -1, 0)
@@ -325,9 +365,21 @@ fn Memos.regrouping(
 }
 
 fn Remainder.of(layout: Frozen<Layout>, labels: Keys, count: Size) -> Frozen<Remainder> {
+  proved require labels is :set(_)
+    and labels.is_valid()
+    and count == group_count(layout.runs.inner_list())
+  claim result.layout == layout and result.labels == labels
+
   runs = layout.runs.bands_outside(labels.as_set())
+  prove every run in runs { layout.runs.at(run.first) == run.inner }
+  prove every run in layout.runs.bands { run.inner < count }
   var is_left = List.filled(count, false)
-  for run in runs { is_left[run.inner] = true }
+  for done, run in runs {
+    invariant is_left.size == count and every i in 0..done { is_left[runs[i].inner] }
+
+    is_left[run.inner] = true
+  }
+
   Frozen.of(Remainder { labels, layout, runs, is_left })
 }
 
@@ -378,18 +430,58 @@ fn sets_by_group(runs: Ranges<Size>, labels: [Range]) -> Map<Size?, List<Range>>
 // Returns the groups of its runs and these parts, each holding the number that it has there. If
 // they're laid out as they were before, they share that layout.
 fn Remainder.regrouped(self, parts: [Part<Size?>], count: Size) -> Groups<Size> {
+  proved require @may_take(parts, count)
+  claim is_regrouping(result, @runs, parts)
+
   var runs = copy @runs
-  for part in parts {
-    if part.inner is some(group) { add_runs(edit runs, part.keys.as_set(), group) }
+  for done, part in parts {
+    invariant is_draft(runs, count)
+    invariant every i in 0..done {
+      every label: Int {
+        if parts[i].keys.has(label) { ranges.lookup(runs, label) == parts[i].inner }
+      }
+    }
+
+    invariant every label: Int {
+      if every i in 0..done { not parts[i].keys.has(label) } {
+        ranges.lookup(runs, label) == ranges.lookup(@runs, label)
+      }
+    }
+
+    if part.inner is some(group) {
+      add_runs(edit runs, part.keys.as_set(), group, proof_only(count))
+    }
   }
 
+  spec unsorted = runs
   runs.sort_by(run => run.first)
+  prove ranges.is_ascending(runs) and is_draft(runs, count)
+  prove every label: Int { ranges.lookup(runs, label) == ranges.lookup(unsorted, label) }
+
   var after = renumbered(runs, count)
   if after.layout == @layout { after.layout = @layout }
   after
 }
 
-fn add_runs(edit runs: List<Run>, labels: [Range], group: Size) {
+fn add_runs(edit runs: List<Run>, labels: [Range], group: Size, count: ProofOnly<Size>) {
+  proved require is_draft(runs, count) and are_in_order(labels) and group < count
+  proved require every label: Int {
+    if is_among(label, labels) { ranges.lookup(runs, label) is none }
+  }
+
+  claim is_draft(runs, count)
+  claim every label: Int {
+    ranges.lookup(runs, label)
+      == if is_among(label, labels) { some(group) } else { ranges.lookup(old runs, label) }
+  }
+
+  prove every run in runs {
+    every range in labels { run.last < range.first or range.last < run.first }
+  } by {
+    prove not is_among(max(run.first, range.first), labels)
+      or not run.has(max(run.first, range.first))
+  }
+
   runs.append(labels.map(range => Run { first: range.first, last: range.last, inner: group }))
 }
 
@@ -449,6 +541,51 @@ internal spec fn Groups.inner_list(self) -> [T] { @inners }
 
 spec fn lookup<T: Owned + Equal>(runs: [Run], inners: [T], label: Int) -> T? {
   inners.get(try ranges.lookup(runs, label))
+}
+
+// Each run has labels of its own, and one of this many groups.
+spec fn is_draft(runs: [Run], count: Int) -> Bool {
+  every j, run in runs {
+    run.first <= run.last
+      and run.inner < count
+      and every i in 0..j { runs[i].last < run.first or run.last < runs[i].first }
+  }
+}
+
+// The parts have only labels that it's without, and both use just this many groups.
+spec fn Remainder.may_take(self, parts: [Part<Size?>], count: Int) -> Bool {
+  @labels is :set(_)
+    and are_apart(parts)
+    and are_within(parts, @labels)
+    and @is_left.size <= count
+    and every part in parts { (part.inner else -1) < count }
+}
+
+// Each label is in the group of its part, or else of its run.
+spec fn is_regrouping(groups: Groups<Size>, runs: [Run], parts: [Part<Size?>]) -> Bool {
+  (every part in parts {
+    every label: Int {
+      if part.keys.has(label) { groups.at(label) == part.inner }
+    }
+  })
+    and every label: Int {
+      covers(parts, label) or groups.at(label) == ranges.lookup(runs, label)
+    }
+}
+
+// What a group holds while a level is edited, unless it has no labels left.
+spec fn held_by<T: Owned + Equal>(group: Int, inners: [T], is_left: [Bool], added: [T]) -> T? {
+  if group >= inners.size { return added.get(group - inners.size) }
+  if is_left.get(group) == true { inners.get(group) } else { none }
+}
+
+// Each differs from the others, and from the inners that are left.
+spec fn are_new<T: Owned + Equal>(added: [T], inners: [T], is_left: [Bool]) -> Bool {
+  is_left.size == inners.size and are_distinct(added) and every new in added {
+    every group, inner in inners {
+      if is_left[group] { inner != new }
+    }
+  }
 }
 
 spec fn are_distinct<T: Owned + Equal>(inners: [T]) -> Bool {

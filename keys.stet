@@ -225,3 +225,12 @@ internal spec fn are_picks<T: Owned + Equal>(picks: [Int], inners: [T], parts: [
       and every i in 0..at { picks[i] != pick }
   }
 }
+
+// Each inner is a different one of the others, and `places` says which.
+internal spec fn are_places<T: Owned + Equal>(places: [Int], inners: [T], others: [T]) -> Bool {
+  places.size == inners.size and every at, place in places {
+    0 <= place < others.size
+      and others[place] == inners[at]
+      and every i in 0..at { places[i] != place }
+  }
+}

@@ -304,6 +304,30 @@ internal spec fn Level.first_parts(self, parts: [Part<T?>]) -> [Int] {
   }
 }
 
+// It has some of the other's keys, with what they hold there. Those of an ordered dimension are
+// next to each other.
+internal spec fn Level.is_cut_from(self, whole: Level<T>) -> Bool {
+  match (self, whole) {
+    (:ordered(a), :ordered(b)) => a.is_cut_from(b)
+    (:categorical(a), :categorical(b)) => every key: Int {
+      a.at(key) is none or a.at(key) == b.at(key)
+    }
+    else => false
+  }
+}
+
+// For each slice, the one that it was cut from.
+internal spec fn Level.places_in(self, whole: Level<T>) -> [Int] {
+  require @is_cut_from(whole)
+  claim keys.are_places(result, @inner_list(), whole.inner_list())
+
+  match (self, whole) {
+    (:ordered(a), :ordered(b)) => a.places_in(b)
+    (:categorical(a), :categorical(b)) => a.places_in(b)
+    else => []
+  }
+}
+
 // There's only one way to store what the keys hold.
 internal proof fn is_canonical<T: Owned + Equal>(a: Level<T>, b: Level<T>, keys: Keys) {
   require a.suits(keys) and b.suits(keys) and every key: Int { a.at(key) == b.at(key) }

@@ -221,9 +221,34 @@ internal fn Ranges.combined<T: Owned + Copy + Equal, U: Owned + Equal, E>(
   range: Range,
   rule: pure fn(read T?, read U?) -> T? fails E,
 ) -> Ranges<T> fails E {
+  claim if succeeds {
+    every key: Int {
+      if range.first <= key <= range.last {
+        rule(@at(key), other.at(key)) returns inner and result.at(key) == inner
+      } else {
+        result.at(key) == @at(key)
+      }
+    }
+  }
+
+  claim if fails failure {
+    any key in range.first..=range.last { rule(@at(key), other.at(key)) fails failure }
+  }
+
   var bands = @bands_before(range.first), first = range.first
   var own_at = @count_ending_before(first), other_at = other.count_ending_before(first)
   loop {
+    invariant range.first <= first <= range.last
+    invariant @ends_before(own_at, first) and other.ends_before(other_at, first)
+    invariant is_ascending(bands) and is_merged(bands) and every band in bands { band.last < first }
+    invariant every key: Int {
+      if key < range.first { lookup(bands, key) == @at(key) }
+    }
+
+    invariant every key in range.first..first {
+      rule(@at(key), other.at(key)) returns inner and lookup(bands, key) == inner
+    }
+
     (a, a_last) = @piece(own_at, first)
     (b, b_last) = other.piece(other_at, first)
     last = min(min(a_last, b_last), range.last)
@@ -247,6 +272,9 @@ internal fn Ranges.combined<T: Owned + Copy + Equal, U: Owned + Equal, E>(
 // Returns what a key holds, and the last key of its slice or its gap. `at` is the number of slices
 // that end before it.
 inline fn Ranges.piece(self, at: Size, key: Int) -> (read T?, Int) {
+  proved require @ends_before(at, key)
+  claim key <= result.1 and every other in key..=result.1 { @at(other) == result.0 }
+
   band = @bands.get(at) else return (none, Int.max_value())
   if key < band.first { (none, band.first - 1) } else { (band.inner, band.last) }
 }
@@ -364,6 +392,11 @@ fn push_merging<T: Owned + Equal>(
 internal spec fn Ranges.at(self, key: Int) -> T? { lookup(@bands, key) }
 
 internal spec fn Ranges.inner_list(self) -> [T] { @bands.map(band => band.inner) }
+
+// Just this many of the slices end before the key.
+spec fn Ranges.ends_before(self, count: Int, key: Int) -> Bool {
+  0 <= count <= @bands.size and every at, band in @bands { (at < count) == (band.last < key) }
+}
 
 internal spec fn Band.has(self, key: Int) -> Bool { @first <= key <= @last }
 

@@ -145,9 +145,7 @@ fn layers_of_slices<V: Owned + Copy + Equal>(
   if slices is [slice] {
     // allow(deep-input): there is one call for each dimension.
     below = layers(slice.inner, extents[1..], depth - 1, edit memos)
-    return below.map(layer => {
-      Part { keys: layer.keys, inner: topped(layer.inner, slice.keys, extents[0], edit memos) }
-    })
+    return topped(below, slice.keys, extents[0], edit memos)
   }
 
   half = slices.size / 2
@@ -155,9 +153,17 @@ fn layers_of_slices<V: Owned + Copy + Equal>(
   high = layers_of_slices(slices[half..], extents, depth, edit memos)
   pairs = level.crossed(low, high, extents[depth], edit memos)
 
-  found = pairs.map(pair => {
-    Part { keys: pair.keys, inner: joined(pair.inner.0, pair.inner.1, extents[0], edit memos) }
-  })
+  var found = List<Part<Tree<V>?>>()
+  for done, pair in pairs {
+    invariant found.size == done and every i in 0..done { found[i].keys == pairs[i].keys }
+    invariant every i in 0..done {
+      starts_with_level(found[i].inner, extents[0])
+        and is_join(found[i].inner, pairs[i].inner.0, pairs[i].inner.1, extents[0])
+    }
+
+    both = joined(pair.inner.0, pair.inner.1, extents[0], edit memos)
+    found.push(Part { keys: pair.keys, inner: both })
+  }
 
   prove every at, layer in found {
     every key: Int {
@@ -179,20 +185,29 @@ fn layers_of_slices<V: Owned + Copy + Equal>(
   found
 }
 
-// Returns a tree with one slice.
+// Puts each layer under a level that has just one slice.
 fn topped<V: Owned + Copy + Equal>(
-  inner: Tree<V>?,
+  below: [Part<Tree<V>?>],
   keys: Keys,
   extent: Keys,
   edit memos: Memos,
-) -> Tree<V>? {
+) -> List<Part<Tree<V>?>> {
   proved require extent.is_valid() and keys.is_valid() and keys.is_within(extent)
-  claim starts_with_level(result, extent)
-  claim every key: Int {
-    inner_at(result, key) == if keys.has(key) { inner } else { none }
+  claim result.size == below.size and every at, layer in below {
+    result[at].keys == layer.keys and is_topped(result[at].inner, layer.inner, keys, extent)
   }
 
-  of_parts(extent, [Part { keys, inner }], edit memos)
+  var after = List<Part<Tree<V>?>>()
+  for done, layer in below {
+    invariant after.size == done and every i in 0..done {
+      after[i].keys == below[i].keys and is_topped(after[i].inner, below[i].inner, keys, extent)
+    }
+
+    inner = of_parts(extent, [Part { keys, inner: layer.inner }], edit memos)
+    after.push(Part { keys: layer.keys, inner })
+  }
+
+  after
 }
 
 // Returns a tree with the slices of both, which share no key of their first dimension.

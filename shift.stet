@@ -156,7 +156,9 @@ internal fn shifted<V: Owned + Copy + Equal>(
 
     invariant every key: Int {
       covers(parts, key)
-        == (shifts[0].source(key) is some(source) and covers(slices[..done], source))
+        == (shifts[0].source(key) is some(source)
+          and covers(slices[..done], source)
+          and inner_at(root, source) is not none)
     }
 
     invariant every part in parts { fits(part.inner, extents[1..]) }

@@ -111,7 +111,9 @@ internal fn combined<V: Owned + Copy + Equal, W: Owned + Copy + Equal, E>(
   decreases box.size
   proved require is_box(box) and suits(tree, box) and suits(other, box)
   claim if succeeds and result is :built(after) {
-    is_combined(after, tree, other, box, rule) and still_fits(after, tree, box)
+    is_combined(after, tree, other, box, rule)
+      and still_fits(after, tree, box)
+      and suits(after, box)
   }
 
   claim if succeeds and result is :too_large {
@@ -137,17 +139,49 @@ internal fn combined<V: Owned + Copy + Equal, W: Owned + Copy + Equal, E>(
   var room = 2 * max(i128(size_of(tree)) + size_of(other), min(limit, 1_000_000))
   var parts = List<Part<Tree<V>?>>(), held: i128 = 0
   for done, part in found {
+    invariant 0 <= held <= room <= 1 << 66
+    invariant are_apart(parts) and are_within(parts, keys)
+    invariant every key: Int {
+      if covers(parts, key) { covers(found[..done], key) }
+    }
+
+    invariant every earlier in parts {
+      every i in done..found.size { earlier.keys.may_precede(found[i].keys) }
+    }
+
+    invariant every key: Int {
+      if covers(found[..done], key) {
+        is_combined_at(held_at(parts, key), tree, other, box, rule, key)
+      }
+    }
+
     proof meet_above(tree, other, box, part.keys.first())
 
     // allow(deep-input): there is one call for each dimension.
     attempt = combined(part.inner.0, part.inner.1, box[1..], rule, limit, edit leads, edit memos)
-    :built(inner) = attempt else return :too_large
+    :built(inner) = attempt else {
+      proof no_room_above(tree, other, box, rule, limit, part.keys.first())
+      return :too_large
+    }
+
     held += size_of(inner)
     parts.push(Part { keys: part.keys, inner })
     if held > room {
       merged = of_parts(keys, parts, edit memos)
-      if size_of(merged) > limit { return :too_large }
-      parts = parts_of(merged, keys, edit memos).filter(slice => slice.inner is not none)
+      if size_of(merged) > limit {
+        proof no_room_for_more(merged, tree, other, box, rule, limit)
+        return :too_large
+      }
+
+      parts = slices_of(merged, keys)
+      prove every slice in parts {
+        every i in done + 1..found.size { slice.keys.may_precede(found[i].keys) }
+      } by {
+        if slice.keys is :range(range) {
+          prove covers(parts, range.last) and covers(found[..done + 1], range.last)
+        }
+      }
+
       held = size_of(merged)
       room = max(room, 2 * held)
     }
@@ -168,6 +202,29 @@ fn combined_row<V: Owned + Copy + Equal, W: Owned + Copy + Equal, E>(
   range: Range,
   rule: pure fn(V?, W?) -> V? fails E,
 ) -> Tree<V>? fails E {
+  spec box = [Keys.range(range)]
+
+  proved require suits(tree, box) and suits(other, box)
+  claim if succeeds {
+    is_combined(result, tree, other, box, rule)
+      and still_fits(result, tree, box)
+      and suits(result, box)
+  }
+
+  claim if fails failure {
+    any a: V? {
+      any b: W? { meet_in(tree, other, box, a, b) and rule(a, b) fails failure }
+    }
+  }
+
+  prove every key in range.first..=range.last {
+    meet_in(tree, other, box, value_at(inner_at(tree, key), []), value_at(inner_at(other, key), []))
+  } by {
+    prove has_point(box, [key])
+      and value_at(tree, [key]) == value_at(inner_at(tree, key), [])
+      and value_at(other, [key]) == value_at(inner_at(other, key), [])
+  }
+
   (no_values, no_others) = (Ranges<Tree<V>>.new(), Ranges<Tree<W>>.new())
   values = if tree is some(root) { root.ranges() } else { no_values }
   others = if other is some(root) { root.ranges() } else { no_others }
@@ -442,6 +499,25 @@ internal fn parts_of<V: Owned + Copy + Equal>(
   }
 }
 
+// Returns the slices of a tree that has no other keys than these.
+fn slices_of<V: Owned + Copy + Equal>(tree: Tree<V>?, keys: Keys) -> List<Part<Tree<V>?>> {
+  proved require starts_with_level(tree, keys) and keys.is_valid()
+  proved require every key: Int { keys.has(key) or inner_at(tree, key) is none }
+  claim are_apart(result) and are_within(result, keys)
+  claim every key: Int {
+    covers(result, key) == (inner_at(tree, key) is not none)
+      and held_at(result, key) == inner_at(tree, key)
+  }
+
+  root = tree else return []
+  slices = root.level().slices()
+  prove every slice in slices { slice.keys.is_within(keys) } by {
+    within_if_each_key_is(slice.keys, keys)
+  }
+
+  slices.map(slice => Part { keys: slice.keys, inner: some(slice.inner) })
+}
+
 // Divides some keys of the first dimension by the trees that they hold in each of two trees.
 internal fn pairs_of<V: Owned + Copy + Equal, W: Owned + Copy + Equal>(
   tree: Tree<V>?,
@@ -664,6 +740,33 @@ internal spec fn is_combined<V: Owned + Equal, W: Owned + Equal, E>(
   }
 }
 
+// It's what the combination has at a key of the first dimension.
+spec fn is_combined_at<V: Owned + Equal, W: Owned + Equal, E>(
+  inner: Tree<V>?,
+  before: Tree<V>?,
+  other: Tree<W>?,
+  box: [Keys],
+  rule: pure fn(V?, W?) -> V? fails E,
+  key: Int,
+) -> Bool {
+  box.size > 0
+    and is_combined(inner, inner_at(before, key), inner_at(other, key), box[1..], rule)
+    and still_fits(inner, inner_at(before, key), box[1..])
+    and suits(inner, box[1..])
+}
+
+// What the part that has this key holds, or none if there's no such part.
+spec fn held_at<V: Owned + Equal>(parts: [Part<Tree<V>?>], key: Int) -> Tree<V>? {
+  claim if covers(parts, key) {
+    any part in parts { part.keys.has(key) and part.inner == result }
+  } else {
+    result is none
+  }
+
+  part = try parts.last()
+  if part.keys.has(key) { part.inner } else { held_at(parts[..parts.size - 1], key) }
+}
+
 // Any tree that has the combination's outcome is over the limit.
 internal spec fn has_no_room<V: Owned + Equal, W: Owned + Equal, E>(
   before: Tree<V>?,
@@ -676,9 +779,29 @@ internal spec fn has_no_room<V: Owned + Equal, W: Owned + Equal, E>(
     every after: Tree<V>? {
       if fits(before, extents)
           and is_inside(box, extents)
-          and fits(after, extents)
-          and is_combined(after, before, other, box, rule) {
+          and has_outcome(after, before, other, box, rule, extents) {
         size_of(after) > limit
+      }
+    }
+  }
+}
+
+// It's a tree over these dimensions, with the combination's value at each of their points.
+internal spec fn has_outcome<V: Owned + Equal, W: Owned + Equal, E>(
+  after: Tree<V>?,
+  before: Tree<V>?,
+  other: Tree<W>?,
+  box: [Keys],
+  rule: pure fn(V?, W?) -> V? fails E,
+  extents: [Keys],
+) -> Bool {
+  fits(after, extents) and every point: List<Int> {
+    if has_point(extents, point) {
+      if has_point(box, point) {
+        rule(value_at(before, point), value_at(other, point)) returns value
+          and value_at(after, point) == value
+      } else {
+        value_at(after, point) == value_at(before, point)
       }
     }
   }

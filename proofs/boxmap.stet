@@ -282,6 +282,43 @@ proof fn meet_at_a_point<V: Owned + Copy + Equal, W: Owned + Copy + Equal>(
   }
 }
 
+proof fn no_room_in_any_map<V: Owned + Copy + Equal, W: Owned + Copy + Equal, E>(
+  map: BoxMap<V>,
+  second: BoxMap<W>,
+  root: Tree<W>?,
+  box: [Side],
+  keys: [Keys],
+  rule: pure fn(V?, W?) -> V? fails E,
+) {
+  require tree.is_inside(keys, extents_of(map.dimensions)) and translates(map.dimensions, box, keys)
+  require stands_for(root, second, map.dimensions, keys)
+  require tree.has_no_room(map.root, root, keys, rule, map.size_limit)
+  claim map.has_no_room_to_combine(box, second, rule)
+
+  extents = extents_of(map.dimensions)
+  prove every other: BoxMap<V> {
+    if other.is_combination_of(map, box, second, rule) { other.size() > map.size_limit }
+  } by {
+    prove every positions: List<Int> {
+      if tree.has_point(extents, positions) {
+        if tree.has_point(keys, positions) {
+          rule(tree.value_at(map.root, positions), tree.value_at(root, positions)) returns value
+            and tree.value_at(other.root, positions) == value
+        } else {
+          tree.value_at(other.root, positions) == tree.value_at(map.root, positions)
+        }
+      }
+    } by {
+      point = point_at(map.dimensions, positions)
+      prove map.has(point) and contains(box, point) == tree.has_point(keys, positions)
+      prove map.at(point) == tree.value_at(map.root, positions)
+        and other.at(point) == tree.value_at(other.root, positions)
+    }
+
+    prove tree.has_outcome(other.root, map.root, root, keys, rule, extents)
+  }
+}
+
 // Only the names and kinds of dimensions decide how a map is matched to them.
 proof fn same_matches<V: Owned + Copy + Equal>(map: BoxMap<V>, a: [Dimension], b: [Dimension]) {
   require a.size == b.size

@@ -17,7 +17,7 @@ proof fn same_start<T: Owned + Equal>(a: Groups<T>, b: Groups<T>, count: Int) {
   claim count <= b.layout.runs.bands.size
     and a.layout.runs.bands[..count] == b.layout.runs.bands[..count]
   claim every group in 0..group_count(a.layout.runs.inner_list()[..count]) {
-    a.inners[group] == b.inners[group]
+    group < a.inners.size and group < b.inners.size and a.inners[group] == b.inners[group]
   }
 
   if count > 0 {
@@ -73,6 +73,17 @@ internal spec fn Groups.first_parts(self, parts: [Part<T?>]) -> [Int] {
   }
 
   @inners.map(inner => parts.find_where(part => part.inner == inner) else 0)
+}
+
+// For each slice, the one that it was cut from.
+internal spec fn Groups.places_in(self, whole: Groups<T>) -> [Int] {
+  require every label: Int { @at(label) is none or @at(label) == whole.at(label) }
+  claim keys.are_places(result, @inner_list(), whole.inner_list())
+
+  proof holds_each_inner(self)
+  prove every inner in @inners { whole.inners.has(inner) }
+
+  @inners.map(inner => whole.inners.find(inner) else 0)
 }
 
 proof fn each_group_has_a_run(groups: [Size]) {

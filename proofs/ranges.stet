@@ -66,3 +66,29 @@ internal spec fn Ranges.first_parts(self, parts: [Part<T?>]) -> [Int] {
 
   @bands.map(band => parts.find_where(part => part.keys.has(band.first)) else 0)
 }
+
+// From its first key to its last, it holds what the other does.
+internal spec fn Ranges.is_cut_from(self, whole: Ranges<T>) -> Bool {
+  every key: Int {
+    if @bands.size > 0 and @bands[0].first <= key <= @bands[@bands.size - 1].last {
+      @at(key) == whole.at(key)
+    }
+  }
+}
+
+// For each slice, the one that it was cut from.
+internal spec fn Ranges.places_in(self, whole: Ranges<T>) -> [Int] {
+  require @is_cut_from(whole)
+  claim keys.are_places(result, @inner_list(), whole.inner_list())
+
+  prove every band in @bands {
+    @at(band.first) == band.inner and whole.at(band.first) == band.inner
+  }
+
+  prove every at in 1..@bands.size {
+    @at(@bands[at].first - 1) != @bands[at].inner
+      and whole.at(@bands[at].first - 1) != @bands[at].inner
+  }
+
+  @bands.map(band => whole.bands.find_where(other => other.has(band.first)) else 0)
+}

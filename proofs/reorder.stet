@@ -47,6 +47,17 @@ proof fn layer_of_tree<V: Owned + Equal>(
   tree.fixed_by_key(layer, root, depth, key)
 }
 
+spec fn is_topped<V: Owned + Equal>(
+  root: Tree<V>?,
+  inner: Tree<V>?,
+  keys: Keys,
+  extent: Keys,
+) -> Bool {
+  starts_with_level(root, extent) and every key: Int {
+    inner_at(root, key) == if keys.has(key) { inner } else { none }
+  }
+}
+
 spec fn is_join<V: Owned + Equal>(both: Tree<V>?, a: Tree<V>?, b: Tree<V>?, extent: Keys) -> Bool {
   every key: Int {
     inner_at(both, key) == (inner_at(a, key) else inner_at(b, key))

@@ -95,7 +95,7 @@ proof fn combined_by_key<V: Owned + Equal, W: Owned + Equal, E>(
   claim is_combined(after, before, other, box, rule)
 }
 
-proof fn meet_above<V: Owned + Equal, W: Owned + Equal>(
+internal proof fn meet_above<V: Owned + Equal, W: Owned + Equal>(
   tree: Tree<V>?,
   other: Tree<W>?,
   box: [Keys],
@@ -256,6 +256,18 @@ internal proof fn has_level_for_each<V: Owned + Equal>(tree: Tree<V>?, extents: 
   }
 }
 
+internal proof fn has_level_for_each_side<V: Owned + Equal>(tree: Tree<V>?, box: [Keys]) {
+  require suits(tree, box)
+  decreases box.size
+  claim has_depth(tree, box.size)
+
+  if box.size > 0 {
+    prove every key: Int { has_depth(inner_at(tree, key), box.size - 1) } by {
+      has_level_for_each_side(inner_at(tree, key), box[1..])
+    }
+  }
+}
+
 internal proof fn suits_any_box<V: Owned + Equal>(tree: Tree<V>?, extents: [Keys], box: [Keys]) {
   require fits(tree, extents) and is_inside(box, extents)
   decreases extents.size
@@ -369,5 +381,167 @@ internal proof fn value_once_moved<V: Owned + Equal>(
   if depth > 0 {
     (a, b) = (inner_at(after, point[0]), inner_at(before, point[0]))
     value_once_moved(a, b, depth - 1, move, point[1..], source[1..])
+  }
+}
+
+proof fn outcome_below<V: Owned + Equal, W: Owned + Equal, E>(
+  after: Tree<V>?,
+  before: Tree<V>?,
+  other: Tree<W>?,
+  box: [Keys],
+  rule: pure fn(V?, W?) -> V? fails E,
+  extents: [Keys],
+  key: Int,
+) {
+  require 0 < box.size <= 1 << 48 and box[0].has(key) and is_inside(box, extents)
+  require has_outcome(after, before, other, box, rule, extents)
+  claim has_outcome(
+    inner_at(after, key),
+    inner_at(before, key),
+    inner_at(other, key),
+    box[1..],
+    rule,
+    extents[1..],
+  )
+
+  prove every rest: List<Int> {
+    if has_point(extents[1..], rest) {
+      if has_point(box[1..], rest) {
+        rule(
+          value_at(inner_at(before, key), rest),
+          value_at(inner_at(other, key), rest),
+        ) returns value and value_at(inner_at(after, key), rest) == value
+      } else {
+        value_at(inner_at(after, key), rest) == value_at(inner_at(before, key), rest)
+      }
+    }
+  } by {
+    prove has_point(extents, [key] + rest)
+      and has_point(box, [key] + rest) == has_point(box[1..], rest)
+    prove value_at(after, [key] + rest) == value_at(inner_at(after, key), rest)
+      and value_at(before, [key] + rest) == value_at(inner_at(before, key), rest)
+      and value_at(other, [key] + rest) == value_at(inner_at(other, key), rest)
+  }
+}
+
+// If there's no room for what one key holds, there's none for the whole.
+proof fn no_room_above<V: Owned + Equal, W: Owned + Equal, E>(
+  before: Tree<V>?,
+  other: Tree<W>?,
+  box: [Keys],
+  rule: pure fn(V?, W?) -> V? fails E,
+  limit: Int,
+  key: Int,
+) {
+  require 0 < box.size <= 1 << 48 and box[0].has(key)
+  require has_no_room(inner_at(before, key), inner_at(other, key), box[1..], rule, limit)
+  claim has_no_room(before, other, box, rule, limit)
+
+  prove every extents: List<Keys> {
+    every after: Tree<V>? {
+      if fits(before, extents)
+          and is_inside(box, extents)
+          and has_outcome(after, before, other, box, rule, extents) {
+        size_of(after) > limit
+      }
+    }
+  } by {
+    outcome_below(after, before, other, box, rule, extents, key)
+    prove fits(inner_at(before, key), extents[1..]) and is_inside(box[1..], extents[1..])
+    prove size_of(inner_at(after, key)) > limit
+    if after is some(root) { inner_is_no_larger(root, key) }
+  }
+}
+
+// If there's no room for the outcome of the first keys, there's none for the whole, since merging
+// the later ones with them can't take any of their boxes away.
+proof fn no_room_for_more<V: Owned + Equal, W: Owned + Equal, E>(
+  start: Tree<V>?,
+  before: Tree<V>?,
+  other: Tree<W>?,
+  box: [Keys],
+  rule: pure fn(V?, W?) -> V? fails E,
+  limit: Int,
+) {
+  require 0 < box.size <= 1 << 48 and starts_with_level(start, box[0]) and size_of(start) > limit
+  require every key: Int {
+    if inner_at(start, key) is not none {
+      box[0].has(key) and is_combined_at(inner_at(start, key), before, other, box, rule, key)
+    }
+  }
+
+  require every key: Int {
+    every later: Int {
+      if box[0] is :range(_)
+          and box[0].has(key)
+          and key < later
+          and inner_at(start, later) is not none {
+        is_combined_at(inner_at(start, key), before, other, box, rule, key)
+      }
+    }
+  }
+
+  claim has_no_room(before, other, box, rule, limit)
+
+  prove every extents: List<Keys> {
+    every after: Tree<V>? {
+      if fits(before, extents)
+          and is_inside(box, extents)
+          and has_outcome(after, before, other, box, rule, extents) {
+        size_of(after) > limit
+      }
+    }
+  } by {
+    prove every key: Int {
+      if box[0].has(key) and is_combined_at(inner_at(start, key), before, other, box, rule, key) {
+        inner_at(start, key) == inner_at(after, key)
+      }
+    } by {
+      outcome_below(after, before, other, box, rule, extents, key)
+      prove fits(inner_at(before, key), extents[1..]) and is_inside(box[1..], extents[1..])
+      is_canonical(inner_at(start, key), inner_at(after, key), extents[1..])
+    }
+
+    no_larger_than_whole(start, after, box[0])
+  }
+}
+
+// A tree that has some of another's keys, with no hole between them, has no more boxes.
+proof fn no_larger_than_whole<V: Owned + Equal>(start: Tree<V>?, whole: Tree<V>?, keys: Keys) {
+  require starts_with_level(start, keys) and starts_with_level(whole, keys)
+  require every key: Int {
+    if inner_at(start, key) is not none {
+      keys.has(key) and inner_at(start, key) == inner_at(whole, key)
+    }
+  }
+
+  require every key: Int {
+    every later: Int {
+      if keys is :range(_)
+          and keys.has(key)
+          and key < later
+          and inner_at(start, later) is not none {
+        inner_at(start, key) == inner_at(whole, key)
+      }
+    }
+  }
+
+  claim size_of(start) <= size_of(whole)
+
+  if start is some(a) and a.top is :level(x) {
+    level.lists_what_it_holds(x)
+    if x is :ordered(row) and row.bands.size > 0 {
+      prove inner_at(start, row.bands[0].first) is not none
+      prove inner_at(start, row.bands[row.bands.size - 1].last) is not none
+    }
+
+    if whole is some(b) and b.top is :level(y) {
+      prove x.is_cut_from(y)
+      sum_of_picks(
+        x.inner_list().map(inner => inner.size),
+        y.inner_list().map(inner => inner.size),
+        x.places_in(y),
+      )
+    }
   }
 }
