@@ -543,6 +543,12 @@ fn nested<V: Owned + Copy + Equal>(root: Tree<V>, dimensions: [Dimension]) -> Ne
       }
 
       prove every at, part in parts { level.inner_list()[at] == part.inner }
+
+      // Without this step, the next one needs a long search.
+      prove every at, slice in slices {
+        if root.size < Int.max_value() { slice.inner.box_count() == level.inner_list()[at].size }
+      }
+
       prove if root.size < Int.max_value() {
         slices.map(slice => slice.inner.box_count()) == level.inner_list().map(inner => inner.size)
       }

@@ -36,7 +36,6 @@ internal fn combined_size<V: Owned + Copy + Equal, W: Owned + Copy + Equal, E>(
 
   // A box with no points gives no new values, but its sides can still cut slices that hold a NaN.
   if inside is none { return size_of(built(root, other, box, rule, edit memos)) }
-  prove fits(inside, box) by { prove tree.is_inside(box, box) }
   proof tree.suits_any_box(inside, box, box)
   Pending { root, other, inside }.size(box, rule, edit memos)
 }
@@ -240,8 +239,6 @@ fn Pending.parts<V: Owned + Copy + Equal, W: Owned + Copy + Equal>(
 
   var parts = List<Part<Pending<V, W>>>()
   for side in parts_of(@inside, keys, edit memos) {
-    invariant every part in parts { @has_part(part, keys) }
-
     pairs = pairs_of(@root, if side.inner is none { none } else { @other }, side.keys, edit memos)
     parts.append(pairs.map(pair => {
       Part {

@@ -273,7 +273,6 @@ fn Groups.with_inner<T: Owned + Copy + Equal>(
 
   var inners = copy @inners
   inners[group] = inner
-  prove are_distinct(inners)
   Groups { layout: @layout, inners }
 }
 
@@ -372,13 +371,8 @@ fn Remainder.of(layout: Frozen<Layout>, labels: Keys, count: Size) -> Frozen<Rem
 
   runs = layout.runs.bands_outside(labels.as_set())
   prove every run in runs { layout.runs.at(run.first) == run.inner }
-  prove every run in layout.runs.bands { run.inner < count }
   var is_left = List.filled(count, false)
-  for done, run in runs {
-    invariant is_left.size == count and every i in 0..done { is_left[runs[i].inner] }
-
-    is_left[run.inner] = true
-  }
+  for run in runs { is_left[run.inner] = true }
 
   Frozen.of(Remainder { labels, layout, runs, is_left })
 }
@@ -435,7 +429,6 @@ fn Remainder.regrouped(self, parts: [Part<Size?>], count: Size) -> Groups<Size> 
 
   var runs = copy @runs
   for done, part in parts {
-    invariant is_draft(runs, count)
     invariant every i in 0..done {
       every label: Int {
         if parts[i].keys.has(label) { ranges.lookup(runs, label) == parts[i].inner }
@@ -455,7 +448,6 @@ fn Remainder.regrouped(self, parts: [Part<Size?>], count: Size) -> Groups<Size> 
 
   spec unsorted = runs
   runs.sort_by(run => run.first)
-  prove ranges.is_ascending(runs) and is_draft(runs, count)
   prove every label: Int { ranges.lookup(runs, label) == ranges.lookup(unsorted, label) }
 
   var after = renumbered(runs, count)

@@ -86,17 +86,10 @@ internal fn Level.paired<T: Owned + Copy + Equal, U: Owned + Copy + Equal>(
 
   var pairs = List<Part<(U, T?)>>()
   for done, part in parts {
-    invariant are_apart(pairs) and are_nonempty(pairs)
     invariant every key: Int { covers(pairs, key) == covers(parts[..done], key) }
     invariant every pair in pairs {
       any i in 0..done {
         pair.keys.is_within(parts[i].keys) and pair.inner.0 == parts[i].inner
-      }
-    }
-
-    invariant every pair in pairs {
-      every key: Int {
-        if pair.keys.has(key) { @at(key) == pair.inner.1 }
       }
     }
 

@@ -112,7 +112,6 @@ internal fn Ranges.bands_outside<T: Owned + Copy + Equal>(self, ranges: [Range])
   var bands = List<Band<T>>(), next = Int.min_value()
   for done, range in ranges {
     invariant next == if done == 0 { Int.min_value() } else { ranges[done - 1].last + 1 }
-    invariant is_ascending(bands) and every band in bands { band.last < next }
     invariant every key: Int {
       lookup(bands, key)
         == if key >= next or keys.is_among(key, ranges[..done]) { none } else { @at(key) }

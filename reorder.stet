@@ -156,6 +156,8 @@ fn layers_of_slices<V: Owned + Copy + Equal>(
   var found = List<Part<Tree<V>?>>()
   for done, pair in pairs {
     invariant found.size == done and every i in 0..done { found[i].keys == pairs[i].keys }
+
+    // Each layer has the slices of both halves.
     invariant every i in 0..done {
       starts_with_level(found[i].inner, extents[0])
         and is_join(found[i].inner, pairs[i].inner.0, pairs[i].inner.1, extents[0])

@@ -26,6 +26,8 @@ proof fn same_start<T: Owned + Equal>(a: Groups<T>, b: Groups<T>, count: Int) {
     same_start(a, b, at)
     prove a.layout.runs.inner_list()[..at] == b.layout.runs.inner_list()[..at]
     prove a.at(x[at].first) == b.at(x[at].first)
+
+    // The next runs begin together, are in the same group and end together.
     prove at < y.size and y[at].first <= x[at].first
     prove a.at(y[at].first) == b.at(y[at].first)
     prove x[at].first == y[at].first

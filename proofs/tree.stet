@@ -448,7 +448,6 @@ proof fn no_room_above<V: Owned + Equal, W: Owned + Equal, E>(
   } by {
     outcome_below(after, before, other, box, rule, extents, key)
     prove fits(inner_at(before, key), extents[1..]) and is_inside(box[1..], extents[1..])
-    prove size_of(inner_at(after, key)) > limit
     if after is some(root) { inner_is_no_larger(root, key) }
   }
 }
@@ -536,7 +535,6 @@ proof fn no_larger_than_whole<V: Owned + Equal>(start: Tree<V>?, whole: Tree<V>?
     }
 
     if whole is some(b) and b.top is :level(y) {
-      prove x.is_cut_from(y)
       sum_of_picks(
         x.inner_list().map(inner => inner.size),
         y.inner_list().map(inner => inner.size),
