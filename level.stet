@@ -220,28 +220,30 @@ internal fn Level.lines_up_with(self, other: Level<T>, at: Size) -> Bool {
   }
 }
 
-// Given levels that have the same slice at `start`, returns the next place where they differ. It
-// goes round from the last slice to the first.
-internal fn Level.next_difference(self, other: Level<T>, start: Size) -> Size? {
+// Given levels that have the same slice at `start`, returns a place where they differ.
+internal fn Level.other_difference(self, other: Level<T>, start: Size) -> Size? {
   proved require start < @count()
     and @lines_up_with(other, start)
     and @inner(start) == other.inner(start)
   claim (result is none) == (self == other)
 
   if self is :ordered(a) and other is :ordered(b) {
-    find_after(start, @count(), at => a.bands[at] != b.bands[at])
+    find_other(start, @count(), at => a.bands[at] != b.bands[at])
   } else {
-    find_after(start, @count(), at => @inner(at) != other.inner(at))
+    find_other(start, @count(), at => @inner(at) != other.inner(at))
   }
 }
 
-fn find_after(start: Size, count: Size, is_wanted: pure fn(Size) -> Bool) -> Size? {
-  for at in start + 1..count {
-    if is_wanted(at) { return at }
-  }
+// Tries every place but `start`. It takes turns between those from the first and those after
+// `start`, so it's never much slower than a search from either.
+fn find_other(start: Size, count: Size, is_wanted: pure fn(Size) -> Bool) -> Size? {
+  for step in 0..max(start, count - start - 1) {
+    invariant every at in 0..min(step, start) { not is_wanted(at) }
+    invariant every at in start + 1..min(start + 1 + step, count) { not is_wanted(at) }
 
-  for at in 0..start {
-    if is_wanted(at) { return at }
+    if step < start and is_wanted(step) { return step }
+    later = start + 1 + step
+    if later < count and is_wanted(later) { return later }
   }
 
   none

@@ -597,9 +597,8 @@ internal fn of_parts<V: Owned + Copy + Equal>(
   replaced(none, keys, parts, edit lead, edit memos)
 }
 
-// Compares trees from where the lead points, and moves it on if they agree there. It goes round
-// from its place and not back to the start, so that edits which remove one difference after another
-// don't have it pass the same boxes each time.
+// Compares trees where the lead points, and if they agree there, moves it to where they don't.
+// That's often just after it, as when edits remove one difference after another.
 inline fn are_equal<V: Owned + Equal>(
   a: Tree<V>,
   b: Tree<V>,
@@ -633,7 +632,7 @@ fn are_equal_levels<V: Owned + Equal>(
     return false
   }
 
-  lead[depth] = a.next_difference(b, start) else return true
+  lead[depth] = a.other_difference(b, start) else return true
   false
 }
 

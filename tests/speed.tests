@@ -90,6 +90,21 @@ test "edits don't slow down where slices are nearly alike, whatever their order"
   expect is_restored
 }
 
+// Each comparison leaves the lead where the next one finds no difference.
+test "edits don't slow down where a slice differs from each neighbor near its start" {
+  dimensions = ["year", "postcode", "grams"].map(name => Dimension.numbers(name))
+  size = tasks.isolated(limits: tasks.Limits { cpu: :total(3s) }, () => {
+    var card = BoxMap<Price>.new(dimensions, size_limit: 3 * cell_count)
+    for cell in 0..cell_count { card.assign(cell_box(:numbers(0, 2), cell), price(cell)) }
+    card.assign(cell_box(one(0), 0), price(-1))
+    card.assign(cell_box(one(2), width), price(-1))
+    for cell in 0..cell_count { card.assign(cell_box(one(1), cell), price(cell)) }
+    card.size()
+  })
+
+  expect size == 3 * cell_count
+}
+
 const region_count = 2000
 const band_count = 30
 
