@@ -50,6 +50,7 @@ None.
 - The size limit doesn't apply to a list of gaps or of differences.
 - If an edit would leave more boxes than an Int can count, `:too_large` gives the largest Int as
   their number.
+- A problem's message writes its numbers with commas, as in 1,000.
 - A map from `fix` keeps the original's size limit. Fixing the last dimension that's left gives a
   map with one point, `[]`.
 - `==` ignores the size limit, but not the dimensions' names or bounds.

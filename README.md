@@ -89,7 +89,7 @@ rename is refused as:
 - `:wrong_kind` if that's of numbers or dates;
 - `:unknown_label` if it lacks the label;
 - `:repeated_label` if another of its labels has the new name, even one with no values. A rename
-  never merges two labels.
+  never merges two labels, but they can swap names through a third.
 
 ## Two maps
 ```stet
@@ -140,27 +140,38 @@ size limit applies. The boxes are merged and ordered as the slices of a map of t
 in the first map's order of dimensions. A NaN differs even from itself.
 
 ## Speed
-A lookup is a binary search in each dimension. An edit copies each list of slices that it passes
-through, and shares the rest, so its time depends on how many slices lie side by side.
+These times are for `stet build`, and can be twice as long on a slower machine.
+
+A lookup is a binary search in each dimension, and takes 0.1 to 0.3 µs. An edit pays for three
+things: it visits each piece of its box, it copies each list of slices that it passes through, and it
+compares each slice that it makes with those that it could merge with. It shares the rest of the map.
+A comparison starts where the last one found a difference, so it's usually quick even for slices that
+are nearly alike, whatever the order of the edits and the type of the values.
+
+| Edits, a box at a time | Time |
+|-|-|
+| Filling 200 labels by 100 ranges by 50 ranges, a million boxes | 1.3 s |
+| Filling 200 regions by 50 weights by 30 days, alike except in one band | 0.4 s by region, 1.4 s by date |
+| Filling 3,000 products with 21 prices each | 0.6 s |
+| Filling 2 years by 550 by 550 with floats, and repricing either half of one year | 2.4 s |
+| Filling 2 years by 387 by 387, and repricing one from either end | 1.8 s |
+| Filling 10,000 ranges side by side | 0.3 s |
+| Filling 10,000 labels, each with its own value | 1 s |
+
 Labels that are next to each other in byte order are stored as one run, so `:all` costs no more than
-a single label, until a listing spells it out.
+a single label, until a listing spells it out. Labels that are scattered over a few zones take a run
+each, but slices that group them alike share that work within a call, and share the outcome.
 
-| Map | Filling it, a box at a time | A lookup |
+| 30,000 slices, each with 10,000 regions scattered over the same 10 zones | Time | Memory, with the card's 90 MB |
 |-|-|-|
-| 200 labels by 100 ranges by 50 ranges, a million boxes | 3 s | 0.3 µs |
-| 10,000 ranges side by side | 0.3 s | 0.1 µs |
-| 50,000 ranges side by side | 12 s | 0.1 µs |
-| 10,000 labels, each with its own value | 1 s | |
-
-Any two labels may merge, and values have only `==`, so an edit compares each slice of labels that
-it makes with the others of its level. A call that spans them all (an edit, `entries_in`, `gaps_in`
-or `fix`) can take time that grows with the square of their number. With 10,000 labels that each
-have their own value, that's 0.3 s. With 5,000 that each have 101 boxes and differ only in the last,
-it's 10 s. `get`, `entries()`, `slices()` and `rename_label` compare no values.
+| Erasing a region, or updating every box | 0.5 s | 100 MB |
+| Overlaying one box on the whole card | 0.8 s | 100 MB |
+| `differences` after a region is renamed | 0.8 s | 130 MB |
+| The same, if the weights group their regions in 300 ways | 2.4 s | 700 MB |
 
 A rename copies the dimension's list of labels. If the label's place in byte order changes, it also
 rebuilds each slice of that dimension and of those before it, even slices that were shared, and
-reads all of their runs of labels.
+reads all of their runs of labels. Like `get`, `entries()` and `slices()`, it compares no values.
 
 | A map of 300,000 boxes | `rename_label` |
 |-|-|
@@ -175,13 +186,42 @@ declare different labels, it also looks up each label of the box once.
 | Two maps of 300,000 boxes, in opposite orders | `combine` | `differences` |
 |-|-|-|
 | 550 by 550 ranges | 0.4 s | 0.3 s |
-| 200 labels by 50 ranges by 30 ranges | 0.6 to 1.3 s | 0.5 to 1.2 s |
+| 200 labels by 50 ranges by 30 ranges | 0.6 to 1.3 s | 0.4 to 1.2 s |
 | A diagonal across 100,000 by 100,000 keys | 1.5 s | 1.5 s |
-| 10,000 labels that all differ, by 30 ranges | 7 to 24 s | 2 to 15 s |
+| 10,000 labels that all differ, by 30 ranges | 7 to 24 s | 1 to 15 s |
 
-The last row pays for comparing labels, as above. And slices whose ends don't line up cut each other
-when they're reordered: 4,000 staggered ranges become 16 million boxes, which take 3 s and 900 MB
-even if the outcome is small or is refused. The size limit doesn't cap that, but a smaller box does.
+A combine or an overlay then tries its rule on each piece that the two maps cut each other into. It
+merges them as it goes, so its memory depends on the two maps and the size limit. 10,000 postcodes
+and 10,000 weights make 100 million pieces. Overlaying those takes 2 s and 20 MB, and refusing their
+sum takes 1.3 s and 20 MB.
+
+### What's still slow
+- **Tens of thousands of slices side by side.** Each edit copies their list, so filling 50,000 ranges
+  takes 6 s, and 100,000 take four times as long.
+- **Thousands of labels that all differ.** Any two labels may merge, and values have only `==`, so a
+  call that spans them all (an edit, `entries_in`, `gaps_in`, `fix` or a call on two maps) compares
+  every pair. Updating 10,000 labels takes 0.1 s, or 0.5 s with 30 boxes each. The last row above
+  pays for this many times over.
+- **Edits that keep leaving large slices equal.** Finding that two slices are equal takes a look at
+  all their boxes, except any that they share and that hold no floats. While 2026 and 2027 are one
+  slice of 300,000 floats, each edit that gives 2027 a price it already has takes 1 ms. So does
+  making a change and undoing it. Once the years differ anywhere, such edits are quick.
+- **Edits that change nothing, between two nearly equal neighbors.** If a year differs from the one
+  before in one place, and from the one after in another, each such edit searches for both. That can
+  also take 1 ms for 300,000 boxes.
+- **Scattered labels that are regrouped by separate calls.** Calls don't share with each other, and
+  nor do slices that group their labels in different ways. Each such slice takes 24 bytes for each
+  run, so filling the zoned card above by 30,000 combines would take 7 GB. Use a call that spans them.
+- **Maps whose slices cross.** The time still depends on the pieces, even if the outcome is small. If
+  the 100 million pieces above have a third dimension below them, the overlay takes 20 s and the
+  refusal 13 s.
+- **Reordering staggered ranges.** Slices whose ends don't line up cut each other when they're
+  reordered: 4,000 staggered ranges become 16 million boxes, which take 3 to 6 s and 1 to 2 GB even
+  if the outcome is small or is refused. The size limit doesn't cap that, but a smaller box does.
+  Reordering also repeats its work for slices that the second map shares, which has taken 24 s for
+  300,000 boxes.
+- **Listing scattered or many labels.** A listing spells out each box's labels, so `entries()` of the
+  zoned card takes 2 GB with just 1,000 regions.
 
 ## What's proved, and what's only tested
 These are proved for maps of Int, with any dimensions. The claims are in boxmap.stet, dimension.stet
@@ -221,15 +261,14 @@ Where the proofs stop:
   erase or refuse each value or pair (proved.stet). That stands for any closure that returns or
   fails, but yours isn't checked. If it panics or never ends, so does the edit. This is why
   `stet prove` says "only for the closures and arguments that this program passes". It also calls
-  four claims about a closure's failure "empty", but only in programs whose closures can't fail.
+  some claims about a closure's failure "empty", but only in programs whose closures can't fail.
 - **Other types of value.** They run the same code, but aren't proved in full. With a NaN, the
   rules about equality, merging and `:too_large` may not hold. If `==` takes different values as
   equal, a point may have any value that's equal to the one it was given.
 - **Memory and time.** Nothing is proved about them. The size limit bounds the boxes that a map ends
   up with, and not the work of a call, so even a call that fits or is refused can run out of memory.
-  An overlay of two maps of 10,000 boxes has taken 11 GB (REVIEWS.md). The limit doesn't count a
-  box's labels either, and a listing spells them all out. And with a very high limit, a few edits can
-  make more boxes than a listing could hold.
+  "What's still slow" has the known cases. And with a very high limit, a few edits can make more
+  boxes than a listing could hold.
 - **Very many dimensions.** Calls recurse once for each dimension. 10,000 dimensions are tested, and
   a million overflow the stack. Reordering is quadratic in them, and takes 10 s to reverse 10,000.
 
@@ -244,9 +283,14 @@ These are only tested, mostly against a plain grid of cells with 0 to 5 dimensio
 - which `Problem` a bad key, an unmatched dimension or a refused rename gets, the numbers in
   `:too_large`, and how problems and sides print.
 
-tests/memory.tests checks that a call takes no memory for keys that it isn't given and doesn't list.
-(If two maps declare different labels, `differences` does make one list of them all, and a rename
-makes one of its dimension's.)
+tests/memory.tests checks that a combine doesn't keep all of its pieces, and that a call takes no
+memory for keys that it isn't given and doesn't list. (If two maps declare different labels,
+`differences` does make one list of them all, and a rename makes one of its dimension's.)
+tests/speed.tests limits the work of edits in several orders, and of calls on scattered labels.
+counting.tests checks the number in a combine's refusal against the outcome when it's built.
+
 test/large.stet runs the calls on a million boxes, on very wide levels, on 100,000 labels under each
 of 10,000 slices, and on 10,000 dimensions. test/large_pairs.stet runs the calls on two maps of
-300,000 boxes, and test/large_renames.stet renames labels in maps of that size.
+300,000 boxes, and test/large_renames.stet renames labels in maps of that size. test/large_edits.stet,
+test/large_zones.stet and test/large_crossings.stet run the nearly alike, zoned and crossing cards of
+"Speed", within limits on time or memory.

@@ -121,3 +121,13 @@ test "values that == can't vouch for stay exactly as they were" {
   map.rename_label("region", "EU", "Zone 1")
   expect map.entries().map(entry => entry.value.bits()) == [0.0, -0.0, nan].map(x => x.bits())
 }
+
+test "two labels swap names through a third" {
+  var cents = card()
+  for (label, new_label) in [("UK", "spare"), ("US", "UK"), ("spare", "US")] {
+    cents.rename_label("region", label, new_label)
+  }
+
+  expect cents.get([:label("UK"), :number(1500)]) == 900
+    and cents.get([:label("US"), :number(1500)]) == 450
+}
