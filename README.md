@@ -40,8 +40,9 @@ A point is a list with one `Key` for each dimension, and a box is a list with on
 | `Dimension.dates(name, first, last)` | `:date(d)` | `:dates(first, last)` or `:all` |
 | `Dimension.labels(name, labels)` | `:label(text)` | `:labels([a, b])` or `:all` |
 
-A range includes both of its ends. Leave out a dimension's `first` and `last` to allow every Int or
-every date. Count fractional keys in their smallest unit, such as grams or cents.
+Those are the three kinds of dimension. A range includes both of its ends. Leave out a dimension's
+`first` and `last` to allow every Int or every date. Count fractional keys in their smallest unit,
+such as grams or cents. Any two labels are neighbors, so labels that agree are always in one slice.
 
 A value can be of any type that can be copied and compared with `==`, which is what "agree" means.
 Neighbors that agree keep just one of their values, even outside the box that was edited. So 0.0 may
