@@ -8,6 +8,7 @@ pub module
 
 part proofs/boxmap
 
+import ./combining
 import ./counting
 import ./dimension
 import ./groups { Memos, Mover }
@@ -361,7 +362,7 @@ pub fn BoxMap.combine<V: Owned + Copy + Equal, W: Owned + Copy + Equal, E>(
   proof tree.suits_any_box(second_root, extents_of(@dimensions), keys)
   proof meet_at_a_point(self, second, second_root, box, keys)
   var leads = copy @leads
-  attempt = tree.combined(@root, second_root, keys, rule, @size_limit, edit leads, edit memos)
+  attempt = combining.combined(@root, second_root, keys, rule, @size_limit, edit leads, edit memos)
   :built(root) = attempt else {
     proof no_room_in_any_map(self, second, second_root, box, keys, rule)
     needed = counting.combined_size(@root, second_root, keys, rule, edit memos)

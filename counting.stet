@@ -1,11 +1,11 @@
 // Counts the boxes that a combine would leave, for a refusal that has to give their number. There
 // may be far too many to hold, so it builds just a row or two of the last dimension at a time.
 
+import ./combining { meet_in }
 import ./groups { Memos }
 import ./keys { Keys, Part }
 import ./tree {
-  Lead, Tree, fits, inner_at, is_box, meet_in, pairs_of, parts_of, size_of, starts_with_level,
-  suits,
+  Lead, Tree, fits, inner_at, is_box, pairs_of, parts_of, size_of, starts_with_level, suits,
 }
 
 // What a combine would make of a slice. `inside` is the rest of the box, as a tree, or none if the
@@ -62,7 +62,7 @@ fn Pending.size<V: Owned + Copy + Equal, W: Owned + Copy + Equal, E>(
     invariant every slice in slices { slice.pending.is_over(box[1..]) }
 
     proof if part.inner.inside is not none {
-      tree.meet_above(@root, @other, box, part.keys.first())
+      combining.meet_above(@root, @other, box, part.keys.first())
     }
 
     // allow(deep-input): there is one call for each dimension.
@@ -222,8 +222,15 @@ fn built<V: Owned + Copy + Equal, W: Owned + Copy + Equal, E>(
   }
 
   var leads = List<Lead>()
-  :built(after) = tree.combined(root, other, box, rule, Int.max_value(), edit leads, edit memos)
-    else panic("no size is over the largest Int")
+  :built(after) = combining.combined(
+    root,
+    other,
+    box,
+    rule,
+    Int.max_value(),
+    edit leads,
+    edit memos,
+  ) else panic("no size is over the largest Int")
   after
 }
 

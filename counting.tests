@@ -60,7 +60,7 @@ test "the count is the size of the tree that's built, and it fails as building d
   (first, second) = (tree_of(strokes.0, has_labels), tree_of(strokes.1, has_labels))
   box = box_of(area, has_labels)
   var leads = List<Lead>(), memos = Memos.new()
-  attempt = tree.combined(
+  attempt = combining.combined(
     first,
     second,
     box,

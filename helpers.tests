@@ -16,3 +16,7 @@ internal fn filled(root: Tree<Int>?, box: [Keys], value: Int?) -> Tree<Int>? {
 
   changed(root, box, _ => value)
 }
+
+internal fn square(first: Int, last: Int) -> List<Keys> {
+  [keys.range(first, last), keys.range(first, last)]
+}

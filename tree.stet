@@ -30,8 +30,6 @@ internal type Top<V: Owned + Equal> = value(V) | level(Level<Tree<V>>)
 // next, so a comparison starts at its lead. Any lead gives the right answer.
 internal type Lead = List<Size>
 
-internal type Attempt<V: Owned + Equal> = built(Tree<V>?) | too_large
-
 // A box, and the value of each of its points.
 internal data Block<V: Owned + Equal> { box: List<Keys>, value: V }
 
@@ -94,143 +92,6 @@ internal fn painted<V: Owned + Copy + Equal, E>(
   proof painted_by_key(after, tree, box, change)
   proof fits_by_key(after, tree, box)
   after
-}
-
-// Returns the tree in which each point of the box has what the rule makes of its value and the
-// other tree's. Both trees are over the same dimensions. It may give up if that tree would have
-// more boxes than the limit.
-internal fn combined<V: Owned + Copy + Equal, W: Owned + Copy + Equal, E>(
-  tree: Tree<V>?,
-  other: Tree<W>?,
-  box: [Keys],
-  rule: pure fn(V?, W?) -> V? fails E,
-  limit: Int,
-  edit leads: List<Lead>,
-  edit memos: Memos,
-) -> Attempt<V> fails E {
-  decreases box.size
-  proved require is_box(box) and suits(tree, box) and suits(other, box)
-  claim if succeeds and result is :built(after) {
-    is_combined(after, tree, other, box, rule)
-      and still_fits(after, tree, box)
-      and suits(after, box)
-  }
-
-  claim if succeeds and result is :too_large {
-    limit < Int.max_value() and has_no_room(tree, other, box, rule, limit)
-  }
-
-  claim if fails failure {
-    any a: V? {
-      any b: W? { meet_in(tree, other, box, a, b) and rule(a, b) fails failure }
-    }
-  }
-
-  prove if box.is_empty() {
-    has_point(box, []) and meet_in(tree, other, box, value_at(tree, []), value_at(other, []))
-  }
-
-  [keys, ..] = box else return :built(of_value(rule(get(tree, []), get(other, []))))
-  if box is [:range(range)] { return :built(combined_row(tree, other, range, rule)) }
-  found = pairs_of(tree, other, keys, edit memos)
-
-  // If the trees' slices cross, their parts can hold vastly more boxes than the outcome, or than
-  // the limit. So the parts are merged whenever they outgrow this, which most combines never do.
-  var room = 2 * max(i128(size_of(tree)) + size_of(other), min(limit, 1_000_000))
-  var parts = List<Part<Tree<V>?>>(), held: i128 = 0
-  for done, part in found {
-    invariant 0 <= held <= room <= 1 << 66
-    invariant are_apart(parts) and are_within(parts, keys)
-    invariant every key: Int {
-      if covers(parts, key) { covers(found[..done], key) }
-    }
-
-    invariant every earlier in parts {
-      every i in done..found.size { earlier.keys.may_precede(found[i].keys) }
-    }
-
-    invariant every key: Int {
-      if covers(found[..done], key) {
-        is_combined_at(held_at(parts, key), tree, other, box, rule, key)
-      }
-    }
-
-    proof meet_above(tree, other, box, part.keys.first())
-
-    // allow(deep-input): there is one call for each dimension.
-    attempt = combined(part.inner.0, part.inner.1, box[1..], rule, limit, edit leads, edit memos)
-    :built(inner) = attempt else {
-      proof no_room_above(tree, other, box, rule, limit, part.keys.first())
-      return :too_large
-    }
-
-    held += size_of(inner)
-    parts.push(Part { keys: part.keys, inner })
-    if held > room {
-      merged = of_parts(keys, parts, edit memos)
-      if size_of(merged) > limit {
-        proof no_room_for_more(merged, tree, other, box, rule, limit)
-        return :too_large
-      }
-
-      parts = slices_of(merged, keys)
-      prove every slice in parts {
-        every i in done + 1..found.size { slice.keys.may_precede(found[i].keys) }
-      } by {
-        if slice.keys is :range(range) {
-          prove covers(parts, range.last) and covers(found[..done + 1], range.last)
-        }
-      }
-
-      held = size_of(merged)
-      room = max(room, 2 * held)
-    }
-  }
-
-  leads.grow_to(box.size, [])
-  after = replaced(tree, keys, parts, edit leads[box.size - 1], edit memos)
-  proof combined_by_key(after, tree, other, box, rule)
-  proof fits_by_key(after, tree, box)
-  :built(after)
-}
-
-// Combines trees of one ordered dimension. Two maps whose slices cross have far more pieces here
-// than they have boxes, so it goes straight from their slices to the outcome's.
-fn combined_row<V: Owned + Copy + Equal, W: Owned + Copy + Equal, E>(
-  tree: Tree<V>?,
-  other: Tree<W>?,
-  range: Range,
-  rule: pure fn(V?, W?) -> V? fails E,
-) -> Tree<V>? fails E {
-  spec box = [Keys.range(range)]
-
-  proved require suits(tree, box) and suits(other, box)
-  claim if succeeds {
-    is_combined(result, tree, other, box, rule)
-      and still_fits(result, tree, box)
-      and suits(result, box)
-  }
-
-  claim if fails failure {
-    any a: V? {
-      any b: W? { meet_in(tree, other, box, a, b) and rule(a, b) fails failure }
-    }
-  }
-
-  prove every key in range.first..=range.last {
-    meet_in(tree, other, box, value_at(inner_at(tree, key), []), value_at(inner_at(other, key), []))
-  } by {
-    prove has_point(box, [key])
-      and value_at(tree, [key]) == value_at(inner_at(tree, key), [])
-      and value_at(other, [key]) == value_at(inner_at(other, key), [])
-  }
-
-  (no_values, no_others) = (Ranges<Tree<V>>.new(), Ranges<Tree<W>>.new())
-  values = if tree is some(root) { root.ranges() } else { no_values }
-  others = if other is some(root) { root.ranges() } else { no_others }
-  of_level(
-    :ordered(values.combined(others, range, (a, b) => of_value(rule(a?.value(), b?.value()))))
-  )
 }
 
 // Returns a tree that has nothing outside the box, and inside it has what `choose` makes of each
@@ -499,25 +360,6 @@ internal fn parts_of<V: Owned + Copy + Equal>(
   }
 }
 
-// Returns the slices of a tree that has no other keys than these.
-fn slices_of<V: Owned + Copy + Equal>(tree: Tree<V>?, keys: Keys) -> List<Part<Tree<V>?>> {
-  proved require starts_with_level(tree, keys) and keys.is_valid()
-  proved require every key: Int { keys.has(key) or inner_at(tree, key) is none }
-  claim are_apart(result) and are_within(result, keys)
-  claim every key: Int {
-    covers(result, key) == (inner_at(tree, key) is not none)
-      and held_at(result, key) == inner_at(tree, key)
-  }
-
-  root = tree else return []
-  slices = root.level().slices()
-  prove every slice in slices { slice.keys.is_within(keys) } by {
-    within_if_each_key_is(slice.keys, keys)
-  }
-
-  slices.map(slice => Part { keys: slice.keys, inner: some(slice.inner) })
-}
-
 // Divides some keys of the first dimension by the trees that they hold in each of two trees.
 internal fn pairs_of<V: Owned + Copy + Equal, W: Owned + Copy + Equal>(
   tree: Tree<V>?,
@@ -545,7 +387,7 @@ internal fn pairs_of<V: Owned + Copy + Equal, W: Owned + Copy + Equal>(
 }
 
 // Returns the tree in which some keys of the first dimension hold just these parts.
-fn replaced<V: Owned + Copy + Equal>(
+internal fn replaced<V: Owned + Copy + Equal>(
   tree: Tree<V>?,
   keys: Keys,
   parts: [Part<Tree<V>?>],
@@ -636,7 +478,7 @@ fn are_equal_levels<V: Owned + Equal>(
   false
 }
 
-fn Tree.value(self) -> read V {
+internal fn Tree.value(self) -> read V {
   :value(value) = @top else panic("a tree has no more levels than dimensions")
   value
 }
@@ -646,16 +488,11 @@ internal fn Tree.level(self) -> read Level<Tree<V>> {
   level
 }
 
-fn Tree.ranges(self) -> read Ranges<Tree<V>> {
-  :ordered(ranges) = @level() else panic("an ordered dimension has only ranges")
-  ranges
-}
-
-fn of_value<V: Owned + Equal>(take value: V?) -> Tree<V>? {
+internal fn of_value<V: Owned + Equal>(take value: V?) -> Tree<V>? {
   Tree { size: 1, top: Frozen.of(:value(try value)) }
 }
 
-fn of_level<V: Owned + Equal>(take level: Level<Tree<V>>) -> Tree<V>? {
+internal fn of_level<V: Owned + Equal>(take level: Level<Tree<V>>) -> Tree<V>? {
   claim every key: Int { inner_at(result, key) == level.at(key) }
   claim if result is some(root) { root.top is :level(top) and top == level }
 
@@ -705,103 +542,6 @@ internal spec fn is_painted<V: Owned + Equal, E>(
       change(value_at(before, point)) returns value and value_at(after, point) == value
     } else {
       value_at(after, point) == value_at(before, point)
-    }
-  }
-}
-
-// Some point of the box has these values in the two trees.
-internal spec fn meet_in<V: Owned + Equal, W: Owned + Equal>(
-  tree: Tree<V>?,
-  other: Tree<W>?,
-  box: [Keys],
-  a: V?,
-  b: W?,
-) -> Bool {
-  any point: List<Int> {
-    has_point(box, point) and value_at(tree, point) == a and value_at(other, point) == b
-  }
-}
-
-internal spec fn is_combined<V: Owned + Equal, W: Owned + Equal, E>(
-  after: Tree<V>?,
-  before: Tree<V>?,
-  other: Tree<W>?,
-  box: [Keys],
-  rule: pure fn(V?, W?) -> V? fails E,
-) -> Bool {
-  every point: List<Int> {
-    if has_point(box, point) {
-      rule(value_at(before, point), value_at(other, point)) returns value
-        and value_at(after, point) == value
-    } else {
-      value_at(after, point) == value_at(before, point)
-    }
-  }
-}
-
-// It's what the combination has at a key of the first dimension.
-spec fn is_combined_at<V: Owned + Equal, W: Owned + Equal, E>(
-  inner: Tree<V>?,
-  before: Tree<V>?,
-  other: Tree<W>?,
-  box: [Keys],
-  rule: pure fn(V?, W?) -> V? fails E,
-  key: Int,
-) -> Bool {
-  box.size > 0
-    and is_combined(inner, inner_at(before, key), inner_at(other, key), box[1..], rule)
-    and still_fits(inner, inner_at(before, key), box[1..])
-    and suits(inner, box[1..])
-}
-
-// What the part that has this key holds, or none if there's no such part.
-spec fn held_at<V: Owned + Equal>(parts: [Part<Tree<V>?>], key: Int) -> Tree<V>? {
-  claim if covers(parts, key) {
-    any part in parts { part.keys.has(key) and part.inner == result }
-  } else {
-    result is none
-  }
-
-  part = try parts.last()
-  if part.keys.has(key) { part.inner } else { held_at(parts[..parts.size - 1], key) }
-}
-
-// Any tree that has the combination's outcome is over the limit.
-internal spec fn has_no_room<V: Owned + Equal, W: Owned + Equal, E>(
-  before: Tree<V>?,
-  other: Tree<W>?,
-  box: [Keys],
-  rule: pure fn(V?, W?) -> V? fails E,
-  limit: Int,
-) -> Bool {
-  every extents: List<Keys> {
-    every after: Tree<V>? {
-      if fits(before, extents)
-          and is_inside(box, extents)
-          and has_outcome(after, before, other, box, rule, extents) {
-        size_of(after) > limit
-      }
-    }
-  }
-}
-
-// It's a tree over these dimensions, with the combination's value at each of their points.
-internal spec fn has_outcome<V: Owned + Equal, W: Owned + Equal, E>(
-  after: Tree<V>?,
-  before: Tree<V>?,
-  other: Tree<W>?,
-  box: [Keys],
-  rule: pure fn(V?, W?) -> V? fails E,
-  extents: [Keys],
-) -> Bool {
-  fits(after, extents) and every point: List<Int> {
-    if has_point(extents, point) {
-      if has_point(box, point) {
-        rule(value_at(before, point), value_at(other, point)) returns value
-          and value_at(after, point) == value
-      } else {
-        value_at(after, point) == value_at(before, point)
-      }
     }
   }
 }

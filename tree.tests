@@ -1,22 +1,4 @@
-import ./helpers { changed, filled }
-
-fn combination(
-  tree: Tree<Int>?,
-  other: Tree<Int>?,
-  box: [Keys],
-  rule: pure fn(Int?, Int?) -> Int?,
-) -> Tree<Int>? {
-  proved require is_box(box) and suits(tree, box) and suits(other, box)
-
-  var leads = List<Lead>(), memos = Memos.new()
-  :built(after) =
-    combined(tree, other, box, rule, 100, edit leads, edit memos) else panic("it fits")
-  after
-}
-
-fn square(first: Int, last: Int) -> List<Keys> {
-  [keys.range(first, last), keys.range(first, last)]
-}
+import ./helpers { changed, filled, square }
 
 test "a box in the middle of another leaves four around it" {
   tree = filled(filled(none, square(0, 9), 1), square(3, 5), 2)
@@ -40,20 +22,6 @@ test "a tree that's erased in pieces is none" {
 test "a change sees each point's value, and none in the gaps" {
   tree = changed(filled(none, square(0, 1), 5), square(1, 2), value => (value else 0) + 1)
   expect get(tree, [0, 0]) == 5 and get(tree, [1, 1]) == 6 and get(tree, [2, 2]) == 1
-}
-
-test "a rule sees both trees' values, and changes nothing outside the box" {
-  (ones, tens) = (filled(none, square(0, 5), 1), filled(none, square(4, 9), 10))
-  tree = combination(ones, tens, square(2, 7), (a, b) => (a else 100) + (b else 200))
-  expect get(tree, [3, 3]) == 201 and get(tree, [4, 5]) == 11 and get(tree, [6, 7]) == 110
-  expect get(tree, [2, 7]) == 300 and get(tree, [1, 5]) == 1 and get(tree, [8, 8]) is none
-}
-
-test "slices that either tree cut are merged again where the rule makes them agree" {
-  (evens, lows) = ([keys.set_of([0, 2]), keys.range(0, 5)], [keys.set_of([0, 1]), keys.range(3, 9)])
-  box = [keys.set_of([0, 1, 2, 3]), keys.range(0, 9)]
-  tree = combination(filled(none, evens, 1), filled(none, lows, 2), box, (_, _) => 7)
-  expect tree == filled(none, box, 7)
 }
 
 // One of three labels differs from the others, and their dimension is at this depth.

@@ -266,7 +266,7 @@ proof fn meet_at_a_point<V: Owned + Copy + Equal, W: Owned + Copy + Equal>(
   require stands_for(root, second, map.dimensions, keys)
   claim every a: V? {
     every b: W? {
-      if tree.meet_in(map.root, root, keys, a, b) { map.meets_in(box, second, a, b) }
+      if combining.meet_in(map.root, root, keys, a, b) { map.meets_in(box, second, a, b) }
     }
   }
 
@@ -292,7 +292,7 @@ proof fn no_room_in_any_map<V: Owned + Copy + Equal, W: Owned + Copy + Equal, E>
 ) {
   require tree.is_inside(keys, extents_of(map.dimensions)) and translates(map.dimensions, box, keys)
   require stands_for(root, second, map.dimensions, keys)
-  require tree.has_no_room(map.root, root, keys, rule, map.size_limit)
+  require combining.has_no_room(map.root, root, keys, rule, map.size_limit)
   claim map.has_no_room_to_combine(box, second, rule)
 
   extents = extents_of(map.dimensions)
@@ -315,7 +315,7 @@ proof fn no_room_in_any_map<V: Owned + Copy + Equal, W: Owned + Copy + Equal, E>
         and other.at(point) == tree.value_at(other.root, positions)
     }
 
-    prove tree.has_outcome(other.root, map.root, root, keys, rule, extents)
+    prove combining.has_outcome(other.root, map.root, root, keys, rule, extents)
   }
 }
 
