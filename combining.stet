@@ -2,6 +2,7 @@
 
 part proofs/combining
 
+import ./draft { Draft }
 import ./groups { Memos }
 import ./keys { Keys, Part, Range, are_apart, are_within, covers }
 import ./ranges { Ranges }
@@ -10,32 +11,23 @@ import ./tree {
   pairs_of, replaced, size_of, starts_with_level, still_fits, suits, value_at,
 }
 
-internal type Attempt<V: Owned + Equal> = built(Tree<V>?) | too_large
+internal type Attempt<V: Owned + Equal> = built(Tree<V>?) | gave_up
 
-// Returns the tree in which each point of the box has what the rule makes of its value and the
-// other tree's. Both trees are over the same dimensions. It may give up if that tree would have
-// more boxes than the limit.
+// Builds the tree in which each point of the box has what the rule makes of its value and the other
+// tree's. Both trees are over the same dimensions. Given a limit, it may give up if that tree would
+// have more boxes. It may also build one that has.
 internal fn combined<V: Owned + Copy + Equal, W: Owned + Copy + Equal, E>(
   before: Tree<V>?,
   other: Tree<W>?,
   box: [Keys],
   rule: pure fn(V?, W?) -> V? fails E,
-  limit: Int,
+  limit: Size?,
   edit leads: List<Lead>,
   edit memos: Memos,
 ) -> Attempt<V> fails E {
-  decreases box.size
+  decreases (box.size, 1)
   proved require is_box(box) and suits(before, box) and suits(other, box)
-  claim if succeeds and result is :built(after) {
-    is_combined(after, before, other, box, rule)
-      and still_fits(after, before, box)
-      and suits(after, box)
-  }
-
-  claim if succeeds and result is :too_large {
-    limit < Int.max_value() and has_no_room(before, other, box, rule, limit)
-  }
-
+  claim if succeeds { result.is_right(before, other, box, rule, limit) }
   claim if fails failure {
     any a: V? {
       any b: W? {
@@ -48,28 +40,47 @@ internal fn combined<V: Owned + Copy + Equal, W: Owned + Copy + Equal, E>(
     has_point(box, []) and meet_in(before, other, box, value_at(before, []), value_at(other, []))
   }
 
-  [keys, ..] = box else return :built(of_value(rule(get(before, []), get(other, []))))
-  if box is [:range(range)] { return :built(combined_row(before, other, range, rule)) }
-  found = pairs_of(before, other, keys, edit memos)
+  match box {
+    [] => :built(of_value(rule(get(before, []), get(other, []))))
+    [:range(range)] => :built(combined_row(before, other, range, rule))
 
-  // If the trees' slices cross, their parts can hold vastly more boxes than the outcome, or than
-  // the limit. So the parts are merged whenever they outgrow this, which most combines never do.
-  var room = 2 * max(i128(size_of(before)) + size_of(other), min(limit, 1_000_000))
-  var parts = List<Part<Tree<V>?>>(), held: i128 = 0
+    // allow(deep-input): there is one call for each dimension.
+    else => combined_by_part(before, other, box, rule, limit, edit leads, edit memos)
+  }
+}
+
+// Divides the first side of the box by what the two trees hold there, and combines each part.
+fn combined_by_part<V: Owned + Copy + Equal, W: Owned + Copy + Equal, E>(
+  before: Tree<V>?,
+  other: Tree<W>?,
+  box: [Keys],
+  rule: pure fn(V?, W?) -> V? fails E,
+  limit: Size?,
+  edit leads: List<Lead>,
+  edit memos: Memos,
+) -> Attempt<V> fails E {
+  require box.size > 0
+  decreases (box.size, 0)
+  proved require is_box(box) and suits(before, box) and suits(other, box)
+  claim if succeeds { result.is_right(before, other, box, rule, limit) }
+  claim if fails failure {
+    any a: V? {
+      any b: W? {
+        meet_in(before, other, box, a, b) and rule(a, b) fails failure
+      }
+    }
+  }
+
+  found = pairs_of(before, other, box[0], edit memos)
+  var draft = Draft<V>.new(box[0], (size_of(before), size_of(other)), limit)
   for done, part in found {
-    invariant 0 <= held <= room <= 1 << 66
-    invariant are_apart(parts) and are_within(parts, keys)
-    invariant every key: Int {
-      if covers(parts, key) { covers(found[..done], key) }
-    }
-
-    invariant every earlier in parts {
-      every i in done..found.size { earlier.keys.may_precede(found[i].keys) }
-    }
-
+    invariant draft.keys == box[0] and draft.limit == limit
+    invariant every i in done..found.size { draft.may_precede(found[i].keys) }
     invariant every key: Int {
       if covers(found[..done], key) {
-        is_combined_at(held_at(parts, key), before, other, box, rule, key)
+        is_combined_at(draft.at(key), before, other, box, rule, key)
+      } else {
+        draft.at(key) is none
       }
     }
 
@@ -78,35 +89,23 @@ internal fn combined<V: Owned + Copy + Equal, W: Owned + Copy + Equal, E>(
     // allow(deep-input): there is one call for each dimension.
     attempt = combined(part.inner.0, part.inner.1, box[1..], rule, limit, edit leads, edit memos)
     :built(inner) = attempt else {
-      proof no_room_above(before, other, box, rule, limit, part.keys.first())
-      return :too_large
+      proof no_room_above(before, other, box, rule, limit else 0, part.keys.first())
+      return :gave_up
     }
 
-    held += size_of(inner)
-    parts.push(Part { keys: part.keys, inner })
-    if held > room {
-      merged = of_parts(keys, parts, edit memos)
-      if size_of(merged) > limit {
-        proof no_room_for_more(merged, before, other, box, rule, limit)
-        return :too_large
-      }
-
-      parts = slices_of(merged, keys)
-      prove every slice in parts {
-        every i in done + 1..found.size { slice.keys.may_precede(found[i].keys) }
+    if not draft.add(Part { keys: part.keys, inner }, edit memos) {
+      prove every merged: Tree<V>? {
+        if draft.is_too_large_as(merged) { has_no_room(before, other, box, rule, limit else 0) }
       } by {
-        if slice.keys is :range(range) {
-          prove covers(parts, range.last) and covers(found[..done + 1], range.last)
-        }
+        no_room_for_more(merged, before, other, box, rule, limit else 0)
       }
 
-      held = size_of(merged)
-      room = max(room, 2 * held)
+      return :gave_up
     }
   }
 
   leads.grow_to(box.size, [])
-  after = replaced(before, keys, parts, edit leads[box.size - 1], edit memos)
+  after = replaced(before, box[0], draft.parts, edit leads[box.size - 1], edit memos)
   proof combined_by_key(after, before, other, box, rule)
   proof tree.fits_by_key(after, before, box)
   :built(after)
@@ -159,31 +158,29 @@ fn combined_row<V: Owned + Copy + Equal, W: Owned + Copy + Equal, E>(
   )
 }
 
-// Returns the slices of a tree that has no other keys than these.
-fn slices_of<V: Owned + Copy + Equal>(before: Tree<V>?, keys: Keys) -> List<Part<Tree<V>?>> {
-  proved require starts_with_level(before, keys) and keys.is_valid()
-  proved require every key: Int { keys.has(key) or inner_at(before, key) is none }
-  claim are_apart(result) and are_within(result, keys)
-  claim every key: Int {
-    covers(result, key) == (inner_at(before, key) is not none)
-      and held_at(result, key) == inner_at(before, key)
-  }
-
-  root = before else return []
-  slices = root.level().slices()
-  prove every slice in slices { slice.keys.is_within(keys) } by {
-    tree.within_if_each_key_is(slice.keys, keys)
-  }
-
-  slices.map(slice => Part { keys: slice.keys, inner: some(slice.inner) })
-}
-
 fn ranges_of<V: Owned + Equal>(root: Tree<V>) -> read Ranges<Tree<V>> {
   :ordered(ranges) = root.level() else panic("an ordered dimension has only ranges")
   ranges
 }
 
 // Claims are written in terms of these definitions.
+
+// A tree that's built is the combination's, and an attempt gives up only if that's over a limit.
+internal spec fn Attempt.is_right<V: Owned + Equal, W: Owned + Equal, E>(
+  self,
+  before: Tree<V>?,
+  other: Tree<W>?,
+  box: [Keys],
+  rule: pure fn(V?, W?) -> V? fails E,
+  limit: Size?,
+) -> Bool {
+  match self {
+    :built(after) => is_combined(after, before, other, box, rule)
+      and still_fits(after, before, box)
+      and suits(after, box)
+    :gave_up => limit is some(most) and has_no_room(before, other, box, rule, most)
+  }
+}
 
 // Some point of the box has these values in the two trees.
 internal spec fn meet_in<V: Owned + Equal, W: Owned + Equal>(
@@ -228,18 +225,6 @@ spec fn is_combined_at<V: Owned + Equal, W: Owned + Equal, E>(
     and is_combined(inner, inner_at(before, key), inner_at(other, key), box[1..], rule)
     and still_fits(inner, inner_at(before, key), box[1..])
     and suits(inner, box[1..])
-}
-
-// What the part that has this key holds, or none if there's no such part.
-spec fn held_at<V: Owned + Equal>(parts: [Part<Tree<V>?>], key: Int) -> Tree<V>? {
-  claim if covers(parts, key) {
-    any part in parts { part.keys.has(key) and part.inner == result }
-  } else {
-    result is none
-  }
-
-  part = try parts.last()
-  if part.keys.has(key) { part.inner } else { held_at(parts[..parts.size - 1], key) }
 }
 
 // Any tree that has the combination's outcome is over the limit.

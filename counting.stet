@@ -222,15 +222,8 @@ fn built<V: Owned + Copy + Equal, W: Owned + Copy + Equal, E>(
   }
 
   var leads = List<Lead>()
-  :built(after) = combining.combined(
-    root,
-    other,
-    box,
-    rule,
-    Int.max_value(),
-    edit leads,
-    edit memos,
-  ) else panic("no size is over the largest Int")
+  :built(after) = combining.combined(root, other, box, rule, limit: none, edit leads, edit memos)
+    else panic("a combine with no limit never gives up")
   after
 }
 
