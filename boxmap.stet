@@ -290,19 +290,13 @@ pub fn BoxMap.update<V: Owned + Copy + Equal, E>(
   proof occurs_at_a_point(self, box, keys)
   var leads = copy @leads, memos = Memos.new()
   root = tree.painted(@root, keys, change, edit leads, edit memos)
-  size = tree.size_of(root)
-  if size > @size_limit {
-    prove every other: BoxMap<V> {
-      if other.is_update_of(self, box, change) { other.root == root }
-    } by {
-      has_root(other, root)
-    }
-
-    fail Problem.too_large(size, @size_limit)
+  prove every other: BoxMap<V> {
+    if other.is_update_of(self, box, change) { other.root == root }
+  } by {
+    has_root(other, root)
   }
 
-  @root = root
-  @leads = leads
+  @finish_edit(:built(root), leads)
 }
 
 // Gives each point of a box the second map's value, and leaves it alone where that has none. The
@@ -363,25 +357,23 @@ pub fn BoxMap.combine<V: Owned + Copy + Equal, W: Owned + Copy + Equal, E>(
   proof meet_at_a_point(self, second, second_root, box, keys)
   var leads = copy @leads
   attempt = combining.combined(@root, second_root, keys, rule, @size_limit, edit leads, edit memos)
-  :built(root) = attempt else {
-    proof no_room_in_any_map(self, second, second_root, box, keys, rule)
-    needed = counting.combined_size(@root, second_root, keys, rule, edit memos)
-    fail Problem.too_large(needed, @size_limit)
-  }
+  outcome: Outcome<V> = match take attempt {
+    :built(root) => {
+      prove every other: BoxMap<V> {
+        if other.is_combination_of(self, box, second, rule) { other.root == root }
+      } by {
+        has_root(other, root)
+      }
 
-  size = tree.size_of(root)
-  if size > @size_limit {
-    prove every other: BoxMap<V> {
-      if other.is_combination_of(self, box, second, rule) { other.root == root }
-    } by {
-      has_root(other, root)
+      :built(root)
     }
-
-    fail Problem.too_large(size, @size_limit)
+    :gave_up => {
+      proof no_room_in_any_map(self, second, second_root, box, keys, rule)
+      :counted(counting.combined_size(@root, second_root, keys, rule, edit memos))
+    }
   }
 
-  @root = root
-  @leads = leads
+  @finish_edit(outcome, leads)
 }
 
 // Gives one of the named dimension's labels a new name, which none of its other labels may have.
@@ -412,6 +404,27 @@ pub fn BoxMap.rename_label(edit self, name: Str, label: Str, new_label: Str) fai
   @root = root
   prove extents_of(@dimensions) == extents_of(before.dimensions)
   proof renamed_by_move(self, before, at, label, new_label, move)
+}
+
+// What an edit of a box would leave: a tree, or just the size of one that was too large to build.
+type Outcome<V: Owned + Equal> = built(Tree<V>?) | counted(size: Int)
+
+// Makes the edit if its outcome fits, and otherwise refuses it.
+fn BoxMap.finish_edit(edit self, take outcome: Outcome<V>, take leads: List<Lead>) fails Problem {
+  proved require if outcome is :built(root) { tree.fits(root, extents_of(@dimensions)) }
+
+  size = match outcome {
+    :built(root) => tree.size_of(root)
+    :counted(count) => count
+  }
+
+  match take outcome {
+    :built(root) if size <= @size_limit => {
+      @root = root
+      @leads = leads
+    }
+    else => fail :too_large(size, @size_limit)
+  }
 }
 
 // Returns a tree over other dimensions, which has this map's values throughout a box of theirs.
