@@ -1,4 +1,5 @@
-// Builds the tree that a combine leaves.
+// Builds the tree that a combine leaves. draft.stet decides when to give up on one that's too
+// large, and counting.stet then works out its size for the refusal.
 
 part proofs/combining
 

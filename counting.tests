@@ -79,3 +79,11 @@ test "the count is the size of the tree that's built, and it fails as building d
   expect attempt is :built(root)
     and combined_size(first, second, box, (a, b) => rule.of(a, b), edit memos) == size_of(root)
 }
+
+test "a box with no points still cuts the slices that hold a NaN, and the count has them all" {
+  var leads = List<Lead>(), memos = Memos.new()
+  whole = [keys.range(0, 9), keys.set_of([0])]
+  nans = tree.painted<F64>(none, whole, _ => value_of(3), edit leads, edit memos)
+  box = [keys.range(4, 5), keys.set_of([])]
+  expect combined_size(nans, nans, box, (_, _) => panic("it has no points"), edit memos) == 3
+}
