@@ -16,7 +16,8 @@ import ./problem
 import ./keys { Keys, Part }
 import ./memo { Memo }
 import ./reorder
-import ./shift { MovedSet }
+import ./shift
+import ./shifted_set { ShiftedSet }
 import ./tree { Lead, Tree }
 
 pub type Dimension = dimension.Dimension
@@ -446,9 +447,9 @@ fn BoxMap.root_over(self, dimensions: [Dimension], box: [Keys], edit memos: Memo
   extents = dimensions.map(each => each.extent())
   own_extents = axes.map(axis => extents[axis])
   proof shift.may_shift_what_fits(root, shifts, extents_of(@dimensions), own_extents)
-  var moves = Memo<MovedSet>.new()
-  moved = shift.shifted(root, shifts, own_extents, edit moves, edit memos)
-  after = reorder.reordered(moved, axes, extents, edit memos)
+  var sets = Memo<ShiftedSet>.new()
+  shifted = shift.shifted(root, shifts, own_extents, edit sets, edit memos)
+  after = reorder.reordered(shifted, axes, extents, edit memos)
   prove every point: List<Key> {
     if is_point(dimensions, point) and tree.has_point(box, positions_of(dimensions, point)) {
       tree.value_at(after, positions_of(dimensions, point)) == @under(dimensions, point)

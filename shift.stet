@@ -1,4 +1,4 @@
-// Moves a tree to dimensions that have other bounds or labels.
+// Shifts a tree to dimensions that have other bounds or labels.
 
 part proofs/shift
 
@@ -6,20 +6,14 @@ import ./groups { Memos }
 import ./keys { Keys, Part, Range, are_apart, are_in_order, are_within, covers, is_among }
 import ./memo { Memo }
 import ./ranges { Band, Ranges }
+import ./shifted_set { ShiftedSet, keeps_order, source_of }
 import ./tree { Tree, fits, inner_at, value_at }
 
 // Which keys of one dimension are kept, and where they are in another of the same kind. A number or
 // a date stays where it is. A label's place depends on the labels around it, so each run of those
-// that are kept has an amount to move by. If the dimensions have the same keys and all are kept,
+// that are kept has an amount to shift by. If the dimensions have the same keys and all are kept,
 // it's `unchanged`.
 internal type Shift = unchanged | ordered(Range) | categorical(Frozen<Ranges<Int>>)
-
-// Where a shift's amounts move a set of labels.
-internal type MovedSet { amounts: Frozen<Ranges<Int>>, from: Keys, to: Keys }
-  claim keeps_order(@amounts) and @to is :set(_) and @to.is_valid()
-  claim every key: Int {
-    @to.has(key) == (source_of(@amounts, key) is some(source) and @from.has(source))
-  }
 
 // Returns the shift between two sorted lists of labels, which keeps those that are in both and
 // whose places in the second are among `kept`.
@@ -50,7 +44,7 @@ internal fn Shift.of_labels(from: [Text], to: [Text], kept: [Range]) -> Shift {
 }
 
 // Returns where the keys that are kept end up, or none if there are none.
-fn Shift.moved(self, from: Keys, edit moves: Memo<MovedSet>) -> Keys? {
+fn Shift.applied_to(self, from: Keys, edit sets: Memo<ShiftedSet>) -> Keys? {
   proved require @is_valid() and @takes(from) and from.is_valid()
   claim if result is some(to) {
     to.is_valid() and if from is :range(_) { to.is_within(from) } else { to is :set(_) }
@@ -68,73 +62,28 @@ fn Shift.moved(self, from: Keys, edit moves: Memo<MovedSet>) -> Keys? {
       if first <= last { keys.range(first, last) } else { none }
     }
     :categorical(amounts) => {
-      moved = if from.as_set().size < memo.fewest_runs {
-        MovedSet.new(amounts, from)
+      set = if from.as_set().size < memo.fewest_runs {
+        ShiftedSet.new(amounts, from)
       } else {
-        moves.answer(
+        sets.answer(
           from.digest(),
           kept => kept.from == from and kept.amounts == amounts,
-          () => MovedSet.new(amounts, from),
+          () => ShiftedSet.new(amounts, from),
         )
       }
 
-      if moved.to.as_set().is_empty() { none } else { moved.to }
+      if set.to.as_set().is_empty() { none } else { set.to }
     }
   }
-}
-
-fn MovedSet.new(amounts: Frozen<Ranges<Int>>, from: Keys) -> MovedSet {
-  proved require keeps_order(amounts) and from is :set(_) and from.is_valid()
-  claim result.amounts == amounts and result.from == from
-
-  MovedSet { amounts, from, to: keys.set_of_runs(moved_runs(amounts, from.as_set())) }
-}
-
-fn moved_runs(amounts: Ranges<Int>, from: [Range]) -> List<Range> {
-  proved require keeps_order(amounts) and are_in_order(from)
-  claim are_in_order(result)
-  claim every key: Int {
-    is_among(key, result) == (source_of(amounts, key) is some(source) and is_among(source, from))
-  }
-
-  pieces = amounts.parts_of_each(from)
-  var runs = List<Range>()
-  for done, piece in pieces {
-    invariant every key: Int {
-      is_among(key, runs)
-        == (source_of(amounts, key) is some(source) and covers(pieces[..done], source))
-    }
-
-    Range { first, last } = piece.keys.as_range()
-    prove amounts.at(first) == piece.inner and amounts.at(last) == piece.inner
-    if piece.inner is some(by) {
-      prove every key: Int {
-        (first + by <= key <= last + by)
-          == (source_of(amounts, key) is some(source) and piece.keys.has(source))
-      } by {
-        if first + by <= key <= last + by {
-          prove piece.keys.has(key - by) and amounts.at(key - by) == by
-        }
-      }
-
-      prove every run in runs { run.last < first + by } by {
-        prove source_of(amounts, run.last) is some(source) and source < first
-      }
-
-      runs.push(Range { first: first + by, last: last + by })
-    }
-  }
-
-  runs
 }
 
 // Returns the tree with a shift made in each dimension. `extents` has all the keys of the
-// dimensions that it's moved to.
+// dimensions that it's shifted to.
 internal fn shifted<V: Owned + Copy + Equal>(
   root: Tree<V>,
   shifts: [Shift],
   extents: [Keys],
-  edit moves: Memo<MovedSet>,
+  edit sets: Memo<ShiftedSet>,
   edit memos: Memos,
 ) -> Tree<V>? {
   decreases shifts.size
@@ -171,13 +120,13 @@ internal fn shifted<V: Owned + Copy + Equal>(
       }
     }
 
-    if slice.inner is some(inner) and shifts[0].moved(slice.keys, edit moves) is some(moved) {
-      proof tree.within_if_each_key_is(moved, extents[0])
+    if slice.inner is some(inner) and shifts[0].applied_to(slice.keys, edit sets) is some(to) {
+      proof tree.within_if_each_key_is(to, extents[0])
 
       // allow(deep-input): there is one call for each dimension.
       parts.push(Part {
-        keys: moved,
-        inner: shifted(inner, shifts[1..], extents[1..], edit moves, edit memos),
+        keys: to,
+        inner: shifted(inner, shifts[1..], extents[1..], edit sets, edit memos),
       })
     }
   }
@@ -187,7 +136,7 @@ internal fn shifted<V: Owned + Copy + Equal>(
 
 // Claims are written in terms of these definitions.
 
-// The key that moves to this one.
+// The key that shifts to this one.
 internal spec fn Shift.source(self, key: Int) -> Int? {
   require @is_valid()
 
@@ -202,12 +151,12 @@ internal spec fn Shift.is_valid(self) -> Bool {
   if self is :categorical(amounts) { keeps_order(amounts) } else { true }
 }
 
-// It moves keys of this kind.
+// It shifts keys of this kind.
 internal spec fn Shift.takes(self, from: Keys) -> Bool {
   self is :unchanged or (self is :ordered(_)) == (from is :range(_))
 }
 
-// It moves keys from a dimension that has these to one that has those.
+// It shifts keys from a dimension that has these to one that has those.
 internal spec fn Shift.leads(self, from: Keys, to: Keys) -> Bool {
   @is_valid()
     and @takes(from)
@@ -219,7 +168,7 @@ internal spec fn Shift.leads(self, from: Keys, to: Keys) -> Bool {
     }
 }
 
-// Each shift takes the keys of the tree's level, and moves them within the extent.
+// Each shift takes the keys of the tree's level, and leaves them within the extent.
 internal spec fn may_shift<V: Owned + Equal>(
   root: Tree<V>?,
   shifts: [Shift],
@@ -240,7 +189,7 @@ internal spec fn may_shift<V: Owned + Equal>(
     and every key: Int { may_shift(inner_at(root, key), shifts[1..], extents[1..]) }
 }
 
-// The value that moves to a point.
+// The value that shifts to a point.
 internal spec fn value_from<V: Owned + Equal>(root: Tree<V>?, shifts: [Shift], point: [Int]) -> V? {
   require point.size == shifts.size and every shift in shifts { shift.is_valid() }
   decreases point.size

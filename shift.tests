@@ -1,30 +1,30 @@
 import ./helpers { filled }
 
-fn keys_moved(shift: Shift, from: Keys) -> Keys? {
-  var moves = Memo<MovedSet>.new()
-  shift.moved(from, edit moves)
+fn keys_shifted(shift: Shift, from: Keys) -> Keys? {
+  var sets = Memo<ShiftedSet>.new()
+  shift.applied_to(from, edit sets)
 }
 
-fn tree_moved(root: Tree<Int>, shifts: [Shift], extents: [Keys]) -> Tree<Int>? {
-  var moves = Memo<MovedSet>.new(), memos = Memos.new()
-  shifted(root, shifts, extents, edit moves, edit memos)
+fn tree_shifted(root: Tree<Int>, shifts: [Shift], extents: [Keys]) -> Tree<Int>? {
+  var sets = Memo<ShiftedSet>.new(), memos = Memos.new()
+  shifted(root, shifts, extents, edit sets, edit memos)
 }
 
-fn labels_moved(shift: Shift, labels: [Int]) -> Keys? { keys_moved(shift, keys.set_of(labels)) }
+fn labels_shifted(shift: Shift, labels: [Int]) -> Keys? { keys_shifted(shift, keys.set_of(labels)) }
 
 test "a range is cut down to the keys that are kept" {
   shift = Shift.ordered(Range { first: 3, last: Int.max_value() })
-  expect keys_moved(shift, keys.range(Int.min_value(), 3)) == keys.range(3, 3)
-  expect keys_moved(shift, keys.range(5, Int.max_value())) == keys.range(5, Int.max_value())
-  expect keys_moved(shift, keys.range(0, 2)) is none
+  expect keys_shifted(shift, keys.range(Int.min_value(), 3)) == keys.range(3, 3)
+  expect keys_shifted(shift, keys.range(5, Int.max_value())) == keys.range(5, Int.max_value())
+  expect keys_shifted(shift, keys.range(0, 2)) is none
 }
 
 test "labels go to their places in the other list, unless it lacks them or they aren't kept" {
   (from, to): (List<Text>, List<Text>) = (["b", "c", "d", "f", "g"], ["a", "b", "d", "e", "f", "g"])
   shift = Shift.of_labels(from, to, [Range { first: 0, last: 4 }])
-  expect labels_moved(shift, [0]) == keys.set_of([1])
-  expect labels_moved(shift, [2, 3, 4]) == keys.set_of([2, 4])
-  expect labels_moved(shift, [1, 4]) is none
+  expect labels_shifted(shift, [0]) == keys.set_of([1])
+  expect labels_shifted(shift, [2, 3, 4]) == keys.set_of([2, 4])
+  expect labels_shifted(shift, [1, 4]) is none
 }
 
 test "slices that differed only at keys that aren't kept are merged" {
@@ -36,7 +36,7 @@ test "slices that differed only at keys that aren't kept are merged" {
   ]
 
   extents = [keys.set_of([0, 1, 2]), keys.range(5, 20)]
-  expect tree_moved(root else panic("it has values"), shifts, extents)
+  expect tree_shifted(root else panic("it has values"), shifts, extents)
     == filled(none, [keys.set_of([0, 2]), keys.range(5, 7)], 1)
 }
 
@@ -49,5 +49,5 @@ test "a tree that needs no shift isn't rebuilt, however many boxes it shares" {
   }
 
   top = root else panic("it has values")
-  expect tree.size_of(tree_moved(top, List.filled(60, Shift.unchanged), extents)) == 3.pow(35)
+  expect tree.size_of(tree_shifted(top, List.filled(60, Shift.unchanged), extents)) == 3.pow(35)
 }

@@ -1,34 +1,6 @@
 part of shift
 
-// The labels that are kept stay in their order, at places that a list may have.
-internal spec fn keeps_order(amounts: Ranges<Int>) -> Bool {
-  every a: Int {
-    if amounts.at(a) is some(x) {
-      0 <= a <= 1 << 56 and 0 <= a + x <= 1 << 56 and every b: Int {
-        if a < b and amounts.at(b) is some(y) { a + x < b + y }
-      }
-    }
-  }
-}
-
-spec fn source_of(amounts: Ranges<Int>, key: Int) -> Int? {
-  opaque
-
-  require keeps_order(amounts)
-  claim if result is some(source) {
-    0 <= source <= 1 << 56 and amounts.at(source) == key - source
-  }
-
-  claim every source: Int {
-    if amounts.at(source) == key - source { result == source }
-  }
-
-  band = try amounts.bands.first_where(each => each.has(key - each.inner))
-  prove amounts.at(key - band.inner) == band.inner
-  key - band.inner
-}
-
-// Each label of `from` moves to its place in `to`, if that's kept and is before `end`. No other
+// Each label of `from` shifts to its place in `to`, if that's kept and is before `end`. No other
 // does.
 spec fn pairs_up(amounts: Ranges<Int>, from: [Text], to: [Text], kept: [Range], end: Int) -> Bool {
   0 <= end <= to.size
