@@ -6,20 +6,16 @@ import ./keys {
   Keys, Move, Part, Range, are_apart, are_in_order, are_merged, are_nonempty, are_within, covers,
   divides, is_among,
 }
+import ./layout {
+  Cut, Layout, Remainder, Renumbered, Run, are_distinct, are_groups_of, each_group_has_a_run,
+  group_count, holds_each_item, is_regrouping, lookup,
+}
 import ./memo { Memo }
 import ./ranges { Band, Ranges }
 
-// Consecutive labels that are in the same group, which is an index into `inners`.
-type Run = Band<Size>
-
-// Which group each label is in. A label that holds nothing isn't in a run.
-type Layout { digest: Int, runs: Ranges<Size> }
-  claim @digest == digest_of(@runs.bands)
-
-// The layout is Frozen so that levels which group their labels alike can share it.
+// `inners` has what each group of the layout holds.
 internal type Groups<T: Owned + Equal> { layout: Frozen<Layout>, inners: List<T> }
-  claim are_distinct(@inners) and is_numbered(@layout.runs.inner_list())
-  claim group_count(@layout.runs.inner_list()) == @inners.size
+  claim are_groups_of(@inners, @layout)
 
 // The work that one call has done on layouts. None of it depends on what the labels hold.
 internal type Memos {
@@ -28,35 +24,13 @@ internal type Memos {
   regroupings: Memo<Regrouping>,
 }
 
-// How a layout divides a set of labels. Each part holds its group, or none.
-type Cut { layout: Frozen<Layout>, labels: Keys, parts: List<Part<Size?>> }
-  claim divides(@parts, @labels)
-  claim every part in @parts {
-    every label: Int {
-      if part.keys.has(label) { @layout.runs.at(label) == part.inner }
-    }
-  }
-
-// What's left of a layout without a set of labels, and which of its groups still have any.
-type Remainder { labels: Keys, layout: Frozen<Layout>, runs: List<Run>, is_left: List<Bool> }
-  claim ranges.is_ascending(@runs) and @is_left.size == group_count(@layout.runs.inner_list())
-  claim every run in @runs { run.inner < @is_left.size and @is_left[run.inner] }
-  claim every label: Int {
-    ranges.lookup(@runs, label) == if @labels.has(label) { none } else { @layout.runs.at(label) }
-  }
-
 // What a remainder becomes when its set of labels is given to the groups of these parts.
-type Regrouping { parts: List<Part<Size?>>, rest: Frozen<Remainder>, outcome: Groups<Size> }
+type Regrouping { parts: List<Part<Size?>>, rest: Frozen<Remainder>, outcome: Renumbered }
   claim is_regrouping(@outcome, @rest.runs, @parts)
 
 // Moves a label in one level after another. Many slices may share a level whose labels are in
 // thousands of runs, so it moves each list of runs just once, and the outcomes share that.
-internal type Mover {
-  pub readonly move: Move,
-
-  // Each outcome's groups hold the numbers that they had before.
-  outcomes: Map<Frozen<Layout>, Groups<Size>>,
-}
+internal type Mover { pub readonly move: Move, outcomes: Map<Frozen<Layout>, Renumbered> }
   claim every layout, outcome in @outcomes {
     every label: Int { outcome.at(label) == layout.runs.at(@move.source(label)) }
   }
@@ -207,9 +181,12 @@ internal fn Groups.replaced<T: Owned + Copy + Equal>(
   }
 
   outcome = memos.regrouping(rest, numbered, @inners.size + added.size)
-  proof holds_each_inner(outcome)
-  prove every group in outcome.inners { held_by(group, @inners, rest.is_left, added) is not none }
-  inners = outcome.inners.map(group => if group < @inners.size {
+  proof holds_each_item(outcome.layout, outcome.old_groups)
+  prove every group in outcome.old_groups {
+    held_by(group, @inners, rest.is_left, added) is not none
+  }
+
+  inners = outcome.old_groups.map(group => if group < @inners.size {
     @inners[group]
   } else {
     added[group - @inners.size]
@@ -224,16 +201,11 @@ internal fn Groups.moved<T: Owned + Copy + Equal>(self, edit mover: Mover) -> Gr
   claim mover.move == old mover.move
 
   move = mover.move
-  outcome = mover.outcomes.get_or_insert_by(@layout, () => {
-    draft = @layout.runs.bands_after(move)
-    prove every run in @layout.runs.bands { run.inner < @inners.size }
-    prove every run in draft { @layout.runs.at(move.source(run.first)) == run.inner }
-    renumbered(draft, @inners.size)
-  })
+  outcome = mover.outcomes.get_or_insert_by(@layout, () => @layout.moved(move, @inners.size))
 
-  proof holds_each_inner(outcome)
-  prove every group in outcome.inners { group < @inners.size }
-  Groups { layout: outcome.layout, inners: outcome.inners.map(group => @inners[group]) }
+  proof holds_each_item(outcome.layout, outcome.old_groups)
+  prove every group in outcome.old_groups { group < @inners.size }
+  Groups { layout: outcome.layout, inners: outcome.old_groups.map(group => @inners[group]) }
 }
 
 // Returns the same slices with other inners, which all have to differ.
@@ -345,7 +317,7 @@ fn Memos.regrouping(
   rest: Frozen<Remainder>,
   parts: [Part<Size?>],
   count: Size,
-) -> Groups<Size> {
+) -> Renumbered {
   proved require rest.may_take(parts, count)
   claim is_regrouping(result, rest.runs, parts)
 
@@ -363,207 +335,11 @@ fn Memos.regrouping(
   ).outcome
 }
 
-fn Remainder.of(layout: Frozen<Layout>, labels: Keys, count: Size) -> Frozen<Remainder> {
-  proved require labels is :set(_)
-    and labels.is_valid()
-    and count == group_count(layout.runs.inner_list())
-  claim result.layout == layout and result.labels == labels
-
-  runs = layout.runs.bands_outside(labels.as_set())
-  prove every run in runs { layout.runs.at(run.first) == run.inner }
-  var is_left = List.filled(count, false)
-  for run in runs { is_left[run.inner] = true }
-
-  Frozen.of(Remainder { labels, layout, runs, is_left })
-}
-
-fn Cut.new(layout: Frozen<Layout>, labels: Keys) -> Cut {
-  proved require labels is :set(_) and labels.is_valid()
-  claim result.layout == layout and result.labels == labels
-
-  Cut {
-    layout,
-    labels,
-    parts: sets_by_group(layout.runs, labels.as_set())
-      .map((group, set) => Part { keys: keys.set_of_runs(set), inner: group }),
-  }
-}
-
-fn sets_by_group(runs: Ranges<Size>, labels: [Range]) -> Map<Size?, List<Range>> {
-  proved require are_in_order(labels)
-  claim every group, set in result {
-    set.size > 0 and are_in_order(set) and every label: Int {
-      is_among(label, set) == (is_among(label, labels) and runs.at(label) == group)
-    }
-  }
-
-  claim every label: Int {
-    if is_among(label, labels) { result.has(runs.at(label)) }
-  }
-
-  pieces = runs.parts_of_each(labels)
-  var sets = Map<Size?, List<Range>>()
-  for done, piece in pieces {
-    invariant every group, set in sets {
-      set.size > 0 and are_in_order(set) and every range in set {
-        any i in 0..done { pieces[i].keys == :range(range) and pieces[i].inner == group }
-      }
-    }
-
-    invariant every i in 0..done {
-      sets.get(pieces[i].inner) is some(set)
-        and any range in set { pieces[i].keys == :range(range) }
-    }
-
-    sets.get_or_insert(piece.inner, []).push(piece.keys.as_range())
-  }
-
-  sets
-}
-
-// Returns the groups of its runs and these parts, each holding the number that it has there. If
-// they're laid out as they were before, they share that layout.
-fn Remainder.regrouped(self, parts: [Part<Size?>], count: Size) -> Groups<Size> {
-  proved require @may_take(parts, count)
-  claim is_regrouping(result, @runs, parts)
-
-  var runs = copy @runs
-  for done, part in parts {
-    invariant every i in 0..done {
-      every label: Int {
-        if parts[i].keys.has(label) { ranges.lookup(runs, label) == parts[i].inner }
-      }
-    }
-
-    invariant every label: Int {
-      if every i in 0..done { not parts[i].keys.has(label) } {
-        ranges.lookup(runs, label) == ranges.lookup(@runs, label)
-      }
-    }
-
-    if part.inner is some(group) {
-      add_runs(edit runs, part.keys.as_set(), group, proof_only(count))
-    }
-  }
-
-  spec unsorted = runs
-  runs.sort_by(run => run.first)
-  prove every label: Int { ranges.lookup(runs, label) == ranges.lookup(unsorted, label) }
-
-  var after = renumbered(runs, count)
-  if after.layout == @layout { after.layout = @layout }
-  after
-}
-
-fn add_runs(edit runs: List<Run>, labels: [Range], group: Size, count: ProofOnly<Size>) {
-  proved require is_draft(runs, count) and are_in_order(labels) and group < count
-  proved require every label: Int {
-    if is_among(label, labels) { ranges.lookup(runs, label) is none }
-  }
-
-  claim is_draft(runs, count)
-  claim every label: Int {
-    ranges.lookup(runs, label)
-      == if is_among(label, labels) { some(group) } else { ranges.lookup(old runs, label) }
-  }
-
-  prove every run in runs {
-    every range in labels { run.last < range.first or range.last < run.first }
-  } by {
-    prove not is_among(max(run.first, range.first), labels)
-      or not run.has(max(run.first, range.first))
-  }
-
-  runs.append(labels.map(range => Run { first: range.first, last: range.last, inner: group }))
-}
-
-// Numbers the groups in the order of their first labels, drops those that have none, and joins the
-// runs that touch. Nothing then depends on the order of past edits, so == can compare two Groups.
-// Each group of the outcome holds the number that it had in the draft.
-fn renumbered(draft: [Run], count: Size) -> Groups<Size> {
-  proved require ranges.is_ascending(draft) and every run in draft { run.inner < count }
-  claim every label: Int { result.at(label) == ranges.lookup(draft, label) }
-
-  var runs = Ranges<Size>.new(), inners = List<Size>()
-  inners.reserve(count)
-  var new_groups = List<Size?>.filled(count, none)
-  for done, run in draft {
-    invariant is_numbered(runs.inner_list()) and group_count(runs.inner_list()) == inners.size
-
-    // The numbers change, but each label still leads to the same inner.
-    invariant every label: Int {
-      lookup(runs.bands, inners, label) == ranges.lookup(draft[..done], label)
-    }
-
-    invariant every at, new_group in new_groups {
-      if new_group is some(group) {
-        group < inners.size and inners[group] == at
-      } else {
-        not inners.has(at)
-      }
-    }
-
-    group = new_groups[run.inner] else inners.size
-    if group == inners.size {
-      new_groups[run.inner] = group
-      inners.push(run.inner)
-    }
-
-    runs.push(Run { ..run, inner: group })
-  }
-
-  Groups { layout: Layout.of(runs), inners }
-}
-
-fn Layout.of(take runs: Ranges<Size>) -> Frozen<Layout> {
-  Frozen.of(Layout { digest: digest_of(runs.bands), runs })
-}
-
-fn digest_of(runs: [Run]) -> Int {
-  var digest = 0
-  for run in runs { digest +%= memo.mixed(run.first, run.last, run.inner) }
-  digest
-}
-
 // Claims are written in terms of these definitions.
 
 internal spec fn Groups.at(self, label: Int) -> T? { lookup(@layout.runs.bands, @inners, label) }
 
 internal spec fn Groups.inner_list(self) -> [T] { @inners }
-
-spec fn lookup<T: Owned + Equal>(runs: [Run], inners: [T], label: Int) -> T? {
-  inners.get(try ranges.lookup(runs, label))
-}
-
-// Each run has labels of its own, and one of this many groups.
-spec fn is_draft(runs: [Run], count: Int) -> Bool {
-  every j, run in runs {
-    run.first <= run.last
-      and run.inner < count
-      and every i in 0..j { runs[i].last < run.first or run.last < runs[i].first }
-  }
-}
-
-// The parts have only labels that it's without, and both use just this many groups.
-spec fn Remainder.may_take(self, parts: [Part<Size?>], count: Int) -> Bool {
-  @labels is :set(_)
-    and are_apart(parts)
-    and are_within(parts, @labels)
-    and @is_left.size <= count
-    and every part in parts { (part.inner else -1) < count }
-}
-
-// Each label is in the group of its part, or else of its run.
-spec fn is_regrouping(groups: Groups<Size>, runs: [Run], parts: [Part<Size?>]) -> Bool {
-  (every part in parts {
-    every label: Int {
-      if part.keys.has(label) { groups.at(label) == part.inner }
-    }
-  })
-    and every label: Int {
-      covers(parts, label) or groups.at(label) == ranges.lookup(runs, label)
-    }
-}
 
 // What a group holds while a level is edited, unless it has no labels left.
 spec fn held_by<T: Owned + Equal>(group: Int, inners: [T], is_left: [Bool], added: [T]) -> T? {
@@ -578,22 +354,4 @@ spec fn are_new<T: Owned + Equal>(added: [T], inners: [T], is_left: [Bool]) -> B
       if is_left[group] { inner != new }
     }
   }
-}
-
-spec fn are_distinct<T: Owned + Equal>(inners: [T]) -> Bool {
-  every j in 0..inners.size {
-    every i in 0..j { inners[i] != inners[j] }
-  }
-}
-
-spec fn group_count(groups: [Size]) -> Int {
-  claim result >= 0 and every group in groups { group < result }
-
-  group = groups.last() else return 0
-  max(group_count(groups[..groups.size - 1]), group + 1)
-}
-
-// Each run is in the group of an earlier one, or else in the next group.
-spec fn is_numbered(groups: [Size]) -> Bool {
-  every at, group in groups { group <= group_count(groups[..at]) }
 }

@@ -82,20 +82,10 @@ internal spec fn Groups.places_in(self, whole: Groups<T>) -> [Int] {
   require every label: Int { @at(label) is none or @at(label) == whole.at(label) }
   claim keys.are_places(result, @inner_list(), whole.inner_list())
 
-  proof holds_each_inner(self)
+  proof holds_each_item(@layout, @inners)
   prove every inner in @inners { whole.inners.has(inner) }
 
   @inners.map(inner => whole.inners.find(inner) else 0)
-}
-
-proof fn each_group_has_a_run(groups: [Size]) {
-  require is_numbered(groups)
-  decreases groups.size
-  claim every group in 0..group_count(groups) {
-    any other in groups { other == group }
-  }
-
-  if groups.size > 0 { each_group_has_a_run(groups[..groups.size - 1]) }
 }
 
 // Moving a label only changes the order of the slices.
@@ -103,20 +93,12 @@ internal proof fn same_inners<T: Owned + Equal>(after: Groups<T>, before: Groups
   require every label: Int { after.at(label) == before.at(move.source(label)) }
   claim is_permutation(after.inner_list(), before.inner_list())
 
-  holds_each_inner(after)
-  holds_each_inner(before)
+  holds_each_item(after.layout, after.inners)
+  holds_each_item(before.layout, before.inners)
   prove every run in before.layout.runs.bands {
     after.at(move.target(run.first)) == before.inners[run.inner]
   }
 
   prove every inner in after.inners { before.inners.has(inner) }
   prove every inner in before.inners { after.inners.has(inner) }
-}
-
-proof fn holds_each_inner<T: Owned + Equal>(groups: Groups<T>) {
-  claim every inner in groups.inners {
-    any run in groups.layout.runs.bands { groups.at(run.first) == inner }
-  }
-
-  each_group_has_a_run(groups.layout.runs.inner_list())
 }
