@@ -11,11 +11,10 @@ part proofs/boxmap
 import ./combining
 import ./counting
 import ./dimension
-import ./groups { Memos, Mover }
 import ./problem
 import ./keys { Keys, Part }
-import ./memo { Memo }
 import ./reorder
+import ./sharing { Memos }
 import ./shift
 import ./shifted_set { ShiftedSet }
 import ./tree { Lead, Tree }
@@ -397,9 +396,9 @@ pub fn BoxMap.rename_label(edit self, name: Str, label: Str, new_label: Str) fai
 
   at = @dimensions.find_where(each => each.name == name) else fail :unknown_dimension(name)
   (renamed, move) = @dimensions[at].renamed(label, new_label)
-  var mover = Mover.new(move)
+  var memos = Memos.new()
   proof tree.has_labels_if_it_fits(@root, extents_of(@dimensions), at)
-  root = @root?.moved(at, edit mover)
+  root = @root?.moved(at, move, edit memos)
   proof tree.fits_once_moved(root, @root, extents_of(@dimensions), at, move)
   @dimensions[at] = renamed
   @root = root
@@ -447,8 +446,7 @@ fn BoxMap.root_over(self, dimensions: [Dimension], box: [Keys], edit memos: Memo
   extents = dimensions.map(each => each.extent())
   own_extents = axes.map(axis => extents[axis])
   proof shift.may_shift_what_fits(root, shifts, extents_of(@dimensions), own_extents)
-  var sets = Memo<ShiftedSet>.new()
-  shifted = shift.shifted(root, shifts, own_extents, edit sets, edit memos)
+  shifted = shift.shifted(root, shifts, own_extents, edit memos)
   after = reorder.reordered(shifted, axes, extents, edit memos)
   prove every point: List<Key> {
     if is_point(dimensions, point) and tree.has_point(box, positions_of(dimensions, point)) {

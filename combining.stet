@@ -4,9 +4,9 @@
 part proofs/combining
 
 import ./draft { Draft }
-import ./groups { Memos }
 import ./keys { Keys, Part, Range, are_apart, are_within, covers }
 import ./ranges { Ranges }
+import ./sharing { Memos }
 import ./tree {
   Lead, Tree, fits, get, has_point, inner_at, is_box, is_inside, of_level, of_parts, of_value,
   pairs_of, replaced, size_of, starts_with_level, still_fits, suits, value_at,

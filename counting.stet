@@ -3,9 +3,9 @@
 // at a time. It tries the rule on every piece, so the rule's own failure comes before a refusal.
 
 import ./combining { meet_in }
-import ./groups { Memos }
 import ./keys { Keys, Part }
 import ./level { Level }
+import ./sharing { Memos }
 import ./tree {
   Lead, Tree, fits, inner_at, is_box, pairs_of, parts_of, size_of, starts_with_level, suits,
 }

@@ -4,8 +4,8 @@
 // will, or than the size limit allows. So a draft merges its parts whenever they outgrow its room,
 // which in most combines they never do. If they're over the limit even then, so is the outcome.
 
-import ./groups { Memos }
 import ./keys { Keys, Part, are_apart, are_within, covers }
+import ./sharing { Memos }
 import ./tree { Tree, inner_at, size_of, starts_with_level }
 
 // The room is this many times what the parts may fairly need. At least half of the boxes in each

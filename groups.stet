@@ -10,36 +10,12 @@ import ./layout {
   Cut, Layout, Remainder, Renumbered, Run, are_distinct, are_groups_of, each_group_has_a_run,
   group_count, holds_each_item, is_regrouping, lookup,
 }
-import ./memo { Memo }
 import ./ranges { Band, Ranges }
+import ./sharing { Memos }
 
 // `inners` has what each group of the layout holds.
 internal type Groups<T: Owned + Equal> { layout: Frozen<Layout>, inners: List<T> }
   claim are_groups_of(@inners, @layout)
-
-// The work that one call has done on layouts. None of it depends on what the labels hold.
-internal type Memos {
-  cuts: Memo<Cut>,
-  remainders: Memo<Frozen<Remainder>>,
-  regroupings: Memo<Regrouping>,
-}
-
-// What a remainder becomes when its set of labels is given to the groups of these parts.
-type Regrouping { parts: List<Part<Size?>>, rest: Frozen<Remainder>, outcome: Renumbered }
-  claim is_regrouping(@outcome, @rest.runs, @parts)
-
-// Moves a label in one level after another. Many slices may share a level whose labels are in
-// thousands of runs, so it moves each list of runs just once, and the outcomes share that.
-internal type Mover { pub readonly move: Move, outcomes: Map<Frozen<Layout>, Renumbered> }
-  claim every layout, outcome in @outcomes {
-    every label: Int { outcome.at(label) == layout.runs.at(@move.source(label)) }
-  }
-
-internal fn Memos.new() -> Memos {
-  Memos { cuts: Memo.new(), remainders: Memo.new(), regroupings: Memo.new() }
-}
-
-internal fn Mover.new(move: Move) -> Mover { Mover { move, outcomes: Map() } }
 
 internal fn Groups.new() -> Groups<T> {
   claim every label: Int { result.at(label) is none }
@@ -196,13 +172,14 @@ internal fn Groups.replaced<T: Owned + Copy + Equal>(
 }
 
 // Returns a copy in which a label has moved, along with what it holds. No inners are compared.
-internal fn Groups.moved<T: Owned + Copy + Equal>(self, edit mover: Mover) -> Groups<T> {
-  claim every label: Int { result.at(label) == @at(mover.move.source(label)) }
-  claim mover.move == old mover.move
+internal fn Groups.moved<T: Owned + Copy + Equal>(
+  self,
+  move: Move,
+  edit memos: Memos,
+) -> Groups<T> {
+  claim every label: Int { result.at(label) == @at(move.source(label)) }
 
-  move = mover.move
-  outcome = mover.outcomes.get_or_insert_by(@layout, () => @layout.moved(move, @inners.size))
-
+  outcome = memos.moved(@layout, move, @inners.size)
   proof holds_each_item(outcome.layout, outcome.old_groups)
   prove every group in outcome.old_groups { group < @inners.size }
   Groups { layout: outcome.layout, inners: outcome.old_groups.map(group => @inners[group]) }
@@ -273,66 +250,6 @@ fn Groups.group_for<T: Owned + Copy + Equal>(
   at = added.find_where(other => are_equal(other, inner)) else added.size
   if at == added.size { added.push(inner) }
   @inners.size + at
-}
-
-fn Memos.cut(edit self, layout: Frozen<Layout>, labels: Keys) -> Cut {
-  proved require labels is :set(_) and labels.is_valid()
-  claim result.layout == layout and result.labels == labels
-
-  // Looking a cut up may compare all the runs, which isn't worth it for a few of the labels.
-  run_count = layout.runs.bands.size
-  label_count = labels.as_set().sum(range => i128(range.last) - range.first + 1)
-  if run_count + labels.as_set().size < memo.fewest_runs or label_count < run_count / 32 {
-    return Cut.new(layout, labels)
-  }
-
-  @cuts.answer(
-    layout.digest +% labels.digest(),
-    kept => kept.labels == labels and kept.layout == layout,
-    () => Cut.new(layout, labels),
-  )
-}
-
-fn Memos.remainder(
-  edit self,
-  layout: Frozen<Layout>,
-  labels: Keys,
-  count: Size,
-) -> Frozen<Remainder> {
-  proved require labels is :set(_)
-    and labels.is_valid()
-    and count == group_count(layout.runs.inner_list())
-  claim result.layout == layout and result.labels == labels
-
-  if layout.runs.bands.size < memo.fewest_runs { return Remainder.of(layout, labels, count) }
-  @remainders.answer(
-    layout.digest +% labels.digest(),
-    kept => kept.labels == labels and kept.layout == layout,
-    () => Remainder.of(layout, labels, count),
-  )
-}
-
-fn Memos.regrouping(
-  edit self,
-  rest: Frozen<Remainder>,
-  parts: [Part<Size?>],
-  count: Size,
-) -> Renumbered {
-  proved require rest.may_take(parts, count)
-  claim is_regrouping(result, rest.runs, parts)
-
-  var digest = rest.layout.digest +% rest.labels.digest(), run_count = i128(rest.runs.size)
-  for part in parts {
-    digest +%= memo.mixed(part.keys.digest(), part.inner else -1, 0)
-    run_count += part.keys.as_set().size
-  }
-
-  if run_count < memo.fewest_runs { return rest.regrouped(parts, count) }
-  @regroupings.answer(
-    digest,
-    kept => kept.parts == parts and kept.rest == rest,
-    () => Regrouping { parts, rest, outcome: rest.regrouped(parts, count) },
-  ).outcome
 }
 
 // Claims are written in terms of these definitions.

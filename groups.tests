@@ -36,10 +36,10 @@ test "a set's parts include the labels that hold nothing" {
 
 test "a label that moves takes its value along, which may put the slices in another order" {
   groups = Groups<Int>.new().put([0], 7).put([1, 2, 3], 8)
-  var there = Mover.new(Move { from: 0, to: 2 }), back = Mover.new(Move { from: 2, to: 0 })
-  moved = groups.moved(edit there)
+  var memos = Memos.new()
+  moved = groups.moved(Move { from: 0, to: 2 }, edit memos)
   expect moved.slices() == [part([0, 1, 3], 8), part([2], 7)]
-  expect moved.moved(edit back) == groups
+  expect moved.moved(Move { from: 2, to: 0 }, edit memos) == groups
 }
 
 // There are few labels and values, so that sets often overlap and agree.
@@ -69,19 +69,20 @@ fn groups_of(cells: [Shade?]) -> Groups<Int> {
 
 test "moving a label is like moving a cell of each level's list" (levels: List<[Shade?; 5]>) {
   move = Move { from: each(0..5), to: each(0..5) }
-  var mover = Mover.new(move)
+  var memos = Memos.new()
   for cells in levels {
     var moved = cells[..move.from] + cells[move.from + 1..]
     moved.insert(move.to, cells[move.from])
-    expect groups_of(cells).moved(edit mover) == groups_of(moved)
+    expect groups_of(cells).moved(move, edit memos) == groups_of(moved)
   }
 }
 
 test "levels that group their labels alike share a move, and keep their own values" {
-  var mover = Mover.new(Move { from: 0, to: 2 })
-  expect groups_of([0, 1, 1]).moved(edit mover) == groups_of([1, 1, 0])
-  expect groups_of([2, 0, 0]).moved(edit mover) == groups_of([0, 0, 2])
-  expect mover.outcomes.size == 1
+  move = Move { from: 0, to: 2 }
+  var memos = Memos.new()
+  expect groups_of([0, 1, 1]).moved(move, edit memos) == groups_of([1, 1, 0])
+  expect groups_of([2, 0, 0]).moved(move, edit memos) == groups_of([0, 0, 2])
+  expect memos.moves.answers.size == 1
 }
 
 // Enough labels for the memos to be used. Each repeats one of a few cells, so levels are often

@@ -1,7 +1,7 @@
 // Ways to build trees, for the tests of the inner modules.
 
-import ./groups { Memos }
 import ./keys { Keys }
+import ./sharing { Memos }
 import ./tree { Lead, Tree }
 
 internal fn changed(root: Tree<Int>?, box: [Keys], change: pure fn(Int?) -> Int?) -> Tree<Int>? {

@@ -1,8 +1,9 @@
 // The slices of one dimension, of either kind. The code above this doesn't need to tell them apart.
 
-import ./groups { Groups, Memos, Mover }
-import ./keys { Keys, Part, are_apart, are_merged, are_nonempty, are_within, covers, divides }
+import ./groups { Groups }
+import ./keys { Keys, Move, Part, are_apart, are_merged, are_nonempty, are_within, covers, divides }
 import ./ranges { Ranges }
+import ./sharing { Memos }
 
 internal type Level<T: Owned + Equal> = ordered(Ranges<T>) | categorical(Groups<T>)
 
@@ -130,15 +131,15 @@ internal fn Level.replaced<T: Owned + Copy + Equal>(
 }
 
 // Returns a copy in which a label has moved, along with what it holds.
-internal fn Level.moved<T: Owned + Copy + Equal>(self, edit mover: Mover) -> Level<T> {
+internal fn Level.moved<T: Owned + Copy + Equal>(self, move: Move, edit memos: Memos) -> Level<T> {
   proved require self is :categorical(_)
-  claim result is :categorical(_) and mover.move == old mover.move
-  claim every key: Int { result.at(key) == @at(mover.move.source(key)) }
+  claim result is :categorical(_)
+  claim every key: Int { result.at(key) == @at(move.source(key)) }
   claim is_permutation(result.inner_list(), @inner_list())
 
   :categorical(before) = self else panic("only labels move")
-  after = before.moved(edit mover)
-  proof groups.same_inners(after, before, mover.move)
+  after = before.moved(move, edit memos)
+  proof groups.same_inners(after, before, move)
   :categorical(after)
 }
 

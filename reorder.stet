@@ -2,9 +2,9 @@
 
 part proofs/reorder
 
-import ./groups { Memos }
 import ./keys { Keys, Part, are_apart, are_within, covers, divides }
 import ./level
+import ./sharing { Memos }
 import ./tree {
   Tree, fits, has_point, inner_at, is_box, is_fixed, of_parts, pairs_of, parts_of,
   starts_with_level, value_at,

@@ -2,10 +2,9 @@
 
 part proofs/shift
 
-import ./groups { Memos }
 import ./keys { Keys, Part, Range, are_apart, are_in_order, are_within, covers, is_among }
-import ./memo { Memo }
 import ./ranges { Band, Ranges }
+import ./sharing { Memos }
 import ./shifted_set { ShiftedSet, keeps_order, source_of }
 import ./tree { Tree, fits, inner_at, value_at }
 
@@ -44,7 +43,7 @@ internal fn Shift.of_labels(from: [Text], to: [Text], kept: [Range]) -> Shift {
 }
 
 // Returns where the keys that are kept end up, or none if there are none.
-fn Shift.applied_to(self, from: Keys, edit sets: Memo<ShiftedSet>) -> Keys? {
+fn Shift.applied_to(self, from: Keys, edit memos: Memos) -> Keys? {
   proved require @is_valid() and @takes(from) and from.is_valid()
   claim if result is some(to) {
     to.is_valid() and if from is :range(_) { to.is_within(from) } else { to is :set(_) }
@@ -62,16 +61,7 @@ fn Shift.applied_to(self, from: Keys, edit sets: Memo<ShiftedSet>) -> Keys? {
       if first <= last { keys.range(first, last) } else { none }
     }
     :categorical(amounts) => {
-      set = if from.as_set().size < memo.fewest_runs {
-        ShiftedSet.new(amounts, from)
-      } else {
-        sets.answer(
-          from.digest(),
-          kept => kept.from == from and kept.amounts == amounts,
-          () => ShiftedSet.new(amounts, from),
-        )
-      }
-
+      set = memos.shifted(amounts, from)
       if set.to.as_set().is_empty() { none } else { set.to }
     }
   }
@@ -83,7 +73,6 @@ internal fn shifted<V: Owned + Copy + Equal>(
   root: Tree<V>,
   shifts: [Shift],
   extents: [Keys],
-  edit sets: Memo<ShiftedSet>,
   edit memos: Memos,
 ) -> Tree<V>? {
   decreases shifts.size
@@ -120,14 +109,11 @@ internal fn shifted<V: Owned + Copy + Equal>(
       }
     }
 
-    if slice.inner is some(inner) and shifts[0].applied_to(slice.keys, edit sets) is some(to) {
+    if slice.inner is some(inner) and shifts[0].applied_to(slice.keys, edit memos) is some(to) {
       proof tree.within_if_each_key_is(to, extents[0])
 
       // allow(deep-input): there is one call for each dimension.
-      parts.push(Part {
-        keys: to,
-        inner: shifted(inner, shifts[1..], extents[1..], edit sets, edit memos),
-      })
+      parts.push(Part { keys: to, inner: shifted(inner, shifts[1..], extents[1..], edit memos) })
     }
   }
 

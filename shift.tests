@@ -1,13 +1,13 @@
 import ./helpers { filled }
 
 fn keys_shifted(shift: Shift, from: Keys) -> Keys? {
-  var sets = Memo<ShiftedSet>.new()
-  shift.applied_to(from, edit sets)
+  var memos = Memos.new()
+  shift.applied_to(from, edit memos)
 }
 
 fn tree_shifted(root: Tree<Int>, shifts: [Shift], extents: [Keys]) -> Tree<Int>? {
-  var sets = Memo<ShiftedSet>.new(), memos = Memos.new()
-  shifted(root, shifts, extents, edit sets, edit memos)
+  var memos = Memos.new()
+  shifted(root, shifts, extents, edit memos)
 }
 
 fn labels_shifted(shift: Shift, labels: [Int]) -> Keys? { keys_shifted(shift, keys.set_of(labels)) }

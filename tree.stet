@@ -7,10 +7,10 @@
 
 part proofs/tree
 
-import ./groups { Memos, Mover }
 import ./keys { Keys, Move, Part, Range, are_apart, are_nonempty, are_within, covers, divides }
 import ./level { Level }
 import ./ranges { Ranges }
+import ./sharing { Memos }
 
 internal type Tree<V: Owned + Equal> {
   // The number of boxes. It's first so that == tells most trees apart without looking inside.
@@ -226,33 +226,37 @@ internal fn Tree.fixed<V: Owned + Copy + Equal>(
 // Returns the tree in which a label of the dimension at this depth has moved. Slices that differed
 // still do, so it doesn't go through `replaced`, which would compare every pair of a level's
 // labels.
-internal fn Tree.moved<V: Owned + Copy + Equal>(self, depth: Size, edit mover: Mover) -> Tree<V> {
+internal fn Tree.moved<V: Owned + Copy + Equal>(
+  self,
+  depth: Size,
+  move: Move,
+  edit memos: Memos,
+) -> Tree<V> {
   decreases depth
   proved require has_labels_at(self, depth)
-  claim result.size == @size and is_moved(result, self, depth, mover.move)
-  claim mover.move == old mover.move
+  claim result.size == @size and is_moved(result, self, depth, move)
 
   prove @top is :level(_)
-  if mover.move.from == mover.move.to {
-    proof is_unmoved(self, depth, mover.move)
+  if move.from == move.to {
+    proof is_unmoved(self, depth, move)
     return self
   }
 
   if depth == 0 {
-    return Tree { size: @size, top: Frozen.of(:level(@level().moved(edit mover))) }
+    return Tree { size: @size, top: Frozen.of(:level(@level().moved(move, edit memos))) }
   }
 
   slices = @level().slices()
   var inners = List<Tree<V>>()
   for done, slice in slices {
-    invariant inners.size == done and mover.move == old mover.move
+    invariant inners.size == done
     invariant every i in 0..done {
       inners[i].size == slices[i].inner.size
-        and is_moved(inners[i], slices[i].inner, depth - 1, mover.move)
+        and is_moved(inners[i], slices[i].inner, depth - 1, move)
     }
 
     // allow(deep-input): there is one call for each dimension.
-    inners.push(slice.inner.moved(depth - 1, edit mover))
+    inners.push(slice.inner.moved(depth - 1, move, edit memos))
   }
 
   prove every j in 0..inners.size {
@@ -260,7 +264,7 @@ internal fn Tree.moved<V: Owned + Copy + Equal>(self, depth: Size, edit mover: M
       if inners[i] == inners[j] { slices[i].inner == slices[j].inner }
     }
   } by {
-    has_one_source(inners[i], slices[i].inner, slices[j].inner, depth - 1, mover.move)
+    has_one_source(inners[i], slices[i].inner, slices[j].inner, depth - 1, move)
   }
 
   prove inners.map(inner => inner.size) == @level().inner_list().map(inner => inner.size)

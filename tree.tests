@@ -45,8 +45,8 @@ fn striped(label: Int, depth: Size) -> Tree<Int> {
 
 test "a label moves at any depth, and leaves the tree that painting it there would" {
   (depth, move) = (each(0..3), Move { from: each(0..3), to: each(0..3) })
-  var mover = Mover.new(move)
-  expect striped(move.from, depth).moved(depth, edit mover) == striped(move.to, depth)
+  var memos = Memos.new()
+  expect striped(move.from, depth).moved(depth, move, edit memos) == striped(move.to, depth)
 }
 
 type Place = Int where 0 <= it < 3
