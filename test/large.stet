@@ -3,12 +3,7 @@
 
 import boxmap { BoxMap, Dimension, Key, Side }
 import tasks
-
-fn check(what: Str, is_right: Bool) {
-  if not is_right { panic("wrong: {what}") }
-}
-
-fn tens(n: Int) -> Side { :numbers(n * 10, n * 10 + 9) }
+import ./share/helpers { check, tens }
 
 fn check_million_boxes() {
   regions = List.filled_by(200, n => "region {n}")

@@ -3,12 +3,7 @@
 
 import boxmap { BoxMap, Dimension, Problem, Side }
 import tasks
-
-fn check(what: Str, is_right: Bool) {
-  if not is_right { panic("wrong: {what}") }
-}
-
-fn tens(n: Int) -> Side { :numbers(n * 10, n * 10 + 9) }
+import ./share/helpers { check, tens }
 
 fn check_overlay(by_postcode: BoxMap<Int>, by_weight: BoxMap<Int>) {
   var card = copy by_postcode

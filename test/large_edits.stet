@@ -3,13 +3,7 @@
 
 import boxmap { BoxMap, Dimension, Key, Side }
 import tasks
-
-fn check(what: Str, is_right: Bool) {
-  if not is_right { panic("wrong: {what}") }
-}
-
-fn one(n: Int) -> Side { :numbers(n, n) }
-fn tens(n: Int) -> Side { :numbers(n * 10, n * 10 + 9) }
+import ./share/helpers { check, one, tens, yearly_dimensions }
 
 fn point(year: Int, postcode: Int, grams: Int) -> List<Key> {
   [:number(year), :number(postcode), :number(grams)]
@@ -60,10 +54,6 @@ fn check_products() {
     "products",
     prices.size() == 63_000 and prices.get([:label("product 1"), :number(53)]) == 22,
   )
-}
-
-fn yearly_dimensions() -> List<Dimension> {
-  ["year", "postcode", "grams"].map(name => Dimension.numbers(name))
 }
 
 fn check_repricing_backward() {

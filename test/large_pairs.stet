@@ -4,13 +4,8 @@
 
 import boxmap { BoxMap, Dimension, Side }
 import tasks
+import ./share/helpers { check, one, tens }
 
-fn check(what: Str, is_right: Bool) {
-  if not is_right { panic("wrong: {what}") }
-}
-
-fn one(n: Int) -> Side { :numbers(n, n) }
-fn tens(n: Int) -> Side { :numbers(n * 10, n * 10 + 9) }
 fn everything(map: BoxMap<Int>) -> List<Side> { map.dimensions.map(_ => Side.all) }
 
 // The second card has one more region, and every 100th of its rates is a cent higher.

@@ -3,10 +3,7 @@
 
 import boxmap { BoxMap, Dimension, Key, Side }
 import tasks
-
-fn check(what: Str, is_right: Bool) {
-  if not is_right { panic("wrong: {what}") }
-}
+import ./share/helpers { check, large_zoned_card, tens }
 
 // A dimension, and the sides and keys of its slices.
 data Axis { dimension: Dimension, sides: List<Side>, keys: List<Key> }
@@ -23,7 +20,7 @@ fn labels(name: Str, count: Size) -> Axis {
 fn ranges(name: Str, count: Size) -> Axis {
   Axis {
     dimension: Dimension.numbers(name),
-    sides: List.filled_by(count, n => Side.numbers(n * 10, n * 10 + 9)),
+    sides: List.filled_by(count, tens),
     keys: List.filled_by(count, n => Key.number(n * 10)),
   }
 }
@@ -61,26 +58,13 @@ fn check_card(axes: [Axis]) {
   })
 }
 
-// 10,000 regions are scattered over 10 zones. Each day has new prices for one weight, and shares
-// its other weights with the other days. A copy of the zones for each day and weight would take 7
-// GB.
+// The limit stops the script if each day and weight gets its own copy of the zones.
 fn check_shared_zones() {
-  (days, grams, region) = (ranges("day", 100), ranges("grams", 300), labels("region", 10_000))
-  var zones = BoxMap<Int>.new([region.dimension], size_limit: 10)
-  for n, side in region.sides { zones.assign([side], n % 10) }
-  var rates = BoxMap<Int>.new([days.dimension, grams.dimension, region.dimension], 300_000)
-  for n, weight in grams.sides {
-    rates.combine([:numbers(0, 999), weight, :all], zones, (_, zone) => try zone + n * 10)
-  }
-
-  for n, day in days.sides {
-    rates.update([day, grams.sides[n], :all], rate => try rate + 5000)
-  }
-
+  rates = large_zoned_card(size_limit: 300_000)
   outcome = tasks.isolated(limits: tasks.Limits { memory: 64 << 20 }, () => {
     var map = copy rates
     map.rename_label("region", "000007", "last")
-    (map.size(), map.get([days.keys[2], grams.keys[2], :label("last")]))
+    (map.size(), map.get([:number(20), :number(20), :label("last")]))
   })
 
   check("shared zones", outcome == (300_000, 5027))

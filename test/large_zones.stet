@@ -1,36 +1,12 @@
 // Runs calls on a card of 300,000 boxes, whose 10,000 regions are scattered over 10 zones. Its
-// 30,000 days and weights share a few lists of the zones, and a copy for each of them would take 7
-// GB.
+// 30,000 days and weights share a few lists of the zones, and no call should copy those for each.
 
 import boxmap { BoxMap, Difference, Dimension, Key, Side }
 import tasks
-
-fn check(what: Str, is_right: Bool) {
-  if not is_right { panic("wrong: {what}") }
-}
-
-fn tens(n: Int) -> Side { :numbers(n * 10, n * 10 + 9) }
+import ./share/helpers { check, large_zoned_card, tens }
 
 fn point(day: Int, grams: Int, region: Str) -> List<Key> {
   [:number(day), :number(grams), :label(region)]
-}
-
-fn zoned_card() -> BoxMap<Int> {
-  names = List.filled_by(10_000, n => n.zero_pad(6))
-  region = Dimension.labels("region", names)
-  var zones = BoxMap<Int>.new([region], size_limit: 10)
-  for n, name in names { zones.assign([:labels([name])], n % 10) }
-  dimensions = [Dimension.numbers("day"), Dimension.numbers("grams"), region]
-  var card = BoxMap<Int>.new(dimensions, size_limit: 1_000_000)
-  for g in 0..300 {
-    card.combine([:numbers(0, 999), tens(g), :all], zones, (_, zone) => try zone + g * 10)
-  }
-
-  for d in 0..100 {
-    card.update([tens(d), tens(d), :all], rate => try rate + 5000)
-  }
-
-  card
 }
 
 fn check_differences(card: BoxMap<Int>) {
@@ -59,7 +35,7 @@ fn check_overlay(original: BoxMap<Int>) {
 }
 
 fn main() {
-  card = zoned_card()
+  card = large_zoned_card(size_limit: 1_000_000)
   limits = tasks.Limits { cpu: :total(60s), memory: 256 << 20 }
   tasks.isolated(limits, () => check_erase(card))
   tasks.isolated(limits, () => check_overlay(card))

@@ -2,6 +2,7 @@
 
 import boxmap { BoxMap, Difference, Dimension, Entry, Problem, Side }
 import time { Date }
+import /test/share/helpers { tens }
 
 fn region_name(n: Int) -> Text { "r{n.zero_pad(2)}" }
 
@@ -14,7 +15,7 @@ fn crossing_maps(size_limit: Size) -> (BoxMap<Int>, BoxMap<Int>) {
   var by_weight = BoxMap<Int>.new(dimensions, size_limit)
   for n in 0..40 {
     by_region.assign([:labels([region_name(n)]), :all], n)
-    by_weight.assign([:all, :numbers(n * 10, n * 10 + 9)], n * 100)
+    by_weight.assign([:all, tens(n)], n * 100)
   }
 
   (by_region, by_weight)

@@ -3,14 +3,11 @@
 
 import boxmap { BoxMap, Dimension, Side }
 import tasks
-
-fn one(n: Int) -> Side { :numbers(n, n) }
-fn tens(n: Int) -> Side { :numbers(n * 10, n * 10 + 9) }
+import /test/share/helpers { one, tens, yearly_dimensions, zoned_card }
 
 test "repricing the second half of next year's card takes seconds" {
   set_time_limit(120s)
-  dimensions = ["year", "postcode", "grams"].map(name => Dimension.numbers(name))
-  var card = BoxMap<F64>.new(dimensions, size_limit: 1_000_000)
+  var card = BoxMap<F64>.new(yearly_dimensions(), size_limit: 1_000_000)
   for n in 0..550 * 550 {
     card.assign([:numbers(2026, 2027), tens(n / 550), tens(n % 550)], F64(n))
   }
@@ -92,9 +89,8 @@ test "edits don't slow down where slices are nearly alike, whatever their order"
 
 // Each comparison leaves the lead where the next one finds no difference.
 test "edits don't slow down where a slice differs from each neighbor near its start" {
-  dimensions = ["year", "postcode", "grams"].map(name => Dimension.numbers(name))
   size = tasks.isolated(limits: tasks.Limits { cpu: :total(3s) }, () => {
-    var card = BoxMap<Price>.new(dimensions, size_limit: 3 * cell_count)
+    var card = BoxMap<Price>.new(yearly_dimensions(), size_limit: 3 * cell_count)
     for cell in 0..cell_count { card.assign(cell_box(:numbers(0, 2), cell), price(cell)) }
     card.assign(cell_box(one(0), 0), price(-1))
     card.assign(cell_box(one(2), width), price(-1))
@@ -107,36 +103,6 @@ test "edits don't slow down where a slice differs from each neighbor near its st
 
 const region_count = 2000
 const band_count = 30
-
-// The regions are scattered over three zones. If `has_exceptions`, each weight lacks one of three
-// regions, so neighboring weights group their regions in nearly the same way, but not quite.
-fn zoned_card(has_exceptions: Bool) -> BoxMap<Int> {
-  names = List.filled_by(region_count, n => n.zero_pad(4))
-  region = Dimension.labels("region", names)
-  var zones = BoxMap<Int>.new([region], size_limit: 3)
-  for zone in 0..3 {
-    zones.assign([:labels(names.filter(name => (name.to_int() else 0) % 3 == zone))], zone)
-  }
-
-  var card = BoxMap<Int>.new(
-    [Dimension.numbers("day"), Dimension.numbers("grams"), region],
-    size_limit: 10_000,
-  )
-  for n in 0..band_count {
-    card.combine(
-      [:numbers(0, band_count * 10 - 1), tens(n), :all],
-      zones,
-      (_, zone) => try zone + n * 10,
-    )
-    if has_exceptions { card.erase([:all, tens(n), :labels([names[1000 + n % 3]])]) }
-  }
-
-  for n in 0..band_count {
-    card.update([tens(n), tens(n), :all], rate => try rate + 5000)
-  }
-
-  card
-}
 
 type Call =
   | assign
@@ -155,20 +121,20 @@ type Call =
 fn Call.made_on(self, original: BoxMap<Int>) -> Int {
   var card = copy original
   everything: List<Side> = [:all, :all, :all]
-  one_region: List<Side> = [:all, :all, :labels(["0007"])]
+  one_region: List<Side> = [:all, :all, :labels(["000007"])]
   match self {
     :assign => card.assign(one_region, -1)
     :erase => card.erase(one_region)
     :erase_many =>
-      card.erase([:all, :all, :labels(List.filled_by(region_count / 2, n => (n * 2).zero_pad(4)))])
+      card.erase([:all, :all, :labels(List.filled_by(region_count / 2, n => (n * 2).zero_pad(6)))])
     :update => card.update(everything, rate => try rate + 1)
     :update_each => for n in 0..band_count * band_count {
-      card.update([tens(n / band_count), tens(n % band_count), :labels(["0007"])], rate => rate)
+      card.update([tens(n / band_count), tens(n % band_count), :labels(["000007"])], rate => rate)
     }
     :overlay => card.overlay(everything, BoxMap.new(card.dimensions, size_limit: 0))
     :combine => card.combine(everything, original, (a, b) => try a + try b)
     :differences => {
-      card.rename_label("region", "0007", "last")
+      card.rename_label("region", "000007", "last")
       return original.differences(card).size
     }
     :gaps => return card.gaps_in([
@@ -176,7 +142,7 @@ fn Call.made_on(self, original: BoxMap<Int>) -> Int {
       :numbers(0, band_count * 10),
       :all,
     ]).size
-    :fix => return card.fix("region", :label("0007")).size()
+    :fix => return card.fix("region", :label("000007")).size()
     :reorder => {
       var turned = BoxMap<Int>.new(card.dimensions.reversed(), size_limit: 100_000)
       turned.overlay(everything, original)
@@ -190,7 +156,14 @@ fn Call.made_on(self, original: BoxMap<Int>) -> Int {
 // A list of the regions for each day and weight would take over 40 MB.
 test "slices that group their labels alike share the work and the memory of any call" {
   set_time_limit(120s)
-  card = zoned_card(has_exceptions: each(false, true))
+  card = zoned_card(
+    band_count,
+    band_count,
+    region_count,
+    zone_count: 3,
+    size_limit: 10_000,
+    has_exceptions: each(false, true),
+  )
   call = each(Call.all)
   limits = tasks.Limits {
     cpu: :total(if call == :update_each { 10s } else { 1s }),
