@@ -1,42 +1,11 @@
-type Place = Int where 0 <= it < 4
+import ./helpers { Canvas, Choice, Shade, Stroke }
 
 // One of the shades is a NaN, which never merges.
-type Shade = Int where 0 <= it < 4
-
-fn value_of(shade: Shade?) -> F64? {
-  if shade == 3 { 0.0 / 0.0 } else { F64(try shade) }
+fn value_of(shade: Shade) -> F64 {
+  if shade == 3 { 0.0 / 0.0 } else { F64(shade) }
 }
 
 fn place_of(value: F64?) -> Int { (value else return 4).to_int() else 3 }
-
-data Choice { ends: (Place, Place), is_left_out: [Bool; 4] }
-data Stroke { area: [Choice; 3], shade: Shade? }
-
-fn box_of(area: [Choice; 3], has_labels: [Bool]) -> List<Keys> {
-  List.filled_by(has_labels.size, at => {
-    Choice { ends, is_left_out } = area[at]
-    if has_labels[at] {
-      keys.set_of([0, 1, 2, 3].filter(label => not is_left_out[label]))
-    } else {
-      keys.range(min(ends.0, ends.1), max(ends.0, ends.1))
-    }
-  })
-}
-
-fn tree_of(strokes: [Stroke], has_labels: [Bool]) -> Tree<F64>? {
-  var root: Tree<F64>? = none, leads = List<Lead>(), memos = Memos.new()
-  for stroke in strokes {
-    root = tree.painted(
-      root,
-      box_of(stroke.area, has_labels),
-      _ => value_of(stroke.shade),
-      edit leads,
-      edit memos,
-    )
-  }
-
-  root
-}
 
 data Refused { code: Int }
 
@@ -47,7 +16,7 @@ data Rule { outcomes: [Shade?; 25], refused: List<u8> }
 fn Rule.of(self, a: F64?, b: F64?) -> F64? fails Refused {
   code = place_of(a) * 5 + place_of(b)
   if @refused.any(each => each == code) { fail Refused { code } }
-  value_of(@outcomes[code])
+  value_of(try @outcomes[code])
 }
 
 test "the count is the size of the tree that's built, and it fails as building does" (
@@ -56,9 +25,9 @@ test "the count is the size of the tree that's built, and it fails as building d
   area: [Choice; 3],
   rule: Rule,
 ) {
-  has_labels = kinds[..each(0..=3)]
-  (first, second) = (tree_of(strokes.0, has_labels), tree_of(strokes.1, has_labels))
-  box = box_of(area, has_labels)
+  canvas = Canvas { has_labels: kinds[..each(0..=3)], width: 4 }
+  (first, second) = (canvas.painted(strokes.0, value_of), canvas.painted(strokes.1, value_of))
+  box = canvas.box(area)
   var leads = List<Lead>(), memos = Memos.new()
   attempt = combining.combined(
     first,

@@ -87,7 +87,7 @@ test "levels that group their labels alike share a move, and keep their own valu
 
 // Enough labels for the memos to be used. Each repeats one of a few cells, so levels are often
 // alike.
-fn striped(cells: [Shade?; 3]) -> List<Shade?> { List.filled_by(60, label => cells[label % 3]) }
+fn repeated(cells: [Shade?; 3]) -> List<Shade?> { List.filled_by(60, label => cells[label % 3]) }
 
 test "levels that share their memos get the answers that they would alone" (
   levels: List<[Shade?; 3]>,
@@ -95,10 +95,10 @@ test "levels that share their memos get the answers that they would alone" (
 ) {
   var memos = Memos.new()
   for cells in levels.first_items(6) {
-    groups = groups_of(striped(cells))
+    groups = groups_of(repeated(cells))
     for (is_chosen, shade) in List.filled_by(6, at => edits[at % 2]) {
       labels = List.filled_by(60, label => label).filter(label => is_chosen[label % 3])
-      var fresh = Memos.new(), edited = striped(cells)
+      var fresh = Memos.new(), edited = repeated(cells)
       set = keys.set_of(labels)
       expect groups.parts(set, edit memos) == groups.parts(set, edit fresh)
 

@@ -1,21 +1,5 @@
-import ./helpers { filled }
-
-fn tree_of(boxes: [(List<Keys>, Int)]) -> Tree<Int>? {
-  var root: Tree<Int>? = none
-  for (box, value) in boxes { root = filled(root, box, value) }
-  root
-}
-
-type Place = Int where 0 <= it < 5
-type Shade = Int where 0 <= it < 3
-
-// The first and third dimensions have ranges, and the second has labels.
-data Stroke { ends: [(Place, Place); 2], labels: List<Place>, shade: Shade }
-
-fn Stroke.box(self) -> List<Keys> {
-  ranges = @ends.map(((a, b)) => keys.range(min(a, b), max(a, b)))
-  [ranges[0], keys.set_of(Set.of(@labels.map(label => Int(label))).keys().sorted()), ranges[1]]
-}
+import arrays
+import ./helpers { Canvas, Stroke, filled }
 
 fn whole() -> List<Keys> {
   [keys.range(0, 4), keys.set_of([0, 1, 2, 3, 4]), keys.range(0, 4)]
@@ -26,15 +10,22 @@ fn turned(root: Tree<Int>?, axes: [Size]) -> Tree<Int>? {
   reordered(root, axes, whole(), edit memos)
 }
 
+// Paints over the dimensions of `whole`, in this order.
+fn painted_in_order(strokes: [Stroke], axes: [Size; 3]) -> Tree<Int>? {
+  canvas = Canvas { has_labels: axes.map(axis => axis == 1), width: 5 }
+  canvas.painted(
+    strokes.map(stroke => Stroke { ..stroke, area: arrays.map(axes, axis => stroke.area[axis]) }),
+    shade => shade % 3,
+  )
+}
+
 test "a reordered tree is the one that the same edits make in that order" (strokes: [Stroke]) {
   axes: [Size; 3] = each([0, 1, 2], [0, 2, 1], [1, 0, 2], [1, 2, 0], [2, 0, 1], [2, 1, 0])
-  root = tree_of(strokes.map(stroke => (axes.map(axis => stroke.box()[axis]), stroke.shade)))
-  expect turned(root, axes) == tree_of(strokes.map(stroke => (stroke.box(), stroke.shade)))
+  expect turned(painted_in_order(strokes, axes), axes) == painted_in_order(strokes, [0, 1, 2])
 }
 
 test "values apply across the dimensions that the tree has no level for" {
-  root = tree_of([([keys.set_of([1, 3])], 7)])
-  expect turned(root, [1])
-    == tree_of([([keys.range(0, 4), keys.set_of([1, 3]), keys.range(0, 4)], 7)])
-  expect turned(tree_of([([], 7)]), []) == tree_of([(whole(), 7)])
+  expect turned(filled(none, [keys.set_of([1, 3])], 7), [1])
+    == filled(none, [keys.range(0, 4), keys.set_of([1, 3]), keys.range(0, 4)], 7)
+  expect turned(filled(none, [], 7), []) == filled(none, whole(), 7)
 }

@@ -1,4 +1,4 @@
-import ./helpers { changed, filled, square }
+import ./helpers { Canvas, Place, Stroke, changed, filled, square }
 
 test "a box in the middle of another leaves four around it" {
   tree = filled(filled(none, square(0, 9), 1), square(3, 5), 2)
@@ -25,7 +25,7 @@ test "a change sees each point's value, and none in the gaps" {
 }
 
 // One of three labels differs from the others, and their dimension is at this depth.
-fn striped(label: Int, depth: Size) -> Tree<Int> {
+fn with_odd_label(label: Int, depth: Size) -> Tree<Int> {
   require 0 <= label < 3 and depth < 3
 
   others = keys.set_of([0, 1, 2].filter(other => other != label))
@@ -46,24 +46,8 @@ fn striped(label: Int, depth: Size) -> Tree<Int> {
 test "a label moves at any depth, and leaves the tree that painting it there would" {
   (depth, move) = (each(0..3), Move { from: each(0..3), to: each(0..3) })
   var memos = Memos.new()
-  expect striped(move.from, depth).moved(depth, move, edit memos) == striped(move.to, depth)
-}
-
-type Place = Int where 0 <= it < 3
-type Shade = Int where 0 <= it < 2
-
-// A box of ranges, labels and ranges, and its value.
-data Stroke { ends: [(Place, Place); 2], is_chosen: [Bool; 3], shade: Shade? }
-
-fn stroked(tree: Tree<Int>?, strokes: [Stroke]) -> Tree<Int>? {
-  var after = copy tree
-  for stroke in strokes {
-    ranges = stroke.ends.map(((a, b)) => keys.range(min(a, b), max(a, b)))
-    labels = keys.set_of([0, 1, 2].filter(label => stroke.is_chosen[label]))
-    after = filled(after, [ranges[0], labels, ranges[1]], stroke.shade)
-  }
-
-  after
+  expect with_odd_label(move.from, depth).moved(depth, move, edit memos)
+    == with_odd_label(move.to, depth)
 }
 
 // Turns each box into 40, so that the trees are large enough for a lead to be followed.
@@ -87,9 +71,9 @@ test "trees compare as == does, whatever the lead" (
   last: Stroke,
   places: [Place],
 ) {
-  small = stroked(none, shared)
-  a = enlarged(small) else return
-  b = enlarged(stroked(small, [last])) else return
+  canvas = Canvas { has_labels: [false, true, false], width: 3 }
+  a = enlarged(canvas.painted(shared, shade => shade % 2)) else return
+  b = enlarged(canvas.painted(shared + [last], shade => shade % 2)) else return
   var lead = places.map(place => Size(place))
   for _ in 0..2 {
     expect are_equal(a, b, edit lead) == (a == b) and are_equal(b, a, edit lead) == (a == b)

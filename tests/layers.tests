@@ -2,15 +2,7 @@
 
 import boxmap { BoxMap, Difference, Dimension, Side }
 import time { Date }
-
-fn region() -> Dimension { Dimension.labels("region", ["EU", "UK", "US"]) }
-
-fn card() -> BoxMap<Int> {
-  var cents = BoxMap<Int>.new([region(), Dimension.numbers("grams", 1, 5000)], size_limit: 1000)
-  cents.assign([:all, :numbers(1, 2000)], 450)
-  cents.assign([:labels(["US"]), :numbers(1001, 5000)], 900)
-  cents
-}
+import ./cards { card, listing, regions }
 
 fn promotion() -> BoxMap<Int> {
   dimensions = [Dimension.numbers("grams", 1, 9000), Dimension.labels("region", ["UK", "US"])]
@@ -21,10 +13,6 @@ fn promotion() -> BoxMap<Int> {
 }
 
 fn empty(dimensions: [Dimension]) -> BoxMap<Int> { BoxMap.new(dimensions, size_limit: 1000) }
-
-fn listing(map: BoxMap<Int>) -> Text {
-  map.entries().map(entry => "{entry.box} {entry.value}").join("; ")
-}
 
 test "a second map may have fewer dimensions, other labels and another type of value" {
   var zones = BoxMap<Text>.new([Dimension.labels("region", ["CH", "UK", "US"])], size_limit: 1000)
@@ -99,7 +87,7 @@ test "a dimension that doesn't match is refused, even if the box or either map i
   var cents = each(card(), empty(card().dimensions))
   before = copy cents
   box = [each(Side.all, Side.labels([])), Side.all]
-  by_day = empty([region(), Dimension.dates("day")])
+  by_day = empty([regions(), Dimension.dates("day")])
   expect cents.overlay(box, by_day) fails :unknown_dimension("day")
   expect cents.overlay(box, empty([Dimension.dates("grams")])) fails :wrong_kind("grams")
   expect cents.overlay(box, empty([Dimension.labels("grams", [])])) fails :wrong_kind("grams")
@@ -166,8 +154,8 @@ fn changes(first: BoxMap<Int>, second: BoxMap<Int>) -> Text {
   differences.map(each => "{each.box} {shown(each.first)}, {shown(each.second)}").join("; ")
 }
 
-fn next_year(regions: [Text]) -> BoxMap<Int> {
-  empty([Dimension.numbers("grams", 1, 6000), Dimension.labels("region", regions)])
+fn next_year(labels: [Text]) -> BoxMap<Int> {
+  empty([Dimension.numbers("grams", 1, 6000), Dimension.labels("region", labels)])
 }
 
 test "differences cover the keys of both maps, in the first one's order of dimensions" {
@@ -187,11 +175,11 @@ test "maps with the same values have no differences, whatever keys they leave un
 }
 
 test "differences need the same dimensions, whichever map comes first" {
-  by_region = empty([region()])
+  by_region = empty([regions()])
   expect card().differences(by_region) fails :unknown_dimension("grams")
   expect by_region.differences(card()) fails :unknown_dimension("grams")
 
-  by_date = empty([Dimension.dates("grams"), region()])
+  by_date = empty([Dimension.dates("grams"), regions()])
   expect card().differences(by_date) fails :wrong_kind("grams")
   expect by_date.differences(card()) fails :wrong_kind("grams")
 }

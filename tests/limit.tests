@@ -2,6 +2,7 @@
 
 import boxmap { BoxMap, Difference, Dimension, Entry, Problem, Side }
 import time { Date }
+import ./cards { card }
 import /test/share/helpers { tens }
 
 fn region_name(n: Int) -> Text { "r{n.zero_pad(2)}" }
@@ -67,11 +68,7 @@ test "a refusal of one box says so" {
 }
 
 test "a map from fix has the original's limit, and is edited apart from it" {
-  region = Dimension.labels("region", ["EU", "UK", "US"])
-  var cents = BoxMap<Int>.new([region, Dimension.numbers("grams", 1, 5000)], size_limit: 3)
-  cents.assign([:all, :numbers(1, 2000)], 450)
-  cents.assign([:labels(["US"]), :numbers(1001, 5000)], 900)
-
+  cents = card(size_limit: 3)
   var in_us = cents.fix("region", :label("US"))
   expect in_us.assign([:numbers(2001, 3000)], 700) fails :too_large(4, 3)
   expect in_us.rename_label("region", "US", "USA") fails :unknown_dimension("region")

@@ -458,7 +458,7 @@ test "a combine fails by its rule exactly if that refuses a pair in the box" (
 }
 
 // Each key of one axis has a value of its own.
-fn striped(axes: [Axis], across: Size, size_limit: Size) -> (BoxMap<Int>, Grid) {
+fn numbered_along(axes: [Axis], across: Size, size_limit: Size) -> (BoxMap<Int>, Grid) {
   var map = empty_map(axes, size_limit), grid = Grid.empty(axes)
   for cell in 0..grid.cells.size { grid.cells[cell] = grid.place(cell, across) }
   for place in axes[across].places() {
@@ -483,8 +483,8 @@ test "a combine of maps whose slices cross is made if it fits, and else refused"
   (shape, depth): (List<Int>, Size) = each(([12, 12], 0), ([12, 12, 2], 0), ([2, 12, 12], 1))
   axes = axes_of(shape, layers.kinds)
   limit = most_keys + room
-  (original, grid) = striped(axes, depth, limit)
-  (second, second_grid) = striped(axes, depth + 1, limit)
+  (original, grid) = numbered_along(axes, depth, limit)
+  (second, second_grid) = numbered_along(axes, depth + 1, limit)
   area = layers.area(axes)
   next = grid.combined(area, second_grid, (a, b) => outcomes[code_of(rows[try a], columns[try b])])
   size = next.entries().size

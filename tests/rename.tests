@@ -1,20 +1,7 @@
 // Examples of renaming a label, through the public interface alone.
 
 import boxmap { BoxMap, Difference, Dimension }
-
-fn regions(name: Str) -> Dimension { Dimension.labels(name, ["EU", "UK", "US"]) }
-
-fn card() -> BoxMap<Int> {
-  dimensions = [regions("region"), Dimension.numbers("grams", 1, 5000)]
-  var cents = BoxMap<Int>.new(dimensions, size_limit: 1000)
-  cents.assign([:all, :numbers(1, 2000)], 450)
-  cents.assign([:labels(["US"]), :numbers(1001, 5000)], 900)
-  cents
-}
-
-fn listing(map: BoxMap<Int>) -> Text {
-  map.entries().map(entry => "{entry.box} {entry.value}").join("; ")
-}
+import ./cards { card, listing, regions }
 
 test "a label keeps its values and its gaps, and its old name is unknown" {
   var cents = card()
@@ -56,7 +43,7 @@ test "an earlier copy keeps the old name" {
 }
 
 test "a label with no values is renamed, even with a limit of 0, and in that map alone" {
-  region = regions("region")
+  region = regions()
   var map = BoxMap<Int>.new([region], size_limit: 0)
   other = BoxMap<Int>.new([region], size_limit: 0)
   map.rename_label("region", "UK", "GB")
@@ -114,7 +101,7 @@ test "the second map of an overlay is matched by the new name" {
 
 test "values that == can't vouch for stay exactly as they were" {
   nan = 0.0 / 0.0
-  var map = BoxMap<F64>.new([Dimension.numbers("day"), regions("region")], size_limit: 3)
+  var map = BoxMap<F64>.new([Dimension.numbers("day"), regions()], size_limit: 3)
   map.assign([:numbers(1, 1), :all], 0.0)
   map.assign([:numbers(3, 3), :all], -0.0)
   map.assign([:numbers(5, 5), :all], nan)
