@@ -11,13 +11,14 @@ part proofs/boxmap
 import ./combining
 import ./counting
 import ./dimension
+import ./lead { Leads }
 import ./problem
 import ./keys { Keys, Part }
 import ./reorder
 import ./sharing { Memos }
 import ./shift
 import ./shifted_set { ShiftedSet }
-import ./tree { Lead, Tree }
+import ./tree { Tree }
 
 pub type Dimension = dimension.Dimension
 pub type Key = dimension.Key
@@ -43,7 +44,7 @@ pub type BoxMap<V: Owned + Copy + Equal> {
   root: Tree<V>?,
 
   // These only make the next edit quicker, and never change an answer.
-  leads: List<Lead> = [],
+  leads: Leads = Leads.new(),
 }
   claim have_different_names(@dimensions)
   claim tree.fits(@root, extents_of(@dimensions))
@@ -410,7 +411,7 @@ pub fn BoxMap.rename_label(edit self, name: Str, label: Str, new_label: Str) fai
 type Outcome<V: Owned + Equal> = built(Tree<V>?) | counted(size: Int)
 
 // Makes the edit if its outcome fits, and otherwise refuses it.
-fn BoxMap.finish_edit(edit self, take outcome: Outcome<V>, take leads: List<Lead>) fails Problem {
+fn BoxMap.finish_edit(edit self, take outcome: Outcome<V>, take leads: Leads) fails Problem {
   proved require if outcome is :built(root) { tree.fits(root, extents_of(@dimensions)) }
 
   size = match outcome {

@@ -5,11 +5,13 @@ part proofs/combining
 
 import ./draft { Draft }
 import ./keys { Keys, Part, Range, are_apart, are_within, covers }
+import ./lead { Leads }
 import ./ranges { Ranges }
 import ./sharing { Memos }
+import ./slicing { pairs_of, replaced }
 import ./tree {
-  Lead, Tree, fits, get, has_point, inner_at, is_box, is_inside, of_level, of_parts, of_value,
-  pairs_of, replaced, size_of, starts_with_level, still_fits, suits, value_at,
+  Tree, fits, get, has_point, inner_at, is_box, is_inside, of_level, of_value, size_of,
+  starts_with_level, still_fits, suits, value_at,
 }
 
 internal type Attempt<V: Owned + Equal> = built(Tree<V>?) | gave_up
@@ -23,7 +25,7 @@ internal fn combined<V: Owned + Copy + Equal, W: Owned + Copy + Equal, E>(
   box: [Keys],
   rule: pure fn(V?, W?) -> V? fails E,
   limit: Size?,
-  edit leads: List<Lead>,
+  edit leads: Leads,
   edit memos: Memos,
 ) -> Attempt<V> fails E {
   decreases (box.size, 1)
@@ -57,7 +59,7 @@ fn combined_by_part<V: Owned + Copy + Equal, W: Owned + Copy + Equal, E>(
   box: [Keys],
   rule: pure fn(V?, W?) -> V? fails E,
   limit: Size?,
-  edit leads: List<Lead>,
+  edit leads: Leads,
   edit memos: Memos,
 ) -> Attempt<V> fails E {
   require box.size > 0
@@ -105,8 +107,7 @@ fn combined_by_part<V: Owned + Copy + Equal, W: Owned + Copy + Equal, E>(
     }
   }
 
-  leads.grow_to(box.size, [])
-  after = replaced(before, box[0], draft.parts, edit leads[box.size - 1], edit memos)
+  after = replaced(before, box[0], draft.parts, edit leads.at(box.size), edit memos)
   proof combined_by_key(after, before, other, box, rule)
   proof tree.fits_by_key(after, before, box)
   :built(after)

@@ -8,7 +8,7 @@ fn combination(
 ) -> Tree<Int>? {
   proved require is_box(box) and suits(before, box) and suits(other, box)
 
-  var leads = List<Lead>(), memos = Memos.new()
+  var leads = Leads.new(), memos = Memos.new()
   :built(after) =
     combined(before, other, box, rule, 100, edit leads, edit memos) else panic("it fits")
   after

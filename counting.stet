@@ -4,11 +4,11 @@
 
 import ./combining { meet_in }
 import ./keys { Keys, Part }
+import ./lead { Leads }
 import ./level { Level }
 import ./sharing { Memos }
-import ./tree {
-  Lead, Tree, fits, inner_at, is_box, pairs_of, parts_of, size_of, starts_with_level, suits,
-}
+import ./slicing { pairs_of }
+import ./tree { Tree, fits, inner_at, is_box, size_of, starts_with_level, suits }
 
 // The box's keys in one dimension. Their level can divide other keys into those that are inside the
 // box and those that aren't.
@@ -217,7 +217,7 @@ fn Pending.settled<V: Owned + Copy + Equal, W: Owned + Copy + Equal, E>(
   }
 
   if not @is_inside or box.size > 1 { return self }
-  var leads = List<Lead>()
+  var leads = Leads.new()
   keys = box.map(side => side.keys)
   attempt = combining.combined(@root, @other, keys, rule, limit: none, edit leads, edit memos)
   :built(row) = attempt else panic("a combine with no limit never gives up")

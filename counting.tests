@@ -28,7 +28,7 @@ test "the count is the size of the tree that's built, and it fails as building d
   canvas = Canvas { has_labels: kinds[..each(0..=3)], width: 4 }
   (first, second) = (canvas.painted(strokes.0, value_of), canvas.painted(strokes.1, value_of))
   box = canvas.box(area)
-  var leads = List<Lead>(), memos = Memos.new()
+  var leads = Leads.new(), memos = Memos.new()
   attempt = combining.combined(
     first,
     second,
@@ -50,7 +50,7 @@ test "the count is the size of the tree that's built, and it fails as building d
 }
 
 test "a box with no points still cuts the slices that hold a NaN, and the count has them all" {
-  var leads = List<Lead>(), memos = Memos.new()
+  var leads = Leads.new(), memos = Memos.new()
   whole = [keys.range(0, 9), keys.set_of([0])]
   nans = tree.painted<F64>(none, whole, _ => value_of(3), edit leads, edit memos)
   box = [keys.range(4, 5), keys.set_of([])]

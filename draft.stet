@@ -6,6 +6,7 @@
 
 import ./keys { Keys, Part, are_apart, are_within, covers }
 import ./sharing { Memos }
+import ./slicing { of_parts }
 import ./tree { Tree, inner_at, size_of, starts_with_level }
 
 // The room is this many times what the parts may fairly need. At least half of the boxes in each
@@ -59,7 +60,7 @@ internal fn Draft.add(edit self, take part: Part<Tree<V>?>, edit memos: Memos) -
   @parts.push(part)
   if @held <= @room { return true }
 
-  merged = tree.of_parts(@keys, @parts, edit memos)
+  merged = of_parts(@keys, @parts, edit memos)
   @held = size_of(merged)
   @room = max(@room, slack * @held)
   if @limit is some(most) and @held > most { return false }

@@ -1,13 +1,14 @@
 // Ways to build trees, for the tests of the inner modules.
 
 import ./keys { Keys }
+import ./lead { Leads }
 import ./sharing { Memos }
-import ./tree { Lead, Tree }
+import ./tree { Tree }
 
 internal fn changed(root: Tree<Int>?, box: [Keys], change: pure fn(Int?) -> Int?) -> Tree<Int>? {
   proved require tree.is_box(box) and tree.suits(root, box)
 
-  var leads = List<Lead>(), memos = Memos.new()
+  var leads = Leads.new(), memos = Memos.new()
   tree.painted(root, box, change, edit leads, edit memos)
 }
 
@@ -52,7 +53,7 @@ internal fn Canvas.painted<V: Owned + Copy + Equal>(
   strokes: [Stroke],
   value_of: pure fn(Shade) -> V,
 ) -> Tree<V>? {
-  var root: Tree<V>? = none, leads = List<Lead>(), memos = Memos.new()
+  var root: Tree<V>? = none, leads = Leads.new(), memos = Memos.new()
   for stroke in strokes {
     root =
       tree.painted(root, @box(stroke.area), _ => value_of(try stroke.shade), edit leads, edit memos)

@@ -207,49 +207,6 @@ internal fn Level.inner(self, at: Size) -> read T {
   }
 }
 
-// Says whether the levels have as many slices as each other, and the same keys in the one at this
-// place. With labels, it checks the keys of them all.
-internal fn Level.lines_up_with(self, other: Level<T>, at: Size) -> Bool {
-  require at < @count()
-  claim if result { @count() == other.count() } else { self != other }
-
-  @count() == other.count() and match (self, other) {
-    (:ordered(a), :ordered(b)) =>
-      a.bands[at].first == b.bands[at].first and a.bands[at].last == b.bands[at].last
-    (:categorical(a), :categorical(b)) => a.lines_up_with(b)
-    else => false
-  }
-}
-
-// Given levels that have the same slice at `start`, returns a place where they differ.
-internal fn Level.other_difference(self, other: Level<T>, start: Size) -> Size? {
-  proved require start < @count()
-    and @lines_up_with(other, start)
-    and @inner(start) == other.inner(start)
-  claim (result is none) == (self == other)
-
-  if self is :ordered(a) and other is :ordered(b) {
-    find_other(start, @count(), at => a.bands[at] != b.bands[at])
-  } else {
-    find_other(start, @count(), at => @inner(at) != other.inner(at))
-  }
-}
-
-// Tries every place but `start`. It takes turns between those from the first and those after
-// `start`, so it's never much slower than a search from either.
-fn find_other(start: Size, count: Size, is_wanted: pure fn(Size) -> Bool) -> Size? {
-  for step in 0..max(start, count - start - 1) {
-    invariant every at in 0..min(step, start) { not is_wanted(at) }
-    invariant every at in start + 1..min(start + 1 + step, count) { not is_wanted(at) }
-
-    if step < start and is_wanted(step) { return step }
-    later = start + 1 + step
-    if later < count and is_wanted(later) { return later }
-  }
-
-  none
-}
-
 // Adds up an amount for each slice.
 internal fn Level.sum(self, amount: fn(T) -> Int) -> i128 {
   match self {

@@ -6,6 +6,7 @@ import ./keys { Keys, Part, Range, are_apart, are_in_order, are_within, covers, 
 import ./ranges { Band, Ranges }
 import ./sharing { Memos }
 import ./shifted_set { ShiftedSet, keeps_order, source_of }
+import ./slicing { of_parts, parts_of }
 import ./tree { Tree, fits, inner_at, value_at }
 
 // Which keys of one dimension are kept, and where they are in another of the same kind. A number or
@@ -84,7 +85,7 @@ internal fn shifted<V: Owned + Copy + Equal>(
     return root
   }
 
-  slices = tree.parts_of(root, extents[0].with_every_key(), edit memos)
+  slices = parts_of(root, extents[0].with_every_key(), edit memos)
   var parts = List<Part<Tree<V>?>>()
   for done, slice in slices {
     invariant are_apart(parts) and are_within(parts, extents[0])
@@ -117,7 +118,7 @@ internal fn shifted<V: Owned + Copy + Equal>(
     }
   }
 
-  tree.of_parts(extents[0], parts, edit memos)
+  of_parts(extents[0], parts, edit memos)
 }
 
 // Claims are written in terms of these definitions.

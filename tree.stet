@@ -8,9 +8,11 @@
 part proofs/tree
 
 import ./keys { Keys, Move, Part, Range, are_apart, are_nonempty, are_within, covers, divides }
+import ./lead { Leads }
 import ./level { Level }
 import ./ranges { Ranges }
 import ./sharing { Memos }
+import ./slicing { of_parts, pairs_of, parts_of, replaced }
 
 internal type Tree<V: Owned + Equal> {
   // The number of boxes. It's first so that == tells most trees apart without looking inside.
@@ -23,12 +25,6 @@ internal type Tree<V: Owned + Equal> {
   claim @size == if @top is :level(level) { min(total_size(level), Int.max_value()) } else { 1 }
 
 internal type Top<V: Owned + Equal> = value(V) | level(Level<Tree<V>>)
-
-// Where two trees last differed, as the place of a slice in each level from their top down. Values
-// have only ==, so the slices of a level have to be compared to see if they merge. Those that are
-// nearly alike tend to differ in the same place, and to go on differing there from one edit to the
-// next, so a comparison starts at its lead. Any lead gives the right answer.
-internal type Lead = List<Size>
 
 // A box, and the value of each of its points.
 internal data Block<V: Owned + Equal> { box: List<Keys>, value: V }
@@ -47,13 +43,12 @@ internal fn get<V: Owned + Copy + Equal>(tree: Tree<V>?, point: [Int]) -> V? {
 
 internal fn size_of<V: Owned + Equal>(tree: Tree<V>?) -> Int { tree?.size else 0 }
 
-// Returns the tree with the change made to each point of the box. It keeps a lead for each
-// dimension, from the last one up.
+// Returns the tree with the change made to each point of the box.
 internal fn painted<V: Owned + Copy + Equal, E>(
   tree: Tree<V>?,
   box: [Keys],
   change: pure fn(V?) -> V? fails E,
-  edit leads: List<Lead>,
+  edit leads: Leads,
   edit memos: Memos,
 ) -> Tree<V>? fails E {
   decreases box.size
@@ -87,8 +82,7 @@ internal fn painted<V: Owned + Copy + Equal, E>(
     })
   }
 
-  leads.grow_to(box.size, [])
-  after = replaced(tree, keys, parts, edit leads[box.size - 1], edit memos)
+  after = replaced(tree, keys, parts, edit leads.at(box.size), edit memos)
   proof painted_by_key(after, tree, box, change)
   proof fits_by_key(after, tree, box)
   after
@@ -341,145 +335,6 @@ internal fn Tree.blocks<V: Owned + Copy + Equal>(self) -> List<Block<V>> {
   }
 
   blocks
-}
-
-// Divides some keys of the first dimension by the trees that they hold.
-internal fn parts_of<V: Owned + Copy + Equal>(
-  tree: Tree<V>?,
-  keys: Keys,
-  edit memos: Memos,
-) -> List<Part<Tree<V>?>> {
-  proved require starts_with_level(tree, keys) and keys.is_valid()
-  claim are_apart(result) and are_nonempty(result) and are_within(result, keys)
-  claim every key: Int { covers(result, key) == keys.has(key) }
-  claim every part in result {
-    every key: Int {
-      if part.keys.has(key) { inner_at(tree, key) == part.inner }
-    }
-  }
-
-  match tree {
-    some(root) => root.level().parts(keys, edit memos)
-    none => Level<Tree<V>>.empty_for(keys).parts(keys, edit memos)
-  }
-}
-
-// Divides some keys of the first dimension by the trees that they hold in each of two trees.
-internal fn pairs_of<V: Owned + Copy + Equal, W: Owned + Copy + Equal>(
-  tree: Tree<V>?,
-  other: Tree<W>?,
-  keys: Keys,
-  edit memos: Memos,
-) -> List<Part<(Tree<V>?, Tree<W>?)>> {
-  proved require starts_with_level(tree, keys)
-    and starts_with_level(other, keys)
-    and keys.is_valid()
-  claim divides(result, keys)
-  claim every part in result {
-    every key: Int {
-      if part.keys.has(key) {
-        inner_at(tree, key) == part.inner.0 and inner_at(other, key) == part.inner.1
-      }
-    }
-  }
-
-  parts = parts_of(tree, keys, edit memos)
-  match other {
-    some(root) => root.level().paired(parts, edit memos)
-    none => Level<Tree<W>>.empty_for(keys).paired(parts, edit memos)
-  }
-}
-
-// Returns the tree in which some keys of the first dimension hold just these parts.
-internal fn replaced<V: Owned + Copy + Equal>(
-  tree: Tree<V>?,
-  keys: Keys,
-  parts: [Part<Tree<V>?>],
-  edit lead: Lead,
-  edit memos: Memos,
-) -> Tree<V>? {
-  proved require starts_with_level(tree, keys)
-  proved require keys.is_valid() and are_apart(parts) and are_within(parts, keys)
-  claim starts_with_level(result, keys)
-  claim every part in parts {
-    every key: Int {
-      if part.keys.has(key) { inner_at(result, key) == part.inner }
-    }
-  }
-
-  claim every key: Int {
-    if not covers(parts, key) {
-      inner_at(result, key) == if keys.has(key) { none } else { inner_at(tree, key) }
-    }
-  }
-
-  match tree {
-    some(root) =>
-      of_level(root.level().replaced(keys, parts, (a, b) => are_equal(a, b, edit lead), edit memos))
-    none => of_level(
-      Level<Tree<V>>.empty_for(keys)
-        .replaced(keys, parts, (a, b) => are_equal(a, b, edit lead), edit memos)
-    )
-  }
-}
-
-// Returns the tree that has just these parts.
-internal fn of_parts<V: Owned + Copy + Equal>(
-  keys: Keys,
-  parts: [Part<Tree<V>?>],
-  edit memos: Memos,
-) -> Tree<V>? {
-  proved require keys.is_valid() and are_apart(parts) and are_within(parts, keys)
-  claim starts_with_level(result, keys)
-  claim every part in parts {
-    every key: Int {
-      if part.keys.has(key) { inner_at(result, key) == part.inner }
-    }
-  }
-
-  claim every key: Int { covers(parts, key) or inner_at(result, key) is none }
-
-  var lead = Lead()
-  replaced(none, keys, parts, edit lead, edit memos)
-}
-
-// Compares trees where the lead points, and if they agree there, moves it to where they don't.
-// That's often just after it, as when edits remove one difference after another.
-inline fn are_equal<V: Owned + Equal>(
-  a: Tree<V>,
-  b: Tree<V>,
-  edit lead: Lead,
-  depth: Size = 0,
-) -> Bool {
-  claim result == (a == b)
-
-  if a.size != b.size { return false }
-
-  // Following a lead takes longer than comparing a few boxes.
-  if a.size <= 32 { return a == b }
-  are_equal_levels(a.level(), b.level(), edit lead, depth)
-}
-
-fn are_equal_levels<V: Owned + Equal>(
-  a: Level<Tree<V>>,
-  b: Level<Tree<V>>,
-  edit lead: Lead,
-  depth: Size,
-) -> Bool {
-  require a.count() > 0
-  claim result == (a == b)
-
-  if lead.size <= depth { lead.grow_to(depth + 1, 0) }
-  start = if lead[depth] < a.count() { lead[depth] } else { 0 }
-
-  // allow(may-not-terminate): each call goes one level down the trees.
-  if not a.lines_up_with(b, start)
-      or not are_equal(a.inner(start), b.inner(start), edit lead, depth + 1) {
-    return false
-  }
-
-  lead[depth] = a.other_difference(b, start) else return true
-  false
 }
 
 internal fn Tree.value(self) -> read V {

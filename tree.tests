@@ -1,4 +1,4 @@
-import ./helpers { Canvas, Place, Stroke, changed, filled, square }
+import ./helpers { changed, filled, square }
 
 test "a box in the middle of another leaves four around it" {
   tree = filled(filled(none, square(0, 9), 1), square(3, 5), 2)
@@ -48,35 +48,4 @@ test "a label moves at any depth, and leaves the tree that painting it there wou
   var memos = Memos.new()
   expect with_odd_label(move.from, depth).moved(depth, move, edit memos)
     == with_odd_label(move.to, depth)
-}
-
-// Turns each box into 40, so that the trees are large enough for a lead to be followed.
-fn enlarged(tree: Tree<Int>?) -> Tree<Int>? {
-  var after: Tree<Int>? = none
-  for block in (try tree).blocks() {
-    for key in 0..40 {
-      after = filled(
-        after,
-        block.box + [keys.range(key, key)],
-        if key == 20 { block.value } else { key + 2 },
-      )
-    }
-  }
-
-  after
-}
-
-test "trees compare as == does, whatever the lead" (
-  shared: [Stroke],
-  last: Stroke,
-  places: [Place],
-) {
-  canvas = Canvas { has_labels: [false, true, false], width: 3 }
-  a = enlarged(canvas.painted(shared, shade => shade % 2)) else return
-  b = enlarged(canvas.painted(shared + [last], shade => shade % 2)) else return
-  var lead = places.map(place => Size(place))
-  for _ in 0..2 {
-    expect are_equal(a, b, edit lead) == (a == b) and are_equal(b, a, edit lead) == (a == b)
-    expect are_equal(a, a, edit lead)
-  }
 }
