@@ -50,8 +50,7 @@ internal fn Level.parts<T: Owned + Copy + Equal>(
   edit memos: Memos,
 ) -> List<Part<T?>> {
   proved require @suits(keys) and keys.is_valid()
-  claim are_apart(result) and are_nonempty(result) and are_within(result, keys)
-  claim every key: Int { covers(result, key) == keys.has(key) }
+  claim divides(result, keys)
   claim every part in result {
     every key: Int {
       if part.keys.has(key) { @at(key) == part.inner }

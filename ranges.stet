@@ -2,7 +2,9 @@
 
 part proofs/ranges
 
-import ./keys { Keys, Move, Part, Range, are_apart, are_merged, are_nonempty, are_within, covers }
+import ./keys {
+  Keys, Move, Part, Range, are_apart, are_merged, are_nonempty, are_within, covers, divides,
+}
 
 internal data Band<T: Owned> { first: Int, last: Int, inner: T }
 
@@ -44,8 +46,7 @@ internal fn Ranges.sum(self, amount: fn(T) -> Int) -> i128 {
 
 // Cuts a range wherever a slice begins or ends. The parts between the slices hold none.
 internal fn Ranges.parts<T: Owned + Copy + Equal>(self, range: Range) -> List<Part<T?>> {
-  claim are_apart(result) and are_nonempty(result) and are_within(result, :range(range))
-  claim every key in range.first..=range.last { covers(result, key) }
+  claim divides(result, :range(range))
   claim every part in result {
     every key: Int {
       if part.keys.has(key) { @at(key) == part.inner }

@@ -1,7 +1,7 @@
 // Takes the top level of a tree apart, and puts one together. Each call that rebuilds a tree does
 // that once for each slice on its way down.
 
-import ./keys { Keys, Part, are_apart, are_nonempty, are_within, covers, divides }
+import ./keys { Keys, Part, are_apart, are_within, covers, divides }
 import ./lead { Lead, are_equal }
 import ./level { Level }
 import ./sharing { Memos }
@@ -14,18 +14,14 @@ internal fn parts_of<V: Owned + Copy + Equal>(
   edit memos: Memos,
 ) -> List<Part<Tree<V>?>> {
   proved require starts_with_level(tree, keys) and keys.is_valid()
-  claim are_apart(result) and are_nonempty(result) and are_within(result, keys)
-  claim every key: Int { covers(result, key) == keys.has(key) }
+  claim divides(result, keys)
   claim every part in result {
     every key: Int {
       if part.keys.has(key) { inner_at(tree, key) == part.inner }
     }
   }
 
-  match tree {
-    some(root) => root.level().parts(keys, edit memos)
-    none => Level<Tree<V>>.empty_for(keys).parts(keys, edit memos)
-  }
+  on_level(tree, keys, level => level.parts(keys, edit memos))
 }
 
 // Divides some keys of the first dimension by the trees that they hold in each of two trees.
@@ -48,10 +44,7 @@ internal fn pairs_of<V: Owned + Copy + Equal, W: Owned + Copy + Equal>(
   }
 
   parts = parts_of(tree, keys, edit memos)
-  match other {
-    some(root) => root.level().paired(parts, edit memos)
-    none => Level<Tree<W>>.empty_for(keys).paired(parts, edit memos)
-  }
+  on_level(other, keys, level => level.paired(parts, edit memos))
 }
 
 // Returns the tree in which some keys of the first dimension hold just these parts.
@@ -77,14 +70,9 @@ internal fn replaced<V: Owned + Copy + Equal>(
     }
   }
 
-  match tree {
-    some(root) =>
-      of_level(root.level().replaced(keys, parts, (a, b) => are_equal(a, b, edit lead), edit memos))
-    none => of_level(
-      Level<Tree<V>>.empty_for(keys)
-        .replaced(keys, parts, (a, b) => are_equal(a, b, edit lead), edit memos)
-    )
-  }
+  of_level(on_level(tree, keys, level => {
+    level.replaced(keys, parts, (a, b) => are_equal(a, b, edit lead), edit memos)
+  }))
 }
 
 // Returns the tree that has just these parts.
@@ -105,4 +93,16 @@ internal fn of_parts<V: Owned + Copy + Equal>(
 
   var lead = Lead()
   replaced(none, keys, parts, edit lead, edit memos)
+}
+
+// Does some work on the tree's top level, or on an empty one for keys like these if there's no
+// tree. It lends the level, since returning it would copy all of its slices.
+inline fn on_level<V: Owned + Equal, R: Owned>(
+  tree: Tree<V>?,
+  keys: Keys,
+  work: fn(Level<Tree<V>>) -> R,
+) -> R {
+  proved require starts_with_level(tree, keys)
+
+  if tree is some(root) { work(root.level()) } else { work(Level.empty_for(keys)) }
 }
