@@ -9,12 +9,15 @@ pub module
 part proofs/boxmap
 
 import ./combining
+import ./comparing
 import ./counting
 import ./dimension
 import ./lead { Leads }
+import ./painting
 import ./problem
 import ./keys { Keys, Part }
 import ./reorder
+import ./selecting
 import ./sharing { Memos }
 import ./shift
 import ./shifted_set { ShiftedSet }
@@ -148,7 +151,7 @@ pub fn BoxMap.entries_in(self, box: [Side]) -> List<Entry<V>> fails Problem {
   }
 
   var memos = Memos.new()
-  entries_of(tree.selected(@root, @keys(box), value => value, edit memos), @dimensions)
+  entries_of(selecting.selected(@root, @keys(box), value => value, edit memos), @dimensions)
 }
 
 // Lists the uncovered parts of a box, as boxes that don't overlap. They're merged as slices are,
@@ -170,7 +173,7 @@ pub fn BoxMap.gaps_in(self, box: [Side]) -> List<List<Side>> fails Problem {
   }
 
   var memos = Memos.new()
-  gaps = tree.selected(
+  gaps = selecting.selected(
     @root,
     @keys(box),
     value => if value is none { some(()) } else { none },
@@ -201,7 +204,7 @@ pub fn BoxMap.differences(self, second: BoxMap<V>) -> List<Difference<V>> fails 
   var memos = Memos.new()
   second_root = second.root_over(dimensions, extents, edit memos)
   first_root = @root_over(dimensions, extents, edit memos)
-  pairs = tree.differing(first_root, second_root, extents, edit memos)
+  pairs = comparing.differing(first_root, second_root, extents, edit memos)
   entries = entries_of(pairs, dimensions)
   differences = entries.map(entry => {
     Difference { box: entry.box, first: entry.value.0, second: entry.value.1 }
@@ -290,7 +293,7 @@ pub fn BoxMap.update<V: Owned + Copy + Equal, E>(
   keys = @keys(box)
   proof occurs_at_a_point(self, box, keys)
   var leads = copy @leads, memos = Memos.new()
-  root = tree.painted(@root, keys, change, edit leads, edit memos)
+  root = painting.painted(@root, keys, change, edit leads, edit memos)
   prove every other: BoxMap<V> {
     if other.is_update_of(self, box, change) { other.root == root }
   } by {

@@ -1,4 +1,5 @@
 import ./helpers { Canvas, Choice, Shade, Stroke }
+import ./painting
 
 // One of the shades is a NaN, which never merges.
 fn value_of(shade: Shade) -> F64 {
@@ -52,7 +53,7 @@ test "the count is the size of the tree that's built, and it fails as building d
 test "a box with no points still cuts the slices that hold a NaN, and the count has them all" {
   var leads = Leads.new(), memos = Memos.new()
   whole = [keys.range(0, 9), keys.set_of([0])]
-  nans = tree.painted<F64>(none, whole, _ => value_of(3), edit leads, edit memos)
+  nans = painting.painted<F64>(none, whole, _ => value_of(3), edit leads, edit memos)
   box = [keys.range(4, 5), keys.set_of([])]
   expect combined_size(nans, nans, box, (_, _) => panic("it has no points"), edit memos) == 3
 }

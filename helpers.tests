@@ -2,6 +2,7 @@
 
 import ./keys { Keys }
 import ./lead { Leads }
+import ./painting
 import ./sharing { Memos }
 import ./tree { Tree }
 
@@ -9,7 +10,7 @@ internal fn changed(root: Tree<Int>?, box: [Keys], change: pure fn(Int?) -> Int?
   proved require tree.is_box(box) and tree.suits(root, box)
 
   var leads = Leads.new(), memos = Memos.new()
-  tree.painted(root, box, change, edit leads, edit memos)
+  painting.painted(root, box, change, edit leads, edit memos)
 }
 
 internal fn filled(root: Tree<Int>?, box: [Keys], value: Int?) -> Tree<Int>? {
@@ -55,8 +56,13 @@ internal fn Canvas.painted<V: Owned + Copy + Equal>(
 ) -> Tree<V>? {
   var root: Tree<V>? = none, leads = Leads.new(), memos = Memos.new()
   for stroke in strokes {
-    root =
-      tree.painted(root, @box(stroke.area), _ => value_of(try stroke.shade), edit leads, edit memos)
+    root = painting.painted(
+      root,
+      @box(stroke.area),
+      _ => value_of(try stroke.shade),
+      edit leads,
+      edit memos,
+    )
   }
 
   root

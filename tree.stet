@@ -7,12 +7,12 @@
 
 part proofs/tree
 
-import ./keys { Keys, Move, Part, Range, are_apart, are_nonempty, are_within, covers, divides }
-import ./lead { Leads }
+import ./keys { Keys, Move, Part, are_within, covers }
+import ./lead
 import ./level { Level }
-import ./ranges { Ranges }
+import ./ranges
 import ./sharing { Memos }
-import ./slicing { of_parts, pairs_of, parts_of, replaced }
+import ./slicing { of_parts }
 
 internal type Tree<V: Owned + Equal> {
   // The number of boxes. It's first so that == tells most trees apart without looking inside.
@@ -42,131 +42,6 @@ internal fn get<V: Owned + Copy + Equal>(tree: Tree<V>?, point: [Int]) -> V? {
 }
 
 internal fn size_of<V: Owned + Equal>(tree: Tree<V>?) -> Int { tree?.size else 0 }
-
-// Returns the tree with the change made to each point of the box.
-internal fn painted<V: Owned + Copy + Equal, E>(
-  tree: Tree<V>?,
-  box: [Keys],
-  change: pure fn(V?) -> V? fails E,
-  edit leads: Leads,
-  edit memos: Memos,
-) -> Tree<V>? fails E {
-  decreases box.size
-  proved require is_box(box) and suits(tree, box)
-  claim if succeeds {
-    is_painted(result, tree, box, change) and still_fits(result, tree, box)
-  }
-
-  claim if fails failure {
-    any value: V? { occurs_in(tree, box, value) and change(value) fails failure }
-  }
-
-  prove if box.is_empty() {
-    has_point(box, []) and occurs_in(tree, box, value_at(tree, []))
-  }
-
-  [keys, ..] = box else return of_value(change(get(tree, [])))
-  found = parts_of(tree, keys, edit memos)
-  var parts = List<Part<Tree<V>?>>()
-  for done, part in found {
-    invariant parts.size == done and every i in 0..done { parts[i].keys == found[i].keys }
-    invariant every i in 0..done { is_painted(parts[i].inner, found[i].inner, box[1..], change) }
-    invariant every i in 0..done { still_fits(parts[i].inner, found[i].inner, box[1..]) }
-
-    proof occurs_above(tree, box, part.keys.first())
-
-    // allow(deep-input): there is one call for each dimension.
-    parts.push(Part {
-      keys: part.keys,
-      inner: painted(part.inner, box[1..], change, edit leads, edit memos),
-    })
-  }
-
-  after = replaced(tree, keys, parts, edit leads.at(box.size), edit memos)
-  proof painted_by_key(after, tree, box, change)
-  proof fits_by_key(after, tree, box)
-  after
-}
-
-// Returns a tree that has nothing outside the box, and inside it has what `choose` makes of each
-// point. Slices that differed only outside the box, or in what `choose` ignores, are merged.
-internal fn selected<V: Owned + Copy + Equal, W: Owned + Copy + Equal>(
-  tree: Tree<V>?,
-  box: [Keys],
-  choose: pure fn(V?) -> W?,
-  edit memos: Memos,
-) -> Tree<W>? {
-  decreases box.size
-  proved require is_box(box) and suits(tree, box)
-  claim is_selected(result, tree, box, choose) and still_fits(result, none, box)
-
-  [keys, ..] = box else return of_value(choose(get(tree, [])))
-  found = parts_of(tree, keys, edit memos)
-  var parts = List<Part<Tree<W>?>>()
-  for done, part in found {
-    invariant parts.size == done and every i in 0..done { parts[i].keys == found[i].keys }
-    invariant every i in 0..done {
-      is_selected(parts[i].inner, found[i].inner, box[1..], choose)
-    }
-
-    invariant every i in 0..done { still_fits(parts[i].inner, none, box[1..]) }
-
-    // allow(deep-input): there is one call for each dimension.
-    parts.push(Part { keys: part.keys, inner: selected(part.inner, box[1..], choose, edit memos) })
-  }
-
-  after = of_parts(keys, parts, edit memos)
-  prove every key: Int {
-    if keys.has(key) {
-      is_selected(inner_at(after, key), inner_at(tree, key), box[1..], choose)
-    }
-  }
-
-  prove every key: Int {
-    if not keys.has(key) { inner_at(after, key) is none }
-  }
-
-  proof fits_by_key(after, none, box)
-  after
-}
-
-// Returns a tree that has both trees' values at each point where they disagree, and nothing
-// elsewhere. `extents` has all the keys of each dimension.
-internal fn differing<V: Owned + Copy + Equal>(
-  a: Tree<V>?,
-  b: Tree<V>?,
-  extents: [Keys],
-  edit memos: Memos,
-) -> Tree<(V?, V?)>? {
-  decreases extents.size
-  proved require is_box(extents) and fits(a, extents) and fits(b, extents)
-  claim fits(result, extents) and is_difference(result, a, b)
-
-  if a == b { return none }
-  [keys, ..] = extents else return of_value((get(a, []), get(b, [])))
-  found = pairs_of(a, b, keys, edit memos)
-  var parts = List<Part<Tree<(V?, V?)>?>>()
-  for done, part in found {
-    invariant parts.size == done and every i in 0..done { parts[i].keys == found[i].keys }
-    invariant every i in 0..done { fits(parts[i].inner, extents[1..]) }
-    invariant every i in 0..done {
-      is_difference(parts[i].inner, found[i].inner.0, found[i].inner.1)
-    }
-
-    // allow(deep-input): there is one call for each dimension.
-    parts.push(Part {
-      keys: part.keys,
-      inner: differing(part.inner.0, part.inner.1, extents[1..], edit memos),
-    })
-  }
-
-  after = of_parts(keys, parts, edit memos)
-  prove every key: Int {
-    is_difference(inner_at(after, key), inner_at(a, key), inner_at(b, key))
-  }
-
-  after
-}
 
 // Returns the tree with the dimension at this depth held at a key and left out. `extents` has all
 // the keys of each dimension.
@@ -383,52 +258,6 @@ internal spec fn has_point(box: [Keys], point: [Int]) -> Bool {
 
   if box.size == 0 or point.size == 0 { return box.size == point.size }
   box[0].has(point[0]) and has_point(box[1..], point[1..])
-}
-
-// Some point of the box has this value.
-internal spec fn occurs_in<V: Owned + Equal>(tree: Tree<V>?, box: [Keys], value: V?) -> Bool {
-  any point: List<Int> { has_point(box, point) and value_at(tree, point) == value }
-}
-
-internal spec fn is_painted<V: Owned + Equal, E>(
-  after: Tree<V>?,
-  before: Tree<V>?,
-  box: [Keys],
-  change: pure fn(V?) -> V? fails E,
-) -> Bool {
-  every point: List<Int> {
-    if has_point(box, point) {
-      change(value_at(before, point)) returns value and value_at(after, point) == value
-    } else {
-      value_at(after, point) == value_at(before, point)
-    }
-  }
-}
-
-internal spec fn is_difference<V: Owned + Equal>(
-  pairs: Tree<(V?, V?)>?,
-  a: Tree<V>?,
-  b: Tree<V>?,
-) -> Bool {
-  every point: List<Int> {
-    if value_at(a, point) == value_at(b, point) {
-      value_at(pairs, point) is none
-    } else {
-      value_at(pairs, point) == (value_at(a, point), value_at(b, point))
-    }
-  }
-}
-
-internal spec fn is_selected<V: Owned + Equal, W: Owned + Equal>(
-  after: Tree<W>?,
-  before: Tree<V>?,
-  box: [Keys],
-  choose: pure fn(V?) -> W?,
-) -> Bool {
-  every point: List<Int> {
-    value_at(after, point)
-      == if has_point(box, point) { choose(value_at(before, point)) } else { none }
-  }
 }
 
 internal spec fn is_fixed<V: Owned + Equal>(

@@ -1,28 +1,4 @@
-import ./helpers { changed, filled, square }
-
-test "a box in the middle of another leaves four around it" {
-  tree = filled(filled(none, square(0, 9), 1), square(3, 5), 2)
-  expect size_of(tree) == 5
-  expect get(tree, [3, 5]) == 2 and get(tree, [3, 6]) == 1 and get(tree, [3, 10]) is none
-}
-
-test "a merge in one dimension lets the one above it merge" {
-  whole = filled(none, square(0, 9), 1)
-  expect filled(filled(whole, square(3, 5), 2), square(3, 5), 1) == whole
-}
-
-test "a tree that's erased in pieces is none" {
-  var tree = filled(none, [keys.set_of([0, 2]), keys.range(0, 9)], 1)
-  tree = filled(tree, [keys.set_of([0, 1, 2]), keys.range(0, 4)], none)
-  tree = filled(tree, [keys.set_of([0]), keys.range(5, 9)], none)
-  expect size_of(tree) == 1
-  expect filled(tree, [keys.set_of([2]), keys.range(5, 9)], none) is none
-}
-
-test "a change sees each point's value, and none in the gaps" {
-  tree = changed(filled(none, square(0, 1), 5), square(1, 2), value => (value else 0) + 1)
-  expect get(tree, [0, 0]) == 5 and get(tree, [1, 1]) == 6 and get(tree, [2, 2]) == 1
-}
+import ./helpers { filled }
 
 // One of three labels differs from the others, and their dimension is at this depth.
 fn with_odd_label(label: Int, depth: Size) -> Tree<Int> {

@@ -81,7 +81,7 @@ proof fn same_tree<V: Owned + Equal>(a: Tree<V>?, b: Tree<V>?, dimensions: [Dime
 proof fn occurs_at_a_point<V: Owned + Copy + Equal>(map: BoxMap<V>, box: [Side], keys: [Keys]) {
   require tree.is_inside(keys, extents_of(map.dimensions)) and translates(map.dimensions, box, keys)
   claim every value: V? {
-    if tree.occurs_in(map.root, keys, value) { map.has_in(box, value) }
+    if painting.occurs_in(map.root, keys, value) { map.has_in(box, value) }
   }
 
   prove every positions: List<Int> {
