@@ -12,15 +12,17 @@ import ./combining
 import ./comparing
 import ./counting
 import ./dimension
+import ./fixing
 import ./lead { Leads }
+import ./listing
 import ./painting
 import ./problem
 import ./keys { Keys, Part }
+import ./renaming
 import ./reorder
 import ./selecting
 import ./sharing { Memos }
 import ./shift
-import ./shifted_set { ShiftedSet }
 import ./tree { Tree }
 
 pub type Dimension = dimension.Dimension
@@ -247,7 +249,11 @@ pub fn BoxMap.fix(self, name: Str, key: Key) -> BoxMap<V> fails Problem {
   smaller = BoxMap {
     dimensions: @dimensions[..at] + @dimensions[at + 1..],
     size_limit: @size_limit,
-    root: @root?.fixed(extents, at, position, edit memos),
+    root: if @root is some(root) {
+      fixing.fixed(root, extents, at, position, edit memos)
+    } else {
+      none
+    },
   }
 
   proof answers_as_original(smaller, self, at, key)
@@ -401,9 +407,9 @@ pub fn BoxMap.rename_label(edit self, name: Str, label: Str, new_label: Str) fai
   at = @dimensions.find_where(each => each.name == name) else fail :unknown_dimension(name)
   (renamed, move) = @dimensions[at].renamed(label, new_label)
   var memos = Memos.new()
-  proof tree.has_labels_if_it_fits(@root, extents_of(@dimensions), at)
-  root = @root?.moved(at, move, edit memos)
-  proof tree.fits_once_moved(root, @root, extents_of(@dimensions), at, move)
+  proof renaming.has_labels_if_it_fits(@root, extents_of(@dimensions), at)
+  root = if @root is some(top) { some(renaming.moved(top, at, move, edit memos)) } else { none }
+  proof renaming.fits_once_moved(root, @root, extents_of(@dimensions), at, move)
   @dimensions[at] = renamed
   @root = root
   prove extents_of(@dimensions) == extents_of(before.dimensions)
@@ -513,7 +519,7 @@ fn entries_of<V: Owned + Copy + Equal>(root: Tree<V>?, dimensions: [Dimension]) 
     }
   }
 
-  blocks = (root else return []).blocks()
+  blocks = listing.blocks_of(root else return [])
   entries = blocks.map(block => Entry { box: sides_of(block.box, dimensions), value: block.value })
   prove every point: List<Key> {
     if is_point(dimensions, point) {

@@ -4,7 +4,7 @@
 part proofs/combining
 
 import ./draft { Draft }
-import ./keys { Keys, Part, Range, are_apart, are_within, covers }
+import ./keys { Keys, Part, Range, covers }
 import ./lead { Leads }
 import ./ranges { Ranges }
 import ./sharing { Memos }

@@ -1,7 +1,6 @@
 // Finds the points where two trees disagree.
 
 import ./keys { Keys, Part }
-import ./lead
 import ./sharing { Memos }
 import ./slicing { of_parts, pairs_of }
 import ./tree { Tree, fits, get, inner_at, is_box, of_value, value_at }

@@ -8,7 +8,7 @@ import ./lead { Leads }
 import ./level { Level }
 import ./sharing { Memos }
 import ./slicing { pairs_of }
-import ./tree { Tree, fits, inner_at, is_box, size_of, starts_with_level, suits }
+import ./tree { Tree, inner_at, is_box, size_of, starts_with_level, suits }
 
 // The box's keys in one dimension. Their level can divide other keys into those that are inside the
 // box and those that aren't.

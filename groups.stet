@@ -7,10 +7,10 @@ import ./keys {
   divides, is_among,
 }
 import ./layout {
-  Cut, Layout, Remainder, Renumbered, Run, are_distinct, are_groups_of, each_group_has_a_run,
-  group_count, holds_each_item, is_regrouping, lookup,
+  Layout, Run, are_distinct, are_groups_of, each_group_has_a_run, group_count, holds_each_item,
+  lookup,
 }
-import ./ranges { Band, Ranges }
+import ./ranges { Ranges }
 import ./sharing { Memos }
 
 // `inners` has what each group of the layout holds.

@@ -1,11 +1,12 @@
 import ./helpers { Canvas, Place, Stroke, filled }
 import ./keys
+import ./listing
 
 // Turns each box into a row that's long enough for a lead to be followed.
 fn enlarged(root: Tree<Int>?) -> Tree<Int>? {
   length = most_boxes_without_lead + 8
   var after: Tree<Int>? = none
-  for block in (try root).blocks() {
+  for block in listing.blocks_of(try root) {
     for key in 0..length {
       after = filled(
         after,

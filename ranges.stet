@@ -3,7 +3,7 @@
 part proofs/ranges
 
 import ./keys {
-  Keys, Move, Part, Range, are_apart, are_merged, are_nonempty, are_within, covers, divides,
+  Move, Part, Range, are_apart, are_merged, are_nonempty, are_within, covers, divides,
 }
 
 internal data Band<T: Owned> { first: Int, last: Int, inner: T }

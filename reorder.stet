@@ -2,11 +2,12 @@
 
 part proofs/reorder
 
+import ./fixing { is_fixed }
 import ./keys { Keys, Part, are_apart, are_within, covers, divides }
 import ./level
 import ./sharing { Memos }
 import ./slicing { of_parts, pairs_of, parts_of }
-import ./tree { Tree, fits, has_point, inner_at, is_box, is_fixed, starts_with_level, value_at }
+import ./tree { Tree, fits, has_point, inner_at, is_box, starts_with_level, value_at }
 
 // Returns the same values over the dimensions that `extents` has all the keys of. `axes` says which
 // of those each of the tree's levels is over, and the values apply across every key of the others.

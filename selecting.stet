@@ -1,7 +1,6 @@
 // Picks out what a box holds, for a listing of its values or its gaps.
 
 import ./keys { Keys, Part }
-import ./lead
 import ./sharing { Memos }
 import ./slicing { of_parts, parts_of }
 import ./tree { Tree, get, has_point, inner_at, is_box, of_value, still_fits, suits, value_at }

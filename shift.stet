@@ -5,7 +5,7 @@ part proofs/shift
 import ./keys { Keys, Part, Range, are_apart, are_in_order, are_within, covers, is_among }
 import ./ranges { Band, Ranges }
 import ./sharing { Memos }
-import ./shifted_set { ShiftedSet, keeps_order, source_of }
+import ./shifted_set { keeps_order, source_of }
 import ./slicing { of_parts, parts_of }
 import ./tree { Tree, fits, inner_at, value_at }
 

@@ -110,7 +110,7 @@ proof fn answers_as_original<V: Owned + Copy + Equal>(
   key: Key,
 ) {
   require 0 <= at < map.dimensions.size and smaller.dimensions == map.dimensions.without(at)
-  require tree.is_fixed(smaller.root, map.root, at, map.dimensions[at].position_of(key))
+  require fixing.is_fixed(smaller.root, map.root, at, map.dimensions[at].position_of(key))
   claim every point: List<Key> {
     if map.has(point) and point[at] == key { smaller.at(point.without(at)) == map.at(point) }
   } by {
@@ -380,7 +380,7 @@ proof fn renamed_by_move<V: Owned + Copy + Equal>(
   require before.dimensions[at].may_rename(label, new_label)
   require after.dimensions[at].is_renaming_of(before.dimensions[at], label, new_label)
   require after.dimensions[at].moves_as(before.dimensions[at], label, new_label, move)
-  require tree.is_moved(after.root, before.root, at, move)
+  require renaming.is_moved(after.root, before.root, at, move)
   claim after.answers_as_renamed(before, at, label, new_label)
   claim if new_label == label { after == before }
 
@@ -392,7 +392,7 @@ proof fn renamed_by_move<V: Owned + Copy + Equal>(
   } by {
     moved = point.with_item_at(at, point[at].renamed(label, new_label))
     (to, from) = (positions_of(after.dimensions, moved), positions_of(before.dimensions, point))
-    tree.value_once_moved(after.root, before.root, at, move, to, from)
+    renaming.value_once_moved(after.root, before.root, at, move, to, from)
   }
 
   if new_label == label {

@@ -44,7 +44,7 @@ proof fn layer_of_tree<V: Owned + Equal>(
 
   prove extents.without(depth)[1..] == extents[1..].without(depth - 1)
 
-  tree.fixed_by_key(layer, root, depth, key)
+  fixing.fixed_by_key(layer, root, depth, key)
 }
 
 spec fn is_topped<V: Owned + Equal>(

@@ -29,7 +29,7 @@ internal proof fn is_canonical<V: Owned + Equal>(a: Tree<V>?, b: Tree<V>?, exten
   }
 }
 
-proof fn same_top<V: Owned + Equal>(a: Tree<V>?, b: Tree<V>?, keys: Keys) {
+internal proof fn same_top<V: Owned + Equal>(a: Tree<V>?, b: Tree<V>?, keys: Keys) {
   require starts_with_level(a, keys) and starts_with_level(b, keys)
   require every key: Int { inner_at(a, key) == inner_at(b, key) }
   claim a == b
@@ -53,34 +53,6 @@ internal proof fn fits_by_key<V: Owned + Equal>(after: Tree<V>?, before: Tree<V>
   }
 
   claim still_fits(after, before, box)
-}
-
-internal proof fn fixed_by_key<V: Owned + Equal>(
-  after: Tree<V>?,
-  before: Tree<V>?,
-  depth: Int,
-  key: Int,
-) {
-  require depth > 0
-  require every other: Int {
-    if inner_at(before, other) is none { inner_at(after, other) is none }
-  }
-
-  require every other: Int {
-    if inner_at(before, other) is some(inner) {
-      is_fixed(inner_at(after, other), inner, depth - 1, key)
-    }
-  }
-
-  claim is_fixed(after, before, depth, key)
-
-  prove every point: List<Int> {
-    if depth < point.size and point[depth] == key {
-      value_at(after, point.without(depth)) == value_at(before, point)
-    }
-  } by {
-    prove point.without(depth)[1..] == point[1..].without(depth - 1)
-  }
 }
 
 internal proof fn slice_fits<V: Owned + Equal>(
@@ -116,33 +88,8 @@ internal proof fn inner_is_no_larger<V: Owned + Equal>(tree: Tree<V>, key: Int) 
   if tree.top is :level(top) and top.at(key) is some(inner) { prove top.inner_list().has(inner) }
 }
 
-// Merging parts never adds a box.
-proof fn no_larger_than_parts<V: Owned + Equal>(
-  tree: Tree<V>?,
-  keys: Keys,
-  parts: [Part<Tree<V>?>],
-) {
-  require starts_with_level(tree, keys) and are_within(parts, keys)
-  require every key: Int { inner_at(tree, key) is none or covers(parts, key) }
-  require every part in parts {
-    every key: Int {
-      if part.keys.has(key) { inner_at(tree, key) == part.inner }
-    }
-  }
-
-  claim size_of(tree) <= parts.sum(part => size_of(part.inner))
-
-  if tree is some(root) and root.top is :level(top) {
-    sum_of_picks(
-      top.inner_list().map(inner => inner.size),
-      parts.map(part => size_of(part.inner)),
-      top.first_parts(parts),
-    )
-  }
-}
-
 // Each amount is a different one of the pool's.
-proof fn sum_of_picks(amounts: [Int], pool: [Int], picks: [Int]) {
+internal proof fn sum_of_picks(amounts: [Int], pool: [Int], picks: [Int]) {
   require picks.size == amounts.size and every amount in pool { amount >= 0 }
   require every at, pick in picks {
     0 <= pick < pool.size and amounts[at] == pool[pick] and every i in 0..at { picks[i] != pick }
@@ -190,110 +137,6 @@ internal proof fn suits_any_box<V: Owned + Equal>(tree: Tree<V>?, extents: [Keys
     prove every key: Int { suits(inner_at(tree, key), box[1..]) } by {
       suits_any_box(inner_at(tree, key), extents[1..], box[1..])
     }
-  }
-}
-
-internal proof fn has_labels_if_it_fits<V: Owned + Equal>(
-  tree: Tree<V>?,
-  extents: [Keys],
-  depth: Int,
-) {
-  require fits(tree, extents) and 0 <= depth < extents.size and extents[depth] is :set(_)
-  decreases depth
-  claim has_labels_at(tree, depth)
-
-  if depth > 0 {
-    prove every key: Int { has_labels_at(inner_at(tree, key), depth - 1) } by {
-      has_labels_if_it_fits(inner_at(tree, key), extents[1..], depth - 1)
-    }
-  }
-}
-
-proof fn is_unmoved<V: Owned + Equal>(tree: Tree<V>?, depth: Int, move: Move) {
-  require has_labels_at(tree, depth) and move.from == move.to
-  decreases depth
-  claim is_moved(tree, tree, depth, move)
-
-  if depth > 0 {
-    prove every key: Int {
-      is_moved(inner_at(tree, key), inner_at(tree, key), depth - 1, move)
-    } by {
-      is_unmoved(inner_at(tree, key), depth - 1, move)
-    }
-  }
-}
-
-// Different trees are still different once a label has moved.
-proof fn has_one_source<V: Owned + Equal>(
-  after: Tree<V>?,
-  a: Tree<V>?,
-  b: Tree<V>?,
-  depth: Int,
-  move: Move,
-) {
-  require is_moved(after, a, depth, move) and is_moved(after, b, depth, move)
-  decreases depth
-  claim a == b
-
-  if after is some(root) and root.top is :level(top) {
-    prove every key: Int { inner_at(a, key) == inner_at(b, key) } by {
-      if depth > 0 {
-        has_one_source(inner_at(after, key), inner_at(a, key), inner_at(b, key), depth - 1, move)
-      } else {
-        prove inner_at(after, move.target(key)) == inner_at(a, key)
-      }
-    }
-
-    same_top(
-      a,
-      b,
-      if top is :ordered(_) {
-        :range(keys.Range { first: 0, last: 0 })
-      } else {
-        keys.set_of_runs([])
-      },
-    )
-  }
-}
-
-internal proof fn fits_once_moved<V: Owned + Equal>(
-  after: Tree<V>?,
-  before: Tree<V>?,
-  extents: [Keys],
-  depth: Int,
-  move: Move,
-) {
-  require is_moved(after, before, depth, move) and fits(before, extents)
-  require 0 <= depth < extents.size and every key: Int {
-    extents[depth].has(key) == extents[depth].has(move.source(key))
-  }
-
-  decreases depth
-  claim fits(after, extents)
-
-  if depth > 0 {
-    prove every key: Int { fits(inner_at(after, key), extents[1..]) } by {
-      fits_once_moved(inner_at(after, key), inner_at(before, key), extents[1..], depth - 1, move)
-    }
-  }
-}
-
-internal proof fn value_once_moved<V: Owned + Equal>(
-  after: Tree<V>?,
-  before: Tree<V>?,
-  depth: Int,
-  move: Move,
-  point: [Int],
-  source: [Int],
-) {
-  require is_moved(after, before, depth, move) and 0 <= depth < point.size
-  require source == point.with_item_at(depth, move.source(point[depth]))
-  decreases depth
-  claim value_at(after, point) == value_at(before, source)
-
-  if depth > 0 {
-    (a, b) = (inner_at(after, point[0]), inner_at(before, point[0]))
-    value_once_moved(a, b, depth - 1, move, point[1..], source[1..])
   }
 }
 

@@ -11,17 +11,17 @@ fn with_odd_label(label: Int, depth: Size) -> Tree<Int> {
     ([keys.set_of([1]), keys.range(6, 9)], others),
   ]
 
-  var tree: Tree<Int>? = none
+  var root: Tree<Int>? = none
   for value, (rest, labels) in boxes {
-    tree = filled(tree, rest[..depth] + [labels] + rest[depth..], value)
+    root = filled(root, rest[..depth] + [labels] + rest[depth..], value)
   }
 
-  tree else panic("it has values")
+  root else panic("it has values")
 }
 
 test "a label moves at any depth, and leaves the tree that painting it there would" {
   (depth, move) = (each(0..3), Move { from: each(0..3), to: each(0..3) })
   var memos = Memos.new()
-  expect with_odd_label(move.from, depth).moved(depth, move, edit memos)
+  expect moved(with_odd_label(move.from, depth), depth, move, edit memos)
     == with_odd_label(move.to, depth)
 }
