@@ -66,7 +66,7 @@ internal fn Layout.moved(self, move: Move, count: Size) -> Renumbered {
   proved require count == group_count(@runs.inner_list())
   claim every label: Int { result.at(label) == @runs.at(move.source(label)) }
 
-  runs = @runs.bands_after(move)
+  runs = @runs.bands_once_moved(move)
   prove every run in @runs.bands { run.inner < count }
   prove every run in runs { @runs.at(move.source(run.first)) == run.inner }
   renumbered(runs, count)

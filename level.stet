@@ -1,4 +1,7 @@
-// The slices of one dimension, of either kind. The code above this doesn't need to tell them apart.
+// The slices of one dimension, of either kind, and the calls that work on both.
+//
+// Some code does tell the kinds apart. combining.stet and lead.stet have quicker ways for ranges,
+// counting.stet has to know which slices may merge, and only labels can be renamed.
 
 import ./groups { Groups }
 import ./keys { Keys, Move, Part, are_apart, are_merged, are_nonempty, are_within, covers, divides }

@@ -127,8 +127,8 @@ internal fn Ranges.bands_outside<T: Owned + Copy + Equal>(self, ranges: [Range])
   bands
 }
 
-// Returns the bands as they are once a key has moved. Those that then touch aren't merged.
-internal fn Ranges.bands_after<T: Owned + Copy + Equal>(self, move: Move) -> List<Band<T>> {
+// Returns the bands as they are once a label has moved. Those that then touch aren't merged.
+internal fn Ranges.bands_once_moved<T: Owned + Copy + Equal>(self, move: Move) -> List<Band<T>> {
   claim is_ascending(result) and every key: Int { lookup(result, key) == @at(move.source(key)) }
 
   Move { from, to } = move
