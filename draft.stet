@@ -64,7 +64,14 @@ internal fn Draft.add(edit self, take part: Part<Tree<V>?>, edit memos: Memos) -
   @held = size_of(merged)
   @room = max(@room, slack * @held)
   if @limit is some(most) and @held > most { return false }
+  spec unmerged = @parts
   @parts = slices_of(merged, @keys)
+  prove every slice in @parts {
+    if slice.keys is :range(range) { covers(unmerged, range.last) }
+  } by {
+    if slice.keys is :range(range) { prove covers(@parts, range.last) }
+  }
+
   true
 }
 

@@ -35,9 +35,9 @@ pub fn zoned_card(
 
   dimensions = [Dimension.numbers("day"), Dimension.numbers("grams"), region]
   var card = BoxMap<Int>.new(dimensions, size_limit)
-  every_day = Side.numbers(0, day_count * 10 - 1)
   for n in 0..weight_count {
-    card.combine([every_day, tens(n), :all], zones, (_, zone) => try zone + n * 10)
+    box: List<Side> = [:numbers(0, day_count * 10 - 1), tens(n), :all]
+    card.combine(box, zones, (_, zone) => try zone + n * 10)
     if has_exceptions {
       card.erase([:all, tens(n), :labels([names[region_count / 2 + n % 3]])])
     }
