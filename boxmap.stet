@@ -300,12 +300,7 @@ pub fn BoxMap.update<V: Owned + Copy + Equal, E>(
   proof occurs_at_a_point(self, box, keys)
   var leads = copy @leads, memos = Memos.new()
   root = painting.painted(@root, keys, change, edit leads, edit memos)
-  prove every other: BoxMap<V> {
-    if other.is_update_of(self, box, change) { other.root == root }
-  } by {
-    has_root(other, root)
-  }
-
+  proof is_only_update(self, root, box, keys, change)
   @finish_edit(:built(root), leads)
 }
 
@@ -369,12 +364,7 @@ pub fn BoxMap.combine<V: Owned + Copy + Equal, W: Owned + Copy + Equal, E>(
   attempt = combining.combined(@root, second_root, keys, rule, @size_limit, edit leads, edit memos)
   outcome: Outcome<V> = match take attempt {
     :built(root) => {
-      prove every other: BoxMap<V> {
-        if other.is_combination_of(self, box, second, rule) { other.root == root }
-      } by {
-        has_root(other, root)
-      }
-
+      proof is_only_combination(self, second, second_root, root, box, keys, rule)
       :built(root)
     }
     :gave_up => {

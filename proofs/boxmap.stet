@@ -78,6 +78,23 @@ proof fn same_tree<V: Owned + Equal>(a: Tree<V>?, b: Tree<V>?, dimensions: [Dime
   tree.is_canonical(a, b, extents)
 }
 
+// Any map that has an update's outcome has this root.
+proof fn is_only_update<V: Owned + Copy + Equal, E>(
+  map: BoxMap<V>,
+  root: Tree<V>?,
+  box: [Side],
+  keys: [Keys],
+  change: pure fn(V?) -> V? fails E,
+) {
+  require tree.fits(root, extents_of(map.dimensions)) and translates(map.dimensions, box, keys)
+  require painting.is_painted(root, map.root, keys, change)
+  claim every other: BoxMap<V> {
+    if other.is_update_of(map, box, change) { other.root == root }
+  } by {
+    has_root(other, root)
+  }
+}
+
 proof fn occurs_at_a_point<V: Owned + Copy + Equal>(map: BoxMap<V>, box: [Side], keys: [Keys]) {
   require tree.is_inside(keys, extents_of(map.dimensions)) and translates(map.dimensions, box, keys)
   claim every value: V? {
@@ -279,6 +296,26 @@ proof fn meet_at_a_point<V: Owned + Copy + Equal, W: Owned + Copy + Equal>(
     point = point_at(map.dimensions, positions)
     prove contains(box, point) and map.at(point) == tree.value_at(map.root, positions)
     prove second.under(map.dimensions, point) == tree.value_at(root, positions)
+  }
+}
+
+// Any map that has a combine's outcome has this root.
+proof fn is_only_combination<V: Owned + Copy + Equal, W: Owned + Copy + Equal, E>(
+  map: BoxMap<V>,
+  second: BoxMap<W>,
+  second_root: Tree<W>?,
+  root: Tree<V>?,
+  box: [Side],
+  keys: [Keys],
+  rule: pure fn(V?, W?) -> V? fails E,
+) {
+  require tree.fits(root, extents_of(map.dimensions)) and translates(map.dimensions, box, keys)
+  require stands_for(second_root, second, map.dimensions, keys)
+  require combining.is_combined(root, map.root, second_root, keys, rule)
+  claim every other: BoxMap<V> {
+    if other.is_combination_of(map, box, second, rule) { other.root == root }
+  } by {
+    has_root(other, root)
   }
 }
 
