@@ -66,10 +66,10 @@ internal fn Draft.add(edit self, take part: Part<Tree<V>?>, edit memos: Memos) -
   if @limit is some(most) and @held > most { return false }
   spec unmerged = @parts
   @parts = slices_of(merged, @keys)
+
+  // Merging leaves no range that ends later than a part did.
   prove every slice in @parts {
     if slice.keys is :range(range) { covers(unmerged, range.last) }
-  } by {
-    if slice.keys is :range(range) { prove covers(@parts, range.last) }
   }
 
   true

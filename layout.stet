@@ -67,7 +67,6 @@ internal fn Layout.moved(self, move: Move, count: Size) -> Renumbered {
   claim every label: Int { result.at(label) == @runs.at(move.source(label)) }
 
   runs = @runs.bands_once_moved(move)
-  prove every run in @runs.bands { run.inner < count }
   prove every run in runs { @runs.at(move.source(run.first)) == run.inner }
   renumbered(runs, count)
 }

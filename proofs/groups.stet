@@ -26,17 +26,15 @@ proof fn same_start<T: Owned + Equal>(a: Groups<T>, b: Groups<T>, count: Int) {
     same_start(a, b, at)
     prove a.layout.runs.inner_list()[..at] == b.layout.runs.inner_list()[..at]
     prove a.at(x[at].first) == b.at(x[at].first)
-
-    // The next runs begin together, are in the same group and end together.
     prove at < y.size and y[at].first <= x[at].first
     prove a.at(y[at].first) == b.at(y[at].first)
-    prove x[at].first == y[at].first
-    prove a.inners[x[at].inner] == b.inners[y[at].inner]
-    prove x[at].inner == y[at].inner
+
+    // So the next runs begin together, and are in the same group.
+    prove x[at].first == y[at].first and x[at].inner == y[at].inner
     ends_after_run(a, at)
     ends_after_run(b, at)
-    if x[at].last < y[at].last { prove a.at(x[at].last + 1) == b.at(x[at].last + 1) }
-    if y[at].last < x[at].last { prove a.at(y[at].last + 1) == b.at(y[at].last + 1) }
+
+    // They end together too.
     prove x[at].last == y[at].last
   }
 }
