@@ -15,15 +15,15 @@ None.
    fits isn't refused. Only the boxes of the whole map's finished, merged outcome count, and never
    their labels or a second map's limit.
 6. Fixing a dimension at a key gives a map that answers as the original does at that key.
-7. Each point where two maps disagree is in exactly one listed difference, with both values. No other
-   point is in any.
+7. Each point where two maps disagree is in exactly one listed difference, with both values. No
+   other point is in any.
 8. A rename loses no value and changes none. Each point answers under its new name as it did under
    its old one.
 
 ## Other rules
-- A map from `fix` has the original's size limit. The limit doesn't apply to a list of gaps, and `==`
-  ignores it. If an edit would leave more boxes than an Int can count, `:too_large` gives the largest
-  Int as their number.
+- A map from `fix` has the original's size limit. The limit doesn't apply to a list of gaps, and
+  `==` ignores it. If an edit would leave more boxes than an Int can count, `:too_large` gives the
+  largest Int as their number.
 - Labels are compared exactly. The order that they're given in doesn't matter, and one that's given
   twice counts once.
 - A box with an empty set of labels is allowed. It has no points, so an edit of it changes no value.

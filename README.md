@@ -1,9 +1,14 @@
 # boxmap
 
-A map over several ordered or categorical dimensions, whose values are assigned to whole boxes of
-keys. A later edit carves up the earlier ones, and neighbors that agree are rejoined.
+This Stet package holds rates and settings that apply to whole blocks of keys, such as a price for
+certain regions, a range of weights and a span of dates. You assign a value to such a block, which
+is called a box, and can then look up any point in it. A later edit carves up the earlier ones, and
+neighbors that agree are joined again, so the map can always list its values and its gaps in boxes
+that don't overlap.
 
-Add it to a Stet program with `stet add PATH/TO/THIS/FOLDER my/boxmap`. Then:
+## Getting started
+Add the package to a Stet program with `stet add PATH/TO/THIS/FOLDER my/boxmap`. This program makes
+a rate card, looks up a price, and then lists the prices and what has none.
 
 ```stet
 import my/boxmap { BoxMap, Dimension }
@@ -29,7 +34,8 @@ fn main() {
 [EU or UK, 2001 to 5000] has no price
 ```
 
-demo/main.stet is a longer example, with dates, updates and `fix`.
+The map stores its values as nested slices. Here it's first sliced by region, and each of those
+slices is sliced by weight. demo/main.stet is a longer example, with dates, updates and `fix`.
 
 ## Dimensions, points and boxes
 A point is a list with one `Key` for each dimension, and a box is a list with one `Side` for each.
@@ -46,8 +52,9 @@ such as grams or cents. Any two labels are neighbors, so labels that agree are a
 
 A value can be of any type that can be copied and compared with `==`, which is what "agree" means.
 Neighbors that agree keep just one of their values, even outside the box that was edited. So 0.0 may
-stand in for -0.0, and a Set or a Map for one in another order. A NaN never merges with its
-neighbors, so assigning one can leave several boxes, and be `:too_large` for that reason.
+stand in for -0.0, and a Set or a Map for one in another order. If the order matters, use a List. A
+NaN never merges with its neighbors, so an edit that assigns or cuts through one can leave several
+boxes. That can make it `:too_large`, even if it changes no value.
 
 ## Calls
 | Call | What it does |
@@ -93,6 +100,9 @@ rename is refused as:
   never merges two labels, but they can swap names through a third.
 
 ## Two maps
+This program lays a promotion over a base card, adds a surcharge for remote regions, and lists what
+has changed.
+
 ```stet
 import my/boxmap { BoxMap, Dimension }
 
@@ -140,90 +150,6 @@ For `differences`, each map needs all of the other's dimensions. It covers the k
 size limit applies. The boxes are merged and ordered as the slices of a map of the pairs would be,
 in the first map's order of dimensions. A NaN differs even from itself.
 
-## Speed
-These times are for `stet build`, and can be twice as long on a slower machine.
-
-A lookup is a binary search in each dimension, and takes 0.1 to 0.3 µs. An edit pays for three
-things: it visits each piece of its box, it copies each list of slices that it passes through, and it
-compares each slice that it makes with those that it could merge with. It shares the rest of the map.
-A comparison starts where the last one found a difference, so it's usually quick even for slices that
-are nearly alike, whatever the order of the edits and the type of the values.
-
-| Edits, a box at a time | Time |
-|-|-|
-| Filling 200 labels by 100 ranges by 50 ranges, a million boxes | 1.3 s |
-| Filling 200 regions by 50 weights by 30 days, alike except in one band | 0.4 s by region, 1.4 s by date |
-| Filling 3,000 products with 21 prices each | 0.6 s |
-| Filling 2 years by 550 by 550 with floats, and repricing either half of one year | 2.4 s |
-| Filling 2 years by 387 by 387, and repricing one from either end | 1.8 s |
-| Filling 10,000 ranges side by side | 0.3 s |
-| Filling 10,000 labels, each with its own value | 1 s |
-
-Labels that are next to each other in byte order are stored as one run, so `:all` costs no more than
-a single label, until a listing spells it out. Labels that are scattered over a few zones take a run
-each, but slices that group them alike share that work within a call, and share the outcome.
-
-| 30,000 slices, each with 10,000 regions scattered over the same 10 zones | Time | Memory, with the card's 90 MB |
-|-|-|-|
-| Erasing a region, or updating every box | 0.5 s | 100 MB |
-| Overlaying one box on the whole card | 0.8 s | 100 MB |
-| `differences` after a region is renamed | 0.8 s | 130 MB |
-| The same, if the weights group their regions in 300 ways | 2.4 s | 700 MB |
-
-A rename copies the dimension's list of labels. If the label's place in byte order changes, it also
-rebuilds each slice of that dimension and of those before it, even slices that were shared, and
-reads all of their runs of labels. Like `get`, `entries()` and `slices()`, it compares no values.
-
-| A map of 300,000 boxes | `rename_label` |
-|-|-|
-| 200 labels by 50 by 30 ranges, or 10,000 labels by 30 ranges, with the labels anywhere in the order | under 0.05 s |
-| 30,000 slices, each with 10,000 labels scattered over the same 10 zones | 0.5 s |
-| 30,000 slices, each with 1,000 labels scattered over 10 zones in a way of its own | 1.5 s |
-
-A call on two maps first nests the second one's slices in the first one's order, leaving out what's
-outside the box. That's most of the work, and it's skipped if the orders are the same. If the maps
-declare different labels, it also looks up each label of the box once.
-
-| Two maps of 300,000 boxes, in opposite orders | `combine` | `differences` |
-|-|-|-|
-| 550 by 550 ranges | 0.4 s | 0.3 s |
-| 200 labels by 50 ranges by 30 ranges | 0.6 to 1.3 s | 0.4 to 1.2 s |
-| A diagonal across 100,000 by 100,000 keys | 1.5 s | 1.5 s |
-| 10,000 labels that all differ, by 30 ranges | 7 to 24 s | 1 to 15 s |
-
-A combine or an overlay then tries its rule on each piece that the two maps cut each other into. It
-merges them as it goes, so its memory depends on the two maps and the size limit. 10,000 postcodes
-and 10,000 weights make 100 million pieces. Overlaying those takes 2 s and 20 MB, and refusing their
-sum takes 1.3 s and 20 MB.
-
-### What's still slow
-- **Tens of thousands of slices side by side.** Each edit copies their list, so filling 50,000 ranges
-  takes 6 s, and 100,000 take four times as long.
-- **Thousands of labels that all differ.** Any two labels may merge, and values have only `==`, so a
-  call that spans them all (an edit, `entries_in`, `gaps_in`, `fix` or a call on two maps) compares
-  every pair. Updating 10,000 labels takes 0.1 s, or 0.5 s with 30 boxes each. The last row above
-  pays for this many times over.
-- **Edits that keep leaving large slices equal.** Finding that two slices are equal takes a look at
-  all their boxes, except any that they share and that hold no floats. While 2026 and 2027 are one
-  slice of 300,000 floats, each edit that gives 2027 a price it already has takes 1 ms. So does
-  making a change and undoing it. Once the years differ anywhere, such edits are quick.
-- **Edits that change nothing, between two nearly equal neighbors.** If a year differs from the one
-  before in one place, and from the one after in another, each such edit searches for both. That can
-  also take 1 ms for 300,000 boxes.
-- **Scattered labels that are regrouped by separate calls.** Calls don't share with each other, and
-  nor do slices that group their labels in different ways. Each such slice takes 24 bytes for each
-  run, so filling the zoned card above by 30,000 combines would take 7 GB. Use a call that spans them.
-- **Maps whose slices cross.** The time still depends on the pieces, even if the outcome is small. If
-  the 100 million pieces above have a third dimension below them, the overlay takes 20 s and the
-  refusal 13 s.
-- **Reordering staggered ranges.** Slices whose ends don't line up cut each other when they're
-  reordered: 4,000 staggered ranges become 16 million boxes, which take 3 to 6 s and 1 to 2 GB even
-  if the outcome is small or is refused. The size limit doesn't cap that, but a smaller box does.
-  Reordering also repeats its work for slices that the second map shares, which has taken 24 s for
-  300,000 boxes.
-- **Listing scattered or many labels.** A listing spells out each box's labels, so `entries()` of the
-  zoned card takes 2 GB with just 1,000 regions.
-
 ## What's proved, and what's only tested
 These are proved for maps of Int, with any dimensions. The claims are in boxmap.stet, dimension.stet
 and proved.stet.
@@ -268,10 +194,10 @@ Where the proofs stop:
   equal, a point may have any value that's equal to the one it was given.
 - **Memory and time.** Nothing is proved about them. The size limit bounds the boxes that a map ends
   up with, and not the work of a call, so even a call that fits or is refused can run out of memory.
-  "What's still slow" has the known cases. And with a very high limit, a few edits can make more
+  "What's slow" below has the known cases. And with a very high limit, a few edits can make more
   boxes than a listing could hold.
 - **Very many dimensions.** Calls recurse once for each dimension. 10,000 dimensions are tested, and
-  a million overflow the stack. Reordering is quadratic in them, and takes 10 s to reverse 10,000.
+  a million overflow the stack.
 
 These are only tested, mostly against a plain grid of cells with 0 to 5 dimensions
 (tests/model.tests):
@@ -284,14 +210,67 @@ These are only tested, mostly against a plain grid of cells with 0 to 5 dimensio
 - which `Problem` a bad key, an unmatched dimension or a refused rename gets, the numbers in
   `:too_large`, and how problems and sides print.
 
-tests/memory.tests checks that a combine doesn't keep all of its pieces, and that a call takes no
-memory for keys that it isn't given and doesn't list. (If two maps declare different labels,
-`differences` does make one list of them all, and a rename makes one of its dimension's.)
-tests/speed.tests limits the work of edits in several orders, and of calls on scattered labels.
-counting.tests checks the number in a combine's refusal against the outcome when it's built.
+Time and memory are only tested too. tests/memory.tests checks that a combine doesn't keep all of
+its pieces, and that a call takes no memory for keys that it isn't given and doesn't list. (If two
+maps declare different labels, `differences` does make one list of them all, and a rename makes one
+of its dimension's.) tests/speed.tests limits the work of edits in several orders, and
+tests/zones.tests that of calls on scattered labels. The scripts in test/ run the calls on up to a
+million boxes, 100,000 labels and 10,000 dimensions.
 
-test/large.stet runs the calls on a million boxes, on very wide levels, on 100,000 labels under each
-of 10,000 slices, and on 10,000 dimensions. test/large_pairs.stet runs the calls on two maps of
-300,000 boxes, and test/large_renames.stet renames labels in maps of that size. test/large_edits.stet,
-test/large_zones.stet and test/large_crossings.stet run the nearly alike, zoned and crossing cards of
-"Speed", within limits on time or memory.
+## Speed
+The figures here are for `stet build`, and times can be twice as long on a slower machine.
+
+A lookup is a binary search in each dimension, and takes about 0.1 µs. An edit visits each piece of
+its box, copies each list of slices that it passes through, and compares each slice that it makes
+with those that it could merge with. It shares the rest of the map, as a copy of the map does.
+
+| Job | Time |
+|-|-|
+| Filling 200 regions by 50 weights by 30 days, a box at a time | 0.4 to 2 s |
+| Combining or comparing two such cards, with their dimensions in opposite orders | 0.4 to 0.9 s |
+| Combining two such cards, with their dimensions in the same order | 0.02 to 0.15 s |
+| Renaming one of their regions | under 0.02 s |
+| Erasing, renaming or overlaying on a zoned card, which has 100 days by 300 weights by 10 zones of 10,000 scattered regions | 0.3 to 0.8 s |
+
+These choices keep a map quick:
+- Keep the slices that lie side by side to a few thousand, in any one dimension.
+- Give maps that you combine or compare the same order of dimensions, and as small a box as you can.
+- Name labels that go together so that they're next to each other in byte order. They're then stored
+  as one run, which costs no more than a single label.
+- Where labels are scattered, make one call over many slices and not a call for each. Slices that
+  group their labels alike share their work and memory, but only within a call.
+
+### What's slow
+- **Tens of thousands of slices side by side.** Each edit copies their list, and no call loads many
+  boxes at once. Filling 10,000 ranges takes 0.3 s, but 50,000 take 7 s and 100,000 take 32 s.
+- **Thousands of labels that all differ.** Any two labels may merge, and values have only `==`, so a
+  call that spans them all compares every pair. Filling 10,000 labels takes 0.7 s, and updating them
+  all takes 0.1 s. For 40,000 that's 11 s and 2 s. Combining two maps of 10,000 labels by 30 ranges,
+  in opposite orders, takes 1.5 s if the first has its labels first, and 13 s if it has them last.
+- **Edits that keep leaving large slices equal.** Finding that two slices are equal takes a look at
+  all their boxes, except any that they share and that hold no floats. While 2026 and 2027 are one
+  slice of 300,000 floats, each edit that gives 2027 a price it already has takes 1.5 ms. Making a
+  change and undoing it has the same cost. Once the years differ anywhere, such edits are quick.
+- **Edits that change nothing, between two nearly equal neighbors.** If a year differs from the one
+  before in one place, and from the one after in another, each such edit searches for both. That can
+  take 3 ms for 300,000 floats.
+- **Scattered labels that are regrouped by separate calls, or in many ways.** Each such slice has
+  its own list of runs. Filling a tenth of the zoned card by 3,000 combines takes 770 MB, where the
+  whole card otherwise takes 90 MB. If each of its weights groups the regions in its own way,
+  `differences` after a rename takes 2 s and 700 MB.
+- **A box with thousands of scattered labels, over many slices.** Take a map of 600 days by 500
+  weights, all priced differently. Overlaying it on an empty map that also has 40,000 regions, last,
+  in a box with every other region, takes 27 s. With 10,000 regions it takes 7 s. A rename may read
+  every slice's runs too, and takes 2 s on the outcome with 40,000.
+- **Maps whose slices cross.** A combine tries its rule on each piece that the two maps cut each
+  other into, even if the outcome is small. 10,000 postcodes and 10,000 weights make 100 million
+  pieces. Overlaying those, or refusing their sum, takes about 1.5 s and 20 MB. With a third
+  dimension below them, it takes 11 to 14 s and 50 MB.
+- **Reordering staggered ranges.** Slices whose ends don't line up cut each other when they're
+  reordered. So 4,000 staggered ranges become 16 million boxes, which take 3 s and 2 GB even if the
+  outcome is small or is refused. The size limit doesn't cap that, but a smaller box does.
+- **Reordering slices that the second map shares.** The work is repeated for each use of them.
+  Comparing two equal cards of three dimensions and about 300,000 boxes has taken 26 s that way.
+- **Reordering thousands of dimensions.** That's quadratic, and takes 5 s to reverse 10,000.
+- **Listing scattered or many labels.** A listing spells out each box's labels, and the size limit
+  doesn't count those. So `entries()` of the zoned card takes 2.4 GB with just 1,000 regions.
