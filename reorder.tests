@@ -1,4 +1,3 @@
-import arrays
 import ./helpers { Canvas, Stroke, filled }
 
 fn whole() -> List<Keys> {
@@ -13,10 +12,11 @@ fn turned(root: Tree<Int>?, axes: [Size]) -> Tree<Int>? {
 // Paints over the dimensions of `whole`, in this order.
 fn painted_in_order(strokes: [Stroke], axes: [Size; 3]) -> Tree<Int>? {
   canvas = Canvas { has_labels: axes.map(axis => axis == 1), width: 5 }
-  canvas.painted(
-    strokes.map(stroke => Stroke { ..stroke, area: arrays.map(axes, axis => stroke.area[axis]) }),
-    shade => shade % 3,
-  )
+  in_order = strokes.map(stroke => {
+    Stroke { ..stroke, area: [stroke.area[axes[0]], stroke.area[axes[1]], stroke.area[axes[2]]] }
+  })
+
+  canvas.painted(in_order, shade => shade % 3)
 }
 
 test "a reordered tree is the one that the same edits make in that order" (strokes: [Stroke]) {
